@@ -1,0 +1,23 @@
+# Notes
+
+## Open questions
+- **Does a jacket's maker also cut and press it?** The spec doesn't say. The maker does every stage
+  and alteration, unless the tailor marks one `anyone`. Any fitter may hold a fitting.
+- **When is a jacket begun?** As soon as any of its steps is, even cutting by someone else.
+- **What is a "job"?** One stage, or one round of alterations. So the later stages of a garment that
+  is under way may still move.
+- **May a garment be shipped without one of its fittings?** No. If a fitting can't be held before
+  departure, the order is refused.
+- **Is an earlier collection worth moving other people's jobs?** No. They move only to get the order
+  fitted, or more of it collected, before departure.
+
+## Rules that must always hold
+1. A new order never breaks an existing promise: the promise stays as it was, and all of the
+   garment's work is booked to end by then.
+2. A confirmed fitting never moves, and nor does work that has begun.
+3. Every garment reaches the required stage before its fitting, with its full alteration minutes
+   reserved afterward.
+4. A jacket stays with the same maker once it's begun.
+5. Nobody is booked for two things at once, outside their hours, or for a skill that they lack.
+6. A visitor is only asked to come at times that they gave, before their departure.
+7. A quote changes nothing, and a booking is saved whole or not at all.
