@@ -1,0 +1,34 @@
+// A small shop, and shorthand for the times of its week.
+import ./times { Minute, Span }
+
+// Reads a time in January 2027, such as "07 09:00". The 7th is a Thursday.
+pub fn at(text: Str) -> Minute {
+  times.parse_minute("2027-01-{text}") else panic("not a time")
+}
+
+pub fn during(text: Str) -> Span { times.parse_span("2027-01-{text}") else panic("not a span") }
+
+pub const small_shop = """
+  craftsperson Wong
+    skills cutting, fitting
+    hours Mon-Sat 09:00-13:00, 14:00-18:00
+  craftsperson Chan
+    skills coats
+    hours Mon-Sat 09:00-13:00, 14:00-18:00
+  craftsperson Lee
+    skills coats
+    hours Mon-Fri 09:00-13:00
+  order Harris
+    garment tweed jacket
+      collect 2027-01-11 12:00
+      stage cut, 1h, cutting, anyone
+        booked Wong, 2027-01-07 09:00-10:00
+      stage baste, 4h, coats
+        booked Chan, 2027-01-07 10:00-13:00
+        booked Chan, 2027-01-07 14:00-15:00
+      fitting 30m, fitting
+        booked Wong, 2027-01-08 15:00-15:30
+      alterations 2h, coats
+        booked Chan, 2027-01-08 15:30-17:30
+
+  """

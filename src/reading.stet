@@ -1,0 +1,185 @@
+// Reads the files that the tailor writes. README.md describes them.
+import unicode
+import ./lines { Block, Line }
+import ./times { Span }
+import ./workbook { Garment, Kind, Person, PersonId, Promise, Step, Workbook }
+
+// The numbers of a step's own line and of its `booked` lines.
+pub data StepLines { heading: Int, booked: List<Int> }
+
+pub data WorkbookFile {
+  book: Workbook,
+  step_lines: List<List<StepLines>>,  // By garment, and then by step.
+}
+
+const step_keywords: [Str; 3] = ["stage", "fitting", "alterations"]
+
+pub fn read_workbook(text: Str) -> WorkbookFile {
+  (stray, blocks) = lines.group(lines.split(text), ["craftsperson", "order"])
+  if stray.first() is some(line) { fail line.misplaced("craftsperson or order") }
+
+  var file = WorkbookFile { book: Workbook { crew: [], garments: [] }, step_lines: [] }
+  for block in blocks.filter(each => each.heading.keyword == "craftsperson") {
+    person = read_person(block)
+    if file.book.crew.any(other => is_same_name(other.name, person.name)) {
+      fail block.heading.mistake("there's already a craftsperson named {person.name}")
+    }
+
+    file.book.crew.push(person)
+  }
+
+  for block in blocks.filter(each => each.heading.keyword == "order") { file.add_order(block) }
+
+  file
+}
+
+fn is_same_name(a: Str, b: Str) -> Bool { unicode.name_key(a) == unicode.name_key(b) }
+
+fn read_person(block: Block) -> Person {
+  var person = Person { name: block.heading.name(), skills: [], hours: [[]; 7], away: [] }
+  for line in block.body {
+    match line.keyword {
+      "skills" => {
+        if line.fields().has("") { fail line.malformed("cutting, coats") }
+        person.skills.append(line.fields().map(skill => unicode.name_key(skill)))
+      }
+      "hours" => add_hours(edit person, line)
+      "away" => {
+        span = (times.parse_span(line.value) else times.parse_days(line.value))
+          else fail line.malformed("2027-01-08 14:00-19:00' or 'away 2027-02-06 to 2027-02-09")
+        person.away = times.merged(person.away + [span])
+      }
+      else => fail line.misplaced("skills, hours or away")
+    }
+  }
+
+  person
+}
+
+fn add_hours(edit person: Person, line: Line) {
+  malformed = line.malformed("Mon-Sat 09:00-13:00, 14:00-19:00")
+  (days, some(shifts)) = line.value.cut(' ') else fail malformed
+  weekdays = times.parse_weekdays(days) else fail malformed
+  for text in shifts.split(',') {
+    shift = times.parse_hours(text) else fail malformed
+    for day in weekdays {
+      person.hours[day] = times.merged(person.hours[day] + [shift])
+    }
+  }
+}
+
+fn WorkbookFile.add_order(edit self, order: Block) {
+  customer = read_customer(order.heading, @book)
+  (stray, garments) = lines.group(order.body, ["garment"])
+  if stray.first() is some(line) { fail line.misplaced("garment") }
+  for block in garments {
+    (details, steps) = lines.group(block.body, step_keywords)
+    name = read_garment_name(block.heading, customer, @book.garments)
+    @book.garments.push(Garment {
+      customer,
+      name,
+      has_one_maker: is_jacket(name) or details.any(asks_for_one_maker),
+      promise: read_promise(block.heading, details.filter(line => not asks_for_one_maker(line))),
+      steps: read_steps(block.heading, steps, @book.crew),
+    })
+
+    @step_lines.push(steps.map(step => StepLines {
+      heading: step.heading.number,
+      booked: step.body.filter(line => line.keyword == "booked").map(line => line.number),
+    }))
+  }
+}
+
+// Each customer keeps the spelling that came first, so that other code can compare them exactly.
+fn read_customer(heading: Line, book: Workbook) -> Text {
+  name = heading.name()
+  book.garments.first_where(garment => is_same_name(garment.customer, name))?.customer else name
+}
+
+fn read_garment_name(heading: Line, customer: Str, others: [Garment]) -> Text {
+  name = heading.name()
+  if others.any(other => other.customer == customer and is_same_name(other.name, name)) {
+    fail heading.mistake("{customer} has already ordered a garment named '{name}'")
+  }
+
+  name
+}
+
+fn is_jacket(name: Str) -> Bool { name.lower_ascii().contains("jacket") }
+
+fn asks_for_one_maker(line: Line) -> Bool { line.keyword == "one" and line.value == "maker" }
+
+fn read_promise(heading: Line, details: [Line]) -> Promise {
+  promises = details.map(line => match line.keyword {
+    "collect" =>
+      Promise.collect(times.parse_minute(line.value) else fail line.malformed("2027-01-09 15:00"))
+    "ship" => Promise.ship(times.parse_date(line.value) else fail line.malformed("2027-01-12"))
+    else => fail line.misplaced("collect, ship, one maker or stage")
+  })
+
+  [promise] = promises else fail heading.mistake("a garment needs one 'collect' or 'ship' line")
+  promise
+}
+
+fn read_steps(heading: Line, blocks: [Block], crew: [Person]) -> List<Step> {
+  if blocks.is_empty() or blocks[0].heading.keyword != "stage" {
+    fail heading.mistake("a {heading.keyword} has to begin with a stage")
+  }
+
+  var steps = List<Step>(), fittings = 0
+  for index, block in blocks {
+    is_fitting = block.heading.keyword == "fitting"
+    if is_fitting { fittings += 1 }
+    var step = read_step(block.heading, fittings)
+    for line in block.body { add_progress(edit step, line, crew) }
+    if step.mark == :done { step.sessions.clear() }
+    step.sessions.sort_by(span => span.start)
+    steps.push(step)
+
+    if blocks.get(index + 1) is some(next) and next.heading.keyword == "alterations" {
+      if not is_fitting {
+        fail next.heading.mistake("alterations have to follow a fitting")
+      }
+    } else if is_fitting {
+      fail block.heading.mistake("a fitting has to be followed by its alterations")
+    }
+  }
+
+  steps
+}
+
+// Fittings and alterations are named by `round`, which counts the garment's fittings so far.
+fn read_step(line: Line, round: Int) -> Step {
+  kind = Kind.from_name(line.keyword) else panic("each step keyword is the name of a kind")
+  malformed = line.malformed(if kind == :stage { "baste, 4h, coats" } else { "30m, coats" })
+  var fields = line.fields()
+  name = if kind == :stage { fields.remove(0) } else { "{kind.name} {round}" }
+  is_for_anyone = fields.size == 3 and fields[2] == "anyone"
+  if fields.size != 2 and not is_for_anyone { fail malformed }
+  if name.is_empty() or fields[1].is_empty() { fail malformed }
+  minutes = times.parse_length(fields[0]) else fail malformed
+  Step { kind, name, minutes, skill: unicode.name_key(fields[1]), is_for_anyone }
+}
+
+fn add_progress(edit step: Step, line: Line, crew: [Person]) {
+  var name = line.value
+  match line.keyword {
+    "booked" => {
+      malformed = line.malformed("Chan, 2027-01-07 09:00-13:00")
+      (who, some(when)) = line.value.cut_last(',') else fail malformed
+      step.sessions.push(times.parse_span(when) else fail malformed)
+      name = who
+    }
+    "begun" => if step.mark != :done { step.mark = :begun }
+    "done" => step.mark = :done
+    else => fail line.misplaced("booked, begun, done or the next step")
+  }
+
+  worker: PersonId = crew.find_where(person => is_same_name(person.name, name))
+    else fail line.mistake("there's no craftsperson named '{name}'")
+  if step.worker is some(other) and other != worker {
+    fail line.mistake("one person does the whole of a step, and this one is {crew[other].name}'s")
+  }
+
+  step.worker = worker
+}

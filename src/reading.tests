@@ -1,0 +1,66 @@
+import ./helpers { at, during, small_shop }
+
+// What is said about the small shop after one edit.
+fn mistake_after(from: Str, to: Str) -> Text {
+  _ = read_workbook(small_shop.replace(from, to)) catch e { return "{e.line}: {e.message}" }
+  "accepted"
+}
+
+test "a workbook's people, promises and bookings are read" {
+  file = read_workbook(small_shop)
+  expect file.book.crew.map(person => person.name) == ["Wong", "Chan", "Lee"]
+  expect file.book.crew[2].hours[4] == [Span { start: 540, end: 780 }]
+  expect file.book.crew[2].hours[5].is_empty()
+
+  jacket = file.book.garments[0]
+  expect jacket.has_one_maker and jacket.promise == :collect(at("11 12:00"))
+  expect jacket.steps.map(step => step.name) == ["cut", "baste", "fitting 1", "alterations 1"]
+  expect jacket.steps.map(step => step.minutes) == [60, 240, 30, 120]
+  expect jacket.steps.map(step => step.is_for_anyone) == [true, false, false, false]
+  expect jacket.steps[1].worker == 1
+  expect jacket.steps[1].sessions == [during("07 10:00-13:00"), during("07 14:00-15:00")]
+  expect file.step_lines[0][1] == StepLines { heading: 15, booked: [16, 17] }
+}
+
+test "case, spacing, comments and Windows line endings make no difference" {
+  untidy = small_shop.replace("booked Chan", "Booked \t CHAN ").replace("s coats", "s Coats")
+  expect read_workbook("\u{FEFF}# January\n{untidy}".replace("\n", "\r\n")).book
+    == read_workbook(small_shop).book
+}
+
+test "a step that's done gives up the time that was booked for it" {
+  book = read_workbook(small_shop.replace("4h, coats", "4h, coats\ndone Chan")).book
+  expect book.garments[0].steps[1] is Step { mark: :done, worker: some(1), sessions: [], .. }
+}
+
+test "a garment that isn't called a jacket has one maker only if it says so" {
+  expect not read_workbook(small_shop.replace("jacket", "cape")).book.garments[0].has_one_maker
+  expect read_workbook(
+    small_shop.replace("jacket", "cape\none maker")
+  ).book.garments[0].has_one_maker
+}
+
+test "a mistake is reported with its line" {
+  expect mistake_after("person Lee", "person chan")
+    == "7: there's already a craftsperson named chan"
+  expect mistake_after("skills cut", "skils cut")
+    == "2: expected skills, hours or away here, but found 'skils'"
+  expect mistake_after("Mon-Fri", "weekdays").starts_with("9: expected a line such as 'hours Mon")
+  expect mistake_after("collect", "# collect") == "11: a garment needs one 'collect' or 'ship' line"
+  expect mistake_after("4h", "240") == "15: expected a line such as 'stage baste, 4h, coats'"
+  expect mistake_after("anyone", "anybody").starts_with("13: expected a line such as")
+  expect mistake_after("booked Wong", "booked Wang") == "14: there's no craftsperson named 'Wang'"
+  expect mistake_after("Chan, 2027-01-07 14", "Lee, 2027-01-07 14")
+    == "17: one person does the whole of a step, and this one is Chan's"
+  expect mistake_after("alterations", "stage finish,")
+    == "18: a fitting has to be followed by its alterations"
+  expect mistake_after("fitting 30m", "stage press, 30m")
+    == "20: alterations have to follow a fitting"
+}
+
+test "a damaged workbook is read or refused, with no panic" (position: u16, byte: u8?) {
+  var damaged = copy small_shop.bytes
+  index = Int(position) % damaged.size
+  if byte is some(value) { damaged[index] = value } else { damaged.truncate(index) }
+  _ = read_workbook(damaged.utf8_lossy()) catch e { expect 1 <= e.line <= 22 }
+}

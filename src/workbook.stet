@@ -1,0 +1,80 @@
+// The shop's people, and the work that it has promised.
+import ./times { Minute, Span }
+
+// A position in the workbook's crew.
+pub type PersonId = Size
+
+pub data Person {
+  name: Text,
+  skills: List<Text>,
+  hours: [List<Span>; 7],  // For each weekday from Monday, sorted, in minutes after midnight.
+  away: List<Span>,        // Sorted, and apart from each other.
+}
+
+pub type Kind = stage | fitting | alterations
+
+// What the tailor has said about a step's progress. Without a mark, the clock decides.
+pub type Mark = unmarked | begun | done
+
+// One of the things that happen to a garment, which all happen in order.
+pub data Step {
+  kind: Kind,
+  name: Text,
+  minutes: Int,
+  skill: Text,
+  is_for_anyone: Bool = false,  // It needn't be done by a jacket's own maker.
+  mark: Mark = :unmarked,
+  worker: PersonId? = none,
+  sessions: List<Span> = [],  // In order. A step that's marked as done has none.
+}
+
+// `ship` holds the start of the day on which the garment is sent.
+pub type Promise = collect(Minute) | ship(Minute)
+
+pub data Garment {
+  customer: Text,
+  name: Text,
+  has_one_maker: Bool,
+  promise: Promise,
+  steps: List<Step>,
+}
+
+pub data Workbook { crew: List<Person>, garments: List<Garment> }
+
+// The position of a garment in the workbook, and of a step in that garment.
+pub data StepId { garment: Size, step: Size }
+
+// A stretch of time that's booked for a step.
+pub data Session { id: StepId, worker: PersonId, span: Span }
+
+// When all of the work has to have ended.
+pub fn Promise.deadline(self) -> Minute {
+  match self {
+    :collect(at) => at
+    :ship(day) => day + times.minutes_per_day
+  }
+}
+
+pub fn Workbook.step(self, id: StepId) -> read Step { @garments[id.garment].steps[id.step] }
+
+pub fn Workbook.step_ids(self) -> List<StepId> {
+  var ids = List<StepId>()
+  for index, garment in @garments {
+    for step in 0..garment.steps.size { ids.push(StepId { garment: index, step }) }
+  }
+
+  ids
+}
+
+// The sessions that haven't ended yet, earliest first.
+pub fn Workbook.sessions_after(self, now: Minute) -> List<Session> {
+  var sessions = List<Session>()
+  for id in @step_ids() {
+    worker = @step(id).worker else continue
+    for span in @step(id).sessions {
+      if span.end > now { sessions.push(Session { id, worker, span }) }
+    }
+  }
+
+  sessions.sorted_by(session => session.span.start)
+}
