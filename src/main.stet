@@ -6,7 +6,9 @@ import zone
 import ./lines { Mistake }
 import ./reading { WorkbookFile }
 import ./report
+import ./rules
 import ./times { Minute }
+import ./workbook { Workbook }
 
 // Fits a visitor's order into a tailor's workbook, and says what can be promised before departure.
 data Options {
@@ -15,6 +17,7 @@ data Options {
 }
 
 type Command =
+  | check(workbook: cli.File)  // say whether the workbook keeps its promises
   | diary(workbook: cli.File)  // list each craftsperson's bookings
 
 type TimeText = Text where times.parse_minute(it) is not none, "must be like \"2027-01-07 09:00\""
@@ -22,6 +25,7 @@ type TimeText = Text where times.parse_minute(it) is not none, "must be like \"2
 Options is cli.Cli { now as "--now TIME", command as "COMMAND" }
 
 table Outcome | exit_code: u8 {
+  refused     | 1
   bad_input   | 2
   not_written | 3
 }
@@ -45,8 +49,18 @@ fn main() -> u8 {
 fn run(options: Options) -> Text {
   now = shop_time(options.now)
   match options.command {
+    :check(file) => check_workbook(parse_workbook(file, read_text(file)).book, now)
     :diary(file) => report.diary(parse_workbook(file, read_text(file)).book, now)
   }
+}
+
+fn check_workbook(book: Workbook, now: Minute) -> Text {
+  faults = rules.faults(book, now)
+  if not faults.is_empty() {
+    fail Failure { outcome: :refused, message: report.faults(book, faults) }
+  }
+
+  "All of the work is booked, and every promise is kept.\n"
 }
 
 fn shop_time(given: TimeText?) -> Minute {

@@ -25,6 +25,21 @@ test "the diary lists what hasn't ended yet" with scenarios {
   })
 }
 
+test "check passes a sound workbook, and lists the problems of another" with scenarios {
+  with_shop(() => {
+    expect run_command("check shop {thursday}")
+      == CommandResult { stdout: "All of the work is booked, and every promise is kept.\n" }
+
+    write_file("shop", small_shop.replace("2h, coats", "3h, coats"))
+    stderr = """
+      fittings: the workbook has 1 problem
+        Harris, tweed jacket: alterations 1 doesn't have all of its minutes booked
+
+      """
+    expect run_command("check shop {thursday}") == CommandResult { exit_code: 1, stderr }
+  })
+}
+
 test "input that can't be read ends with 2" with scenarios {
   with_shop(() => {
     write_file("typo", "craftsperson\n")

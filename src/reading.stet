@@ -47,12 +47,14 @@ fn read_person(block: Block) -> Person {
       "away" => {
         span = (times.parse_span(line.value) else times.parse_days(line.value))
           else fail line.malformed("2027-01-08 14:00-19:00' or 'away 2027-02-06 to 2027-02-09")
-        person.away = times.merged(person.away + [span])
+        person.away.push(span)
       }
       else => fail line.misplaced("skills, hours or away")
     }
   }
 
+  for edit shifts in person.hours { shifts = times.merged(shifts) }
+  person.away = times.merged(person.away)
   person
 }
 
@@ -62,9 +64,7 @@ fn add_hours(edit person: Person, line: Line) {
   weekdays = times.parse_weekdays(days) else fail malformed
   for text in shifts.split(',') {
     shift = times.parse_hours(text) else fail malformed
-    for day in weekdays {
-      person.hours[day] = times.merged(person.hours[day] + [shift])
-    }
+    for day in weekdays { person.hours[day].push(shift) }
   }
 }
 

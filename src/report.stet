@@ -1,5 +1,6 @@
 // What the commands print.
 import unicode
+import ./rules { Fault }
 import ./times { Minute }
 import ./workbook { StepId, Workbook }
 
@@ -22,6 +23,11 @@ pub fn diary(book: Workbook, now: Minute) -> Text {
   }
 
   sections.join("\n")
+}
+
+pub fn faults(book: Workbook, found: [Fault]) -> Text {
+  "the workbook has {found.size.with_noun("problem", "problems")}"
+    + found.map(fault => "\n  {step_label(book, fault.id)} {fault.problem.message}").join("")
 }
 
 fn step_label(book: Workbook, id: StepId) -> Text {

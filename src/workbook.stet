@@ -78,3 +78,28 @@ pub fn Workbook.sessions_after(self, now: Minute) -> List<Session> {
 
   sessions.sorted_by(session => session.span.start)
 }
+
+pub fn Step.has_begun(self, now: Minute) -> Bool {
+  @mark != :unmarked or @sessions.any(span => span.start < now)
+}
+
+pub fn Step.minutes_to_book(self) -> Int {
+  if @mark == :done {
+    0
+  } else {
+    max(@minutes - @sessions.sum(span => span.end - span.start), 0)
+  }
+}
+
+pub fn Step.is_finished(self, now: Minute) -> Bool {
+  @minutes_to_book() == 0 and @sessions.all(span => span.end <= now)
+}
+
+// Whether the step has to be done by the garment's own maker.
+pub fn Garment.needs_maker(self, step: Step) -> Bool {
+  @has_one_maker and step.kind != :fitting and not step.is_for_anyone
+}
+
+pub fn Garment.maker(self) -> PersonId? {
+  @steps.first_where(step => @needs_maker(step) and step.worker is not none)?.worker
+}

@@ -1,0 +1,113 @@
+// Finds where a workbook breaks the shop's rules. This shares no scheduling code with the planner,
+// whose answers it judges.
+import ./times { Minute, Span }
+import ./workbook { Garment, Person, Step, StepId, Workbook }
+
+pub table Problem | message: Str {
+  unconfirmed     | "needs one 'booked' line for the whole fitting"
+  out_of_order    | "isn't booked in order with the garment's other steps"
+  begun_too_soon  | "has begun, but an earlier step isn't done"
+  late            | "ends after the garment was promised"
+  changed_maker   | "isn't with the garment's maker"
+  unskilled       | "is with someone who lacks the skill"
+  off_duty        | "is booked outside its craftsperson's hours"
+  double_booked   | "has its craftsperson or customer in two places at once"
+  short           | "doesn't have all of its minutes booked"
+}
+
+pub data Fault { id: StepId, problem: Problem }
+
+// Lists the first problem of each step that has one.
+pub fn faults(book: Workbook, now: Minute) -> List<Fault> {
+  var found = List<Fault>()
+  for index, garment in book.garments {
+    for step in 0..garment.steps.size {
+      id = StepId { garment: index, step }
+      if problem_with(book, id, now) is some(problem) { found.push(Fault { id, problem }) }
+    }
+  }
+
+  found
+}
+
+fn problem_with(book: Workbook, id: StepId, now: Minute) -> Problem? {
+  garment = book.garments[id.garment]
+  step = garment.steps[id.step]
+  if step.kind == :fitting and not is_confirmed(step) { return :unconfirmed }
+  if not is_in_order(garment.steps, id.step) { return :out_of_order }
+  if step.has_begun(now) and not garment.steps[..id.step].all(each => each.is_finished(now)) {
+    return :begun_too_soon
+  }
+
+  if step.sessions.any(span => span.end > garment.promise.deadline()) { return :late }
+  if not is_with_maker(garment, step) { return :changed_maker }
+  if not step.is_finished(now) and not has_skill(book.crew, step) { return :unskilled }
+  if not is_within_hours(book.crew, step, now) { return :off_duty }
+  if is_double_booked(book, id, now) { return :double_booked }
+
+  // This comes last, so that it means that nothing else is wrong with the step.
+  if step.minutes_to_book() > 0 { :short } else { none }
+}
+
+fn is_confirmed(fitting: Step) -> Bool {
+  fitting.mark == :done or (fitting.sessions.size == 1 and fitting.minutes_to_book() == 0)
+}
+
+fn is_in_order(steps: [Step], position: Size) -> Bool {
+  (every earlier in 0..position { ends_before(steps[earlier], steps[position]) })
+    and every later in position + 1..steps.size { ends_before(steps[position], steps[later]) }
+}
+
+fn ends_before(earlier: Step, later: Step) -> Bool {
+  earlier.sessions.all(first => later.sessions.all(second => first.end <= second.start))
+}
+
+fn is_with_maker(garment: Garment, step: Step) -> Bool {
+  not garment.needs_maker(step) or step.worker is none or step.worker == garment.maker()
+}
+
+fn has_skill(crew: [Person], step: Step) -> Bool {
+  worker = step.worker else return true
+  crew[worker].skills.has(step.skill)
+}
+
+// Hours change, so what's past isn't held to today's.
+fn is_within_hours(crew: [Person], step: Step, now: Minute) -> Bool {
+  worker = step.worker else return step.sessions.is_empty()
+  step.sessions.all(span => {
+    span.end <= now or is_on_duty(crew[worker], Span { start: max(span.start, now), end: span.end })
+  })
+}
+
+fn is_on_duty(person: Person, span: Span) -> Bool {
+  midnight = times.start_of_day(span.start)
+  hours = Span { start: span.start - midnight, end: span.end - midnight }
+  hours.end <= times.minutes_per_day
+    and person.hours[times.weekday(span.start)].any(shift => shift.covers(hours))
+    and not person.away.any(absence => absence.overlaps(span))
+}
+
+fn is_double_booked(book: Workbook, id: StepId, now: Minute) -> Bool {
+  own = book.garments[id.garment]
+  step = own.steps[id.step]
+  if overlaps_itself(step.sessions) { return true }
+  if step.sessions.all(span => span.end <= now) { return false }
+  any index, garment in book.garments {
+    any position, other in garment.steps {
+      (index != id.garment or position != id.step)
+        and (other.worker == step.worker
+          or (step.kind == :fitting
+            and other.kind == :fitting
+            and garment.customer == own.customer))
+        and overlap_after(step.sessions, other.sessions, now)
+    }
+  }
+}
+
+fn overlaps_itself(sessions: [Span]) -> Bool {
+  any later in 1..sessions.size { sessions[later - 1].end > sessions[later].start }
+}
+
+fn overlap_after(these: [Span], those: [Span], now: Minute) -> Bool {
+  these.any(a => those.any(b => a.overlaps(b) and a.end > now and b.end > now))
+}

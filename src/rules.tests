@@ -1,0 +1,65 @@
+import ./helpers { at, small_shop }
+import ./reading
+
+// The faults in a workbook, each as a step's name and its problem.
+fn faults_in(text: Str, now: Str = "07 09:00") -> List<Text> {
+  book = reading.read_workbook(text).book
+  faults(book, at(now)).map(fault => "{book.step(fault.id).name} {fault.problem.name}")
+}
+
+test "a sound workbook has no faults, at any time" {
+  expect faults_in(small_shop, each("01 00:00", "07 10:00", "08 15:10", "31 00:00")) == []
+}
+
+test "a garment has to reach its stage before its fitting" {
+  expect faults_in(small_shop.replace("07 14:00-15:00", "08 14:01-15:01"))
+    == ["baste out_of_order", "fitting 1 out_of_order"]
+  expect faults_in(small_shop.replace("14:00-15:00", "14:00-14:59")) == ["baste short"]
+  expect faults_in(small_shop.replace("30m, fitting", "30m, fitting\ndone Wong"))
+    == ["fitting 1 begun_too_soon"]
+}
+
+test "a fitting needs its time, and then all of its alteration minutes" {
+  expect faults_in(small_shop.replace("15:00-15:30", "15:00-15:29")) == ["fitting 1 unconfirmed"]
+  expect faults_in(small_shop.replace("15:30-17:30", "15:30-17:29")) == ["alterations 1 short"]
+  twice = "15:30-16:30\nbooked Chan, 2027-01-08 15:30-16:30"
+  expect faults_in(small_shop.replace("15:30-17:30", twice)) == ["alterations 1 double_booked"]
+}
+
+test "work may end at the promised time, and no later" {
+  promise = "collect 2027-01-11 12:00"
+  expect faults_in(small_shop.replace(promise, each("collect 2027-01-08 17:30", "ship 2027-01-08")))
+    == []
+  expect faults_in(small_shop.replace(promise, "collect 2027-01-08 17:29"))
+    == ["alterations 1 late"]
+  expect faults_in(small_shop.replace(promise, "ship 2027-01-07"))
+    == ["fitting 1 late", "alterations 1 late"]
+}
+
+test "a jacket can't change hands, but trousers can" {
+  with_lee = small_shop.replace("Chan, 2027-01-08 15:30-17:30", "Lee, 2027-01-11 09:00-11:00")
+  expect faults_in(with_lee) == ["alterations 1 changed_maker"]
+  expect faults_in(with_lee.replace("jacket", "trousers")) == []
+}
+
+test "skills and hours matter until the work is over" {
+  unskilled = small_shop.replace("skills cutting,", "skills")
+  expect faults_in(unskilled, "07 09:59") == ["cut unskilled"]
+  expect faults_in(unskilled, "07 10:00") == []
+
+  away = small_shop.replace("person Chan", "person Chan\naway 2027-01-07 11:00-11:01")
+  expect faults_in(away, "07 11:00") == ["baste off_duty"]
+  expect faults_in(away, "07 11:01") == []
+  expect faults_in(small_shop.replace("10:00-13:00", "10:00-13:01")) == ["baste off_duty"]
+}
+
+test "neither a craftsperson nor a customer can be in two places" {
+  cape = "garment cape\nship 2027-02-01\nstage cut, 1h, cutting\n"
+  expect faults_in("{small_shop}{cape}booked Wong, 2027-01-07 09:59-10:59")
+    == ["cut double_booked", "cut double_booked"]
+
+  fitted = "{cape}done Wong\nfitting 10m, coats\nbooked Chan, 2027-01-08 15:00-15:10\n"
+    + "alterations 1h, coats\nbooked Lee, 2027-01-11 09:00-10:00"
+  expect faults_in("{small_shop}{fitted}") == ["fitting 1 double_booked", "fitting 1 double_booked"]
+  expect faults_in("{small_shop}order Lau\n{fitted}") == []
+}
