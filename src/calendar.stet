@@ -1,0 +1,81 @@
+// When one craftsperson is free.
+import ./times { Minute, Span }
+import ./workbook { Person }
+
+// Free time is worked out from the weekly hours when it's asked for, so there's no horizon.
+pub type Calendar {
+  hours: [List<Span>; 7],
+  busy: List<Span>,  // Sorted, with no overlaps.
+}
+
+pub fn Calendar.new(person: Person, booked: [Span]) -> Calendar {
+  Calendar { hours: person.hours, busy: times.merged(person.away + booked) }
+}
+
+// The span has to be free.
+pub fn Calendar.reserve(edit self, span: Span) {
+  @busy.insert(@busy.partition_point(each => each.start < span.start), span)
+}
+
+// The earliest free minutes from `ready` on, for work that can be put down and picked up again.
+pub fn Calendar.sessions_for(self, minutes: Int, ready: Minute) -> List<Span>? {
+  require minutes > 0
+
+  var sessions = List<Span>(), left = minutes, from = ready
+  while left > 0 {
+    gap = try @next_gap(from)
+    session = Span { start: gap.start, end: min(gap.end, gap.start + left) }
+    sessions.push(session)
+    left -= session.minutes()
+    from = session.end
+  }
+
+  sessions
+}
+
+// The earliest unbroken stretch inside one of the sorted windows.
+pub fn Calendar.appointment_for(self, minutes: Int, ready: Minute, windows: [Span]) -> Span? {
+  for window in windows {
+    for gap in @gaps_in(Span { start: max(window.start, ready), end: window.end }) {
+      if gap.minutes() >= minutes { return Span { start: gap.start, end: gap.start + minutes } }
+    }
+  }
+
+  none
+}
+
+pub fn Calendar.gaps_in(self, window: Span) -> List<Span> {
+  var gaps = List<Span>(), from = window.start
+  while from < window.end {
+    gap = @next_gap(from) else break
+    if gap.start >= window.end { break }
+    gaps.push(Span { start: gap.start, end: min(gap.end, window.end) })
+    from = gap.end
+  }
+
+  gaps
+}
+
+fn Calendar.next_gap(self, ready: Minute) -> Span? {
+  var from = ready
+  loop {
+    shift = try @next_shift(from)
+    taken = @busy.get(@busy.partition_point(each => each.end <= shift.start)) else return shift
+    if shift.start < taken.start { return Span { ..shift, end: min(shift.end, taken.start) } }
+    from = taken.end
+  }
+}
+
+// What's left of the shift that's under way at `from`, or else the next one.
+fn Calendar.next_shift(self, from: Minute) -> Span? {
+  for days_ahead in 0..8 {
+    midnight = times.start_of_day(from) + days_ahead * times.minutes_per_day
+    if midnight >= times.end_of_calendar { break }
+    for shift in @hours[times.weekday(midnight)] {
+      rest = Span { start: max(from, midnight + shift.start), end: midnight + shift.end }
+      if rest.start < rest.end { return rest }
+    }
+  }
+
+  none
+}
