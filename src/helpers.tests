@@ -1,5 +1,6 @@
 // A small shop, and shorthand for the times of its week.
 import ./times { Minute, Span }
+import ./workbook { Workbook }
 
 // Reads a time in January 2027, such as "07 09:00". The 7th is a Thursday.
 pub fn at(text: Str) -> Minute {
@@ -32,3 +33,13 @@ pub const small_shop = """
         booked Chan, 2027-01-08 15:30-17:30
 
   """
+
+pub fn without_bookings(text: Str) -> Text { text.replace("booked", "# booked") }
+
+// Every session as a line such as "Wong 07 09:00-10:00 cut", earliest first.
+pub fn sessions_in(book: Workbook) -> List<Text> {
+  book.sessions_after(0).map(session => {
+    day = times.date_text(session.span.start).trim_prefix("2027-01-")
+    "{book.crew[session.worker].name} {day} {session.span.hours_text()} {book.step(session.id).name}"
+  })
+}

@@ -34,6 +34,19 @@ pub fn merged(spans: [Span]) -> List<Span> {
   joined
 }
 
+// What's left of the spans once `taken` is cut out of them.
+pub fn without(spans: [Span], taken: Span) -> List<Span> {
+  var rest = List<Span>()
+  for span in spans {
+    if span.start < taken.start { rest.push(Span { ..span, end: min(span.end, taken.start) }) }
+    if taken.end < span.end {
+      rest.push(Span { ..span, start: max(span.start, taken.end) })
+    }
+  }
+
+  rest
+}
+
 pub fn start_of_day(minute: Minute) -> Minute {
   minute.floor_div(minutes_per_day) * minutes_per_day
 }

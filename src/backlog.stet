@@ -1,0 +1,178 @@
+// The work in a workbook that has no time yet, and how to lay it out in a given sequence.
+import ./calendar { Calendar }
+import ./times { Minute, Span }
+import ./workbook { Garment, Person, PersonId, Step, StepId, Workbook }
+
+// The unbooked minutes of one step.
+pub data Job {
+  id: StepId,
+  minutes: Int,
+  is_fitting: Bool,
+  needs_maker: Bool,
+  candidates: List<PersonId>,
+  earliest: Minute,  // When the garment's booked work before this job ends.
+  latest: Minute,  // When its next booked step starts, or it's promised, or its customer has gone.
+}
+
+pub type Backlog {
+  pub readonly jobs: List<Job>,     // Each garment's jobs are together, and in order.
+  pub readonly visits: List<Span>,  // When the customer can come for the unbooked fittings.
+  calendars: List<Calendar>,
+}
+
+// The choices that decide a layout.
+pub data Strategy {
+  sequence: List<Size>,        // Which job picks its time first. A garment's jobs stay in order.
+  preferred: List<PersonId?>,  // By job. Without a preference, it goes to whoever ends it soonest.
+}
+
+pub data Placement { job: Size, worker: PersonId, ready: Minute, end: Minute, sessions: List<Span> }
+
+// The placements are in the strategy's sequence. Only a layout with no lateness can be booked.
+pub data Layout { placements: List<Placement>, lateness: Int }
+
+pub fn Backlog.new(book: Workbook, visits: [Span], now: Minute) -> Backlog {
+  sessions = book.sessions_after(now)
+  calendars = List.filled_by(book.crew.size, worker => {
+    Calendar(
+      book.crew[worker],
+      sessions.filter(each => each.worker == worker).map(each => each.span),
+    )
+  })
+
+  unbooked = book.step_ids().filter(id => book.step(id).minutes_to_book() > 0)
+  last_visit = visits.last()?.end else now
+  Backlog { jobs: unbooked.map(id => job_for(book, id, last_visit, now)), visits, calendars }
+}
+
+fn job_for(book: Workbook, id: StepId, last_visit: Minute, now: Minute) -> Job {
+  garment = book.garments[id.garment]
+  step = garment.steps[id.step]
+  is_fitting = step.kind == :fitting
+  var earliest = now, latest = garment.promise.deadline()
+  if is_fitting { latest = min(latest, last_visit) }
+  for position, other in garment.steps {
+    for span in other.sessions {
+      if position <= id.step {
+        earliest = max(earliest, span.end)
+      } else {
+        latest = min(latest, span.start)
+      }
+    }
+  }
+
+  Job {
+    id,
+    minutes: step.minutes_to_book(),
+    is_fitting,
+    needs_maker: garment.needs_maker(step),
+    candidates: candidates_for(book.crew, garment, step),
+    earliest,
+    latest,
+  }
+}
+
+// Those with the fewest skills come first, so that a tie leaves the more versatile people free.
+fn candidates_for(crew: [Person], garment: Garment, step: Step) -> List<PersonId> {
+  if step.worker is some(worker) { return [worker] }
+  if garment.needs_maker(step) and garment.maker() is some(maker) {
+    return if crew[maker].skills.has(step.skill) { [maker] } else { [] }
+  }
+
+  var skills: List<Text> = [step.skill]
+  if garment.needs_maker(step) {
+    skills = garment.steps.filter(each => garment.needs_maker(each)).map(each => each.skill)
+  }
+
+  var able = List<PersonId>()
+  for worker, person in crew {
+    if skills.all(skill => person.skills.has(skill)) { able.push(worker) }
+  }
+
+  able.sorted_by(worker => crew[worker].skills.size)
+}
+
+// Gives each job in turn the earliest time that's left. Returns none if nobody can ever do one of
+// them, or as soon as they're late by more than `max_lateness` minutes in all.
+pub fn Backlog.lay_out(self, strategy: Strategy, max_lateness: Int = Int.max_value()) -> Layout? {
+  var calendars = copy @calendars, visits = copy @visits
+  var ready = @jobs.map(job => job.earliest), makers = Map<Size, PersonId>()
+  var layout = Layout { placements: [], lateness: 0 }
+  for index in strategy.sequence {
+    job = @jobs[index]
+    var chosen = strategy.preferred[index]
+    if job.needs_maker and makers.get(job.id.garment) is some(maker) { chosen = maker }
+    placement = try @place(index, chosen, ready[index], calendars, visits)
+    layout.lateness += max(placement.end - job.latest, 0)
+    if layout.lateness > max_lateness { return none }
+
+    for span in placement.sessions {
+      calendars[placement.worker].reserve(span)
+      if job.is_fitting { visits = times.without(visits, span) }
+    }
+
+    if job.needs_maker { makers[job.id.garment] = placement.worker }
+    if @has_successor(index) { ready[index + 1] = max(ready[index + 1], placement.end) }
+    layout.placements.push(placement)
+  }
+
+  layout
+}
+
+// A job that would be late even if its garment had first call on all of the free time.
+pub fn Backlog.hopeless_job(self) -> StepId? {
+  var ready = @jobs.map(job => job.earliest)
+  for index, job in @jobs {
+    placement = @place(index, none, ready[index], @calendars, @visits) else return job.id
+    if placement.end > job.latest { return job.id }
+    if @has_successor(index) { ready[index + 1] = max(ready[index + 1], placement.end) }
+  }
+
+  none
+}
+
+pub fn Backlog.has_successor(self, index: Size) -> Bool {
+  @jobs.get(index + 1) is some(next) and next.id.garment == @jobs[index].id.garment
+}
+
+fn Backlog.place(
+  self,
+  index: Size,
+  chosen: PersonId?,
+  ready: Minute,
+  calendars: [Calendar],
+  visits: [Span],
+) -> Placement? {
+  job = @jobs[index]
+  var best: Placement? = none
+  for worker in job.candidates {
+    if chosen is not none and chosen != worker { continue }
+    var placement = Placement { job: index, worker, ready, end: ready, sessions: [] }
+    if not job.is_fitting {
+      placement.sessions = calendars[worker].sessions_for(job.minutes, ready) else continue
+      placement.end = placement.sessions[placement.sessions.size - 1].end
+    } else if calendars[worker].appointment_for(job.minutes, ready, visits) is some(span) {
+      placement.sessions = [span]
+      placement.end = span.end
+    } else {
+      // A missed fitting counts as late, and later if it was ready later, to guide the search.
+      placement.end = max(ready, job.latest) + job.minutes
+    }
+
+    if not (best is some(other) and other.end <= placement.end) { best = placement }
+  }
+
+  best
+}
+
+// Writes a layout into the workbook that this backlog was made from.
+pub fn Backlog.book_into(self, edit book: Workbook, layout: Layout) {
+  require layout.lateness == 0
+
+  for placement in layout.placements {
+    id = @jobs[placement.job].id
+    edit step = book.garments[id.garment].steps[id.step]
+    step.worker = placement.worker
+    step.sessions.extend(placement.sessions)
+  }
+}
