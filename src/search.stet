@@ -1,0 +1,168 @@
+// Looks for a layout in which nothing is late. This is job-shop scheduling, for which no exact
+// method is quick, so it improves a good guess by trial and error, and starts again if it gets
+// stuck.
+import random
+import ./backlog { Backlog, Job, Layout, Placement, Strategy }
+import ./times { Minute, Span }
+import ./workbook { Workbook }
+
+// The effort is counted in trials and the seed is fixed, so a question always gets the same answer.
+const starts = 10
+const trials_per_start = 200
+const seed = 1
+
+// Books all of the draft's unbooked work, and leaves the rest alone. `hint` is the same workbook
+// with some or all of that work booked, in a way that's worth staying close to.
+pub fn complete(take draft: Workbook, visits: [Span], now: Minute, hint: Workbook) -> Workbook? {
+  work = Backlog(draft, visits, now)
+  if work.hopeless_job() is not none { return none }
+  guesses = [as_in_hint(work, hint), most_urgent_first(work)]
+  var rng = random.new(seed)
+  for start in 0..starts {
+    layout = improve(work, guesses[start % 2], edit rng) else continue
+    work.book_into(edit draft, layout)
+    return draft
+  }
+
+  none
+}
+
+fn most_urgent_first(work: Backlog) -> Strategy {
+  Strategy {
+    sequence: sequence_by(work, due_times(work)),
+    preferred: List.filled(work.jobs.size, none),
+  }
+}
+
+// If the hint fits, so does this: jobs that pick in the order in which they ended end no later.
+fn as_in_hint(work: Backlog, hint: Workbook) -> Strategy {
+  var ends = due_times(work)
+  for index, job in work.jobs {
+    if hint.step(job.id).sessions.last() is some(span) { ends[index] = min(span.end, job.latest) }
+  }
+
+  preferred = work.jobs.map(job => {
+    if hint.step(job.id).worker is some(worker) and job.candidates.has(worker) {
+      some(worker)
+    } else {
+      none
+    }
+  })
+
+  Strategy { sequence: sequence_by(work, ends), preferred }
+}
+
+// Roughly when each job has to end, to leave time for the ones after it.
+fn due_times(work: Backlog) -> List<Minute> {
+  var due = work.jobs.map(job => job.latest)
+  for index, job in reverse work.jobs {
+    if work.has_successor(index) {
+      // The work is doubled to allow for nights and other jobs.
+      due[index] = min(due[index], due[index + 1] - 2 * work.jobs[index + 1].minutes)
+    }
+
+    if job.is_fitting and work.visits.last_where(each => each.start < due[index]) is some(visit) {
+      due[index] = min(due[index], visit.end)
+    }
+  }
+
+  due
+}
+
+fn sequence_by(work: Backlog, take due: List<Minute>) -> List<Size> {
+  for index in reverse 0..due.size {
+    if work.has_successor(index) { due[index] = min(due[index], due[index + 1]) }
+  }
+
+  List.filled_by(due.size, index => Size(index)).sorted_by(index => due[index])
+}
+
+// Keeps each change that makes things no worse, until nothing is late.
+fn improve(work: Backlog, take strategy: Strategy, edit rng: random.Rng) -> Layout? {
+  var layout = try work.lay_out(strategy)
+  for _ in 0..trials_per_start {
+    if layout.lateness == 0 { break }
+    var trial = copy strategy
+    loop {
+      change(edit trial, work, layout, edit rng)
+
+      // Some changes only help together, as when two people swap jobs.
+      if rng.chance(0.3) { break }
+    }
+
+    layout = work.lay_out(trial, max_lateness: layout.lateness) else continue
+    strategy = trial
+  }
+
+  if layout.lateness == 0 { layout } else { none }
+}
+
+// Helps one job: by letting it pick before a job that's in its way, or by reassigning either.
+fn change(edit strategy: Strategy, work: Backlog, layout: Layout, edit rng: random.Rng) {
+  position = pick_held_up(work, layout, edit rng)
+  held_up = layout.placements[position]
+  obstacles = layout.placements[..position].filter_map(other => {
+    if is_in_the_way(work, other, held_up) { some(other.job) } else { none }
+  })
+
+  obstacle =
+    rng.choice(obstacles) else return reassign(edit strategy, work.jobs, held_up.job, edit rng)
+  match rng.below(4) {
+    0 => reassign(edit strategy, work.jobs, held_up.job, edit rng)
+    1 => reassign(edit strategy, work.jobs, obstacle, edit rng)
+    else => overtake(edit strategy.sequence, work.jobs, held_up.job, obstacle, edit rng)
+  }
+}
+
+// Returns the position of a job that's no later in the sequence than some late one. It's usually of
+// the same garment, but a job of another can be what holds up an obstacle.
+fn pick_held_up(work: Backlog, layout: Layout, edit rng: random.Rng) -> Size {
+  placements = layout.placements
+  positions = List.filled_by(placements.size, at => Size(at))
+  late = rng.choice(
+    positions.filter(at => placements[at].end > work.jobs[placements[at].job].latest)
+  ) else panic("a layout with lateness has a late job")
+  if rng.chance(0.2) { return rng.below(late + 1) }
+
+  garment = work.jobs[placements[late].job].id.garment
+  rng.choice(
+    positions[..late + 1].filter(at => work.jobs[placements[at].job].id.garment == garment)
+  ) else panic("the late job is of its own garment")
+}
+
+fn is_in_the_way(work: Backlog, other: Placement, held_up: Placement) -> Bool {
+  job = work.jobs[held_up.job]
+  other_job = work.jobs[other.job]
+  other_job.id.garment != job.id.garment
+    and other.end > held_up.ready
+    and (job.candidates.has(other.worker) or (job.is_fitting and other_job.is_fitting))
+}
+
+fn reassign(edit strategy: Strategy, jobs: [Job], index: Size, edit rng: random.Rng) {
+  job = jobs[index]
+  worker = if rng.chance(0.2) { none } else { rng.choice(job.candidates) }
+  strategy.preferred[index] = worker
+  if not job.needs_maker { return }
+  for at, other in jobs {
+    if other.needs_maker and other.id.garment == job.id.garment { strategy.preferred[at] = worker }
+  }
+}
+
+// Brings `job` forward past `obstacle`, or sends that back past it. Whichever moves takes along its
+// garment's jobs in between, so that they stay in order.
+fn overtake(
+  edit sequence: List<Size>,
+  jobs: [Job],
+  job: Size,
+  obstacle: Size,
+  edit rng: random.Rng,
+) {
+  from = sequence.find(obstacle) else panic("every job is in the sequence")
+  to = sequence.find(job) else panic("every job is in the sequence")
+  if from > to { return }  // An earlier change in this trial has done it.
+  if rng.chance(0.5) {
+    sequence[from..to + 1].sort_by(each => jobs[each].id.garment != jobs[job].id.garment)
+  } else {
+    sequence[from..to + 1].sort_by(each => jobs[each].id.garment == jobs[obstacle].id.garment)
+  }
+}
