@@ -83,6 +83,8 @@ pub fn Step.has_begun(self, now: Minute) -> Bool {
   @mark != :unmarked or @sessions.any(span => span.start < now)
 }
 
+pub fn Step.can_move(self, now: Minute) -> Bool { @kind != :fitting and not @has_begun(now) }
+
 pub fn Step.minutes_to_book(self) -> Int {
   if @mark == :done {
     0
@@ -102,4 +104,13 @@ pub fn Garment.needs_maker(self, step: Step) -> Bool {
 
 pub fn Garment.maker(self) -> PersonId? {
   @steps.first_where(step => @needs_maker(step) and step.worker is not none)?.worker
+}
+
+// Takes a step out of the diary, to be booked again. A jacket that's begun keeps its maker.
+pub fn Workbook.release(edit self, id: StepId, now: Minute) {
+  edit garment = @garments[id.garment]
+  keeps_maker =
+    garment.needs_maker(garment.steps[id.step]) and garment.steps.any(step => step.has_begun(now))
+  garment.steps[id.step].worker = if keeps_maker { garment.maker() } else { none }
+  garment.steps[id.step].sessions.clear()
 }

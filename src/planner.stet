@@ -1,0 +1,93 @@
+// Books a workbook's unbooked work, and moves other jobs only where it has to.
+import ./rules { Fault }
+import ./search
+import ./times { Minute, Span }
+import ./workbook { Promise, StepId, Workbook }
+import ./backlog { Backlog }
+
+// What a plan has to achieve, and what it may use.
+pub data Terms {
+  movable: List<StepId> = [],
+  visits: List<Span> = [],       // When a new order's fittings may be held.
+  promises: List<Promise> = [],  // For a new order's garments, which are the workbook's last.
+}
+
+// Holds the last terms that could be met, and their plan. Callers improve it by trying harder ones.
+pub type Planner {
+  base: Workbook,
+  now: Minute,
+  pub readonly terms: Terms,
+  pub readonly plan: Workbook,
+}
+
+// Why the promises that are already in a workbook can't be kept.
+pub type Unworkable =
+  | faults(List<Fault>)  // Moving jobs can't mend these.
+  | no_time_for(StepId)
+  | too_much_work
+
+pub fn Planner.new(base: Workbook, now: Minute) -> Planner {
+  Planner { base, now, terms: Terms {}, plan: base }
+}
+
+// Adopts the terms if a plan is found for them.
+pub fn Planner.attempt(edit self, terms: Terms) -> Bool {
+  var draft = copy @base
+  for id in terms.movable { draft.release(id, @now) }
+  first_new = draft.garments.size - terms.promises.size
+  for index, promise in terms.promises { draft.garments[first_new + index].promise = promise }
+
+  @plan = search.complete(draft, terms.visits, @now, hint: @plan) else return false
+  @terms = terms
+  true
+}
+
+// Tries the gaps in the diary first, and then lets every unstarted job move.
+pub fn Planner.make_room(edit self, terms: Terms) -> Bool {
+  movable = @base.step_ids().filter(id => {
+    @base.step(id).can_move(@now) and not @base.step(id).sessions.is_empty()
+  })
+
+  @attempt(Terms { ..terms, movable: [] })
+    or (not movable.is_empty() and @attempt(Terms { ..terms, movable }))
+}
+
+// Returns each job that needn't have moved to its own place. The latest go first, since they're the
+// least likely to be in the way, and the rest then have less to search.
+pub fn Planner.put_jobs_back(edit self) {
+  @put_back(@terms.movable.sorted_by(id => -@base.step(id).sessions[0].start))
+}
+
+fn Planner.put_back(edit self, jobs: [StepId]) {
+  if jobs.is_empty() { return }
+  returning = Set.of(jobs)
+  movable = @terms.movable.filter(id => not returning.has(id))
+  if @attempt(Terms { ..@terms, movable }) or jobs.size == 1 { return }
+  @put_back(jobs[..jobs.size / 2])
+  @put_back(jobs[jobs.size / 2..])
+}
+
+// Books whatever work has no time, or is unstarted and has a time that can't stand.
+pub fn replan(take book: Workbook, now: Minute) -> Workbook {
+  faults = rules.faults(book, now)
+  if faults.is_empty() { return book }
+  for fault in faults {
+    if fault.problem != :short and book.step(fault.id).can_move(now) { book.release(fault.id, now) }
+  }
+
+  lasting = rules.faults(book, now).filter(fault => fault.problem != :short)
+  if not lasting.is_empty() { fail Unworkable.faults(lasting) }
+
+  var planner = Planner(book, now)
+  if not planner.make_room(Terms {}) { fail why_unworkable(book, now) }
+  planner.put_jobs_back()
+  planner.plan
+}
+
+fn why_unworkable(take book: Workbook, now: Minute) -> Unworkable {
+  for id in book.step_ids() {
+    if book.step(id).can_move(now) { book.release(id, now) }
+  }
+
+  if Backlog(book, [], now).hopeless_job() is some(id) { :no_time_for(id) } else { :too_much_work }
+}

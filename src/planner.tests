@@ -1,0 +1,52 @@
+import ./helpers { at, sessions_in, small_shop }
+import ./reading
+
+fn replanned(text: Str, now: Str = "07 09:00") -> List<Text> {
+  sessions_in(replan(reading.read_workbook(text).book, at(now)))
+}
+
+fn with_chan_away(when: Str) -> Text {
+  small_shop.replace("person Chan", "person Chan\naway {when}")
+}
+
+test "a sound workbook is left as it is" {
+  expect replanned(small_shop, "04 09:00") == sessions_in(reading.read_workbook(small_shop).book)
+}
+
+test "only the job that's in the way moves" {
+  urgent = "garment cape\ncollect 2027-01-07 09:30\nstage chalk, 30m, cutting"
+  expect replanned(small_shop.replace("07 10:00-13:00", "07 15:00-18:00") + urgent) == [
+    "Wong 07 09:00-09:30 chalk",
+    "Wong 07 09:30-10:30 cut",
+    "Chan 07 14:00-15:00 baste",
+    "Chan 07 15:00-18:00 baste",
+    "Wong 08 15:00-15:30 fitting 1",
+    "Chan 08 15:30-17:30 alterations 1",
+  ]
+}
+
+test "a jacket changes maker as a whole, and only until it's cut" {
+  text = with_chan_away("2027-01-08 to 2027-01-15")
+  expect replanned(text) == [
+    "Wong 07 09:00-10:00 cut",
+    "Lee 07 10:00-13:00 baste",
+    "Lee 08 09:00-10:00 baste",
+    "Wong 08 15:00-15:30 fitting 1",
+    "Lee 11 09:00-11:00 alterations 1",
+  ]
+  expect replanned(text, "07 09:01") fails :no_time_for(StepId { garment: 0, step: 3 })
+}
+
+test "neither a fitting nor work that has begun is moved to mend a workbook" {
+  expect replanned(small_shop.replace("person Wong", "person Wong\naway 2027-01-08")) fails :faults(
+    [Fault { problem: :off_duty, .. }]
+  )
+  expect replanned(with_chan_away("2027-01-07 14:00-15:00"), "07 11:00") fails :faults([
+    Fault { problem: :off_duty, .. },
+  ])
+}
+
+test "promises that can't all be kept are refused" {
+  cape = "collect 2027-01-07 10:00\nstage cut, 1h, cutting\n"
+  expect replanned("{small_shop}garment one\n{cape}garment two\n{cape}") fails :too_much_work
+}
