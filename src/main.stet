@@ -4,11 +4,13 @@ import io
 import system
 import zone
 import ./lines { Mistake }
+import ./planner
 import ./reading { WorkbookFile }
 import ./report
 import ./rules
 import ./times { Minute }
 import ./workbook { Workbook }
+import ./writing
 
 // Fits a visitor's order into a tailor's workbook, and says what can be promised before departure.
 data Options {
@@ -17,8 +19,9 @@ data Options {
 }
 
 type Command =
-  | check(workbook: cli.File)  // say whether the workbook keeps its promises
-  | diary(workbook: cli.File)  // list each craftsperson's bookings
+  | replan(workbook: cli.File)  // book work that has no time, or a time that can't stand
+  | check(workbook: cli.File)   // say whether the workbook keeps its promises
+  | diary(workbook: cli.File)   // list each craftsperson's bookings
 
 type TimeText = Text where times.parse_minute(it) is not none, "must be like \"2027-01-07 09:00\""
 
@@ -29,6 +32,9 @@ table Outcome | exit_code: u8 {
   bad_input   | 2
   not_written | 3
 }
+
+// What to print about a plan, and the workbook's text with that plan in it.
+data Revision { report: Text, text: Text }
 
 type Failure { outcome: Outcome, message: Text }
 
@@ -49,16 +55,44 @@ fn main() -> u8 {
 fn run(options: Options) -> Text {
   now = shop_time(options.now)
   match options.command {
+    :replan(file) => update(file, text => replan(file, text, now))
     :check(file) => check_workbook(parse_workbook(file, read_text(file)).book, now)
     :diary(file) => report.diary(parse_workbook(file, read_text(file)).book, now)
   }
 }
 
+fn replan(file: cli.File, text: Str, now: Minute) -> Revision {
+  before = parse_workbook(file, text)
+  plan = settle(before.book, now)
+  Revision {
+    report: report.moves(before.book, plan),
+    text: writing.revise(text, before, plan, now),
+  }
+}
+
+fn settle(book: Workbook, now: Minute) -> Workbook {
+  planner.replan(book, now) catch reason { fail refusal(report.unworkable(book, reason)) }
+}
+
+// Saves a revision, and returns its report. Other runs wait, so two can't book the same free time.
+fn update(file: cli.File, revise: readonly fn(Str) -> Revision fails Failure) -> Text {
+  name = file.path().display()
+  var output = ""
+  io.update(file.path(), contents => {
+    bytes = contents else fail bad_input("{name}: no such file or folder")
+    revision = revise(bytes.utf8() else fail bad_input("{name}: it isn't UTF-8 text"))
+    output = revision.report
+    copy revision.text.bytes
+  }) catch io.Error(e) {
+    fail Failure { outcome: :not_written, message: "the workbook may not have been saved: {e}" }
+  }
+
+  output
+}
+
 fn check_workbook(book: Workbook, now: Minute) -> Text {
   faults = rules.faults(book, now)
-  if not faults.is_empty() {
-    fail Failure { outcome: :refused, message: report.faults(book, faults) }
-  }
+  if not faults.is_empty() { fail refusal(report.faults(book, faults)) }
 
   "All of the work is booked, and every promise is kept.\n"
 }
@@ -86,5 +120,7 @@ fn parse_workbook(file: cli.File, text: Str) -> WorkbookFile {
 fn mistake_in(file: cli.File, mistake: Mistake) -> Failure {
   bad_input("{file.path().display()}:{mistake.line}: {mistake.message}")
 }
+
+fn refusal(message: Str) -> Failure { Failure { outcome: :refused, message } }
 
 fn bad_input(message: Str) -> Failure { Failure { outcome: :bad_input, message } }

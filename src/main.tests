@@ -1,5 +1,5 @@
 // These tests run the real main on a simulated machine.
-import server/scenarios { CommandResult, run_command, start_command, write_file }
+import server/scenarios { CommandResult, read_file, run_command, start_command, write_file }
 import ./helpers { small_shop }
 
 const thursday = "--now '2027-01-07 09:00'"
@@ -37,6 +37,28 @@ test "check passes a sound workbook, and lists the problems of another" with sce
 
       """
     expect run_command("check shop {thursday}") == CommandResult { exit_code: 1, stderr }
+  })
+}
+
+test "replan saves its moves, and leaves a workbook that it can't mend" with scenarios {
+  with_shop(() => {
+    away = small_shop.replace("person Chan", "person Chan\naway 2027-01-08 17:00-18:00")
+    write_file("shop", away)
+    expect run_command("replan shop {thursday}").stdout == """
+      Jobs that move
+        Harris, tweed jacket: alterations 1  was  Fri 2027-01-08 15:30 to 17:30, Chan
+                                             now  Fri 2027-01-08 15:30 to Sat 2027-01-09 09:30, Chan
+
+      """
+    expect run_command("check shop {thursday}").exit_code == 0
+    expect run_command("replan shop {thursday}").stdout == "No existing job moves.\n"
+
+    too_long = small_shop.replace("2h, coats", "20h, coats")
+    write_file("shop", too_long)
+    stderr = "fittings: nobody who may do it has time for Harris, tweed jacket: alterations 1\n"
+    expect run_command("replan shop {thursday}") == CommandResult { exit_code: 1, stderr }
+    expect read_file("shop") == too_long
+    expect run_command("replan lost {thursday}").exit_code == 2 and read_file("lost") is none
   })
 }
 

@@ -1,8 +1,9 @@
 // What the commands print.
 import unicode
+import ./planner { Unworkable }
 import ./rules { Fault }
 import ./times { Minute }
-import ./workbook { StepId, Workbook }
+import ./workbook { Step, StepId, Workbook }
 
 // Each craftsperson's bookings from now on.
 pub fn diary(book: Workbook, now: Minute) -> Text {
@@ -28,6 +29,36 @@ pub fn diary(book: Workbook, now: Minute) -> Text {
 pub fn faults(book: Workbook, found: [Fault]) -> Text {
   "the workbook has {found.size.with_noun("problem", "problems")}"
     + found.map(fault => "\n  {step_label(book, fault.id)} {fault.problem.message}").join("")
+}
+
+pub fn unworkable(book: Workbook, reason: Unworkable) -> Text {
+  match reason {
+    :faults(found) => faults(book, found)
+    :no_time_for(id) => "nobody who may do it has time for {step_label(book, id)}"
+    :too_much_work =>
+      "no way was found to keep all of the promises that are already in the workbook"
+  }
+}
+
+// The steps of `before` that the plan books differently.
+pub fn moves(before: Workbook, plan: Workbook) -> Text {
+  var rows = List<List<Text>>()
+  for id in before.step_ids().filter(each => before.step(each) != plan.step(each)) {
+    rows.push([step_label(before, id), "was", booking_label(before, before.step(id))])
+    rows.push(["", "now", booking_label(plan, plan.step(id))])
+  }
+
+  if rows.is_empty() { "No existing job moves.\n" } else { section("Jobs that move", rows) }
+}
+
+// Who does a step, and when it starts and ends.
+fn booking_label(book: Workbook, step: Step) -> Text {
+  (some(worker), some(first), some(last)) =
+    (step.worker, step.sessions.first(), step.sessions.last()) else return "not booked"
+  start = times.minute_label(first.start)
+  is_one_day = times.start_of_day(first.start) == times.start_of_day(last.start)
+  last_day = if is_one_day { "" } else { "{times.day_label(last.start)} " }
+  "{start} to {last_day}{last.end_text()}, {book.crew[worker].name}"
 }
 
 fn step_label(book: Workbook, id: StepId) -> Text {

@@ -111,3 +111,30 @@ fn overlaps_itself(sessions: [Span]) -> Bool {
 fn overlap_after(these: [Span], those: [Span], now: Minute) -> Bool {
   these.any(a => those.any(b => a.overlaps(b) and a.end > now and b.end > now))
 }
+
+// Whether `after` differs from `before` only by new garments, and by work that was free to move or
+// had no time yet.
+pub fn keeps_commitments(before: Workbook, after: Workbook, now: Minute) -> Bool {
+  after.crew == before.crew
+    and after.garments.size >= before.garments.size
+    and every index, garment in before.garments {
+      keeps_garment(garment, after.garments[index], now)
+    }
+}
+
+fn keeps_garment(before: Garment, after: Garment, now: Minute) -> Bool {
+  is_begun = before.steps.any(step => step.has_begun(now))
+  after == Garment { ..before, steps: after.steps }
+    and after.steps.size == before.steps.size
+    and (every position, step in before.steps { keeps_step(step, after.steps[position], now) })
+    and (not is_begun or before.maker() is none or after.maker() == before.maker())
+}
+
+fn keeps_step(before: Step, after: Step, now: Minute) -> Bool {
+  if after != (Step { ..before, worker: after.worker, sessions: after.sessions }) { return false }
+  if before.kind != :fitting and not before.has_begun(now) { return true }
+  if before.kind == :fitting or before.minutes_to_book() == 0 { return after == before }
+
+  // Work that has begun and is short of time may be given more.
+  after.worker == before.worker and before.sessions.all(span => after.sessions.has(span))
+}

@@ -63,3 +63,26 @@ test "neither a craftsperson nor a customer can be in two places" {
   expect faults_in("{small_shop}{fitted}") == ["fitting 1 double_booked", "fitting 1 double_booked"]
   expect faults_in("{small_shop}order Lau\n{fitted}") == []
 }
+
+fn may_change(from: Str, to: Str, now: Str = "07 09:00") -> Bool {
+  after = reading.read_workbook(small_shop.replace(from, to)).book
+  keeps_commitments(reading.read_workbook(small_shop).book, after, at(now))
+}
+
+test "a change can't touch a promise, a fitting or the work that's needed" {
+  expect not may_change(
+    "collect 2027-01-11 12:00",
+    each("collect 2027-01-11 12:01", "ship 2027-01-11"),
+  )
+  expect not may_change("08 15:00-15:30", "08 14:00-14:30")
+  expect not may_change("Wong, 2027-01-08", "Lee, 2027-01-08")
+  expect not may_change("alterations 2h", "alterations 1h")
+  expect not may_change("Mon-Fri", "Mon-Sat")
+}
+
+test "a job may move until it begins, and a jacket's maker may change until any step does" {
+  expect may_change("07 14:00-15:00", "07 15:00-16:00", "07 10:00")
+  expect not may_change("07 14:00-15:00", "07 15:00-16:00", "07 10:01")
+  expect may_change("booked Chan", "booked Lee", "07 09:00")
+  expect not may_change("booked Chan", "booked Lee", "07 09:01")
+}

@@ -145,9 +145,9 @@ pub fn minute_label(minute: Minute) -> Text {
 }
 
 // "09:00-13:00"
-pub fn Span.hours_text(self) -> Text {
-  "{clock_text(@start - start_of_day(@start))}-{clock_text(@end - start_of_day(@end - 1))}"
-}
+pub fn Span.hours_text(self) -> Text { "{clock_text(@start - start_of_day(@start))}-{@end_text()}" }
+
+pub fn Span.end_text(self) -> Text { clock_text(@end - start_of_day(@end - 1)) }
 
 pub fn length_text(minutes: Int) -> Text {
   if minutes % 60 == 0 { "{minutes / 60}h" } else { "{minutes}m" }

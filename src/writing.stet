@@ -1,0 +1,37 @@
+// Writes a plan into a workbook's text. The tailor's other lines, and comments, stay as they are.
+import ./reading { StepLines, WorkbookFile }
+import ./rules
+import ./times { Minute }
+import ./workbook { Person, Step, Workbook }
+
+// The text to save. It's read back and checked first, so that no slip in the planner or in this
+// module can be offered to a customer, or reach the file.
+pub fn revise(text: Str, file: WorkbookFile, plan: Workbook, now: Minute) -> Text {
+  revised = with_plan(text, file, plan)
+  saved = reading.read_workbook(revised).book catch _ { panic("the new workbook can't be read") }
+  if saved != plan { panic("the new workbook differs from the plan") }
+  if not rules.faults(saved, now).is_empty() { panic("the plan breaks one of the shop's rules") }
+  if not rules.keeps_commitments(file.book, saved, now) { panic("the plan breaks a commitment") }
+  revised
+}
+
+fn with_plan(text: Str, file: WorkbookFile, plan: Workbook) -> Text {
+  // For each of the text's lines, the lines that take its place.
+  var output: List<List<Text>> = text.lines().map(line => List<Text>.filled(1, line))
+  for id in file.book.step_ids() {
+    if plan.step(id) == file.book.step(id) { continue }
+    StepLines { heading, booked } = file.step_lines[id.garment][id.step]
+    for number in booked { output[number - 1].clear() }
+    output[heading - 1].append(booked_lines(plan.step(id), plan.crew))
+  }
+
+  newline = if text.contains("\r\n") { "\r\n" } else { "\n" }
+  output.flat_map(group => group.map(line => "{line}{newline}")).join("")
+}
+
+fn booked_lines(step: Step, crew: [Person]) -> List<Text> {
+  worker = step.worker else panic("every step of a plan has its craftsperson")
+  step.sessions.map(span => {
+    "      booked {crew[worker].name}, {times.date_text(span.start)} {span.hours_text()}"
+  })
+}
