@@ -43,3 +43,21 @@ pub fn sessions_in(book: Workbook) -> List<Text> {
     "{book.crew[session.worker].name} {day} {session.span.hours_text()} {book.step(session.id).name}"
   })
 }
+
+pub const jacket_pattern = """
+  pattern jacket
+    stage cut, 1h, cutting, anyone
+    stage baste, 3h, coats
+    fitting 30m, fitting
+    alterations 2h, coats
+
+  """
+
+pub const small_order = """
+  order Okafor
+    departs 2027-01-09 20:00
+    available 2027-01-08 10:00-12:00
+    available 2027-01-09 10:00-12:00
+    garment navy jacket
+
+  """

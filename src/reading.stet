@@ -1,24 +1,30 @@
 // Reads the files that the tailor writes. README.md describes them.
 import unicode
-import ./lines { Block, Line }
-import ./times { Span }
-import ./workbook { Garment, Kind, Person, PersonId, Promise, Step, Workbook }
+import ./lines { Block, Line, Mistake }
+import ./times { Minute, Span }
+import ./workbook { Garment, Kind, Order, Pattern, Person, PersonId, Promise, Step, Workbook }
 
 // The numbers of a step's own line and of its `booked` lines.
 pub data StepLines { heading: Int, booked: List<Int> }
 
 pub data WorkbookFile {
   book: Workbook,
+  patterns: List<Pattern>,
   step_lines: List<List<StepLines>>,  // By garment, and then by step.
 }
 
 const step_keywords: [Str; 3] = ["stage", "fitting", "alterations"]
 
 pub fn read_workbook(text: Str) -> WorkbookFile {
-  (stray, blocks) = lines.group(lines.split(text), ["craftsperson", "order"])
-  if stray.first() is some(line) { fail line.misplaced("craftsperson or order") }
+  (stray, blocks) = lines.group(lines.split(text), ["craftsperson", "pattern", "order"])
+  if stray.first() is some(line) { fail line.misplaced("craftsperson, pattern or order") }
 
-  var file = WorkbookFile { book: Workbook { crew: [], garments: [] }, step_lines: [] }
+  var file = WorkbookFile {
+    book: Workbook { crew: [], garments: [] },
+    patterns: [],
+    step_lines: [],
+  }
+
   for block in blocks.filter(each => each.heading.keyword == "craftsperson") {
     person = read_person(block)
     if file.book.crew.any(other => is_same_name(other.name, person.name)) {
@@ -28,9 +34,77 @@ pub fn read_workbook(text: Str) -> WorkbookFile {
     file.book.crew.push(person)
   }
 
+  for block in blocks.filter(each => each.heading.keyword == "pattern") {
+    pattern = read_pattern(block, block.heading.name(), known: [])
+    if file.patterns.any(other => is_same_name(other.name, pattern.name)) {
+      fail block.heading.mistake("there's already a pattern named '{pattern.name}'")
+    }
+
+    file.patterns.push(pattern)
+  }
+
   for block in blocks.filter(each => each.heading.keyword == "order") { file.add_order(block) }
 
   file
+}
+
+pub fn read_order(text: Str, shop: WorkbookFile) -> Order {
+  (details, blocks) = lines.group(lines.split(text), ["garment"])
+  if details.first()?.keyword != "order" {
+    fail Mistake { line: 1, message: "an order has to begin with a line such as 'order Mr Okafor'" }
+  }
+
+  customer = read_customer(details[0], shop.book)
+  (departure, visits) = read_stay(details[0], details[1..])
+  var garments = List<Pattern>()
+  for block in blocks {
+    name = read_garment_name(block.heading, customer, shop.book.garments)
+    if garments.any(other => is_same_name(other.name, name)) {
+      fail block.heading.mistake("the order has two garments named '{name}'")
+    }
+
+    garments.push(read_pattern(block, name, known: shop.patterns))
+  }
+
+  if garments.is_empty() { fail details[0].mistake("an order needs a garment") }
+  Order { customer, departure, visits, garments }
+}
+
+// Returns when the visitor leaves, and when they can come to the shop.
+fn read_stay(heading: Line, details: [Line]) -> (Minute, List<Span>) {
+  [departs] = details.filter(line => line.keyword == "departs")
+    else fail heading.mistake("an order needs one 'departs' line, before its garments")
+  departure = times.parse_minute(departs.value) else fail departs.malformed("2027-01-09 23:00")
+  var visits = List<Span>()
+  for line in details.filter(each => each.keyword != "departs") {
+    if line.keyword != "available" { fail line.misplaced("departs, available or garment") }
+    visit = times.parse_span(line.value) else fail line.malformed("2027-01-08 17:00-20:00")
+    if visit.end >= departure { fail line.mistake("a visit has to end before the departure") }
+    visits.push(visit)
+  }
+
+  (departure, times.merged(visits))
+}
+
+// Without steps of its own, it takes those of the known pattern that its name ends with.
+fn read_pattern(block: Block, name: Str, known: [Pattern]) -> Pattern {
+  for line in block.body {
+    if not step_keywords.has(line.keyword) and not asks_for_one_maker(line) {
+      fail line.misplaced("one maker, stage, fitting or alterations")
+    }
+  }
+
+  has_one_maker = is_jacket(name) or block.body.any(asks_for_one_maker)
+  (_, steps) = lines.group(block.body.filter(line => not asks_for_one_maker(line)), step_keywords)
+  if not steps.is_empty() {
+    return Pattern { name, has_one_maker, steps: read_steps(block.heading, steps, crew: []) }
+  }
+
+  matching =
+    known.filter(each => " {unicode.name_key(name)}".ends_with(" {unicode.name_key(each.name)}"))
+  closest = matching.max_by(each => each.name.size)
+    else fail block.heading.mistake("'{name}' has no stages, and no pattern to take them from")
+  Pattern { name, has_one_maker: has_one_maker or closest.has_one_maker, steps: closest.steps }
 }
 
 fn is_same_name(a: Str, b: Str) -> Bool { unicode.name_key(a) == unicode.name_key(b) }

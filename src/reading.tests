@@ -1,4 +1,4 @@
-import ./helpers { at, during, small_shop }
+import ./helpers { at, during, jacket_pattern, small_order, small_shop }
 
 // What is said about the small shop after one edit.
 fn mistake_after(from: Str, to: Str) -> Text {
@@ -63,4 +63,40 @@ test "a damaged workbook is read or refused, with no panic" (position: u16, byte
   index = Int(position) % damaged.size
   if byte is some(value) { damaged[index] = value } else { damaged.truncate(index) }
   _ = read_workbook(damaged.utf8_lossy()) catch e { expect 1 <= e.line <= 22 }
+}
+
+fn order_from(text: Str) -> Order {
+  more =
+    "pattern dinner jacket\nstage face, 9h, coats\npattern coat\none maker\nstage sew, 1h, coats"
+  read_order(text, read_workbook("{small_shop}{jacket_pattern}{more}"))
+}
+
+test "an ordered garment has its own steps, or those of the closest pattern" {
+  order = order_from(
+    "{small_order}garment red Dinner Jacket\ngarment top coat\ngarment tie\nstage sew, 5m, silk"
+  )
+  expect order.departure == at("09 20:00")
+  expect order.visits == [during("08 10:00-12:00"), during("09 10:00-12:00")]
+  expect order.garments.map(garment => (garment.steps[0].minutes, garment.has_one_maker))
+    == [(60, true), (540, true), (60, true), (5, false)]
+}
+
+test "a mistake in an order is reported with its line" {
+  expect order_from("") fails Mistake { line: 1, .. }
+  expect order_from(small_order.replace(each("departs", "garment"), "#")) fails Mistake {
+    line: 1,
+    ..,
+  }
+
+  expect order_from(small_order.replace("09 20:00", "09 12:00")) fails Mistake {
+    line: 4,
+    message: "a visit has to end before the departure",
+  }
+
+  expect order_from(
+    small_order + each("garment waistcoat", "garment Navy jacket", "done Chan")
+  ) fails Mistake { line: 6, .. }
+  expect order_from(
+    small_order.replace("Okafor", "HARRIS").replace("navy", "tweed")
+  ) fails Mistake { line: 5, message: "Harris has already ordered a garment named 'tweed jacket'" }
 }

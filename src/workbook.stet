@@ -41,6 +41,17 @@ pub data Garment {
 
 pub data Workbook { crew: List<Person>, garments: List<Garment> }
 
+// How a garment is made. None of the steps is booked.
+pub data Pattern { name: Text, has_one_maker: Bool, steps: List<Step> }
+
+// What a visitor asks for.
+pub data Order {
+  customer: Text,
+  departure: Minute,
+  visits: List<Span>,       // When they can come. These are sorted, and end before the departure.
+  garments: List<Pattern>,  // The most wanted comes first.
+}
+
 // The position of a garment in the workbook, and of a step in that garment.
 pub data StepId { garment: Size, step: Size }
 
