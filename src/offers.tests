@@ -1,0 +1,67 @@
+import ./helpers { at, jacket_pattern, sessions_in, small_order, small_shop }
+import ./reading
+import ./rules
+
+fn planned(shop: Str, order_text: Str, now: Str = "07 09:00") -> Workbook? {
+  file = reading.read_workbook("{jacket_pattern}{shop}")
+  order = reading.read_order(order_text, file)
+  plan = try plan_order(file.book, order, at(now))
+  expect rules.faults(plan, at(now)) == []
+  expect rules.keeps_commitments(file.book, plan, at(now))
+  plan
+}
+
+// What Okafor is promised.
+fn promises(shop: Str, order: Str, now: Str = "07 09:00") -> List<Promise>? {
+  plan = try planned(shop, order, now)
+  plan.garments.filter(garment => garment.customer == "Okafor").map(garment => garment.promise)
+}
+
+const chan_alone = small_shop.replace("hours Mon-Fri 09:00-13:00", "")
+
+test "an order that fits in the gaps moves nothing" {
+  expect planned(chan_alone, small_order).map(sessions_in) == [
+    "Wong 07 09:00-10:00 cut",
+    "Chan 07 10:00-13:00 baste",
+    "Wong 07 10:00-11:00 cut",
+    "Chan 07 14:00-15:00 baste",
+    "Chan 07 15:00-18:00 baste",
+    "Wong 08 10:00-10:30 fitting 1",
+    "Chan 08 10:30-12:30 alterations 1",
+    "Wong 08 15:00-15:30 fitting 1",
+    "Chan 08 15:30-17:30 alterations 1",
+  ]
+  expect promises(chan_alone, small_order) == [:collect(at("09 10:00"))]
+}
+
+test "an unstarted job makes room, and nothing else moves" {
+  order = small_order.replace("08 10:00-12:00", "07 15:00-16:00").replace("09 10:00", "08 10:00")
+  sessions = planned(chan_alone, order).map(sessions_in) else panic("there's room")
+  expect sessions.has("Wong 07 15:00-15:30 fitting 1")
+  expect sessions_in(reading.read_workbook(chan_alone).book).filter(each => not sessions.has(each))
+    == ["Chan 07 10:00-13:00 baste"]
+}
+
+test "an order is refused if making room would move a job that has begun" {
+  order = small_order
+    .replace("08 10:00-12:00", "07 15:00-16:00")
+    .replace("09 10:00-12:00", "08 10:00-10:15")
+  expect promises(chan_alone, order, "07 10:00") == [:collect(at("08 10:00"))]
+  expect promises(chan_alone, order, "07 10:01") is none
+}
+
+test "collection is on a quarter hour, while someone is at work" {
+  tie =
+    "order Okafor\ndeparts 2027-01-12 20:00\navailable WHEN\ngarment tie\nstage cut, 20m, cutting"
+  expect promises(small_shop, tie.replace("WHEN", "2027-01-07 06:00-23:00"))
+    == [:collect(at("07 10:30"))]
+  expect promises(small_shop, tie.replace("WHEN", "2027-01-08 06:00-23:00"))
+    == [:collect(at("08 09:00"))]
+}
+
+test "a customer's new fitting avoids the one that they already have" {
+  shop = small_shop + "craftsperson Ho\nskills fitting\nhours Fri 15:00-18:00"
+  order = small_order.replace("Okafor", "harris").replace("08 10:00-12:00", "08 15:00-16:00")
+  expect planned(shop, order).map(plan => fitting_times(plan.garments[1..])[0].start)
+    == at("08 15:30")
+}
