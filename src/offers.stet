@@ -1,4 +1,5 @@
 // Decides what can be promised to a visitor.
+import ./backlog { Backlog }
 import ./calendar { Calendar }
 import ./planner { Planner, Terms }
 import ./times { Minute, Span }
@@ -10,27 +11,69 @@ const some_day: Promise = :ship(times.end_of_calendar - times.minutes_per_day)
 // A plan for an order, while it's being improved.
 type Offer {
   planner: Planner,
+  visits: List<Span>,         // When the customer can come for a fitting.
   counter_hours: List<Span>,  // When the customer can come, and someone is at work to hand over.
 }
 
+pub type Refusal =
+  | no_craftsperson(garment: Text, step: Text)
+  | cannot_be_fitted(garments: List<Text>)  // The order could be taken without these.
+
 // Returns the workbook with the order's garments at its end. The workbook must have no faults.
-pub fn plan_order(book: Workbook, order: Order, now: Minute) -> Workbook? {
-  var offer = try Offer.find(book, order, now)
+pub fn plan_order(book: Workbook, order: Order, now: Minute) -> Workbook {
+  var offer = Offer(book, order, now)
+  if not offer.choose_what_to_collect(order.garments.size) { fail why_refused(book, order, now) }
   offer.planner.put_jobs_back()
   offer.hasten_collection()
+  offer.hasten_shipping()
   offer.promised_plan()
 }
 
-fn Offer.find(book: Workbook, order: Order, now: Minute) -> Offer? {
-  counter_hours = staffed_visits(book.crew, order.visits, now)
-  var planner = Planner(with_order(book, order), now)
-  last_call = Promise.collect((try counter_hours.last()).end)
-  terms = Terms {
+fn Offer.new(book: Workbook, order: Order, now: Minute) -> Offer {
+  Offer {
+    planner: Planner(with_order(book, order), now),
     visits: free_visits(book, order, now),
-    promises: order.garments.map(_ => last_call),
+    counter_hours: staffed_visits(book.crew, order.visits, now),
+  }
+}
+
+fn Offer.make_room(edit self, promises: [Promise]) -> Bool {
+  @planner.make_room(Terms { visits: @visits, promises })
+}
+
+// If not everything can be collected, the garments get their chance in the order's own sequence.
+// Returns false if even shipping all of them wouldn't do.
+fn Offer.choose_what_to_collect(edit self, count: Size) -> Bool {
+  last_call = @counter_hours.last().map(span => Promise.collect(span.end))
+  if last_call is some(promise) and @make_room(List.filled(count, promise)) { return true }
+  if not @make_room(List.filled(count, some_day)) { return false }
+  for index in 0..count {
+    var promises = copy @planner.terms.promises
+    promises[index] = last_call else break
+    _ = @make_room(promises)
   }
 
-  if planner.make_room(terms) { Offer { planner, counter_hours } } else { none }
+  true
+}
+
+fn why_refused(book: Workbook, order: Order, now: Minute) -> Refusal {
+  draft = with_order(book, order)
+  for job in Backlog(draft, [], now).jobs {
+    if job.candidates.all(worker => book.crew[worker].hours.all(shifts => shifts.is_empty())) {
+      return :no_craftsperson(draft.garments[job.id.garment].name, draft.step(job.id).name)
+    }
+  }
+
+  var smaller = Order { ..order, garments: [] }, left_out = List<Text>()
+  for garment in order.garments {
+    smaller.garments.push(garment)
+    var offer = Offer(book, smaller, now)
+    if offer.make_room(List.filled(smaller.garments.size, some_day)) { continue }
+    _ = smaller.garments.pop()
+    left_out.push(garment.name)
+  }
+
+  :cannot_be_fitted(left_out)
 }
 
 fn with_order(take book: Workbook, order: Order) -> Workbook {
@@ -79,16 +122,17 @@ fn finish_time(garment: Garment) -> Minute {
   garment.steps.last()?.sessions.last()?.end else panic("a planned garment's last step is booked")
 }
 
+fn finish_day(garment: Garment) -> Minute { times.start_of_day(finish_time(garment) - 1) }
+
 // The order's garments, as they're planned.
 fn Offer.garments(self) -> [Garment] {
   @planner.plan.garments.last_items(@planner.terms.promises.size)
 }
 
 // The first time at which the garments to collect are finished, and all of the fittings are over.
-fn Offer.collection_time(self) -> Minute {
-  ends = @garments().filter(garment => garment.promise is :collect(_)).map(finish_time)
-    + fitting_times(@garments()).map(span => span.end)
-  ready = ends.max() else panic("something is to be collected")
+fn Offer.collection_time(self) -> Minute? {
+  var ready = try @garments().filter(each => each.promise is :collect(_)).map(finish_time).max()
+  if fitting_times(@garments()).last() is some(fitting) { ready = max(ready, fitting.end) }
   open = @counter_hours.first_where(span => ready <= span.end)
     else panic("nothing is planned for after the customer's last visit")
   times.next_quarter_hour(ready).clamp(open.start, open.end)
@@ -111,10 +155,22 @@ fn Offer.terms_ending_at(self, deadline: Minute) -> Terms {
 // Asks for the collection time before the current one, for as long as that can be met.
 fn Offer.hasten_collection(edit self) {
   loop {
-    current = @collection_time()
+    current = @collection_time() else return
     open = @counter_hours.last_where(span => span.start < current) else return
     sooner = (times.next_quarter_hour(current) - 15).clamp(open.start, open.end)
     if not @planner.attempt(@terms_ending_at(sooner)) { return }
+  }
+}
+
+// Fixes each shipping date in turn, and brings it forward a day at a time.
+fn Offer.hasten_shipping(edit self) {
+  for index in 0..@garments().size {
+    if @garments()[index].promise is :collect(_) { continue }
+    var terms = copy @planner.terms
+    terms.promises[index] = :ship(finish_day(@garments()[index]))
+    while @planner.attempt(terms) {
+      terms.promises[index] = :ship(finish_day(@garments()[index]) - times.minutes_per_day)
+    }
   }
 }
 
@@ -122,7 +178,12 @@ fn Offer.hasten_collection(edit self) {
 fn Offer.promised_plan(self) -> Workbook {
   var plan = copy @planner.plan
   first_new = plan.garments.size - @garments().size
-  for edit garment in plan.garments[first_new..] { garment.promise = :collect(@collection_time()) }
+  for edit garment in plan.garments[first_new..] {
+    garment.promise = match garment.promise {
+      :collect(_) => :collect(@collection_time() else panic("this garment is to be collected"))
+      :ship(_) => :ship(finish_day(garment))
+    }
+  }
 
   plan
 }

@@ -2,25 +2,25 @@ import ./helpers { at, jacket_pattern, sessions_in, small_order, small_shop }
 import ./reading
 import ./rules
 
-fn planned(shop: Str, order_text: Str, now: Str = "07 09:00") -> Workbook? {
+fn planned(shop: Str, order_text: Str, now: Str = "07 09:00") -> Workbook {
   file = reading.read_workbook("{jacket_pattern}{shop}")
   order = reading.read_order(order_text, file)
-  plan = try plan_order(file.book, order, at(now))
+  plan = plan_order(file.book, order, at(now))
   expect rules.faults(plan, at(now)) == []
   expect rules.keeps_commitments(file.book, plan, at(now))
   plan
 }
 
 // What Okafor is promised.
-fn promises(shop: Str, order: Str, now: Str = "07 09:00") -> List<Promise>? {
-  plan = try planned(shop, order, now)
+fn promises(shop: Str, order: Str, now: Str = "07 09:00") -> List<Promise> {
+  plan = planned(shop, order, now)
   plan.garments.filter(garment => garment.customer == "Okafor").map(garment => garment.promise)
 }
 
 const chan_alone = small_shop.replace("hours Mon-Fri 09:00-13:00", "")
 
 test "an order that fits in the gaps moves nothing" {
-  expect planned(chan_alone, small_order).map(sessions_in) == [
+  expect sessions_in(planned(chan_alone, small_order)) == [
     "Wong 07 09:00-10:00 cut",
     "Chan 07 10:00-13:00 baste",
     "Wong 07 10:00-11:00 cut",
@@ -36,7 +36,7 @@ test "an order that fits in the gaps moves nothing" {
 
 test "an unstarted job makes room, and nothing else moves" {
   order = small_order.replace("08 10:00-12:00", "07 15:00-16:00").replace("09 10:00", "08 10:00")
-  sessions = planned(chan_alone, order).map(sessions_in) else panic("there's room")
+  sessions = sessions_in(planned(chan_alone, order))
   expect sessions.has("Wong 07 15:00-15:30 fitting 1")
   expect sessions_in(reading.read_workbook(chan_alone).book).filter(each => not sessions.has(each))
     == ["Chan 07 10:00-13:00 baste"]
@@ -47,7 +47,7 @@ test "an order is refused if making room would move a job that has begun" {
     .replace("08 10:00-12:00", "07 15:00-16:00")
     .replace("09 10:00-12:00", "08 10:00-10:15")
   expect promises(chan_alone, order, "07 10:00") == [:collect(at("08 10:00"))]
-  expect promises(chan_alone, order, "07 10:01") is none
+  expect promises(chan_alone, order, "07 10:01") fails :cannot_be_fitted(["navy jacket"])
 }
 
 test "collection is on a quarter hour, while someone is at work" {
@@ -62,6 +62,33 @@ test "collection is on a quarter hour, while someone is at work" {
 test "a customer's new fitting avoids the one that they already have" {
   shop = small_shop + "craftsperson Ho\nskills fitting\nhours Fri 15:00-18:00"
   order = small_order.replace("Okafor", "harris").replace("08 10:00-12:00", "08 15:00-16:00")
-  expect planned(shop, order).map(plan => fitting_times(plan.garments[1..])[0].start)
-    == at("08 15:30")
+  expect fitting_times(planned(shop, order).garments[1..])[0].start == at("08 15:30")
+}
+
+test "what can be fitted but not finished is shipped, and the first garment listed is collected" {
+  order = small_order.replace("available 2027-01-08", "#").replace("12:00", "12:30")
+  expect promises(chan_alone, "{order}garment grey jacket")
+    == [:collect(at("09 12:30")), :ship(at("09 00:00"))]
+}
+
+test "alterations are never cut short to make the flight" {
+  order = small_order.replace("available 2027-01-08", "#").replace("12:00", "12:29")
+  expect promises(chan_alone, order) == [:ship(at("09 00:00"))]
+}
+
+test "a garment with no fitting is shipped to a customer who can't return" {
+  order = "order Okafor\ndeparts 2027-01-07 12:00\ngarment tie\nstage cut, 23h, cutting"
+  expect promises(small_shop, order) == [:ship(at("11 00:00"))]
+}
+
+test "a refusal names what's in the way" {
+  one_fitting = small_order.replace("available 2027-01-08", "#").replace("12:00", "10:59")
+  expect promises(small_shop, "{one_fitting}garment grey jacket") fails :cannot_be_fitted([
+    "grey jacket",
+  ])
+  expect promises(small_shop, small_order, "10 09:00") fails :cannot_be_fitted(["navy jacket"])
+  expect promises(
+    small_shop,
+    "{small_order}garment tie\nstage sew, 1h, silk",
+  ) fails :no_craftsperson("tie", "sew")
 }
