@@ -24,6 +24,11 @@ pub fn plan_order(book: Workbook, order: Order, now: Minute) -> Workbook {
   var offer = Offer(book, order, now)
   if not offer.choose_what_to_collect(order.garments.size) { fail why_refused(book, order, now) }
   offer.planner.put_jobs_back()
+
+  // This settles which of the customer's visits has the collection. Within that visit, it may then
+  // be a little later to save them a trip.
+  offer.hasten_collection()
+  while offer.save_a_trip() {}
   offer.hasten_collection()
   offer.hasten_shipping()
   offer.promised_plan()
@@ -133,14 +138,17 @@ fn Offer.garments(self) -> [Garment] {
 fn Offer.collection_time(self) -> Minute? {
   var ready = try @garments().filter(each => each.promise is :collect(_)).map(finish_time).max()
   if fitting_times(@garments()).last() is some(fitting) { ready = max(ready, fitting.end) }
-  open = @counter_hours.first_where(span => ready <= span.end)
-    else panic("nothing is planned for after the customer's last visit")
+  open = @counter_hours_for(ready)
   times.next_quarter_hour(ready).clamp(open.start, open.end)
 }
 
-// The current terms, with the collection and every fitting over by the deadline.
-fn Offer.terms_ending_at(self, deadline: Minute) -> Terms {
-  terms = @planner.terms
+fn Offer.counter_hours_for(self, ready: Minute) -> Span {
+  @counter_hours.first_where(span => ready <= span.end)
+    else panic("nothing is planned for after the customer's last visit")
+}
+
+// The same terms, but with the collection and every fitting over by the deadline.
+fn ending_at(terms: Terms, deadline: Minute) -> Terms {
   Terms {
     movable: terms.movable,
     visits: times.without(terms.visits, Span { start: deadline, end: times.end_of_calendar }),
@@ -158,8 +166,32 @@ fn Offer.hasten_collection(edit self) {
     current = @collection_time() else return
     open = @counter_hours.last_where(span => span.start < current) else return
     sooner = (times.next_quarter_hour(current) - 15).clamp(open.start, open.end)
-    if not @planner.attempt(@terms_ending_at(sooner)) { return }
+    if not @planner.attempt(ending_at(@planner.terms, sooner)) { return }
   }
+}
+
+// Tries to drop one of the customer's appointments, by making the others longer.
+fn Offer.save_a_trip(edit self) -> Bool {
+  var terms = Terms { ..@planner.terms, visits: @visits }
+  if @collection_time() is some(time) { terms = ending_at(terms, @counter_hours_for(time).end) }
+
+  trips = fitting_times(@garments())
+  for dropped in trips {
+    others = trips.filter(trip => trip != dropped)
+    ending_later = others.map(trip => Span { ..trip, end: trip.end + dropped.minutes() })
+    starting_sooner = others.map(trip => Span { ..trip, start: trip.start - dropped.minutes() })
+    for longer in [ending_later, starting_sooner] {
+      var trial = copy self
+      visits = times.intersection(terms.visits, times.merged(longer))
+      if trial.planner.attempt(Terms { ..terms, visits })
+          and fitting_times(trial.garments()).size < trips.size {
+        @planner = trial.planner
+        return true
+      }
+    }
+  }
+
+  false
 }
 
 // Fixes each shipping date in turn, and brings it forward a day at a time.

@@ -1,4 +1,4 @@
-import ./helpers { at, jacket_pattern, sessions_in, small_order, small_shop }
+import ./helpers { at, during, jacket_pattern, sessions_in, small_order, small_shop }
 import ./reading
 import ./rules
 
@@ -91,4 +91,10 @@ test "a refusal names what's in the way" {
     small_shop,
     "{small_order}garment tie\nstage sew, 1h, silk",
   ) fails :no_craftsperson("tie", "sew")
+}
+
+test "a garment that's ready early is fitted along with the others, to save a trip" {
+  order = small_order.replace("  garment", "available 2027-01-07 11:00-13:00\ngarment")
+    + "garment cape\nstage cut, 10m, cutting\nfitting 10m, fitting\nalterations 10m, cutting"
+  expect fitting_times(planned(chan_alone, order).garments[1..]) == [during("08 10:00-10:40")]
 }

@@ -47,6 +47,13 @@ pub fn without(spans: [Span], taken: Span) -> List<Span> {
   rest
 }
 
+// The minutes that are in both lists. If they're sorted, so is the result.
+pub fn intersection(these: [Span], those: [Span]) -> List<Span> {
+  these.flat_map(a => those.filter(b => a.overlaps(b)).map(b => {
+    Span { start: max(a.start, b.start), end: min(a.end, b.end) }
+  }))
+}
+
 pub fn start_of_day(minute: Minute) -> Minute {
   minute.floor_div(minutes_per_day) * minutes_per_day
 }
