@@ -17,6 +17,23 @@ craftsperson Mei
   hours Mon-Fri 09:00-13:00, 14:00-19:00
   away 2027-01-11 to 2027-01-12
 
+pattern jacket
+  stage cut, 1h, cutting, anyone
+  stage baste, 4h, coats
+  fitting 20m, fitting
+  alterations 90m, coats
+  stage finish, 6h, coats
+  fitting 15m, fitting
+  alterations 1h, coats
+  stage press, 30m, pressing, anyone
+
+pattern trousers
+  stage cut, 30m, cutting
+  stage sew, 3h, trousers
+  fitting 10m, fitting
+  alterations 45m, trousers
+  stage press, 15m, pressing
+
 order Mr Harris
   garment tweed jacket
     collect 2027-01-13 17:00

@@ -4,6 +4,7 @@ import io
 import system
 import zone
 import ./lines { Mistake }
+import ./offers
 import ./planner
 import ./reading { WorkbookFile }
 import ./report
@@ -19,9 +20,10 @@ data Options {
 }
 
 type Command =
+  | quote(workbook: cli.File, order: cli.File)  // say what can be promised, and change nothing
   | replan(workbook: cli.File)  // book work that has no time, or a time that can't stand
-  | check(workbook: cli.File)   // say whether the workbook keeps its promises
-  | diary(workbook: cli.File)   // list each craftsperson's bookings
+  | check(workbook: cli.File)  // say whether the workbook keeps its promises
+  | diary(workbook: cli.File)  // list each craftsperson's bookings
 
 type TimeText = Text where times.parse_minute(it) is not none, "must be like \"2027-01-07 09:00\""
 
@@ -55,9 +57,27 @@ fn main() -> u8 {
 fn run(options: Options) -> Text {
   now = shop_time(options.now)
   match options.command {
+    :quote(file, order) => offer(file, read_text(file), order, read_text(order), now).report
     :replan(file) => update(file, text => replan(file, text, now))
     :check(file) => check_workbook(parse_workbook(file, read_text(file)).book, now)
     :diary(file) => report.diary(parse_workbook(file, read_text(file)).book, now)
+  }
+}
+
+fn offer(
+  file: cli.File,
+  text: Str,
+  order_file: cli.File,
+  order_text: Str,
+  now: Minute,
+) -> Revision {
+  before = parse_workbook(file, text)
+  order = reading.read_order(order_text, before) catch e { fail mistake_in(order_file, e) }
+  settled = settle(before.book, now)
+  plan = offers.plan_order(settled, order, now) catch e { fail refusal(report.refusal(order, e)) }
+  Revision {
+    report: "{report.offer(plan, order, now)}\n{report.moves(before.book, plan)}",
+    text: writing.revise(text, before, order, plan, now),
   }
 }
 
@@ -66,7 +86,7 @@ fn replan(file: cli.File, text: Str, now: Minute) -> Revision {
   plan = settle(before.book, now)
   Revision {
     report: report.moves(before.book, plan),
-    text: writing.revise(text, before, plan, now),
+    text: writing.revise(text, before, none, plan, now),
   }
 }
 

@@ -1,11 +1,49 @@
 // These tests run the real main on a simulated machine.
 import server/scenarios { CommandResult, read_file, run_command, start_command, write_file }
-import ./helpers { small_shop }
+import ./helpers { jacket_pattern, small_order, small_shop }
 
+const shop = jacket_pattern + small_shop
 const thursday = "--now '2027-01-07 09:00'"
 
 fn with_shop(scene: fn()) {
-  scenarios.run(main, autostart: false, files: [("shop", small_shop)], scene)
+  scenarios.run(main, autostart: false, files: [("shop", shop), ("order", small_order)], scene)
+}
+
+test "a quote says what can be promised, and changes nothing" with scenarios {
+  with_shop(() => {
+    saturday_only = small_order.replace("available 2027-01-08", "#").replace("12:00", "12:30")
+    write_file("order", "{saturday_only}garment grey jacket")
+    stdout = """
+      Okafor departs Sat 2027-01-09 20:00.
+      All of the fittings can be finished, but 1 of the 2 garments must be shipped.
+
+      Garments
+        navy jacket  collect  Sat 2027-01-09 12:30  made by Chan
+        grey jacket  ship     Sat 2027-01-09        made by Chan
+
+      Fittings, in 1 appointment
+        Sat 2027-01-09  10:00-10:30  navy jacket: fitting 1  with Wong
+        Sat 2027-01-09  10:30-11:00  grey jacket: fitting 1  with Wong
+
+      No existing job moves.
+
+      """
+    expect run_command("quote shop order {thursday}") == CommandResult { stdout }
+    expect read_file("shop") == shop
+  })
+}
+
+test "an order that can't be fitted is refused, with a smaller one that can" with scenarios {
+  with_shop(() => {
+    one_fitting = small_order.replace("available 2027-01-08", "#").replace("12:00", "10:30")
+    write_file("order", "{one_fitting}garment grey jacket")
+    stderr = """
+      fittings: no way was found to hold every fitting before Okafor departs
+      The order could be taken without: grey jacket
+
+      """
+    expect run_command("quote shop order {thursday}") == CommandResult { exit_code: 1, stderr }
+  })
 }
 
 test "the diary lists what hasn't ended yet" with scenarios {

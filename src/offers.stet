@@ -118,7 +118,7 @@ fn free_visits(book: Workbook, order: Order, now: Minute) -> List<Span> {
 }
 
 // Fittings that are back to back count as one span.
-fn fitting_times(garments: [Garment]) -> List<Span> {
+pub fn fitting_times(garments: [Garment]) -> List<Span> {
   fittings = garments.flat_map(garment => garment.steps.filter(step => step.kind == :fitting))
   times.merged(fittings.flat_map(fitting => fitting.sessions))
 }
@@ -183,7 +183,7 @@ fn Offer.save_a_trip(edit self) -> Bool {
     for longer in [ending_later, starting_sooner] {
       var trial = copy self
       visits = times.intersection(terms.visits, times.merged(longer))
-      if trial.planner.attempt(Terms { ..terms, visits })
+      if trial.planner.attempt(Terms { ..copy terms, visits })
           and fitting_times(trial.garments()).size < trips.size {
         @planner = trial.planner
         return true

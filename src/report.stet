@@ -1,9 +1,10 @@
 // What the commands print.
 import unicode
+import ./offers { Refusal }
 import ./planner { Unworkable }
 import ./rules { Fault }
 import ./times { Minute }
-import ./workbook { Step, StepId, Workbook }
+import ./workbook { Garment, Order, Session, Step, StepId, Workbook }
 
 // Each craftsperson's bookings from now on.
 pub fn diary(book: Workbook, now: Minute) -> Text {
@@ -24,6 +25,73 @@ pub fn diary(book: Workbook, now: Minute) -> Text {
   }
 
   sections.join("\n")
+}
+
+// What the visitor is promised, and when they have to come.
+pub fn offer(plan: Workbook, order: Order, now: Minute) -> Text {
+  first_new = plan.garments.size - order.garments.size
+  garments = plan.garments[first_new..]
+  var sections: List<Text> = [
+    "{order.customer} departs {times.minute_label(order.departure)}.\n{summary(garments)}\n",
+    section("Garments", garments.map(garment => promise_row(plan, garment))),
+  ]
+
+  fittings = plan.sessions_after(now).filter(session => {
+    session.id.garment >= first_new and plan.step(session.id).kind == :fitting
+  })
+
+  if not fittings.is_empty() {
+    trips = offers.fitting_times(garments).size.with_noun("appointment", "appointments")
+    sections.push(
+      section("Fittings, in {trips}", fittings.map(fitting => fitting_row(plan, fitting)))
+    )
+  }
+
+  sections.join("\n")
+}
+
+fn summary(garments: [Garment]) -> Text {
+  shipped = garments.count(garment => garment.promise is :ship(_))
+  if shipped == 0 { return "Everything can be collected before the flight." }
+  if shipped == garments.size {
+    return "Any fittings can be finished, but everything has to be shipped."
+  }
+
+  "All of the fittings can be finished, but {shipped} of the {garments.size} garments must be shipped."
+}
+
+fn promise_row(plan: Workbook, garment: Garment) -> List<Text> {
+  var row: List<Text> = [garment.name]
+  row.append(match garment.promise {
+    :collect(at) => ["collect", times.minute_label(at)]
+    :ship(day) => ["ship", times.day_label(day)]
+  })
+
+  if garment.maker() is some(maker) { row.push("made by {plan.crew[maker].name}") }
+  row
+}
+
+fn fitting_row(plan: Workbook, fitting: Session) -> List<Text> {
+  [
+    times.day_label(fitting.span.start),
+    fitting.span.hours_text(),
+    "{plan.garments[fitting.id.garment].name}: {plan.step(fitting.id).name}",
+    "with {plan.crew[fitting.worker].name}",
+  ]
+}
+
+pub fn refusal(order: Order, reason: Refusal) -> Text {
+  match reason {
+    :no_craftsperson(garment, step) => "nobody has the skills and the hours for {garment}: {step}"
+    :cannot_be_fitted(garments) => {
+      var text = "no way was found to hold every fitting before {order.customer} departs"
+      if 0 < garments.size < order.garments.size {
+        text.add("\nThe order could be taken without: {garments.join(", ")}")
+      }
+
+      text
+    }
+  }
 }
 
 pub fn faults(book: Workbook, found: [Fault]) -> Text {

@@ -1,7 +1,7 @@
 // Finds where a workbook breaks the shop's rules. This shares no scheduling code with the planner,
 // whose answers it judges.
 import ./times { Minute, Span }
-import ./workbook { Garment, Person, Step, StepId, Workbook }
+import ./workbook { Garment, Order, Pattern, Person, Step, StepId, Workbook }
 
 pub table Problem | message: Str {
   unconfirmed     | "needs one 'booked' line for the whole fitting"
@@ -131,10 +131,49 @@ fn keeps_garment(before: Garment, after: Garment, now: Minute) -> Bool {
 }
 
 fn keeps_step(before: Step, after: Step, now: Minute) -> Bool {
-  if after != (Step { ..before, worker: after.worker, sessions: after.sessions }) { return false }
+  if not is_same_work(before, after) { return false }
   if before.kind != :fitting and not before.has_begun(now) { return true }
   if before.kind == :fitting or before.minutes_to_book() == 0 { return after == before }
 
   // Work that has begun and is short of time may be given more.
   after.worker == before.worker and before.sessions.all(span => after.sessions.has(span))
+}
+
+fn is_same_work(a: Step, b: Step) -> Bool {
+  b == Step { ..a, worker: b.worker, sessions: b.sessions }
+}
+
+// Whether the plan ends with just what was ordered, at times that the visitor can keep.
+pub fn fills_order(before: Workbook, after: Workbook, order: Order, now: Minute) -> Bool {
+  after.garments.size == before.garments.size + order.garments.size
+    and every index, wanted in order.garments {
+      garment = after.garments[before.garments.size + index]
+      garment.customer == order.customer
+        and is_made_as(wanted, garment, now)
+        and suits_visitor(garment, order, now)
+    }
+}
+
+fn is_made_as(wanted: Pattern, garment: Garment, now: Minute) -> Bool {
+  garment.name == wanted.name
+    and garment.has_one_maker == wanted.has_one_maker
+    and garment.steps.size == wanted.steps.size
+    and every position, step in garment.steps {
+      is_same_work(wanted.steps[position], step) and not step.has_begun(now)
+    }
+}
+
+fn suits_visitor(garment: Garment, order: Order, now: Minute) -> Bool {
+  if garment.promise is :collect(at)
+      and (at < now or not can_come(order, Span { start: at, end: at })) {
+    return false
+  }
+
+  garment.steps.all(
+    step => step.kind != :fitting or step.sessions.all(span => can_come(order, span))
+  )
+}
+
+fn can_come(order: Order, span: Span) -> Bool {
+  span.end < order.departure and order.visits.any(visit => visit.covers(span))
 }

@@ -1,4 +1,4 @@
-import ./helpers { at, small_shop }
+import ./helpers { at, jacket_pattern, small_order, small_shop }
 import ./reading
 
 // The faults in a workbook, each as a step's name and its problem.
@@ -85,4 +85,24 @@ test "a job may move until it begins, and a jacket's maker may change until any 
   expect not may_change("07 14:00-15:00", "07 15:00-16:00", "07 10:01")
   expect may_change("booked Chan", "booked Lee", "07 09:00")
   expect not may_change("booked Chan", "booked Lee", "07 09:01")
+}
+
+test "a plan has to make what was ordered, at times when the visitor can come" {
+  plan = reading.read_workbook(small_shop).book
+  empty = reading.read_workbook(jacket_pattern.replace("3h", "4h"))
+  text = small_order
+    .replace("Okafor", "Harris")
+    .replace("navy", "tweed")
+    .replace("01-09", "01-11")
+    .replace("08 10:00-12:00", "08 15:00-15:30")
+  expect fills_order(empty.book, plan, reading.read_order(text, empty), at("07 09:00"))
+  expect not fills_order(empty.book, plan, reading.read_order(text, empty), at("07 09:01"))
+
+  other = each(
+    text.replace("15:30", "15:29"),
+    text.replace("12:00", "11:59"),
+    "{text}stage cut, 1h, cutting",
+    "{text}garment grey jacket",
+  )
+  expect not fills_order(empty.book, plan, reading.read_order(other, empty), at("07 09:00"))
 }

@@ -2,16 +2,20 @@
 import ./reading { StepLines, WorkbookFile }
 import ./rules
 import ./times { Minute }
-import ./workbook { Person, Step, Workbook }
+import ./workbook { Garment, Order, Person, Step, Workbook }
 
 // The text to save. It's read back and checked first, so that no slip in the planner or in this
 // module can be offered to a customer, or reach the file.
-pub fn revise(text: Str, file: WorkbookFile, plan: Workbook, now: Minute) -> Text {
+pub fn revise(text: Str, file: WorkbookFile, order: Order?, plan: Workbook, now: Minute) -> Text {
   revised = with_plan(text, file, plan)
   saved = reading.read_workbook(revised).book catch _ { panic("the new workbook can't be read") }
   if saved != plan { panic("the new workbook differs from the plan") }
   if not rules.faults(saved, now).is_empty() { panic("the plan breaks one of the shop's rules") }
   if not rules.keeps_commitments(file.book, saved, now) { panic("the plan breaks a commitment") }
+  if order is some(new) and not rules.fills_order(file.book, saved, new, now) {
+    panic("the plan doesn't suit the order")
+  }
+
   revised
 }
 
@@ -25,8 +29,31 @@ fn with_plan(text: Str, file: WorkbookFile, plan: Workbook) -> Text {
     output[heading - 1].append(booked_lines(plan.step(id), plan.crew))
   }
 
+  added = plan.garments[file.book.garments.size..]
+  if added.first() is some(garment) { output.push(["", "order {garment.customer}"]) }
+  for garment in added { output.push(garment_lines(garment, plan.crew)) }
+
   newline = if text.contains("\r\n") { "\r\n" } else { "\n" }
   output.flat_map(group => group.map(line => "{line}{newline}")).join("")
+}
+
+fn garment_lines(garment: Garment, crew: [Person]) -> List<Text> {
+  var output: List<Text> = ["  garment {garment.name}"]
+  if garment.has_one_maker { output.push("    one maker") }
+  output.push(match garment.promise {
+    :collect(at) => "    collect {times.minute_text(at)}"
+    :ship(day) => "    ship {times.date_text(day)}"
+  })
+
+  for step in garment.steps {
+    var fields: List<Text> = [times.length_text(step.minutes), step.skill]
+    if step.kind == :stage { fields.insert(0, step.name) }
+    if step.is_for_anyone { fields.push("anyone") }
+    output.push("    {step.kind.name} {fields.join(", ")}")
+    output.append(booked_lines(step, crew))
+  }
+
+  output
 }
 
 fn booked_lines(step: Step, crew: [Person]) -> List<Text> {
