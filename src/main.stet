@@ -21,13 +21,19 @@ data Options {
 
 type Command =
   | quote(workbook: cli.File, order: cli.File)  // say what can be promised, and change nothing
+  | book(workbook: cli.File, order: cli.File, Consent)  // do the same, and save it in the workbook
   | replan(workbook: cli.File)  // book work that has no time, or a time that can't stand
   | check(workbook: cli.File)  // say whether the workbook keeps its promises
   | diary(workbook: cli.File)  // list each craftsperson's bookings
 
+data Consent {
+  ship: Bool,  // book the order even if some garments have to be shipped
+}
+
 type TimeText = Text where times.parse_minute(it) is not none, "must be like \"2027-01-07 09:00\""
 
 Options is cli.Cli { now as "--now TIME", command as "COMMAND" }
+Consent is cli.Cli
 
 table Outcome | exit_code: u8 {
   refused     | 1
@@ -36,7 +42,7 @@ table Outcome | exit_code: u8 {
 }
 
 // What to print about a plan, and the workbook's text with that plan in it.
-data Revision { report: Text, text: Text }
+data Revision { report: Text, text: Text, needs_shipping: Bool = false }
 
 type Failure { outcome: Outcome, message: Text }
 
@@ -58,6 +64,7 @@ fn run(options: Options) -> Text {
   now = shop_time(options.now)
   match options.command {
     :quote(file, order) => offer(file, read_text(file), order, read_text(order), now).report
+    :book(file, order, consent) => book_order(file, order, consent, now)
     :replan(file) => update(file, text => replan(file, text, now))
     :check(file) => check_workbook(parse_workbook(file, read_text(file)).book, now)
     :diary(file) => report.diary(parse_workbook(file, read_text(file)).book, now)
@@ -78,7 +85,27 @@ fn offer(
   Revision {
     report: "{report.offer(plan, order, now)}\n{report.moves(before.book, plan)}",
     text: writing.revise(text, before, order, plan, now),
+    needs_shipping: plan.garments.last_items(order.garments.size)
+      .any(each => each.promise is :ship(_)),
   }
+}
+
+fn book_order(file: cli.File, order_file: cli.File, consent: Consent, now: Minute) -> Text {
+  order_text = read_text(order_file)
+  output = update(file, text => {
+    revision = offer(file, text, order_file, order_text, now)
+
+    // The time or the workbook may have changed since a quote that the customer agreed to.
+    if revision.needs_shipping and not consent.ship {
+      fail refusal(
+        "nothing was booked. To accept this plan, add --ship\n\n{revision.report.trim_end()}"
+      )
+    }
+
+    revision
+  })
+
+  "{output}\nThe order is booked.\n"
 }
 
 fn replan(file: cli.File, text: Str, now: Minute) -> Revision {

@@ -1,5 +1,9 @@
 // These tests run the real main on a simulated machine.
-import server/scenarios { CommandResult, read_file, run_command, start_command, write_file }
+import time
+import server/scenarios {
+  CommandResult, check_all_or_nothing, check_concurrent, read_file, run_command, start_command,
+  write_file,
+}
 import ./helpers { jacket_pattern, small_order, small_shop }
 
 const shop = jacket_pattern + small_shop
@@ -43,6 +47,76 @@ test "an order that can't be fitted is refused, with a smaller one that can" wit
 
       """
     expect run_command("quote shop order {thursday}") == CommandResult { exit_code: 1, stderr }
+  })
+}
+
+test "booking adds the quoted plan to the workbook, once" with scenarios {
+  with_shop(() => {
+    quoted = run_command("quote shop order {thursday}").stdout
+    expect run_command("book shop order {thursday}")
+      == CommandResult { stdout: "{quoted}\nThe order is booked.\n" }
+    expect run_command("book shop order {thursday}").stderr
+      == "fittings: order:5: Okafor has already ordered a garment named 'navy jacket'\n"
+    added = """
+
+      order Okafor
+        garment navy jacket
+          one maker
+          collect 2027-01-09 10:00
+          stage cut, 1h, cutting, anyone
+            booked Wong, 2027-01-07 10:00-11:00
+          stage baste, 3h, coats
+            booked Chan, 2027-01-07 15:00-18:00
+          fitting 30m, fitting
+            booked Wong, 2027-01-08 10:00-10:30
+          alterations 2h, coats
+            booked Chan, 2027-01-08 10:30-12:30
+
+      """
+    expect read_file("shop") == shop + added
+  })
+}
+
+test "a plan that ships something is booked only with --ship" with scenarios {
+  with_shop(() => {
+    write_file("order", small_order.replace("available 2027-01-08", "#"))
+    refused = run_command("book shop order {thursday}")
+    expect refused.exit_code == 1 and refused.stderr.contains("add --ship")
+    expect read_file("shop") == shop
+    expect run_command("book shop order --ship {thursday}").exit_code == 0
+    expect read_file("shop")?.contains("ship 2027-01-09") == true
+  })
+}
+
+table Rival   | arguments: Str {
+  same_order  | "book shop order"
+  other_order | "book shop other --ship"
+  quote       | "quote shop other"
+  replan      | "replan shop"
+}
+
+test "two commands at once act as if one ran after the other" (rival: Rival) with scenarios {
+  with_shop(() => {
+    write_file("other", small_order.replace("Okafor", "Silva"))
+    check_concurrent("book shop order --ship {thursday}", "{rival.arguments} {thursday}")
+  })
+}
+
+test "whatever fails, an order is booked whole or not at all" with scenarios {
+  with_shop(() => check_all_or_nothing("book shop order {thursday}"))
+}
+
+test "without --now, it's the next quarter hour by the local clock" with scenarios {
+  with_shop(() => {
+    local = Clock.now() + 8h
+    tomorrow = time.date(local + 24h)
+    write_file(
+      "shop",
+      "craftsperson Ho\nskills silk\nhours Mon-Sun 00:00-24:00\n"
+        + "order Lau\ngarment tie\nship {tomorrow}\nstage sew, 1m, silk",
+    )
+    start = time.format(Moment.from_ms(local.ms().round_up(15m.ms())))[..16].replace("T", " ")
+    expect run_command("TZ=HKT-8 replan shop").stdout.contains("{start} to")
   })
 }
 

@@ -25,6 +25,11 @@ now='2027-01-07 09:00'
 expect_exit 0 "$PROGRAM" diary workbook.txt --now "$now"
 expect_text out 'Thu 2027-01-07  18:00-18:20  Mr Harris, tweed jacket: fitting 1'
 
+expect_exit 0 "$PROGRAM" book workbook.txt order.txt --now "$now"
+expect_text out 'Everything can be collected before the flight.'
+expect_text workbook.txt 'order Mr Okafor'
+expect_exit 0 "$PROGRAM" check workbook.txt --now "$now"
+
 expect_exit 2 "$PROGRAM" diary missing
 expect_text err 'no such file or folder'
 
