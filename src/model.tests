@@ -1,0 +1,229 @@
+// Compares offers with a model that tries every possible timetable, in shops small enough for that.
+// They have two people, and eight one-hour slots before departure: 09:00 to 13:00 on two days.
+import random { Rng }
+import ./helpers { at, small_shop }
+import ./offers
+import ./reading
+import ./writing
+
+const slots = 8
+
+data Spot { slot: Int, person: Int }
+
+// A garment has one stage, and then a fitting and alterations that take a slot each.
+data Piece {
+  is_jacket: Bool,
+  stage_slots: Int,
+  skills: List<Int>,        // Of the stage, the fitting and the alterations.
+  booked: List<Spot> = [],  // This is empty for the visitor's.
+  last_slot: Int? = none,   // This is none if it's shipped.
+}
+
+data Shop {
+  skills: List<List<Int>>,  // By person.
+  visits: List<Int>,
+  now: Int,
+  pieces: List<Piece>,
+}
+
+fn Piece.skill_at(self, hour: Int) -> Int { @skills[max(hour - @stage_slots + 1, 0)] }
+
+// Whether a garment's next hour may go in this spot, after the hours that are in `own`.
+fn Shop.allows(self, piece: Piece, own: [Spot], spot: Spot) -> Bool {
+  hour = own.size
+  has_skills = @skills[spot.person].has(piece.skill_at(hour))
+    and (hour > 0 or not piece.is_jacket or @skills[spot.person].has(piece.skills[2]))
+  if not has_skills or spot.slot > (piece.last_slot else slots) { return false }
+  if hour == 0 { return true }
+  is_same_person = hour < piece.stage_slots or (piece.is_jacket and hour > piece.stage_slots)
+  own[hour - 1].slot < spot.slot and (not is_same_person or spot.person == own[0].person)
+}
+
+fn Shop.respects_booking(self, piece: Piece, hour: Int, spot: Spot, may_move: Bool) -> Bool {
+  is_fitting = hour == piece.stage_slots
+  if piece.booked.is_empty() {
+    return spot.slot >= @now and (not is_fitting or @visits.has(spot.slot))
+  }
+
+  has_begun = piece.booked[if hour < piece.stage_slots { 0 } else { hour }].slot < @now
+  if is_fitting or has_begun or not may_move { return spot == piece.booked[hour] }
+  spot.slot >= @now
+}
+
+// Whether the timetable so far, which has a list of spots for each garment, can be completed.
+fn Shop.can_finish(self, timetable: List<List<Spot>>, may_move: Bool) -> Bool {
+  index = timetable.size - 1
+  piece = @pieces.get(index) else return true
+  own = timetable[index]
+
+  // A garment that's shipped can be altered in some later week.
+  hours = piece.stage_slots + if piece.last_slot is none { 1 } else { 2 }
+  if own.size == hours { return @can_finish(timetable + [[]], may_move) }
+
+  all_spots().any(spot => {
+    is_visitor_busy = own.size == piece.stage_slots and any other in 0..index {
+      @pieces[other].booked.is_empty()
+        and timetable[other][@pieces[other].stage_slots].slot == spot.slot
+    }
+
+    if is_visitor_busy or timetable.any(spots => spots.has(spot)) { return false }
+    if not @allows(piece, own, spot) or not @respects_booking(piece, own.size, spot, may_move) {
+      return false
+    }
+
+    var longer = copy timetable
+    longer[index].push(spot)
+    @can_finish(longer, may_move)
+  })
+}
+
+fn all_spots() -> List<Spot> {
+  List.filled_by(2 * slots, n => Spot { slot: n / 2, person: n % 2 })
+}
+
+// Which of the visitor's two garments can be collected, or none if they can't even be fitted.
+fn best_offer(take shop: Shop, may_move: Bool) -> List<Bool>? {
+  for collected in [[true, true], [true, false], [false, true], [false, false]] {
+    for index, is_collected in collected {
+      shop.pieces[shop.pieces.size - 2 + index].last_slot = if is_collected {
+        shop.visits.max()
+      } else {
+        none
+      }
+    }
+
+    if shop.can_finish([[]], may_move) { return [collected[0], collected[1]] }
+  }
+
+  none
+}
+
+fn random_piece(edit rng: Rng) -> Piece {
+  Piece {
+    is_jacket: rng.chance(0.6),
+    stage_slots: rng.between(1, 2),
+    skills: List.filled_by(3, _ => rng.below(2)),
+  }
+}
+
+fn random_shop(edit rng: Rng) -> Shop {
+  var shop = Shop {
+    skills: [[0, 1], if rng.chance(0.5) { [0, 1] } else { [0] }],
+    visits: List.filled_by(rng.between(2, 5), _ => rng.between(1, slots - 1)),
+    now: rng.below(2),
+    pieces: [],
+  }
+
+  for _ in 0..2 {
+    var piece = random_piece(edit rng)
+    for spot in all_spots() {
+      is_free = not shop.pieces.any(other => other.booked.has(spot))
+      if not is_free or not shop.allows(piece, piece.booked, spot) or rng.chance(0.4) { continue }
+      piece.booked.push(spot)
+      if piece.booked.size < piece.stage_slots + 2 { continue }
+      shop.pieces.push(Piece { ..piece, last_slot: rng.between(spot.slot, slots - 1) })
+      break
+    }
+  }
+
+  for _ in 0..2 { shop.pieces.push(random_piece(edit rng)) }
+  shop
+}
+
+fn day(slot: Int) -> Text { "2027-01-0{7 + slot / 4}" }
+fn hour_text(slot: Int) -> Text { "{day(slot)} {9 + slot % 4}:00-{10 + slot % 4}:00" }
+
+fn Piece.text(self, number: Int) -> Text {
+  var text = "garment {if @is_jacket { "jacket" } else { "cape" }} {number}\n"
+  if @last_slot is some(slot) { text.add("collect {day(slot)} {10 + slot % 4}:00\n") }
+  for hour in 0..@stage_slots + 2 {
+    if hour == 0 { text.add("stage sew, {@stage_slots}h, {@skills[0]}\n") }
+    if hour == @stage_slots { text.add("fitting 1h, {@skills[1]}\n") }
+    if hour > @stage_slots { text.add("alterations 1h, {@skills[2]}\n") }
+    if @booked.get(hour) is some(spot) {
+      text.add("booked {spot.person}, {hour_text(spot.slot)}\n")
+    }
+  }
+
+  text
+}
+
+// The workbook and the order.
+fn Shop.texts(self) -> (Text, Text) {
+  var book = "", order = "order Visitor\ndeparts 2027-01-08 20:00\n"
+  for person, skills in @skills {
+    book.add("craftsperson {person}\nhours Thu-Fri 09:00-13:00\n")
+    for skill in skills { book.add("skills {skill}\n") }
+  }
+
+  for slot in @visits { order.add("available {hour_text(slot)}\n") }
+  for number, piece in @pieces {
+    if piece.booked.is_empty() {
+      order.add(piece.text(number))
+    } else {
+      book.add("order {number}\n{piece.text(number)}")
+    }
+  }
+
+  (book, order)
+}
+
+test "the offer is the best possible, and moves jobs only if that's needed for it" {
+  set_time_limit(120s)
+  var rng = random.new(2027), outcomes = Set<(List<Bool>?, Bool)>()
+  for _ in 0..500 {
+    shop = random_shop(edit rng)
+    (text, order_text) = shop.texts()
+    file = reading.read_workbook(text)
+    order = reading.read_order(order_text, file)
+    now = at("07 {9 + shop.now}:00")
+    best = best_offer(shop, may_move: true)
+    needs_moves = best_offer(shop, may_move: false) != best
+    outcomes.add((best, needs_moves))
+
+    plan = offers.plan_order(file.book, order, now) catch _ {
+      expect best is none
+      continue
+    }
+
+    expect best == plan.garments.last_items(2).map(garment => garment.promise is :collect(_))
+    expect needs_moves == (plan.garments[..file.book.garments.size] != file.book.garments)
+    _ = writing.revise(text, file, order, plan, now)  // This panics if the plan breaks a rule.
+  }
+
+  // The shops were varied enough for a refusal, and for each offer both with moves and without.
+  expect outcomes.size == 9
+}
+
+// Unlike the model's, these orders have odd lengths and two fittings, and arrive as time passes.
+test "order after order is booked, and the rules still hold" (seed: u16) {
+  var rng = random.new(seed), text = copy small_shop, now = at("07 08:00")
+  for customer in 0..5 {
+    now += rng.below(600)
+    file = reading.read_workbook(text)
+    order = reading.read_order(random_order(customer, edit rng), file)
+    plan = offers.plan_order(file.book, order, now) catch _ { continue }
+    text = writing.revise(text, file, order, plan, now)
+  }
+}
+
+fn random_order(customer: Int, edit rng: Rng) -> Text {
+  var order = "order {customer}\ndeparts 2027-01-13 06:00\n"
+  for _ in 0..4 {
+    hour = rng.between(8, 17)
+    date = "2027-01-{rng.between(7, 12).zero_pad(2)}"
+    order.add("available {date} {hour}:{rng.between(10, 59)}-{hour + rng.between(1, 4)}:07\n")
+  }
+
+  for name in ["jacket", "cape"] {
+    order.add("garment {name}\nstage cut, {rng.between(1, 90)}m, cutting, anyone\n")
+    for _ in 0..rng.below(3) {
+      order.add("stage sew, {rng.between(1, 300)}m, coats\n")
+      order.add(
+        "fitting {rng.between(1, 30)}m, fitting\nalterations {rng.between(1, 90)}m, coats\n"
+      )
+    }
+  }
+
+  order
+}
