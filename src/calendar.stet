@@ -5,16 +5,28 @@ import ./workbook { Person }
 // Free time is worked out from the weekly hours when it's asked for, so there's no horizon.
 pub type Calendar {
   hours: [List<Span>; 7],
-  busy: List<Span>,  // Sorted, with no overlaps.
+
+  // Sorted, and apart from each other. A booking that ends a shift runs on here until the next one,
+  // so that weeks with no free minute are a single span to skip.
+  busy: List<Span>,
 }
 
 pub fn Calendar.new(person: Person, booked: [Span]) -> Calendar {
-  Calendar { hours: person.hours, busy: times.merged(person.away + booked) }
+  var calendar = Calendar { hours: person.hours, busy: person.away }
+  for span in booked { calendar.reserve(span) }
+  calendar
 }
 
-// The span has to be free.
 pub fn Calendar.reserve(edit self, span: Span) {
-  @busy.insert(@busy.partition_point(each => each.start < span.start), span)
+  var joined = Span { ..span, end: @next_shift(span.end)?.start else span.end }
+  from = @busy.partition_point(each => each.end < joined.start)
+  to = @busy.partition_point(each => each.start <= joined.end)
+  for touching in @busy[from..to] {
+    joined = Span { start: min(joined.start, touching.start), end: max(joined.end, touching.end) }
+  }
+
+  @busy.remove_range(from, to)
+  @busy.insert(from, joined)
 }
 
 // The earliest free minutes from `ready` on, for work that can be put down and picked up again.
