@@ -92,7 +92,7 @@ fn candidates_for(crew: [Person], garment: Garment, step: Step) -> List<PersonId
   able.sorted_by(worker => crew[worker].skills.size)
 }
 
-// Gives each job in turn the earliest time that's left. Returns none if nobody can ever do one of
+// Gives each job in turn the earliest time that's left. Returns none if nobody may do one of
 // them, or as soon as they're late by more than `max_lateness` minutes in all.
 pub fn Backlog.lay_out(self, strategy: Strategy, max_lateness: Int = Int.max_value()) -> Layout? {
   var calendars = copy @calendars, visits = copy @visits
@@ -147,22 +147,21 @@ fn Backlog.place(
   var best: Placement? = none
   for worker in job.candidates {
     if chosen is not none and chosen != worker { continue }
-    var placement = Placement { job: index, worker, ready, end: ready, sessions: [] }
-    if not job.is_fitting {
-      placement.sessions = calendars[worker].sessions_for(job.minutes, ready) else continue
-      placement.end = placement.sessions[placement.sessions.size - 1].end
-    } else if calendars[worker].appointment_for(job.minutes, ready, visits) is some(span) {
-      placement.sessions = [span]
-      placement.end = span.end
-    } else {
-      // A missed fitting counts as late, and later if it was ready later, to guide the search.
-      placement.end = max(ready, job.latest) + job.minutes
-    }
+    sessions = job.sessions_in(calendars[worker], ready, visits)
 
-    if not (best is some(other) and other.end <= placement.end) { best = placement }
+    // A job that gets no time counts as late, and later if it was ready later, to guide the search.
+    end = sessions.last()?.end else (max(ready, job.latest) + job.minutes)
+    if best is some(other) and other.end <= end { continue }
+    best = Placement { job: index, worker, ready, end, sessions }
   }
 
   best
+}
+
+// This is empty if the calendar has no room for the job.
+fn Job.sessions_in(self, calendar: Calendar, ready: Minute, visits: [Span]) -> List<Span> {
+  if not @is_fitting { return calendar.sessions_for(@minutes, ready) else [] }
+  if calendar.appointment_for(@minutes, ready, visits) is some(span) { [span] } else { [] }
 }
 
 // Writes a layout into the workbook that this backlog was made from.

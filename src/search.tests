@@ -79,3 +79,9 @@ test "a schedule is found where one was planted with no slack" {
 
   expect missed == []
 }
+
+test "a jacket isn't given to a maker who leaves for good before it's finished" {
+  leaving = crew.replace("person Chan", "person Chan\naway 2027-01-08 to 9999-12-31")
+  jacket = "garment jacket\nship 2027-01-08\nstage baste, 1h, trousers\nstage finish, 9h, trousers"
+  expect completed(leaving + jacket).map(book => book.garments[0].maker() == 2) == true
+}
