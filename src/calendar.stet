@@ -32,6 +32,10 @@ pub fn Calendar.reserve(edit self, span: Span) {
 // The earliest free minutes from `ready` on, for work that can be put down and picked up again.
 pub fn Calendar.sessions_for(self, minutes: Int, ready: Minute) -> List<Span>? {
   require minutes > 0
+  claim if result is some(found) {
+    found.sum(span => span.end - span.start) == minutes
+      and every span in found { ready <= span.start < span.end }
+  }
 
   var sessions = List<Span>(), left = minutes, from = ready
   while left > 0 {
@@ -69,6 +73,8 @@ pub fn Calendar.gaps_in(self, window: Span) -> List<Span> {
 }
 
 fn Calendar.next_gap(self, ready: Minute) -> Span? {
+  claim if result is some(gap) { ready <= gap.start < gap.end }
+
   var from = ready
   loop {
     shift = try @next_shift(from)

@@ -61,6 +61,10 @@ fn main() -> u8 {
 }
 
 fn run(options: Options) -> Text {
+  // Only `book` and `replan` change a file.
+  claim never uses files except [files.read, io.update]
+  claim before io.update { options.command is :book(_, _, _) | :replan(_) }
+
   now = shop_time(options.now)
   match options.command {
     :quote(file, order) => offer(file, read_text(file), order, read_text(order), now).report

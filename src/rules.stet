@@ -1,5 +1,6 @@
 // Finds where a workbook breaks the shop's rules. This shares no scheduling code with the planner,
 // whose answers it judges.
+import ./guarantees
 import ./times { Minute, Span }
 import ./workbook { Garment, Order, Pattern, Person, Step, StepId, Workbook }
 
@@ -19,6 +20,8 @@ pub data Fault { id: StepId, problem: Problem }
 
 // Lists the first problem of each step that has one.
 pub fn faults(book: Workbook, now: Minute) -> List<Fault> {
+  claim if result.is_empty() { guarantees.is_sound(book, now) }
+
   var found = List<Fault>()
   for index, garment in book.garments {
     for step in 0..garment.steps.size {
@@ -31,6 +34,8 @@ pub fn faults(book: Workbook, now: Minute) -> List<Fault> {
 }
 
 fn problem_with(book: Workbook, id: StepId, now: Minute) -> Problem? {
+  claim if result is none { guarantees.is_sound_step(book, id.garment, id.step, now) }
+
   garment = book.garments[id.garment]
   step = garment.steps[id.step]
   if step.kind == :fitting and not is_confirmed(step) { return :unconfirmed }
@@ -43,7 +48,7 @@ fn problem_with(book: Workbook, id: StepId, now: Minute) -> Problem? {
   if not is_with_maker(garment, step) { return :changed_maker }
   if not step.is_finished(now) and not has_skill(book.crew, step) { return :unskilled }
   if not is_within_hours(book.crew, step, now) { return :off_duty }
-  if is_double_booked(book, id, now) { return :double_booked }
+  if overlaps_itself(step.sessions) or is_double_booked(book, id, now) { return :double_booked }
 
   // This comes last, so that it means that nothing else is wrong with the step.
   if step.minutes_to_book() > 0 { :short } else { none }
@@ -54,11 +59,17 @@ fn is_confirmed(fitting: Step) -> Bool {
 }
 
 fn is_in_order(steps: [Step], position: Size) -> Bool {
+  claim if result {
+    every earlier in 0..position { guarantees.follows(steps[earlier], steps[position]) }
+  }
+
   (every earlier in 0..position { ends_before(steps[earlier], steps[position]) })
     and every later in position + 1..steps.size { ends_before(steps[position], steps[later]) }
 }
 
 fn ends_before(earlier: Step, later: Step) -> Bool {
+  claim result == guarantees.follows(earlier, later)
+
   earlier.sessions.all(first => later.sessions.all(second => first.end <= second.start))
 }
 
@@ -80,6 +91,10 @@ fn is_within_hours(crew: [Person], step: Step, now: Minute) -> Bool {
 }
 
 fn is_on_duty(person: Person, span: Span) -> Bool {
+  claim if result {
+    every minute in span.start..span.end { guarantees.is_at_work(person, minute) }
+  }
+
   midnight = times.start_of_day(span.start)
   hours = Span { start: span.start - midnight, end: span.end - midnight }
   hours.end <= times.minutes_per_day
@@ -88,9 +103,10 @@ fn is_on_duty(person: Person, span: Span) -> Bool {
 }
 
 fn is_double_booked(book: Workbook, id: StepId, now: Minute) -> Bool {
+  claim result or guarantees.has_no_clash(book, id.garment, id.step, now)
+
   own = book.garments[id.garment]
   step = own.steps[id.step]
-  if overlaps_itself(step.sessions) { return true }
   if step.sessions.all(span => span.end <= now) { return false }
   any index, garment in book.garments {
     any position, other in garment.steps {
@@ -105,6 +121,8 @@ fn is_double_booked(book: Workbook, id: StepId, now: Minute) -> Bool {
 }
 
 fn overlaps_itself(sessions: [Span]) -> Bool {
+  claim result or guarantees.are_in_sequence(sessions)
+
   any later in 1..sessions.size { sessions[later - 1].end > sessions[later].start }
 }
 
@@ -115,6 +133,8 @@ fn overlap_after(these: [Span], those: [Span], now: Minute) -> Bool {
 // Whether `after` differs from `before` only by new garments, and by work that was free to move or
 // had no time yet.
 pub fn keeps_commitments(before: Workbook, after: Workbook, now: Minute) -> Bool {
+  claim if result { guarantees.honors(before, after, now) }
+
   after.crew == before.crew
     and after.garments.size >= before.garments.size
     and every index, garment in before.garments {
@@ -123,6 +143,8 @@ pub fn keeps_commitments(before: Workbook, after: Workbook, now: Minute) -> Bool
 }
 
 fn keeps_garment(before: Garment, after: Garment, now: Minute) -> Bool {
+  claim if result { guarantees.honors_garment(before, after, now) }
+
   is_begun = before.steps.any(step => step.has_begun(now))
   after == Garment { ..before, steps: after.steps }
     and after.steps.size == before.steps.size
@@ -145,6 +167,8 @@ fn is_same_work(a: Step, b: Step) -> Bool {
 
 // Whether the plan ends with just what was ordered, at times that the visitor can keep.
 pub fn fills_order(before: Workbook, after: Workbook, order: Order, now: Minute) -> Bool {
+  claim if result { guarantees.serves(order, before, after, now) }
+
   after.garments.size == before.garments.size + order.garments.size
     and every index, wanted in order.garments {
       garment = after.garments[before.garments.size + index]

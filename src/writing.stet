@@ -1,4 +1,5 @@
 // Writes a plan into a workbook's text. The tailor's other lines, and comments, stay as they are.
+import ./guarantees
 import ./reading { StepLines, WorkbookFile }
 import ./rules
 import ./times { Minute }
@@ -7,8 +8,12 @@ import ./workbook { Garment, Order, Person, Step, Workbook }
 // The text to save. It's read back and checked first, so that no slip in the planner or in this
 // module can be offered to a customer, or reach the file.
 pub fn revise(text: Str, file: WorkbookFile, order: Order?, plan: Workbook, now: Minute) -> Text {
+  claim guarantees.is_sound(read_back(result), now)
+  claim guarantees.honors(file.book, read_back(result), now)
+  claim if order is some(new) { guarantees.serves(new, file.book, read_back(result), now) }
+
   revised = with_plan(text, file, plan)
-  saved = reading.read_workbook(revised).book catch _ { panic("the new workbook can't be read") }
+  saved = read_back(revised)
   if saved != plan { panic("the new workbook differs from the plan") }
   if not rules.faults(saved, now).is_empty() { panic("the plan breaks one of the shop's rules") }
   if not rules.keeps_commitments(file.book, saved, now) { panic("the plan breaks a commitment") }
@@ -17,6 +22,10 @@ pub fn revise(text: Str, file: WorkbookFile, order: Order?, plan: Workbook, now:
   }
 
   revised
+}
+
+fn read_back(text: Str) -> Workbook {
+  reading.read_workbook(text).book catch _ { panic("the new workbook can't be read") }
 }
 
 fn with_plan(text: Str, file: WorkbookFile, plan: Workbook) -> Text {

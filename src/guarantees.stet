@@ -1,0 +1,190 @@
+// The rules of NOTES.md, as terms for claims. They use none of the program's own helpers, so that a
+// slip in one of those can't change what's proved.
+import ./times { Span }
+import ./workbook { Garment, Order, Person, Step, Workbook }
+
+// What has to be true of any workbook that's saved.
+pub spec fn is_sound(book: Workbook, now: Int) -> Bool {
+  every index, garment in book.garments {
+    every position in 0..garment.steps.size {
+      is_sound_step(book, index, position, now) and shares_maker(garment, garment.steps[position])
+    }
+  }
+}
+
+pub spec fn is_sound_step(book: Workbook, index: Int, position: Int, now: Int) -> Bool {
+  garment = book.garments.get(index) else return false
+  step = garment.steps.get(position) else return false
+  is_on_time(garment, step)
+    and has_full_minutes(step)
+    and (every earlier in 0..position { follows(garment.steps[earlier], step) })
+    and is_with_first_maker(garment, step)
+    and can_be_worked(book.crew, step, now)
+    and has_no_clash(book, index, position, now)
+}
+
+pub spec fn is_on_time(garment: Garment, step: Step) -> Bool {
+  every span in step.sessions {
+    match garment.promise {
+      :collect(at) => span.end <= at
+      :ship(day) => span.end <= day + 24 * 60
+    }
+  }
+}
+
+// No minute counts twice.
+pub spec fn has_full_minutes(step: Step) -> Bool {
+  (step.mark == :done or step.sessions.sum(span => span.end - span.start) >= step.minutes)
+    and are_in_sequence(step.sessions)
+}
+
+pub spec fn are_in_sequence(sessions: [Span]) -> Bool {
+  every i in 1..sessions.size { sessions[i - 1].end <= sessions[i].start }
+}
+
+pub spec fn follows(earlier: Step, later: Step) -> Bool {
+  every first in earlier.sessions {
+    every second in later.sessions { first.end <= second.start }
+  }
+}
+
+spec fn is_makers_work(garment: Garment, step: Step) -> Bool {
+  garment.has_one_maker
+    and step.kind is :stage | :alterations
+    and not step.is_for_anyone
+    and step.worker is not none
+}
+
+pub spec fn is_with_first_maker(garment: Garment, step: Step) -> Bool {
+  not is_makers_work(garment, step)
+    or step.worker == garment.steps.first_where(each => is_makers_work(garment, each))?.worker
+}
+
+pub spec fn shares_maker(garment: Garment, step: Step) -> Bool {
+  every other in garment.steps {
+    if is_makers_work(garment, step) and is_makers_work(garment, other) {
+      other.worker == step.worker
+    }
+  }
+}
+
+// Each minute that's still to come is with someone who has the skill, and is at work.
+pub spec fn can_be_worked(crew: [Person], step: Step, now: Int) -> Bool {
+  every span in step.sessions {
+    every minute in max(span.start, now)..span.end {
+      step.worker is some(worker)
+        and worker < crew.size
+        and crew[worker].skills.has(step.skill)
+        and is_at_work(crew[worker], minute)
+    }
+  }
+}
+
+pub spec fn is_at_work(person: Person, minute: Int) -> Bool {
+  shifts = person.hours[(minute.floor_div(24 * 60) + 3).floor_mod(7)]
+  (any shift in shifts { shift.start <= minute.floor_mod(24 * 60) < shift.end })
+    and every absence in person.away { minute < absence.start or absence.end <= minute }
+}
+
+// From now on, the step's craftsperson has nothing else to do during it, and nor has its customer.
+pub spec fn has_no_clash(book: Workbook, index: Int, position: Int, now: Int) -> Bool {
+  own = book.garments.get(index) else return false
+  step = own.steps.get(position) else return false
+  every other_index, garment in book.garments {
+    every other_position, other in garment.steps {
+      is_same_step = other_index == index and other_position == position
+      needs_same_customer =
+        step.kind == :fitting and other.kind == :fitting and garment.customer == own.customer
+      if not is_same_step and (other.worker == step.worker or needs_same_customer) {
+        are_apart(step.sessions, other.sessions, now)
+      }
+    }
+  }
+}
+
+pub spec fn are_apart(these: [Span], those: [Span], now: Int) -> Bool {
+  every a in these {
+    every b in those { min(a.end, b.end) <= max(max(a.start, b.start), now) }
+  }
+}
+
+// What has to be true of any change to a workbook.
+pub spec fn honors(before: Workbook, after: Workbook, now: Int) -> Bool {
+  after.crew == before.crew
+    and after.garments.size >= before.garments.size
+    and every index, garment in before.garments {
+      honors_garment(garment, after.garments[index], now)
+    }
+}
+
+pub spec fn honors_garment(before: Garment, after: Garment, now: Int) -> Bool {
+  after.customer == before.customer
+    and after.promise == before.promise
+    and after.has_one_maker == before.has_one_maker
+    and after.steps.size == before.steps.size
+    and (every position, step in before.steps { honors_step(step, after.steps[position], now) })
+    and ((every step in before.steps { not is_begun(step, now) }) or keeps_maker(before, after))
+}
+
+pub spec fn honors_step(before: Step, after: Step, now: Int) -> Bool {
+  asks_the_same(before, after)
+    and (before.kind != :fitting or after == before)
+    and (not is_begun(before, now)
+      or (after.worker == before.worker
+        and every span in before.sessions { after.sessions.has(span) }))
+}
+
+spec fn asks_the_same(a: Step, b: Step) -> Bool {
+  a.kind == b.kind
+    and a.minutes == b.minutes
+    and a.skill == b.skill
+    and a.is_for_anyone == b.is_for_anyone
+    and a.mark == b.mark
+}
+
+spec fn is_begun(step: Step, now: Int) -> Bool {
+  step.mark is :begun | :done or any span in step.sessions { span.start < now }
+}
+
+// If the garment was with one maker, they still work on it. `shares_maker` then gives them all of
+// it.
+pub spec fn keeps_maker(before: Garment, after: Garment) -> Bool {
+  every was in before.steps {
+    if is_makers_work(before, was) and shares_maker(before, was) {
+      any step in after.steps { is_makers_work(after, step) and step.worker == was.worker }
+    }
+  }
+}
+
+// What has to be true of a change that takes an order.
+pub spec fn serves(order: Order, before: Workbook, after: Workbook, now: Int) -> Bool {
+  after.garments.size == before.garments.size + order.garments.size
+    and every index, wanted in order.garments {
+      garment = after.garments[before.garments.size + index]
+      garment.has_one_maker == wanted.has_one_maker
+        and are_all_ahead(wanted.steps, garment.steps, now)
+        and is_convenient(order, garment, now)
+    }
+}
+
+pub spec fn are_all_ahead(wanted: [Step], planned: [Step], now: Int) -> Bool {
+  planned.size == wanted.size and every position, step in planned {
+    asks_the_same(wanted[position], step) and not is_begun(step, now)
+  }
+}
+
+pub spec fn is_convenient(order: Order, garment: Garment, now: Int) -> Bool {
+  if garment.promise is :collect(at) and not (now <= at and can_attend(order, at, at)) {
+    return false
+  }
+
+  every step in garment.steps {
+    every span in step.sessions {
+      if step.kind == :fitting { can_attend(order, span.start, span.end) }
+    }
+  }
+}
+
+spec fn can_attend(order: Order, from: Int, to: Int) -> Bool {
+  to < order.departure and any visit in order.visits { visit.start <= from and to <= visit.end }
+}
