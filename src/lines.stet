@@ -22,7 +22,7 @@ pub fn Line.misplaced(self, allowed: Str) -> Mistake {
 }
 
 // The parts of the value between commas.
-pub fn Line.fields(self) -> List<Text> { @value.split(',').map(field => "{field.trim()}") }
+pub fn Line.fields(self) -> List<Text> { @value.split(',').map(field => "{unicode.trim(field)}") }
 
 pub fn Line.name(self) -> Text {
   if @value.is_empty() { fail @mistake("expected a name after '{@keyword}'") }

@@ -21,7 +21,7 @@ data Options {
 
 type Command =
   | quote(workbook: cli.File, order: cli.File)  // say what can be promised, and change nothing
-  | book(workbook: cli.File, order: cli.File, Consent)  // do the same, and save it in the workbook
+  | book(workbook: cli.File, order: cli.File, Consent)  // save the quoted plan in the workbook
   | replan(workbook: cli.File)  // book work that has no time, or a time that can't stand
   | check(workbook: cli.File)  // say whether the workbook keeps its promises
   | diary(workbook: cli.File)  // list each craftsperson's bookings

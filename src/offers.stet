@@ -3,7 +3,7 @@ import ./backlog { Backlog }
 import ./calendar { Calendar }
 import ./planner { Planner, Terms }
 import ./times { Minute, Span }
-import ./workbook { Garment, Order, Person, Promise, Workbook }
+import ./workbook { Garment, Order, Person, Promise, StepId, Workbook }
 
 // Stands for a shipping date until the plan says what that can be.
 const some_day: Promise = :ship(times.end_of_calendar - times.minutes_per_day)
@@ -16,11 +16,13 @@ type Offer {
 }
 
 pub type Refusal =
+  | has_departed
   | no_craftsperson(garment: Text, step: Text)
   | cannot_be_fitted(garments: List<Text>)  // The order could be taken without these.
 
 // Returns the workbook with the order's garments at its end. The workbook must have no faults.
 pub fn plan_order(book: Workbook, order: Order, now: Minute) -> Workbook {
+  if order.departure <= now { fail Refusal.has_departed }
   var offer = Offer(book, order, now)
   if not offer.choose_what_to_collect(order.garments.size) { fail why_refused(book, order, now) }
   offer.planner.put_jobs_back()
@@ -62,12 +64,14 @@ fn Offer.choose_what_to_collect(edit self, count: Size) -> Bool {
 }
 
 fn why_refused(book: Workbook, order: Order, now: Minute) -> Refusal {
-  draft = with_order(book, order)
-  for job in Backlog(draft, [], now).jobs {
-    if job.candidates.all(worker => book.crew[worker].hours.all(shifts => shifts.is_empty())) {
-      return :no_craftsperson(draft.garments[job.id.garment].name, draft.step(job.id).name)
-    }
+  var draft = with_order(book, order)
+  if Backlog(draft, [], now).jobs.first_where(job => job.candidates.is_empty()) is some(job) {
+    return no_craftsperson(draft, job.id)
   }
+
+  // With no fittings to be ready for, a job is hopeless only if nobody ever has the hours.
+  for edit garment in draft.garments { garment.steps.retain(step => step.kind != :fitting) }
+  if Backlog(draft, [], now).hopeless_job() is some(id) { return no_craftsperson(draft, id) }
 
   var smaller = Order { ..order, garments: [] }, left_out = List<Text>()
   for garment in order.garments {
@@ -79,6 +83,10 @@ fn why_refused(book: Workbook, order: Order, now: Minute) -> Refusal {
   }
 
   :cannot_be_fitted(left_out)
+}
+
+fn no_craftsperson(draft: Workbook, id: StepId) -> Refusal {
+  :no_craftsperson(draft.garments[id.garment].name, draft.step(id).name)
 }
 
 fn with_order(take book: Workbook, order: Order) -> Workbook {

@@ -86,7 +86,12 @@ test "a refusal names what's in the way" {
   expect promises(small_shop, "{one_fitting}garment grey jacket") fails :cannot_be_fitted([
     "grey jacket",
   ])
-  expect promises(small_shop, small_order, "10 09:00") fails :cannot_be_fitted(["navy jacket"])
+  expect promises(small_shop, small_order, "09 19:59") fails :cannot_be_fitted(["navy jacket"])
+  expect promises(small_shop, small_order, "10 09:00") fails :has_departed
+  expect promises(
+    chan_alone + "craftsperson Ho\nskills silk",
+    "{small_order}garment tie\nstage sew, 1h, silk",
+  ) fails :no_craftsperson("tie", "sew")
   expect promises(
     small_shop,
     "{small_order}garment tie\nstage sew, 1h, silk",

@@ -82,6 +82,7 @@ fn fitting_row(plan: Workbook, fitting: Session) -> List<Text> {
 
 pub fn refusal(order: Order, reason: Refusal) -> Text {
   match reason {
+    :has_departed => "the departure, {times.minute_label(order.departure)}, has already passed"
     :no_craftsperson(garment, step) => "nobody has the skills and the hours for {garment}: {step}"
     :cannot_be_fitted(garments) => {
       var text = "no way was found to hold every fitting before {order.customer} departs"
