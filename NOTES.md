@@ -21,3 +21,19 @@
 5. Nobody is booked for two things at once, outside their hours, or for a skill that they lack.
 6. A visitor is only asked to come at times that they gave, before their departure.
 7. A quote changes nothing, and a booking is saved whole or not at all.
+
+## Other rules
+- The aims, in order: garments collected, in the order listed; few jobs moved; collection at an
+  early visit; few trips for fittings; early shipping.
+- A job is done by one person, who may put it down and pick it up again, for however short a sitting.
+  A fitting is never split, and a customer tries on one garment at a time.
+- An order has one collection, after all of its fittings, while someone is at work. It's on a
+  quarter hour, or at the very start or end of such a time.
+- A shipping date is the day on which the garment is finished. Transit time isn't counted.
+- A visit has to end before the departure. No time is added for the trip to the airport.
+- An order is refused if its departure has passed, or its customer already has a garment of that name.
+- `quote` and `book` first do what `replan` would. If the existing promises can't be kept, they
+  offer nothing until the tailor has mended the workbook.
+- A step that's short of booked minutes gets the rest after its last sitting.
+- Names and skills are compared without regard to case.
+- All times are on the shop's wall clock, and no shift or visit crosses midnight.
