@@ -147,7 +147,7 @@ fn Offer.collection_time(self) -> Minute? {
   var ready = try @garments().filter(each => each.promise is :collect(_)).map(finish_time).max()
   if fitting_times(@garments()).last() is some(fitting) { ready = max(ready, fitting.end) }
   open = @counter_hours_for(ready)
-  times.next_quarter_hour(ready).clamp(open.start, open.end)
+  if ready <= open.start { open.start } else { min(times.next_quarter_hour(ready), open.end) }
 }
 
 fn Offer.counter_hours_for(self, ready: Minute) -> Span {

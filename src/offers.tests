@@ -103,3 +103,9 @@ test "a garment that's ready early is fitted along with the others, to save a tr
     + "garment cape\nstage cut, 10m, cutting\nfitting 10m, fitting\nalterations 10m, cutting"
   expect fitting_times(planned(chan_alone, order).garments[1..]) == [during("08 10:00-10:40")]
 }
+
+test "a garment that's ready just before a visit at an odd minute is collected at its start" {
+  order = "order Okafor\ndeparts 2027-01-12 20:00\navailable 2027-01-07 10:22-12:00\n"
+    + "garment tie\nstage cut, 20m, cutting"
+  expect promises(small_shop, order) == [:collect(at("07 10:22"))]
+}
