@@ -14,7 +14,8 @@
 ## Rules that must always hold
 1. A new order never breaks an existing promise: the promise stays as it was, and all of the
    garment's work is booked to end by then.
-2. A confirmed fitting never moves, and nor does work that has begun.
+2. A confirmed fitting never moves, and nor does work that has begun. Nothing is booked or moved
+   into the past.
 3. Every garment reaches the required stage before its fitting, with its full alteration minutes
    reserved afterward.
 4. A jacket stays with the same maker once it's begun.

@@ -129,6 +129,7 @@ pub spec fn honors_garment(before: Garment, after: Garment, now: Int) -> Bool {
 pub spec fn honors_step(before: Step, after: Step, now: Int) -> Bool {
   asks_the_same(before, after)
     and (before.kind != :fitting or after == before)
+    and (every span in after.sessions { now <= span.start or before.sessions.has(span) })
     and (not is_begun(before, now)
       or (after.worker == before.worker
         and every span in before.sessions { after.sessions.has(span) }))

@@ -131,7 +131,7 @@ fn overlap_after(these: [Span], those: [Span], now: Minute) -> Bool {
 }
 
 // Whether `after` differs from `before` only by new garments, and by work that was free to move or
-// had no time yet.
+// had no time yet, and is now booked in the future.
 pub fn keeps_commitments(before: Workbook, after: Workbook, now: Minute) -> Bool {
   claim if result { guarantees.honors(before, after, now) }
 
@@ -154,6 +154,9 @@ fn keeps_garment(before: Garment, after: Garment, now: Minute) -> Bool {
 
 fn keeps_step(before: Step, after: Step, now: Minute) -> Bool {
   if not is_same_work(before, after) { return false }
+
+  // `faults` takes the past on trust, so a plan mustn't add to it.
+  if after.sessions.any(span => span.start < now and not before.sessions.has(span)) { return false }
   if before.kind != :fitting and not before.has_begun(now) { return true }
   if before.kind == :fitting or before.minutes_to_book() == 0 { return after == before }
 

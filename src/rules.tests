@@ -64,9 +64,9 @@ test "neither a craftsperson nor a customer can be in two places" {
   expect faults_in("{small_shop}order Lau\n{fitted}") == []
 }
 
-fn may_change(from: Str, to: Str, now: Str = "07 09:00") -> Bool {
-  after = reading.read_workbook(small_shop.replace(from, to)).book
-  keeps_commitments(reading.read_workbook(small_shop).book, after, at(now))
+fn may_change(from: Str, to: Str, now: Str = "07 09:00", shop: Str = small_shop) -> Bool {
+  after = reading.read_workbook(shop.replace(from, to)).book
+  keeps_commitments(reading.read_workbook(shop).book, after, at(now))
 }
 
 test "a change can't touch a promise, a fitting or the work that's needed" {
@@ -85,6 +85,22 @@ test "a job may move until it begins, and a jacket's maker may change until any 
   expect not may_change("07 14:00-15:00", "07 15:00-16:00", "07 10:01")
   expect may_change("booked Chan", "booked Lee", "07 09:00")
   expect not may_change("booked Chan", "booked Lee", "07 09:01")
+}
+
+test "a job can't be moved into the past, where nobody's hours are checked" {
+  cut = "07 09:00-10:00"
+  expect faults_in(small_shop.replace(cut, "03 02:00-03:00"), "06 09:00") == []
+  expect not may_change(cut, each("03 02:00-03:00", "06 08:59-09:59"), "06 09:00")
+  expect may_change(cut, "06 09:00-10:00", "06 09:00")
+}
+
+test "work that has begun may get its missing minutes, but only from now on" {
+  short = small_shop.replace("4h", "5h")
+  more = "14:00-15:00\nbooked Chan, 2027-01-07"
+  expect may_change("14:00-15:00", "{more} 15:00-16:00", "07 15:00", short)
+  expect not may_change("14:00-15:00", "{more} 15:00-16:00", "07 15:01", short)
+  expect not may_change("14:00-15:00", "15:00-17:00", "07 11:00", short)
+  expect not may_change("14:00-15:00", "{more} 15:00-16:00", "07 15:00")
 }
 
 test "a plan has to make what was ordered, at times when the visitor can come" {
