@@ -17,7 +17,9 @@ pub spec fn is_sound_step(book: Workbook, index: Int, position: Int, now: Int) -
   step = garment.steps.get(position) else return false
   is_on_time(garment, step)
     and has_full_minutes(step)
+    and is_unsplit(step)
     and (every earlier in 0..position { follows(garment.steps[earlier], step) })
+    and waits_its_turn(garment.steps, position, now)
     and is_with_first_maker(garment, step)
     and can_be_worked(book.crew, step, now)
     and has_no_clash(book, index, position, now)
@@ -34,12 +36,29 @@ pub spec fn is_on_time(garment: Garment, step: Step) -> Bool {
 
 // No minute counts twice.
 pub spec fn has_full_minutes(step: Step) -> Bool {
-  (step.mark == :done or step.sessions.sum(span => span.end - span.start) >= step.minutes)
-    and are_in_sequence(step.sessions)
+  has_enough_minutes(step) and are_in_sequence(step.sessions)
+}
+
+spec fn has_enough_minutes(step: Step) -> Bool {
+  step.mark == :done or step.sessions.sum(span => span.end - span.start) >= step.minutes
 }
 
 pub spec fn are_in_sequence(sessions: [Span]) -> Bool {
   every i in 1..sessions.size { sessions[i - 1].end <= sessions[i].start }
+}
+
+spec fn is_unsplit(step: Step) -> Bool {
+  step.kind != :fitting or step.mark == :done or step.sessions.size == 1
+}
+
+// A step that's marked by hand may have no times, so `follows` says nothing about it.
+pub spec fn waits_its_turn(steps: [Step], position: Int, now: Int) -> Bool {
+  step = steps.get(position) else return false
+  not is_begun(step, now) or every earlier in 0..position { is_over(steps[earlier], now) }
+}
+
+pub spec fn is_over(step: Step, now: Int) -> Bool {
+  has_enough_minutes(step) and every span in step.sessions { span.end <= now }
 }
 
 pub spec fn follows(earlier: Step, later: Step) -> Bool {

@@ -1,6 +1,6 @@
 // What must never happen to a customer, worded from their side and not from the rules. Each is
 // proved from the guarantees, so it fails if one of those is loosened.
-import ./guarantees { honors }
+import ./guarantees { honors, is_sound }
 import ./workbook { Step, Workbook }
 
 spec fn is_booked_at(step: Step, minute: Int) -> Bool {
@@ -24,4 +24,20 @@ pub proof fn the_past_is_never_rewritten(
   spec step = after.garments[garment].steps[position]
   claim is_booked_at(step, minute) == is_booked_at(was, minute)
   claim if is_booked_at(was, minute) { step.worker == was.worker }
+}
+
+// Someone who comes for a fitting stays for one unbroken stretch, and finds the garment ready: all
+// of the work before it has had its minutes, and none of the work after it has started.
+pub proof fn no_trip_is_wasted(book: Workbook, now: Int, garment: Size, fitting: Size, work: Size) {
+  require is_sound(book, now), garment < book.garments.size
+  require fitting < book.garments[garment].steps.size, work < book.garments[garment].steps.size
+  require book.garments[garment].steps[fitting] is Step { kind: :fitting, mark: :unmarked, .. }
+
+  spec appointment = book.garments[garment].steps[fitting]
+  spec step = book.garments[garment].steps[work]
+  claim appointment.sessions is [visit]
+    and visit.end - visit.start >= appointment.minutes
+    and (step.mark == :done or step.sessions.sum(span => span.end - span.start) >= step.minutes)
+    and (work >= fitting or every span in step.sessions { span.end <= visit.start })
+    and (work <= fitting or every span in step.sessions { visit.end <= span.start })
 }

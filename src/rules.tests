@@ -19,6 +19,26 @@ test "a garment has to reach its stage before its fitting" {
     == ["fitting 1 begun_too_soon"]
 }
 
+test "a step can be begun or done only once all of those before it are over" {
+  mark = each("begun", "done")
+  basted = small_shop.replace("4h, coats", "4h, coats\n{mark} Chan")
+  expect faults_in(basted, "07 09:59") == ["baste begun_too_soon"]
+  expect faults_in(basted, "07 10:00") == []
+  expect faults_in(basted.replace("cut, 1h", "cut, 61m"), "07 10:00")
+    == ["cut short", "baste begun_too_soon"]
+
+  // The step just before it is done, but not the one before that.
+  fitted = small_shop
+    .replace("4h, coats", "4h, coats\ndone Chan")
+    .replace("30m, fitting", "30m, fitting\n{mark} Wong")
+  expect faults_in(fitted) == ["baste begun_too_soon", "fitting 1 begun_too_soon"]
+}
+
+test "a fitting is never split, even if its parts add up" {
+  parts = "14:00-14:15\nbooked Wong, 2027-01-08 {each("14:15-14:30", "15:00-15:15")}"
+  expect faults_in(small_shop.replace("15:00-15:30", parts)) == ["fitting 1 unconfirmed"]
+}
+
 test "a fitting needs its time, and then all of its alteration minutes" {
   expect faults_in(small_shop.replace("15:00-15:30", "15:00-15:29")) == ["fitting 1 unconfirmed"]
   expect faults_in(small_shop.replace("15:30-17:30", "15:30-17:29")) == ["alterations 1 short"]
