@@ -1,7 +1,7 @@
 // The rules of NOTES.md, as terms for claims. They use none of the program's own helpers, so that a
 // slip in one of those can't change what's proved.
 import ./times { Span }
-import ./workbook { Garment, Order, Person, Step, Workbook }
+import ./workbook { Garment, Order, Pattern, Person, Step, Workbook }
 
 // What has to be true of any workbook that's saved.
 pub spec fn is_sound(book: Workbook, now: Int) -> Bool {
@@ -138,6 +138,7 @@ pub spec fn honors(before: Workbook, after: Workbook, now: Int) -> Bool {
 
 pub spec fn honors_garment(before: Garment, after: Garment, now: Int) -> Bool {
   after.customer == before.customer
+    and after.name == before.name
     and after.promise == before.promise
     and after.has_one_maker == before.has_one_maker
     and after.steps.size == before.steps.size
@@ -156,6 +157,7 @@ pub spec fn honors_step(before: Step, after: Step, now: Int) -> Bool {
 
 spec fn asks_the_same(a: Step, b: Step) -> Bool {
   a.kind == b.kind
+    and a.name == b.name
     and a.minutes == b.minutes
     and a.skill == b.skill
     and a.is_for_anyone == b.is_for_anyone
@@ -179,12 +181,47 @@ pub spec fn keeps_maker(before: Garment, after: Garment) -> Bool {
 // What has to be true of a change that takes an order.
 pub spec fn serves(order: Order, before: Workbook, after: Workbook, now: Int) -> Bool {
   after.garments.size == before.garments.size + order.garments.size
+    and has_one_collection(after.crew, after.garments[before.garments.size..])
     and every index, wanted in order.garments {
-      garment = after.garments[before.garments.size + index]
-      garment.has_one_maker == wanted.has_one_maker
-        and are_all_ahead(wanted.steps, garment.steps, now)
-        and is_convenient(order, garment, now)
+      is_as_ordered(order, wanted, after.garments[before.garments.size + index], now)
     }
+}
+
+pub spec fn is_as_ordered(order: Order, wanted: Pattern, garment: Garment, now: Int) -> Bool {
+  garment.customer == order.customer
+    and garment.name == wanted.name
+    and garment.has_one_maker == wanted.has_one_maker
+    and are_all_ahead(wanted.steps, garment.steps, now)
+    and is_convenient(order, garment, now)
+    and is_shipped_promptly(garment)
+}
+
+// Someone is there to hand over, if only as their shift ends. The fittings that come first include
+// those of the garments that are shipped.
+pub spec fn has_one_collection(crew: [Person], garments: [Garment]) -> Bool {
+  every garment in garments {
+    if garment.promise is :collect(at) {
+      (any person in crew { is_at_work(person, at) or is_at_work(person, at - 1) })
+        and every other in garments { agrees_with_collection(other, at) }
+    }
+  }
+}
+
+pub spec fn agrees_with_collection(garment: Garment, at: Int) -> Bool {
+  (if garment.promise is :collect(own) { own == at }) and every step in garment.steps {
+    every span in step.sessions {
+      if step.kind == :fitting { span.end <= at }
+    }
+  }
+}
+
+// With `is_on_time`, this says that a garment is shipped on the day that it's finished.
+pub spec fn is_shipped_promptly(garment: Garment) -> Bool {
+  if garment.promise is :ship(day) {
+    any step in garment.steps {
+      any span in step.sessions { day < span.end }
+    }
+  }
 }
 
 pub spec fn are_all_ahead(wanted: [Step], planned: [Step], now: Int) -> Bool {

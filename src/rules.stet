@@ -173,12 +173,47 @@ pub fn fills_order(before: Workbook, after: Workbook, order: Order, now: Minute)
   claim if result { guarantees.serves(order, before, after, now) }
 
   after.garments.size == before.garments.size + order.garments.size
+    and can_hand_over(after.crew, after.garments[before.garments.size..])
     and every index, wanted in order.garments {
-      garment = after.garments[before.garments.size + index]
-      garment.customer == order.customer
-        and is_made_as(wanted, garment, now)
-        and suits_visitor(garment, order, now)
+      fills_item(order, wanted, after.garments[before.garments.size + index], now)
     }
+}
+
+fn fills_item(order: Order, wanted: Pattern, garment: Garment, now: Minute) -> Bool {
+  claim if result { guarantees.is_as_ordered(order, wanted, garment, now) }
+
+  garment.customer == order.customer
+    and is_made_as(wanted, garment, now)
+    and suits_visitor(garment, order, now)
+    and not is_shipped_late(garment)
+}
+
+fn is_shipped_late(garment: Garment) -> Bool {
+  garment.promise is :ship(day)
+    and garment.steps.all(step => step.sessions.all(span => span.end <= day))
+}
+
+// Whether an order's garments are collected together, after its fittings, from someone at work.
+fn can_hand_over(crew: [Person], garments: [Garment]) -> Bool {
+  claim if result { guarantees.has_one_collection(crew, garments) }
+
+  garments.all(garment => match garment.promise {
+    :collect(at) => is_staffed(crew, at) and garments.all(other => allows_collection(other, at))
+    :ship(_) => true
+  })
+}
+
+// Closing time counts.
+fn is_staffed(crew: [Person], at: Minute) -> Bool {
+  crew.any(person => {
+    is_on_duty(person, Span { start: at, end: at + 1 })
+      or is_on_duty(person, Span { start: at - 1, end: at })
+  })
+}
+
+fn allows_collection(garment: Garment, at: Minute) -> Bool {
+  if garment.promise is :collect(own) and own != at { return false }
+  garment.steps.all(step => step.kind != :fitting or step.sessions.all(span => span.end <= at))
 }
 
 fn is_made_as(wanted: Pattern, garment: Garment, now: Minute) -> Bool {

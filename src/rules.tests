@@ -142,3 +142,45 @@ test "a plan has to make what was ordered, at times when the visitor can come" {
   )
   expect not fills_order(empty.book, plan, reading.read_order(other, empty), at("07 09:00"))
 }
+
+// Whether Harris's jacket and a tie, which is cut by 11:00 on the 7th, may have these promises.
+fn may_promise(jacket: Str, tie: Str, shop: Str = small_shop) -> Bool {
+  cut = "stage cut, 1h, cutting\n"
+  plan = shop.replace("collect 2027-01-11 12:00", jacket)
+    + "garment tie\n{tie}\n{cut}booked Wong, 2027-01-07 10:00-11:00"
+  var order = "order Harris\ndeparts 2027-01-12 20:00\n"
+  for day in 7..=11 {
+    order.add("available 2027-01-{day.zero_pad(2)} 06:00-23:00\n")
+  }
+
+  order.add("garment tweed jacket\ngarment tie\n{cut}")
+
+  empty = reading.read_workbook(jacket_pattern.replace("3h", "4h"))
+  after = reading.read_workbook(plan).book
+  fills_order(empty.book, after, reading.read_order(order, empty), at("07 09:00"))
+}
+
+test "an order has one collection" {
+  expect may_promise("collect 2027-01-11 12:00", "collect 2027-01-11 12:00")
+  expect not may_promise("collect 2027-01-11 12:00", "collect 2027-01-11 {each("11:45", "12:15")}")
+}
+
+test "the collection comes after every fitting, even of a garment that's shipped" {
+  expect may_promise("ship 2027-01-08", "collect 2027-01-08 15:30")
+  expect not may_promise("ship 2027-01-08", "collect 2027-01-08 {each("12:00", "15:29")}")
+}
+
+test "someone is at work for the collection, from opening time to closing time" {
+  open = "collect 2027-01-{each("09 09:00", "09 13:00", "09 18:00")}"
+  expect may_promise("ship 2027-01-08", open)
+  closed = "collect 2027-01-{each("09 08:59", "09 13:01", "09 18:01", "10 12:00")}"
+  expect not may_promise("ship 2027-01-08", closed)
+
+  holiday = small_shop.replace("  skills", "away 2027-01-09\nskills")
+  expect not may_promise("ship 2027-01-08", "collect 2027-01-09 12:00", holiday)
+}
+
+test "a garment is shipped no later than the day on which it's finished" {
+  expect may_promise("ship 2027-01-08", "ship 2027-01-07")
+  expect not may_promise("ship 2027-01-08", "ship 2027-01-08")
+}
