@@ -1,7 +1,7 @@
 // The rules of NOTES.md, as terms for claims. They use none of the program's own helpers, so that a
 // slip in one of those can't change what's proved.
 import ./times { Span }
-import ./workbook { Garment, Order, Pattern, Person, Step, Workbook }
+import ./workbook { Garment, Order, Pattern, Person, Session, Step, StepId, Workbook }
 
 // What has to be true of any workbook that's saved.
 pub spec fn is_sound(book: Workbook, now: Int) -> Bool {
@@ -244,4 +244,21 @@ pub spec fn is_convenient(order: Order, garment: Garment, now: Int) -> Bool {
 
 spec fn can_attend(order: Order, from: Int, to: Int) -> Bool {
   to < order.departure and any visit in order.visits { visit.start <= from and to <= visit.end }
+}
+
+pub spec fn has_step(book: Workbook, id: StepId) -> Bool {
+  id.garment < book.garments.size and id.step < book.garments[id.garment].steps.size
+}
+
+// Whether the workbook has this booking, and it isn't over yet.
+pub spec fn is_coming(book: Workbook, session: Session, now: Int) -> Bool {
+  garment = book.garments.get(session.id.garment) else return false
+  step = garment.steps.get(session.id.step) else return false
+  step.worker == session.worker and step.sessions.has(session.span) and now < session.span.end
+}
+
+pub spec fn is_unmoved(before: Workbook, after: Workbook, id: StepId) -> Bool {
+  has_step(before, id)
+    and has_step(after, id)
+    and before.garments[id.garment].steps[id.step] == after.garments[id.garment].steps[id.step]
 }

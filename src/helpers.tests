@@ -1,4 +1,5 @@
 // A small shop, and shorthand for the times of its week.
+import random { Rng }
 import ./times { Minute, Span }
 import ./workbook { Workbook }
 
@@ -61,3 +62,25 @@ pub const small_order = """
     garment navy jacket
 
   """
+
+// Two garments for the small shop, with up to two fittings each.
+pub fn random_order(customer: Int, edit rng: Rng) -> Text {
+  var order = "order {customer}\ndeparts 2027-01-13 06:00\n"
+  for _ in 0..4 {
+    hour = rng.between(8, 17)
+    date = "2027-01-{rng.between(7, 12).zero_pad(2)}"
+    order.add("available {date} {hour}:{rng.between(10, 59)}-{hour + rng.between(1, 4)}:07\n")
+  }
+
+  for name in ["jacket", "cape"] {
+    order.add("garment {name}\nstage cut, {rng.between(1, 90)}m, cutting, anyone\n")
+    for _ in 0..rng.below(3) {
+      order.add("stage sew, {rng.between(1, 300)}m, coats\n")
+      order.add(
+        "fitting {rng.between(1, 30)}m, fitting\nalterations {rng.between(1, 90)}m, coats\n"
+      )
+    }
+  }
+
+  order
+}

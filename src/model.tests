@@ -1,7 +1,7 @@
 // Compares offers with a model that tries every possible timetable, in shops small enough for that.
 // They have two people, and eight one-hour slots before departure: 09:00 to 13:00 on two days.
 import random { Rng }
-import ./helpers { at, small_shop }
+import ./helpers { at, random_order, small_shop }
 import ./offers
 import ./reading
 import ./writing
@@ -205,25 +205,4 @@ test "order after order is booked, and the rules still hold" (seed: u16) {
     plan = offers.plan_order(file.book, order, now) catch _ { continue }
     text = writing.revise(text, file, order, plan, now)
   }
-}
-
-fn random_order(customer: Int, edit rng: Rng) -> Text {
-  var order = "order {customer}\ndeparts 2027-01-13 06:00\n"
-  for _ in 0..4 {
-    hour = rng.between(8, 17)
-    date = "2027-01-{rng.between(7, 12).zero_pad(2)}"
-    order.add("available {date} {hour}:{rng.between(10, 59)}-{hour + rng.between(1, 4)}:07\n")
-  }
-
-  for name in ["jacket", "cape"] {
-    order.add("garment {name}\nstage cut, {rng.between(1, 90)}m, cutting, anyone\n")
-    for _ in 0..rng.below(3) {
-      order.add("stage sew, {rng.between(1, 300)}m, coats\n")
-      order.add(
-        "fitting {rng.between(1, 30)}m, fitting\nalterations {rng.between(1, 90)}m, coats\n"
-      )
-    }
-  }
-
-  order
 }

@@ -1,5 +1,6 @@
 // What the commands print.
 import unicode
+import ./guarantees
 import ./offers { Refusal }
 import ./planner { Unworkable }
 import ./rules { Fault }
@@ -29,35 +30,69 @@ pub fn diary(book: Workbook, now: Minute) -> Text {
 
 // What the visitor is promised, and when they have to come.
 pub fn offer(plan: Workbook, order: Order, now: Minute) -> Text {
+  require order.garments.size <= plan.garments.size
+
+  spec start = plan.garments.size - order.garments.size
+  claim result.contains(summary(plan.garments[start..]))
+  claim result.contains(columns(promise_rows(plan, start)))
+  claim fittings(plan, start, now).is_empty()
+    or result.contains(columns(fitting_rows(plan, fittings(plan, start, now))))
+
   first_new = plan.garments.size - order.garments.size
   garments = plan.garments[first_new..]
-  var sections: List<Text> = [
-    "{order.customer} departs {times.minute_label(order.departure)}.\n{summary(garments)}\n",
-    section("Garments", garments.map(garment => promise_row(plan, garment))),
-  ]
+  var text = "{order.customer} departs {times.minute_label(order.departure)}.\n"
+  add(edit text, summary(garments))
+  add(edit text, "\n\nGarments\n")
+  add(edit text, columns(promise_rows(plan, first_new)))
 
-  fittings = plan.sessions_after(now).filter(session => {
-    session.id.garment >= first_new and plan.step(session.id).kind == :fitting
-  })
-
-  if not fittings.is_empty() {
+  booked = fittings(plan, first_new, now)
+  if not booked.is_empty() {
     trips = offers.fitting_times(garments).size.with_noun("appointment", "appointments")
-    sections.push(
-      section("Fittings, in {trips}", fittings.map(fitting => fitting_row(plan, fitting)))
-    )
+    add(edit text, "\nFittings, in {trips}\n")
+    add(edit text, columns(fitting_rows(plan, booked)))
   }
 
-  sections.join("\n")
+  text
 }
 
+// `Text.add`, with the facts that a proof needs to follow a part into the whole report.
+fn add(edit text: Text, part: Str) {
+  claim text.contains(part)
+  claim every earlier: Text {
+    if (old text).contains(earlier) { text.contains(earlier) }
+  }
+
+  text.add(part)
+}
+
+const nothing_shipped = "Everything can be collected before the flight."
+
 fn summary(garments: [Garment]) -> Text {
+  claim (result == nothing_shipped) == every garment in garments { garment.promise is :collect(_) }
+
   shipped = garments.count(garment => garment.promise is :ship(_))
-  if shipped == 0 { return "Everything can be collected before the flight." }
+  if shipped == 0 { return nothing_shipped }
   if shipped == garments.size {
     return "Any fittings can be finished, but everything has to be shipped."
   }
 
   "All of the fittings can be finished, but {shipped} of the {garments.size} garments must be shipped."
+}
+
+fn promise_rows(plan: Workbook, first_new: Size) -> List<List<Text>> {
+  require first_new <= plan.garments.size
+
+  // Each new garment has one row, with its own name and promise.
+  claim result.size == plan.garments.size - first_new
+  claim every index, row in result {
+    garment = plan.garments[first_new + index]
+    row.size >= 3 and row[0] == garment.name and match garment.promise {
+      :collect(at) => row[1] == "collect" and row[2] == times.minute_label(at)
+      :ship(day) => row[1] == "ship" and row[2] == times.day_label(day)
+    }
+  }
+
+  plan.garments[first_new..].map(garment => promise_row(plan, garment))
 }
 
 fn promise_row(plan: Workbook, garment: Garment) -> List<Text> {
@@ -71,13 +106,37 @@ fn promise_row(plan: Workbook, garment: Garment) -> List<Text> {
   row
 }
 
-fn fitting_row(plan: Workbook, fitting: Session) -> List<Text> {
-  [
+fn fittings(plan: Workbook, first_new: Size, now: Minute) -> List<Session> {
+  // The visitor is told of every fitting that's booked for the order, and of nothing else.
+  claim every session: Session {
+    result.has(session)
+      == (guarantees.is_coming(plan, session, now)
+        and session.id.garment >= first_new
+        and plan.garments[session.id.garment].steps[session.id.step].kind == :fitting)
+  }
+
+  plan.sessions_after(now).filter(session => {
+    session.id.garment >= first_new and plan.step(session.id).kind == :fitting
+  })
+}
+
+fn fitting_rows(plan: Workbook, booked: [Session]) -> List<List<Text>> {
+  // Each fitting has one row, with its own day, hours and garment.
+  claim result.size == booked.size
+  claim every index, row in result {
+    Session { id, span, .. } = booked[index]
+    row.size >= 3
+      and row[0] == times.day_label(span.start)
+      and row[1] == span.hours_text()
+      and row[2].starts_with(plan.garments[id.garment].name)
+  }
+
+  booked.map(fitting => [
     times.day_label(fitting.span.start),
     fitting.span.hours_text(),
     "{plan.garments[fitting.id.garment].name}: {plan.step(fitting.id).name}",
     "with {plan.crew[fitting.worker].name}",
-  ]
+  ])
 }
 
 pub fn refusal(order: Order, reason: Refusal) -> Text {
@@ -109,15 +168,21 @@ pub fn unworkable(book: Workbook, reason: Unworkable) -> Text {
   }
 }
 
+const nothing_moves = "No existing job moves.\n"
+
 // The steps of `before` that the plan books differently.
 pub fn moves(before: Workbook, plan: Workbook) -> Text {
+  claim (result == nothing_moves) == every id: StepId {
+    if guarantees.has_step(before, id) { guarantees.is_unmoved(before, plan, id) }
+  }
+
   var rows = List<List<Text>>()
   for id in before.step_ids().filter(each => before.step(each) != plan.step(each)) {
     rows.push([step_label(before, id), "was", booking_label(before, before.step(id))])
     rows.push(["", "now", booking_label(plan, plan.step(id))])
   }
 
-  if rows.is_empty() { "No existing job moves.\n" } else { section("Jobs that move", rows) }
+  if rows.is_empty() { nothing_moves } else { section("Jobs that move", rows) }
 }
 
 // Who does a step, and when it starts and ends.
@@ -135,6 +200,8 @@ fn step_label(book: Workbook, id: StepId) -> Text {
   "{garment.customer}, {garment.name}: {book.step(id).name}"
 }
 
-fn section(title: Str, rows: [List<Text>]) -> Text {
-  "{title}\n" + unicode.format_table(rows, []).lines().map(line => "  {line}\n").join("")
+fn section(title: Str, rows: [List<Text>]) -> Text { "{title}\n{columns(rows)}" }
+
+fn columns(rows: [List<Text>]) -> Text {
+  unicode.format_table(rows, []).lines().map(line => "  {line}\n").join("")
 }

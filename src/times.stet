@@ -159,3 +159,16 @@ pub fn Span.end_text(self) -> Text { clock_text(@end - start_of_day(@end - 1)) }
 pub fn length_text(minutes: Int) -> Text {
   if minutes % 60 == 0 { "{minutes / 60}h" } else { "{minutes}m" }
 }
+
+// A date or a time of day is printed as just what the tailor would write for it.
+pub proof fn dates_read_back(minute: Minute) {
+  require 0 <= minute < end_of_calendar
+
+  claim parse_date(date_text(minute)) == minute - minute % (24 * 60)
+}
+
+pub proof fn clock_times_read_back(since_midnight: Int) {
+  require 0 <= since_midnight <= 24 * 60
+
+  claim parse_clock(clock_text(since_midnight)) == since_midnight
+}

@@ -1,4 +1,5 @@
 // The shop's people, and the work that it has promised.
+import ./guarantees
 import ./times { Minute, Span }
 
 // A position in the workbook's crew.
@@ -69,9 +70,21 @@ pub fn Promise.deadline(self) -> Minute {
 pub fn Workbook.step(self, id: StepId) -> read Step { @garments[id.garment].steps[id.step] }
 
 pub fn Workbook.step_ids(self) -> List<StepId> {
+  claim every id: StepId { result.has(id) == guarantees.has_step(self, id) }
+
   var ids = List<StepId>()
   for index, garment in @garments {
-    for step in 0..garment.steps.size { ids.push(StepId { garment: index, step }) }
+    invariant every id: StepId {
+      ids.has(id) == (guarantees.has_step(self, id) and id.garment < index)
+    }
+
+    for step in 0..garment.steps.size {
+      invariant every id: StepId {
+        ids.has(id) == (guarantees.has_step(self, id) and (id.garment, id.step) < (index, step))
+      }
+
+      ids.push(StepId { garment: index, step })
+    }
   }
 
   ids
@@ -79,12 +92,21 @@ pub fn Workbook.step_ids(self) -> List<StepId> {
 
 // The sessions that haven't ended yet, earliest first.
 pub fn Workbook.sessions_after(self, now: Minute) -> List<Session> {
+  claim every session: Session {
+    result.has(session) == guarantees.is_coming(self, session, now)
+  }
+
   var sessions = List<Session>()
-  for id in @step_ids() {
-    worker = @step(id).worker else continue
-    for span in @step(id).sessions {
-      if span.end > now { sessions.push(Session { id, worker, span }) }
+  ids = @step_ids()
+  for index, id in ids {
+    invariant every session: Session {
+      sessions.has(session)
+        == (guarantees.is_coming(self, session, now) and ids[..index].has(session.id))
     }
+
+    worker = @step(id).worker else continue
+    coming = @step(id).sessions.filter(span => span.end > now)
+    sessions.append(coming.map(span => Session { id, worker, span }))
   }
 
   sessions.sorted_by(session => session.span.start)

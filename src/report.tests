@@ -1,0 +1,64 @@
+import random
+import ./helpers { at, random_order, small_shop }
+import ./reading
+import ./writing
+
+// The 4th of January 2027 is a Monday.
+fn with_weekday(date: Str) -> Text {
+  day = date[8..10].to_int() else panic("not a date")
+  "{["Mon", "Tue", "Wed", "Thu", "Fri", "Sat", "Sun"][(day + 3) % 7]} {date}"
+}
+
+// The rows that the saved lines of an order call for: its promises, and then its fittings by time.
+// This works on the text alone, with none of the program's own reading or labels.
+fn rows_for(saved: Str) -> List<Text> {
+  var promises = List<Text>(), appointments = List<(Text, Text)>()
+  var garment = "", round = 0, previous = ""
+  for line in saved.lines() {
+    (keyword, some(value)) = line.trim().cut(' ') else continue
+    match keyword {
+      "garment" => (garment, round) = (value, 0)
+      "collect" | "ship" => promises.push("{garment} {keyword} {with_weekday(value)}")
+      "booked" if previous == "fitting" => {
+        (who, some(when)) = value.cut_text(", ") else panic("not a booking")
+        round += 1
+        appointments.push((when, "{with_weekday(when)} {garment}: fitting {round} with {who}"))
+      }
+      "booked" if previous == "alterations" and garment == "jacket" and round == 1 => {
+        promises[promises.size - 1].add(" made by {value.cut(',').0}")
+      }
+      else => {}
+    }
+
+    previous = keyword
+  }
+
+  promises + appointments.sorted().map(each => each.1)
+}
+
+test "the customer is told just what the workbook's new lines say" (seed: u16) {
+  var rng = random.new(seed)
+  now = at("07 08:00") + rng.below(600)
+  file = reading.read_workbook(small_shop)
+  order = reading.read_order(random_order(1, edit rng), file)
+  plan = offers.plan_order(file.book, order, now) catch _ { return }
+  saved = writing.revise(small_shop, file, order, plan, now).cut_text("order 1").1 else ""
+
+  rows = offer(plan, order, now).lines().filter(line => line.starts_with("  "))
+  expect rows.map(row => row.words().list().join(" ")) == rows_for(saved)
+}
+
+test "an order with no fittings lists none, and says if all of it is shipped" {
+  file = reading.read_workbook(small_shop)
+  tie = "order Okafor\ndeparts 2027-01-07 12:00\ngarment tie\nstage cut, 23h, cutting"
+  order = reading.read_order(tie, file)
+  now = at("07 09:00")
+  expect offer(offers.plan_order(file.book, order, now), order, now) == """
+    Okafor departs Thu 2027-01-07 12:00.
+    Any fittings can be finished, but everything has to be shipped.
+
+    Garments
+      tie  ship  Mon 2027-01-11
+
+    """
+}
