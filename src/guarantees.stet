@@ -3,6 +3,10 @@
 import ./times { Span }
 import ./workbook { Garment, Order, Pattern, Person, Session, Step, StepId, Workbook }
 
+pub spec fn is_fair_change(before: Workbook, after: Workbook, now: Int) -> Bool {
+  is_sound(after, now) and honors(before, after, now)
+}
+
 // What has to be true of any workbook that's saved.
 pub spec fn is_sound(book: Workbook, now: Int) -> Bool {
   every index, garment in book.garments {
@@ -212,6 +216,12 @@ pub spec fn agrees_with_collection(garment: Garment, at: Int) -> Bool {
     every span in step.sessions {
       if step.kind == :fitting { span.end <= at }
     }
+  }
+}
+
+pub spec fn adds_shipping(before: Workbook, after: Workbook) -> Bool {
+  any index in before.garments.size..after.garments.size {
+    after.garments[index].promise is :ship(_)
   }
 }
 

@@ -3,6 +3,7 @@ import cli
 import io
 import system
 import zone
+import ./guarantees
 import ./lines { Mistake }
 import ./offers
 import ./planner
@@ -11,7 +12,7 @@ import ./report
 import ./rules
 import ./times { Minute }
 import ./workbook { Workbook }
-import ./writing
+import ./writing { read_back }
 
 // Fits a visitor's order into a tailor's workbook, and says what can be promised before departure.
 data Options {
@@ -44,9 +45,19 @@ table Outcome | exit_code: u8 {
 // What to print about a plan, and the workbook's text with that plan in it.
 data Revision { report: Text, text: Text, needs_shipping: Bool = false }
 
+// A change to the workbook that's to be saved.
+type Request = replan | book(order_file: cli.File, order_text: Text, Consent)
+
 type Failure { outcome: Outcome, message: Text }
 
+// No file is changed in any other way than by `update`.
+claim never uses files except [files.read, update]
+claim never uses update except [run]
+
 fn main() -> u8 {
+  // The answer is printed whole, with nothing added.
+  claim every run returned output { result != 0 or io.printed() == output }
+
   options = cli.read<Options>("fittings") catch e { return cli.report(e) }
   output = run(options) catch failure {
     io.print_error("fittings: {failure.message}")
@@ -65,11 +76,30 @@ fn run(options: Options) -> Text {
   claim never uses files except [files.read, io.update]
   claim before io.update { options.command is :book(_, _, _) | :replan(_) }
 
+  // A quote is the report of a checked plan. So is a booking, and that plan has been saved.
+  claim if succeeds and options.command is :quote(_, _) {
+    any offer returned revision { result == revision.report }
+  }
+
+  claim if succeeds and options.command is :book(_, _, _) {
+    any update(_, request, _) returned saved {
+      request is :book(_, _, _) and result == "{saved}\nThe order is booked.\n"
+    }
+  }
+
+  // The tailor's own options say whether anything may be shipped.
+  claim before update(_, request, _) {
+    if request is :book(_, _, consent) {
+      options.command is :book(_, _, given) and consent == given
+    }
+  }
+
   now = shop_time(options.now)
   match options.command {
     :quote(file, order) => offer(file, read_text(file), order, read_text(order), now).report
-    :book(file, order, consent) => book_order(file, order, consent, now)
-    :replan(file) => update(file, text => replan(file, text, now))
+    :book(file, order, consent) =>
+      "{update(file, :book(order, read_text(order), consent), now)}\nThe order is booked.\n"
+    :replan(file) => update(file, :replan, now)
     :check(file) => check_workbook(parse_workbook(file, read_text(file)).book, now)
     :diary(file) => report.diary(parse_workbook(file, read_text(file)).book, now)
   }
@@ -82,6 +112,17 @@ fn offer(
   order_text: Str,
   now: Minute,
 ) -> Revision {
+  // The new text keeps every rule and fills the order, and the report is of that very text.
+  claim if succeeds {
+    was = reading.read_workbook(text)
+    wanted = reading.read_order(order_text, was)
+    saved = read_back(result.text)
+    guarantees.is_fair_change(was.book, saved, now)
+      and guarantees.serves(wanted, was.book, saved, now)
+      and result.report == "{report.offer(saved, wanted, now)}\n{report.moves(was.book, saved)}"
+      and result.needs_shipping == guarantees.adds_shipping(was.book, saved)
+  }
+
   before = parse_workbook(file, text)
   order = reading.read_order(order_text, before) catch e { fail mistake_in(order_file, e) }
   settled = settle(before.book, now)
@@ -94,25 +135,38 @@ fn offer(
   }
 }
 
-fn book_order(file: cli.File, order_file: cli.File, consent: Consent, now: Minute) -> Text {
-  order_text = read_text(order_file)
-  output = update(file, text => {
-    revision = offer(file, text, order_file, order_text, now)
+fn revise(file: cli.File, text: Str, request: Request, now: Minute) -> Revision {
+  claim if succeeds {
+    guarantees.is_fair_change(reading.read_workbook(text).book, read_back(result.text), now)
+  }
 
-    // The time or the workbook may have changed since a quote that the customer agreed to.
-    if revision.needs_shipping and not consent.ship {
-      fail refusal(
-        "nothing was booked. To accept this plan, add --ship\n\n{revision.report.trim_end()}"
-      )
-    }
+  // What's booked is what would be quoted, and nothing is shipped without consent.
+  claim if succeeds and request is :book(order_file, order_text, consent) {
+    result == offer(file, text, order_file, order_text, now)
+      and (consent.ship or not result.needs_shipping)
+  }
 
-    revision
-  })
+  :book(order_file, order_text, consent) = request else return replan(file, text, now)
+  revision = offer(file, text, order_file, order_text, now)
 
-  "{output}\nThe order is booked.\n"
+  // The time or the workbook may have changed since a quote that the customer agreed to.
+  if revision.needs_shipping and not consent.ship {
+    fail refusal(
+      "nothing was booked. To accept this plan, add --ship\n\n{revision.report.trim_end()}"
+    )
+  }
+
+  revision
 }
 
 fn replan(file: cli.File, text: Str, now: Minute) -> Revision {
+  // The new text keeps every rule, and the report is of that very text.
+  claim if succeeds {
+    was = reading.read_workbook(text).book
+    saved = read_back(result.text)
+    guarantees.is_fair_change(was, saved, now) and result.report == report.moves(was, saved)
+  }
+
   before = parse_workbook(file, text)
   plan = settle(before.book, now)
   Revision {
@@ -126,12 +180,25 @@ fn settle(book: Workbook, now: Minute) -> Workbook {
 }
 
 // Saves a revision, and returns its report. Other runs wait, so two can't book the same free time.
-fn update(file: cli.File, revise: readonly fn(Str) -> Revision fails Failure) -> Text {
+fn update(file: cli.File, request: Request, now: Minute) -> Text {
+  claim never uses files except [io.update]
+  claim io.update.calls.size <= 1
+  claim if succeeds { io.update returned _ }
+  claim if succeeds { last revise returned revision and result == revision.report }
+
   name = file.path().display()
   var output = ""
   io.update(file.path(), contents => {
+    // The bytes to save, and the report, are those of one revision of what the file holds now.
+    claim if succeeds {
+      contents?.utf8() is some(text)
+        and result == revise(file, text, request, now).text.bytes
+        and output == revise(file, text, request, now).report
+    }
+
     bytes = contents else fail bad_input("{name}: no such file or folder")
-    revision = revise(bytes.utf8() else fail bad_input("{name}: it isn't UTF-8 text"))
+    text = bytes.utf8() else fail bad_input("{name}: it isn't UTF-8 text")
+    revision = revise(file, text, request, now)
     output = revision.report
     copy revision.text.bytes
   }) catch io.Error(e) {
@@ -142,6 +209,8 @@ fn update(file: cli.File, revise: readonly fn(Str) -> Revision fails Failure) ->
 }
 
 fn check_workbook(book: Workbook, now: Minute) -> Text {
+  claim if succeeds { guarantees.is_sound(book, now) }
+
   faults = rules.faults(book, now)
   if not faults.is_empty() { fail refusal(report.faults(book, faults)) }
 

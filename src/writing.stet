@@ -8,6 +8,7 @@ import ./workbook { Garment, Order, Person, Step, Workbook }
 // The text to save. It's read back and checked first, so that no slip in the planner or in this
 // module can be offered to a customer, or reach the file.
 pub fn revise(text: Str, file: WorkbookFile, order: Order?, plan: Workbook, now: Minute) -> Text {
+  claim read_back(result) == plan
   claim guarantees.is_sound(read_back(result), now)
   claim guarantees.honors(file.book, read_back(result), now)
   claim if order is some(new) { guarantees.serves(new, file.book, read_back(result), now) }
@@ -24,7 +25,7 @@ pub fn revise(text: Str, file: WorkbookFile, order: Order?, plan: Workbook, now:
   revised
 }
 
-fn read_back(text: Str) -> Workbook {
+pub fn read_back(text: Str) -> Workbook {
   reading.read_workbook(text).book catch _ { panic("the new workbook can't be read") }
 }
 
