@@ -1,0 +1,117 @@
+// Runs a shop for some days, while the tailor edits the workbook by hand between orders.
+// `writing.revise` panics on a plan that breaks a rule, so these also show that no edit leads to
+// one.
+import random { Rng }
+import ./helpers { at, random_order, small_shop }
+import ./offers
+import ./planner
+import ./reading
+import ./rules
+import ./times { Minute }
+import ./workbook { Workbook }
+import ./writing
+
+type Edit = delete_booking | change_worker | change_length | mark | fall_ill | lose_skill | hasten
+
+fn edited(text: Str, kind: Edit, edit rng: Rng) -> Text {
+  var lines: List<Text> = text.lines().map(line => "{line.trim()}")
+  keywords: List<Text> = match kind {
+    :delete_booking | :change_worker | :mark => ["booked"]
+    :change_length => ["stage", "alterations"]
+    :fall_ill => ["hours"]
+    :lose_skill => ["skills"]
+    :hasten => ["collect", "ship"]
+  }
+
+  positions = List.filled_by(lines.size, index => Size(index))
+  index =
+    rng.choice(positions.filter(each => keywords.has(lines[each].cut(' ').0))) else return text
+  line = copy lines[index]
+  (head, tail) = line.cut(',')
+  day = "2027-01-{rng.between(7, 12).zero_pad(2)}"
+  lines[index] = match kind {
+    :delete_booking => ""
+    :change_worker => "booked {["Wong", "Chan", "Lee"][rng.below(3)]},{tail else ""}"
+    :change_length => with_length(line, rng.between(1, 300))
+    :mark => "{line}\n{head.replace("booked", ["begun", "done"][rng.below(2)])}"
+    :fall_ill => "{line}\naway {day} {rng.between(9, 12)}:10-{rng.between(13, 18)}:00"
+    :lose_skill => "skills {["cutting, fitting", "coats, fitting", "coats, cutting"][rng.below(3)]}"
+    :hasten => "collect {day} {rng.between(9, 18)}:00"
+  }
+
+  lines.join("\n")
+}
+
+fn with_length(line: Str, minutes: Int) -> Text {
+  var fields: List<Text> = line.split(',').map(field => "{field}")
+  if line.starts_with("stage") {
+    fields[1] = "{minutes}m"
+  } else {
+    fields[0] = "alterations {minutes}m"
+  }
+
+  fields.join(",")
+}
+
+// Each craftsperson's minutes before `now`, and what they went to.
+fn history(book: Workbook, now: Minute) -> List<Text> {
+  book.sessions_after(0).filter(each => each.span.start < now).map(each => "{each}")
+}
+
+// What `replan` saves, or none if it refuses.
+fn replanned(text: Str, now: Minute) -> Text? {
+  file = reading.read_workbook(text) catch _ { return none }
+  plan = planner.replan(file.book, now) catch _ {
+    expect not rules.faults(file.book, now).is_empty()
+    return none
+  }
+
+  expect history(plan, now) == history(file.book, now)
+  expect planner.replan(plan, now) == plan
+  writing.revise(text, file, none, plan, now)
+}
+
+// What `book` saves, or none if it refuses.
+fn booked(text: Str, order_text: Str, now: Minute) -> Text? {
+  file = reading.read_workbook(text)
+  order = reading.read_order(order_text, file)
+  plan = offers.plan_order(planner.replan(file.book, now), order, now) catch _ { return none }
+  expect history(plan, now) == history(file.book, now)
+  writing.revise(text, file, order, plan, now)
+}
+
+// Returns the edits after which `replan` had to mend something, and did.
+fn run_shop(edit rng: Rng) -> Set<Edit> {
+  var text = copy small_shop, now = at("06 16:00"), mended = Set<Edit>()
+  for customer in 0..4 {
+    now += rng.below(1200)
+    for _ in 0..3 {
+      kind = Edit.all[rng.below(Edit.all.size)]
+      var draft = edited(text, kind, edit rng)
+      if rng.chance(0.5) {
+        draft = edited(draft, Edit.all[rng.below(Edit.all.size)], edit rng)
+      }
+
+      saved = replanned(draft, now) else continue
+      if saved.trim_end() != draft.trim_end() { mended.add(kind) }
+
+      // Half of the time, the next order finds the workbook still unmended.
+      text = if rng.chance(0.5) { saved } else { draft }
+    }
+
+    text = booked(text, random_order(customer, edit rng), now) else replanned(text, now) else text
+  }
+
+  mended
+}
+
+test "whatever the tailor edits, a plan keeps the rules or is refused" (seed: u16) {
+  var rng = random.new(seed)
+  _ = run_shop(edit rng)
+}
+
+test "every kind of edit can be mended" {
+  var rng = random.new(1), mended = Set<Edit>()
+  for _ in 0..30 { mended.add_all(run_shop(edit rng)) }
+  expect mended == Set.of(Edit.all)
+}
