@@ -50,3 +50,10 @@ test "promises that can't all be kept are refused" {
   cape = "collect 2027-01-07 10:00\nstage cut, 1h, cutting\n"
   expect replanned("{small_shop}garment one\n{cape}garment two\n{cape}") fails :too_much_work
 }
+
+test "work that's marked as begun stays where it's booked, though an urgent job could use the time" {
+  urgent = "garment cape\ncollect 2027-01-07 09:30\nstage chalk, 30m, cutting"
+  expect replanned(small_shop + urgent).has("Wong 07 09:00-09:30 chalk")
+  begun = small_shop.replace("cutting, anyone", "cutting, anyone\nbegun Wong")
+  expect replanned(begun + urgent) fails :no_time_for(StepId { garment: 1, step: 0 })
+}

@@ -196,12 +196,25 @@ fn read_promise(heading: Line, details: [Line]) -> Promise {
 }
 
 fn read_steps(heading: Line, blocks: [Block], crew: [Person]) -> List<Step> {
+  // Each fitting has a stage to wait for, and alterations to reserve after it.
+  claim if succeeds {
+    result.first()?.kind == :stage and every index, step in result {
+      if step.kind == :fitting { result.get(index + 1)?.kind == :alterations }
+    }
+  }
+
   if blocks.is_empty() or blocks[0].heading.keyword != "stage" {
     fail heading.mistake("a {heading.keyword} has to begin with a stage")
   }
 
   var steps = List<Step>(), fittings = 0
   for index, block in blocks {
+    invariant steps.size == index
+    invariant every done in 0..index { steps[done].kind.name == blocks[done].heading.keyword }
+    invariant every done in 0..index {
+      if steps[done].kind == :fitting { blocks.get(done + 1)?.heading.keyword == "alterations" }
+    }
+
     is_fitting = block.heading.keyword == "fitting"
     if is_fitting { fittings += 1 }
     var step = read_step(block.heading, fittings)
@@ -224,6 +237,8 @@ fn read_steps(heading: Line, blocks: [Block], crew: [Person]) -> List<Step> {
 
 // Fittings and alterations are named by `round`, which counts the garment's fittings so far.
 fn read_step(line: Line, round: Int) -> Step {
+  claim if succeeds { result.kind.name == line.keyword }
+
   kind = Kind.from_name(line.keyword) else panic("each step keyword is the name of a kind")
   malformed = line.malformed(if kind == :stage { "baste, 4h, coats" } else { "30m, coats" })
   var fields = line.fields()

@@ -33,6 +33,22 @@ test "a step that's done gives up the time that was booked for it" {
   expect book.garments[0].steps[1] is Step { mark: :done, worker: some(1), sessions: [], .. }
 }
 
+test "a step that's begun keeps its times, and one that's both begun and done is done" {
+  begun =
+    read_workbook(small_shop.replace("1h, cutting, anyone", "1h, cutting, anyone\nbegun Wong"))
+  expect begun.book.garments[0].steps[0] is Step { mark: :begun, sessions: [_], .. }
+
+  both = each("begun Chan\ndone Chan", "done Chan\nbegun Chan")
+  book = read_workbook(small_shop.replace("4h, coats", "4h, coats\n{both}")).book
+  expect book.garments[0].steps[1].mark == :done
+}
+
+test "a jacket is one whatever its case, and wherever the word comes in its name" {
+  name = each("JACKET", "Jacket, double-breasted", "dinner-jacket 2")
+  expect read_workbook(small_shop.replace("tweed jacket", name)).book.garments[0].has_one_maker
+  expect order_from("{small_order}garment {name}\nstage sew, 1h, coats").garments[1].has_one_maker
+}
+
 test "a garment that isn't called a jacket has one maker only if it says so" {
   expect not read_workbook(small_shop.replace("jacket", "cape")).book.garments[0].has_one_maker
   expect read_workbook(
@@ -54,6 +70,8 @@ test "a mistake is reported with its line" {
     == "17: one person does the whole of a step, and this one is Chan's"
   expect mistake_after("alterations", "stage finish,")
     == "18: a fitting has to be followed by its alterations"
+  expect mistake_after("17:30\n", "17:30\nfitting 10m, fitting")
+    == "22: a fitting has to be followed by its alterations"
   expect mistake_after("fitting 30m", "stage press, 30m")
     == "20: alterations have to follow a fitting"
 }
@@ -99,4 +117,12 @@ test "a mistake in an order is reported with its line" {
   expect order_from(
     small_order.replace("Okafor", "HARRIS").replace("navy", "tweed")
   ) fails Mistake { line: 5, message: "Harris has already ordered a garment named 'tweed jacket'" }
+}
+
+test "a time or a keyword that can't be read is never passed over" {
+  expect mistake_after("person Chan", "person Chan\naway Friday").starts_with("5: expected a line")
+  expect mistake_after("collect 2027-01-11 12:00", "ship soon").starts_with("12: expected a line")
+  expect order_from(small_order.replace("09 20:00", "09")) fails Mistake { line: 2, .. }
+  expect order_from(small_order.replace("08 10:00-12:00", "08")) fails Mistake { line: 3, .. }
+  expect order_from(small_order.replace("available", "availble")) fails Mistake { line: 3, .. }
 }

@@ -1,4 +1,5 @@
 import ./helpers { at, small_shop }
+import ./offers
 
 test "only the lines of a step that moved are rewritten" {
   newline = each("\n", "\r\n")
@@ -6,4 +7,45 @@ test "only the lines of a step that moved are rewritten" {
   moved = text.replace("08 15:30-17:30", "09 09:00-11:00")
   plan = reading.read_workbook(moved).book
   expect revise(text, reading.read_workbook(text), none, plan, at("07 09:00")) == moved
+}
+
+// Books an order in which `name` takes the place of one word. Returns false if it's refused.
+fn books_with(word: Str, name: Str) -> Bool {
+  text = "craftsperson WHO\nskills SKILL\nhours Thu 09:00-18:00".replace(word, name)
+  order_text = "order CUSTOMER\ndeparts 2027-01-08 09:00\ngarment GARMENT\nstage STAGE, 1h, SKILL"
+  file = reading.read_workbook(text) catch _ { return false }
+  order = reading.read_order(order_text.replace(word, name), file) catch _ { return false }
+  plan = offers.plan_order(file.book, order, at("07 09:00")) catch _ { return false }
+  read_back(revise(text, file, order, plan, at("07 09:00"))) == plan
+}
+
+const named = ["WHO", "SKILL", "CUSTOMER", "GARMENT", "STAGE"]
+
+test "any name is saved as it was read, or refused, with no panic" (name: Text) {
+  for word in named { _ = books_with(word, name) }
+}
+
+test "names that look like the workbook's own words, or aren't English, can be booked" {
+  name = each(
+    "anyone",
+    "# 2",
+    "order",
+    "one maker",
+    "陳大文，師傅",
+    "İPEK",
+    "Stra\u{df}e\u{a0}1",
+    "e\u{301}",
+  )
+  expect books_with(each(named), name)
+}
+
+test "the last days of the calendar can be booked, and work that would outlast it is refused" {
+  text = "craftsperson Ho\nskills silk\nhours Mon-Sun 00:00-24:00"
+  file = reading.read_workbook(text)
+  now = times.end_of_calendar - 24 * 60
+  tie = "order Lau\ndeparts 9999-12-31 23:59\ngarment tie\nstage sew, 24h, silk"
+  order = reading.read_order(tie, file)
+  expect revise(text, file, order, offers.plan_order(file.book, order, now), now)
+    .ends_with("booked Ho, 9999-12-31 00:00-24:00\n")
+  expect offers.plan_order(file.book, order, now + 1) fails :no_craftsperson("tie", "sew")
 }
