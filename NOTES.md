@@ -10,6 +10,8 @@
   departure, the order is refused.
 - **Is an earlier collection worth moving other people's jobs?** No. They move only to get the order
   fitted, or more of it collected, before departure.
+- **Should `check` look at collections that were entered by hand?** It only checks that the work ends
+  in time. It doesn't notice if everyone is later marked away for a promised collection.
 
 ## Rules that must always hold
 1. A new order never breaks an existing promise: the promise stays as it was, and all of the
@@ -22,14 +24,17 @@
 5. Nobody is booked for two things at once, outside their hours, or for a skill that they lack.
 6. A visitor is only asked to come at times that they gave, before their departure.
 7. A quote changes nothing, and a booking is saved whole or not at all.
+8. A fitting is never split, and no step begins until those before it are finished.
+9. An order has one collection, after all of its fittings, while someone is at work.
+10. What the report promises is what's saved.
 
 ## Other rules
 - The aims, in order: garments collected, in the order listed; few jobs moved; collection at an
   early visit; few trips for fittings; early shipping.
 - A job is done by one person, who may put it down and pick it up again, for however short a sitting.
-  A fitting is never split, and a customer tries on one garment at a time.
-- An order has one collection, after all of its fittings, while someone is at work. It's on a
-  quarter hour, or at the very start or end of such a time.
+  A customer tries on one garment at a time.
+- A collection is on a quarter hour, or at the very start or end of a time when the customer can
+  come and someone is at work.
 - A shipping date is the day on which the garment is finished. Transit time isn't counted.
 - A visit has to end before the departure. No time is added for the trip to the airport.
 - An order is refused if its departure has passed, or its customer already has a garment of that name.

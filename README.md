@@ -99,19 +99,45 @@ garments first, since they get the first chance to be collected.
 ## What's sure
 **Checked on every call.** Before a plan is shown or saved, the new workbook is read back and
 checked, and the program stops if the check fails. It's proved that a plan which passes has these
-properties:
+properties (src/guarantees.stet and src/harms.stet):
 - Existing promises and confirmed fittings are unchanged, and all booked work ends by its promise.
-- Work that has begun keeps its craftsperson and its times.
+- Work that has begun keeps its craftsperson and its times. Nothing is booked or moved into the
+  past, so a plan never changes which minutes count as worked.
 - Each garment's steps are in order, and each that isn't marked done has its full minutes. So stages
   end before their fitting, and its alterations are reserved after it.
+- A fitting is never split, and the steps before one that's begun or done are all finished.
 - A garment that has one maker isn't shared, and keeps that maker once it's begun.
 - From now on, nobody is in two places at once, or works outside their hours or skills.
-- The visitor's fittings and collection are at times that they gave, before departure.
+- The new garments are just those that were ordered. The visitor's fittings and collection are at
+  times that they gave, before departure.
+- A new order has at most one collection, after all of its fittings, while someone is at work or
+  just leaving. A garment that's shipped goes on the day that it's finished.
 
-It's also proved that only `book` and `replan` can change a file.
+The last two are checked when an order is taken. `check` can't repeat them after an edit by hand,
+since the workbook doesn't keep a visitor's times or say which garments were ordered together.
 
-**Only tested.** Reading the files, including which garments are jackets; the printed report; that
-the checked text is what's saved, whole, despite crashes and other runs; and finding a plan at all.
+**Proved.**
+- What `quote` and `book` print on success is the report of the workbook text that was checked.
+- That report is given a row for each new garment with its promise, and rows for all of the order's
+  fittings and no others, each with its day and hours. Its summary is "Everything can be collected"
+  just when nothing is shipped, and its list of moves is empty just when no job moves.
+- Only `book` and `replan` can change a file. They hand the checked text to the library's save, and
+  `book` reports success only after that has succeeded. It ships nothing without `--ship`.
+- `check` passes a workbook only if its bookings keep the rules above on promises, order, minutes,
+  fittings, makers, hours, skills and clashes.
+- A garment's steps are read only if a stage comes first and each fitting has its alterations.
+- A date from 1970 on, or a time of day, is written as text that reads back as the same one.
+
+**Only tested.** The proofs start from what was read, and stop at the report's rows and at the
+library's save. These are left to tests:
+- The rest of reading the command line, the clock and the files, including which garments are
+  jackets.
+- Putting dates, weekdays and times together in a row, and the rows in columns. Generated orders
+  compare that text with the saved lines.
+- The report's other words, such as who does the work and which jobs move, the diary, and refusals.
+- That a save is whole, despite crashes and other runs, and leaves the tailor's other lines alone.
+- That a plan is found at all, that it's a good one, and that the check accepts it or a sound
+  workbook. Generated runs book orders and replan between edits by hand.
 
 The search is by trial and error, so a refusal means that no plan was found, and not that none
 exists. In 500 tiny shops it gets the same garments collected as trying every timetable does. Of
