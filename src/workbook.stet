@@ -74,10 +74,6 @@ pub fn Workbook.step_ids(self) -> List<StepId> {
 
   var ids = List<StepId>()
   for index, garment in @garments {
-    invariant every id: StepId {
-      ids.has(id) == (guarantees.has_step(self, id) and id.garment < index)
-    }
-
     for step in 0..garment.steps.size {
       invariant every id: StepId {
         ids.has(id) == (guarantees.has_step(self, id) and (id.garment, id.step) < (index, step))
