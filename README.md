@@ -118,7 +118,7 @@ since the workbook doesn't keep a visitor's times or say which garments were ord
 
 **Proved.**
 - What `quote` and `book` print on success is the report of the workbook text that was checked.
-- That report is given a row for each new garment with its promise, and rows for all of the order's
+- That report has a row for each new garment with its promise, and rows for all of the order's
   fittings and no others, each with its day and hours. Its summary is "Everything can be collected"
   just when nothing is shipped, and its list of moves is empty just when no job moves.
 - Only `book` and `replan` can change a file. They hand the checked text to the library's save, and
