@@ -152,6 +152,23 @@ test "check passes a sound workbook, and lists the problems of another" with sce
   })
 }
 
+test "check lists a collection that nobody is at work for, until it has passed" with scenarios {
+  with_shop(() => {
+    write_file("shop", shop.replace("  skills", "away 2027-01-11\nskills"))
+    stderr = """
+      fittings: the workbook has 1 problem
+        Harris, tweed jacket: nobody is at work for the collection on Mon 2027-01-11 12:00
+
+      """
+    expect run_command("check shop {thursday}") == CommandResult { exit_code: 1, stderr }
+    expect run_command("check shop --now '2027-01-11 12:00'").exit_code == 1
+    expect run_command("check shop --now '2027-01-11 12:01'").exit_code == 0
+
+    // It takes nobody's time, so it doesn't hold up another customer's order.
+    expect run_command("book shop order {thursday}").exit_code == 0
+  })
+}
+
 test "replan saves its moves, and leaves a workbook that it can't mend" with scenarios {
   with_shop(() => {
     away = small_shop.replace("person Chan", "person Chan\naway 2027-01-08 17:00-18:00")
