@@ -200,13 +200,16 @@ pub spec fn is_as_ordered(order: Order, wanted: Pattern, garment: Garment, now: 
     and is_shipped_promptly(garment)
 }
 
-// Someone is there to hand over, if only as their shift ends. The fittings that come first include
-// those of the garments that are shipped.
+// Someone is there to hand over, if only as their shift ends.
+pub spec fn is_open(crew: [Person], at: Int) -> Bool {
+  any person in crew { is_at_work(person, at) or is_at_work(person, at - 1) }
+}
+
+// The fittings that come first include those of the garments that are shipped.
 pub spec fn has_one_collection(crew: [Person], garments: [Garment]) -> Bool {
   every garment in garments {
     if garment.promise is :collect(at) {
-      (any person in crew { is_at_work(person, at) or is_at_work(person, at - 1) })
-        and every other in garments { agrees_with_collection(other, at) }
+      is_open(crew, at) and every other in garments { agrees_with_collection(other, at) }
     }
   }
 }

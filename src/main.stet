@@ -211,6 +211,13 @@ fn update(file: cli.File, request: Request, now: Minute) -> Text {
 fn check_workbook(book: Workbook, now: Minute) -> Text {
   claim if succeeds { guarantees.is_sound(book, now) }
 
+  // Nobody who is still to collect a garment will find the shop shut.
+  claim if succeeds {
+    every garment in book.garments {
+      if garment.promise is :collect(at) and now <= at { guarantees.is_open(book.crew, at) }
+    }
+  }
+
   faults = rules.faults(book, now)
   if not faults.is_empty() { fail refusal(report.faults(book, faults)) }
 
