@@ -10,8 +10,8 @@
   departure, the order is refused.
 - **Is an earlier collection worth moving other people's jobs?** No. They move only to get the order
   fitted, or more of it collected, before departure.
-- **Should `check` look at collections that were entered by hand?** It only checks that the work ends
-  in time. It doesn't notice if everyone is later marked away for a promised collection.
+- **Should a promised collection that nobody is at work for stop new orders?** No. Only `check` lists
+  it, since the tailor may mean to hand it over out of hours.
 
 ## Rules that must always hold
 1. A new order never breaks an existing promise: the promise stays as it was, and all of the

@@ -113,8 +113,8 @@ properties (src/guarantees.stet and src/harms.stet):
 - A new order has at most one collection, after all of its fittings, while someone is at work or
   just leaving. A garment that's shipped goes on the day that it's finished.
 
-The last two are checked when an order is taken. `check` can't repeat them after an edit by hand,
-since the workbook doesn't keep a visitor's times or say which garments were ordered together.
+The last two are checked when an order is taken. Of those, `check` repeats only that someone is at
+work, since the workbook doesn't keep a visitor's times or say which garments were ordered together.
 
 **Proved.**
 - What `quote` and `book` print on success is the report of the workbook text that was checked.
@@ -124,7 +124,7 @@ since the workbook doesn't keep a visitor's times or say which garments were ord
 - Only `book` and `replan` can change a file. They hand the checked text to the library's save, and
   `book` reports success only after that has succeeded. It ships nothing without `--ship`.
 - `check` passes a workbook only if its bookings keep the rules above on promises, order, minutes,
-  fittings, makers, hours, skills and clashes.
+  fittings, makers, hours, skills and clashes, and someone is at work for each collection to come.
 - A garment's steps are read only if a stage comes first and each fitting has its alterations.
 - A date from 1970 on, or a time of day, is written as text that reads back as the same one.
 

@@ -219,7 +219,10 @@ fn check_workbook(book: Workbook, now: Minute) -> Text {
   }
 
   faults = rules.faults(book, now)
-  if not faults.is_empty() { fail refusal(report.faults(book, faults)) }
+  unstaffed = rules.unstaffed_collections(book, now)
+  if not faults.is_empty() or not unstaffed.is_empty() {
+    fail refusal(report.problems(book, faults, unstaffed))
+  }
 
   "All of the work is booked, and every promise is kept.\n"
 }

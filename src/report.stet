@@ -154,14 +154,20 @@ pub fn refusal(order: Order, reason: Refusal) -> Text {
   }
 }
 
-pub fn faults(book: Workbook, found: [Fault]) -> Text {
+pub fn problems(book: Workbook, faults: [Fault], unstaffed: [Garment]) -> Text {
+  var found = faults.map(fault => "{step_label(book, fault.id)} {fault.problem.message}")
+  for garment in unstaffed {
+    when = times.minute_label(garment.promise.deadline())
+    found.push("{garment_label(garment)}: nobody is at work for the collection on {when}")
+  }
+
   "the workbook has {found.size.with_noun("problem", "problems")}"
-    + found.map(fault => "\n  {step_label(book, fault.id)} {fault.problem.message}").join("")
+    + found.map(problem => "\n  {problem}").join("")
 }
 
 pub fn unworkable(book: Workbook, reason: Unworkable) -> Text {
   match reason {
-    :faults(found) => faults(book, found)
+    :faults(found) => problems(book, found, unstaffed: [])
     :no_time_for(id) => "nobody who may do it has time for {step_label(book, id)}"
     :too_much_work =>
       "no way was found to keep all of the promises that are already in the workbook"
@@ -195,9 +201,10 @@ fn booking_label(book: Workbook, step: Step) -> Text {
   "{start} to {last_day}{last.end_text()}, {book.crew[worker].name}"
 }
 
+fn garment_label(garment: Garment) -> Text { "{garment.customer}, {garment.name}" }
+
 fn step_label(book: Workbook, id: StepId) -> Text {
-  garment = book.garments[id.garment]
-  "{garment.customer}, {garment.name}: {book.step(id).name}"
+  "{garment_label(book.garments[id.garment])}: {book.step(id).name}"
 }
 
 fn section(title: Str, rows: [List<Text>]) -> Text { "{title}\n{columns(rows)}" }

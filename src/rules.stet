@@ -33,6 +33,20 @@ pub fn faults(book: Workbook, now: Minute) -> List<Fault> {
   found
 }
 
+// The garments that are still to be collected, at a time when nobody is at work. No plan can mend
+// that, or is hindered by it, so it isn't one of the faults.
+pub fn unstaffed_collections(book: Workbook, now: Minute) -> List<Garment> {
+  claim if result.is_empty() {
+    every garment in book.garments {
+      if garment.promise is :collect(at) and now <= at { guarantees.is_open(book.crew, at) }
+    }
+  }
+
+  book.garments.filter(garment => {
+    garment.promise is :collect(at) and now <= at and not is_staffed(book.crew, at)
+  })
+}
+
 fn problem_with(book: Workbook, id: StepId, now: Minute) -> Problem? {
   claim if result is none { guarantees.is_sound_step(book, id.garment, id.step, now) }
 
