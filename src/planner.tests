@@ -25,6 +25,13 @@ test "only the job that's in the way moves" {
   ]
 }
 
+test "of two jobs that clash, only one moves" {
+  cape =
+    "garment cape\nship 2027-01-20\nstage chalk, 1h, cutting\nbooked Wong, 2027-01-07 09:30-10:30"
+  sessions = replanned(small_shop + cape, "04 09:00")
+  expect sessions.has("Wong 07 09:00-10:00 cut") != sessions.has("Wong 07 09:30-10:30 chalk")
+}
+
 test "a jacket changes maker as a whole, and only until it's cut" {
   text = with_chan_away("2027-01-08 to 2027-01-15")
   expect replanned(text) == [
