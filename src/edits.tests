@@ -8,15 +8,23 @@ import ./planner
 import ./reading
 import ./rules
 import ./times { Minute }
-import ./workbook { Workbook }
+import ./workbook { StepId, Workbook }
 import ./writing
 
-type Edit = delete_booking | change_worker | change_length | mark | fall_ill | lose_skill | hasten
+type Edit =
+  | delete_booking
+  | change_day
+  | change_worker
+  | change_length
+  | mark
+  | fall_ill
+  | lose_skill
+  | hasten
 
 fn edited(text: Str, kind: Edit, edit rng: Rng) -> Text {
   var lines: List<Text> = text.lines().map(line => "{line.trim()}")
   keywords: List<Text> = match kind {
-    :delete_booking | :change_worker | :mark => ["booked"]
+    :delete_booking | :change_day | :change_worker | :mark => ["booked"]
     :change_length => ["stage", "alterations"]
     :fall_ill => ["hours"]
     :lose_skill => ["skills"]
@@ -31,6 +39,7 @@ fn edited(text: Str, kind: Edit, edit rng: Rng) -> Text {
   day = "2027-01-{rng.between(7, 12).zero_pad(2)}"
   lines[index] = match kind {
     :delete_booking => ""
+    :change_day => "{head}, {day} {line.cut_last(' ').1 else ""}"
     :change_worker => "booked {["Wong", "Chan", "Lee"][rng.below(3)]},{tail else ""}"
     :change_length => with_length(line, rng.between(1, 300))
     :mark => "{line}\n{head.replace("booked", ["begun", "done"][rng.below(2)])}"
@@ -58,6 +67,16 @@ fn history(book: Workbook, now: Minute) -> List<Text> {
   book.sessions_after(0).filter(each => each.span.start < now).map(each => "{each}")
 }
 
+// The jobs that the plan moves, though it would keep every rule with one left where it was.
+fn needless_moves(before: Workbook, plan: Workbook, now: Minute) -> List<StepId> {
+  before.step_ids().filter(id => {
+    if before.step(id) == plan.step(id) { return false }
+    var restored = copy plan
+    restored.garments[id.garment].steps[id.step] = before.step(id)
+    rules.faults(restored, now).is_empty()
+  })
+}
+
 // What `replan` saves, or none if it refuses.
 fn replanned(text: Str, now: Minute) -> Text? {
   file = reading.read_workbook(text) catch _ { return none }
@@ -67,6 +86,7 @@ fn replanned(text: Str, now: Minute) -> Text? {
   }
 
   expect history(plan, now) == history(file.book, now)
+  expect needless_moves(file.book, plan, now) == []
   expect planner.replan(plan, now) == plan
   writing.revise(text, file, none, plan, now)
 }
@@ -77,6 +97,7 @@ fn booked(text: Str, order_text: Str, now: Minute) -> Text? {
   order = reading.read_order(order_text, file)
   plan = offers.plan_order(planner.replan(file.book, now), order, now) catch _ { return none }
   expect history(plan, now) == history(file.book, now)
+  expect needless_moves(file.book, plan, now) == []
   writing.revise(text, file, order, plan, now)
 }
 
