@@ -16,6 +16,7 @@ pub data Terms {
 pub type Planner {
   base: Workbook,
   now: Minute,
+  is_mending: Bool = false,  // Whether some of the base's bookings may be unable to stand.
   pub readonly terms: Terms,
   pub readonly plan: Workbook,
 }
@@ -34,6 +35,8 @@ pub fn Planner.new(base: Workbook, now: Minute) -> Planner {
 pub fn Planner.attempt(edit self, terms: Terms) -> Bool {
   var draft = copy @base
   for id in terms.movable { draft.release(id, @now) }
+  if @is_mending and not bad_bookings(draft, @now).is_empty() { return false }
+
   first_new = draft.garments.size - terms.promises.size
   for index, promise in terms.promises { draft.garments[first_new + index].promise = promise }
 
@@ -48,8 +51,7 @@ pub fn Planner.make_room(edit self, terms: Terms) -> Bool {
     @base.step(id).can_move(@now) and not @base.step(id).sessions.is_empty()
   })
 
-  @attempt(Terms { ..terms, movable: [] })
-    or (not movable.is_empty() and @attempt(Terms { ..terms, movable }))
+  @attempt(terms) or (movable != terms.movable and @attempt(Terms { ..terms, movable }))
 }
 
 // Returns each job that needn't have moved to its own place. The latest go first, since they're the
@@ -68,20 +70,25 @@ fn Planner.put_back(edit self, jobs: [StepId]) {
 }
 
 // Books whatever work has no time, or is unstarted and has a time that can't stand.
-pub fn replan(take book: Workbook, now: Minute) -> Workbook {
-  faults = rules.faults(book, now)
-  if faults.is_empty() { return book }
-  for fault in faults {
-    if fault.problem != :short and book.step(fault.id).can_move(now) { book.release(fault.id, now) }
-  }
+pub fn replan(book: Workbook, now: Minute) -> Workbook {
+  if rules.faults(book, now).is_empty() { return book }
 
-  lasting = rules.faults(book, now).filter(fault => fault.problem != :short)
+  movable = bad_bookings(book, now).map(fault => fault.id).filter(id => book.step(id).can_move(now))
+  var cleared = copy book
+  for id in movable { cleared.release(id, now) }
+  lasting = bad_bookings(cleared, now)
   if not lasting.is_empty() { fail Unworkable.faults(lasting) }
 
-  var planner = Planner(book, now)
-  if not planner.make_room(Terms {}) { fail why_unworkable(book, now) }
+  // Both sides of a clash are at fault, so one of them may yet go back to its place.
+  var planner = Planner { base: book, now, is_mending: true, terms: Terms {}, plan: cleared }
+  if not planner.make_room(Terms { movable }) { fail why_unworkable(cleared, now) }
   planner.put_jobs_back()
   planner.plan
+}
+
+// The faults that booking more time wouldn't mend.
+fn bad_bookings(book: Workbook, now: Minute) -> List<Fault> {
+  rules.faults(book, now).filter(fault => fault.problem != :short)
 }
 
 fn why_unworkable(take book: Workbook, now: Minute) -> Unworkable {
