@@ -109,3 +109,25 @@ test "a garment that's ready just before a visit at an odd minute is collected a
     + "garment tie\nstage cut, 20m, cutting"
   expect promises(small_shop, order) == [:collect(at("07 10:22"))]
 }
+
+test "a collection isn't put off so that another garment can be shipped sooner" {
+  shop = """
+    craftsperson Ho
+      skills silk, coats
+      hours Mon-Sat 09:00-17:00
+    craftsperson Ng
+      skills silk
+      hours Fri 09:00-17:00
+    """
+  order = """
+    order Okafor
+      departs 2027-01-09 20:00
+      available 2027-01-07 09:00-10:00
+      available 2027-01-09 09:00-10:00
+      garment tie
+        stage sew, 1h, silk
+      garment cape
+        stage sew, 24h, coats
+    """
+  expect promises(shop, order) == [:collect(at("07 10:00")), :ship(at("11 00:00"))]
+}
