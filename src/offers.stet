@@ -142,6 +142,9 @@ fn Offer.garments(self) -> [Garment] {
   @planner.plan.garments.last_items(@planner.terms.promises.size)
 }
 
+// How many times the customer comes for fittings.
+fn Offer.trips(self) -> Size { fitting_times(@garments()).size }
+
 // The first time at which the garments to collect are finished, and all of the fittings are over.
 fn Offer.collection_time(self) -> Minute? {
   var ready = try @garments().filter(each => each.promise is :collect(_)).map(finish_time).max()
@@ -191,8 +194,7 @@ fn Offer.save_a_trip(edit self) -> Bool {
     for longer in [ending_later, starting_sooner] {
       var trial = copy self
       visits = times.intersection(terms.visits, times.merged(longer))
-      if trial.planner.attempt(Terms { ..copy terms, visits })
-          and fitting_times(trial.garments()).size < trips.size {
+      if trial.planner.attempt(Terms { ..copy terms, visits }) and trial.trips() < trips.size {
         @planner = trial.planner
         return true
       }
@@ -204,6 +206,10 @@ fn Offer.save_a_trip(edit self) -> Bool {
 
 // Fixes each shipping date in turn, and brings it forward a day at a time.
 fn Offer.hasten_shipping(edit self) {
+  // The customer never pays for it with another trip, or a later collection.
+  claim @trips() <= old @trips()
+  claim (@collection_time() else 0) <= (old @collection_time() else 0)
+
   for index in 0..@garments().size {
     if @garments()[index].promise is :collect(_) { continue }
     var terms = copy @planner.terms
