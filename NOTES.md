@@ -30,7 +30,7 @@
 
 ## Other rules
 - The aims, in order: garments collected, in the order listed; few jobs moved; collection at an
-  early visit; few trips for fittings; early shipping.
+  early visit; few trips for fittings; collection early in that visit; early shipping.
 - A job is done by one person, who may put it down and pick it up again, for however short a sitting.
   A customer tries on one garment at a time.
 - A collection is on a quarter hour, or at the very start or end of a time when the customer can

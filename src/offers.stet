@@ -29,9 +29,9 @@ pub fn plan_order(book: Workbook, order: Order, now: Minute) -> Workbook {
 
   // This settles which of the customer's visits has the collection. Within that visit, it may then
   // be a little later to save them a trip.
-  offer.hasten_collection()
+  offer.hasten_collection(may_add_trips: true)
   while offer.save_a_trip() {}
-  offer.hasten_collection()
+  offer.hasten_collection(may_add_trips: false)
   offer.hasten_shipping()
   offer.promised_plan()
 }
@@ -171,13 +171,33 @@ fn ending_at(terms: Terms, deadline: Minute) -> Terms {
   }
 }
 
+// Adopts the terms if they can be met with no more trips, and no later collection.
+fn Offer.attempt_at_no_cost(edit self, terms: Terms) -> Bool {
+  claim @trips() <= old @trips()
+  claim (@collection_time() else 0) <= (old @collection_time() else 0)
+
+  for visits in [terms.visits, times.intersection(terms.visits, fitting_times(@garments()))] {
+    var trial = copy self
+    if trial.planner.attempt(Terms { ..copy terms, visits })
+        and trial.trips() <= @trips()
+        and (trial.collection_time() else 0) <= (@collection_time() else 0) {
+      self = trial
+      return true
+    }
+  }
+
+  false
+}
+
 // Asks for the collection time before the current one, for as long as that can be met.
-fn Offer.hasten_collection(edit self) {
+fn Offer.hasten_collection(edit self, may_add_trips: Bool) {
   loop {
     current = @collection_time() else return
     open = @counter_hours.last_where(span => span.start < current) else return
     sooner = (times.next_quarter_hour(current) - 15).clamp(open.start, open.end)
-    if not @planner.attempt(ending_at(@planner.terms, sooner)) { return }
+    terms = ending_at(@planner.terms, sooner)
+    is_met = if may_add_trips { @planner.attempt(terms) } else { @attempt_at_no_cost(terms) }
+    if not is_met { return }
   }
 }
 
@@ -212,9 +232,10 @@ fn Offer.hasten_shipping(edit self) {
 
   for index in 0..@garments().size {
     if @garments()[index].promise is :collect(_) { continue }
-    var terms = copy @planner.terms
+    var terms =
+      @collection_time().map(time => ending_at(@planner.terms, time)) else copy @planner.terms
     terms.promises[index] = :ship(finish_day(@garments()[index]))
-    while @planner.attempt(terms) {
+    while @attempt_at_no_cost(terms) {
       terms.promises[index] = :ship(finish_day(@garments()[index]) - times.minutes_per_day)
     }
   }
