@@ -120,6 +120,46 @@ test "without --now, it's the next quarter hour by the local clock" with scenari
   })
 }
 
+// A TZ setting by which the clock shows this many minutes after midnight, and that day's date.
+fn zone_showing(minute: Int) -> (Text, Text) {
+  behind = Clock.now().ms().ceil_div(60_000) % times.minutes_per_day - minute
+  sign = if behind < 0 { "-" } else { "+" }
+  setting = "TZ=SHOP{sign}{behind.abs() / 60}:{(behind.abs() % 60).zero_pad(2)}"
+  (setting, "{time.date(Clock.now())}")
+}
+
+// Ho is ill, and has a tie to sew.
+fn shop_without_ho(today: Str, hours: Str, promise: Str) -> Text {
+  """
+    craftsperson Ho
+      skills silk
+      hours Mon-Sun 09:00-18:00
+      away {today}
+    craftsperson Ng
+      skills silk
+      hours Mon-Sun 09:00-18:00
+    order Lau
+      garment tie
+        collect {today} {promise}
+        stage sew, 10m, silk
+          booked Ho, {today} {hours}
+
+    """
+}
+
+test "a job before the next quarter hour doesn't count as worked" with scenarios {
+  with_shop(() => {
+    (setting, today) = zone_showing(9 * 60 + 1)
+    write_file("shop", shop_without_ho(today, "09:05-09:15", promise: "12:00"))
+    expect run_command("{setting} diary shop").stdout.contains("09:05-09:15")
+    expect run_command("{setting} check shop").exit_code == 1
+    expect run_command("{setting} replan shop").stdout.contains("09:15 to 09:25, Ng")
+
+    write_file("order", "order Silva\ndeparts {today} 09:10\ngarment tie\nstage sew, 1h, silk")
+    expect run_command("{setting} quote shop order").exit_code == 0
+  })
+}
+
 test "the diary lists what hasn't ended yet" with scenarios {
   with_shop(() => {
     expect run_command("diary shop --now '2027-01-07 13:00'").stdout == """
