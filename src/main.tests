@@ -160,6 +160,28 @@ test "a job before the next quarter hour doesn't count as worked" with scenarios
   })
 }
 
+type PastNine = Int where 10 <= it <= 45
+
+test "the clock agrees with --now on what's past, and on what can be mended" (
+  minute: PastNine,
+  start: PastNine,
+  promise: PastNine,
+) with scenarios {
+  with_shop(() => {
+    (setting, today) = zone_showing(9 * 60 + minute)
+    now = "--now '{today} 09:{minute}'"
+    text = shop_without_ho(today, "09:{start}-09:{start + 10}", "09:{promise + 10}")
+    for name in ["shop", "twin"] { write_file(name, text) }
+    for command in ["diary", "check"] {
+      expect run_command("{setting} {command} shop") == run_command("{command} twin {now}")
+    }
+
+    exit_code = run_command("{setting} replan shop").exit_code
+    expect exit_code == run_command("replan twin {now}").exit_code
+    expect exit_code == run_command("check shop {now}").exit_code
+  })
+}
+
 test "the diary lists what hasn't ended yet" with scenarios {
   with_shop(() => {
     expect run_command("diary shop --now '2027-01-07 13:00'").stdout == """
