@@ -36,9 +36,9 @@ The customer in examples/order.txt can come on Thursday too. One job moves, and 
 | `check WORKBOOK` | Lists what's wrong with a workbook, as after an edit by hand. |
 | `replan WORKBOOK` | Books work that has no time, or a time that can't stand, as when someone is ill. |
 
-Without `--now`, planning starts at the next quarter hour by the local clock. The exit code is 1 for
-a refusal or a workbook with problems, 2 for bad input, and 3 if the workbook couldn't be updated
-or the output was lost.
+Without `--now`, planning starts at the next quarter hour by the local clock, or sooner if an
+existing promise depends on it. The exit code is 1 for a refusal or a workbook with problems, 2 for
+bad input, and 3 if the workbook couldn't be updated or the output was lost.
 
 ## The workbook
 It's a text file that you edit. Indentation is optional, and a line that begins with `#` is a

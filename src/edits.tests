@@ -78,9 +78,9 @@ fn needless_moves(before: Workbook, plan: Workbook, now: Minute) -> List<StepId>
 }
 
 // What `replan` saves, or none if it refuses.
-fn replanned(text: Str, now: Minute) -> Text? {
+fn replanned(text: Str, now: Minute, notice: Int) -> Text? {
   file = reading.read_workbook(text) catch _ { return none }
-  plan = planner.replan(file.book, now) catch _ {
+  plan = planner.replan(file.book, now, notice) catch _ {
     expect not rules.faults(file.book, now).is_empty()
     return none
   }
@@ -92,10 +92,13 @@ fn replanned(text: Str, now: Minute) -> Text? {
 }
 
 // What `book` saves, or none if it refuses.
-fn booked(text: Str, order_text: Str, now: Minute) -> Text? {
+fn booked(text: Str, order_text: Str, now: Minute, notice: Int) -> Text? {
   file = reading.read_workbook(text)
   order = reading.read_order(order_text, file)
-  plan = offers.plan_order(planner.replan(file.book, now), order, now) catch _ { return none }
+  plan = offers.plan_order(planner.replan(file.book, now, notice), order, now, notice) catch _ {
+    return none
+  }
+
   expect history(plan, now) == history(file.book, now)
   expect needless_moves(file.book, plan, now) == []
   writing.revise(text, file, order, plan, now)
@@ -106,6 +109,7 @@ fn run_shop(edit rng: Rng) -> Set<Edit> {
   var text = copy small_shop, now = at("06 16:00"), mended = Set<Edit>()
   for customer in 0..4 {
     now += rng.below(1200)
+    notice = if rng.chance(0.5) { 0 } else { rng.below(15) }
     for _ in 0..3 {
       kind = Edit.all[rng.below(Edit.all.size)]
       var draft = edited(text, kind, edit rng)
@@ -113,14 +117,16 @@ fn run_shop(edit rng: Rng) -> Set<Edit> {
         draft = edited(draft, Edit.all[rng.below(Edit.all.size)], edit rng)
       }
 
-      saved = replanned(draft, now) else continue
+      saved = replanned(draft, now, notice) else continue
       if saved.trim_end() != draft.trim_end() { mended.add(kind) }
 
       // Half of the time, the next order finds the workbook still unmended.
       text = if rng.chance(0.5) { saved } else { draft }
     }
 
-    text = booked(text, random_order(customer, edit rng), now) else replanned(text, now) else text
+    text = booked(text, random_order(customer, edit rng), now, notice)
+      else replanned(text, now, notice)
+      else text
   }
 
   mended

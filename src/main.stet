@@ -42,6 +42,10 @@ table Outcome | exit_code: u8 {
   not_written | 3
 }
 
+// What's before `now` is past. A plan starts `notice` minutes later, so the tailor can read it
+// first.
+data ShopTime { now: Minute, notice: Int = 0 }
+
 // What to print about a plan, and the workbook's text with that plan in it.
 data Revision { report: Text, text: Text, needs_shipping: Bool = false }
 
@@ -94,14 +98,14 @@ fn run(options: Options) -> Text {
     }
   }
 
-  now = shop_time(options.now)
+  clock = shop_time(options.now)
   match options.command {
-    :quote(file, order) => offer(file, read_text(file), order, read_text(order), now).report
+    :quote(file, order) => offer(file, read_text(file), order, read_text(order), clock).report
     :book(file, order, consent) =>
-      "{update(file, :book(order, read_text(order), consent), now)}\nThe order is booked.\n"
-    :replan(file) => update(file, :replan, now)
-    :check(file) => check_workbook(parse_workbook(file, read_text(file)).book, now)
-    :diary(file) => report.diary(parse_workbook(file, read_text(file)).book, now)
+      "{update(file, :book(order, read_text(order), consent), clock)}\nThe order is booked.\n"
+    :replan(file) => update(file, :replan, clock)
+    :check(file) => check_workbook(parse_workbook(file, read_text(file)).book, clock.now)
+    :diary(file) => report.diary(parse_workbook(file, read_text(file)).book, clock.now)
   }
 }
 
@@ -110,44 +114,48 @@ fn offer(
   text: Str,
   order_file: cli.File,
   order_text: Str,
-  now: Minute,
+  clock: ShopTime,
 ) -> Revision {
   // The new text keeps every rule and fills the order, and the report is of that very text.
   claim if succeeds {
     was = reading.read_workbook(text)
     wanted = reading.read_order(order_text, was)
     saved = read_back(result.text)
-    guarantees.is_fair_change(was.book, saved, now)
-      and guarantees.serves(wanted, was.book, saved, now)
-      and result.report == "{report.offer(saved, wanted, now)}\n{report.moves(was.book, saved)}"
+    guarantees.is_fair_change(was.book, saved, clock.now)
+      and guarantees.serves(wanted, was.book, saved, clock.now)
+      and result.report
+        == "{report.offer(saved, wanted, clock.now)}\n{report.moves(was.book, saved)}"
       and result.needs_shipping == guarantees.adds_shipping(was.book, saved)
   }
 
   before = parse_workbook(file, text)
   order = reading.read_order(order_text, before) catch e { fail mistake_in(order_file, e) }
-  settled = settle(before.book, now)
-  plan = offers.plan_order(settled, order, now) catch e { fail refusal(report.refusal(order, e)) }
+  settled = settle(before.book, clock)
+  plan = offers.plan_order(settled, order, clock.now, clock.notice) catch e {
+    fail refusal(report.refusal(order, e))
+  }
+
   Revision {
-    report: "{report.offer(plan, order, now)}\n{report.moves(before.book, plan)}",
-    text: writing.revise(text, before, order, plan, now),
+    report: "{report.offer(plan, order, clock.now)}\n{report.moves(before.book, plan)}",
+    text: writing.revise(text, before, order, plan, clock.now),
     needs_shipping: plan.garments.last_items(order.garments.size)
       .any(each => each.promise is :ship(_)),
   }
 }
 
-fn revise(file: cli.File, text: Str, request: Request, now: Minute) -> Revision {
+fn revise(file: cli.File, text: Str, request: Request, clock: ShopTime) -> Revision {
   claim if succeeds {
-    guarantees.is_fair_change(reading.read_workbook(text).book, read_back(result.text), now)
+    guarantees.is_fair_change(reading.read_workbook(text).book, read_back(result.text), clock.now)
   }
 
   // What's booked is what would be quoted, and nothing is shipped without consent.
   claim if succeeds and request is :book(order_file, order_text, consent) {
-    result == offer(file, text, order_file, order_text, now)
+    result == offer(file, text, order_file, order_text, clock)
       and (consent.ship or not result.needs_shipping)
   }
 
-  :book(order_file, order_text, consent) = request else return replan(file, text, now)
-  revision = offer(file, text, order_file, order_text, now)
+  :book(order_file, order_text, consent) = request else return replan(file, text, clock)
+  revision = offer(file, text, order_file, order_text, clock)
 
   // The time or the workbook may have changed since a quote that the customer agreed to.
   if revision.needs_shipping and not consent.ship {
@@ -159,28 +167,30 @@ fn revise(file: cli.File, text: Str, request: Request, now: Minute) -> Revision 
   revision
 }
 
-fn replan(file: cli.File, text: Str, now: Minute) -> Revision {
+fn replan(file: cli.File, text: Str, clock: ShopTime) -> Revision {
   // The new text keeps every rule, and the report is of that very text.
   claim if succeeds {
     was = reading.read_workbook(text).book
     saved = read_back(result.text)
-    guarantees.is_fair_change(was, saved, now) and result.report == report.moves(was, saved)
+    guarantees.is_fair_change(was, saved, clock.now) and result.report == report.moves(was, saved)
   }
 
   before = parse_workbook(file, text)
-  plan = settle(before.book, now)
+  plan = settle(before.book, clock)
   Revision {
     report: report.moves(before.book, plan),
-    text: writing.revise(text, before, none, plan, now),
+    text: writing.revise(text, before, none, plan, clock.now),
   }
 }
 
-fn settle(book: Workbook, now: Minute) -> Workbook {
-  planner.replan(book, now) catch reason { fail refusal(report.unworkable(book, reason)) }
+fn settle(book: Workbook, clock: ShopTime) -> Workbook {
+  planner.replan(book, clock.now, clock.notice) catch reason {
+    fail refusal(report.unworkable(book, reason))
+  }
 }
 
 // Saves a revision, and returns its report. Other runs wait, so two can't book the same free time.
-fn update(file: cli.File, request: Request, now: Minute) -> Text {
+fn update(file: cli.File, request: Request, clock: ShopTime) -> Text {
   claim never uses files except [io.update]
   claim io.update.calls.size <= 1
   claim if succeeds { io.update returned _ }
@@ -192,13 +202,13 @@ fn update(file: cli.File, request: Request, now: Minute) -> Text {
     // The bytes to save, and the report, are those of one revision of what the file holds now.
     claim if succeeds {
       contents?.utf8() is some(text)
-        and result == revise(file, text, request, now).text.bytes
-        and output == revise(file, text, request, now).report
+        and result == revise(file, text, request, clock).text.bytes
+        and output == revise(file, text, request, clock).report
     }
 
     bytes = contents else fail bad_input("{name}: no such file or folder")
     text = bytes.utf8() else fail bad_input("{name}: it isn't UTF-8 text")
-    revision = revise(file, text, request, now)
+    revision = revise(file, text, request, clock)
     output = revision.report
     copy revision.text.bytes
   }) catch io.Error(e) {
@@ -227,16 +237,15 @@ fn check_workbook(book: Workbook, now: Minute) -> Text {
   "All of the work is booked, and every promise is kept.\n"
 }
 
-fn shop_time(given: TimeText?) -> Minute {
+fn shop_time(given: TimeText?) -> ShopTime {
   if given is some(text) {
-    return times.parse_minute(text) else panic("a TimeText is a time")
+    return ShopTime { now: times.parse_minute(text) else panic("a TimeText is a time") }
   }
 
   local = zone.local(system.time_zone()) catch e { fail bad_input("{e}") }
-
-  // Rounding up keeps a plan from starting before the tailor has read it.
   wall = local.to_local(Clock.now())
-  times.next_quarter_hour(wall.date.at(wall.time).ms().ceil_div(60_000))
+  now = wall.date.at(wall.time).ms().ceil_div(60_000)
+  ShopTime { now, notice: times.next_quarter_hour(now) - now }
 }
 
 fn read_text(file: cli.File) -> Text {

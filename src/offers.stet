@@ -21,10 +21,12 @@ pub type Refusal =
   | cannot_be_fitted(garments: List<Text>)  // The order could be taken without these.
 
 // Returns the workbook with the order's garments at its end. The workbook must have no faults.
-pub fn plan_order(book: Workbook, order: Order, now: Minute) -> Workbook {
+// Nothing in the next `notice` minutes is changed.
+pub fn plan_order(book: Workbook, order: Order, now: Minute, notice: Int = 0) -> Workbook {
   if order.departure <= now { fail Refusal.has_departed }
-  var offer = Offer(book, order, now)
-  if not offer.choose_what_to_collect(order.garments.size) { fail why_refused(book, order, now) }
+  start = now + notice
+  var offer = Offer(book, order, start)
+  if not offer.choose_what_to_collect(order.garments.size) { fail why_refused(book, order, start) }
   offer.planner.put_jobs_back()
 
   // This settles which of the customer's visits has the collection. Within that visit, it may then

@@ -10,6 +10,7 @@ pub data Terms {
   movable: List<StepId> = [],
   visits: List<Span> = [],       // When a new order's fittings may be held.
   promises: List<Promise> = [],  // For a new order's garments, which are the workbook's last.
+  notice: Int = 0,               // The minutes from now in which nothing new may start.
 }
 
 // Holds the last terms that could be met, and their plan. Callers improve it by trying harder ones.
@@ -40,7 +41,7 @@ pub fn Planner.attempt(edit self, terms: Terms) -> Bool {
   first_new = draft.garments.size - terms.promises.size
   for index, promise in terms.promises { draft.garments[first_new + index].promise = promise }
 
-  @plan = search.complete(draft, terms.visits, @now, hint: @plan) else return false
+  @plan = search.complete(draft, terms.visits, @now + terms.notice, hint: @plan) else return false
   @terms = terms
   true
 }
@@ -69,8 +70,9 @@ fn Planner.put_back(edit self, jobs: [StepId]) {
   @put_back(jobs[jobs.size / 2..])
 }
 
-// Books whatever work has no time, or is unstarted and has a time that can't stand.
-pub fn replan(book: Workbook, now: Minute) -> Workbook {
+// Books whatever work has no time, or is unstarted and has a time that can't stand. It starts
+// no sooner than `notice` minutes from now, unless a promise depends on that.
+pub fn replan(book: Workbook, now: Minute, notice: Int = 0) -> Workbook {
   if rules.faults(book, now).is_empty() { return book }
 
   movable = bad_bookings(book, now).map(fault => fault.id).filter(id => book.step(id).can_move(now))
@@ -81,7 +83,9 @@ pub fn replan(book: Workbook, now: Minute) -> Workbook {
 
   // Both sides of a clash are at fault, so one of them may yet go back to its place.
   var planner = Planner { base: book, now, is_mending: true, terms: Terms {}, plan: cleared }
-  if not planner.make_room(Terms { movable }) { fail why_unworkable(cleared, now) }
+  is_mended = planner.make_room(Terms { movable, notice })
+    or (notice > 0 and planner.make_room(Terms { movable }))
+  if not is_mended { fail why_unworkable(cleared, now) }
   planner.put_jobs_back()
   planner.plan
 }
