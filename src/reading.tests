@@ -126,3 +126,7 @@ test "a time or a keyword that can't be read is never passed over" {
   expect order_from(small_order.replace("08 10:00-12:00", "08")) fails Mistake { line: 3, .. }
   expect order_from(small_order.replace("available", "availble")) fails Mistake { line: 3, .. }
 }
+
+test "a workbook whose lines end in a lone carriage return is refused" {
+  expect read_workbook("# January\n{small_shop}".replace("\n", "\r")) fails Mistake { line: 1, .. }
+}
