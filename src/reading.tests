@@ -130,3 +130,17 @@ test "a time or a keyword that can't be read is never passed over" {
 test "a workbook whose lines end in a lone carriage return is refused" {
   expect read_workbook("# January\n{small_shop}".replace("\n", "\r")) fails Mistake { line: 1, .. }
 }
+
+test "however a line ends, the next is read or the file is refused" {
+  rows = "# January\n{small_shop}".replace("  hours", "# Ill.\naway 2027-01-08\nhours")
+    .lines()
+    .map(row => "{row}")
+  cut = each(1..rows.size)
+  ending = each("\r\n", "\r\r\n", "\n\r", "\r", "\u{b}", "\u{c}", "\u{85}", "\u{2028}", "\u{2029}")
+  file = read_workbook("{rows[..cut].join("\n")}{ending}{rows[cut..].join("\n")}") catch e {
+    expect e.line == cut and not ending.contains("\n")
+    return
+  }
+
+  expect file.book == read_workbook(rows.join("\n")).book
+}
