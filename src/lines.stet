@@ -33,6 +33,10 @@ pub fn Line.name(self) -> Text {
 pub fn split(text: Str) -> List<Line> {
   var found = List<Line>()
   for index, raw in text.trim_prefix("\u{FEFF}").lines() {
+    if unicode.trim(raw).char_list().any(is_line_break) {
+      fail Mistake { line: index + 1, message: "expected a Unix or Windows line ending" }
+    }
+
     content = unicode.trim(raw).words().list().join(" ")
     if content.is_empty() or content.starts_with("#") { continue }
     (keyword, value) = content.cut(' ')
@@ -45,6 +49,12 @@ pub fn split(text: Str) -> List<Line> {
   }
 
   found
+}
+
+// An editor may start a new line at any of these, so what follows mustn't pass for part of a
+// comment.
+fn is_line_break(char: Char) -> Bool {
+  char is '\r' | '\u{b}' | '\u{c}' | '\u{85}' | '\u{2028}' | '\u{2029}'
 }
 
 // Returns the lines before the first heading, and then the blocks.
