@@ -122,7 +122,8 @@ work, since the workbook doesn't keep a visitor's times or say which garments we
   fittings and no others, each with its day and hours. Its summary is "Everything can be collected"
   just when nothing is shipped, and its list of moves is empty just when no job moves.
 - Only `book` and `replan` can change a file. They hand the checked text to the library's save, and
-  `book` reports success only after that has succeeded. It ships nothing without `--ship`.
+  report success only after that has succeeded. `book` ships nothing without `--ship`.
+- A command that's refused, or can't read or save its files, never exits with 0.
 - `check` passes a workbook only if its bookings keep the rules above on promises, order, minutes,
   fittings, makers, hours, skills and clashes, and someone is at work for each collection to come.
 - A garment's steps are read only if a stage comes first and each fitting has its alterations.

@@ -62,6 +62,9 @@ fn main() -> u8 {
   // The answer is printed whole, with nothing added.
   claim every run returned output { result != 0 or io.printed() == output }
 
+  // A command that failed never exits with 0.
+  claim if result == 0 and run called { run returned _ }
+
   options = cli.read<Options>("fittings") catch e { return cli.report(e) }
   output = run(options) catch failure {
     io.print_error("fittings: {failure.message}")
@@ -90,6 +93,21 @@ fn run(options: Options) -> Text {
       request is :book(_, _, _) and result == "{saved}\nThe order is booked.\n"
     }
   }
+
+  claim if succeeds and options.command is :replan(_) {
+    any update(_, request, _) returned saved { request is :replan and result == saved }
+  }
+
+  // `check` judges the workbook as it was read.
+  claim if succeeds and options.command is :check(_) { check_workbook returned _ }
+  claim before check_workbook(book, _) {
+    last parse_workbook returned parsed and book == parsed.book
+  }
+
+  // Every plan and check goes by the shop's time.
+  claim before offer(clock: used) { last shop_time returned actual and used == actual }
+  claim before update(clock: used) { last shop_time returned actual and used == actual }
+  claim before check_workbook(_, now) { last shop_time returned actual and now == actual.now }
 
   // The tailor's own options say whether anything may be shipped.
   claim before update(_, request, _) {
