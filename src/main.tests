@@ -88,6 +88,34 @@ test "a plan that ships something is booked only with --ship" with scenarios {
   })
 }
 
+// Either may make the jacket, but only Chan sews silk.
+const two_makers = """
+  craftsperson Chan
+    skills coats, silk
+    hours Mon-Sat 09:00-17:00
+  craftsperson Lee
+    skills coats, cutting
+    hours Mon-Sat 09:00-17:00
+  order Harris
+    garment jacket
+      collect 2027-01-07 17:00
+
+  """
+
+const finished_cut = "stage cut, 1h, cutting, anyone\ndone Lee\n"
+
+const tie_today =
+  "order Lau\ndeparts 2027-01-07 20:00\navailable 2027-01-07 16:00-17:00\ngarment tie\n"
+
+test "a jacket that's cut, but has no maker yet, goes to whoever a new order can spare"
+    with scenarios {
+  with_shop(() => {
+    write_file("shop", "{two_makers}{finished_cut}stage sew, 8h, coats")
+    write_file("order", "{tie_today}stage sew, 1h, silk")
+    expect run_command("book shop order {thursday}").stdout.contains("Everything can be collected")
+  })
+}
+
 table Rival   | arguments: Str {
   same_order  | "book shop order"
   other_order | "book shop other --ship"
