@@ -116,6 +116,21 @@ test "a jacket that's cut, but has no maker yet, goes to whoever a new order can
   })
 }
 
+test "having cut a jacket that has no maker changes no answer" with scenarios {
+  with_shop(() => {
+    work = "stage baste, {each(1, 4)}h, coats\nstage finish, {each(1, 4)}h, coats"
+    fitting = each("", "fitting 20m, coats\nalterations 20m, silk")
+    hopeless = each("", "garment cape\nstage sew, 9h, silk\nfitting 1m, silk\nalterations 1m, silk")
+    write_file(
+      "order",
+      "{tie_today}stage sew, 4h, {each("silk", "cutting")}\n{fitting}\n{hopeless}",
+    )
+    write_file("cut", "{two_makers}{finished_cut}{work}")
+    write_file("uncut", "{two_makers}{work}")
+    expect run_command("quote cut order {thursday}") == run_command("quote uncut order {thursday}")
+  })
+}
+
 table Rival   | arguments: Str {
   same_order  | "book shop order"
   other_order | "book shop other --ship"
