@@ -95,7 +95,8 @@ fn replanned(text: Str, now: Minute, notice: Int) -> Text? {
 fn booked(text: Str, order_text: Str, now: Minute, notice: Int) -> Text? {
   file = reading.read_workbook(text)
   order = reading.read_order(order_text, file)
-  plan = offers.plan_order(planner.replan(file.book, now, notice), order, now, notice) catch _ {
+  settled = planner.replan(file.book, now, notice)
+  plan = offers.plan_order(settled, order, now, notice, file.book.unassigned_garments()) catch _ {
     return none
   }
 

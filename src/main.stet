@@ -149,7 +149,8 @@ fn offer(
   before = parse_workbook(file, text)
   order = reading.read_order(order_text, before) catch e { fail mistake_in(order_file, e) }
   settled = settle(before.book, clock)
-  plan = offers.plan_order(settled, order, clock.now, clock.notice) catch e {
+  unassigned = before.book.unassigned_garments()
+  plan = offers.plan_order(settled, order, clock.now, clock.notice, unassigned) catch e {
     fail refusal(report.refusal(order, e))
   }
 

@@ -21,12 +21,22 @@ pub type Refusal =
   | cannot_be_fitted(garments: List<Text>)  // The order could be taken without these.
 
 // Returns the workbook with the order's garments at its end. The workbook must have no faults.
-// Nothing in the next `notice` minutes is changed.
-pub fn plan_order(book: Workbook, order: Order, now: Minute, notice: Int = 0) -> Workbook {
+// Nothing in the next `notice` minutes is changed. The `unassigned` garments have no maker in the
+// tailor's file, so theirs may change even if they're begun.
+pub fn plan_order(
+  book: Workbook,
+  order: Order,
+  now: Minute,
+  notice: Int = 0,
+  unassigned: [Size] = [],
+) -> Workbook {
   if order.departure <= now { fail Refusal.has_departed }
   start = now + notice
-  var offer = Offer(book, order, start)
-  if not offer.choose_what_to_collect(order.garments.size) { fail why_refused(book, order, start) }
+  var offer = Offer(book, order, start, unassigned)
+  if not offer.choose_what_to_collect(order.garments.size) {
+    fail why_refused(book, order, start, unassigned)
+  }
+
   offer.planner.put_jobs_back()
 
   // This settles which of the customer's visits has the collection. Within that visit, it may then
@@ -38,9 +48,9 @@ pub fn plan_order(book: Workbook, order: Order, now: Minute, notice: Int = 0) ->
   offer.promised_plan()
 }
 
-fn Offer.new(book: Workbook, order: Order, now: Minute) -> Offer {
+fn Offer.new(book: Workbook, order: Order, now: Minute, unassigned: [Size]) -> Offer {
   Offer {
-    planner: Planner(with_order(book, order), now),
+    planner: Planner(with_order(book, order), now, unassigned),
     visits: free_visits(book, order, now),
     counter_hours: staffed_visits(book.crew, order.visits, now),
   }
@@ -65,7 +75,7 @@ fn Offer.choose_what_to_collect(edit self, count: Size) -> Bool {
   true
 }
 
-fn why_refused(book: Workbook, order: Order, now: Minute) -> Refusal {
+fn why_refused(book: Workbook, order: Order, now: Minute, unassigned: [Size]) -> Refusal {
   var draft = with_order(book, order)
   if Backlog(draft, [], now).jobs.first_where(job => job.candidates.is_empty()) is some(job) {
     return no_craftsperson(draft, job.id)
@@ -78,7 +88,7 @@ fn why_refused(book: Workbook, order: Order, now: Minute) -> Refusal {
   var smaller = Order { ..order, garments: [] }, left_out = List<Text>()
   for garment in order.garments {
     smaller.garments.push(garment)
-    var offer = Offer(book, smaller, now)
+    var offer = Offer(book, smaller, now, unassigned)
     if offer.make_room(List.filled(smaller.garments.size, some_day)) { continue }
     _ = smaller.garments.pop()
     left_out.push(garment.name)

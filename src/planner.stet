@@ -17,7 +17,8 @@ pub data Terms {
 pub type Planner {
   base: Workbook,
   now: Minute,
-  is_mending: Bool = false,  // Whether some of the base's bookings may be unable to stand.
+  is_mending: Bool = false,     // Whether some of the base's bookings may be unable to stand.
+  unassigned: List<Size> = [],  // The garments whose maker in the base is only a proposal.
   pub readonly terms: Terms,
   pub readonly plan: Workbook,
 }
@@ -28,14 +29,18 @@ pub type Unworkable =
   | no_time_for(StepId)
   | too_much_work
 
-pub fn Planner.new(base: Workbook, now: Minute) -> Planner {
-  Planner { base, now, terms: Terms {}, plan: base }
+pub fn Planner.new(base: Workbook, now: Minute, unassigned: [Size]) -> Planner {
+  Planner { base, now, unassigned, terms: Terms {}, plan: base }
 }
 
 // Adopts the terms if a plan is found for them.
 pub fn Planner.attempt(edit self, terms: Terms) -> Bool {
   var draft = copy @base
   for id in terms.movable { draft.release(id, @now) }
+  for id in terms.movable.filter(each => @unassigned.has(each.garment)) {
+    draft.garments[id.garment].steps[id.step].worker = none
+  }
+
   if @is_mending and not bad_bookings(draft, @now).is_empty() { return false }
 
   first_new = draft.garments.size - terms.promises.size

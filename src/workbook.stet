@@ -135,6 +135,13 @@ pub fn Garment.maker(self) -> PersonId? {
   @steps.first_where(step => @needs_maker(step) and step.worker is not none)?.worker
 }
 
+// The positions of the garments that need one maker, and haven't been given one.
+pub fn Workbook.unassigned_garments(self) -> List<Size> {
+  List
+    .filled_by(@garments.size, index => Size(index))
+    .filter(index => @garments[index].has_one_maker and @garments[index].maker() is none)
+}
+
 // Takes a step out of the diary, to be booked again. A jacket that's begun keeps its maker.
 pub fn Workbook.release(edit self, id: StepId, now: Minute) {
   edit garment = @garments[id.garment]
