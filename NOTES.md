@@ -12,6 +12,14 @@
   fitted, or more of it collected, before departure.
 - **Should a promised collection that nobody is at work for stop new orders?** No. Only `check` lists
   it, since the tailor may mean to hand it over out of hours.
+- **Should booked time count as worked if its craftsperson is marked away for it afterward?** It
+  does, until its line is deleted. So if a morning's illness is entered at noon, `check` passes a
+  jacket that won't be ready for its fitting. The alternative is to list it as a problem.
+- **Should `replan` move the rest of a begun step when its craftsperson falls ill?** No. It refuses
+  until the tailor deletes the sittings that can't be worked.
+- **Should `book` refuse a plan that differs from the last quote?** It plans afresh and prints what
+  it saved, so the times can change if the clock or the workbook has. Only shipping needs consent.
+- **Is a "blazer" or a "suit" a jacket?** Only with a `one maker` line.
 
 ## Rules that must always hold
 1. A new order never breaks an existing promise: the promise stays as it was, and all of the

@@ -143,4 +143,5 @@ library's save. These are left to tests:
 The search is by trial and error, so a refusal means that no plan was found, and not that none
 exists. In 500 tiny shops it gets the same garments collected as trying every timetable does. Of
 2,000 schedules planted with no slack at all, it missed 3. The examples take under 0.1 seconds, and
-a quote against 400 garments booked solid takes about 7.
+a quote against 400 garments booked solid takes about 7. Replanning that shop around a maker's three
+weeks away takes about a minute.
