@@ -37,6 +37,10 @@ pub const small_shop = """
 
 pub fn without_bookings(text: Str) -> Text { text.replace("booked", "# booked") }
 
+pub fn with_away(shop: Str, name: Str, when: Str) -> Text {
+  shop.replace("craftsperson {name}", "craftsperson {name}\naway {when}")
+}
+
 // Every session as a line such as "Wong 07 09:00-10:00 cut", earliest first.
 pub fn sessions_in(book: Workbook) -> List<Text> {
   book.sessions_after(0).map(session => {

@@ -4,7 +4,7 @@ import server/scenarios {
   CommandResult, check_all_or_nothing, check_concurrent, read_file, run_command, start_command,
   write_file,
 }
-import ./helpers { jacket_pattern, small_order, small_shop }
+import ./helpers { jacket_pattern, small_order, small_shop, with_away }
 
 const shop = jacket_pattern + small_shop
 const thursday = "--now '2027-01-07 09:00'"
@@ -293,6 +293,103 @@ test "replan saves its moves, and leaves a workbook that it can't mend" with sce
     expect run_command("replan shop {thursday}") == CommandResult { exit_code: 1, stderr }
     expect read_file("shop") == too_long
     expect run_command("replan lost {thursday}").exit_code == 2 and read_file("lost") is none
+  })
+}
+
+// Chan is to baste a jacket on Thursday morning, for a fitting on Friday evening.
+const harris = """
+  craftsperson Wong
+    skills cutting, fitting
+    hours Mon-Sat 09:00-19:00
+  craftsperson Chan
+    skills coats
+    hours Mon-Sat 09:00-18:00
+  craftsperson Lee
+    skills coats
+    hours Mon-Sat 09:00-18:00
+  order Mr Harris
+    garment tweed jacket
+      collect 2027-01-09 17:00
+      stage baste, 4h, coats
+        booked Chan, 2027-01-07 09:00-13:00
+      fitting 20m, fitting
+        booked Wong, 2027-01-08 18:00-18:20
+      alterations 1h, coats
+        booked Chan, 2027-01-09 09:00-10:00
+
+  """
+
+const one_oclock = "--now '2027-01-07 13:00'"
+
+test "a morning that its craftsperson was away for is listed, and booked again" with scenarios {
+  with_shop(() => {
+    write_file("shop", with_away(harris, "Chan", "2027-01-07 09:00-13:00"))
+    stderr = """
+      fittings: the workbook has 1 problem
+        Mr Harris, tweed jacket: baste is booked while its craftsperson is away
+
+      """
+    expect run_command("check shop {one_oclock}") == CommandResult { exit_code: 1, stderr }
+    stdout = """
+      Jobs that move
+        Mr Harris, tweed jacket: baste  was  Thu 2027-01-07 09:00 to 13:00, Chan
+                                        now  Thu 2027-01-07 13:00 to 17:00, Chan
+
+      """
+    expect run_command("replan shop {one_oclock}") == CommandResult { stdout }
+    expect run_command("check shop {one_oclock}").exit_code == 0
+  })
+}
+
+test "a jacket whose only past work was lost may change maker" with scenarios {
+  with_shop(() => {
+    write_file("shop", with_away(harris, "Chan", "2027-01-07 to 2027-01-08"))
+    stdout = """
+      Jobs that move
+        Mr Harris, tweed jacket: baste          was  Thu 2027-01-07 09:00 to 13:00, Chan
+                                                now  Thu 2027-01-07 13:00 to 17:00, Lee
+        Mr Harris, tweed jacket: alterations 1  was  Sat 2027-01-09 09:00 to 10:00, Chan
+                                                now  Sat 2027-01-09 09:00 to 10:00, Lee
+
+      """
+    expect run_command("replan shop {one_oclock}") == CommandResult { stdout }
+  })
+}
+
+test "lost work that a later step has followed is for the tailor to settle" with scenarios {
+  with_shop(() => {
+    cut = "stage cut, 1h, cutting, anyone\nbooked Wong, 2027-01-06 09:00-10:00\n"
+    text =
+      with_away(harris, "Wong", "2027-01-06 09:00-19:00").replace("stage baste", "{cut}stage baste")
+    write_file("shop", text)
+    stderr = """
+      fittings: the workbook has 2 problems
+        Mr Harris, tweed jacket: cut is booked while its craftsperson is away
+        Mr Harris, tweed jacket: baste has begun, but an earlier step isn't done
+
+      """
+    command = each("check shop", "replan shop", "quote shop order", "book shop order")
+    write_file("order", "{small_order}stage sew, 1h, coats")
+    expect run_command("{command} {one_oclock}") == CommandResult { exit_code: 1, stderr }
+    expect read_file("shop") == text
+
+    // Either the cut was done after all, or the baste wasn't.
+    write_file("done", text.replace(cut, "{cut}done Wong\n"))
+    expect run_command("check done {one_oclock}").exit_code == 0
+    write_file("undone", text.replace("booked Chan, 2027-01-07 09:00-13:00", ""))
+    expect run_command("replan undone {one_oclock}").exit_code == 0
+  })
+}
+
+test "a step that's done loses nothing, and past work out of hours counts" with scenarios {
+  with_shop(() => {
+    cut = "stage cut, 1h, cutting, anyone\nbooked Wong, 2027-01-06 09:00-10:00\ndone Wong\n"
+    text = with_away(harris, "Wong", "2027-01-06 09:00-19:00")
+      .replace("stage baste", "{cut}stage baste")
+      .replace("07 09:00-13:00", "06 17:00-21:00")
+    write_file("shop", text)
+    expect run_command("check shop {one_oclock}")
+      == CommandResult { stdout: "All of the work is booked, and every promise is kept.\n" }
   })
 }
 
