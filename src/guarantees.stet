@@ -21,6 +21,7 @@ pub spec fn is_sound_step(book: Workbook, index: Int, position: Int, now: Int) -
   step = garment.steps.get(position) else return false
   is_on_time(garment, step)
     and has_full_minutes(step)
+    and loses_nothing(book.crew, step)
     and is_unsplit(step)
     and (every earlier in 0..position { follows(garment.steps[earlier], step) })
     and waits_its_turn(garment.steps, position, now)
@@ -49,6 +50,19 @@ spec fn has_enough_minutes(step: Step) -> Bool {
 
 pub spec fn are_in_sequence(sessions: [Span]) -> Bool {
   every i in 1..sessions.size { sessions[i - 1].end <= sessions[i].start }
+}
+
+// None of the step's minutes, past or to come, is inside an absence of its craftsperson.
+pub spec fn loses_nothing(crew: [Person], step: Step) -> Bool {
+  every span in step.sessions {
+    every minute in span.start..span.end { not is_away(crew, step, minute) }
+  }
+}
+
+pub spec fn is_away(crew: [Person], step: Step, minute: Int) -> Bool {
+  step.worker is some(worker)
+    and worker < crew.size
+    and any absence in crew[worker].away { absence.start <= minute < absence.end }
 }
 
 spec fn is_unsplit(step: Step) -> Bool {

@@ -41,3 +41,20 @@ pub proof fn no_trip_is_wasted(book: Workbook, now: Int, garment: Size, fitting:
     and (work >= fitting or every span in step.sessions { span.end <= visit.start })
     and (work <= fitting or every span in step.sessions { visit.end <= span.start })
 }
+
+// A garment isn't passed as ready on the strength of time when its craftsperson was away: the
+// sittings that make up a step's minutes are clear of all of their absences, however long ago.
+pub proof fn nobody_sews_while_away(book: Workbook, now: Int, garment: Size, position: Size) {
+  require is_sound(book, now), garment < book.garments.size
+  require position < book.garments[garment].steps.size
+
+  spec step = book.garments[garment].steps[position]
+  claim step.mark == :done or step.sessions.sum(span => span.end - span.start) >= step.minutes
+  claim every worker, person in book.crew {
+    every absence in person.away {
+      every minute in absence.start..absence.end {
+        step.worker != worker or not is_booked_at(step, minute)
+      }
+    }
+  }
+}
