@@ -12,9 +12,6 @@
   fitted, or more of it collected, before departure.
 - **Should a promised collection that nobody is at work for stop new orders?** No. Only `check` lists
   it, since the tailor may mean to hand it over out of hours.
-- **Should booked time count as worked if its craftsperson is marked away for it afterward?** It
-  does, until its line is deleted. So if a morning's illness is entered at noon, `check` passes a
-  jacket that won't be ready for its fitting. The alternative is to list it as a problem.
 - **Should `replan` move the rest of a begun step when its craftsperson falls ill?** No. It refuses
   until the tailor deletes the sittings that can't be worked.
 - **Should `book` refuse a plan that differs from the last quote?** It plans afresh and prints what
@@ -35,6 +32,8 @@
 8. A fitting is never split, and no step begins until those before it are finished.
 9. An order has one collection, after all of its fittings, while someone is at work.
 10. What the report promises is what's saved.
+11. A booked minute inside an `away` of its craftsperson is lost, and never worked, unless its step
+    is marked `done`. No garment is passed as ready on the strength of lost minutes.
 
 ## Other rules
 - The aims, in order: garments collected, in the order listed; few jobs moved; collection at an
@@ -48,6 +47,8 @@
 - An order is refused if its departure has passed, or its customer already has a garment of that name.
 - `quote` and `book` first do what `replan` would. If the existing promises can't be kept, they
   offer nothing until the tailor has mended the workbook.
+- A step has begun only if it's marked, or one of its minutes was worked.
+- `check` lists one problem for a step, and lists its lost minutes only if it has no other.
 - A step that's short of booked minutes gets the rest after its last sitting.
 - Names and skills are compared without regard to case.
 - All times are on the shop's wall clock, and no shift or visit crosses midnight.

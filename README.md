@@ -79,9 +79,25 @@ comment. Saving adds the new order and changes `booked` lines, and leaves the ot
   all of its stages and alterations, apart from those marked `anyone`.
 - A confirmed fitting needs its `booked` line. Other steps have one for each sitting, or you can
   leave them for `replan` to book.
-- Booked time that has passed counts as worked. If it wasn't, delete its line and run `replan`. For
-  work that's ahead of the diary, write `begun NAME` or `done NAME`.
+- Booked time that has passed counts as worked, even outside the weekly hours, unless its
+  craftsperson was `away`. If it wasn't worked for another reason, delete its line and run `replan`.
+  For work that's ahead of the diary, write `begun NAME` or `done NAME`.
 - To cancel an order, or clear away one that's collected, delete its lines.
+
+## When someone is away
+Give them an `away` line, before or after the fact. Their booked minutes inside it are lost, unless
+the step is marked `done`. `check` lists the step, and `replan` books it again. A step that was
+wholly lost hasn't begun, so it may go to someone else, but a begun jacket keeps its maker.
+
+`replan` refuses, and saves nothing, in three cases. Put the workbook right, and run it again.
+- **A step lost minutes, and a later one has begun.** Only you know what really happened.
+  - If the step was finished after all, write `done NAME` under it. If that isn't who was booked,
+    delete its `booked` lines too. If the `away` line is wrong, correct that instead.
+  - If it wasn't, delete the `booked`, `begun` and `done` lines of the later steps that didn't
+    really happen. A fitting among them needs a new `booked` line, agreed with the customer.
+- **A fitting lost minutes.** If it was held, mark it `done` in the same way. Otherwise change its
+  `booked` line to another fitter, or to a time that the customer agrees to.
+- **The promises can't be kept.** Add hours, or agree a later fitting or promise and write that in.
 
 ## An order
 

@@ -8,7 +8,7 @@ import ./planner
 import ./reading
 import ./rules
 import ./times { Minute }
-import ./workbook { StepId, Workbook }
+import ./workbook { PersonId, Session, StepId, Workbook }
 import ./writing
 
 type Edit =
@@ -62,9 +62,19 @@ fn with_length(line: Str, minutes: Int) -> Text {
   fields.join(",")
 }
 
-// Each craftsperson's minutes before `now`, and what they went to.
-fn history(book: Workbook, now: Minute) -> List<Text> {
-  book.sessions_after(0).filter(each => each.span.start < now).map(each => "{each}")
+// The minutes before `now` that each craftsperson was there for, and what they went to.
+fn history(book: Workbook, now: Minute) -> Set<(Minute, PersonId, StepId)> {
+  var worked = Set<(Minute, PersonId, StepId)>()
+  for session in book.sessions_after(0) {
+    Session { id, worker, span } = session
+    for minute in span.start..min(span.end, now) {
+      if not book.crew[worker].away.any(absence => absence.start <= minute < absence.end) {
+        worked.add((minute, worker, id))
+      }
+    }
+  }
+
+  worked
 }
 
 // The jobs that the plan moves, though it would keep every rule with one left where it was.

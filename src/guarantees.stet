@@ -24,7 +24,7 @@ pub spec fn is_sound_step(book: Workbook, index: Int, position: Int, now: Int) -
     and loses_nothing(book.crew, step)
     and is_unsplit(step)
     and (every earlier in 0..position { follows(garment.steps[earlier], step) })
-    and waits_its_turn(garment.steps, position, now)
+    and waits_its_turn(book.crew, garment.steps, position, now)
     and is_with_first_maker(garment, step)
     and can_be_worked(book.crew, step, now)
     and has_no_clash(book, index, position, now)
@@ -65,14 +65,22 @@ pub spec fn is_away(crew: [Person], step: Step, minute: Int) -> Bool {
     and any absence in crew[worker].away { absence.start <= minute < absence.end }
 }
 
+pub spec fn is_worked(crew: [Person], step: Step, minute: Int, now: Int) -> Bool {
+  minute < now and holds(step.sessions, minute) and not is_away(crew, step, minute)
+}
+
+pub spec fn holds(spans: [Span], minute: Int) -> Bool {
+  any span in spans { span.start <= minute < span.end }
+}
+
 spec fn is_unsplit(step: Step) -> Bool {
   step.kind != :fitting or step.mark == :done or step.sessions.size == 1
 }
 
 // A step that's marked by hand may have no times, so `follows` says nothing about it.
-pub spec fn waits_its_turn(steps: [Step], position: Int, now: Int) -> Bool {
+pub spec fn waits_its_turn(crew: [Person], steps: [Step], position: Int, now: Int) -> Bool {
   step = steps.get(position) else return false
-  not is_begun(step, now) or every earlier in 0..position { is_over(steps[earlier], now) }
+  not is_begun(crew, step, now) or every earlier in 0..position { is_over(steps[earlier], now) }
 }
 
 pub spec fn is_over(step: Step, now: Int) -> Bool {
@@ -118,9 +126,13 @@ pub spec fn can_be_worked(crew: [Person], step: Step, now: Int) -> Bool {
 }
 
 pub spec fn is_at_work(person: Person, minute: Int) -> Bool {
-  shifts = person.hours[(minute.floor_div(24 * 60) + 3).floor_mod(7)]
-  (any shift in shifts { shift.start <= minute.floor_mod(24 * 60) < shift.end })
+  is_in_hours(person, minute)
     and every absence in person.away { minute < absence.start or absence.end <= minute }
+}
+
+pub spec fn is_in_hours(person: Person, minute: Int) -> Bool {
+  shifts = person.hours[(minute.floor_div(24 * 60) + 3).floor_mod(7)]
+  any shift in shifts { shift.start <= minute.floor_mod(24 * 60) < shift.end }
 }
 
 // From now on, the step's craftsperson has nothing else to do during it, and nor has its customer.
@@ -150,27 +162,32 @@ pub spec fn honors(before: Workbook, after: Workbook, now: Int) -> Bool {
   after.crew == before.crew
     and after.garments.size >= before.garments.size
     and every index, garment in before.garments {
-      honors_garment(garment, after.garments[index], now)
+      honors_garment(before.crew, garment, after.garments[index], now)
     }
 }
 
-pub spec fn honors_garment(before: Garment, after: Garment, now: Int) -> Bool {
+pub spec fn honors_garment(crew: [Person], before: Garment, after: Garment, now: Int) -> Bool {
   after.customer == before.customer
     and after.name == before.name
     and after.promise == before.promise
     and after.has_one_maker == before.has_one_maker
     and after.steps.size == before.steps.size
-    and (every position, step in before.steps { honors_step(step, after.steps[position], now) })
-    and ((every step in before.steps { not is_begun(step, now) }) or keeps_maker(before, after))
+    and (every position, step in before.steps {
+      honors_step(crew, step, after.steps[position], now)
+    })
+    and ((every step in before.steps { not is_begun(crew, step, now) })
+      or keeps_maker(before, after))
 }
 
-pub spec fn honors_step(before: Step, after: Step, now: Int) -> Bool {
+pub spec fn honors_step(crew: [Person], before: Step, after: Step, now: Int) -> Bool {
   asks_the_same(before, after)
     and (before.kind != :fitting or after == before)
     and (every span in after.sessions { now <= span.start or before.sessions.has(span) })
-    and (not is_begun(before, now)
-      or (after.worker == before.worker
-        and every span in before.sessions { after.sessions.has(span) }))
+    and if is_begun(crew, before, now) {
+      after.worker == before.worker and every span in before.sessions { after.sessions.has(span) }
+    } else {
+      after == before or is_all_ahead(after, now)
+    }
 }
 
 spec fn asks_the_same(a: Step, b: Step) -> Bool {
@@ -182,8 +199,12 @@ spec fn asks_the_same(a: Step, b: Step) -> Bool {
     and a.mark == b.mark
 }
 
-spec fn is_begun(step: Step, now: Int) -> Bool {
-  step.mark is :begun | :done or any span in step.sessions { span.start < now }
+pub spec fn is_begun(crew: [Person], step: Step, now: Int) -> Bool {
+  step.mark is :begun | :done or any minute: Int { is_worked(crew, step, minute, now) }
+}
+
+spec fn is_all_ahead(step: Step, now: Int) -> Bool {
+  step.mark == :unmarked and every span in step.sessions { now <= span.start }
 }
 
 // If the garment was with one maker, they still work on it. `shares_maker` then gives them all of
@@ -253,7 +274,7 @@ pub spec fn is_shipped_promptly(garment: Garment) -> Bool {
 
 pub spec fn are_all_ahead(wanted: [Step], planned: [Step], now: Int) -> Bool {
   planned.size == wanted.size and every position, step in planned {
-    asks_the_same(wanted[position], step) and not is_begun(step, now)
+    asks_the_same(wanted[position], step) and is_all_ahead(step, now)
   }
 }
 

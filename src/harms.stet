@@ -1,10 +1,15 @@
 // What must never happen to a customer, worded from their side and not from the rules. Each is
 // proved from the guarantees, so it fails if one of those is loosened.
-import ./guarantees { honors, is_sound }
+import ./guarantees { honors, is_away, is_sound }
 import ./workbook { Step, Workbook }
 
 spec fn is_booked_at(step: Step, minute: Int) -> Bool {
   any span in step.sessions { span.start <= minute < span.end }
+}
+
+// Whether the step had this minute, and its craftsperson wasn't away for it.
+spec fn is_attended(book: Workbook, step: Step, minute: Int) -> Bool {
+  is_booked_at(step, minute) and not is_away(book.crew, step, minute)
 }
 
 // No change counts a minute as worked that wasn't, forgets one that was, or credits it to someone
@@ -22,8 +27,9 @@ pub proof fn the_past_is_never_rewritten(
 
   spec was = before.garments[garment].steps[position]
   spec step = after.garments[garment].steps[position]
-  claim is_booked_at(step, minute) == is_booked_at(was, minute)
-  claim if is_booked_at(was, minute) { step.worker == was.worker }
+  claim if is_booked_at(step, minute) { is_booked_at(was, minute) }
+  claim is_attended(after, step, minute) == is_attended(before, was, minute)
+  claim if is_attended(before, was, minute) { step.worker == was.worker }
 }
 
 // Someone who comes for a fitting stays for one unbroken stretch, and finds the garment ready: all

@@ -54,7 +54,7 @@ pub fn Planner.attempt(edit self, terms: Terms) -> Bool {
 // Tries the gaps in the diary first, and then lets every unstarted job move.
 pub fn Planner.make_room(edit self, terms: Terms) -> Bool {
   movable = @base.step_ids().filter(id => {
-    @base.step(id).can_move(@now) and not @base.step(id).sessions.is_empty()
+    @base.can_move(id, @now) and not @base.step(id).sessions.is_empty()
   })
 
   @attempt(terms) or (movable != terms.movable and @attempt(Terms { ..terms, movable }))
@@ -80,7 +80,7 @@ fn Planner.put_back(edit self, jobs: [StepId]) {
 pub fn replan(book: Workbook, now: Minute, notice: Int = 0) -> Workbook {
   if rules.faults(book, now).is_empty() { return book }
 
-  movable = bad_bookings(book, now).map(fault => fault.id).filter(id => book.step(id).can_move(now))
+  movable = bad_bookings(book, now).map(fault => fault.id).filter(id => book.can_move(id, now))
   var cleared = copy book
   for id in movable { cleared.release(id, now) }
   lasting = bad_bookings(cleared, now)
@@ -97,12 +97,14 @@ pub fn replan(book: Workbook, now: Minute, notice: Int = 0) -> Workbook {
 
 // The faults that booking more time wouldn't mend.
 fn bad_bookings(book: Workbook, now: Minute) -> List<Fault> {
-  rules.faults(book, now).filter(fault => fault.problem != :short)
+  rules.faults(book, now).filter(fault => {
+    fault.problem != :short or book.step(fault.id).has_lost_minutes(book.crew)
+  })
 }
 
 fn why_unworkable(take book: Workbook, now: Minute) -> Unworkable {
   for id in book.step_ids() {
-    if book.step(id).can_move(now) { book.release(id, now) }
+    if book.can_move(id, now) { book.release(id, now) }
   }
 
   if Backlog(book, [], now).hopeless_job() is some(id) { :no_time_for(id) } else { :too_much_work }

@@ -46,11 +46,24 @@ test "a jacket changes maker as a whole, and only until it's cut" {
 
 test "neither a fitting nor work that has begun is moved to mend a workbook" {
   expect replanned(small_shop.replace("person Wong", "person Wong\naway 2027-01-08")) fails :faults(
-    [Fault { problem: :off_duty, .. }]
+    [Fault { problem: :away, .. }]
   )
   expect replanned(with_chan_away("2027-01-07 14:00-15:00"), "07 11:00") fails :faults([
-    Fault { problem: :off_duty, .. },
+    Fault { problem: :away, .. },
   ])
+}
+
+test "a jacket that someone else has cut keeps its maker, though all of their work was lost" {
+  text = with_chan_away("2027-01-07")
+  expect replanned(text, "07 18:00")[1] == "Chan 08 09:00-13:00 baste"
+  expect replanned(with_chan_away("2027-01-07 to 2027-01-08"), "07 10:30") fails :no_time_for(
+    StepId { garment: 0, step: 1 }
+  )
+}
+
+test "a lost step is booked again even if it's listed for being short" {
+  expect replanned(with_chan_away("2027-01-07").replace("4h", "5h"), "07 18:00")[1..3]
+    == ["Chan 08 09:00-13:00 baste", "Chan 08 14:00-15:00 baste"]
 }
 
 test "promises that can't all be kept are refused" {

@@ -14,6 +14,7 @@ pub table Problem | message: Str {
   off_duty        | "is booked outside its craftsperson's hours"
   double_booked   | "has its craftsperson or customer in two places at once"
   short           | "doesn't have all of its minutes booked"
+  away            | "is booked while its craftsperson is away"
 }
 
 pub data Fault { id: StepId, problem: Problem }
@@ -54,18 +55,20 @@ fn problem_with(book: Workbook, id: StepId, now: Minute) -> Problem? {
   step = garment.steps[id.step]
   if step.kind == :fitting and not is_confirmed(step) { return :unconfirmed }
   if not is_in_order(garment.steps, id.step) { return :out_of_order }
-  if step.has_begun(now) and not garment.steps[..id.step].all(each => each.is_finished(now)) {
+  if step.has_begun(book.crew, now)
+      and not garment.steps[..id.step].all(each => each.is_finished(book.crew, now)) {
     return :begun_too_soon
   }
 
   if step.sessions.any(span => span.end > garment.promise.deadline()) { return :late }
   if not is_with_maker(garment, step) { return :changed_maker }
-  if not step.is_finished(now) and not has_skill(book.crew, step) { return :unskilled }
+  if not step.is_finished(book.crew, now) and not has_skill(book.crew, step) { return :unskilled }
   if not is_within_hours(book.crew, step, now) { return :off_duty }
   if overlaps_itself(step.sessions) or is_double_booked(book, id, now) { return :double_booked }
 
-  // This comes last, so that it means that nothing else is wrong with the step.
-  if step.minutes_to_book() > 0 { :short } else { none }
+  // These come last, so that `short` hides nothing but lost minutes, and `away` hides nothing.
+  if step.minutes_to_book() > 0 { return :short }
+  if step.has_lost_minutes(book.crew) { :away } else { none }
 }
 
 fn is_confirmed(fitting: Step) -> Bool {
@@ -100,7 +103,7 @@ fn has_skill(crew: [Person], step: Step) -> Bool {
 fn is_within_hours(crew: [Person], step: Step, now: Minute) -> Bool {
   worker = step.worker else return step.sessions.is_empty()
   step.sessions.all(span => {
-    span.end <= now or is_on_duty(crew[worker], Span { start: max(span.start, now), end: span.end })
+    span.end <= now or is_in_shift(crew[worker], Span { ..span, start: max(span.start, now) })
   })
 }
 
@@ -109,11 +112,18 @@ fn is_on_duty(person: Person, span: Span) -> Bool {
     every minute in span.start..span.end { guarantees.is_at_work(person, minute) }
   }
 
+  is_in_shift(person, span) and not person.away.any(absence => absence.overlaps(span))
+}
+
+fn is_in_shift(person: Person, span: Span) -> Bool {
+  claim if result {
+    every minute in span.start..span.end { guarantees.is_in_hours(person, minute) }
+  }
+
   midnight = times.start_of_day(span.start)
   hours = Span { start: span.start - midnight, end: span.end - midnight }
   hours.end <= times.minutes_per_day
     and person.hours[times.weekday(span.start)].any(shift => shift.covers(hours))
-    and not person.away.any(absence => absence.overlaps(span))
 }
 
 fn is_double_booked(book: Workbook, id: StepId, now: Minute) -> Bool {
@@ -152,30 +162,38 @@ pub fn keeps_commitments(before: Workbook, after: Workbook, now: Minute) -> Bool
   after.crew == before.crew
     and after.garments.size >= before.garments.size
     and every index, garment in before.garments {
-      keeps_garment(garment, after.garments[index], now)
+      keeps_garment(before.crew, garment, after.garments[index], now)
     }
 }
 
-fn keeps_garment(before: Garment, after: Garment, now: Minute) -> Bool {
-  claim if result { guarantees.honors_garment(before, after, now) }
+fn keeps_garment(crew: [Person], before: Garment, after: Garment, now: Minute) -> Bool {
+  claim if result { guarantees.honors_garment(crew, before, after, now) }
 
-  is_begun = before.steps.any(step => step.has_begun(now))
+  is_begun = before.steps.any(step => step.has_begun(crew, now))
   after == Garment { ..before, steps: after.steps }
     and after.steps.size == before.steps.size
-    and (every position, step in before.steps { keeps_step(step, after.steps[position], now) })
+    and (every position, step in before.steps {
+      keeps_step(crew, step, after.steps[position], now)
+    })
     and (not is_begun or before.maker() is none or after.maker() == before.maker())
 }
 
-fn keeps_step(before: Step, after: Step, now: Minute) -> Bool {
+fn keeps_step(crew: [Person], before: Step, after: Step, now: Minute) -> Bool {
+  claim if result { guarantees.honors_step(crew, before, after, now) }
+
   if not is_same_work(before, after) { return false }
 
   // `faults` takes the past on trust, so a plan mustn't add to it.
   if after.sessions.any(span => span.start < now and not before.sessions.has(span)) { return false }
-  if before.kind != :fitting and not before.has_begun(now) { return true }
+  if before.kind != :fitting and not before.has_begun(crew, now) { return is_all_ahead(after, now) }
   if before.kind == :fitting or before.minutes_to_book() == 0 { return after == before }
 
   // Work that has begun and is short of time may be given more.
   after.worker == before.worker and before.sessions.all(span => after.sessions.has(span))
+}
+
+fn is_all_ahead(step: Step, now: Minute) -> Bool {
+  step.mark == :unmarked and step.sessions.all(span => now <= span.start)
 }
 
 fn is_same_work(a: Step, b: Step) -> Bool {
@@ -235,7 +253,7 @@ fn is_made_as(wanted: Pattern, garment: Garment, now: Minute) -> Bool {
     and garment.has_one_maker == wanted.has_one_maker
     and garment.steps.size == wanted.steps.size
     and every position, step in garment.steps {
-      is_same_work(wanted.steps[position], step) and not step.has_begun(now)
+      is_same_work(wanted.steps[position], step) and is_all_ahead(step, now)
     }
 }
 

@@ -1,4 +1,4 @@
-import ./helpers { at, jacket_pattern, small_order, small_shop }
+import ./helpers { at, jacket_pattern, small_order, small_shop, with_away }
 import ./reading
 
 // The faults in a workbook, each as a step's name and its problem.
@@ -67,10 +67,26 @@ test "skills and hours matter until the work is over" {
   expect faults_in(unskilled, "07 09:59") == ["cut unskilled"]
   expect faults_in(unskilled, "07 10:00") == []
 
-  away = small_shop.replace("person Chan", "person Chan\naway 2027-01-07 11:00-11:01")
-  expect faults_in(away, "07 11:00") == ["baste off_duty"]
-  expect faults_in(away, "07 11:01") == []
-  expect faults_in(small_shop.replace("10:00-13:00", "10:00-13:01")) == ["baste off_duty"]
+  overtime = small_shop.replace("10:00-13:00", "10:00-13:01")
+  expect faults_in(overtime, each("07 09:00", "07 13:00")) == ["baste off_duty"]
+  expect faults_in(overtime, "07 13:01") == []
+}
+
+test "a minute away is lost, whether it's past or still to come" {
+  now = each("07 09:00", "07 11:00", "07 11:01", "08 15:00")
+  away = with_away(small_shop, "Chan", "2027-01-07 11:00-11:01")
+  expect faults_in(away, now) == ["baste away"]
+  expect faults_in(with_away(small_shop, "Chan", "2027-01-07 13:00-14:00"), now) == []
+  expect faults_in(with_away(small_shop, "Lee", "2027-01-07"), now) == []
+
+  // Any other problem of the step is listed in its place.
+  expect faults_in(away.replace("4h", "5h"), now) == ["baste short"]
+}
+
+test "a step is over only when enough of its minutes were worked" {
+  away = with_away(small_shop, "Wong", "2027-01-07 09:00-09:01")
+  expect faults_in(away, "07 10:01") == ["cut away", "baste begun_too_soon"]
+  expect faults_in(away.replace("cut, 1h", "cut, 59m"), "07 10:01") == ["cut away"]
 }
 
 test "neither a craftsperson nor a customer can be in two places" {
@@ -105,6 +121,19 @@ test "a job may move until it begins, and a jacket's maker may change until any 
   expect not may_change("07 14:00-15:00", "07 15:00-16:00", "07 10:01")
   expect may_change("booked Chan", "booked Lee", "07 09:00")
   expect not may_change("booked Chan", "booked Lee", "07 09:01")
+}
+
+test "a job that was wholly lost may move and change hands, but its lost time can't" {
+  ill = with_away(small_shop, "Wong", "2027-01-07 09:00-10:00")
+  cut = "Wong, 2027-01-07 09:00-10:00"
+  expect may_change(cut, "Lee, 2027-01-07 10:00-11:00", "07 10:00", ill)
+  expect not may_change(cut, "Lee, 2027-01-07 09:00-10:00", "07 10:00", ill)
+  expect not may_change(
+    cut,
+    "Wong, 2027-01-07 10:00-11:00",
+    "07 10:00",
+    ill.replace("away 2027-01-07 09:00", "away 2027-01-07 09:01"),
+  )
 }
 
 test "a job can't be moved into the past, where nobody's hours are checked" {

@@ -1,5 +1,6 @@
 // Times on the shop's wall clock, and how the tailor writes them.
 import time
+import ./guarantees
 
 // A minute, counted from the start of 1970. There are no time zones.
 pub type Minute = Int
@@ -36,8 +37,18 @@ pub fn merged(spans: [Span]) -> List<Span> {
 
 // What's left of the spans once `taken` is cut out of them.
 pub fn without(spans: [Span], taken: Span) -> List<Span> {
+  claim every minute: Int {
+    guarantees.holds(result, minute)
+      == (guarantees.holds(spans, minute) and not (taken.start <= minute < taken.end))
+  }
+
   var rest = List<Span>()
-  for span in spans {
+  for index, span in spans {
+    invariant every minute: Int {
+      guarantees.holds(rest, minute)
+        == (guarantees.holds(spans[..index], minute) and not (taken.start <= minute < taken.end))
+    }
+
     if span.start < taken.start { rest.push(Span { ..span, end: min(span.end, taken.start) }) }
     if taken.end < span.end {
       rest.push(Span { ..span, start: max(span.start, taken.end) })
@@ -45,6 +56,15 @@ pub fn without(spans: [Span], taken: Span) -> List<Span> {
   }
 
   rest
+}
+
+// The parts of the spans that come before `limit`.
+pub fn before(spans: [Span], limit: Minute) -> List<Span> {
+  claim every minute: Int {
+    guarantees.holds(result, minute) == (guarantees.holds(spans, minute) and minute < limit)
+  }
+
+  spans.filter(span => span.start < limit).map(span => Span { ..span, end: min(span.end, limit) })
 }
 
 // The minutes that are in both lists. If they're sorted, so is the result.

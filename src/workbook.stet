@@ -108,11 +108,46 @@ pub fn Workbook.sessions_after(self, now: Minute) -> List<Session> {
   sessions.sorted_by(session => session.span.start)
 }
 
-pub fn Step.has_begun(self, now: Minute) -> Bool {
-  @mark != :unmarked or @sessions.any(span => span.start < now)
+// A booked minute is lost if its craftsperson is away for it, whether it's past or still to come.
+pub fn Step.has_lost_minutes(self, crew: [Person]) -> Bool {
+  claim result or guarantees.loses_nothing(crew, self)
+
+  worker = @worker else return false
+  @sessions.any(span => crew[worker].away.any(absence => absence.overlaps(span)))
 }
 
-pub fn Step.can_move(self, now: Minute) -> Bool { @kind != :fitting and not @has_begun(now) }
+// The booked time before `now` that wasn't lost.
+pub fn Step.worked(self, crew: [Person], now: Minute) -> List<Span> {
+  claim every minute: Int {
+    guarantees.holds(result, minute) == guarantees.is_worked(crew, self, minute, now)
+  }
+
+  var spans = times.before(@sessions, now)
+  worker = @worker else return spans
+  for absence in crew[worker].away { spans = times.without(spans, absence) }
+  spans
+}
+
+pub fn Step.has_begun(self, crew: [Person], now: Minute) -> Bool {
+  claim result == guarantees.is_begun(crew, self, now)
+
+  worked = @worked(crew, now)
+  prove every span in worked {
+    if span.start < span.end { guarantees.is_worked(crew, self, span.start, now) }
+  }
+
+  @mark != :unmarked or worked.any(span => span.start < span.end)
+}
+
+// Whether a plan may book the step afresh. If it lost minutes and a later step has begun, only the
+// tailor knows what really happened.
+pub fn Workbook.can_move(self, id: StepId, now: Minute) -> Bool {
+  step = @step(id)
+  later = @garments[id.garment].steps[id.step + 1..]
+  step.kind != :fitting
+    and not step.has_begun(@crew, now)
+    and not (step.has_lost_minutes(@crew) and later.any(each => each.has_begun(@crew, now)))
+}
 
 pub fn Step.minutes_to_book(self) -> Int {
   if @mark == :done {
@@ -122,8 +157,10 @@ pub fn Step.minutes_to_book(self) -> Int {
   }
 }
 
-pub fn Step.is_finished(self, now: Minute) -> Bool {
-  @minutes_to_book() == 0 and @sessions.all(span => span.end <= now)
+pub fn Step.is_finished(self, crew: [Person], now: Minute) -> Bool {
+  @minutes_to_book() == 0
+    and @sessions.all(span => span.end <= now)
+    and (@mark == :done or @worked(crew, now).sum(span => span.minutes()) >= @minutes)
 }
 
 // Whether the step has to be done by the garment's own maker.
@@ -145,8 +182,8 @@ pub fn Workbook.unassigned_garments(self) -> List<Size> {
 // Takes a step out of the diary, to be booked again. A jacket that's begun keeps its maker.
 pub fn Workbook.release(edit self, id: StepId, now: Minute) {
   edit garment = @garments[id.garment]
-  keeps_maker =
-    garment.needs_maker(garment.steps[id.step]) and garment.steps.any(step => step.has_begun(now))
+  keeps_maker = garment.needs_maker(garment.steps[id.step])
+    and garment.steps.any(step => step.has_begun(@crew, now))
   garment.steps[id.step].worker = if keeps_maker { garment.maker() } else { none }
   garment.steps[id.step].sessions.clear()
 }
