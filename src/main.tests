@@ -356,6 +356,51 @@ test "a jacket whose only past work was lost may change maker" with scenarios {
   })
 }
 
+test "someone who goes home ill keeps what they worked, and does the rest later" with scenarios {
+  with_shop(() => {
+    ill = with_away(harris, "Chan", "2027-01-07 11:00-18:00")
+    write_file("shop", ill)
+    stdout = """
+      Jobs that move
+        Mr Harris, tweed jacket: baste  was  Thu 2027-01-07 09:00 to 13:00, Chan
+                                        now  Thu 2027-01-07 09:00 to Fri 2027-01-08 11:00, Chan
+
+      """
+    expect run_command("replan shop --now '2027-01-07 11:00'") == CommandResult { stdout }
+    expect run_command("diary shop --now '2027-01-07 10:00'").stdout == """
+      Wong
+        Fri 2027-01-08  18:00-18:20  Mr Harris, tweed jacket: fitting 1
+
+      Chan
+        Thu 2027-01-07  09:00-11:00  Mr Harris, tweed jacket: baste
+        Fri 2027-01-08  09:00-11:00  Mr Harris, tweed jacket: baste
+        Sat 2027-01-09  09:00-10:00  Mr Harris, tweed jacket: alterations 1
+
+      Lee
+        nothing booked
+
+      """
+
+    // An order does the same first.
+    write_file("unmended", ill)
+    write_file("order", "{small_order}stage sew, 1h, coats")
+    command = each("quote", "book")
+    expect run_command("{command} unmended order --now '2027-01-07 11:00'").stdout.contains(stdout)
+  })
+}
+
+test "a begun step isn't handed over, even to keep a promise" with scenarios {
+  with_shop(() => {
+    ill = with_away(harris, "Chan", "2027-01-07 11:00-18:00\naway 2027-01-08 09:00-18:00")
+    name = each("tweed jacket", "cape")
+    text = ill.replace("tweed jacket", name)
+    write_file("shop", text)
+    stderr = "fittings: nobody who may do it has time for Mr Harris, {name}: baste\n"
+    expect run_command("replan shop {one_oclock}") == CommandResult { exit_code: 1, stderr }
+    expect read_file("shop") == text
+  })
+}
+
 test "lost work that a later step has followed is for the tailor to settle" with scenarios {
   with_shop(() => {
     cut = "stage cut, 1h, cutting, anyone\nbooked Wong, 2027-01-06 09:00-10:00\n"
