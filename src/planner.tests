@@ -1,13 +1,13 @@
-import ./helpers { at, sessions_in, small_shop }
+import random
+import ./helpers { at, sessions_in, small_shop, with_away }
 import ./reading
+import ./writing
 
 fn replanned(text: Str, now: Str = "07 09:00") -> List<Text> {
   sessions_in(replan(reading.read_workbook(text).book, at(now)))
 }
 
-fn with_chan_away(when: Str) -> Text {
-  small_shop.replace("person Chan", "person Chan\naway {when}")
-}
+fn with_chan_away(when: Str) -> Text { with_away(small_shop, "Chan", when) }
 
 test "a sound workbook is left as it is" {
   expect replanned(small_shop, "04 09:00") == sessions_in(reading.read_workbook(small_shop).book)
@@ -76,4 +76,49 @@ test "work that's marked as begun stays where it's booked, though an urgent job 
   expect replanned(small_shop + urgent).has("Wong 07 09:00-09:30 chalk")
   begun = small_shop.replace("cutting, anyone", "cutting, anyone\nbegun Wong")
   expect replanned(begun + urgent) fails :no_time_for(StepId { garment: 1, step: 0 })
+}
+
+fn minutes_in(spans: [Span]) -> List<Minute> {
+  spans.flat_map(span => List.filled_by(span.minutes(), offset => span.start + offset))
+}
+
+// Chan is to baste on Thursday from 10:00 to 15:00, for a fitting on Friday at 15:00. This works
+// out a minute at a time what up to three absences leave of that, and what time there is instead.
+test "whenever Chan is away, the work is kept and the rest is booked if there's time" (seed: u16) {
+  var rng = random.new(seed), text = copy small_shop, away = List<Span>()
+  for _ in 0..rng.between(1, 3) {
+    start = at(["07 09:00", "07 09:00", "08 09:00"][rng.below(3)]) + 5 * rng.below(72)
+    span = Span { start, end: min(start + 5 * rng.between(1, 100), at("08 15:00")) }
+    text = with_away(text, "Chan", "{times.date_text(start)} {span.hours_text()}")
+    away.push(span)
+  }
+
+  now = at("07 10:00") + 5 * rng.below(if rng.chance(0.7) { 72 } else { 348 })
+  notice = if rng.chance(0.5) { 0 } else { rng.below(15) }
+  file = reading.read_workbook(text)
+  absent = Set.of(minutes_in(away))
+  booked = minutes_in(file.book.garments[0].steps[1].sessions)
+  worked = booked.filter(minute => minute < now and not absent.has(minute))
+  free = minutes_in([Span { start: now, end: at("08 15:00") }])
+    .filter(minute => minute / 60 % 24 is 9..=12 | 14..=17 and not absent.has(minute))
+
+  plan = replan(file.book, now, notice) catch _ {
+    expect worked.size + free.size < 240
+    return
+  }
+
+  _ = writing.revise(text, file, none, plan, now)  // This panics if the plan breaks a rule.
+  baste = plan.garments[0].steps[1]
+  minutes = minutes_in(baste.sessions)
+  expect minutes.size == 240 and minutes[..worked.size] == worked
+  expect minutes[worked.size..].all(minute => free.has(minute))
+  expect baste.worker == 1 and plan.garments[0].steps[2..] == file.book.garments[0].steps[2..]
+  if not booked.any(minute => absent.has(minute)) {
+    expect plan == file.book
+  } else if notice == 0 {
+    expect minutes == worked + free[..240 - worked.size]
+  }
+
+  // A sitting is cut only where it has to be.
+  expect times.merged(baste.sessions) == baste.sessions
 }
