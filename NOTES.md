@@ -12,8 +12,6 @@
   fitted, or more of it collected, before departure.
 - **Should a promised collection that nobody is at work for stop new orders?** No. Only `check` lists
   it, since the tailor may mean to hand it over out of hours.
-- **Should `replan` move the rest of a begun step when its craftsperson falls ill?** No. It refuses
-  until the tailor deletes the sittings that can't be worked.
 - **Should `book` refuse a plan that differs from the last quote?** It plans afresh and prints what
   it saved, so the times can change if the clock or the workbook has. Only shipping needs consent.
 - **Is a "blazer" or a "suit" a jacket?** Only with a `one maker` line.
@@ -21,8 +19,8 @@
 ## Rules that must always hold
 1. A new order never breaks an existing promise: the promise stays as it was, and all of the
    garment's work is booked to end by then.
-2. A confirmed fitting never moves, and nor does work that has begun. Nothing is booked or moved
-   into the past.
+2. A confirmed fitting never moves. Nor does a step that has begun, except for what remains of one
+   that lost minutes. Nothing is booked or moved into the past.
 3. Every garment reaches the required stage before its fitting, with its full alteration minutes
    reserved afterward.
 4. A jacket stays with the same maker once it's begun.
@@ -34,6 +32,9 @@
 10. What the report promises is what's saved.
 11. A booked minute inside an `away` of its craftsperson is lost, and never worked, unless its step
     is marked `done`. No garment is passed as ready on the strength of lost minutes.
+12. No plan forgets a minute that was worked, or gives it or the rest of its step to someone else.
+13. An absence never moves a confirmed fitting, changes a promise, or takes a begun jacket from its
+    maker.
 
 ## Other rules
 - The aims, in order: garments collected, in the order listed; few jobs moved; collection at an
@@ -49,6 +50,8 @@
   offer nothing until the tailor has mended the workbook.
 - A step has begun only if it's marked, or one of its minutes was worked.
 - `check` lists one problem for a step, and lists its lost minutes only if it has no other.
-- A step that's short of booked minutes gets the rest after its last sitting.
+- A step that's short of booked minutes gets the rest after its last sitting. If it lost minutes,
+  all that remains of it is booked afresh, so its later sittings may move too. A new order doesn't
+  then move a begun one again.
 - Names and skills are compared without regard to case.
 - All times are on the shop's wall clock, and no shift or visit crosses midnight.

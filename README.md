@@ -86,8 +86,9 @@ comment. Saving adds the new order and changes `booked` lines, and leaves the ot
 
 ## When someone is away
 Give them an `away` line, before or after the fact. Their booked minutes inside it are lost, unless
-the step is marked `done`. `check` lists the step, and `replan` books it again. A step that was
-wholly lost hasn't begun, so it may go to someone else, but a begun jacket keeps its maker.
+the step is marked `done`. `check` lists the step. `replan` takes those minutes out of its `booked`
+lines, keeps the ones that were worked, and books the rest from now on, with the same person. A step
+that was wholly lost hasn't begun, so it may go to someone else, but a begun jacket keeps its maker.
 
 `replan` refuses, and saves nothing, in three cases. Put the workbook right, and run it again.
 - **A step lost minutes, and a later one has begun.** Only you know what really happened.
@@ -117,8 +118,9 @@ garments first, since they get the first chance to be collected.
 checked, and the program stops if the check fails. It's proved that a plan which passes has these
 properties (src/guarantees.stet and src/harms.stet):
 - Existing promises and confirmed fittings are unchanged, and all booked work ends by its promise.
-- Work that has begun keeps its craftsperson and its times. Nothing is booked or moved into the
-  past, so a plan never changes which minutes count as worked.
+- Work that has begun keeps its craftsperson, and its times too unless it lost minutes. Nothing is
+  booked or moved into the past, and a plan never changes which minutes were worked, or by whom.
+- No booked minute, past or to come, is one when its craftsperson is away.
 - Each garment's steps are in order, and each that isn't marked done has its full minutes. So stages
   end before their fitting, and its alterations are reserved after it.
 - A fitting is never split, and the steps before one that's begun or done are all finished.
@@ -141,20 +143,23 @@ work, since the workbook doesn't keep a visitor's times or say which garments we
   report success only after that has succeeded. `book` ships nothing without `--ship`.
 - A command that's refused, or can't read or save its files, never exits with 0.
 - `check` passes a workbook only if its bookings keep the rules above on promises, order, minutes,
-  fittings, makers, hours, skills and clashes, and someone is at work for each collection to come.
+  absences, fittings, makers, hours, skills and clashes, and someone is at work for each collection
+  to come.
 - A garment's steps are read only if a stage comes first and each fitting has its alterations.
 - A date from 1970 on, or a time of day, is written as text that reads back as the same one.
 
 **Only tested.** The proofs start from what was read, and stop at the report's rows and at the
 library's save. These are left to tests:
 - The rest of reading the command line, the clock and the files, including which garments are
-  jackets.
+  jackets, and that a step marked `done` has its `booked` lines ignored.
 - Putting dates, weekdays and times together in a row, and the rows in columns. Generated orders
   compare that text with the saved lines.
 - The report's other words, such as who does the work and which jobs move, the diary, and refusals.
 - That a save is whole, despite crashes and other runs, and leaves the tailor's other lines alone.
 - That a plan is found at all, that it's a good one, and that the check accepts it or a sound
-  workbook. Generated runs book orders and replan between edits by hand.
+  workbook. Generated runs book orders and replan between edits by hand, and compare what's done
+  about an absence with an answer that's worked out a minute at a time.
+- That `replan` refuses lost minutes before a step that has begun, even if they weren't needed.
 
 The search is by trial and error, so a refusal means that no plan was found, and not that none
 exists. In 500 tiny shops it gets the same garments collected as trying every timetable does. Of

@@ -180,14 +180,26 @@ pub spec fn honors_garment(crew: [Person], before: Garment, after: Garment, now:
 }
 
 pub spec fn honors_step(crew: [Person], before: Step, after: Step, now: Int) -> Bool {
-  asks_the_same(before, after)
-    and (before.kind != :fitting or after == before)
-    and (every span in after.sessions { now <= span.start or before.sessions.has(span) })
+  if after == before { return true }
+  before.kind != :fitting
+    and asks_the_same(before, after)
     and if is_begun(crew, before, now) {
-      after.worker == before.worker and every span in before.sessions { after.sessions.has(span) }
+      after.worker == before.worker and keeps_begun_work(crew, before, after, now)
     } else {
-      after == before or is_all_ahead(after, now)
+      is_all_ahead(after, now)
     }
+}
+
+// A step that lost minutes is left with just the past that was worked. Any other keeps its times.
+spec fn keeps_begun_work(crew: [Person], before: Step, after: Step, now: Int) -> Bool {
+  if loses_nothing(crew, before) {
+    (every span in before.sessions { after.sessions.has(span) })
+      and every span in after.sessions { now <= span.start or before.sessions.has(span) }
+  } else {
+    every minute: Int {
+      (minute < now and holds(after.sessions, minute)) == is_worked(crew, before, minute, now)
+    }
+  }
 }
 
 spec fn asks_the_same(a: Step, b: Step) -> Bool {

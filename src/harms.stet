@@ -1,6 +1,6 @@
 // What must never happen to a customer, worded from their side and not from the rules. Each is
 // proved from the guarantees, so it fails if one of those is loosened.
-import ./guarantees { honors, is_away, is_sound }
+import ./guarantees { holds, honors, is_away, is_sound, is_worked }
 import ./workbook { Step, Workbook }
 
 spec fn is_booked_at(step: Step, minute: Int) -> Bool {
@@ -30,6 +30,10 @@ pub proof fn the_past_is_never_rewritten(
   claim if is_booked_at(step, minute) { is_booked_at(was, minute) }
   claim is_attended(after, step, minute) == is_attended(before, was, minute)
   claim if is_attended(before, was, minute) { step.worker == was.worker }
+
+  prove is_booked_at(step, minute) == holds(step.sessions, minute)
+  prove is_booked_at(was, minute) == holds(was.sessions, minute)
+  prove is_attended(before, was, minute) == is_worked(before.crew, was, minute, now)
 }
 
 // Someone who comes for a fitting stays for one unbroken stretch, and finds the garment ready: all

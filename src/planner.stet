@@ -36,7 +36,7 @@ pub fn Planner.new(base: Workbook, now: Minute, unassigned: [Size]) -> Planner {
 // Adopts the terms if a plan is found for them.
 pub fn Planner.attempt(edit self, terms: Terms) -> Bool {
   var draft = copy @base
-  for id in terms.movable { draft.release(id, @now) }
+  for id in terms.movable { draft.release(id, @now, terms.notice) }
   for id in terms.movable.filter(each => @unassigned.has(each.garment)) {
     draft.garments[id.garment].steps[id.step].worker = none
   }
@@ -51,7 +51,7 @@ pub fn Planner.attempt(edit self, terms: Terms) -> Bool {
   true
 }
 
-// Tries the gaps in the diary first, and then lets every unstarted job move.
+// Tries the gaps in the diary first, and then lets every job move that can.
 pub fn Planner.make_room(edit self, terms: Terms) -> Bool {
   movable = @base.step_ids().filter(id => {
     @base.can_move(id, @now) and not @base.step(id).sessions.is_empty()
@@ -75,8 +75,8 @@ fn Planner.put_back(edit self, jobs: [StepId]) {
   @put_back(jobs[jobs.size / 2..])
 }
 
-// Books whatever work has no time, or is unstarted and has a time that can't stand. It starts
-// no sooner than `notice` minutes from now, unless a promise depends on that.
+// Books whatever work has no time, has lost minutes, or is unstarted and has a time that can't
+// stand. It starts no sooner than `notice` minutes from now, unless a promise depends on that.
 pub fn replan(book: Workbook, now: Minute, notice: Int = 0) -> Workbook {
   if rules.faults(book, now).is_empty() { return book }
 
@@ -92,7 +92,14 @@ pub fn replan(book: Workbook, now: Minute, notice: Int = 0) -> Workbook {
     or (notice > 0 and planner.make_room(Terms { movable }))
   if not is_mended { fail why_unworkable(cleared, now) }
   planner.put_jobs_back()
-  planner.plan
+
+  // A sitting that's under way was cut where the plan starts, and may well carry on from there.
+  var plan = copy planner.plan
+  for id in movable {
+    plan.garments[id.garment].steps[id.step].rejoin(now + planner.terms.notice)
+  }
+
+  plan
 }
 
 // The faults that booking more time wouldn't mend.

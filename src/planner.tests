@@ -44,13 +44,64 @@ test "a jacket changes maker as a whole, and only until it's cut" {
   expect replanned(text, "07 09:01") fails :no_time_for(StepId { garment: 0, step: 3 })
 }
 
-test "neither a fitting nor work that has begun is moved to mend a workbook" {
+test "neither a fitting nor begun work that lost nothing is moved to mend a workbook" {
   expect replanned(small_shop.replace("person Wong", "person Wong\naway 2027-01-08")) fails :faults(
     [Fault { problem: :away, .. }]
   )
-  expect replanned(with_chan_away("2027-01-07 14:00-15:00"), "07 11:00") fails :faults([
-    Fault { problem: :away, .. },
+  overtime = small_shop.replace("07 14:00-15:00", "07 18:00-19:00")
+  expect replanned(overtime, "07 11:00") fails :faults([Fault { problem: :off_duty, .. }])
+}
+
+test "a sitting that's under way carries on, when a later one is lost" {
+  expect replanned(with_chan_away("2027-01-07 14:00-15:00"), "07 11:00")[1..3]
+    == ["Chan 07 10:00-13:00 baste", "Chan 07 15:00-16:00 baste"]
+}
+
+test "a fitting that lost a minute is refused, even if it's past" {
+  ill = with_away(small_shop, "Wong", "2027-01-08 15:29-15:30")
+  expect replanned(ill, each("07 09:00", "08 15:10", "08 15:30")) fails :faults([
+    Fault { id: StepId { garment: 0, step: 2 }, problem: :away },
   ])
+}
+
+test "lost minutes before a begun step are refused, even if they weren't needed" {
+  spare = with_chan_away("2027-01-07 14:00-15:00").replace("4h", "3h")
+  expect replanned(spare, "08 15:00")[1..3]
+    == ["Chan 07 10:00-13:00 baste", "Wong 08 15:00-15:30 fitting 1"]
+  expect replanned(spare, "08 15:01") fails :faults([Fault { problem: :away, .. }])
+}
+
+test "a step that's marked as begun keeps its craftsperson, though it lost every minute" {
+  cape = with_chan_away("2027-01-07").replace("jacket", "cape")
+  expect replanned(cape, "07 10:00")[1] == "Lee 07 10:00-13:00 baste"
+  expect replanned(cape.replace("4h, coats", "4h, coats\nbegun Chan"), "07 10:00")[1]
+    == "Chan 08 09:00-13:00 baste"
+}
+
+test "all that remains of a step that lost minutes may give way to an urgent job" {
+  urgent = "garment cape\ncollect 2027-01-07 11:30\nstage sew, 30m, coats"
+  text = with_chan_away("2027-01-07 14:00-14:30").replace("hours Mon-Fri 09:00-13:00", "")
+  expect replanned(text + urgent, "07 11:00")[1..5] == [
+    "Chan 07 10:00-11:00 baste",
+    "Chan 07 11:00-11:30 sew",
+    "Chan 07 11:30-13:00 baste",
+    "Chan 07 14:30-16:00 baste",
+  ]
+}
+
+test "work that carries on past midnight is two sittings" {
+  text = """
+    craftsperson Ho
+      skills silk
+      hours Mon-Sun 00:00-24:00
+      away 2027-01-07 22:00-23:00
+    order Lau
+      garment tie
+        ship 2027-01-08
+        stage sew, 2h, silk
+          booked Ho, 2027-01-07 22:00-24:00
+    """
+  expect replanned(text, "08 00:00") == ["Ho 07 23:00-24:00 sew", "Ho 08 00:00-01:00 sew"]
 }
 
 test "a jacket that someone else has cut keeps its maker, though all of their work was lost" {

@@ -182,14 +182,20 @@ fn keeps_step(crew: [Person], before: Step, after: Step, now: Minute) -> Bool {
   claim if result { guarantees.honors_step(crew, before, after, now) }
 
   if not is_same_work(before, after) { return false }
+  if before.kind == :fitting { return after == before }
 
-  // `faults` takes the past on trust, so a plan mustn't add to it.
-  if after.sessions.any(span => span.start < now and not before.sessions.has(span)) { return false }
-  if before.kind != :fitting and not before.has_begun(crew, now) { return is_all_ahead(after, now) }
-  if before.kind == :fitting or before.minutes_to_book() == 0 { return after == before }
+  // `faults` takes the past on trust, so none of these ways may add to it.
+  if not before.has_begun(crew, now) { return is_all_ahead(after, now) }
+  if after.worker != before.worker { return false }
+  if before.has_lost_minutes(crew) {
+    return times.before(after.sessions, now) == before.worked(crew, now)
+  }
+
+  if before.minutes_to_book() == 0 { return after == before }
 
   // Work that has begun and is short of time may be given more.
-  after.worker == before.worker and before.sessions.all(span => after.sessions.has(span))
+  before.sessions.all(span => after.sessions.has(span))
+    and after.sessions.all(span => now <= span.start or before.sessions.has(span))
 }
 
 fn is_all_ahead(step: Step, now: Minute) -> Bool {

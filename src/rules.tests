@@ -136,6 +136,19 @@ test "a job that was wholly lost may move and change hands, but its lost time ca
   )
 }
 
+test "a begun job that lost minutes keeps just the past that was worked, and its craftsperson" {
+  ill = with_away(small_shop, "Chan", "2027-01-07 11:00-12:00").replace("jacket", "cape")
+  sitting = "07 10:00-13:00"
+  next = "\nbooked Chan, 2027-01-07"
+  expect may_change(sitting, "07 10:00-11:00{next} 12:00-12:30{next} 15:00-16:30", "07 12:30", ill)
+  expect may_change(sitting, "07 10:00-11:00", "07 11:00", ill)
+  expect not may_change("booked Chan", "booked Lee", "07 11:00", ill)
+
+  wrong =
+    each("07 10:00-11:00", "07 10:01-11:00{next} 12:00-13:00", "07 09:59-11:00{next} 12:00-13:00")
+  expect not may_change(sitting, wrong, "07 12:30", ill)
+}
+
 test "a job can't be moved into the past, where nobody's hours are checked" {
   cut = "07 09:00-10:00"
   expect faults_in(small_shop.replace(cut, "03 02:00-03:00"), "06 09:00") == []

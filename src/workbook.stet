@@ -110,10 +110,20 @@ pub fn Workbook.sessions_after(self, now: Minute) -> List<Session> {
 
 // A booked minute is lost if its craftsperson is away for it, whether it's past or still to come.
 pub fn Step.has_lost_minutes(self, crew: [Person]) -> Bool {
-  claim result or guarantees.loses_nothing(crew, self)
+  claim result == not guarantees.loses_nothing(crew, self)
 
   worker = @worker else return false
-  @sessions.any(span => crew[worker].away.any(absence => absence.overlaps(span)))
+  away = crew[worker].away
+  prove every span in @sessions {
+    every absence in away {
+      first = max(span.start, absence.start)
+      if first < min(span.end, absence.end) { guarantees.is_away(crew, self, first) }
+    }
+  }
+
+  @sessions.any(span => away.any(absence => {
+    max(span.start, absence.start) < min(span.end, absence.end)
+  }))
 }
 
 // The booked time before `now` that wasn't lost.
@@ -139,14 +149,22 @@ pub fn Step.has_begun(self, crew: [Person], now: Minute) -> Bool {
   @mark != :unmarked or worked.any(span => span.start < span.end)
 }
 
-// Whether a plan may book the step afresh. If it lost minutes and a later step has begun, only the
-// tailor knows what really happened.
+// Whether a plan may book afresh all that remains of the step.
 pub fn Workbook.can_move(self, id: StepId, now: Minute) -> Bool {
   step = @step(id)
-  later = @garments[id.garment].steps[id.step + 1..]
-  step.kind != :fitting
-    and not step.has_begun(@crew, now)
-    and not (step.has_lost_minutes(@crew) and later.any(each => each.has_begun(@crew, now)))
+  if step.kind == :fitting { return false }
+  if not step.has_lost_minutes(@crew) { return not step.has_begun(@crew, now) }
+
+  // If a later step has begun, only the tailor knows what really happened.
+  not @garments[id.garment].steps[id.step + 1..].any(later => later.has_begun(@crew, now))
+}
+
+// Makes one sitting of two that meet at `cut`, unless that's midnight, which no sitting crosses.
+pub fn Step.rejoin(edit self, cut: Minute) {
+  second = @sessions.find_where(span => span.start == cut) else return
+  if second == 0 or @sessions[second - 1].end != cut or cut == times.start_of_day(cut) { return }
+  rest = @sessions.remove(second)
+  @sessions[second - 1].end = rest.end
 }
 
 pub fn Step.minutes_to_book(self) -> Int {
@@ -179,9 +197,15 @@ pub fn Workbook.unassigned_garments(self) -> List<Size> {
     .filter(index => @garments[index].has_one_maker and @garments[index].maker() is none)
 }
 
-// Takes a step out of the diary, to be booked again. A jacket that's begun keeps its maker.
-pub fn Workbook.release(edit self, id: StepId, now: Minute) {
+// Takes a step out of the diary, to be booked again. A jacket that's begun keeps its maker. A step
+// that's begun keeps its craftsperson, and what they'll have worked `notice` minutes from now.
+pub fn Workbook.release(edit self, id: StepId, now: Minute, notice: Int = 0) {
   edit garment = @garments[id.garment]
+  if garment.steps[id.step].has_begun(@crew, now) {
+    garment.steps[id.step].sessions = garment.steps[id.step].worked(@crew, now + notice)
+    return
+  }
+
   keeps_maker = garment.needs_maker(garment.steps[id.step])
     and garment.steps.any(step => step.has_begun(@crew, now))
   garment.steps[id.step].worker = if keeps_maker { garment.maker() } else { none }
