@@ -30,6 +30,16 @@ expect_text out 'Everything can be collected before the flight.'
 expect_text workbook.txt 'order Mr Okafor'
 expect_exit 0 "$PROGRAM" check workbook.txt --now "$now"
 
+# Runs the program with its output going to a full disk.
+unable_to_print() {
+  "$PROGRAM" "$@" --now "$now" > /dev/full
+}
+
+cp "$(dirname "$0")"/../examples/workbook.txt .
+expect_exit 3 unable_to_print book workbook.txt order.txt
+expect_text workbook.txt 'order Mr Okafor'
+expect_text err 'the workbook was saved'
+
 expect_exit 2 "$PROGRAM" diary missing
 expect_text err 'no such file or folder'
 
