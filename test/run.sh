@@ -40,6 +40,24 @@ expect_exit 3 unable_to_print book workbook.txt order.txt
 expect_text workbook.txt 'order Mr Okafor'
 expect_text err 'the workbook was saved'
 
+# Whichever command loses its output says that the workbook was saved just if it has changed it.
+# Only replan is given unbooked work, since check would refuse that.
+for command in diary check quote replan book; do
+  cp "$(dirname "$0")"/../examples/workbook.txt .
+  set -- "$command" workbook.txt
+  case $command in
+    quote | book) set -- "$@" order.txt ;;
+    replan) echo 'stage press, 15m, pressing' >> workbook.txt ;;
+  esac
+
+  cp workbook.txt before.txt
+  expect_exit 3 unable_to_print "$@"
+  expect_text err 'the output is incomplete'
+  changed=$(cmp -s workbook.txt before.txt && echo no || echo yes)
+  said=$(grep -qF 'the workbook was saved' err && echo yes || echo no)
+  [ "$said" = "$changed" ] || { echo "$command: changed: $changed, but said: $(cat err)"; exit 1; }
+done
+
 expect_exit 2 "$PROGRAM" diary missing
 expect_text err 'no such file or folder'
 
