@@ -38,7 +38,9 @@ The customer in examples/order.txt can come on Thursday too. One job moves, and 
 
 Without `--now`, planning starts at the next quarter hour by the local clock, or sooner if an
 existing promise depends on it. The exit code is 1 for a refusal or a workbook with problems, 2 for
-bad input, and 3 if the workbook couldn't be updated or the output was lost.
+bad input, and 3 if the workbook couldn't be updated or the output was lost. If `book` or `replan`
+loses only its output, the message says "the workbook was saved". A pipe whose reader has gone ends
+any command silently, with 141, and by then those two have saved.
 
 ## The workbook
 It's a text file that you edit. Indentation is optional, and a line that begins with `#` is a

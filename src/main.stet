@@ -72,7 +72,13 @@ fn main() -> u8 {
   }
 
   io.with_stdout(add => add(output)) catch e {
-    return io.report(Outcome.not_written.exit_code, "fittings: the output is incomplete: {e}")
+    message: LogLine = match options.command {
+      :book(_, _, _) | :replan(_) =>
+        "fittings: the workbook was saved, but the output is incomplete: {e}"
+      :quote(_, _) | :check(_) | :diary(_) => "fittings: the output is incomplete: {e}"
+    }
+
+    return io.report(Outcome.not_written.exit_code, message)
   }
 
   0
