@@ -1,20 +1,8 @@
 # Notes
 
 ## Open questions
-- **Does a jacket's maker also cut and press it?** The spec doesn't say. The maker does every stage
-  and alteration, unless the tailor marks one `anyone`. Any fitter may hold a fitting.
-- **When is a jacket begun?** As soon as any of its steps is, even cutting by someone else.
-- **What is a "job"?** One stage, or one round of alterations. So the later stages of a garment that
-  is under way may still move.
-- **May a garment be shipped without one of its fittings?** No. If a fitting can't be held before
-  departure, the order is refused.
-- **Is an earlier collection worth moving other people's jobs?** No. They move only to get the order
-  fitted, or more of it collected, before departure.
-- **Should a promised collection that nobody is at work for stop new orders?** No. Only `check` lists
-  it, since the tailor may mean to hand it over out of hours.
-- **Should `book` refuse a plan that differs from the last quote?** It plans afresh and prints what
-  it saved, so the times can change if the clock or the workbook has. Only shipping needs consent.
-- **Is a "blazer" or a "suit" a jacket?** Only with a `one maker` line.
+- **Should `book` and `replan` say that they saved, if the reader of their pipe has gone?** They end
+  silently with 141, like the other commands. Saying so would mean a message, and exit code 3.
 
 ## Rules that must always hold
 1. A new order never breaks an existing promise: the promise stays as it was, and all of the
@@ -37,6 +25,19 @@
     maker.
 
 ## Other rules
+- A jacket's maker does every stage and alteration, unless the tailor marks one `anyone`. Any fitter
+  may hold a fitting. A "blazer" or a "suit" has one maker only with a `one maker` line.
+- A step has begun only if it's marked, or one of its minutes was worked. A jacket is begun as soon
+  as any of its steps is, even cutting by someone else.
+- A job is one stage, or one round of alterations. So the later stages of a garment that is under
+  way may still move.
+- No garment is shipped without one of its fittings. If a fitting can't be held before departure,
+  the order is refused.
+- Other people's jobs move only to get an order fitted, or more of it collected, before departure,
+  and never for an earlier collection.
+- A promised collection that nobody is at work for doesn't stop new orders. Only `check` lists it.
+- `book` plans afresh and prints what it saved, so its times can differ from the last quote's if the
+  clock or the workbook has changed. Only shipping needs consent.
 - The aims, in order: garments collected, in the order listed; few jobs moved; collection at an
   early visit; few trips for fittings; collection early in that visit; early shipping.
 - A job is done by one person, who may put it down and pick it up again, for however short a sitting.
@@ -48,10 +49,10 @@
 - An order is refused if its departure has passed, or its customer already has a garment of that name.
 - `quote` and `book` first do what `replan` would. If the existing promises can't be kept, they
   offer nothing until the tailor has mended the workbook.
-- A step has begun only if it's marked, or one of its minutes was worked.
 - `check` lists one problem for a step, and lists its lost minutes only if it has no other.
 - A step that's short of booked minutes gets the rest after its last sitting. If it lost minutes,
   all that remains of it is booked afresh, so its later sittings may move too. A new order doesn't
   then move a begun one again.
+- A `replan` that moves nothing still counts as having saved the workbook.
 - Names and skills are compared without regard to case.
 - All times are on the shop's wall clock, and no shift or visit crosses midnight.
