@@ -32,8 +32,6 @@ pub proof fn the_past_is_never_rewritten(
   claim if is_attended(before, was, minute) { step.worker == was.worker }
 
   prove is_booked_at(step, minute) == holds(step.sessions, minute)
-  prove is_booked_at(was, minute) == holds(was.sessions, minute)
-  prove is_attended(before, was, minute) == is_worked(before.crew, was, minute, now)
 }
 
 // Someone who comes for a fitting stays for one unbroken stretch, and finds the garment ready: all

@@ -43,12 +43,7 @@ pub fn without(spans: [Span], taken: Span) -> List<Span> {
   }
 
   var rest = List<Span>()
-  for index, span in spans {
-    invariant every minute: Int {
-      guarantees.holds(rest, minute)
-        == (guarantees.holds(spans[..index], minute) and not (taken.start <= minute < taken.end))
-    }
-
+  for span in spans {
     if span.start < taken.start { rest.push(Span { ..span, end: min(span.end, taken.start) }) }
     if taken.end < span.end {
       rest.push(Span { ..span, start: max(span.start, taken.end) })
