@@ -92,7 +92,8 @@ the step is marked `done`. `check` lists the step. `replan` takes those minutes 
 lines, keeps the ones that were worked, and books the rest from now on, with the same person. A step
 that was wholly lost hasn't begun, so it may go to someone else, but a begun jacket keeps its maker.
 
-`replan` refuses, and saves nothing, in three cases. Put the workbook right, and run it again.
+In three cases `replan` can't mend an absence, and saves nothing. `quote` and `book` then refuse too,
+even if the garment has long been collected. Put the workbook right, and run it again.
 - **A step lost minutes, and a later one has begun.** Only you know what really happened.
   - If the step was finished after all, write `done NAME` under it. If that isn't who was booked,
     delete its `booked` lines too. If the `away` line is wrong, correct that instead.
@@ -122,7 +123,7 @@ properties (src/guarantees.stet and src/harms.stet):
 - Existing promises and confirmed fittings are unchanged, and all booked work ends by its promise.
 - Work that has begun keeps its craftsperson, and its times too unless it lost minutes. Nothing is
   booked or moved into the past, and a plan never changes which minutes were worked, or by whom.
-- No booked minute, past or to come, is one when its craftsperson is away.
+- No step relies on a minute, past or to come, when its craftsperson is away.
 - Each garment's steps are in order, and each that isn't marked done has its full minutes. So stages
   end before their fitting, and its alterations are reserved after it.
 - A fitting is never split, and the steps before one that's begun or done are all finished.
