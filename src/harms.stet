@@ -1,6 +1,6 @@
 // What must never happen to a customer, worded from their side and not from the rules. Each is
 // proved from the guarantees, so it fails if one of those is loosened.
-import ./guarantees { holds, honors, is_away, is_sound, is_worked }
+import ./guarantees { holds, honors, is_away, is_sound }
 import ./workbook { Step, Workbook }
 
 spec fn is_booked_at(step: Step, minute: Int) -> Bool {
