@@ -45,6 +45,7 @@ pub fn plan_order(
   while offer.save_a_trip() {}
   offer.hasten_collection(may_add_trips: false)
   offer.hasten_shipping()
+  offer.planner.undo_needless_moves()
   offer.promised_plan()
 }
 

@@ -75,6 +75,25 @@ fn Planner.put_back(edit self, jobs: [StepId]) {
   @put_back(jobs[jobs.size / 2..])
 }
 
+// The search can miss a way to put a job back, and later attempts can free its old place. So this
+// comes last, and returns each job that the plan has room for as it stands.
+pub fn Planner.undo_needless_moves(edit self) {
+  loop {
+    needless = @terms.movable.find_where(id => {
+      @plan.step(id) != @base.step(id) and rules.faults(@plan_with_unmoved(id), @now).is_empty()
+    }) else return
+
+    returning = @terms.movable.remove(needless)
+    @plan = @plan_with_unmoved(returning)
+  }
+}
+
+fn Planner.plan_with_unmoved(self, id: StepId) -> Workbook {
+  var plan = copy @plan
+  plan.garments[id.garment].steps[id.step] = @base.step(id)
+  plan
+}
+
 // Books whatever work has no time, has lost minutes, or is unstarted and has a time that can't
 // stand. It starts no sooner than `notice` minutes from now, unless a promise depends on that.
 pub fn replan(book: Workbook, now: Minute, notice: Int = 0) -> Workbook {
@@ -92,6 +111,7 @@ pub fn replan(book: Workbook, now: Minute, notice: Int = 0) -> Workbook {
     or (notice > 0 and planner.make_room(Terms { movable }))
   if not is_mended { fail why_unworkable(cleared, now) }
   planner.put_jobs_back()
+  planner.undo_needless_moves()
 
   // A sitting that's under way was cut where the plan starts, and may well carry on from there.
   var plan = copy planner.plan
