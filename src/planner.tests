@@ -32,6 +32,15 @@ test "of two jobs that clash, only one moves" {
   expect sessions.has("Wong 07 09:00-10:00 cut") != sessions.has("Wong 07 09:30-10:30 chalk")
 }
 
+test "the job that stays keeps its sittings, even two that meet where the plan starts" {
+  sittings = "Wong, 2027-01-07 09:00-09:10\nbooked Wong, 2027-01-07 09:10-10:00"
+  cape = "garment cape\nship 2027-01-20\nstage chalk, 1h, cutting\nbooked {sittings}"
+  shop = small_shop.replace("Wong, 2027-01-07 09:00-10:00", sittings) + cape
+  book = reading.read_workbook(shop).book
+  plan = replan(book, at("07 09:00"), notice: 10)
+  expect book.step_ids().count(id => plan.step(id) != book.step(id)) == 1
+}
+
 test "a jacket changes maker as a whole, and only until it's cut" {
   text = with_chan_away("2027-01-08 to 2027-01-15")
   expect replanned(text) == [
