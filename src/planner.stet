@@ -115,7 +115,7 @@ pub fn replan(book: Workbook, now: Minute, notice: Int = 0) -> Workbook {
 
   // A sitting that's under way was cut where the plan starts, and may well carry on from there.
   var plan = copy planner.plan
-  for id in movable {
+  for id in planner.terms.movable {
     plan.garments[id.garment].steps[id.step].rejoin(now + planner.terms.notice)
   }
 
