@@ -1,14 +1,17 @@
 # Notes
 
 ## Open questions
-- **Should `book` and `replan` say that they saved, if the reader of their pipe has gone?** They end
-  silently with 141, like the other commands. Saying so would mean a message, and exit code 3.
+- **Should a change be refused if it leaves out a garment whose fitting or collection it rules out?**
+  It isn't. That garment keeps its times, even if they're after the new departure.
+- **Whom should `replan` list while some garment still needs an edit by hand?** No rebooking can mend
+  that garment, so it's left out of the reckoning, and the list may differ after the edit.
 
 ## Rules that must always hold
 1. A new order never breaks an existing promise: the promise stays as it was, and all of the
    garment's work is booked to end by then.
-2. A confirmed fitting never moves. Nor does a step that has begun, except for what remains of one
-   that lost minutes. Nothing is booked or moved into the past.
+2. A confirmed fitting never moves, unless it's unbegun and a rebooking names its garment. Nor does a
+   step that has begun, except for what remains of a job that lost minutes. Nothing is booked or
+   moved into the past.
 3. Every garment reaches the required stage before its fitting, with its full alteration minutes
    reserved afterward.
 4. A jacket stays with the same maker once it's begun.
@@ -23,6 +26,12 @@
 12. No plan forgets a minute that was worked, or gives it or the rest of its step to someone else.
 13. An absence never moves a confirmed fitting, changes a promise, or takes a begun jacket from its
     maker.
+14. A rebooking changes no promise and moves no fitting except those of the garments that it names,
+    and it's saved whole or not at all.
+15. A rebooked customer is asked to come only at their new times, before their new departure, and
+    finds each garment ready for its fitting, with its full alteration minutes reserved afterward.
+16. A rebooking forgets no minute that was worked, books nothing in the past, and never takes a begun
+    jacket from its maker.
 
 ## Other rules
 - A jacket's maker does every stage and alteration, unless the tailor marks one `anyone`. Any fitter
@@ -34,7 +43,7 @@
 - No garment is shipped without one of its fittings. If a fitting can't be held before departure,
   the order is refused.
 - Other people's jobs move only to get an order fitted, or more of it collected, before departure,
-  and never for an earlier collection.
+  or to keep a rebooked customer's times, and never for an earlier collection.
 - A promised collection that nobody is at work for doesn't stop new orders. Only `check` lists it.
 - `book` plans afresh and prints what it saved, so its times can differ from the last quote's if the
   clock or the workbook has changed. Only shipping needs consent.
@@ -44,15 +53,27 @@
   A customer tries on one garment at a time.
 - A collection is on a quarter hour, or at the very start or end of a time when the customer can
   come and someone is at work.
-- A shipping date is the day on which the garment is finished. Transit time isn't counted.
+- A shipping date is the day on which the garment is finished, or today if that has passed. Transit
+  time isn't counted.
 - A visit has to end before the departure. No time is added for the trip to the airport.
 - An order is refused if its departure has passed, or its customer already has a garment of that name.
+  A change whose departure has passed is refused only if a named garment has an unbegun fitting.
 - `quote` and `book` first do what `replan` would. If the existing promises can't be kept, they
   offer nothing until the tailor has mended the workbook.
 - `check` lists one problem for a step, and lists its lost minutes only if it has no other.
 - A step that's short of booked minutes gets the rest after its last sitting. If it lost minutes,
   all that remains of it is booked afresh, so its later sittings may move too. A new order doesn't
-  then move a begun one again.
+  then move a begun one again, but a rebooking may.
+- A rebooking sets the named garments' unbegun work aside, does what `replan` would for the rest, and
+  then plans each customer like a new order. A later one may move an earlier one's jobs, but not
+  their new fittings or promises.
+- A rebooked customer's times stay all together or not at all, so a fitting with no time means that
+  all are chosen afresh. A fitting that keeps its time may get another fitter.
+- A fitting that's under way stays, whatever the change says, and isn't listed as still to come.
+- A change that names no garment, or one garment twice, is bad input.
+- For the `Rebook:` lines, an unbegun fitting that loses any minute is wholly lost, since it can't be
+  split. A customer's place is that of their first garment. `quote` and `book` give no such lines.
+- A closed pipe ends any command silently with 141, even one that has saved.
 - A `replan` that moves nothing still counts as having saved the workbook.
 - Names and skills are compared without regard to case.
 - All times are on the shop's wall clock, and no shift or visit crosses midnight.
