@@ -148,20 +148,21 @@ fn offer(
     guarantees.is_fair_change(was.book, saved, clock.now)
       and guarantees.serves(wanted, was.book, saved, clock.now)
       and result.report
-        == "{report.offer(saved, wanted, clock.now)}\n{report.moves(was.book, saved)}"
+        == "{report.offer(saved, wanted.visitor(was.book), clock.now)}\n{report.moves(was.book, saved)}"
       and result.needs_shipping == guarantees.adds_shipping(was.book, saved)
   }
 
   before = parse_workbook(file, text)
   order = reading.read_order(order_text, before) catch e { fail mistake_in(order_file, e) }
+  visitor = order.visitor(before.book)
   settled = settle(before.book, clock)
   unassigned = before.book.unassigned_garments()
   plan = offers.plan_order(settled, order, clock.now, clock.notice, unassigned) catch e {
-    fail refusal(report.refusal(order, e))
+    fail refusal(report.refusal(visitor, e))
   }
 
   Revision {
-    report: "{report.offer(plan, order, clock.now)}\n{report.moves(before.book, plan)}",
+    report: "{report.offer(plan, visitor, clock.now)}\n{report.moves(before.book, plan)}",
     text: writing.revise(text, before, order, plan, clock.now),
     needs_shipping: plan.garments.last_items(order.garments.size)
       .any(each => each.promise is :ship(_)),

@@ -3,7 +3,7 @@ import ./backlog { Backlog }
 import ./calendar { Calendar }
 import ./planner { Planner, Terms }
 import ./times { Minute, Span }
-import ./workbook { Garment, Order, Person, Promise, StepId, Workbook }
+import ./workbook { Garment, Order, Person, Promise, StepId, Visitor, Workbook }
 
 // Stands for a shipping date until the plan says what that can be.
 const some_day: Promise = :ship(times.end_of_calendar - times.minutes_per_day)
@@ -31,10 +31,21 @@ pub fn plan_order(
   unassigned: [Size] = [],
 ) -> Workbook {
   if order.departure <= now { fail Refusal.has_departed }
+  plan_for(order.visitor(book), with_order(book, order), now, notice, unassigned)
+}
+
+// Books the unbooked work of the visitor's garments, and gives them their promises.
+fn plan_for(
+  visitor: Visitor,
+  draft: Workbook,
+  now: Minute,
+  notice: Int,
+  unassigned: [Size],
+) -> Workbook {
   start = now + notice
-  var offer = Offer(book, order, start, unassigned)
-  if not offer.choose_what_to_collect(order.garments.size) {
-    fail why_refused(book, order, start, unassigned)
+  var offer = Offer(draft, visitor, start, unassigned)
+  if not offer.choose_what_to_collect(visitor.garments.size) {
+    fail why_refused(draft, visitor, start, unassigned)
   }
 
   offer.planner.put_jobs_back()
@@ -49,11 +60,11 @@ pub fn plan_order(
   offer.promised_plan()
 }
 
-fn Offer.new(book: Workbook, order: Order, now: Minute, unassigned: [Size]) -> Offer {
+fn Offer.new(draft: Workbook, visitor: Visitor, now: Minute, unassigned: [Size]) -> Offer {
   Offer {
-    planner: Planner(with_order(book, order), now, unassigned),
-    visits: free_visits(book, order, now),
-    counter_hours: staffed_visits(book.crew, order.visits, now),
+    planner: Planner(draft, visitor.garments, now, unassigned),
+    visits: free_visits(draft, visitor, now),
+    counter_hours: staffed_visits(draft.crew, visitor.visits, now),
   }
 }
 
@@ -76,23 +87,28 @@ fn Offer.choose_what_to_collect(edit self, count: Size) -> Bool {
   true
 }
 
-fn why_refused(book: Workbook, order: Order, now: Minute, unassigned: [Size]) -> Refusal {
-  var draft = with_order(book, order)
+fn why_refused(draft: Workbook, visitor: Visitor, now: Minute, unassigned: [Size]) -> Refusal {
   if Backlog(draft, [], now).jobs.first_where(job => job.candidates.is_empty()) is some(job) {
     return no_craftsperson(draft, job.id)
   }
 
   // With no fittings to be ready for, a job is hopeless only if nobody ever has the hours.
-  for edit garment in draft.garments { garment.steps.retain(step => step.kind != :fitting) }
-  if Backlog(draft, [], now).hopeless_job() is some(id) { return no_craftsperson(draft, id) }
+  var unfitted = copy draft
+  for edit garment in unfitted.garments { garment.steps.retain(step => step.kind != :fitting) }
+  if Backlog(unfitted, [], now).hopeless_job() is some(id) { return no_craftsperson(unfitted, id) }
 
-  var smaller = Order { ..order, garments: [] }, left_out = List<Text>()
-  for garment in order.garments {
-    smaller.garments.push(garment)
-    var offer = Offer(book, smaller, now, unassigned)
+  var smaller = Visitor { ..visitor, garments: [] }, left_out = List<Text>()
+  for position in visitor.garments {
+    smaller.garments.push(position)
+    var lighter = copy draft
+    for other in visitor.garments.filter(each => not smaller.garments.has(each)) {
+      lighter.garments[other].steps.clear()
+    }
+
+    var offer = Offer(lighter, smaller, now, unassigned)
     if offer.make_room(List.filled(smaller.garments.size, some_day)) { continue }
     _ = smaller.garments.pop()
-    left_out.push(garment.name)
+    left_out.push(draft.garments[position].name)
   }
 
   :cannot_be_fitted(left_out)
@@ -129,9 +145,9 @@ fn staffed_visits(crew: [Person], visits: [Span], now: Minute) -> List<Span> {
 }
 
 // The customer may already have fittings for an earlier order.
-fn free_visits(book: Workbook, order: Order, now: Minute) -> List<Span> {
-  var free = order.visits.filter(visit => visit.end > now)
-  for fitting in fitting_times(book.garments.filter(each => each.customer == order.customer)) {
+fn free_visits(book: Workbook, visitor: Visitor, now: Minute) -> List<Span> {
+  var free = visitor.visits.filter(visit => visit.end > now)
+  for fitting in fitting_times(book.garments.filter(each => each.customer == visitor.customer)) {
     free = times.without(free, fitting)
   }
 
@@ -150,10 +166,8 @@ fn finish_time(garment: Garment) -> Minute {
 
 fn finish_day(garment: Garment) -> Minute { times.start_of_day(finish_time(garment) - 1) }
 
-// The order's garments, as they're planned.
-fn Offer.garments(self) -> [Garment] {
-  @planner.plan.garments.last_items(@planner.terms.promises.size)
-}
+// The visitor's garments, as they're planned.
+fn Offer.garments(self) -> List<Garment> { @planner.plan.garments_at(@planner.wanted) }
 
 // How many times the customer comes for fittings.
 fn Offer.trips(self) -> Size { fitting_times(@garments()).size }
@@ -254,11 +268,11 @@ fn Offer.hasten_shipping(edit self) {
   }
 }
 
-// The plan, with each new garment promised for when it will be ready.
+// The plan, with each of the visitor's garments promised for when it will be ready.
 fn Offer.promised_plan(self) -> Workbook {
   var plan = copy @planner.plan
-  first_new = plan.garments.size - @garments().size
-  for edit garment in plan.garments[first_new..] {
+  for position in @planner.wanted {
+    edit garment = plan.garments[position]
     garment.promise = match garment.promise {
       :collect(_) => :collect(@collection_time() else panic("this garment is to be collected"))
       :ship(_) => :ship(finish_day(garment))

@@ -8,8 +8,8 @@ import ./backlog { Backlog }
 // What a plan has to achieve, and what it may use.
 pub data Terms {
   movable: List<StepId> = [],
-  visits: List<Span> = [],       // When a new order's fittings may be held.
-  promises: List<Promise> = [],  // For a new order's garments, which are the workbook's last.
+  visits: List<Span> = [],       // When the visitor's fittings may be held.
+  promises: List<Promise> = [],  // One for each of the visitor's garments.
   notice: Int = 0,               // The minutes from now in which nothing new may start.
 }
 
@@ -17,8 +17,9 @@ pub data Terms {
 pub type Planner {
   base: Workbook,
   now: Minute,
-  is_mending: Bool = false,     // Whether some of the base's bookings may be unable to stand.
+  is_mending: Bool = false,  // Whether some of the base's bookings may be unable to stand.
   unassigned: List<Size> = [],  // The garments whose maker in the base is only a proposal.
+  pub readonly wanted: List<Size> = [],  // The positions of the visitor's garments.
   pub readonly terms: Terms,
   pub readonly plan: Workbook,
 }
@@ -29,8 +30,8 @@ pub type Unworkable =
   | no_time_for(StepId)
   | too_much_work
 
-pub fn Planner.new(base: Workbook, now: Minute, unassigned: [Size]) -> Planner {
-  Planner { base, now, unassigned, terms: Terms {}, plan: base }
+pub fn Planner.new(base: Workbook, wanted: [Size], now: Minute, unassigned: [Size]) -> Planner {
+  Planner { base, now, unassigned, wanted, terms: Terms {}, plan: base }
 }
 
 // Adopts the terms if a plan is found for them.
@@ -43,8 +44,7 @@ pub fn Planner.attempt(edit self, terms: Terms) -> Bool {
 
   if @is_mending and not bad_bookings(draft, @now).is_empty() { return false }
 
-  first_new = draft.garments.size - terms.promises.size
-  for index, promise in terms.promises { draft.garments[first_new + index].promise = promise }
+  for index, promise in terms.promises { draft.garments[@wanted[index]].promise = promise }
 
   @plan = search.complete(draft, terms.visits, @now + terms.notice, hint: @plan) else return false
   @terms = terms

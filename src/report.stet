@@ -5,7 +5,7 @@ import ./offers { Refusal }
 import ./planner { Unworkable }
 import ./rules { Fault }
 import ./times { Minute }
-import ./workbook { Garment, Order, Session, Step, StepId, Workbook }
+import ./workbook { Garment, Session, Step, StepId, Visitor, Workbook }
 
 // Each craftsperson's bookings from now on.
 pub fn diary(book: Workbook, now: Minute) -> Text {
@@ -29,23 +29,19 @@ pub fn diary(book: Workbook, now: Minute) -> Text {
 }
 
 // What the visitor is promised, and when they have to come.
-pub fn offer(plan: Workbook, order: Order, now: Minute) -> Text {
-  require order.garments.size <= plan.garments.size
+pub fn offer(plan: Workbook, visitor: Visitor, now: Minute) -> Text {
+  claim result.contains(summary(plan.garments_at(visitor.garments)))
+  claim result.contains(columns(promise_rows(plan, visitor.garments)))
+  claim fittings(plan, visitor.garments, now).is_empty()
+    or result.contains(columns(fitting_rows(plan, fittings(plan, visitor.garments, now))))
 
-  spec start = plan.garments.size - order.garments.size
-  claim result.contains(summary(plan.garments[start..]))
-  claim result.contains(columns(promise_rows(plan, start)))
-  claim fittings(plan, start, now).is_empty()
-    or result.contains(columns(fitting_rows(plan, fittings(plan, start, now))))
-
-  first_new = plan.garments.size - order.garments.size
-  garments = plan.garments[first_new..]
-  var text = "{order.customer} departs {times.minute_label(order.departure)}.\n"
+  garments = plan.garments_at(visitor.garments)
+  var text = "{visitor.customer} departs {times.minute_label(visitor.departure)}.\n"
   add(edit text, summary(garments))
   add(edit text, "\n\nGarments\n")
-  add(edit text, columns(promise_rows(plan, first_new)))
+  add(edit text, columns(promise_rows(plan, visitor.garments)))
 
-  booked = fittings(plan, first_new, now)
+  booked = fittings(plan, visitor.garments, now)
   if not booked.is_empty() {
     trips = offers.fitting_times(garments).size.with_noun("appointment", "appointments")
     add(edit text, "\nFittings, in {trips}\n")
@@ -79,20 +75,18 @@ fn summary(garments: [Garment]) -> Text {
   "All of the fittings can be finished, but {shipped} of the {garments.size} garments must be shipped."
 }
 
-fn promise_rows(plan: Workbook, first_new: Size) -> List<List<Text>> {
-  require first_new <= plan.garments.size
-
-  // Each new garment has one row, with its own name and promise.
-  claim result.size == plan.garments.size - first_new
+fn promise_rows(plan: Workbook, wanted: [Size]) -> List<List<Text>> {
+  // Each of the visitor's garments has one row, with its own name and promise.
+  claim result.size == wanted.size
   claim every index, row in result {
-    garment = plan.garments[first_new + index]
+    garment = plan.garments[wanted[index]]
     row.size >= 3 and row[0] == garment.name and match garment.promise {
       :collect(at) => row[1] == "collect" and row[2] == times.minute_label(at)
       :ship(day) => row[1] == "ship" and row[2] == times.day_label(day)
     }
   }
 
-  plan.garments[first_new..].map(garment => promise_row(plan, garment))
+  wanted.map(position => promise_row(plan, plan.garments[position]))
 }
 
 fn promise_row(plan: Workbook, garment: Garment) -> List<Text> {
@@ -106,17 +100,17 @@ fn promise_row(plan: Workbook, garment: Garment) -> List<Text> {
   row
 }
 
-fn fittings(plan: Workbook, first_new: Size, now: Minute) -> List<Session> {
+fn fittings(plan: Workbook, wanted: [Size], now: Minute) -> List<Session> {
   // The visitor is told of every fitting that's booked for the order, and of nothing else.
   claim every session: Session {
     result.has(session)
       == (guarantees.is_coming(plan, session, now)
-        and session.id.garment >= first_new
+        and wanted.has(session.id.garment)
         and plan.garments[session.id.garment].steps[session.id.step].kind == :fitting)
   }
 
   plan.sessions_after(now).filter(session => {
-    session.id.garment >= first_new and plan.step(session.id).kind == :fitting
+    wanted.has(session.id.garment) and plan.step(session.id).kind == :fitting
   })
 }
 
@@ -139,13 +133,13 @@ fn fitting_rows(plan: Workbook, booked: [Session]) -> List<List<Text>> {
   ])
 }
 
-pub fn refusal(order: Order, reason: Refusal) -> Text {
+pub fn refusal(visitor: Visitor, reason: Refusal) -> Text {
   match reason {
-    :has_departed => "the departure, {times.minute_label(order.departure)}, has already passed"
+    :has_departed => "the departure, {times.minute_label(visitor.departure)}, has already passed"
     :no_craftsperson(garment, step) => "nobody has the skills and the hours for {garment}: {step}"
     :cannot_be_fitted(garments) => {
-      var text = "no way was found to hold every fitting before {order.customer} departs"
-      if 0 < garments.size < order.garments.size {
+      var text = "no way was found to hold every fitting before {visitor.customer} departs"
+      if 0 < garments.size < visitor.garments.size {
         text.add("\nThe order could be taken without: {garments.join(", ")}")
       }
 

@@ -44,7 +44,7 @@ test "the customer is told just what the workbook's new lines say" (seed: u16) {
   plan = offers.plan_order(file.book, order, now) catch _ { return }
   saved = writing.revise(small_shop, file, order, plan, now).cut_text("order 1").1 else ""
 
-  rows = offer(plan, order, now).lines().filter(line => line.starts_with("  "))
+  rows = offer(plan, order.visitor(file.book), now).lines().filter(line => line.starts_with("  "))
   expect rows.map(row => row.words().list().join(" ")) == rows_for(saved)
 }
 
@@ -53,7 +53,8 @@ test "an order with no fittings lists none, and says if all of it is shipped" {
   tie = "order Okafor\ndeparts 2027-01-07 12:00\ngarment tie\nstage cut, 23h, cutting"
   order = reading.read_order(tie, file)
   now = at("07 09:00")
-  expect offer(offers.plan_order(file.book, order, now), order, now) == """
+  plan = offers.plan_order(file.book, order, now)
+  expect offer(plan, order.visitor(file.book), now) == """
     Okafor departs Thu 2027-01-07 12:00.
     Any fittings can be finished, but everything has to be shipped.
 

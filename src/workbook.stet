@@ -53,6 +53,14 @@ pub data Order {
   garments: List<Pattern>,  // The most wanted comes first.
 }
 
+// A customer's times, and the garments in a workbook that are to be planned around them.
+pub data Visitor {
+  customer: Text,
+  departure: Minute,
+  visits: List<Span>,    // When they can come. These are sorted, and end before the departure.
+  garments: List<Size>,  // Positions in the workbook. The most wanted comes first.
+}
+
 // The position of a garment in the workbook, and of a step in that garment.
 pub data StepId { garment: Size, step: Size }
 
@@ -65,6 +73,20 @@ pub fn Promise.deadline(self) -> Minute {
     :collect(at) => at
     :ship(day) => day + times.minutes_per_day
   }
+}
+
+// The order's garments will come after those that are in `book`.
+pub fn Order.visitor(self, book: Workbook) -> Visitor {
+  Visitor {
+    customer: @customer,
+    departure: @departure,
+    visits: @visits,
+    garments: List.filled_by(@garments.size, index => Size(book.garments.size + index)),
+  }
+}
+
+pub fn Workbook.garments_at(self, positions: [Size]) -> List<Garment> {
+  positions.map(position => @garments[position])
 }
 
 pub fn Workbook.step(self, id: StepId) -> read Step { @garments[id.garment].steps[id.step] }
