@@ -2,7 +2,9 @@
 import unicode
 import ./lines { Block, Line, Mistake }
 import ./times { Minute, Span }
-import ./workbook { Garment, Kind, Order, Pattern, Person, PersonId, Promise, Step, Workbook }
+import ./workbook {
+  Garment, Kind, Order, Pattern, Person, PersonId, Promise, Step, Visitor, Workbook,
+}
 
 // The numbers of a step's own line and of its `booked` lines.
 pub data StepLines { heading: Int, booked: List<Int> }
@@ -49,11 +51,7 @@ pub fn read_workbook(text: Str) -> WorkbookFile {
 }
 
 pub fn read_order(text: Str, shop: WorkbookFile) -> Order {
-  (details, blocks) = lines.group(lines.split(text), ["garment"])
-  if details.first()?.keyword != "order" {
-    fail Mistake { line: 1, message: "an order has to begin with a line such as 'order Mr Okafor'" }
-  }
-
+  (details, blocks) = split_order(text)
   customer = read_customer(details[0], shop.book)
   (departure, visits) = read_stay(details[0], details[1..])
   var garments = List<Pattern>()
@@ -68,6 +66,52 @@ pub fn read_order(text: Str, shop: WorkbookFile) -> Order {
 
   if garments.is_empty() { fail details[0].mistake("an order needs a garment") }
   Order { customer, departure, visits, garments }
+}
+
+// Reads an order file that gives a customer new times, and names garments that they already have.
+// The `earlier` changes are to be made along with it.
+pub fn read_change(text: Str, book: Workbook, earlier: [Visitor] = []) -> Visitor {
+  (details, blocks) = split_order(text)
+  customer = read_customer(details[0], book)
+  if not book.garments.any(garment => garment.customer == customer) {
+    fail details[0].mistake("the workbook has no customer named {customer}")
+  }
+
+  if earlier.any(other => other.customer == customer) {
+    fail details[0].mistake("there's already a change for {customer}")
+  }
+
+  (departure, visits) = read_stay(details[0], details[1..])
+  var garments = List<Size>()
+  for block in blocks {
+    name = block.heading.name()
+    position = book.garments.find_where(each => {
+      each.customer == customer and is_same_name(each.name, name)
+    }) else fail block.heading.mistake("{customer} has no garment named '{name}'")
+
+    if garments.has(position) {
+      fail block.heading.mistake("the change names '{name}' twice")
+    }
+
+    if block.body.first() is some(line) {
+      fail line.mistake("a change has no lines under a garment")
+    }
+
+    garments.push(position)
+  }
+
+  if garments.is_empty() { fail details[0].mistake("a change needs a garment") }
+  Visitor { customer, departure, visits, garments }
+}
+
+// Returns the lines before the first garment, which begin with the `order` line, and the garments.
+fn split_order(text: Str) -> (List<Line>, List<Block>) {
+  (details, blocks) = lines.group(lines.split(text), ["garment"])
+  if details.first()?.keyword != "order" {
+    fail Mistake { line: 1, message: "an order has to begin with a line such as 'order Mr Okafor'" }
+  }
+
+  (details, blocks)
 }
 
 // Returns when the visitor leaves, and when they can come to the shop.

@@ -144,3 +144,52 @@ test "however a line ends, the next is read or the file is refused" {
 
   expect file.book == read_workbook(rows.join("\n")).book
 }
+
+const cape = "garment cape\nship 2027-02-01\nstage cut, 1h, cutting\n"
+
+const harris_change = """
+  order HARRIS
+    departs 2027-01-09 20:00
+    available 2027-01-08 10:00-12:00
+    garment Cape
+    garment tweed jacket
+
+  """
+
+fn change_from(text: Str, earlier: [Visitor] = []) -> Visitor {
+  tie = cape.replace("cape", "tie")
+  read_change(
+    text,
+    read_workbook("{small_shop}order Lau\n{cape}{tie}order harris\n{cape}").book,
+    earlier,
+  )
+}
+
+test "a change names a customer's own garments, most wanted first" {
+  expect change_from(harris_change) == Visitor {
+    customer: "Harris",
+    departure: at("09 20:00"),
+    visits: [during("08 10:00-12:00")],
+    garments: [3, 0],
+  }
+}
+
+fn mistake_in_change(text: Str, earlier: [Visitor] = []) -> Text {
+  _ = change_from(text, earlier) catch e { return "{e.line}: {e.message}" }
+  "accepted"
+}
+
+test "a mistake in a change is reported with its line" {
+  expect mistake_in_change(harris_change.replace("HARRIS", "Silva"))
+    == "1: the workbook has no customer named Silva"
+  expect mistake_in_change("{harris_change}garment tie") == "6: Harris has no garment named 'tie'"
+  expect mistake_in_change("{harris_change}garment cape") == "6: the change names 'cape' twice"
+  expect mistake_in_change(harris_change.replace("garment", "#")) == "1: a change needs a garment"
+  expect mistake_in_change(harris_change.replace("09 20:00", "08 12:00"))
+    == "3: a visit has to end before the departure"
+  expect mistake_in_change(harris_change, earlier: [change_from(harris_change)])
+    == "1: there's already a change for Harris"
+
+  line = each("stage sew, 1h, coats", "one maker", "available 2027-01-09 10:00-12:00", "order Lau")
+  expect mistake_in_change("{harris_change}{line}") == "6: a change has no lines under a garment"
+}
