@@ -1,7 +1,7 @@
 // The rules of NOTES.md, as terms for claims. They use none of the program's own helpers, so that a
 // slip in one of those can't change what's proved.
 import ./times { Span }
-import ./workbook { Garment, Order, Pattern, Person, Session, Step, StepId, Workbook }
+import ./workbook { Garment, Order, Pattern, Person, Session, Step, StepId, Visitor, Workbook }
 
 pub spec fn is_fair_change(before: Workbook, after: Workbook, now: Int) -> Bool {
   is_sound(after, now) and honors(before, after, now)
@@ -157,7 +157,7 @@ pub spec fn are_apart(these: [Span], those: [Span], now: Int) -> Bool {
   }
 }
 
-// What has to be true of any change to a workbook.
+// What has to be true of any change to a workbook, other than a rebooking.
 pub spec fn honors(before: Workbook, after: Workbook, now: Int) -> Bool {
   after.crew == before.crew
     and after.garments.size >= before.garments.size
@@ -167,14 +167,18 @@ pub spec fn honors(before: Workbook, after: Workbook, now: Int) -> Bool {
 }
 
 pub spec fn honors_garment(crew: [Person], before: Garment, after: Garment, now: Int) -> Bool {
-  after.customer == before.customer
-    and after.name == before.name
-    and after.promise == before.promise
-    and after.has_one_maker == before.has_one_maker
+  after.promise == before.promise
     and after.steps.size == before.steps.size
     and (every position, step in before.steps {
       honors_step(crew, step, after.steps[position], now)
     })
+    and is_same_garment(crew, before, after, now)
+}
+
+pub spec fn is_same_garment(crew: [Person], before: Garment, after: Garment, now: Int) -> Bool {
+  after.customer == before.customer
+    and after.name == before.name
+    and after.has_one_maker == before.has_one_maker
     and ((every step in before.steps { not is_begun(crew, step, now) })
       or keeps_maker(before, after))
 }
@@ -291,19 +295,97 @@ pub spec fn are_all_ahead(wanted: [Step], planned: [Step], now: Int) -> Bool {
 }
 
 pub spec fn is_convenient(order: Order, garment: Garment, now: Int) -> Bool {
-  if garment.promise is :collect(at) and not (now <= at and can_attend(order, at, at)) {
+  if garment.promise is :collect(at)
+      and not (now <= at and can_attend(order.departure, order.visits, at, at)) {
     return false
   }
 
   every step in garment.steps {
     every span in step.sessions {
-      if step.kind == :fitting { can_attend(order, span.start, span.end) }
+      if step.kind == :fitting {
+        can_attend(order.departure, order.visits, span.start, span.end)
+      }
     }
   }
 }
 
-spec fn can_attend(order: Order, from: Int, to: Int) -> Bool {
-  to < order.departure and any visit in order.visits { visit.start <= from and to <= visit.end }
+spec fn can_attend(departure: Int, visits: [Span], from: Int, to: Int) -> Bool {
+  to < departure and any visit in visits { visit.start <= from and to <= visit.end }
+}
+
+// What has to be true of a rebooking.
+pub spec fn is_fair_rebooking(
+  changes: [Visitor],
+  before: Workbook,
+  after: Workbook,
+  now: Int,
+) -> Bool {
+  is_sound(after, now)
+    and changes_only_named(changes, before, after, now)
+    and every change in changes { suits_change(change, after, now) }
+}
+
+pub spec fn is_named(changes: [Visitor], index: Int) -> Bool {
+  any change in changes {
+    any position in change.garments { position == index }
+  }
+}
+
+pub spec fn changes_only_named(
+  changes: [Visitor],
+  before: Workbook,
+  after: Workbook,
+  now: Int,
+) -> Bool {
+  after.crew == before.crew
+    and after.garments.size == before.garments.size
+    and every index, garment in before.garments {
+      if is_named(changes, index) {
+        carries_on(before.crew, garment, after.garments[index], now)
+      } else {
+        honors_garment(before.crew, garment, after.garments[index], now)
+      }
+    }
+}
+
+// As `honors_garment`, except that the promise may change, and so may a fitting that hasn't begun.
+pub spec fn carries_on(crew: [Person], before: Garment, after: Garment, now: Int) -> Bool {
+  after.steps.size == before.steps.size
+    and (every position, step in before.steps {
+      if is_begun(crew, step, now) {
+        honors_step(crew, step, after.steps[position], now)
+      } else {
+        asks_the_same(step, after.steps[position]) and is_all_ahead(after.steps[position], now)
+      }
+    })
+    and is_same_garment(crew, before, after, now)
+}
+
+pub spec fn suits_change(change: Visitor, book: Workbook, now: Int) -> Bool {
+  every position in change.garments {
+    position < book.garments.size
+      and is_at_new_times(change, book.crew, book.garments[position], now)
+      and if book.garments[position].promise is :collect(at) {
+        is_open(book.crew, at) and every other in change.garments {
+          other < book.garments.size and agrees_with_collection(book.garments[other], at)
+        }
+      }
+  }
+}
+
+pub spec fn is_at_new_times(change: Visitor, crew: [Person], garment: Garment, now: Int) -> Bool {
+  garment.customer == change.customer
+    and match garment.promise {
+      :collect(at) => now <= at and can_attend(change.departure, change.visits, at, at)
+      :ship(day) => now < day + 24 * 60 and (day <= now or is_shipped_promptly(garment))
+    }
+    and every step in garment.steps {
+      if step.kind == :fitting and not is_begun(crew, step, now) {
+        every span in step.sessions {
+          can_attend(change.departure, change.visits, span.start, span.end)
+        }
+      }
+    }
 }
 
 pub spec fn has_step(book: Workbook, id: StepId) -> Bool {

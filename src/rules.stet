@@ -2,7 +2,7 @@
 // whose answers it judges.
 import ./guarantees
 import ./times { Minute, Span }
-import ./workbook { Garment, Order, Pattern, Person, Step, StepId, Workbook }
+import ./workbook { Garment, Order, Pattern, Person, Step, StepId, Visitor, Workbook }
 
 pub table Problem | message: Str {
   unconfirmed     | "needs one 'booked' line for the whole fitting"
@@ -169,12 +169,19 @@ pub fn keeps_commitments(before: Workbook, after: Workbook, now: Minute) -> Bool
 fn keeps_garment(crew: [Person], before: Garment, after: Garment, now: Minute) -> Bool {
   claim if result { guarantees.honors_garment(crew, before, after, now) }
 
-  is_begun = before.steps.any(step => step.has_begun(crew, now))
-  after == Garment { ..before, steps: after.steps }
+  after.promise == before.promise
     and after.steps.size == before.steps.size
     and (every position, step in before.steps {
       keeps_step(crew, step, after.steps[position], now)
     })
+    and is_same_garment(crew, before, after, now)
+}
+
+fn is_same_garment(crew: [Person], before: Garment, after: Garment, now: Minute) -> Bool {
+  claim if result { guarantees.is_same_garment(crew, before, after, now) }
+
+  is_begun = before.steps.any(step => step.has_begun(crew, now))
+  after == Garment { ..before, promise: after.promise, steps: after.steps }
     and (not is_begun or before.maker() is none or after.maker() == before.maker())
 }
 
@@ -265,15 +272,74 @@ fn is_made_as(wanted: Pattern, garment: Garment, now: Minute) -> Bool {
 
 fn suits_visitor(garment: Garment, order: Order, now: Minute) -> Bool {
   if garment.promise is :collect(at)
-      and (at < now or not can_come(order, Span { start: at, end: at })) {
+      and (at < now or not can_come(order.departure, order.visits, Span { start: at, end: at })) {
     return false
   }
 
   garment.steps.all(
-    step => step.kind != :fitting or step.sessions.all(span => can_come(order, span))
+    step => step.kind != :fitting
+      or step.sessions.all(span => can_come(order.departure, order.visits, span))
   )
 }
 
-fn can_come(order: Order, span: Span) -> Bool {
-  span.end < order.departure and order.visits.any(visit => visit.covers(span))
+fn can_come(departure: Minute, visits: [Span], span: Span) -> Bool {
+  span.end < departure and visits.any(visit => visit.covers(span))
+}
+
+// Whether the plan gives the named garments times that suit their changes, and keeps every other
+// commitment.
+pub fn makes_changes(before: Workbook, after: Workbook, changes: [Visitor], now: Minute) -> Bool {
+  claim if result {
+    guarantees.changes_only_named(changes, before, after, now)
+      and every change in changes { guarantees.suits_change(change, after, now) }
+  }
+
+  after.crew == before.crew
+    and after.garments.size == before.garments.size
+    and changes.all(change => suits_change(change, after, now))
+    and every index, garment in before.garments {
+      if changes.any(change => change.garments.has(index)) {
+        keeps_begun_work(before.crew, garment, after.garments[index], now)
+      } else {
+        keeps_garment(before.crew, garment, after.garments[index], now)
+      }
+    }
+}
+
+fn keeps_begun_work(crew: [Person], before: Garment, after: Garment, now: Minute) -> Bool {
+  claim if result { guarantees.carries_on(crew, before, after, now) }
+
+  after.steps.size == before.steps.size
+    and (every position, step in before.steps {
+      if step.has_begun(crew, now) {
+        keeps_step(crew, step, after.steps[position], now)
+      } else {
+        is_same_work(step, after.steps[position]) and is_all_ahead(after.steps[position], now)
+      }
+    })
+    and is_same_garment(crew, before, after, now)
+}
+
+fn suits_change(change: Visitor, book: Workbook, now: Minute) -> Bool {
+  claim if result { guarantees.suits_change(change, book, now) }
+
+  garments = book.garments_at(change.garments)
+  can_hand_over(book.crew, garments)
+    and garments.all(garment => is_at_new_times(change, book.crew, garment, now))
+}
+
+fn is_at_new_times(change: Visitor, crew: [Person], garment: Garment, now: Minute) -> Bool {
+  claim if result { guarantees.is_at_new_times(change, crew, garment, now) }
+
+  is_fair_promise = match garment.promise {
+    :collect(at) =>
+      now <= at and can_come(change.departure, change.visits, Span { start: at, end: at })
+    :ship(day) => now < garment.promise.deadline() and (day <= now or not is_shipped_late(garment))
+  }
+
+  garment.customer == change.customer and is_fair_promise and garment.steps.all(step => {
+    step.kind != :fitting
+      or step.has_begun(crew, now)
+      or step.sessions.all(span => can_come(change.departure, change.visits, span))
+  })
 }

@@ -226,3 +226,73 @@ test "a garment is shipped no later than the day on which it's finished" {
   expect may_promise("ship 2027-01-08", "ship 2027-01-07")
   expect not may_promise("ship 2027-01-08", "ship 2027-01-08")
 }
+
+const tie_on_friday = "garment tie\ncollect 2027-01-08 12:00\nstage cut, 1h, cutting\nbooked Wong, 2027-01-08 09:00-10:00\n"
+
+const new_times = """
+  order Harris
+    departs 2027-01-11 20:00
+    available 2027-01-08 14:00-14:30
+    available 2027-01-09 09:00-18:30
+    garment tweed jacket
+
+  """
+
+const rebooked_shop =
+  small_shop.replace("15:00-15:30", "14:00-14:30").replace("11 12:00", "09 12:00")
+
+// Whether the small shop, with a tie for Harris too, may be rebooked as `after`.
+fn may_rebook(
+  after: Str,
+  change: Str = new_times,
+  now: Str = "07 09:00",
+  tie: Str = tie_on_friday,
+) -> Bool {
+  before = reading.read_workbook("{small_shop}{tie_on_friday}").book
+  plan = reading.read_workbook("{after}{tie}").book
+  makes_changes(before, plan, [reading.read_change(change, before)], at(now))
+}
+
+test "a rebooking changes the promises and fittings of only the garments that it names" {
+  expect may_rebook(rebooked_shop)
+  expect may_rebook(rebooked_shop, tie: tie_on_friday.replace("09:00-10:00", "10:00-11:00"))
+  expect not may_rebook(rebooked_shop, tie: tie_on_friday.replace("08 12:00", "09 12:00"))
+  expect not may_rebook(rebooked_shop.replace("alterations 2h", "alterations 1h"))
+
+  only_tie = new_times.replace("tweed jacket", "tie")
+  later = tie_on_friday.replace("08 12:00", "09 12:00")
+  expect may_rebook(small_shop, only_tie, tie: later)
+  expect not may_rebook(small_shop.replace("15:00-15:30", "14:00-14:30"), only_tie, tie: later)
+}
+
+test "a rebooked customer comes at their new times, and collects once, from someone at work" {
+  expect not may_rebook(rebooked_shop.replace("14:00-14:30", each("15:00-15:30", "14:01-14:31")))
+  expect not may_rebook(rebooked_shop.replace("09 12:00", each("11 12:00", "09 18:15", "08 14:15")))
+
+  both = "{new_times}garment tie"
+  expect may_rebook(rebooked_shop, both, tie: tie_on_friday.replace("08 12:00", "09 12:00"))
+  expect not may_rebook(rebooked_shop, both, tie: tie_on_friday.replace("08 12:00", "09 12:15"))
+}
+
+test "a rebooking leaves what has begun, and adds nothing to the past" {
+  expect may_rebook(rebooked_shop.replace("booked Chan", "booked Lee"))
+  expect not may_rebook(rebooked_shop.replace("booked Chan", "booked Lee"), now: "07 09:01")
+  expect not may_rebook(rebooked_shop.replace("07 14:00-15:00", "07 15:00-16:00"), now: "07 10:01")
+  expect may_rebook(rebooked_shop, now: "08 14:00")
+  expect not may_rebook(rebooked_shop, now: "08 14:01")
+
+  // A fitting that's under way stays, though it isn't at one of the new times.
+  unmoved = small_shop.replace("11 12:00", "09 12:00")
+  expect not may_rebook(unmoved, now: "08 15:00")
+  expect may_rebook(unmoved, now: "08 15:01")
+  expect not may_rebook(unmoved.replace("08 15:00-15:30", "09 09:00-09:30"), now: "08 15:01")
+  expect not may_rebook(unmoved, now: "09 12:01")
+}
+
+test "a rebooked garment is shipped when it's finished, or today if that has passed" {
+  shipped = small_shop.replace("collect 2027-01-11 12:00", "ship 2027-01-DAY")
+  expect may_rebook(shipped.replace("DAY", "08"), now: "08 23:59")
+  expect not may_rebook(shipped.replace("DAY", "09"), now: "08 23:59")
+  expect may_rebook(shipped.replace("DAY", "09"), now: "09 00:00")
+  expect not may_rebook(shipped.replace("DAY", each("08", "10")), now: "09 00:00")
+}
