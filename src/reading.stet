@@ -12,6 +12,7 @@ pub data StepLines { heading: Int, booked: List<Int> }
 pub data WorkbookFile {
   book: Workbook,
   patterns: List<Pattern>,
+  promise_lines: List<Int>,           // By garment.
   step_lines: List<List<StepLines>>,  // By garment, and then by step.
 }
 
@@ -24,6 +25,7 @@ pub fn read_workbook(text: Str) -> WorkbookFile {
   var file = WorkbookFile {
     book: Workbook { crew: [], garments: [] },
     patterns: [],
+    promise_lines: [],
     step_lines: [],
   }
 
@@ -193,14 +195,16 @@ fn WorkbookFile.add_order(edit self, order: Block) {
   for block in garments {
     (details, steps) = lines.group(block.body, step_keywords)
     name = read_garment_name(block.heading, customer, @book.garments)
+    promised = details.filter(line => not asks_for_one_maker(line))
     @book.garments.push(Garment {
       customer,
       name,
       has_one_maker: is_jacket(name) or details.any(asks_for_one_maker),
-      promise: read_promise(block.heading, details.filter(line => not asks_for_one_maker(line))),
+      promise: read_promise(block.heading, promised),
       steps: read_steps(block.heading, steps, @book.crew),
     })
 
+    @promise_lines.push(promised[0].number)
     @step_lines.push(steps.map(step => StepLines {
       heading: step.heading.number,
       booked: step.body.filter(line => line.keyword == "booked").map(line => line.number),

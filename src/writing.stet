@@ -1,27 +1,53 @@
 // Writes a plan into a workbook's text. The tailor's other lines, and comments, stay as they are.
+import unicode
 import ./guarantees
 import ./reading { StepLines, WorkbookFile }
 import ./rules
 import ./times { Minute }
-import ./workbook { Garment, Order, Person, Step, Workbook }
+import ./workbook { Garment, Order, Person, Promise, Step, Visitor, Workbook }
 
-// The text to save. It's read back and checked first, so that no slip in the planner or in this
-// module can be offered to a customer, or reach the file.
+// The text to save, after a new order or none. It's read back and checked first, so that no slip in
+// the planner or in this module can be offered to a customer, or reach the file.
 pub fn revise(text: Str, file: WorkbookFile, order: Order?, plan: Workbook, now: Minute) -> Text {
   claim read_back(result) == plan
   claim guarantees.is_sound(read_back(result), now)
   claim guarantees.honors(file.book, read_back(result), now)
   claim if order is some(new) { guarantees.serves(new, file.book, read_back(result), now) }
 
-  revised = with_plan(text, file, plan)
-  saved = read_back(revised)
-  if saved != plan { panic("the new workbook differs from the plan") }
-  if not rules.faults(saved, now).is_empty() { panic("the plan breaks one of the shop's rules") }
-  if not rules.keeps_commitments(file.book, saved, now) { panic("the plan breaks a commitment") }
-  if order is some(new) and not rules.fills_order(file.book, saved, new, now) {
+  revised = sound_text(text, file, plan, now)
+  if not rules.keeps_commitments(file.book, plan, now) { panic("the plan breaks a commitment") }
+  if order is some(new) and not rules.fills_order(file.book, plan, new, now) {
     panic("the plan doesn't suit the order")
   }
 
+  revised
+}
+
+// The text to save after a rebooking, which is checked in the same way.
+pub fn rebook(
+  text: Str,
+  file: WorkbookFile,
+  changes: [Visitor],
+  plan: Workbook,
+  now: Minute,
+) -> Text {
+  claim read_back(result) == plan
+  claim guarantees.is_fair_rebooking(changes, file.book, read_back(result), now)
+
+  revised = sound_text(text, file, plan, now)
+  if not rules.makes_changes(file.book, plan, changes, now) {
+    panic("the plan doesn't suit the changes, or breaks a commitment")
+  }
+
+  revised
+}
+
+fn sound_text(text: Str, file: WorkbookFile, plan: Workbook, now: Minute) -> Text {
+  claim read_back(result) == plan and guarantees.is_sound(plan, now)
+
+  revised = with_plan(text, file, plan)
+  if read_back(revised) != plan { panic("the new workbook differs from the plan") }
+  if not rules.faults(plan, now).is_empty() { panic("the plan breaks one of the shop's rules") }
   revised
 }
 
@@ -32,6 +58,13 @@ pub fn read_back(text: Str) -> Workbook {
 fn with_plan(text: Str, file: WorkbookFile, plan: Workbook) -> Text {
   // For each of the text's lines, the lines that take its place.
   var output: List<List<Text>> = text.lines().map(line => List<Text>.filled(1, line))
+  for position, number in file.promise_lines {
+    promise = plan.garments[position].promise
+    if promise == file.book.garments[position].promise { continue }
+    edit line = output[number - 1][0]
+    line = line.replace(unicode.trim(line), promise_text(promise))
+  }
+
   for id in file.book.step_ids() {
     if plan.step(id) == file.book.step(id) { continue }
     StepLines { heading, booked } = file.step_lines[id.garment][id.step]
@@ -50,11 +83,7 @@ fn with_plan(text: Str, file: WorkbookFile, plan: Workbook) -> Text {
 fn garment_lines(garment: Garment, crew: [Person]) -> List<Text> {
   var output: List<Text> = ["  garment {garment.name}"]
   if garment.has_one_maker { output.push("    one maker") }
-  output.push(match garment.promise {
-    :collect(at) => "    collect {times.minute_text(at)}"
-    :ship(day) => "    ship {times.date_text(day)}"
-  })
-
+  output.push("    {promise_text(garment.promise)}")
   for step in garment.steps {
     var fields: List<Text> = [times.length_text(step.minutes), step.skill]
     if step.kind == :stage { fields.insert(0, step.name) }
@@ -64,6 +93,13 @@ fn garment_lines(garment: Garment, crew: [Person]) -> List<Text> {
   }
 
   output
+}
+
+fn promise_text(promise: Promise) -> Text {
+  match promise {
+    :collect(at) => "collect {times.minute_text(at)}"
+    :ship(day) => "ship {times.date_text(day)}"
+  }
 }
 
 fn booked_lines(step: Step, crew: [Person]) -> List<Text> {

@@ -9,6 +9,22 @@ test "only the lines of a step that moved are rewritten" {
   expect revise(text, reading.read_workbook(text), none, plan, at("07 09:00")) == moved
 }
 
+test "a new promise takes the place of the old one, and the lines around it stay" {
+  newline = each("\n", "\r\n")
+  indent = each("", "\t", "  \u{3000}")
+  promise = "# Agreed by phone.\n{indent}Collect  2027-01-11 12:00\n\n  one maker"
+  text = small_shop.replace("    collect 2027-01-11 12:00", promise).replace("\n", newline)
+  file = reading.read_workbook(text)
+  change = reading.read_change(
+    "order Harris\ndeparts 2027-01-12 09:00\navailable 2027-01-08 14:00-18:00\n"
+      + "available 2027-01-11 12:00-13:00\ngarment tweed jacket",
+    file.book,
+  )
+  new = each("Collect  2027-01-11 12:00", "collect 2027-01-08 18:00", "ship 2027-01-08")
+  changed = text.replace("Collect  2027-01-11 12:00", new).replace("15:00-15:30", "14:00-14:30")
+  expect rebook(text, file, [change], read_back(changed), at("07 09:00")) == changed
+}
+
 // Books an order in which `name` takes the place of one word. Returns false if it's refused.
 fn books_with(word: Str, name: Str) -> Bool {
   text = "craftsperson WHO\nskills SKILL\nhours Thu 09:00-18:00".replace(word, name)
