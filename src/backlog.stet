@@ -74,9 +74,14 @@ fn job_for(book: Workbook, id: StepId, last_visit: Minute, now: Minute) -> Job {
 
 // Those with the fewest skills come first, so that a tie leaves the more versatile people free.
 fn candidates_for(crew: [Person], garment: Garment, step: Step) -> List<PersonId> {
-  if step.worker is some(worker) { return [worker] }
-  if garment.needs_maker(step) and garment.maker() is some(maker) {
-    return if crew[maker].skills.has(step.skill) { [maker] } else { [] }
+  own = if step.worker is none and garment.needs_maker(step) {
+    garment.maker()
+  } else {
+    step.worker
+  }
+
+  if own is some(worker) {
+    return if crew[worker].skills.has(step.skill) { [worker] } else { [] }
   }
 
   var skills: List<Text> = [step.skill]

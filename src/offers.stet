@@ -3,15 +3,14 @@ import ./backlog { Backlog }
 import ./calendar { Calendar }
 import ./planner { Planner, Terms }
 import ./times { Minute, Span }
-import ./workbook { Garment, Order, Person, Promise, StepId, Visitor, Workbook }
-
-// Stands for a shipping date until the plan says what that can be.
-const some_day: Promise = :ship(times.end_of_calendar - times.minutes_per_day)
+import ./workbook { Garment, Order, Person, Promise, StepId, Visitor, Workbook, some_day }
 
 // A plan for an order, while it's being improved.
 type Offer {
   planner: Planner,
-  visits: List<Span>,         // When the customer can come for a fitting.
+  now: Minute,
+  first_call: Minute,  // Nothing is collected before the plan starts, or a begun fitting ends.
+  visits: List<Span>,  // When the customer can come for a fitting.
   counter_hours: List<Span>,  // When the customer can come, and someone is at work to hand over.
 }
 
@@ -34,6 +33,23 @@ pub fn plan_order(
   plan_for(order.visitor(book), with_order(book, order), now, notice, unassigned)
 }
 
+// Returns the draft with the change's garments booked and promised. They must have been reopened,
+// and the rest of the draft must have no faults.
+pub fn plan_change(
+  draft: Workbook,
+  change: Visitor,
+  now: Minute,
+  notice: Int,
+  unassigned: [Size],
+) -> Workbook {
+  has_fitting_to_hold = draft.garments_at(change.garments).any(garment => {
+    garment.steps.any(step => step.is_fitting_to_come(draft.crew, now))
+  })
+
+  if change.departure <= now and has_fitting_to_hold { fail Refusal.has_departed }
+  plan_for(change, draft, now, notice, unassigned)
+}
+
 // Books the unbooked work of the visitor's garments, and gives them their promises.
 fn plan_for(
   visitor: Visitor,
@@ -42,10 +58,9 @@ fn plan_for(
   notice: Int,
   unassigned: [Size],
 ) -> Workbook {
-  start = now + notice
-  var offer = Offer(draft, visitor, start, unassigned)
+  var offer = Offer(draft, visitor, now, notice, unassigned)
   if not offer.choose_what_to_collect(visitor.garments.size) {
-    fail why_refused(draft, visitor, start, unassigned)
+    fail why_refused(draft, visitor, now + notice, unassigned)
   }
 
   offer.planner.put_jobs_back()
@@ -60,11 +75,22 @@ fn plan_for(
   offer.promised_plan()
 }
 
-fn Offer.new(draft: Workbook, visitor: Visitor, now: Minute, unassigned: [Size]) -> Offer {
+fn Offer.new(
+  draft: Workbook,
+  visitor: Visitor,
+  now: Minute,
+  notice: Int,
+  unassigned: [Size],
+) -> Offer {
+  start = now + notice
+  first_call = max(fitting_times(draft.garments_at(visitor.garments)).last()?.end else start, start)
   Offer {
-    planner: Planner(draft, visitor.garments, now, unassigned),
-    visits: free_visits(draft, visitor, now),
-    counter_hours: staffed_visits(draft.crew, visitor.visits, now),
+    planner: Planner(draft, visitor.garments, start, unassigned),
+    now,
+    first_call,
+    visits: free_visits(draft, visitor, start),
+    counter_hours: staffed_visits(draft.crew, visitor.visits)
+      .filter(span => span.end >= first_call),
   }
 }
 
@@ -100,12 +126,8 @@ fn why_refused(draft: Workbook, visitor: Visitor, now: Minute, unassigned: [Size
   var smaller = Visitor { ..visitor, garments: [] }, left_out = List<Text>()
   for position in visitor.garments {
     smaller.garments.push(position)
-    var lighter = copy draft
-    for other in visitor.garments.filter(each => not smaller.garments.has(each)) {
-      lighter.garments[other].steps.clear()
-    }
-
-    var offer = Offer(lighter, smaller, now, unassigned)
+    others = visitor.garments.filter(each => not smaller.garments.has(each))
+    var offer = Offer(draft.without_unbegun_work(others, now), smaller, now, 0, unassigned)
     if offer.make_room(List.filled(smaller.garments.size, some_day)) { continue }
     _ = smaller.garments.pop()
     left_out.push(draft.garments[position].name)
@@ -132,13 +154,11 @@ fn with_order(take book: Workbook, order: Order) -> Workbook {
   book
 }
 
-fn staffed_visits(crew: [Person], visits: [Span], now: Minute) -> List<Span> {
+fn staffed_visits(crew: [Person], visits: [Span]) -> List<Span> {
   var staffed = List<Span>()
   for person in crew {
     at_work = Calendar(person, booked: [])
-    for visit in visits {
-      staffed.append(at_work.gaps_in(Span { ..visit, start: max(visit.start, now) }))
-    }
+    for visit in visits { staffed.append(at_work.gaps_in(visit)) }
   }
 
   times.merged(staffed)
@@ -155,26 +175,32 @@ fn free_visits(book: Workbook, visitor: Visitor, now: Minute) -> List<Span> {
 }
 
 // Fittings that are back to back count as one span.
-pub fn fitting_times(garments: [Garment]) -> List<Span> {
+fn fitting_times(garments: [Garment]) -> List<Span> {
   fittings = garments.flat_map(garment => garment.steps.filter(step => step.kind == :fitting))
   times.merged(fittings.flat_map(fitting => fitting.sessions))
 }
 
-fn finish_time(garment: Garment) -> Minute {
-  garment.steps.last()?.sessions.last()?.end else panic("a planned garment's last step is booked")
-}
+// The times when the customer has still to come for these garments' fittings.
+pub fn appointments(crew: [Person], garments: [Garment], now: Minute) -> List<Span> {
+  fittings = garments.flat_map(garment => {
+    garment.steps.filter(step => step.is_fitting_to_come(crew, now))
+  })
 
-fn finish_day(garment: Garment) -> Minute { times.start_of_day(finish_time(garment) - 1) }
+  times.merged(fittings.flat_map(fitting => fitting.sessions))
+}
 
 // The visitor's garments, as they're planned.
 fn Offer.garments(self) -> List<Garment> { @planner.plan.garments_at(@planner.wanted) }
 
+fn Offer.appointments(self) -> List<Span> { appointments(@planner.plan.crew, @garments(), @now) }
+
 // How many times the customer comes for fittings.
-fn Offer.trips(self) -> Size { fitting_times(@garments()).size }
+fn Offer.trips(self) -> Size { @appointments().size }
 
 // The first time at which the garments to collect are finished, and all of the fittings are over.
 fn Offer.collection_time(self) -> Minute? {
-  var ready = try @garments().filter(each => each.promise is :collect(_)).map(finish_time).max()
+  collected = @garments().filter(each => each.promise is :collect(_))
+  var ready = try collected.map(each => each.finish_time(@first_call)).max()
   if fitting_times(@garments()).last() is some(fitting) { ready = max(ready, fitting.end) }
   open = @counter_hours_for(ready)
   if ready <= open.start { open.start } else { min(times.next_quarter_hour(ready), open.end) }
@@ -203,7 +229,7 @@ fn Offer.attempt_at_no_cost(edit self, terms: Terms) -> Bool {
   claim @trips() <= old @trips()
   claim (@collection_time() else 0) <= (old @collection_time() else 0)
 
-  for visits in [terms.visits, times.intersection(terms.visits, fitting_times(@garments()))] {
+  for visits in [terms.visits, times.intersection(terms.visits, @appointments())] {
     var trial = copy self
     if trial.planner.attempt(Terms { ..copy terms, visits })
         and trial.trips() <= @trips()
@@ -222,6 +248,7 @@ fn Offer.hasten_collection(edit self, may_add_trips: Bool) {
     current = @collection_time() else return
     open = @counter_hours.last_where(span => span.start < current) else return
     sooner = (times.next_quarter_hour(current) - 15).clamp(open.start, open.end)
+    if sooner < @first_call { return }
     terms = ending_at(@planner.terms, sooner)
     is_met = if may_add_trips { @planner.attempt(terms) } else { @attempt_at_no_cost(terms) }
     if not is_met { return }
@@ -233,7 +260,7 @@ fn Offer.save_a_trip(edit self) -> Bool {
   var terms = Terms { ..@planner.terms, visits: @visits }
   if @collection_time() is some(time) { terms = ending_at(terms, @counter_hours_for(time).end) }
 
-  trips = fitting_times(@garments())
+  trips = @appointments()
   for dropped in trips {
     others = trips.filter(trip => trip != dropped)
     ending_later = others.map(trip => Span { ..trip, end: trip.end + dropped.minutes() })
@@ -261,9 +288,11 @@ fn Offer.hasten_shipping(edit self) {
     if @garments()[index].promise is :collect(_) { continue }
     var terms =
       @collection_time().map(time => ending_at(@planner.terms, time)) else copy @planner.terms
-    terms.promises[index] = :ship(finish_day(@garments()[index]))
+    terms.promises[index] = :ship(@garments()[index].shipping_day(@now))
     while @attempt_at_no_cost(terms) {
-      terms.promises[index] = :ship(finish_day(@garments()[index]) - times.minutes_per_day)
+      day = @garments()[index].shipping_day(@now)
+      if day <= @now { break }
+      terms.promises[index] = :ship(day - times.minutes_per_day)
     }
   }
 }
@@ -275,7 +304,7 @@ fn Offer.promised_plan(self) -> Workbook {
     edit garment = plan.garments[position]
     garment.promise = match garment.promise {
       :collect(_) => :collect(@collection_time() else panic("this garment is to be collected"))
-      :ship(_) => :ship(finish_day(garment))
+      :ship(_) => :ship(garment.shipping_day(@now))
     }
   }
 

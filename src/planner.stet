@@ -44,7 +44,11 @@ pub fn Planner.attempt(edit self, terms: Terms) -> Bool {
 
   if @is_mending and not bad_bookings(draft, @now).is_empty() { return false }
 
-  for index, promise in terms.promises { draft.garments[@wanted[index]].promise = promise }
+  for index, promise in terms.promises {
+    edit garment = draft.garments[@wanted[index]]
+    if garment.finish_time(@now) > promise.deadline() { return false }
+    garment.promise = promise
+  }
 
   @plan = search.complete(draft, terms.visits, @now + terms.notice, hint: @plan) else return false
   @terms = terms

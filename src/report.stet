@@ -43,7 +43,8 @@ pub fn offer(plan: Workbook, visitor: Visitor, now: Minute) -> Text {
 
   booked = fittings(plan, visitor.garments, now)
   if not booked.is_empty() {
-    trips = offers.fitting_times(garments).size.with_noun("appointment", "appointments")
+    trips =
+      offers.appointments(plan.crew, garments, now).size.with_noun("appointment", "appointments")
     add(edit text, "\nFittings, in {trips}\n")
     add(edit text, columns(fitting_rows(plan, booked)))
   }
@@ -101,16 +102,22 @@ fn promise_row(plan: Workbook, garment: Garment) -> List<Text> {
 }
 
 fn fittings(plan: Workbook, wanted: [Size], now: Minute) -> List<Session> {
-  // The visitor is told of every fitting that's booked for the order, and of nothing else.
+  // The visitor is told of every fitting of these garments that's still to come, and of nothing
+  // else.
   claim every session: Session {
     result.has(session)
       == (guarantees.is_coming(plan, session, now)
         and wanted.has(session.id.garment)
-        and plan.garments[session.id.garment].steps[session.id.step].kind == :fitting)
+        and plan.garments[session.id.garment].steps[session.id.step].kind == :fitting
+        and not guarantees.is_begun(
+          plan.crew,
+          plan.garments[session.id.garment].steps[session.id.step],
+          now,
+        ))
   }
 
   plan.sessions_after(now).filter(session => {
-    wanted.has(session.id.garment) and plan.step(session.id).kind == :fitting
+    wanted.has(session.id.garment) and plan.step(session.id).is_fitting_to_come(plan.crew, now)
   })
 }
 

@@ -32,6 +32,9 @@ pub data Step {
 // `ship` holds the start of the day on which the garment is sent.
 pub type Promise = collect(Minute) | ship(Minute)
 
+// Stands for a shipping date until a plan says what that can be.
+pub const some_day: Promise = :ship(times.end_of_calendar - times.minutes_per_day)
+
 pub data Garment {
   customer: Text,
   name: Text,
@@ -171,6 +174,10 @@ pub fn Step.has_begun(self, crew: [Person], now: Minute) -> Bool {
   @mark != :unmarked or worked.any(span => span.start < span.end)
 }
 
+pub fn Step.is_fitting_to_come(self, crew: [Person], now: Minute) -> Bool {
+  @kind == :fitting and not @has_begun(crew, now)
+}
+
 // Whether a plan may book afresh all that remains of the step.
 pub fn Workbook.can_move(self, id: StepId, now: Minute) -> Bool {
   step = @step(id)
@@ -212,6 +219,16 @@ pub fn Garment.maker(self) -> PersonId? {
   @steps.first_where(step => @needs_maker(step) and step.worker is not none)?.worker
 }
 
+// When the last of its booked work ends, or `now` if that's later.
+pub fn Garment.finish_time(self, now: Minute) -> Minute {
+  max(@steps.flat_map(step => step.sessions.map(span => span.end)).max() else now, now)
+}
+
+// The day on which its booked work ends, or today if that's later.
+pub fn Garment.shipping_day(self, now: Minute) -> Minute {
+  times.start_of_day(max(@finish_time(now) - 1, now))
+}
+
 // The positions of the garments that need one maker, and haven't been given one.
 pub fn Workbook.unassigned_garments(self) -> List<Size> {
   List
@@ -232,4 +249,35 @@ pub fn Workbook.release(edit self, id: StepId, now: Minute, notice: Int = 0) {
     and garment.steps.any(step => step.has_begun(@crew, now))
   garment.steps[id.step].worker = if keeps_maker { garment.maker() } else { none }
   garment.steps[id.step].sessions.clear()
+}
+
+// Withdraws a garment's promise, and takes its unbegun jobs and fittings out of the diary.
+pub fn Workbook.reopen(edit self, position: Size, now: Minute) {
+  @garments[position].promise = some_day
+  for step in 0..@garments[position].steps.size {
+    id = StepId { garment: position, step }
+    if @can_move(id, now) or not @step(id).has_begun(@crew, now) { @release(id, now) }
+  }
+}
+
+// The workbook as it would be if these garments had no promise, and needed nothing beyond what has
+// begun. Every garment and every step that's left keeps its position.
+pub fn Workbook.without_unbegun_work(self, positions: [Size], now: Minute) -> Workbook {
+  var book = copy self
+  for position in positions {
+    edit garment = book.garments[position]
+    garment.promise = some_day
+    last = garment.steps.find_last_where(step => step.has_begun(@crew, now)) else {
+      garment.steps.clear()
+      continue
+    }
+
+    garment.steps.truncate(last + 1)
+    edit step = garment.steps[last]
+    if step.kind == :fitting { continue }
+    if step.has_lost_minutes(@crew) { step.sessions = step.worked(@crew, now) }
+    step.minutes -= step.minutes_to_book()
+  }
+
+  book
 }

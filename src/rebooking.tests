@@ -1,0 +1,157 @@
+import ./helpers { at, sessions_in, small_shop, with_away }
+import ./reading
+import ./rules { Fault }
+import ./workbook { Promise }
+import ./writing
+
+// A change for a customer who leaves on the 13th, with visits such as "08 10:00-12:00".
+fn change(customer: Str, visits: [Str], garments: [Str] = ["tweed jacket"]) -> Text {
+  "order {customer}\ndeparts 2027-01-13 20:00\n"
+    + visits.map(visit => "available 2027-01-{visit}\n").join("")
+    + garments.map(name => "garment {name}\n").join("")
+}
+
+fn rebooked(text: Str, change_texts: [Text], now: Str = "07 09:00", notice: Int = 0) -> Workbook {
+  file = reading.read_workbook(text)
+  changes = change_texts.map(each => reading.read_change(each, file.book))
+  plan = plan_changes(file.book, changes, at(now), notice)
+  _ = writing.rebook(text, file, changes, plan, at(now))  // This panics if the plan breaks a rule.
+  plan
+}
+
+fn promises(plan: Workbook) -> List<Promise> { plan.garments.map(garment => garment.promise) }
+
+const early = change("Harris", ["08 09:00-10:00", "08 12:00-13:00"])
+
+test "a begun step stays, and the rest is booked afresh for the new times" {
+  plan = rebooked(small_shop, [early], "07 11:00")
+  expect promises(plan) == [:collect(at("08 12:00"))]
+  expect sessions_in(plan) == [
+    "Wong 07 09:00-10:00 cut",
+    "Chan 07 10:00-13:00 baste",
+    "Chan 07 14:00-15:00 baste",
+    "Wong 08 09:00-09:30 fitting 1",
+    "Chan 08 09:30-11:30 alterations 1",
+  ]
+}
+
+test "a fitting with no time, a bad time or a lost one is booked afresh" {
+  shop = each(
+    small_shop.replace("booked Wong, 2027-01-08 15:00-15:30", ""),
+    small_shop.replace("08 15:00-15:30", "10 15:00-15:10"),
+    with_away(small_shop, "Wong", "2027-01-08 15:20-16:00"),
+    with_away(
+      small_shop.replace("08 15:00-15:30", "07 15:00-15:30"),
+      "Wong",
+      "2027-01-07 15:00-16:00",
+    ),
+  )
+  expect rebooked(shop, [early], "07 17:00").garments
+    == rebooked(small_shop, [early], "07 17:00").garments
+}
+
+test "what remains of a job that lost minutes is booked afresh, with the same craftsperson" {
+  cape = with_away(small_shop, "Chan", "2027-01-07 11:00-18:00").replace("jacket", "cape")
+  late = change("Harris", ["08 09:00-13:00"], ["tweed cape"])
+  expect sessions_in(rebooked(cape, [late], "07 12:00"))[1..4]
+    == ["Chan 07 10:00-11:00 baste", "Chan 08 09:00-12:00 baste", "Wong 08 12:00-12:30 fitting 1"]
+
+  // A sitting that's under way carries on.
+  ill_later = with_away(small_shop, "Chan", "2027-01-07 14:00-15:00")
+  expect sessions_in(rebooked(ill_later, [early], "07 11:00"))[1..3]
+    == ["Chan 07 10:00-13:00 baste", "Chan 07 15:00-16:00 baste"]
+}
+
+test "a jacket may change maker only until it's begun" {
+  shop = with_away(small_shop, "Chan", "2027-01-07 to 2027-01-12")
+  friday = change("Harris", ["08 10:00-11:00"])
+  expect rebooked(shop, [friday]).garments[0].maker() == 2
+  expect rebooked(shop, [friday], "07 09:01") fails Unmet { reason: :cannot_be_fitted(_), .. }
+
+  unskilled = small_shop.replace("Chan\n  skills coats", "Chan\n  skills silk")
+  expect rebooked(unskilled, [friday], "07 09:01") fails Unmet {
+    reason: :no_craftsperson("tweed jacket", "baste"),
+    ..,
+  }
+}
+
+test "lost minutes in a begun fitting, or before a begun step, are left for the tailor" {
+  (who, when) =
+    each(("Wong", "08 15:20-15:30"), ("Chan", "07 14:00-15:00"), ("Wong", "08 15:00-15:30"))
+  shop = with_away(small_shop, who, "2027-01-{when}")
+  expect rebooked(
+    shop,
+    [change("Harris", ["09 09:00-18:00"])],
+    "08 16:00",
+  ) fails planner.Unworkable.faults([Fault { problem: :away, .. }, ..])
+}
+
+test "a departure that has passed is refused only while a fitting is left to hold" {
+  gone = "order Harris\ndeparts 2027-01-08 12:00\ngarment tweed jacket"
+  expect rebooked(small_shop, [gone], "08 15:00") fails Unmet { reason: :has_departed, .. }
+  expect promises(rebooked(small_shop, [gone], "08 15:01")) == [:ship(at("08 00:00"))]
+  expect promises(rebooked(small_shop, [gone], "12 00:00")) == [:ship(at("12 00:00"))]
+  expect promises(rebooked(small_shop, [gone], "12 23:50", notice: 10)) == [:ship(at("12 00:00"))]
+}
+
+test "a finished garment is collected at the next quarter hour that suits" {
+  tuesday = change("Harris", ["11 09:00-10:00", "12 10:05-11:10"])
+  (now, expected) =
+    each(("09:00", "10:05"), ("10:06", "10:15"), ("10:15", "10:15"), ("11:01", "11:10"))
+  expect promises(rebooked(small_shop, [tuesday], "12 {now}")) == [:collect(at("12 {expected}"))]
+}
+
+test "nothing is collected before a begun step or fitting ends" {
+  expect promises(rebooked(small_shop, [change("Harris", ["08 16:00-18:00"])], "08 16:00"))
+    == [:collect(at("08 17:30"))]
+  expect promises(rebooked(small_shop, [change("Harris", ["08 16:00-17:29"])], "08 16:00"))
+    == [:ship(at("08 00:00"))]
+
+  shop = "{small_shop}garment tie\nship 2027-01-07\nstage cut, 1h, cutting\ndone Wong"
+  until = each("15:29", "16:00")
+  both = change("Harris", ["08 15:00-{until}"], ["tie", "tweed jacket"])
+  expect promises(rebooked(shop, [both], "08 15:05"))[1]
+    == if until == "16:00" { :collect(at("08 15:30")) } else { :ship(at("08 00:00")) }
+}
+
+// Silva's jacket is like Harris's, and comes after it.
+const two_customers = small_shop + """
+  order Silva
+    garment tweed jacket
+      collect 2027-01-11 17:00
+      stage baste, 4h, coats
+        done Chan
+      fitting 30m, fitting
+        booked Wong, 2027-01-09 09:00-09:30
+      alterations 2h, coats
+        booked Chan, 2027-01-09 09:30-11:30
+
+  """
+
+test "two customers can swap their times, since both are set aside first" {
+  harris = change("Harris", ["09 09:00-09:30"])
+  silva = change("Silva", ["08 15:00-15:30"])
+  expect rebooked(two_customers, [each(harris, silva)]) fails Unmet { .. }
+  expect promises(rebooked(two_customers, [harris, silva]))
+    == [:ship(at("09 00:00")), :ship(at("08 00:00"))]
+}
+
+test "the first change has the first choice, and one that can't be met refuses them all" {
+  harris = change("Harris", ["08 09:00-10:00"])
+  silva = change("Silva", ["08 09:00-09:30"])
+  expect rebooked(two_customers, [harris, silva]) fails Unmet {
+    change: Visitor { customer: "Silva", .. },
+    ..,
+  }
+
+  expect sessions_in(rebooked(two_customers, [silva, harris]))
+      .filter(each => each.contains("fitting"))
+    == ["Wong 08 09:00-09:30 fitting 1", "Wong 08 09:30-10:00 fitting 1"]
+}
+
+test "a new fitting avoids that of the customer's garment that wasn't named" {
+  shop = two_customers.replace("Silva\n  garment tweed", "Harris\n  garment navy")
+    + "craftsperson Ho\nskills fitting\nhours Sat 09:00-18:00"
+  expect sessions_in(rebooked(shop, [change("Harris", ["09 09:00-10:00"])]))
+    .has("Ho 09 09:30-10:00 fitting 1")
+}
