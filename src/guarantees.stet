@@ -279,6 +279,12 @@ pub spec fn adds_shipping(before: Workbook, after: Workbook) -> Bool {
   }
 }
 
+pub spec fn ships_any_named(changes: [Visitor], book: Workbook) -> Bool {
+  any change in changes {
+    any position in change.garments { book.garments.get(position)?.promise is some(:ship(_)) }
+  }
+}
+
 // With `is_on_time`, this says that a garment is shipped on the day that it's finished.
 pub spec fn is_shipped_promptly(garment: Garment) -> Bool {
   if garment.promise is :ship(day) {

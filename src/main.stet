@@ -8,10 +8,11 @@ import ./lines { Mistake }
 import ./offers
 import ./planner
 import ./reading { WorkbookFile }
+import ./rebooking
 import ./report
 import ./rules
 import ./times { Minute }
-import ./workbook { Workbook }
+import ./workbook { Visitor, Workbook }
 import ./writing { read_back }
 
 // Fits a visitor's order into a tailor's workbook, and says what can be promised before departure.
@@ -23,13 +24,17 @@ data Options {
 type Command =
   | quote(workbook: cli.File, order: cli.File)  // say what can be promised, and change nothing
   | book(workbook: cli.File, order: cli.File, Consent)  // save the quoted plan in the workbook
+  | requote(workbook: cli.File, change: Files)  // say what can be promised when plans change
+  | rebook(workbook: cli.File, change: Files, Consent)  // save the requoted plan in the workbook
   | replan(workbook: cli.File)  // book work that has no time, or a time that can't stand
   | check(workbook: cli.File)  // say whether the workbook keeps its promises
   | diary(workbook: cli.File)  // list each craftsperson's bookings
 
 data Consent {
-  ship: Bool,  // book the order even if some garments have to be shipped
+  ship: Bool,  // save the plan even if some garments have to be shipped
 }
+
+type Files = List<cli.File> where it.size > 0
 
 type TimeText = Text where times.parse_minute(it) is not none, "must be like \"2027-01-07 09:00\""
 
@@ -49,8 +54,13 @@ data ShopTime { now: Minute, notice: Int = 0 }
 // What to print about a plan, and the workbook's text with that plan in it.
 data Revision { report: Text, text: Text, needs_shipping: Bool = false }
 
-// A change to the workbook that's to be saved.
-type Request = replan | book(order_file: cli.File, order_text: Text, Consent)
+data ChangeFile { file: cli.File, text: Text }
+
+// What's to be saved in the workbook.
+type Request =
+  | replan
+  | book(order_file: cli.File, order_text: Text, Consent)
+  | rebook(change_files: List<ChangeFile>, Consent)
 
 type Failure { outcome: Outcome, message: Text }
 
@@ -73,9 +83,10 @@ fn main() -> u8 {
 
   io.with_stdout(add => add(output)) catch e {
     message: LogLine = match options.command {
-      :book(_, _, _) | :replan(_) =>
+      :book(_, _, _) | :rebook(_, _, _) | :replan(_) =>
         "fittings: the workbook was saved, but the output is incomplete: {e}"
-      :quote(_, _) | :check(_) | :diary(_) => "fittings: the output is incomplete: {e}"
+      :quote(_, _) | :requote(_, _) | :check(_) | :diary(_) =>
+        "fittings: the output is incomplete: {e}"
     }
 
     return io.report(Outcome.not_written.exit_code, message)
@@ -85,9 +96,11 @@ fn main() -> u8 {
 }
 
 fn run(options: Options) -> Text {
-  // Only `book` and `replan` change a file.
+  // Only `book`, `rebook` and `replan` change a file.
   claim never uses files except [files.read, io.update]
-  claim before io.update { options.command is :book(_, _, _) | :replan(_) }
+  claim before io.update {
+    options.command is :book(_, _, _) | :rebook(_, _, _) | :replan(_)
+  }
 
   // A quote is the report of a checked plan. So is a booking, and that plan has been saved.
   claim if succeeds and options.command is :quote(_, _) {
@@ -97,6 +110,16 @@ fn run(options: Options) -> Text {
   claim if succeeds and options.command is :book(_, _, _) {
     any update(_, request, _) returned saved {
       request is :book(_, _, _) and result == "{saved}\nThe order is booked.\n"
+    }
+  }
+
+  claim if succeeds and options.command is :requote(_, _) {
+    any offer_again returned revision { result == revision.report }
+  }
+
+  claim if succeeds and options.command is :rebook(_, _, _) {
+    any update(_, request, _) returned saved {
+      request is :rebook(_, _) and result == "{saved}\nThe changes are saved.\n"
     }
   }
 
@@ -112,6 +135,7 @@ fn run(options: Options) -> Text {
 
   // Every plan and check goes by the shop's time.
   claim before offer(clock: used) { last shop_time returned actual and used == actual }
+  claim before offer_again(clock: used) { last shop_time returned actual and used == actual }
   claim before update(clock: used) { last shop_time returned actual and used == actual }
   claim before check_workbook(_, now) { last shop_time returned actual and now == actual.now }
 
@@ -122,11 +146,21 @@ fn run(options: Options) -> Text {
     }
   }
 
+  claim before update(_, request, _) {
+    if request is :rebook(_, consent) {
+      options.command is :rebook(_, _, given) and consent == given
+    }
+  }
+
   clock = shop_time(options.now)
   match options.command {
     :quote(file, order) => offer(file, read_text(file), order, read_text(order), clock).report
     :book(file, order, consent) =>
       "{update(file, :book(order, read_text(order), consent), clock)}\nThe order is booked.\n"
+    :requote(file, changes) =>
+      offer_again(file, read_text(file), load_changes(changes), clock).report
+    :rebook(file, changes, consent) =>
+      "{update(file, :rebook(load_changes(changes), consent), clock)}\nThe changes are saved.\n"
     :replan(file) => update(file, :replan, clock)
     :check(file) => check_workbook(parse_workbook(file, read_text(file)).book, clock.now)
     :diary(file) => report.diary(parse_workbook(file, read_text(file)).book, clock.now)
@@ -169,8 +203,37 @@ fn offer(
   }
 }
 
-fn revise(file: cli.File, text: Str, request: Request, clock: ShopTime) -> Revision {
+fn offer_again(file: cli.File, text: Str, change_files: [ChangeFile], clock: ShopTime) -> Revision {
+  // The new text keeps every rule and makes the changes, and the report is of that very text.
   claim if succeeds {
+    was = reading.read_workbook(text).book
+    wanted = parse_changes(change_files, was)
+    saved = read_back(result.text)
+    guarantees.is_fair_rebooking(wanted, was, saved, clock.now)
+      and result.report == report.rebooking(was, saved, wanted, clock.now)
+      and result.needs_shipping == guarantees.ships_any_named(wanted, saved)
+  }
+
+  before = parse_workbook(file, text)
+  changes = parse_changes(change_files, before.book)
+  plan = rebooking.plan_changes(before.book, changes, clock.now, clock.notice) catch e {
+    fail refusal(match e {
+      planner.Unworkable(reason) => report.unworkable(before.book, reason)
+      rebooking.Unmet(unmet) => report.refusal(unmet.change, unmet.reason)
+    })
+  }
+
+  Revision {
+    report: report.rebooking(before.book, plan, changes, clock.now),
+    text: writing.rebook(text, before, changes, plan, clock.now),
+    needs_shipping: changes.any(change => {
+      change.garments.any(position => plan.garments[position].promise is :ship(_))
+    }),
+  }
+}
+
+fn revise(file: cli.File, text: Str, request: Request, clock: ShopTime) -> Revision {
+  claim if succeeds and request is not :rebook(_, _) {
     guarantees.is_fair_change(reading.read_workbook(text).book, read_back(result.text), clock.now)
   }
 
@@ -180,10 +243,22 @@ fn revise(file: cli.File, text: Str, request: Request, clock: ShopTime) -> Revis
       and (consent.ship or not result.needs_shipping)
   }
 
-  :book(order_file, order_text, consent) = request else return replan(file, text, clock)
-  revision = offer(file, text, order_file, order_text, clock)
+  claim if succeeds and request is :rebook(change_files, consent) {
+    result == offer_again(file, text, change_files, clock)
+      and (consent.ship or not result.needs_shipping)
+  }
 
-  // The time or the workbook may have changed since a quote that the customer agreed to.
+  match request {
+    :replan => replan(file, text, clock)
+    :book(order_file, order_text, consent) =>
+      with_consent(offer(file, text, order_file, order_text, clock), consent)
+    :rebook(change_files, consent) =>
+      with_consent(offer_again(file, text, change_files, clock), consent)
+  }
+}
+
+// The time or the workbook may have changed since a quote that the customer agreed to.
+fn with_consent(take revision: Revision, consent: Consent) -> Revision {
   if revision.needs_shipping and not consent.ship {
     fail refusal(
       "nothing was booked. To accept this plan, add --ship\n\n{revision.report.trim_end()}"
@@ -280,6 +355,20 @@ fn read_text(file: cli.File) -> Text {
 
 fn parse_workbook(file: cli.File, text: Str) -> WorkbookFile {
   reading.read_workbook(text) catch mistake { fail mistake_in(file, mistake) }
+}
+
+fn load_changes(files: [cli.File]) -> List<ChangeFile> {
+  files.map(file => ChangeFile { file, text: read_text(file) })
+}
+
+fn parse_changes(files: [ChangeFile], book: Workbook) -> List<Visitor> {
+  var changes = List<Visitor>()
+  for each in files {
+    change = reading.read_change(each.text, book, changes) catch e { fail mistake_in(each.file, e) }
+    changes.push(change)
+  }
+
+  changes
 }
 
 fn mistake_in(file: cli.File, mistake: Mistake) -> Failure {

@@ -438,6 +438,267 @@ test "a step that's done loses nothing, and past work out of hours counts" with 
   })
 }
 
+const tweed =
+  harris.replace("alterations 1h", "alterations 40m").replace("09:00-10:00", "09:00-09:40")
+
+const friday_flight = """
+  order Mr Harris
+    departs 2027-01-08 15:00
+    available 2027-01-07 17:00-17:20
+    available 2027-01-08 10:00-12:00
+    garment tweed jacket
+
+  """
+
+const eleven = "--now '2027-01-07 11:00'"
+
+test "a requote changes nothing, and a rebooking saves the same plan" with scenarios {
+  with_shop(() => {
+    write_file("shop", tweed)
+    write_file("change", friday_flight)
+    stdout = """
+      Mr Harris departs Fri 2027-01-08 15:00.
+      Everything can be collected before the flight.
+
+      Garments
+        tweed jacket  collect  Fri 2027-01-08 10:00  made by Chan
+
+      Fittings, in 1 appointment
+        Thu 2027-01-07  17:00-17:20  tweed jacket: fitting 1  with Wong
+
+      No existing job moves.
+
+      """
+    expect run_command("requote shop change {eleven}") == CommandResult { stdout }
+    expect read_file("shop") == tweed
+    expect run_command("rebook shop change {eleven}")
+      == CommandResult { stdout: "{stdout}\nThe changes are saved.\n" }
+    expect read_file("shop")
+      == tweed
+        .replace("collect 2027-01-09 17:00", "collect 2027-01-08 10:00")
+        .replace("08 18:00-18:20", "07 17:00-17:20")
+        .replace("09 09:00-09:40", "07 17:20-18:00")
+  })
+}
+
+test "a rebooking that ships something is saved only with --ship" with scenarios {
+  with_shop(() => {
+    text = each(tweed, tweed.replace("collect 2027-01-09 17:00", "ship 2027-01-09"))
+    write_file("shop", text)
+    write_file(
+      "change",
+      friday_flight.replace("08 15:00", "07 22:00").replace("available 2027-01-08", "#"),
+    )
+    plan = """
+      Mr Harris departs Thu 2027-01-07 22:00.
+      Any fittings can be finished, but everything has to be shipped.
+
+      Garments
+        tweed jacket  ship  Thu 2027-01-07  made by Chan
+
+      Fittings, in 1 appointment
+        Thu 2027-01-07  17:00-17:20  tweed jacket: fitting 1  with Wong
+
+      No existing job moves.
+
+      """
+    stderr = "fittings: nothing was booked. To accept this plan, add --ship\n\n{plan}"
+    expect run_command("rebook shop change {eleven}") == CommandResult { exit_code: 1, stderr }
+    expect read_file("shop") == text
+    expect run_command("rebook shop change --ship {eleven}")
+      == CommandResult { stdout: "{plan}\nThe changes are saved.\n" }
+    expect run_command("diary shop {eleven}").stdout == """
+      Wong
+        Thu 2027-01-07  17:00-17:20  Mr Harris, tweed jacket: fitting 1
+
+      Chan
+        Thu 2027-01-07  09:00-13:00  Mr Harris, tweed jacket: baste
+        Thu 2027-01-07  17:20-18:00  Mr Harris, tweed jacket: alterations 1
+
+      Lee
+        nothing booked
+
+      """
+  })
+}
+
+test "a fitting that's under way isn't listed or counted" with scenarios {
+  with_shop(() => {
+    write_file("shop", "{tweed}fitting 10m, fitting\nalterations 10m, coats")
+    write_file(
+      "change",
+      "order Mr Harris\ndeparts 2027-01-09 20:00\navailable 2027-01-09 10:00-12:00\ngarment tweed jacket",
+    )
+    expect run_command("requote shop change --now '2027-01-08 18:10'").stdout.ends_with("""
+      Fittings, in 1 appointment
+        Sat 2027-01-09  10:00-10:10  tweed jacket: fitting 2  with Wong
+
+      No existing job moves.
+
+      """)
+  })
+}
+
+// Chan alone has two jackets to baste on Thursday, for fittings on Friday.
+const busy_chan = """
+  craftsperson Wong
+    skills cutting, fitting
+    hours Mon-Sat 09:00-19:00
+  craftsperson Chan
+    skills coats
+    hours Mon-Sat 09:00-18:00
+  order Mr Harris
+    garment tweed jacket
+      collect 2027-01-09 17:00
+      stage baste, 4h, coats
+        booked Chan, 2027-01-07 09:00-13:00
+      fitting 20m, fitting
+        booked Wong, 2027-01-08 13:00-13:20
+      alterations 40m, coats
+        booked Chan, 2027-01-08 13:20-14:00
+  order Ms Silva
+    garment navy jacket
+      collect 2027-01-09 17:00
+      stage baste, 4h, coats
+        booked Chan, 2027-01-07 13:00-17:00
+      fitting 20m, fitting
+        booked Wong, 2027-01-08 13:20-13:40
+      alterations 40m, coats
+        booked Chan, 2027-01-08 14:00-14:40
+
+  """
+
+const silva_on_saturday = """
+  order Ms Silva
+    departs 2027-01-09 21:00
+    available 2027-01-09 10:00-10:20
+    available 2027-01-09 15:00-17:00
+    garment navy jacket
+
+  """
+
+test "rebooking one customer mends a sick day, and lists only the others' moves" with scenarios {
+  with_shop(() => {
+    write_file("shop", with_away(busy_chan, "Chan", "2027-01-07"))
+    write_file("silva", silva_on_saturday)
+    stdout = """
+      Ms Silva departs Sat 2027-01-09 21:00.
+      Everything can be collected before the flight.
+
+      Garments
+        navy jacket  collect  Sat 2027-01-09 15:00  made by Chan
+
+      Fittings, in 1 appointment
+        Sat 2027-01-09  10:00-10:20  navy jacket: fitting 1  with Wong
+
+      Jobs that move
+        Mr Harris, tweed jacket: baste  was  Thu 2027-01-07 09:00 to 13:00, Chan
+                                        now  Fri 2027-01-08 09:00 to 13:00, Chan
+
+      The changes are saved.
+
+      """
+    expect run_command("rebook shop silva {thursday}") == CommandResult { stdout }
+    expect run_command("check shop {thursday}").exit_code == 0
+  })
+}
+
+// Chan is ill for two days, and both customers have agreed to come later.
+fn with_two_changes(scene: fn()) {
+  with_shop(() => {
+    write_file("shop", with_away(busy_chan, "Chan", "2027-01-07 to 2027-01-08"))
+    write_file(
+      "harris",
+      """
+        order Mr Harris
+          departs 2027-01-09 22:00
+          available 2027-01-09 13:00-13:20
+          available 2027-01-09 16:00-18:00
+          garment tweed jacket
+        """,
+    )
+    write_file(
+      "silva",
+      """
+        order Ms Silva
+          departs 2027-01-12 22:00
+          available 2027-01-11 13:00-13:20
+          available 2027-01-12 10:00-12:00
+          garment navy jacket
+        """,
+    )
+    scene()
+  })
+}
+
+test "several customers are rebooked together" with scenarios {
+  with_two_changes(() => {
+    stdout = """
+      Mr Harris departs Sat 2027-01-09 22:00.
+      Everything can be collected before the flight.
+
+      Garments
+        tweed jacket  collect  Sat 2027-01-09 16:00  made by Chan
+
+      Fittings, in 1 appointment
+        Sat 2027-01-09  13:00-13:20  tweed jacket: fitting 1  with Wong
+
+      Ms Silva departs Tue 2027-01-12 22:00.
+      Everything can be collected before the flight.
+
+      Garments
+        navy jacket  collect  Tue 2027-01-12 10:00  made by Chan
+
+      Fittings, in 1 appointment
+        Mon 2027-01-11  13:00-13:20  navy jacket: fitting 1  with Wong
+
+      No existing job moves.
+
+      The changes are saved.
+
+      """
+    expect run_command("rebook shop harris silva {thursday}") == CommandResult { stdout }
+  })
+}
+
+test "one change that's refused or unreadable stops the others" with scenarios {
+  with_two_changes(() => {
+    before = read_file("shop")
+    write_file("saturday", silva_on_saturday)
+    (changes, exit_code, message) = each(
+      ("harris saturday", 1, "no way was found to hold every fitting before Ms Silva departs"),
+      ("harris silva saturday", 2, "saturday:1: there's already a change for Ms Silva"),
+      ("harris order", 2, "order:1: the workbook has no customer named Okafor"),
+      ("harris lost", 2, "lost: no such file or folder"),
+    )
+    command = each("requote", "rebook")
+    expect run_command("{command} shop {changes} {thursday}")
+      == CommandResult { exit_code, stderr: "fittings: {message}\n" }
+    expect run_command("{command} shop {thursday}").exit_code == 2
+    expect read_file("shop") == before
+  })
+}
+
+test "whatever fails, the changes are saved whole or not at all" with scenarios {
+  with_two_changes(() => check_all_or_nothing("rebook shop harris silva {thursday}"))
+}
+
+test "a rebooking and another command at once act as if one ran after the other" with scenarios {
+  with_two_changes(() => {
+    rival = each("rebook shop silva", "requote shop harris", "replan shop")
+    check_concurrent("rebook shop harris silva {thursday}", "{rival} {thursday}")
+  })
+}
+
+test "a rebooking whose reader has gone is saved, and ends with 141" with scenarios {
+  with_two_changes(() => {
+    process = start_command("rebook shop harris silva {thursday}")
+    process.close_output()
+    expect process.wait_for_exit(1m) == 141
+    expect run_command("check shop {thursday}").exit_code == 0
+  })
+}
+
 test "input that can't be read ends with 2" with scenarios {
   with_shop(() => {
     write_file("typo", "craftsperson\n")

@@ -175,16 +175,38 @@ pub fn unworkable(book: Workbook, reason: Unworkable) -> Text {
   }
 }
 
+// Each rebooked customer's part, and then the moves of the garments that weren't named.
+pub fn rebooking(before: Workbook, plan: Workbook, changes: [Visitor], now: Minute) -> Text {
+  claim every change in changes { result.contains(offer(plan, change, now)) }
+
+  var text = ""
+  for index, change in changes {
+    invariant every earlier in changes[..index] { text.contains(offer(plan, earlier, now)) }
+
+    add(edit text, offer(plan, change, now))
+    add(edit text, "\n")
+  }
+
+  add(edit text, moves(before, plan, changes))
+  text
+}
+
 const nothing_moves = "No existing job moves.\n"
 
-// The steps of `before` that the plan books differently.
-pub fn moves(before: Workbook, plan: Workbook) -> Text {
+// The steps of `before` that the plan books differently, in garments that no change names.
+pub fn moves(before: Workbook, plan: Workbook, changes: [Visitor] = []) -> Text {
   claim (result == nothing_moves) == every id: StepId {
-    if guarantees.has_step(before, id) { guarantees.is_unmoved(before, plan, id) }
+    if guarantees.has_step(before, id) and not guarantees.is_named(changes, id.garment) {
+      guarantees.is_unmoved(before, plan, id)
+    }
   }
 
   var rows = List<List<Text>>()
-  for id in before.step_ids().filter(each => before.step(each) != plan.step(each)) {
+  moved = before.step_ids().filter(id => {
+    before.step(id) != plan.step(id) and not changes.any(change => change.garments.has(id.garment))
+  })
+
+  for id in moved {
     rows.push([step_label(before, id), "was", booking_label(before, before.step(id))])
     rows.push(["", "now", booking_label(plan, plan.step(id))])
   }

@@ -42,11 +42,12 @@ expect_text err 'the workbook was saved'
 
 # Whichever command loses its output says that the workbook was saved just if it has changed it.
 # Only replan is given unbooked work, since check would refuse that.
-for command in diary check quote replan book; do
+for command in diary check quote requote replan book rebook; do
   cp "$(dirname "$0")"/../examples/workbook.txt .
   set -- "$command" workbook.txt
   case $command in
     quote | book) set -- "$@" order.txt ;;
+    requote | rebook) set -- "$@" change.txt ;;
     replan) echo 'stage press, 15m, pressing' >> workbook.txt ;;
   esac
 
