@@ -14,6 +14,9 @@ pub data Job {
   latest: Minute,  // When its next booked step starts, or it's promised, or its customer has gone.
 }
 
+// An unbooked fitting that has to be held at just this time, by any fitter.
+pub data Appointment { id: StepId, span: Span }
+
 pub type Backlog {
   pub readonly jobs: List<Job>,     // Each garment's jobs are together, and in order.
   pub readonly visits: List<Span>,  // When the customer can come for the unbooked fittings.
@@ -31,7 +34,12 @@ pub data Placement { job: Size, worker: PersonId, ready: Minute, end: Minute, se
 // The placements are in the strategy's sequence. Only a layout with no lateness can be booked.
 pub data Layout { placements: List<Placement>, lateness: Int }
 
-pub fn Backlog.new(book: Workbook, visits: [Span], now: Minute) -> Backlog {
+pub fn Backlog.new(
+  book: Workbook,
+  visits: [Span],
+  now: Minute,
+  fixed: [Appointment] = [],
+) -> Backlog {
   sessions = book.sessions_after(now)
   calendars = List.filled_by(book.crew.size, worker => {
     Calendar(
@@ -42,7 +50,15 @@ pub fn Backlog.new(book: Workbook, visits: [Span], now: Minute) -> Backlog {
 
   unbooked = book.step_ids().filter(id => book.step(id).minutes_to_book() > 0)
   last_visit = visits.last()?.end else now
-  Backlog { jobs: unbooked.map(id => job_for(book, id, last_visit, now)), visits, calendars }
+  var jobs = unbooked.map(id => job_for(book, id, last_visit, now))
+  for edit job in jobs {
+    span = fixed.first_where(appointment => appointment.id == job.id)?.span else continue
+    job.minutes = span.minutes()
+    job.earliest = max(job.earliest, span.start)
+    job.latest = min(job.latest, span.end)
+  }
+
+  Backlog { jobs, visits, calendars }
 }
 
 fn job_for(book: Workbook, id: StepId, last_visit: Minute, now: Minute) -> Job {

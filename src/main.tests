@@ -522,6 +522,55 @@ test "a rebooking that ships something is saved only with --ship" with scenarios
   })
 }
 
+test "times that still suit are kept, and a finished garment is shipped today" with scenarios {
+  with_shop(() => {
+    finished = """
+      order Ms Silva
+        garment navy jacket
+          collect 2027-01-06 17:00
+          stage baste, 4h, coats
+            done Chan
+          fitting 20m, fitting
+            done Wong
+          alterations 40m, coats
+            done Chan
+      """
+    write_file("shop", tweed + finished)
+    write_file("silva", "order Ms Silva\ndeparts 2027-01-06 21:00\ngarment navy jacket")
+    write_file(
+      "harris",
+      """
+        order Mr Harris
+          departs 2027-01-10 09:00
+          available 2027-01-07 14:00-19:00
+          available 2027-01-08 09:00-19:00
+          available 2027-01-09 09:00-19:00
+          garment tweed jacket
+        """,
+    )
+    stdout = """
+      Ms Silva departs Wed 2027-01-06 21:00.
+      Any fittings can be finished, but everything has to be shipped.
+
+      Garments
+        navy jacket  ship  Thu 2027-01-07  made by Chan
+
+      Mr Harris departs Sun 2027-01-10 09:00.
+      Everything can be collected before the flight.
+
+      Garments
+        tweed jacket  collect  Sat 2027-01-09 17:00  made by Chan
+
+      Fittings, in 1 appointment
+        Fri 2027-01-08  18:00-18:20  tweed jacket: fitting 1  with Wong
+
+      No existing job moves.
+
+      """
+    expect run_command("requote shop silva harris {eleven}") == CommandResult { stdout }
+  })
+}
+
 test "a fitting that's under way isn't listed or counted" with scenarios {
   with_shop(() => {
     write_file("shop", "{tweed}fitting 10m, fitting\nalterations 10m, coats")

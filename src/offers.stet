@@ -1,7 +1,8 @@
 // Decides what can be promised to a visitor.
-import ./backlog { Backlog }
+import ./backlog { Appointment, Backlog }
 import ./calendar { Calendar }
 import ./planner { Planner, Terms }
+import ./rules
 import ./times { Minute, Span }
 import ./workbook { Garment, Order, Person, Promise, StepId, Visitor, Workbook, some_day }
 
@@ -48,6 +49,53 @@ pub fn plan_change(
 
   if change.departure <= now and has_fitting_to_hold { fail Refusal.has_departed }
   plan_for(change, draft, now, notice, unassigned)
+}
+
+// As `plan_change`, but with the collection and the fittings at the times that they have in `was`.
+// Returns none if those don't suit the change, or can't all be kept.
+pub fn keep_times(
+  was: Workbook,
+  draft: Workbook,
+  change: Visitor,
+  now: Minute,
+  notice: Int,
+  unassigned: [Size],
+) -> Workbook? {
+  terms = try agreed_terms(was, change, now)
+  var hint = copy draft
+  for position in change.garments { hint.garments[position] = was.garments[position] }
+
+  // These times were promised, so they may use the notice if they depend on it.
+  for start in if notice > 0 { [now + notice, now][..] } else { [now][..] } {
+    var keeper = Planner(draft, change.garments, start, unassigned)
+    keeper.start_from(hint)
+    if not keeper.make_room(Terms { ..copy terms, visits: free_visits(draft, change, start) }) {
+      continue
+    }
+
+    keeper.put_jobs_back()
+    keeper.undo_needless_moves()
+    return keeper.plan
+  }
+
+  none
+}
+
+// Returns none unless the garments have one collection that suits the change, and each fitting
+// that's still to come has its time.
+fn agreed_terms(book: Workbook, change: Visitor, now: Minute) -> Terms? {
+  promises = change.garments.map(position => book.garments[position].promise)
+  :collect(at) = promises[0] else return none
+  is_suitable = promises.all(promise => promise == :collect(at))
+    and now <= at
+    and change.visits.any(visit => visit.start <= at <= visit.end)
+    and rules.is_staffed(book.crew, at)
+  fittings = book.step_ids().filter(id => {
+    change.garments.has(id.garment) and book.step(id).is_fitting_to_come(book.crew, now)
+  })
+
+  if not is_suitable or not fittings.all(id => rules.is_confirmed(book.step(id))) { return none }
+  Terms { promises, fixed: fittings.map(id => Appointment { id, span: book.step(id).sessions[0] }) }
 }
 
 // Books the unbooked work of the visitor's garments, and gives them their promises.

@@ -3,14 +3,15 @@ import ./rules { Fault }
 import ./search
 import ./times { Minute, Span }
 import ./workbook { Promise, StepId, Workbook }
-import ./backlog { Backlog }
+import ./backlog { Appointment, Backlog }
 
 // What a plan has to achieve, and what it may use.
 pub data Terms {
   movable: List<StepId> = [],
-  visits: List<Span> = [],       // When the visitor's fittings may be held.
-  promises: List<Promise> = [],  // One for each of the visitor's garments.
-  notice: Int = 0,               // The minutes from now in which nothing new may start.
+  visits: List<Span> = [],        // When the visitor's fittings may be held.
+  fixed: List<Appointment> = [],  // Those of the fittings whose times are already agreed.
+  promises: List<Promise> = [],   // One for each of the visitor's garments.
+  notice: Int = 0,                // The minutes from now in which nothing new may start.
 }
 
 // Holds the last terms that could be met, and their plan. Callers improve it by trying harder ones.
@@ -31,8 +32,11 @@ pub type Unworkable =
   | too_much_work
 
 pub fn Planner.new(base: Workbook, wanted: [Size], now: Minute, unassigned: [Size]) -> Planner {
-  Planner { base, now, unassigned, wanted, terms: Terms {}, plan: base }
+  Planner { base: copy base, now, unassigned, wanted, terms: Terms {}, plan: copy base }
 }
+
+// Has the next search stay close to `hint`, which is the base with more of its work booked.
+pub fn Planner.start_from(edit self, take hint: Workbook) { @plan = hint }
 
 // Adopts the terms if a plan is found for them.
 pub fn Planner.attempt(edit self, terms: Terms) -> Bool {
@@ -50,7 +54,8 @@ pub fn Planner.attempt(edit self, terms: Terms) -> Bool {
     garment.promise = promise
   }
 
-  @plan = search.complete(draft, terms.visits, @now + terms.notice, hint: @plan) else return false
+  @plan =
+    search.complete(draft, terms.visits, @now + terms.notice, @plan, terms.fixed) else return false
   @terms = terms
   true
 }

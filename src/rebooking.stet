@@ -17,7 +17,13 @@ pub fn plan_changes(book: Workbook, changes: [Visitor], now: Minute, notice: Int
   var plan = planner.replan(book.without_unbegun_work(named, now), now, notice)
   for change in changes {
     for position in change.garments { plan.garments[position] = reopened.garments[position] }
-    plan = offers.plan_change(plan, change, now, notice, book.unassigned_garments()) catch reason {
+    unassigned = book.unassigned_garments()
+    if offers.keep_times(book, plan, change, now, notice, unassigned) is some(kept) {
+      plan = kept
+      continue
+    }
+
+    plan = offers.plan_change(plan, change, now, notice, unassigned) catch reason {
       fail Unmet { change, reason }
     }
   }

@@ -1,6 +1,7 @@
-import ./helpers { at, sessions_in, small_shop, with_away }
+import ./helpers { at, during, sessions_in, small_shop, with_away }
 import ./reading
 import ./rules { Fault }
+import ./times { Span }
 import ./workbook { Promise }
 import ./writing
 
@@ -154,4 +155,65 @@ test "a new fitting avoids that of the customer's garment that wasn't named" {
     + "craftsperson Ho\nskills fitting\nhours Sat 09:00-18:00"
   expect sessions_in(rebooked(shop, [change("Harris", ["09 09:00-10:00"])]))
     .has("Ho 09 09:30-10:00 fitting 1")
+}
+
+const any_day = change("Harris", ["07 09:00-18:00", "08 09:00-18:00", "11 09:00-18:00"])
+
+// When Harris's jacket is fitted and collected.
+fn times_of(plan: Workbook) -> (List<Span>, Promise) {
+  (plan.garments[0].steps[2].sessions, plan.garments[0].promise)
+}
+
+test "times that suit the change stay, though earlier ones could be had" {
+  (fitting, collection) = each(
+    ("08 15:00-15:30", "11 12:00"),
+    ("08 14:07-15:01", "11 12:07"),
+    ("08 15:00-15:30", "11 18:00"),
+  )
+  shop = small_shop.replace("08 15:00-15:30", fitting).replace("11 12:00", collection)
+  expect times_of(rebooked(shop, [any_day])) == ([during(fitting)], :collect(at(collection)))
+}
+
+test "the times are all chosen afresh unless all of them can stay" {
+  afresh =
+    times_of(rebooked(small_shop.replace("collect 2027-01-11 12:00", "ship 2027-01-11"), [any_day]))
+  expect afresh.1 == :collect(at("07 17:30"))
+  shop = each(
+    small_shop.replace("11 12:00", each("09 12:00", "11 13:30", "08 16:00", "06 12:00")),
+    small_shop.replace(
+      "08 15:00-15:30",
+      each("09 09:00-09:30", "08 15:00-15:29", "07 09:00-09:30"),
+    ),
+    small_shop.replace("booked Wong, 2027-01-08 15:00-15:30", ""),
+    with_away(small_shop, "Wong", "2027-01-08"),
+  )
+  expect times_of(rebooked(shop, [any_day])) == afresh
+}
+
+test "garments that were to be collected at different times get one new time" {
+  tie =
+    "garment tie\ncollect 2027-01-11 {each("12:00", "12:15")}\nstage cut, 1h, cutting\ndone Wong"
+  expected: Promise = :collect(at(if tie.contains("12:00") { "11 12:00" } else { "07 17:30" }))
+  expect promises(rebooked(small_shop + tie, ["{any_day}garment tie"])) == [expected, expected]
+}
+
+test "a fitting that keeps its time keeps its fitter, unless they're away" {
+  shop = "{small_shop}craftsperson Ho\nskills fitting\nhours Mon-Sat 09:00-18:00"
+  expect sessions_in(rebooked(shop, [any_day])).has("Wong 08 15:00-15:30 fitting 1")
+  expect sessions_in(rebooked(with_away(shop, "Wong", "2027-01-08"), [any_day]))
+    .has("Ho 08 15:00-15:30 fitting 1")
+}
+
+test "another customer's job moves, if that's needed to keep the times" {
+  cape = "order Lau\ngarment cape\nship 2027-01-20\nstage sew, 4h, coats\nbooked Chan, 2027-01-08 09:00-13:00"
+  shop = with_away(small_shop, "Chan", "2027-01-07") + cape
+  plan = rebooked(shop, [any_day], "07 11:00")
+  expect times_of(plan) == ([during("08 15:00-15:30")], :collect(at("11 12:00")))
+  expect plan.garments[1].steps[0].sessions != [during("08 09:00-13:00")]
+}
+
+test "a fitting in the next few minutes keeps its time" {
+  shop = small_shop.replace("08 15:00-15:30", "08 14:50-15:20")
+  expect times_of(rebooked(shop, [any_day], "08 14:46", notice: 14))
+    == ([during("08 14:50-15:20")], :collect(at("11 12:00")))
 }

@@ -71,7 +71,7 @@ fn problem_with(book: Workbook, id: StepId, now: Minute) -> Problem? {
   if step.has_lost_minutes(book.crew) { :away } else { none }
 }
 
-fn is_confirmed(fitting: Step) -> Bool {
+pub fn is_confirmed(fitting: Step) -> Bool {
   fitting.mark == :done or (fitting.sessions.size == 1 and fitting.minutes_to_book() == 0)
 }
 
@@ -249,7 +249,7 @@ fn can_hand_over(crew: [Person], garments: [Garment]) -> Bool {
 }
 
 // Closing time counts.
-fn is_staffed(crew: [Person], at: Minute) -> Bool {
+pub fn is_staffed(crew: [Person], at: Minute) -> Bool {
   crew.any(person => {
     is_on_duty(person, Span { start: at, end: at + 1 })
       or is_on_duty(person, Span { start: at - 1, end: at })

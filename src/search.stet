@@ -2,7 +2,7 @@
 // method is quick, so it improves a good guess by trial and error, and starts again if it gets
 // stuck.
 import random
-import ./backlog { Backlog, Job, Layout, Placement, Strategy }
+import ./backlog { Appointment, Backlog, Job, Layout, Placement, Strategy }
 import ./times { Minute, Span }
 import ./workbook { Workbook }
 
@@ -13,8 +13,14 @@ const seed = 1
 
 // Books all of the draft's unbooked work, and leaves the rest alone. `hint` is the same workbook
 // with some or all of that work booked, in a way that's worth staying close to.
-pub fn complete(take draft: Workbook, visits: [Span], now: Minute, hint: Workbook) -> Workbook? {
-  work = Backlog(draft, visits, now)
+pub fn complete(
+  take draft: Workbook,
+  visits: [Span],
+  now: Minute,
+  hint: Workbook,
+  fixed: [Appointment] = [],
+) -> Workbook? {
+  work = Backlog(draft, visits, now, fixed)
   if work.hopeless_job() is not none { return none }
   guesses = [as_in_hint(work, hint), most_urgent_first(work)]
   var rng = random.new(seed)
