@@ -1,7 +1,7 @@
 // Decides what can be promised to a visitor.
 import ./backlog { Appointment, Backlog }
 import ./calendar { Calendar }
-import ./planner { Planner, Terms }
+import ./planner { Planner, Proposals, Terms }
 import ./rules
 import ./times { Minute, Span }
 import ./workbook { Garment, Order, Person, Promise, StepId, Visitor, Workbook, some_day }
@@ -31,7 +31,9 @@ pub fn plan_order(
   unassigned: [Size] = [],
 ) -> Workbook {
   if order.departure <= now { fail Refusal.has_departed }
-  plan_for(order.visitor(book), with_order(book, order), now, notice, unassigned)
+  plan_for(order.visitor(book), with_order(book, order), now, notice, Proposals {
+    makers: unassigned,
+  })
 }
 
 // Returns the draft with the change's garments booked and promised. They must have been reopened,
@@ -41,14 +43,14 @@ pub fn plan_change(
   change: Visitor,
   now: Minute,
   notice: Int,
-  unassigned: [Size],
+  proposals: Proposals,
 ) -> Workbook {
   has_fitting_to_hold = draft.garments_at(change.garments).any(garment => {
     garment.steps.any(step => step.is_fitting_to_come(draft.crew, now))
   })
 
   if change.departure <= now and has_fitting_to_hold { fail Refusal.has_departed }
-  plan_for(change, draft, now, notice, unassigned)
+  plan_for(change, draft, now, notice, proposals)
 }
 
 // As `plan_change`, but with the collection and the fittings at the times that they have in `was`.
@@ -59,7 +61,7 @@ pub fn keep_times(
   change: Visitor,
   now: Minute,
   notice: Int,
-  unassigned: [Size],
+  proposals: Proposals,
 ) -> Workbook? {
   terms = try agreed_terms(was, change, now)
   var hint = copy draft
@@ -67,7 +69,7 @@ pub fn keep_times(
 
   // These times were promised, so they may use the notice if they depend on it.
   for start in if notice > 0 { [now + notice, now][..] } else { [now][..] } {
-    var keeper = Planner(draft, change.garments, start, unassigned)
+    var keeper = Planner(draft, change.garments, start, proposals)
     keeper.start_from(hint)
     if not keeper.make_room(Terms { ..copy terms, visits: free_visits(draft, change, start) }) {
       continue
@@ -104,11 +106,11 @@ fn plan_for(
   draft: Workbook,
   now: Minute,
   notice: Int,
-  unassigned: [Size],
+  proposals: Proposals,
 ) -> Workbook {
-  var offer = Offer(draft, visitor, now, notice, unassigned)
+  var offer = Offer(draft, visitor, now, notice, proposals)
   if not offer.choose_what_to_collect(visitor.garments.size) {
-    fail why_refused(draft, visitor, now + notice, unassigned)
+    fail why_refused(draft, visitor, now + notice, proposals)
   }
 
   offer.planner.put_jobs_back()
@@ -128,12 +130,12 @@ fn Offer.new(
   visitor: Visitor,
   now: Minute,
   notice: Int,
-  unassigned: [Size],
+  proposals: Proposals,
 ) -> Offer {
   start = now + notice
   first_call = max(fitting_times(draft.garments_at(visitor.garments)).last()?.end else start, start)
   Offer {
-    planner: Planner(draft, visitor.garments, start, unassigned),
+    planner: Planner(draft, visitor.garments, start, proposals),
     now,
     first_call,
     visits: free_visits(draft, visitor, start),
@@ -161,7 +163,7 @@ fn Offer.choose_what_to_collect(edit self, count: Size) -> Bool {
   true
 }
 
-fn why_refused(draft: Workbook, visitor: Visitor, now: Minute, unassigned: [Size]) -> Refusal {
+fn why_refused(draft: Workbook, visitor: Visitor, now: Minute, proposals: Proposals) -> Refusal {
   if Backlog(draft, [], now).jobs.first_where(job => job.candidates.is_empty()) is some(job) {
     return no_craftsperson(draft, job.id)
   }
@@ -175,7 +177,7 @@ fn why_refused(draft: Workbook, visitor: Visitor, now: Minute, unassigned: [Size
   for position in visitor.garments {
     smaller.garments.push(position)
     others = visitor.garments.filter(each => not smaller.garments.has(each))
-    var offer = Offer(draft.without_unbegun_work(others, now), smaller, now, 0, unassigned)
+    var offer = Offer(draft.without_unbegun_work(others, now), smaller, now, 0, proposals)
     if offer.make_room(List.filled(smaller.garments.size, some_day)) { continue }
     _ = smaller.garments.pop()
     left_out.push(draft.garments[position].name)

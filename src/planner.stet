@@ -14,12 +14,18 @@ pub data Terms {
   notice: Int = 0,                // The minutes from now in which nothing new may start.
 }
 
+// What this run has put in a planner's base, and the tailor's file doesn't have yet.
+pub data Proposals {
+  makers: List<Size> = [],  // These garments may change maker, even if they're begun.
+  jobs: List<StepId> = [],  // What remains of these may move, and does so before other jobs.
+}
+
 // Holds the last terms that could be met, and their plan. Callers improve it by trying harder ones.
 pub type Planner {
   base: Workbook,
   now: Minute,
   is_mending: Bool = false,  // Whether some of the base's bookings may be unable to stand.
-  unassigned: List<Size> = [],  // The garments whose maker in the base is only a proposal.
+  proposals: Proposals = Proposals {},
   pub readonly wanted: List<Size> = [],  // The positions of the visitor's garments.
   pub readonly terms: Terms,
   pub readonly plan: Workbook,
@@ -31,8 +37,8 @@ pub type Unworkable =
   | no_time_for(StepId)
   | too_much_work
 
-pub fn Planner.new(base: Workbook, wanted: [Size], now: Minute, unassigned: [Size]) -> Planner {
-  Planner { base: copy base, now, unassigned, wanted, terms: Terms {}, plan: copy base }
+pub fn Planner.new(base: Workbook, wanted: [Size], now: Minute, proposals: Proposals) -> Planner {
+  Planner { base: copy base, now, proposals, wanted, terms: Terms {}, plan: copy base }
 }
 
 // Has the next search stay close to `hint`, which is the base with more of its work booked.
@@ -42,8 +48,9 @@ pub fn Planner.start_from(edit self, take hint: Workbook) { @plan = hint }
 pub fn Planner.attempt(edit self, terms: Terms) -> Bool {
   var draft = copy @base
   for id in terms.movable { draft.release(id, @now, terms.notice) }
-  for id in terms.movable.filter(each => @unassigned.has(each.garment)) {
-    draft.garments[id.garment].steps[id.step].worker = none
+  for id in terms.movable.filter(each => @proposals.makers.has(each.garment)) {
+    edit step = draft.garments[id.garment].steps[id.step]
+    if not step.has_begun(draft.crew, @now) { step.worker = none }
   }
 
   if @is_mending and not bad_bookings(draft, @now).is_empty() { return false }
@@ -63,7 +70,7 @@ pub fn Planner.attempt(edit self, terms: Terms) -> Bool {
 // Tries the gaps in the diary first, and then lets every job move that can.
 pub fn Planner.make_room(edit self, terms: Terms) -> Bool {
   movable = @base.step_ids().filter(id => {
-    @base.can_move(id, @now) and not @base.step(id).sessions.is_empty()
+    (@base.can_move(id, @now) or @proposals.jobs.has(id)) and not @base.step(id).sessions.is_empty()
   })
 
   @attempt(terms) or (movable != terms.movable and @attempt(Terms { ..terms, movable }))
@@ -72,7 +79,9 @@ pub fn Planner.make_room(edit self, terms: Terms) -> Bool {
 // Returns each job that needn't have moved to its own place. The latest go first, since they're the
 // least likely to be in the way, and the rest then have less to search.
 pub fn Planner.put_jobs_back(edit self) {
-  @put_back(@terms.movable.sorted_by(id => -@base.step(id).sessions[0].start))
+  @put_back(
+    @terms.movable.sorted_by(id => (@proposals.jobs.has(id), -@base.step(id).sessions[0].start))
+  )
 }
 
 fn Planner.put_back(edit self, jobs: [StepId]) {
@@ -95,6 +104,18 @@ pub fn Planner.undo_needless_moves(edit self) {
     returning = @terms.movable.remove(needless)
     @plan = @plan_with_unmoved(returning)
   }
+}
+
+// The same, for a plan that several planners have had a hand in since it was `base`.
+pub fn without_needless_moves(
+  base: Workbook,
+  take plan: Workbook,
+  jobs: [StepId],
+  now: Minute,
+) -> Workbook {
+  var planner = Planner { base, now, terms: Terms { movable: jobs }, plan }
+  planner.undo_needless_moves()
+  planner.plan
 }
 
 fn Planner.plan_with_unmoved(self, id: StepId) -> Workbook {

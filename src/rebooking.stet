@@ -1,6 +1,6 @@
 // Gives customers whose plans have changed new fittings and promises.
 import ./offers { Refusal }
-import ./planner
+import ./planner { Proposals }
 import ./times { Minute }
 import ./workbook { Visitor, Workbook }
 
@@ -17,20 +17,30 @@ pub fn plan_changes(book: Workbook, changes: [Visitor], now: Minute, notice: Int
   var plan = planner.replan(book.without_unbegun_work(named, now), now, notice)
   for change in changes {
     for position in change.garments { plan.garments[position] = reopened.garments[position] }
-    unassigned = book.unassigned_garments()
-    if offers.keep_times(book, plan, change, now, notice, unassigned) is some(kept) {
+    proposals = Proposals {
+      makers: book.unassigned_garments(),
+      jobs: plan.step_ids().filter(id => {
+        book.can_move(id, now) and (named.has(id.garment) or plan.step(id) != book.step(id))
+      }),
+    }
+
+    if offers.keep_times(book, plan, change, now, notice, proposals) is some(kept) {
       plan = kept
       continue
     }
 
-    plan = offers.plan_change(plan, change, now, notice, unassigned) catch reason {
+    plan = offers.plan_change(plan, change, now, notice, proposals) catch reason {
       fail Unmet { change, reason }
     }
   }
 
-  // A sitting that's under way was cut at the present, and may well carry on from there.
-  for id in book.step_ids().filter(each => book.step(each) != plan.step(each)) {
-    if book.can_move(id, now) { plan.garments[id.garment].steps[id.step].rejoin(now) }
+  jobs = book.step_ids().filter(id => book.can_move(id, now))
+  plan =
+    planner.without_needless_moves(book, plan, jobs.filter(id => not named.has(id.garment)), now)
+
+  // A sitting that's under way was cut where a plan starts, and may well carry on from there.
+  for id in jobs.filter(each => book.step(each) != plan.step(each)) {
+    for cut in [now, now + notice] { plan.garments[id.garment].steps[id.step].rejoin(cut) }
   }
 
   // One customer's plan can bring forward the work of another who came before.

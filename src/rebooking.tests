@@ -217,3 +217,39 @@ test "a fitting in the next few minutes keeps its time" {
   expect times_of(rebooked(shop, [any_day], "08 14:46", notice: 14))
     == ([during("08 14:50-15:20")], :collect(at("11 12:00")))
 }
+
+// Chan has done an hour of Lau's cape, and is away for the next. It's then eleven o'clock.
+const interrupted = """
+  craftsperson Chan
+    skills coats
+    hours Mon-Sat 09:00-18:00
+    away 2027-01-07 10:00-11:00
+  order Harris
+    garment tie
+      ship 2027-01-20
+      stage sew, 1h, coats
+  order Lau
+    garment cape
+      ship 2027-01-20
+      stage sew, 4h, coats
+        booked Chan, 2027-01-07 09:00-13:00
+
+  """
+
+test "what remains of another's job that lost minutes gives way to a change" {
+  harris = change("Harris", ["07 12:00-12:15"], ["tie"])
+  changes = each([harris][..], [change("Lau", [], ["cape"]), harris][..])
+  expect sessions_in(rebooked(interrupted, changes, "07 11:00"))
+    == ["Chan 07 09:00-10:00 sew", "Chan 07 11:00-12:00 sew", "Chan 07 12:00-15:00 sew"]
+  expect promises(rebooked(interrupted, changes, "07 11:00"))[0] == :collect(at("07 12:00"))
+}
+
+test "a job that has to move anyway makes room, in place of one that needn't" {
+  silva = "order Silva\ngarment scarf\ncollect 2027-01-07 17:00\nstage hem, 1h, coats\nbooked Chan, 2027-01-07 11:00-12:00"
+  shop = interrupted.replace("booked Chan, 2027-01-07 09:00-13:00", "") + silva
+  harris = change("Harris", ["07 13:00-13:15"], ["tie"])
+  changes = each([harris][..], [change("Lau", [], ["cape"]), harris][..])
+  plan = rebooked(shop, changes, "07 11:00")
+  expect promises(plan)[0] == :collect(at("07 13:00"))
+  expect plan.garments[2].steps[0].sessions == [during("07 11:00-12:00")]
+}
