@@ -189,7 +189,10 @@ fn offer(
   before = parse_workbook(file, text)
   order = reading.read_order(order_text, before) catch e { fail mistake_in(order_file, e) }
   visitor = order.visitor(before.book)
-  settled = settle(before.book, clock)
+  settled = planner.replan(before.book, clock.now, clock.notice) catch reason {
+    fail refusal(report.unworkable(before.book, reason))
+  }
+
   unassigned = before.book.unassigned_garments()
   plan = offers.plan_order(settled, order, clock.now, clock.notice, unassigned) catch e {
     fail refusal(report.refusal(visitor, e))
@@ -217,10 +220,10 @@ fn offer_again(file: cli.File, text: Str, change_files: [ChangeFile], clock: Sho
   before = parse_workbook(file, text)
   changes = parse_changes(change_files, before.book)
   plan = rebooking.plan_changes(before.book, changes, clock.now, clock.notice) catch e {
-    fail refusal(match e {
-      planner.Unworkable(reason) => report.unworkable(before.book, reason)
-      rebooking.Unmet(unmet) => report.refusal(unmet.change, unmet.reason)
-    })
+    fail match e {
+      planner.Unworkable(reason) => whom_to_ring(before.book, changes, reason, clock.now)
+      rebooking.Unmet(unmet) => refusal(report.refusal(unmet.change, unmet.reason))
+    }
   }
 
   Revision {
@@ -277,17 +280,24 @@ fn replan(file: cli.File, text: Str, clock: ShopTime) -> Revision {
   }
 
   before = parse_workbook(file, text)
-  plan = settle(before.book, clock)
+  plan = planner.replan(before.book, clock.now, clock.notice) catch reason {
+    fail whom_to_ring(before.book, [], reason, clock.now)
+  }
+
   Revision {
     report: report.moves(before.book, plan),
     text: writing.revise(text, before, none, plan, clock.now),
   }
 }
 
-fn settle(book: Workbook, clock: ShopTime) -> Workbook {
-  planner.replan(book, clock.now, clock.notice) catch reason {
-    fail refusal(report.unworkable(book, reason))
-  }
+fn whom_to_ring(
+  book: Workbook,
+  changes: [Visitor],
+  reason: planner.Unworkable,
+  now: Minute,
+) -> Failure {
+  customers = rebooking.who_gives_way(book, changes, reason, now)
+  refusal(report.unworkable(book, reason) + report.calls(customers))
 }
 
 // Saves a revision, and returns its report. Other runs wait, so two can't book the same free time.

@@ -290,6 +290,7 @@ test "replan saves its moves, and leaves a workbook that it can't mend" with sce
     too_long = small_shop.replace("2h, coats", "20h, coats")
     write_file("shop", too_long)
     stderr = "fittings: nobody who may do it has time for Harris, tweed jacket: alterations 1\n"
+      + "Rebook: Harris\n"
     expect run_command("replan shop {thursday}") == CommandResult { exit_code: 1, stderr }
     expect read_file("shop") == too_long
     expect run_command("replan lost {thursday}").exit_code == 2 and read_file("lost") is none
@@ -395,7 +396,8 @@ test "a begun step isn't handed over, even to keep a promise" with scenarios {
     name = each("tweed jacket", "cape")
     text = ill.replace("tweed jacket", name)
     write_file("shop", text)
-    stderr = "fittings: nobody who may do it has time for Mr Harris, {name}: baste\n"
+    stderr =
+      "fittings: nobody who may do it has time for Mr Harris, {name}: baste\nRebook: Mr Harris\n"
     expect run_command("replan shop {one_oclock}") == CommandResult { exit_code: 1, stderr }
     expect read_file("shop") == text
   })
@@ -652,6 +654,34 @@ test "rebooking one customer mends a sick day, and lists only the others' moves"
   })
 }
 
+test "a refusal for want of time says whom to ring, and spares those who come first"
+    with scenarios {
+  with_shop(() => {
+    write_file("shop", with_away(busy_chan, "Chan", "2027-01-07"))
+    stderr =
+      "fittings: no way was found to keep all of the promises that are already in the workbook\n"
+    expect run_command("replan shop {thursday}")
+      == CommandResult { exit_code: 1, stderr: "{stderr}Rebook: Ms Silva\n" }
+
+    write_file("order", "{small_order}stage sew, 1h, coats")
+    expect run_command("quote shop order {thursday}") == CommandResult { exit_code: 1, stderr }
+  })
+}
+
+test "a refusal over a lost fitting says whom to ring" with scenarios {
+  with_shop(() => {
+    write_file("shop", with_away(busy_chan, "Wong", "2027-01-08 13:20-19:00"))
+    stderr = """
+      fittings: the workbook has 1 problem
+        Ms Silva, navy jacket: fitting 1 is booked while its craftsperson is away
+      Rebook: Ms Silva
+
+      """
+    now = each(thursday, "--now '2027-01-08 14:00'")
+    expect run_command("replan shop {now}") == CommandResult { exit_code: 1, stderr }
+  })
+}
+
 // Chan is ill for two days, and both customers have agreed to come later.
 fn with_two_changes(scene: fn()) {
   with_shop(() => {
@@ -707,6 +737,16 @@ test "several customers are rebooked together" with scenarios {
 
       """
     expect run_command("rebook shop harris silva {thursday}") == CommandResult { stdout }
+  })
+}
+
+test "a rebooking says who else has to give way" with scenarios {
+  with_two_changes(() => {
+    expect run_command("replan shop {thursday}").stderr
+      .ends_with("baste\nRebook: Mr Harris\nRebook: Ms Silva\n")
+    stderr = "fittings: nobody who may do it has time for Mr Harris, tweed jacket: baste\nRebook: Mr Harris\n"
+    expect run_command("{each("requote", "rebook")} shop silva {thursday}")
+      == CommandResult { exit_code: 1, stderr }
   })
 }
 

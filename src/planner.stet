@@ -129,6 +129,27 @@ fn Planner.plan_with_unmoved(self, id: StepId) -> Workbook {
 pub fn replan(book: Workbook, now: Minute, notice: Int = 0) -> Workbook {
   if rules.faults(book, now).is_empty() { return book }
 
+  var planner = mend(book, now, notice)
+  planner.put_jobs_back()
+  planner.undo_needless_moves()
+
+  // A sitting that's under way was cut where the plan starts, and may well carry on from there.
+  var plan = copy planner.plan
+  for id in planner.terms.movable {
+    plan.garments[id.garment].steps[id.step].rejoin(now + planner.terms.notice)
+  }
+
+  plan
+}
+
+// Whether `replan` finds a way to keep every promise and fitting.
+pub fn is_workable(book: Workbook, now: Minute) -> Bool {
+  _ = mend(book, now, notice: 0) catch _ { return false }
+  true
+}
+
+// Finds a plan with no faults, however many jobs that moves.
+fn mend(book: Workbook, now: Minute, notice: Int) -> Planner {
   movable = bad_bookings(book, now).map(fault => fault.id).filter(id => book.can_move(id, now))
   var cleared = copy book
   for id in movable { cleared.release(id, now) }
@@ -140,16 +161,7 @@ pub fn replan(book: Workbook, now: Minute, notice: Int = 0) -> Workbook {
   is_mended = planner.make_room(Terms { movable, notice })
     or (notice > 0 and planner.make_room(Terms { movable }))
   if not is_mended { fail why_unworkable(cleared, now) }
-  planner.put_jobs_back()
-  planner.undo_needless_moves()
-
-  // A sitting that's under way was cut where the plan starts, and may well carry on from there.
-  var plan = copy planner.plan
-  for id in planner.terms.movable {
-    plan.garments[id.garment].steps[id.step].rejoin(now + planner.terms.notice)
-  }
-
-  plan
+  planner
 }
 
 // The faults that booking more time wouldn't mend.

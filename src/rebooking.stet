@@ -1,8 +1,10 @@
-// Gives customers whose plans have changed new fittings and promises.
+// Gives customers whose plans have changed new fittings and promises, and says whose have to
+// change.
 import ./offers { Refusal }
-import ./planner { Proposals }
+import ./planner { Proposals, Unworkable }
+import ./rules
 import ./times { Minute }
-import ./workbook { Visitor, Workbook }
+import ./workbook { StepId, Visitor, Workbook }
 
 // A change that no plan was found for.
 pub data Unmet { change: Visitor, reason: Refusal }
@@ -50,4 +52,54 @@ pub fn plan_changes(book: Workbook, changes: [Visitor], now: Minute, notice: Int
   }
 
   plan
+}
+
+// The customers who have to be rebooked as well as `changes`, in the workbook's order. There are
+// none unless the refusal is for want of time, or over a lost fitting.
+pub fn who_gives_way(
+  book: Workbook,
+  changes: [Visitor],
+  reason: Unworkable,
+  now: Minute,
+) -> List<Text> {
+  if reason is :faults(found) and not found.any(fault => is_lost_fitting(book, fault.id, now)) {
+    return []
+  }
+
+  var shop = book.without_unbegun_work(changes.flat_map(change => change.garments), now)
+  var customers = List<Text>()
+  for garment in shop.garments { customers.push_unique(garment.customer) }
+
+  // A fault that's left when everyone gives way needs an edit by hand, so it counts against nobody.
+  for fault in rules.faults(without_customers(shop, Set.of(customers), now), now) {
+    shop.garments[fault.id.garment].steps.clear()
+  }
+
+  var giving_way = Set.of(customers)
+  spare(edit giving_way, customers, shop, now)
+  customers.filter(customer => giving_way.has(customer))
+}
+
+fn is_lost_fitting(book: Workbook, id: StepId, now: Minute) -> Bool {
+  book.step(id).is_fitting_to_come(book.crew, now) and book.step(id).has_lost_minutes(book.crew)
+}
+
+// Spares each of the customers in turn, if their work can be done along with that of those who are
+// spared already. Trying many at once saves a search for each.
+fn spare(edit giving_way: Set<Text>, customers: [Text], shop: Workbook, now: Minute) {
+  others = giving_way.difference(Set.of(customers))
+  if planner.is_workable(without_customers(shop, others, now), now) {
+    giving_way = others
+  } else if customers.size > 1 {
+    spare(edit giving_way, customers[..customers.size / 2], shop, now)
+    spare(edit giving_way, customers[customers.size / 2..], shop, now)
+  }
+}
+
+fn without_customers(book: Workbook, customers: Set<Text>, now: Minute) -> Workbook {
+  positions = List.filled_by(book.garments.size, index => Size(index))
+  book.without_unbegun_work(
+    positions.filter(each => customers.has(book.garments[each].customer)),
+    now,
+  )
 }

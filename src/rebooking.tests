@@ -253,3 +253,47 @@ test "a job that has to move anyway makes room, in place of one that needn't" {
   expect promises(plan)[0] == :collect(at("07 13:00"))
   expect plan.garments[2].steps[0].sessions == [during("07 11:00-12:00")]
 }
+
+fn to_ring(text: Str, now: Str = "07 09:00") -> List<Text> {
+  book = reading.read_workbook(text).book
+  _ = planner.replan(book, at(now)) catch reason { return who_gives_way(book, [], reason, at(now)) }
+  panic("the workbook can be replanned")
+}
+
+// Ho has four hours for these orders, each of which is a customer and some hours of sewing.
+fn morning_of(orders: [(Str, Int)]) -> Text {
+  var text = "craftsperson Ho\nskills silk\nhours Thu 09:00-13:00\n"
+  for index, order in orders {
+    text.add("order {order.0}\ngarment tie {index}\nship 2027-01-07\nstage sew, {order.1}h, silk\n")
+  }
+
+  text
+}
+
+test "a customer gives way only to the unlisted ones above them" {
+  expect to_ring(morning_of([("A", 3), ("B", 2), ("C", 2), ("D", 1)])) == ["B", "C"]
+  expect to_ring(morning_of([("E", 5), ("D", 2), ("C", 3), ("B", 2), ("A", 1)])) == ["E", "C", "A"]
+}
+
+test "a customer is spared or listed with all of their garments, in the place of their first" {
+  expect to_ring(morning_of([("A", 1), ("B", 2), ("a", 2)])) == ["B"]
+  expect to_ring(morning_of([("A", 1), ("B", 4), ("A", 4)])) == ["A"]
+}
+
+test "begun work stays even if its customer comes later, but what remains of a lost job doesn't" {
+  shop = morning_of([("A", 2), ("B", 3)]) + "booked Ho, 2027-01-07 09:00-12:00"
+  expect to_ring(shop, "07 09:30") == ["A"]
+  expect to_ring(with_away(shop, "Ho", "2027-01-07 11:00-11:30"), "07 09:30") == ["B"]
+}
+
+test "nobody is listed for what only an edit by hand can mend, or a fitting that has no time" {
+  expect to_ring(
+    with_away(small_shop, "Wong", "2027-01-08 15:{each("00", "20")}-15:30"),
+    "08 16:00",
+  ) == []
+  expect to_ring(small_shop.replace("booked Wong, 2027-01-08 15:00-15:30", "")) == []
+
+  uncut = with_away(two_customers, "Wong", "2027-01-07")
+  expect to_ring(uncut, "07 11:00") == []
+  expect to_ring(with_away(uncut, "Wong", "2027-01-09"), "07 11:00") == ["Silva"]
+}

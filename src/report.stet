@@ -175,6 +175,11 @@ pub fn unworkable(book: Workbook, reason: Unworkable) -> Text {
   }
 }
 
+// The lines that end a refusal, for the customers to ring.
+pub fn calls(customers: [Text]) -> Text {
+  customers.map(customer => "\nRebook: {customer}").join("")
+}
+
 // Each rebooked customer's part, and then the moves of the garments that weren't named.
 pub fn rebooking(before: Workbook, plan: Workbook, changes: [Visitor], now: Minute) -> Text {
   claim every change in changes { result.contains(offer(plan, change, now)) }
