@@ -6,9 +6,10 @@ import ./helpers { at, random_order, small_shop }
 import ./offers
 import ./planner
 import ./reading
+import ./rebooking
 import ./rules
-import ./times { Minute }
-import ./workbook { PersonId, Session, StepId, Workbook }
+import ./times { Minute, Span }
+import ./workbook { PersonId, Session, StepId, Visitor, Workbook }
 import ./writing
 
 type Edit =
@@ -157,4 +158,142 @@ test "every kind of edit can be mended" {
   var rng = random.new(1), mended = Set<Edit>()
   for _ in 0..30 { mended.add_all(run_shop(edit rng)) }
   expect mended == Set.of(Edit.all)
+}
+
+// New times for some of a customer's garments. Their departure may have passed.
+fn random_change(book: Workbook, customer: Str, edit rng: Rng) -> Visitor {
+  var text = "order {customer}\ndeparts 2027-01-13 06:00\n"
+  if rng.chance(0.1) {
+    text = text.replace("01-13", "01-06")
+  } else {
+    for _ in 0..rng.between(1, 8) {
+      hour = rng.between(8, 14)
+      date = "2027-01-{rng.between(7, 12).zero_pad(2)}"
+      text.add("available {date} {hour}:{rng.between(10, 59)}-{hour + rng.between(1, 9)}:07\n")
+    }
+  }
+
+  var names = book.garments.filter(each => each.customer == customer).map(each => "{each.name}")
+  rng.shuffle(edit names)
+  for name in names[..rng.between(1, names.size)] { text.add("garment {name}\n") }
+  reading.read_change(text, book)
+}
+
+// A change for all of the customer's garments, which lets them come at any time.
+fn open_change(book: Workbook, customer: Str) -> Visitor {
+  positions = List.filled_by(book.garments.size, index => Size(index))
+  Visitor {
+    customer,
+    departure: at("31 00:00"),
+    visits: [Span { start: at("01 00:00"), end: at("30 00:00") }],
+    garments: positions.filter(each => book.garments[each].customer == customer),
+  }
+}
+
+fn other_lines(text: Str) -> List<Text> {
+  text.lines().map(line => "{line}").filter(line => {
+    not line.is_blank() and not ["booked", "collect", "ship"].has(line.trim().cut(' ').0)
+  })
+}
+
+type Ending = saved | unmet | others_to_ring | for_the_tailor
+
+// Saves the changes in `text`, if they can be made.
+fn rebook(edit text: Text, changes: [Visitor], now: Minute, notice: Int) -> Ending {
+  file = reading.read_workbook(text)
+  plan = rebooking.plan_changes(file.book, changes, now, notice) catch e {
+    planner.Unworkable(reason) = e else return :unmet
+    expect not rules.faults(file.book, now).is_empty()
+    listed = rebooking.who_gives_way(file.book, changes, reason, now)
+    if reason is :faults(_) { return :for_the_tailor }
+
+    // It's enough to ring those who are listed.
+    expect not listed.is_empty()
+    aside =
+      (changes + listed.map(name => open_change(file.book, name))).flat_map(each => each.garments)
+    _ = planner.replan(file.book.without_unbegun_work(aside, now), now, notice)
+    return :others_to_ring
+  }
+
+  expect history(plan, now) == history(file.book, now)
+  expect needless_moves(file.book, plan, now)
+    .all(id => changes.any(change => change.garments.has(id.garment)))
+  saved = writing.rebook(text, file, changes, plan, now)
+  expect other_lines(saved) == other_lines(text)
+  text = saved
+  :saved
+}
+
+// A customer who can still come at all of their times keeps them, and nobody else is disturbed.
+fn check_that_times_stay(book: Workbook, customer: Str, now: Minute, notice: Int) {
+  change = open_change(book, customer)
+  promise = book.garments[change.garments[0]].promise
+  if promise is :ship(_) or promise.deadline() < now { return }
+  if not book.garments_at(change.garments).all(garment => garment.promise == promise) { return }
+  if not rules.faults(book, now).is_empty() { return }
+  if not rules.unstaffed_collections(book, now).is_empty() { return }
+
+  plan = rebooking.plan_changes(book, [change], now, notice)
+  expect plan.garments.map(each => each.promise) == book.garments.map(each => each.promise)
+  for id in book.step_ids() {
+    if book.step(id).kind == :fitting or (notice == 0 and not change.garments.has(id.garment)) {
+      expect plan.step(id) == book.step(id)
+    }
+  }
+}
+
+// Takes three orders, and then rebooks customers between edits. Returns how the rebookings ended.
+fn run_rebookings(edit rng: Rng) -> Set<Ending> {
+  var text = copy small_shop, now = at("06 16:00"), endings = Set<Ending>()
+  for customer in 0..3 {
+    text = booked(text, random_order(customer, edit rng), now, 0) else text
+  }
+
+  for _ in 0..5 {
+    now += rng.below(1500)
+    notice = if rng.chance(0.5) { 0 } else { rng.below(15) }
+    var draft = copy text
+    for _ in 0..rng.below(3) {
+      draft = edited(
+        draft,
+        if rng.chance(0.5) { :fall_ill } else { Edit.all[rng.below(Edit.all.size)] },
+        edit rng,
+      )
+    }
+
+    book = reading.read_workbook(draft).book catch _ { continue }
+    var customers = Set.of(book.garments.map(garment => "{garment.customer}")).keys()
+    rng.shuffle(edit customers)
+    check_that_times_stay(book, customers[0], now, notice)
+
+    var changes = List<Visitor>()
+    for customer in customers[..rng.between(1, customers.size)] {
+      changes.push(
+        if rng.chance(0.3) {
+          open_change(book, customer)
+        } else {
+          random_change(book, customer, edit rng)
+        }
+      )
+    }
+
+    ending = rebook(edit draft, changes, now, notice)
+    if ending == :saved { text = draft }
+    endings.add(ending)
+  }
+
+  endings
+}
+
+test "whatever the tailor edits, a rebooking keeps the rules or is refused" (seed: u16) {
+  set_time_limit(120s)
+  var rng = random.new(seed)
+  _ = run_rebookings(edit rng)
+}
+
+test "the generated rebookings end in every way" {
+  set_time_limit(120s)
+  var rng = random.new(1), endings = Set<Ending>()
+  for _ in 0..30 { endings.add_all(run_rebookings(edit rng)) }
+  expect endings == Set.of(Ending.all)
 }

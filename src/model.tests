@@ -3,7 +3,9 @@
 import random { Rng }
 import ./helpers { at, random_order, small_shop }
 import ./offers
+import ./planner
 import ./reading
+import ./rebooking
 import ./writing
 
 const slots = 8
@@ -24,6 +26,7 @@ data Shop {
   visits: List<Int>,
   now: Int,
   pieces: List<Piece>,
+  away: List<Spot> = [],
 }
 
 fn Piece.skill_at(self, hour: Int) -> Int { @skills[max(hour - @stage_slots + 1, 0)] }
@@ -33,7 +36,7 @@ fn Shop.allows(self, piece: Piece, own: [Spot], spot: Spot) -> Bool {
   hour = own.size
   has_skills = @skills[spot.person].has(piece.skill_at(hour))
     and (hour > 0 or not piece.is_jacket or @skills[spot.person].has(piece.skills[2]))
-  if not has_skills or spot.slot > (piece.last_slot else slots) { return false }
+  if not has_skills or @away.has(spot) or spot.slot > (piece.last_slot else slots) { return false }
   if hour == 0 { return true }
   is_same_person = hour < piece.stage_slots or (piece.is_jacket and hour > piece.stage_slots)
   own[hour - 1].slot < spot.slot and (not is_same_person or spot.person == own[0].person)
@@ -106,7 +109,7 @@ fn random_piece(edit rng: Rng) -> Piece {
   }
 }
 
-fn random_shop(edit rng: Rng) -> Shop {
+fn random_shop(edit rng: Rng, customers: Int = 2) -> Shop {
   var shop = Shop {
     skills: [[0, 1], if rng.chance(0.5) { [0, 1] } else { [0] }],
     visits: List.filled_by(rng.between(2, 5), _ => rng.between(1, slots - 1)),
@@ -114,7 +117,7 @@ fn random_shop(edit rng: Rng) -> Shop {
     pieces: [],
   }
 
-  for _ in 0..2 {
+  for _ in 0..customers {
     var piece = random_piece(edit rng)
     for spot in all_spots() {
       is_free = not shop.pieces.any(other => other.booked.has(spot))
@@ -154,6 +157,9 @@ fn Shop.texts(self) -> (Text, Text) {
   for person, skills in @skills {
     book.add("craftsperson {person}\nhours Thu-Fri 09:00-13:00\n")
     for skill in skills { book.add("skills {skill}\n") }
+    for spot in @away.filter(each => each.person == person) {
+      book.add("away {hour_text(spot.slot)}\n")
+    }
   }
 
   for slot in @visits { order.add("available {hour_text(slot)}\n") }
@@ -193,6 +199,70 @@ test "the offer is the best possible, and moves jobs only if that's needed for i
 
   // The shops were varied enough for a refusal, and for each offer both with moves and without.
   expect outcomes.size == 9
+}
+
+test "a rebooking of garments that haven't begun is the best possible too" {
+  set_time_limit(120s)
+  var rng = random.new(2028), outcomes = Set<List<Bool>?>()
+  for _ in 0..150 {
+    shop = random_shop(edit rng)
+    (others, order_text) = shop.texts()
+    (stay, some(garments)) = order_text.cut_text("garment") else panic("an order has garments")
+    promised = "garment{garments}".replace("stage", "ship 2027-01-01\nstage")
+    text = "order Visitor\n{promised}{others}"
+    file = reading.read_workbook(text)
+    names = file.book.garments[..2].map(garment => "garment {garment.name}\n")
+    change = reading.read_change(stay + names.join(""), file.book)
+    now = at("07 {9 + shop.now}:00")
+    best = best_offer(shop, may_move: true)
+    outcomes.add(best)
+
+    plan = rebooking.plan_changes(file.book, [change], now) catch _ {
+      expect best is none
+      continue
+    }
+
+    expect best == plan.garments[..2].map(garment => garment.promise is :collect(_))
+    expect (best_offer(shop, may_move: false) != best)
+      == (plan.garments[2..] != file.book.garments[2..])
+    _ = writing.rebook(text, file, [change], plan, now)  // This panics if the plan breaks a rule.
+  }
+
+  expect outcomes.size == 5
+}
+
+// Each customer is listed if no timetable has room for them and the unlisted ones above them.
+fn must_give_way(shop: Shop) -> List<Text> {
+  var spared = Shop { ..shop, pieces: [] }, listed = List<Text>()
+  for number, piece in shop.pieces {
+    spared.pieces.push(piece)
+    if spared.can_finish([[]], may_move: true) { continue }
+    _ = spared.pieces.pop()
+    listed.push("{number}")
+  }
+
+  listed
+}
+
+test "after an absence, the customers to ring are just those that no timetable can spare" {
+  set_time_limit(120s)
+  var rng = random.new(2029), answers = Set<List<Text>>()
+  for _ in 0..200 {
+    var shop = Shop { ..random_shop(edit rng, customers: 4), now: 0 }
+    shop.pieces.retain(piece => not piece.booked.is_empty())
+    shop.away = all_spots().filter(_ => rng.chance(0.15))
+    book = reading.read_workbook(shop.texts().0).book
+    var listed = List<Text>()
+    _ = planner.replan(book, at("07 09:00")) catch reason {
+      listed = rebooking.who_gives_way(book, [], reason, at("07 09:00"))
+      expect not listed.is_empty()
+    }
+
+    expect listed == must_give_way(shop)
+    answers.add(listed)
+  }
+
+  expect answers.size == 11  // The shops were varied enough for many different lists.
 }
 
 // Unlike the model's, these orders have odd lengths and two fittings, and arrive as time passes.
