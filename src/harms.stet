@@ -1,7 +1,7 @@
 // What must never happen to a customer, worded from their side and not from the rules. Each is
 // proved from the guarantees, so it fails if one of those is loosened.
-import ./guarantees { holds, honors, is_away, is_sound }
-import ./workbook { Step, Workbook }
+import ./guarantees { holds, honors, is_away, is_fair_rebooking, is_sound }
+import ./workbook { Step, Visitor, Workbook }
 
 spec fn is_booked_at(step: Step, minute: Int) -> Bool {
   any span in step.sessions { span.start <= minute < span.end }
@@ -65,4 +65,67 @@ pub proof fn nobody_sews_while_away(book: Workbook, now: Int, garment: Size, pos
       }
     }
   }
+}
+
+// A customer who has asked for no change comes and collects just when they were told to.
+pub proof fn nobody_else_is_let_down(
+  changes: [Visitor],
+  before: Workbook,
+  after: Workbook,
+  now: Int,
+  garment: Size,
+) {
+  require is_fair_rebooking(changes, before, after, now), garment < before.garments.size
+  require every change in changes { change.customer != before.garments[garment].customer }
+
+  claim after.garments[garment].promise == before.garments[garment].promise
+  claim every position, step in before.garments[garment].steps {
+    if step.kind == :fitting { after.garments[garment].steps[position] == step }
+  }
+}
+
+// A rebooked customer isn't expected for a fitting that was still to come, or for their collection,
+// at a time that has passed or once their plane has left.
+pub proof fn no_flight_is_missed(
+  changes: [Visitor],
+  before: Workbook,
+  after: Workbook,
+  now: Int,
+  change: Visitor,
+  garment: Size,
+  position: Size,
+) {
+  require is_fair_rebooking(changes, before, after, now)
+  require changes.has(change), change.garments.has(garment), garment < before.garments.size
+  require position < before.garments[garment].steps.size
+
+  spec was = before.garments[garment].steps[position]
+  claim if after.garments[garment].promise is :collect(at) { now <= at < change.departure }
+  claim if was.kind == :fitting and not guarantees.is_begun(before.crew, was, now) {
+    after.garments[garment].steps[position].sessions is [visit]
+      and now <= visit.start
+      and visit.end < change.departure
+  }
+}
+
+// Nor does a rebooking rewrite the past, whichever garments it names.
+pub proof fn no_work_is_lost_by_rebooking(
+  changes: [Visitor],
+  before: Workbook,
+  after: Workbook,
+  now: Int,
+  garment: Size,
+  position: Size,
+  minute: Int,
+) {
+  require is_fair_rebooking(changes, before, after, now), minute < now
+  require garment < before.garments.size and position < before.garments[garment].steps.size
+
+  spec was = before.garments[garment].steps[position]
+  spec step = after.garments[garment].steps[position]
+  claim if is_booked_at(step, minute) { is_booked_at(was, minute) }
+  claim is_attended(after, step, minute) == is_attended(before, was, minute)
+  claim if is_attended(before, was, minute) { step.worker == was.worker }
+
+  prove is_booked_at(step, minute) == holds(step.sessions, minute)
 }

@@ -183,6 +183,7 @@ pub fn calls(customers: [Text]) -> Text {
 // Each rebooked customer's part, and then the moves of the garments that weren't named.
 pub fn rebooking(before: Workbook, plan: Workbook, changes: [Visitor], now: Minute) -> Text {
   claim every change in changes { result.contains(offer(plan, change, now)) }
+  claim result.contains(moves(before, plan, changes))
 
   var text = ""
   for index, change in changes {

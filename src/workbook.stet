@@ -80,6 +80,9 @@ pub fn Promise.deadline(self) -> Minute {
 
 // The order's garments will come after those that are in `book`.
 pub fn Order.visitor(self, book: Workbook) -> Visitor {
+  claim result.garments.size == @garments.size
+  claim every index, position in result.garments { position == book.garments.size + index }
+
   Visitor {
     customer: @customer,
     departure: @departure,
@@ -89,6 +92,9 @@ pub fn Order.visitor(self, book: Workbook) -> Visitor {
 }
 
 pub fn Workbook.garments_at(self, positions: [Size]) -> List<Garment> {
+  claim result.size == positions.size
+  claim every index, position in positions { @garments.get(position) == result[index] }
+
   positions.map(position => @garments[position])
 }
 
