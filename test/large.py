@@ -1,6 +1,7 @@
 #!/usr/bin/env python3
-"""Books two suits into a shop of 12 people who have no free minute for a month."""
+"""Books and rebooks two suits in a shop of 12 people who have no free minute for a month."""
 import os
+import re
 import subprocess
 
 GARMENTS = 400
@@ -10,9 +11,11 @@ PATTERNS = {
 }
 
 
-def run(*arguments):
+def run(*arguments, exit_code=0):
     command = [os.environ["PROGRAM"], *arguments, "--now", "2027-01-07 09:00"]
-    return subprocess.run(command, check=True, stdout=subprocess.PIPE, text=True).stdout
+    done = subprocess.run(command, capture_output=True, text=True)
+    assert done.returncode == exit_code, done.stderr
+    return done.stdout if exit_code == 0 else done.stderr
 
 
 def write(name, lines):
@@ -43,3 +46,17 @@ report = run("book", "workbook", "order")
 assert "Everything can be collected" in report, report
 assert 0 < report.count(" was ") <= 30, report
 run("check", "workbook")
+
+# The flight is put back, and then the cutter who holds the first fitting falls ill.
+change = ["order Visitor", "departs 2027-01-13 23:00"]
+change += [f"available 2027-01-{day} 16:00-19:00" for day in (11, 12, 13)]
+write("change", change + [line for line in order if line.startswith("garment")])
+report = run("rebook", "workbook", "change")
+assert "Everything can be collected" in report, report
+run("check", "workbook")
+
+day, fitter = re.search(r"(2027-\S+) .*fitting 1 +with (.*)", report).groups()
+with open("workbook") as file:
+    write("workbook", [file.read().replace(f"person {fitter}", f"person {fitter}\naway {day}")])
+refusal = run("replan", "workbook", exit_code=1)
+assert re.findall("Rebook: (.*)", refusal) == ["Visitor"], refusal

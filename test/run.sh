@@ -30,6 +30,16 @@ expect_text out 'Everything can be collected before the flight.'
 expect_text workbook.txt 'order Mr Okafor'
 expect_exit 0 "$PROGRAM" check workbook.txt --now "$now"
 
+# The README's changed flight, and its sick day.
+cp "$(dirname "$0")"/../examples/workbook.txt .
+expect_exit 0 "$PROGRAM" requote workbook.txt change.txt --now "$now"
+expect_text out 'tweed jacket  collect  Sat 2027-01-09 09:00'
+awk '{ print } /^craftsperson Chan/ { print "away 2027-01-07" }' workbook.txt > ill.txt
+expect_exit 1 "$PROGRAM" replan ill.txt --now "$now"
+expect_text err 'Rebook: Mr Harris'
+expect_exit 0 "$PROGRAM" rebook ill.txt later-fitting.txt --now "$now"
+expect_text out 'Fri 2027-01-08  18:00-18:20  tweed jacket: fitting 1'
+
 # Runs the program with its output going to a full disk.
 unable_to_print() {
   "$PROGRAM" "$@" --now "$now" > /dev/full
