@@ -1,16 +1,16 @@
 # Notes
 
 ## Open questions
-- **Should a change be refused if it leaves out a garment whose fitting or collection it rules out?**
-  It isn't. That garment keeps its times, even if they're after the new departure.
-- **Whom should `replan` list while some garment still needs an edit by hand?** No rebooking can mend
-  that garment, so it's left out of the reckoning, and the list may differ after the edit.
+- **Should a change be refused if it leaves out a garment whose fitting or collection it rules
+  out?** It isn't. That garment keeps its times, even if they're after the new departure.
+- **Whom should `replan` list while some garment still needs an edit by hand?** No rebooking can
+  mend that garment, so it's left out of the reckoning, and the list may differ after the edit.
 
 ## Rules that must always hold
 1. A new order never breaks an existing promise: the promise stays as it was, and all of the
    garment's work is booked to end by then.
-2. A confirmed fitting never moves, unless it's unbegun and a rebooking names its garment. Nor does a
-   step that has begun, except for what remains of a job that lost minutes. Nothing is booked or
+2. A confirmed fitting never moves, unless it's unbegun and a rebooking names its garment. Nor does
+   a step that has begun, except for what remains of a job that lost minutes. Nothing is booked or
    moved into the past.
 3. Every garment reaches the required stage before its fitting, with its full alteration minutes
    reserved afterward.
@@ -30,8 +30,8 @@
     and it's saved whole or not at all.
 15. A rebooked customer is asked to come only at their new times, before their new departure, and
     finds each garment ready for its fitting, with its full alteration minutes reserved afterward.
-16. A rebooking forgets no minute that was worked, books nothing in the past, and never takes a begun
-    jacket from its maker.
+16. A rebooking forgets no minute that was worked, books nothing in the past, and never takes a
+    begun jacket from its maker.
 
 ## Other rules
 - A jacket's maker does every stage and alteration, unless the tailor marks one `anyone`. Any fitter
@@ -64,16 +64,16 @@
 - A step that's short of booked minutes gets the rest after its last sitting. If it lost minutes,
   all that remains of it is booked afresh, so its later sittings may move too. A new order doesn't
   then move a begun one again, but a rebooking may.
-- A rebooking sets the named garments' unbegun work aside, does what `replan` would for the rest, and
-  then plans each customer like a new order. A later one may move an earlier one's jobs, but not
+- A rebooking sets the named garments' unbegun work aside, does what `replan` would for the rest,
+  and then plans each customer like a new order. A later one may move an earlier one's jobs, but not
   their new fittings or promises.
 - A rebooked customer's times stay all together or not at all, so a fitting with no time means that
   all are chosen afresh. A fitting that keeps its time may get another fitter.
 - A fitting that's under way stays, whatever the change says, and isn't listed as still to come.
 - A change that names no garment, or one garment twice, is bad input.
-- For the `Rebook:` lines, an unbegun fitting that loses any minute is wholly lost, since it can't be
-  split. A customer's place is that of their first garment. `quote` and `book` give no such lines.
-- A closed pipe ends any command silently with 141, even one that has saved.
+- For the `Rebook:` lines, an unbegun fitting that loses any minute is wholly lost, since it can't
+  be split. A customer's place is that of their first garment. `quote` and `book` give no such
+  lines.
 - A `replan` that moves nothing still counts as having saved the workbook.
 - Names and skills are compared without regard to case.
 - All times are on the shop's wall clock, and no shift or visit crosses midnight.

@@ -32,19 +32,22 @@ The customer in examples/order.txt can come on Thursday too. One job moves, and 
 |-|-|
 | `quote WORKBOOK ORDER` | Says what can be promised, and changes nothing. |
 | `book WORKBOOK ORDER` | Saves that plan in the workbook. If anything is shipped, it needs `--ship`. |
+| `requote WORKBOOK CHANGE...` | Says what can be promised when plans change, and saves nothing. |
+| `rebook WORKBOOK CHANGE...` | Saves that plan. If a named garment is shipped, it needs `--ship`. |
 | `diary WORKBOOK` | Lists each craftsperson's bookings. |
 | `check WORKBOOK` | Lists what's wrong with a workbook, as after an edit by hand. |
 | `replan WORKBOOK` | Books work that has no time, or a time that can't stand, as when someone is ill. |
 
 Without `--now`, planning starts at the next quarter hour by the local clock, or sooner if an
 existing promise depends on it. The exit code is 1 for a refusal or a workbook with problems, 2 for
-bad input, and 3 if the workbook couldn't be updated or the output was lost. If `book` or `replan`
-loses only its output, the message says "the workbook was saved". A pipe whose reader has gone ends
-any command silently, with 141, and by then those two have saved.
+bad input, and 3 if the workbook couldn't be updated or the output was lost. If `book`, `rebook` or
+`replan` loses only its output, the message says "the workbook was saved". A pipe whose reader has
+gone ends any command silently, with 141, and by then those three have saved.
 
 ## The workbook
 It's a text file that you edit. Indentation is optional, and a line that begins with `#` is a
-comment. Saving adds the new order and changes `booked` lines, and leaves the other lines alone.
+comment. Saving adds the new order, changes `booked` lines and a rebooked garment's promise, and
+leaves the other lines alone.
 
     craftsperson Wong
       skills cutting, fitting
@@ -98,10 +101,11 @@ even if the garment has long been collected. Put the workbook right, and run it 
   - If the step was finished after all, write `done NAME` under it. If that isn't who was booked,
     delete its `booked` lines too. If the `away` line is wrong, correct that instead.
   - If it wasn't, delete the `booked`, `begun` and `done` lines of the later steps that didn't
-    really happen. A fitting among them needs a new `booked` line, agreed with the customer.
+    really happen. If a fitting is among them, `rebook` its customer.
 - **A fitting lost minutes.** If it was held, mark it `done` in the same way. Otherwise change its
-  `booked` line to another fitter, or to a time that the customer agrees to.
-- **The promises can't be kept.** Add hours, or agree a later fitting or promise and write that in.
+  `booked` line to another fitter, or `rebook` its customer. If it had begun, first delete its
+  `booked` line and any `begun` line.
+- **The promises can't be kept.** Add hours, or `rebook` the customers that the message lists.
 
 ## An order
 
@@ -116,11 +120,68 @@ even if the garment has long been collected. Put the workbook right, and run it 
 A garment with no steps takes those of the pattern that its name ends with. List the most wanted
 garments first, since they get the first chance to be collected.
 
+## When plans change
+A change is an order file with the customer's new times. Its `garment` lines name garments that they
+already have, most wanted first, with nothing under them. Those garments get new promises, and their
+unbegun fittings and jobs are booked afresh, as a new order's would be. What has begun stays. If
+they were all to be collected together, and that time and their fittings still suit and can be kept,
+those times stay. A garment that isn't named keeps its promise and its fittings.
+
+**A changed flight.** Mr Harris now leaves on Saturday, so examples/change.txt says:
+
+    order Mr Harris
+      departs 2027-01-09 15:00
+      available 2027-01-07 17:00-18:00
+      available 2027-01-09 09:00-12:00
+      garment tweed jacket
+
+    $ tmp/fittings requote examples/workbook.txt examples/change.txt --now "2027-01-07 09:00"
+    Mr Harris departs Sat 2027-01-09 15:00.
+    Everything can be collected before the flight.
+
+    Garments
+      tweed jacket  collect  Sat 2027-01-09 09:00  made by Chan
+
+    Fittings, in 1 appointment
+      Thu 2027-01-07  17:00-17:20  tweed jacket: fitting 1  with Wong
+
+    No existing job moves.
+
+If he agrees, `rebook` saves it. For a customer who has already left, give the departure and no
+`available` lines. Their garments are shipped, provided that no fitting is left to hold.
+
+**A sick day.** Copy the example workbook to ill.txt, and write `away 2027-01-07` under Chan.
+
+    $ tmp/fittings replan ill.txt --now "2027-01-07 09:00"
+    fittings: nobody who may do it has time for Mr Harris, tweed jacket: baste
+    Rebook: Mr Harris
+
+Ring each customer who's listed, and write a change with the times that they can come.
+
+    $ tmp/fittings rebook ill.txt examples/later-fitting.txt --now "2027-01-07 09:00"
+    Mr Harris departs Wed 2027-01-13 23:00.
+    Everything can be collected before the flight.
+
+    Garments
+      tweed jacket  collect  Wed 2027-01-13 16:00  made by Chan
+
+    Fittings, in 1 appointment
+      Fri 2027-01-08  18:00-18:20  tweed jacket: fitting 1  with Wong
+
+    No existing job moves.
+
+    The changes are saved.
+
+That also does what `replan` would for everyone else. Customers who come earlier in the workbook are
+spared first. If several are listed, give all of their changes to one command. They're planned in
+the order given, and if any can't be fitted, nothing is saved.
+
 ## What's sure
 **Checked on every call.** Before a plan is shown or saved, the new workbook is read back and
 checked, and the program stops if the check fails. It's proved that a plan which passes has these
 properties (src/guarantees.stet and src/harms.stet):
-- Existing promises and confirmed fittings are unchanged, and all booked work ends by its promise.
+- Existing promises and confirmed fittings are unchanged, except that a rebooking may change the
+  promises and unbegun fittings of the garments that it names. All booked work ends by its promise.
 - Work that has begun keeps its craftsperson, and its times too unless it lost minutes. Nothing is
   booked or moved into the past, and a plan never changes which minutes were worked, or by whom.
 - No step relies on a minute, past or to come, when its craftsperson is away.
@@ -133,17 +194,24 @@ properties (src/guarantees.stet and src/harms.stet):
   times that they gave, before departure.
 - A new order has at most one collection, after all of its fittings, while someone is at work or
   just leaving. A garment that's shipped goes on the day that it's finished.
+- The garments that a change names have their unbegun fittings and at most one collection in the
+  same way, at the new times. One that's shipped goes on the day that it's finished, or today if
+  that has passed.
 
-The last two are checked when an order is taken. Of those, `check` repeats only that someone is at
-work, since the workbook doesn't keep a visitor's times or say which garments were ordered together.
+The last three are checked when an order or a change is taken. Of those, `check` repeats only that
+someone is at work, since the workbook doesn't keep a visitor's times or say which garments were
+ordered together.
 
 **Proved.**
-- What `quote` and `book` print on success is the report of the workbook text that was checked.
-- That report has a row for each new garment with its promise, and rows for all of the order's
-  fittings and no others, each with its day and hours. Its summary is "Everything can be collected"
-  just when nothing is shipped, and its list of moves is empty just when no job moves.
-- Only `book` and `replan` can change a file. They hand the checked text to the library's save, and
-  report success only after that has succeeded. `book` ships nothing without `--ship`.
+- What `quote`, `book`, `requote` and `rebook` print on success is the report of the workbook text
+  that was checked.
+- That report has a part for each customer. It has a row for each new or named garment with its
+  promise, and rows for all of their fittings that are still to come and no others, each with its
+  day and hours. Its summary is "Everything can be collected" just when none of them is shipped. The
+  list of moves is empty just when no job of another garment moves.
+- Only `book`, `rebook` and `replan` can change a file. They hand the checked text to the library's
+  save, and report success only after that has succeeded. Without `--ship`, no new or named garment
+  is saved as shipped.
 - A command that's refused, or can't read or save its files, never exits with 0.
 - `check` passes a workbook only if its bookings keep the rules above on promises, order, minutes,
   absences, fittings, makers, hours, skills and clashes, and someone is at work for each collection
@@ -154,7 +222,7 @@ work, since the workbook doesn't keep a visitor's times or say which garments we
 **Only tested.** The proofs start from what was read, and stop at the report's rows and at the
 library's save. These are left to tests:
 - The rest of reading the command line, the clock and the files, including which garments are
-  jackets, and that a step marked `done` has its `booked` lines ignored.
+  jackets, which ones a change names, and that a step marked `done` has its `booked` lines ignored.
 - Putting dates, weekdays and times together in a row, and the rows in columns. Generated orders
   compare that text with the saved lines.
 - The report's other words, such as who does the work and which jobs move, the diary, and refusals.
@@ -163,9 +231,12 @@ library's save. These are left to tests:
   workbook. Generated runs book orders and replan between edits by hand, and compare what's done
   about an absence with an answer that's worked out a minute at a time.
 - That `replan` refuses lost minutes before a step that has begun, even if they weren't needed.
+- That a rebooked customer's times stay when they can, and whom to ring. In 200 tiny shops, the
+  `Rebook:` lines are those that trying every timetable gives.
 
 The search is by trial and error, so a refusal means that no plan was found, and not that none
 exists. In 500 tiny shops it gets the same garments collected as trying every timetable does. Of
 2,000 schedules planted with no slack at all, it missed 3. The examples take under 0.1 seconds, and
 a quote against 400 garments booked solid takes about 7. Replanning that shop around a maker's three
-weeks away takes about a minute.
+weeks away takes about a minute. There, a changed flight takes about 7 seconds, listing 23 customers
+to ring takes about a minute, and rebooking after a maker's week away takes one or two.
