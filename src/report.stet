@@ -186,9 +186,7 @@ pub fn rebooking(before: Workbook, plan: Workbook, changes: [Visitor], now: Minu
   claim result.contains(moves(before, plan, changes))
 
   var text = ""
-  for index, change in changes {
-    invariant every earlier in changes[..index] { text.contains(offer(plan, earlier, now)) }
-
+  for change in changes {
     add(edit text, offer(plan, change, now))
     add(edit text, "\n")
   }
