@@ -1,10 +1,9 @@
 # Notes
 
 ## Open questions
-- **Should a change be refused if it leaves out a garment whose fitting or collection it rules
-  out?** It isn't. That garment keeps its times, even if they're after the new departure.
-- **Whom should `replan` list while some garment still needs an edit by hand?** No rebooking can
-  mend that garment, so it's left out of the reckoning, and the list may differ after the edit.
+- **Should a jacket that has only been cut go to the maker who's asked for?** It doesn't, if it's
+  booked to another maker, since cutting begins it and rule 4 comes first. To hand it over anyway,
+  delete that maker's `booked` lines.
 
 ## Rules that must always hold
 1. A new order never breaks an existing promise: the promise stays as it was, and all of the
@@ -32,12 +31,21 @@
     finds each garment ready for its fitting, with its full alteration minutes reserved afterward.
 16. A rebooking forgets no minute that was worked, books nothing in the past, and never takes a
     begun jacket from its maker.
+17. No plan gives a garment's making to someone other than the maker who was asked for.
+18. Asking for a maker never changes another customer's promise, or moves their fitting.
 
 ## Other rules
 - A jacket's maker does every stage and alteration, unless the tailor marks one `anyone`. Any fitter
   may hold a fitting. A "blazer" or a "suit" has one maker only with a `one maker` line.
 - A step has begun only if it's marked, or one of its minutes was worked. A jacket is begun as soon
   as any of its steps is, even cutting by someone else.
+- If a begun jacket is with one maker and another is asked for, there's no plan, even if it's
+  finished. A change that asks for that is refused. A `maker` line in the workbook that does needs
+  an edit by hand, or a change that asks for the maker that the jacket has.
+- An order or a change may ask for a maker though none of its garments has one maker. Nothing is
+  then saved about it. A maker who lacks a skill means a refusal, and isn't bad input.
+- In the workbook, a `maker` line belongs to one garment. One directly under `order` is bad input.
+- A refusal for want of time or skill names the makers who were asked for, even by saved lines.
 - A job is one stage, or one round of alterations. So the later stages of a garment that is under
   way may still move.
 - No garment is shipped without one of its fittings. If a fitting can't be held before departure,
@@ -70,10 +78,14 @@
 - A rebooked customer's times stay all together or not at all, so a fitting with no time means that
   all are chosen afresh. A fitting that keeps its time may get another fitter.
 - A fitting that's under way stays, whatever the change says, and isn't listed as still to come.
+- A change may leave out any garment, which keeps its times, even if they're after the new
+  departure.
 - A change that names no garment, or one garment twice, is bad input.
 - For the `Rebook:` lines, an unbegun fitting that loses any minute is wholly lost, since it can't
   be split. A customer's place is that of their first garment. `quote` and `book` give no such
   lines.
+- A garment that needs an edit by hand doesn't count toward whom to ring, so the list may differ
+  after the edit.
 - A `replan` that moves nothing still counts as having saved the workbook.
 - Names and skills are compared without regard to case.
 - All times are on the shop's wall clock, and no shift or visit crosses midnight.
