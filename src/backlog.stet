@@ -91,7 +91,7 @@ fn job_for(book: Workbook, id: StepId, last_visit: Minute, now: Minute) -> Job {
 // Those with the fewest skills come first, so that a tie leaves the more versatile people free.
 fn candidates_for(crew: [Person], garment: Garment, step: Step) -> List<PersonId> {
   own = if step.worker is none and garment.needs_maker(step) {
-    garment.maker()
+    garment.rightful_maker()
   } else {
     step.worker
   }

@@ -25,7 +25,7 @@ pub spec fn is_sound_step(book: Workbook, index: Int, position: Int, now: Int) -
     and is_unsplit(step)
     and (every earlier in 0..position { follows(garment.steps[earlier], step) })
     and waits_its_turn(book.crew, garment.steps, position, now)
-    and is_with_first_maker(garment, step)
+    and is_with_rightful_maker(garment, step)
     and can_be_worked(book.crew, step, now)
     and has_no_clash(book, index, position, now)
 }
@@ -100,9 +100,10 @@ spec fn is_makers_work(garment: Garment, step: Step) -> Bool {
     and step.worker is not none
 }
 
-pub spec fn is_with_first_maker(garment: Garment, step: Step) -> Bool {
-  not is_makers_work(garment, step)
-    or step.worker == garment.steps.first_where(each => is_makers_work(garment, each))?.worker
+pub spec fn is_with_rightful_maker(garment: Garment, step: Step) -> Bool {
+  if not is_makers_work(garment, step) { return true }
+  if garment.asked_maker is not none { return step.worker == garment.asked_maker }
+  step.worker == garment.steps.first_where(each => is_makers_work(garment, each))?.worker
 }
 
 pub spec fn shares_maker(garment: Garment, step: Step) -> Bool {
@@ -168,6 +169,7 @@ pub spec fn honors(before: Workbook, after: Workbook, now: Int) -> Bool {
 
 pub spec fn honors_garment(crew: [Person], before: Garment, after: Garment, now: Int) -> Bool {
   after.promise == before.promise
+    and after.asked_maker == before.asked_maker
     and after.steps.size == before.steps.size
     and (every position, step in before.steps {
       honors_step(crew, step, after.steps[position], now)

@@ -41,6 +41,11 @@ pub fn with_away(shop: Str, name: Str, when: Str) -> Text {
   shop.replace("craftsperson {name}", "craftsperson {name}\naway {when}")
 }
 
+// Asks for a maker for each tweed jacket in a workbook.
+pub fn with_maker(shop: Str, name: Str) -> Text {
+  shop.replace("garment tweed jacket", "garment tweed jacket\nmaker {name}")
+}
+
 // Every session as a line such as "Wong 07 09:00-10:00 cut", earliest first.
 pub fn sessions_in(book: Workbook) -> List<Text> {
   book.sessions_after(0).map(session => {

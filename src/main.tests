@@ -788,6 +788,50 @@ test "a rebooking whose reader has gone is saved, and ends with 141" with scenar
   })
 }
 
+// Lee only works in the afternoons.
+const part_time_lee = """
+  craftsperson Wong
+    skills cutting, fitting
+    hours Mon-Sat 09:00-19:00
+  craftsperson Chan
+    skills coats, hems
+    hours Mon-Sat 09:00-19:00
+  craftsperson Lee
+    skills coats
+    hours Mon-Sat 13:00-17:00
+
+  """
+
+const harris_wants_lee = part_time_lee + """
+  order Mr Harris
+    garment tweed jacket
+      collect 2027-01-08 14:00
+      maker Lee
+      stage baste, 4h, coats
+        booked Chan, 2027-01-07 13:00-17:00
+      fitting 20m, fitting
+        booked Wong, 2027-01-07 17:00-17:20
+      alterations 1h, coats
+        booked Chan, 2027-01-08 13:00-14:00
+
+  """
+
+test "replan hands a jacket to the maker that the workbook asks for" with scenarios {
+  with_shop(() => {
+    write_file("shop", harris_wants_lee)
+    stdout = """
+      Jobs that move
+        Mr Harris, tweed jacket: baste          was  Thu 2027-01-07 13:00 to 17:00, Chan
+                                                now  Thu 2027-01-07 13:00 to 17:00, Lee
+        Mr Harris, tweed jacket: alterations 1  was  Fri 2027-01-08 13:00 to 14:00, Chan
+                                                now  Fri 2027-01-08 13:00 to 14:00, Lee
+
+      """
+    expect run_command("replan shop {thursday}") == CommandResult { stdout }
+    expect read_file("shop") == harris_wants_lee.replace("booked Chan", "booked Lee")
+  })
+}
+
 test "input that can't be read ends with 2" with scenarios {
   with_shop(() => {
     write_file("typo", "craftsperson\n")

@@ -1,5 +1,5 @@
 import random
-import ./helpers { at, sessions_in, small_shop, with_away }
+import ./helpers { at, sessions_in, small_shop, with_away, with_maker }
 import ./reading
 import ./writing
 
@@ -51,6 +51,32 @@ test "a jacket changes maker as a whole, and only until it's cut" {
     "Lee 11 09:00-11:00 alterations 1",
   ]
   expect replanned(text, "07 09:01") fails :no_time_for(StepId { garment: 0, step: 3 })
+}
+
+test "a jacket goes to the maker who's asked for, unless it's begun and has another" {
+  text = with_maker(small_shop, "Lee")
+  by_lee: List<Text> = [
+    "Wong 07 09:00-10:00 cut",
+    "Lee 07 10:00-13:00 baste",
+    "Lee 08 09:00-10:00 baste",
+    "Wong 08 15:00-15:30 fitting 1",
+    "Lee 11 09:00-11:00 alterations 1",
+  ]
+  expect replanned(text) == by_lee
+  expect replanned(text.replace("booked Chan", "#"), "07 09:01") == by_lee
+  expect replanned(text, each("07 09:01", "07 11:00", "31 00:00")) fails :faults([
+    Fault { problem: :changed_maker, .. },
+    Fault { problem: :changed_maker, .. },
+  ])
+}
+
+test "nobody stands in for a maker who was asked for, and is away or lacks the skill" {
+  away = with_maker(with_chan_away("2027-01-08 to 2027-01-15"), "Chan")
+  expect replanned(away) fails :no_time_for(StepId { garment: 0, step: 3 })
+  expect replanned(with_maker(small_shop, "Wong")) fails :no_time_for(StepId {
+    garment: 0,
+    step: 1,
+  })
 }
 
 test "neither a fitting nor begun work that lost nothing is moved to mend a workbook" {

@@ -195,11 +195,17 @@ fn WorkbookFile.add_order(edit self, order: Block) {
   for block in garments {
     (details, steps) = lines.group(block.body, step_keywords)
     name = read_garment_name(block.heading, customer, @book.garments)
-    promised = details.filter(line => not asks_for_one_maker(line))
+    has_one_maker = is_jacket(name) or details.any(asks_for_one_maker)
+    if not has_one_maker and details.first_where(names_maker) is some(line) {
+      fail line.mistake("'{name}' doesn't have one maker, so it can't have a 'maker' line")
+    }
+
+    promised = details.filter(line => not asks_for_one_maker(line) and not names_maker(line))
     @book.garments.push(Garment {
       customer,
       name,
-      has_one_maker: is_jacket(name) or details.any(asks_for_one_maker),
+      has_one_maker,
+      asked_maker: read_maker(details, @book.crew),
       promise: read_promise(block.heading, promised),
       steps: read_steps(block.heading, steps, @book.crew),
     })
@@ -230,6 +236,20 @@ fn read_garment_name(heading: Line, customer: Str, others: [Garment]) -> Text {
 fn is_jacket(name: Str) -> Bool { name.lower_ascii().contains("jacket") }
 
 fn asks_for_one_maker(line: Line) -> Bool { line.keyword == "one" and line.value == "maker" }
+
+fn names_maker(line: Line) -> Bool { line.keyword == "maker" }
+
+fn read_maker(details: [Line], crew: [Person]) -> PersonId? {
+  asked = details.filter(names_maker)
+  if asked.get(1) is some(second) { fail second.mistake("there's already a 'maker' line") }
+  line = try asked.first()
+  find_person(line, line.name(), crew)
+}
+
+fn find_person(line: Line, name: Str, crew: [Person]) -> PersonId {
+  crew.find_where(person => is_same_name(person.name, name))
+    else fail line.mistake("there's no craftsperson named '{name}'")
+}
 
 fn read_promise(heading: Line, details: [Line]) -> Promise {
   promises = details.map(line => match line.keyword {
@@ -312,8 +332,7 @@ fn add_progress(edit step: Step, line: Line, crew: [Person]) {
     else => fail line.misplaced("booked, begun, done or the next step")
   }
 
-  worker: PersonId = crew.find_where(person => is_same_name(person.name, name))
-    else fail line.mistake("there's no craftsperson named '{name}'")
+  worker = find_person(line, name, crew)
   if step.worker is some(other) and other != worker {
     fail line.mistake("one person does the whole of a step, and this one is {crew[other].name}'s")
   }

@@ -76,6 +76,32 @@ test "a mistake is reported with its line" {
     == "20: alterations have to follow a fitting"
 }
 
+test "a garment's maker line may be anywhere above its steps, and in any case" {
+  promise = "collect 2027-01-11 12:00"
+  details = each(
+    "maker Lee\none maker\n{promise}",
+    "one maker\nMAKER lee\n{promise}",
+    "{promise}\none maker\nMaker  LEE",
+  )
+  book = read_workbook(small_shop.replace("jacket", "cape").replace(promise, details)).book
+  expect book.garments[0].asked_maker == 2
+  expect read_workbook(small_shop).book.garments[0].asked_maker is none
+}
+
+test "a maker line in a workbook names a craftsperson, once, for a garment that has one maker" {
+  expect mistake_after("jacket", "jacket\nmaker Ho") == "12: there's no craftsperson named 'Ho'"
+  expect mistake_after("jacket", "jacket\nmaker") == "12: expected a name after 'maker'"
+  expect mistake_after("jacket", "jacket\nmaker Lee\nmaker Lee")
+    == "13: there's already a 'maker' line"
+  expect mistake_after("jacket", "cape\nmaker Lee")
+    == "12: 'tweed cape' doesn't have one maker, so it can't have a 'maker' line"
+  expect mistake_after("Harris", "Harris\nmaker Lee")
+    == "11: expected garment here, but found 'maker'"
+  expect mistake_after("anyone", "anyone\nmaker Lee").starts_with("14: expected booked")
+  expect mistake_after("order", "pattern jacket\nmaker Lee\nstage sew, 1h, coats\norder")
+    == "11: expected one maker, stage, fitting or alterations here, but found 'maker'"
+}
+
 test "a damaged workbook is read or refused, with no panic" (position: u16, byte: u8?) {
   var damaged = copy small_shop.bytes
   index = Int(position) % damaged.size

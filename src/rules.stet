@@ -91,7 +91,7 @@ fn ends_before(earlier: Step, later: Step) -> Bool {
 }
 
 fn is_with_maker(garment: Garment, step: Step) -> Bool {
-  not garment.needs_maker(step) or step.worker is none or step.worker == garment.maker()
+  not garment.needs_maker(step) or step.worker is none or step.worker == garment.rightful_maker()
 }
 
 fn has_skill(crew: [Person], step: Step) -> Bool {

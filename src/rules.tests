@@ -1,4 +1,4 @@
-import ./helpers { at, jacket_pattern, small_order, small_shop, with_away }
+import ./helpers { at, jacket_pattern, small_order, small_shop, with_away, with_maker }
 import ./reading
 
 // The faults in a workbook, each as a step's name and its problem.
@@ -62,6 +62,15 @@ test "a jacket can't change hands, but trousers can" {
   expect faults_in(with_lee.replace("jacket", "trousers")) == []
 }
 
+test "making that's with anyone but the maker who was asked for is listed, even once it's over" {
+  now = each("07 09:00", "07 11:00", "31 00:00")
+  expect faults_in(with_maker(small_shop, "Chan"), now) == []
+  for_lee = with_maker(small_shop, "Lee")
+  expect faults_in(for_lee, now) == ["baste changed_maker", "alterations 1 changed_maker"]
+  partly = for_lee.replace("Chan, 2027-01-08 15:30-17:30", "Lee, 2027-01-11 09:00-11:00")
+  expect faults_in(partly, now) == ["baste changed_maker"]
+}
+
 test "skills and hours matter until the work is over" {
   unskilled = small_shop.replace("skills cutting,", "skills")
   expect faults_in(unskilled, "07 09:59") == ["cut unskilled"]
@@ -114,6 +123,11 @@ test "a change can't touch a promise, a fitting or the work that's needed" {
   expect not may_change("Wong, 2027-01-08", "Lee, 2027-01-08")
   expect not may_change("alterations 2h", "alterations 1h")
   expect not may_change("Mon-Fri", "Mon-Sat")
+}
+
+test "a plan can't add, alter or drop a garment's maker line" {
+  expect not may_change("jacket", "jacket\nmaker Chan")
+  expect not may_change("maker Chan", each("maker Lee", ""), shop: with_maker(small_shop, "Chan"))
 }
 
 test "a job may move until it begins, and a jacket's maker may change until any step does" {

@@ -39,6 +39,7 @@ pub data Garment {
   customer: Text,
   name: Text,
   has_one_maker: Bool,
+  asked_maker: PersonId? = none,  // Only a garment that has one maker has this.
   promise: Promise,
   steps: List<Step>,
 }
@@ -221,9 +222,13 @@ pub fn Garment.needs_maker(self, step: Step) -> Bool {
   @has_one_maker and step.kind != :fitting and not step.is_for_anyone
 }
 
+// The maker that the garment is booked to, who may not be the one that was asked for.
 pub fn Garment.maker(self) -> PersonId? {
   @steps.first_where(step => @needs_maker(step) and step.worker is not none)?.worker
 }
+
+// Who has to do all of the steps that need the garment's maker, if that's settled.
+pub fn Garment.rightful_maker(self) -> PersonId? { @asked_maker else @maker() }
 
 // When the last of its booked work ends, or `now` if that's later.
 pub fn Garment.finish_time(self, now: Minute) -> Minute {
