@@ -190,7 +190,7 @@ fn offer(
   order = reading.read_order(order_text, before) catch e { fail mistake_in(order_file, e) }
   visitor = order.visitor(before.book)
   settled = planner.replan(before.book, clock.now, clock.notice) catch reason {
-    fail refusal(report.unworkable(before.book, reason))
+    fail refusal(report.unworkable(before.book, reason, clock.now))
   }
 
   unassigned = before.book.unassigned_garments()
@@ -297,7 +297,7 @@ fn whom_to_ring(
   now: Minute,
 ) -> Failure {
   customers = rebooking.who_gives_way(book, changes, reason, now)
-  refusal(report.unworkable(book, reason) + report.calls(customers))
+  refusal(report.unworkable(book, reason, now) + report.calls(customers))
 }
 
 // Saves a revision, and returns its report. Other runs wait, so two can't book the same free time.
@@ -342,7 +342,7 @@ fn check_workbook(book: Workbook, now: Minute) -> Text {
   faults = rules.faults(book, now)
   unstaffed = rules.unstaffed_collections(book, now)
   if not faults.is_empty() or not unstaffed.is_empty() {
-    fail refusal(report.problems(book, faults, unstaffed))
+    fail refusal(report.problems(book, faults, unstaffed, now))
   }
 
   "All of the work is booked, and every promise is kept.\n"

@@ -4,7 +4,7 @@ import server/scenarios {
   CommandResult, check_all_or_nothing, check_concurrent, read_file, run_command, start_command,
   write_file,
 }
-import ./helpers { jacket_pattern, small_order, small_shop, with_away }
+import ./helpers { jacket_pattern, small_order, small_shop, with_away, with_maker }
 
 const shop = jacket_pattern + small_shop
 const thursday = "--now '2027-01-07 09:00'"
@@ -829,6 +829,53 @@ test "replan hands a jacket to the maker that the workbook asks for" with scenar
       """
     expect run_command("replan shop {thursday}") == CommandResult { stdout }
     expect read_file("shop") == harris_wants_lee.replace("booked Chan", "booked Lee")
+  })
+}
+
+test "check lists work that's with another maker, and says if it's too late to hand over"
+    with scenarios {
+  with_shop(() => {
+    write_file("shop", harris_wants_lee)
+    stderr = """
+      fittings: the workbook has 2 problems
+        Mr Harris, tweed jacket: baste isn't with the garment's maker (maker asked for: Lee)
+        Mr Harris, tweed jacket: alterations 1 isn't with the garment's maker (maker asked for: Lee)
+
+      """
+    expect run_command("check shop {thursday}") == CommandResult { exit_code: 1, stderr }
+    expect run_command("{each("check", "replan")} shop --now '2027-01-07 13:01'") == CommandResult {
+      exit_code: 1,
+      stderr: stderr.replace(" (", ", and a begun garment can't change hands ("),
+    }
+
+    expect read_file("shop") == harris_wants_lee
+  })
+}
+
+test "if the maker who was asked for is away, replan names them and says whom to ring"
+    with scenarios {
+  with_shop(() => {
+    with_lee = harris_wants_lee.replace("booked Chan", "booked Lee")
+    write_file("shop", with_away(with_lee, "Lee", "2027-01-07"))
+    stderr = """
+      fittings: nobody who may do it has time for Mr Harris, tweed jacket: baste (maker asked for: Lee)
+      Rebook: Mr Harris
+
+      """
+    expect run_command("replan shop {thursday}") == CommandResult { exit_code: 1, stderr }
+  })
+}
+
+test "too much work is refused with the makers who were asked for, unless they've finished"
+    with scenarios {
+  with_shop(() => {
+    text = with_maker(with_away(busy_chan, "Chan", "2027-01-07"), "Chan")
+      + "garment silk jacket\nship 2027-02-01\nmaker Wong\nstage cut, 1h, cutting\n"
+    (mark, makers) =
+      each(("", "makers asked for: Chan, Wong"), ("done Wong", "maker asked for: Chan"))
+    write_file("shop", text + mark)
+    expect run_command("replan shop {thursday}").stderr
+      .ends_with("already in the workbook ({makers})\nRebook: Ms Silva\n")
   })
 }
 

@@ -75,6 +75,11 @@ pub fn who_gives_way(
     shop.garments[fault.id.garment].steps.clear()
   }
 
+  // So does a begun garment that's booked to the wrong maker, even if they've yet to work on it.
+  for edit garment in shop.garments {
+    if garment.is_begun_with_another(book.crew, now) { garment.steps.clear() }
+  }
+
   var giving_way = Set.of(customers)
   spare(edit giving_way, customers, shop, now)
   customers.filter(customer => giving_way.has(customer))

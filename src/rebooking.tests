@@ -1,4 +1,4 @@
-import ./helpers { at, during, sessions_in, small_shop, with_away }
+import ./helpers { at, during, sessions_in, small_shop, with_away, with_maker }
 import ./reading
 import ./rules { Fault }
 import ./times { Span }
@@ -296,4 +296,11 @@ test "nobody is listed for what only an edit by hand can mend, or a fitting that
   uncut = with_away(two_customers, "Wong", "2027-01-07")
   expect to_ring(uncut, "07 11:00") == []
   expect to_ring(with_away(uncut, "Wong", "2027-01-09"), "07 11:00") == ["Silva"]
+}
+
+test "nobody is listed for a begun jacket whose maker line asks for someone else" {
+  shop = two_customers.replace(small_shop, with_maker(small_shop, "Lee"))
+  now = each("07 09:30", "07 11:00")
+  expect to_ring(shop, now) == []
+  expect to_ring(with_away(shop, "Wong", "2027-01-09"), now) == ["Silva"]
 }

@@ -5,7 +5,7 @@ import ./offers { Refusal }
 import ./planner { Unworkable }
 import ./rules { Fault }
 import ./times { Minute }
-import ./workbook { Garment, Session, Step, StepId, Visitor, Workbook }
+import ./workbook { Garment, PersonId, Session, Step, StepId, Visitor, Workbook }
 
 // Each craftsperson's bookings from now on.
 pub fn diary(book: Workbook, now: Minute) -> Text {
@@ -155,8 +155,15 @@ pub fn refusal(visitor: Visitor, reason: Refusal) -> Text {
   }
 }
 
-pub fn problems(book: Workbook, faults: [Fault], unstaffed: [Garment]) -> Text {
-  var found = faults.map(fault => "{step_label(book, fault.id)} {fault.problem.message}")
+// What a message ends with, if any makers were asked for.
+fn asked_for(book: Workbook, makers: [PersonId?]) -> Text {
+  names = Set.of(makers).filter_map(maker => maker.map(id => "{book.crew[id].name}"))
+  if names.is_empty() { return "" }
+  " ({if names.size == 1 { "maker" } else { "makers" }} asked for: {names.join(", ")})"
+}
+
+pub fn problems(book: Workbook, faults: [Fault], unstaffed: [Garment], now: Minute) -> Text {
+  var found = faults.map(fault => fault_text(book, fault, now))
   for garment in unstaffed {
     when = times.minute_label(garment.promise.deadline())
     found.push("{garment_label(garment)}: nobody is at work for the collection on {when}")
@@ -166,12 +173,30 @@ pub fn problems(book: Workbook, faults: [Fault], unstaffed: [Garment]) -> Text {
     + found.map(problem => "\n  {problem}").join("")
 }
 
-pub fn unworkable(book: Workbook, reason: Unworkable) -> Text {
+fn fault_text(book: Workbook, fault: Fault, now: Minute) -> Text {
+  var text = "{step_label(book, fault.id)} {fault.problem.message}"
+  if fault.problem != :changed_maker { return text }
+  garment = book.garments[fault.id.garment]
+  if garment.is_begun_with_another(book.crew, now) {
+    text.add(", and a begun garment can't change hands")
+  }
+
+  text + asked_for(book, [garment.asked_maker])
+}
+
+pub fn unworkable(book: Workbook, reason: Unworkable, now: Minute) -> Text {
   match reason {
-    :faults(found) => problems(book, found, unstaffed: [])
+    :faults(found) => problems(book, found, [], now)
     :no_time_for(id) => "nobody who may do it has time for {step_label(book, id)}"
-    :too_much_work =>
+      + asked_for(book, [book.garments[id.garment].asked_maker])
+    :too_much_work => {
+      unfinished = book.garments.filter(garment => {
+        not garment.steps.all(step => step.is_finished(book.crew, now))
+      })
+
       "no way was found to keep all of the promises that are already in the workbook"
+        + asked_for(book, unfinished.map(garment => garment.asked_maker))
+    }
   }
 }
 

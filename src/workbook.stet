@@ -230,6 +230,13 @@ pub fn Garment.maker(self) -> PersonId? {
 // Who has to do all of the steps that need the garment's maker, if that's settled.
 pub fn Garment.rightful_maker(self) -> PersonId? { @asked_maker else @maker() }
 
+// Whether the maker who was asked for can't have the garment, since it has to stay with another.
+pub fn Garment.is_begun_with_another(self, crew: [Person], now: Minute) -> Bool {
+  @maker() is some(maker)
+    and maker != @rightful_maker()
+    and @steps.any(step => step.has_begun(crew, now))
+}
+
 // When the last of its booked work ends, or `now` if that's later.
 pub fn Garment.finish_time(self, now: Minute) -> Minute {
   max(@steps.flat_map(step => step.sessions.map(span => span.end)).max() else now, now)
