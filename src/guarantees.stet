@@ -248,6 +248,7 @@ pub spec fn is_as_ordered(order: Order, wanted: Pattern, garment: Garment, now: 
   garment.customer == order.customer
     and garment.name == wanted.name
     and garment.has_one_maker == wanted.has_one_maker
+    and garment.asked_maker == (if wanted.has_one_maker { order.maker } else { none })
     and are_all_ahead(wanted.steps, garment.steps, now)
     and is_convenient(order, garment, now)
     and is_shipped_promptly(garment)

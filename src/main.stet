@@ -195,7 +195,7 @@ fn offer(
 
   unassigned = before.book.unassigned_garments()
   plan = offers.plan_order(settled, order, clock.now, clock.notice, unassigned) catch e {
-    fail refusal(report.refusal(visitor, e))
+    fail refusal(report.refusal(before.book, visitor, e))
   }
 
   Revision {
@@ -222,7 +222,7 @@ fn offer_again(file: cli.File, text: Str, change_files: [ChangeFile], clock: Sho
   plan = rebooking.plan_changes(before.book, changes, clock.now, clock.notice) catch e {
     fail match e {
       planner.Unworkable(reason) => whom_to_ring(before.book, changes, reason, clock.now)
-      rebooking.Unmet(unmet) => refusal(report.refusal(unmet.change, unmet.reason))
+      rebooking.Unmet(unmet) => refusal(report.refusal(before.book, unmet.change, unmet.reason))
     }
   }
 

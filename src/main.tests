@@ -879,6 +879,99 @@ test "too much work is refused with the makers who were asked for, unless they'v
   })
 }
 
+const silva_wants_lee = """
+  order Ms Silva
+    departs 2027-01-08 21:00
+    maker lee
+    available 2027-01-07 17:00-17:20
+    available 2027-01-08 14:00-15:00
+    garment navy jacket
+
+  """
+
+const made_by_lee = """
+  Ms Silva departs Fri 2027-01-08 21:00.
+  Everything can be collected before the flight.
+
+  Garments
+    navy jacket  collect  Fri 2027-01-08 14:00  made by Lee
+
+  Fittings, in 1 appointment
+    Thu 2027-01-07  17:00-17:20  navy jacket: fitting 1  with Wong
+
+  No existing job moves.
+
+  """
+
+fn with_order_for_lee(scene: fn()) {
+  pattern = """
+    pattern jacket
+      stage cut, 1h, cutting, anyone
+      stage baste, 4h, coats
+      fitting 20m, fitting
+      alterations 40m, coats
+    """
+  with_shop(() => {
+    write_file("shop", part_time_lee + pattern)
+    write_file("order", silva_wants_lee)
+    scene()
+  })
+}
+
+test "an order is booked with the maker that it asks for, who is saved under the promise"
+    with scenarios {
+  with_order_for_lee(() => {
+    expect run_command("book shop order {thursday}")
+      == CommandResult { stdout: "{made_by_lee}\nThe order is booked.\n" }
+    expect read_file("shop")?.contains("collect 2027-01-08 14:00\n    maker Lee\n    stage") == true
+  })
+}
+
+test "what the maker can't finish in time is shipped, though someone else could" with scenarios {
+  with_order_for_lee(() => {
+    morning = silva_wants_lee.replace("14:00-15:00", "10:00-11:00")
+    write_file("order", "{morning}garment pocket square\nstage hem, 9h, hems")
+    stdout = """
+      Ms Silva departs Fri 2027-01-08 21:00.
+      All of the fittings can be finished, but 1 of the 2 garments must be shipped.
+
+      Garments
+        navy jacket    ship     Fri 2027-01-08        made by Lee
+        pocket square  collect  Fri 2027-01-08 10:00
+
+      Fittings, in 1 appointment
+        Thu 2027-01-07  17:00-17:20  navy jacket: fitting 1  with Wong
+
+      No existing job moves.
+
+      """
+    expect run_command("quote shop order {thursday}") == CommandResult { stdout }
+  })
+}
+
+test "an order is turned down by name if its maker has no time, lacks a skill or is unknown"
+    with scenarios {
+  with_order_for_lee(() => {
+    (name, exit_code, message) = each(
+      (
+        "Lee",
+        1,
+        "no way was found to hold every fitting before Ms Silva departs (maker asked for: Lee)",
+      ),
+      (
+        "wong",
+        1,
+        "nobody has the skills and the hours for navy jacket: baste (maker asked for: Wong)",
+      ),
+      ("Ho", 2, "order:3: there's no craftsperson named 'Ho'"),
+    )
+    early = silva_wants_lee.replace("available 2027-01-07", "#").replace("08 14:00", "07 14:00")
+    write_file("order", early.replace("lee", name))
+    expect run_command("{each("quote", "book")} shop order {thursday}")
+      == CommandResult { exit_code, stderr: "fittings: {message}\n" }
+  })
+}
+
 test "input that can't be read ends with 2" with scenarios {
   with_shop(() => {
     write_file("typo", "craftsperson\n")

@@ -196,6 +196,7 @@ fn with_order(take book: Workbook, order: Order) -> Workbook {
       customer: order.customer,
       name: wanted.name,
       has_one_maker: wanted.has_one_maker,
+      asked_maker: if wanted.has_one_maker { order.maker } else { none },
       promise: some_day,
       steps: wanted.steps,
     })

@@ -1,4 +1,4 @@
-import ./helpers { at, during, jacket_pattern, sessions_in, small_order, small_shop }
+import ./helpers { at, during, jacket_pattern, sessions_in, small_order, small_shop, with_maker }
 import ./reading
 import ./rules
 
@@ -130,4 +130,23 @@ test "a collection isn't put off so that another garment can be shipped sooner" 
         stage sew, 24h, coats
     """
   expect promises(shop, order) == [:collect(at("07 10:00")), :ship(at("11 00:00"))]
+}
+
+test "the maker who's asked for gets just the making of the garments that have one maker" {
+  order = small_order.replace("Okafor", "Okafor\nmaker Chan")
+    + "garment cape\nstage sew, 2h, coats\ngarment blazer\none maker\nstage sew, 1h, coats"
+  garments = planned(small_shop, order).garments[1..]
+  expect garments.map(garment => garment.asked_maker) == [1, none, 1]
+  expect garments.map(garment => garment.steps.filter_map(step => step.worker))
+    == [[0, 1, 0, 1], [2], [1]]
+}
+
+test "another jacket changes hands to free the maker, unless it asks for them too" {
+  order = small_order.replace("Okafor", "Okafor\nmaker Chan").replace("available 2027-01-08", "#")
+    + "stage sew, 19h, coats"
+  expect promises(small_shop, order) == [:collect(at("09 12:00"))]
+  expect planned(small_shop, order).garments[0].maker() == 2
+
+  for_chan = with_maker(small_shop, "Chan")
+  expect promises(for_chan, each(order, order.replace("maker", "#"))) == [:ship(at("11 00:00"))]
 }

@@ -55,7 +55,8 @@ pub fn read_workbook(text: Str) -> WorkbookFile {
 pub fn read_order(text: Str, shop: WorkbookFile) -> Order {
   (details, blocks) = split_order(text)
   customer = read_customer(details[0], shop.book)
-  (departure, visits) = read_stay(details[0], details[1..])
+  maker = read_maker(details, shop.book.crew)
+  (departure, visits) = read_stay(details[0], details[1..].filter(line => not names_maker(line)))
   var garments = List<Pattern>()
   for block in blocks {
     name = read_garment_name(block.heading, customer, shop.book.garments)
@@ -67,7 +68,7 @@ pub fn read_order(text: Str, shop: WorkbookFile) -> Order {
   }
 
   if garments.is_empty() { fail details[0].mistake("an order needs a garment") }
-  Order { customer, departure, visits, garments }
+  Order { customer, departure, visits, garments, maker }
 }
 
 // Reads an order file that gives a customer new times, and names garments that they already have.

@@ -145,6 +145,19 @@ test "a mistake in an order is reported with its line" {
   ) fails Mistake { line: 5, message: "Harris has already ordered a garment named 'tweed jacket'" }
 }
 
+test "an order may ask for one craftsperson, above its garments" {
+  expect order_from(small_order).maker is none
+  asking = small_order.replace("Okafor", "Okafor\nMaker LEE")
+  expect order_from(asking) == Order { ..order_from(small_order), maker: 2 }
+  expect order_from(asking.replace("LEE", each("Ho", "", "Lee, Chan"))) fails Mistake {
+    line: 2,
+    ..,
+  }
+
+  expect order_from(asking.replace("LEE", "Lee\nmaker Lee")) fails Mistake { line: 3, .. }
+  expect order_from("{small_order}maker Lee") fails Mistake { line: 6, .. }
+}
+
 test "a time or a keyword that can't be read is never passed over" {
   expect mistake_after("person Chan", "person Chan\naway Friday").starts_with("5: expected a line")
   expect mistake_after("collect 2027-01-11 12:00", "ship soon").starts_with("12: expected a line")

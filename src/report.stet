@@ -140,12 +140,14 @@ fn fitting_rows(plan: Workbook, booked: [Session]) -> List<List<Text>> {
   ])
 }
 
-pub fn refusal(visitor: Visitor, reason: Refusal) -> Text {
+pub fn refusal(book: Workbook, visitor: Visitor, reason: Refusal) -> Text {
+  makers = asked_for(book, [visitor.maker])
   match reason {
     :has_departed => "the departure, {times.minute_label(visitor.departure)}, has already passed"
-    :no_craftsperson(garment, step) => "nobody has the skills and the hours for {garment}: {step}"
+    :no_craftsperson(garment, step) =>
+      "nobody has the skills and the hours for {garment}: {step}{makers}"
     :cannot_be_fitted(garments) => {
-      var text = "no way was found to hold every fitting before {visitor.customer} departs"
+      var text = "no way was found to hold every fitting before {visitor.customer} departs{makers}"
       if 0 < garments.size < visitor.garments.size {
         text.add("\nThe order could be taken without: {garments.join(", ")}")
       }

@@ -229,6 +229,7 @@ fn fills_item(order: Order, wanted: Pattern, garment: Garment, now: Minute) -> B
 
   garment.customer == order.customer
     and is_made_as(wanted, garment, now)
+    and garment.asked_maker == (if wanted.has_one_maker { order.maker } else { none })
     and suits_visitor(garment, order, now)
     and not is_shipped_late(garment)
 }

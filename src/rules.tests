@@ -190,6 +190,14 @@ test "a plan has to make what was ordered, at times when the visitor can come" {
   expect fills_order(empty.book, plan, reading.read_order(text, empty), at("07 09:00"))
   expect not fills_order(empty.book, plan, reading.read_order(text, empty), at("07 09:01"))
 
+  for_chan = reading.read_workbook(with_maker(small_shop, "Chan")).book
+  for line in ["maker Chan", "maker Lee", ""] {
+    shop = reading.WorkbookFile { ..copy empty, book: Workbook { crew: plan.crew, garments: [] } }
+    order = reading.read_order(text.replace("Harris", "Harris\n{line}"), shop)
+    expect fills_order(shop.book, plan, order, at("07 09:00")) == (line == "")
+    expect fills_order(shop.book, for_chan, order, at("07 09:00")) == (line == "maker Chan")
+  }
+
   other = each(
     text.replace("15:30", "15:29"),
     text.replace("12:00", "11:59"),

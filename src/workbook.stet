@@ -55,14 +55,16 @@ pub data Order {
   departure: Minute,
   visits: List<Span>,       // When they can come. These are sorted, and end before the departure.
   garments: List<Pattern>,  // The most wanted comes first.
+  maker: PersonId? = none,  // Who is to make those of the garments that have one maker.
 }
 
 // A customer's times, and the garments in a workbook that are to be planned around them.
 pub data Visitor {
   customer: Text,
   departure: Minute,
-  visits: List<Span>,    // When they can come. These are sorted, and end before the departure.
-  garments: List<Size>,  // Positions in the workbook. The most wanted comes first.
+  visits: List<Span>,       // When they can come. These are sorted, and end before the departure.
+  garments: List<Size>,     // Positions in the workbook. The most wanted comes first.
+  maker: PersonId? = none,  // Who is to make those of the garments that have one maker.
 }
 
 // The position of a garment in the workbook, and of a step in that garment.
@@ -89,6 +91,7 @@ pub fn Order.visitor(self, book: Workbook) -> Visitor {
     departure: @departure,
     visits: @visits,
     garments: List.filled_by(@garments.size, index => Size(book.garments.size + index)),
+    maker: @maker,
   }
 }
 

@@ -84,6 +84,7 @@ fn garment_lines(garment: Garment, crew: [Person]) -> List<Text> {
   var output: List<Text> = ["  garment {garment.name}"]
   if garment.has_one_maker { output.push("    one maker") }
   output.push("    {promise_text(garment.promise)}")
+  if garment.asked_maker is some(maker) { output.push("    maker {crew[maker].name}") }
   for step in garment.steps {
     var fields: List<Text> = [times.length_text(step.minutes), step.skill]
     if step.kind == :stage { fields.insert(0, step.name) }
