@@ -331,7 +331,22 @@ pub spec fn is_fair_rebooking(
 ) -> Bool {
   is_sound(after, now)
     and changes_only_named(changes, before, after, now)
-    and every change in changes { suits_change(change, after, now) }
+    and every change in changes {
+      suits_change(change, after, now) and has_asked_makers(change, before, after)
+    }
+}
+
+// A change that asks for nobody keeps the makers who were asked for before.
+pub spec fn has_asked_makers(change: Visitor, before: Workbook, after: Workbook) -> Bool {
+  every position in change.garments {
+    position < before.garments.size
+      and position < after.garments.size
+      and if change.maker is not none and before.garments[position].has_one_maker {
+        after.garments[position].asked_maker == change.maker
+      } else {
+        after.garments[position].asked_maker == before.garments[position].asked_maker
+      }
+  }
 }
 
 pub spec fn is_named(changes: [Visitor], index: Int) -> Bool {

@@ -297,7 +297,7 @@ fn whom_to_ring(
   now: Minute,
 ) -> Failure {
   customers = rebooking.who_gives_way(book, changes, reason, now)
-  refusal(report.unworkable(book, reason, now) + report.calls(customers))
+  refusal(report.unworkable(book.with_asked_makers(changes), reason, now) + report.calls(customers))
 }
 
 // Saves a revision, and returns its report. Other runs wait, so two can't book the same free time.

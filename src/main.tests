@@ -972,6 +972,36 @@ test "an order is turned down by name if its maker has no time, lacks a skill or
   })
 }
 
+test "a change that asks for another maker replaces the saved one" with scenarios {
+  with_order_for_lee(() => {
+    expect run_command("book shop order {thursday}").exit_code == 0
+    write_file("change", silva_wants_lee.replace("lee", "Chan"))
+    expect run_command("rebook shop change {thursday}")
+      == CommandResult { stdout: "{made_by_lee.replace("Lee", "Chan")}\nThe changes are saved.\n" }
+    expect read_file("shop")?.contains("14:00\n    maker Chan\n    stage") == true
+    expect run_command("check shop {thursday}")
+      == CommandResult { stdout: "All of the work is booked, and every promise is kept.\n" }
+  })
+}
+
+test "a change is refused by name, whether it asks for its maker or the workbook does"
+    with scenarios {
+  with_shop(() => {
+    (saved, asked) = each(("maker Lee", ""), ("", "maker Lee"), ("maker Chan", "maker Lee"))
+    text =
+      with_away(harris_wants_lee, "Lee", "2027-01-07 to 2027-01-08").replace("maker Lee", saved)
+    write_file("shop", text)
+    write_file("change", friday_flight.replace("Harris", "Harris\n{asked}"))
+    (now, message) = each(
+      ("09:00", "no way was found to hold every fitting before Mr Harris departs"),
+      ("13:01", "Mr Harris, tweed jacket is begun, and has to stay with Chan"),
+    )
+    expect run_command("rebook shop change --ship --now '2027-01-07 {now}'")
+      == CommandResult { exit_code: 1, stderr: "fittings: {message} (maker asked for: Lee)\n" }
+    expect read_file("shop") == text
+  })
+}
+
 test "input that can't be read ends with 2" with scenarios {
   with_shop(() => {
     write_file("typo", "craftsperson\n")

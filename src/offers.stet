@@ -17,6 +17,7 @@ type Offer {
 
 pub type Refusal =
   | has_departed
+  | begun_with_another(garment: Text, maker: Text)
   | no_craftsperson(garment: Text, step: Text)
   | cannot_be_fitted(garments: List<Text>)  // The order could be taken without these.
 

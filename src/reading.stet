@@ -13,6 +13,7 @@ pub data WorkbookFile {
   book: Workbook,
   patterns: List<Pattern>,
   promise_lines: List<Int>,           // By garment.
+  maker_lines: List<Int?>,            // By garment.
   step_lines: List<List<StepLines>>,  // By garment, and then by step.
 }
 
@@ -26,6 +27,7 @@ pub fn read_workbook(text: Str) -> WorkbookFile {
     book: Workbook { crew: [], garments: [] },
     patterns: [],
     promise_lines: [],
+    maker_lines: [],
     step_lines: [],
   }
 
@@ -56,7 +58,7 @@ pub fn read_order(text: Str, shop: WorkbookFile) -> Order {
   (details, blocks) = split_order(text)
   customer = read_customer(details[0], shop.book)
   maker = read_maker(details, shop.book.crew)
-  (departure, visits) = read_stay(details[0], details[1..].filter(line => not names_maker(line)))
+  (departure, visits) = read_stay(details[0], details[1..])
   var garments = List<Pattern>()
   for block in blocks {
     name = read_garment_name(block.heading, customer, shop.book.garments)
@@ -84,6 +86,7 @@ pub fn read_change(text: Str, book: Workbook, earlier: [Visitor] = []) -> Visito
     fail details[0].mistake("there's already a change for {customer}")
   }
 
+  maker = read_maker(details, book.crew)
   (departure, visits) = read_stay(details[0], details[1..])
   var garments = List<Size>()
   for block in blocks {
@@ -104,7 +107,7 @@ pub fn read_change(text: Str, book: Workbook, earlier: [Visitor] = []) -> Visito
   }
 
   if garments.is_empty() { fail details[0].mistake("a change needs a garment") }
-  Visitor { customer, departure, visits, garments }
+  Visitor { customer, departure, visits, garments, maker }
 }
 
 // Returns the lines before the first garment, which begin with the `order` line, and the garments.
@@ -123,7 +126,7 @@ fn read_stay(heading: Line, details: [Line]) -> (Minute, List<Span>) {
     else fail heading.mistake("an order needs one 'departs' line, before its garments")
   departure = times.parse_minute(departs.value) else fail departs.malformed("2027-01-09 23:00")
   var visits = List<Span>()
-  for line in details.filter(each => each.keyword != "departs") {
+  for line in details.filter(each => each.keyword != "departs" and not names_maker(each)) {
     if line.keyword != "available" { fail line.misplaced("departs, available or garment") }
     visit = times.parse_span(line.value) else fail line.malformed("2027-01-08 17:00-20:00")
     if visit.end >= departure { fail line.mistake("a visit has to end before the departure") }
@@ -212,6 +215,7 @@ fn WorkbookFile.add_order(edit self, order: Block) {
     })
 
     @promise_lines.push(promised[0].number)
+    @maker_lines.push(details.first_where(names_maker)?.number)
     @step_lines.push(steps.map(step => StepLines {
       heading: step.heading.number,
       booked: step.body.filter(line => line.keyword == "booked").map(line => line.number),

@@ -232,3 +232,12 @@ test "a mistake in a change is reported with its line" {
   line = each("stage sew, 1h, coats", "one maker", "available 2027-01-09 10:00-12:00", "order Lau")
   expect mistake_in_change("{harris_change}{line}") == "6: a change has no lines under a garment"
 }
+
+test "a change may ask for one craftsperson, above its garments" {
+  asking = harris_change.replace("HARRIS", "HARRIS\nmaker chan")
+  expect change_from(asking) == Visitor { ..change_from(harris_change), maker: 1 }
+  expect mistake_in_change(asking.replace("chan", "Ho")) == "2: there's no craftsperson named 'Ho'"
+  expect mistake_in_change(asking.replace("chan", "Chan\nmaker Lee"))
+    == "3: there's already a 'maker' line"
+  expect mistake_in_change("{harris_change}maker Lee") == "6: a change has no lines under a garment"
+}

@@ -13,10 +13,11 @@ pub data Unmet { change: Visitor, reason: Refusal }
 // unbegun work. Nothing new starts in the next `notice` minutes, unless a promise depends on that.
 pub fn plan_changes(book: Workbook, changes: [Visitor], now: Minute, notice: Int = 0) -> Workbook {
   named = changes.flat_map(change => change.garments)
-  var reopened = copy book
+  var reopened = book.with_asked_makers(changes)
+  for change in changes { refuse_change_of_hands(reopened, change, now) }
   for position in named { reopened.reopen(position, now) }
 
-  var plan = planner.replan(book.without_unbegun_work(named, now), now, notice)
+  var plan = planner.replan(set_aside(book, changes, now), now, notice)
   for change in changes {
     for position in change.garments { plan.garments[position] = reopened.garments[position] }
     proposals = Proposals {
@@ -54,6 +55,21 @@ pub fn plan_changes(book: Workbook, changes: [Visitor], now: Minute, notice: Int
   plan
 }
 
+// A begun jacket stays with its maker, so there's no plan with any other.
+fn refuse_change_of_hands(book: Workbook, change: Visitor, now: Minute) {
+  for garment in book.garments_at(change.garments) {
+    if garment.maker() is some(maker) and garment.is_begun_with_another(book.crew, now) {
+      fail Unmet { change, reason: :begun_with_another(garment.name, book.crew[maker].name) }
+    }
+  }
+}
+
+// What the changes have to be planned around.
+fn set_aside(book: Workbook, changes: [Visitor], now: Minute) -> Workbook {
+  named = changes.flat_map(change => change.garments)
+  book.with_asked_makers(changes).without_unbegun_work(named, now)
+}
+
 // The customers who have to be rebooked as well as `changes`, in the workbook's order. There are
 // none unless the refusal is for want of time, or over a lost fitting.
 pub fn who_gives_way(
@@ -66,7 +82,7 @@ pub fn who_gives_way(
     return []
   }
 
-  var shop = book.without_unbegun_work(changes.flat_map(change => change.garments), now)
+  var shop = set_aside(book, changes, now)
   var customers = List<Text>()
   for garment in shop.garments { customers.push_unique(garment.customer) }
 

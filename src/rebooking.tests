@@ -218,6 +218,39 @@ test "a fitting in the next few minutes keeps its time" {
     == ([during("08 14:50-15:20")], :collect(at("11 12:00")))
 }
 
+fn asking_for(name: Str) -> Text { any_day.replace("Harris", "Harris\nmaker {name}") }
+
+test "a jacket goes to the change's maker, or else the saved one, and keeps its times if it can" {
+  (shop, text) = each(
+    (copy small_shop, asking_for("Lee")),
+    (with_maker(small_shop, "Chan"), asking_for("Lee")),
+    (with_maker(small_shop, "Lee"), copy any_day),
+  )
+  plan = rebooked(shop, [text])
+  expect plan.garments[0].maker() == 2 and plan.garments[0].asked_maker == 2
+  expect times_of(plan) == ([during("08 15:00-15:30")], :collect(at("11 12:00")))
+}
+
+test "a change's maker doesn't get a garment that it leaves out, or one that anyone may make" {
+  shop = two_customers.replace("Silva\n  garment tweed", "Harris\n  garment navy")
+    + "garment tie\nship 2027-01-20\nstage cut, 1h, cutting"
+  plan = rebooked(shop, ["{asking_for("Lee")}garment tie"])
+  expect plan.garments.map(garment => garment.asked_maker) == [2, none, none]
+}
+
+test "a change can't take a jacket from its maker once it's cut, begun or finished" {
+  now = each("07 09:01", "07 11:00", "09 09:00")
+  for_lee = with_maker(small_shop, "Lee")
+  (shop, text) = each((copy small_shop, asking_for("Lee")), (copy for_lee, copy any_day))
+  expect rebooked(shop, [text], now) fails Unmet {
+    reason: :begun_with_another("tweed jacket", "Chan"),
+    ..,
+  }
+
+  // Asking for the maker that it has puts a wrong line right.
+  expect rebooked(for_lee, [asking_for("Chan")], now).garments[0].asked_maker == 1
+}
+
 // Chan has done an hour of Lau's cape, and is away for the next. It's then eleven o'clock.
 const interrupted = """
   craftsperson Chan

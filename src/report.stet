@@ -141,9 +141,15 @@ fn fitting_rows(plan: Workbook, booked: [Session]) -> List<List<Text>> {
 }
 
 pub fn refusal(book: Workbook, visitor: Visitor, reason: Refusal) -> Text {
-  makers = asked_for(book, [visitor.maker])
+  // A new order's garments aren't in the workbook yet.
+  makers = asked_for(book, visitor.garments.map(position => {
+    visitor.maker else book.garments.get(position)?.asked_maker
+  }))
+
   match reason {
     :has_departed => "the departure, {times.minute_label(visitor.departure)}, has already passed"
+    :begun_with_another(garment, maker) =>
+      "{visitor.customer}, {garment} is begun, and has to stay with {maker}{makers}"
     :no_craftsperson(garment, step) =>
       "nobody has the skills and the hours for {garment}: {step}{makers}"
     :cannot_be_fitted(garments) => {

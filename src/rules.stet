@@ -170,6 +170,7 @@ fn keeps_garment(crew: [Person], before: Garment, after: Garment, now: Minute) -
   claim if result { guarantees.honors_garment(crew, before, after, now) }
 
   after.promise == before.promise
+    and after.asked_maker == before.asked_maker
     and after.steps.size == before.steps.size
     and (every position, step in before.steps {
       keeps_step(crew, step, after.steps[position], now)
@@ -181,8 +182,12 @@ fn is_same_garment(crew: [Person], before: Garment, after: Garment, now: Minute)
   claim if result { guarantees.is_same_garment(crew, before, after, now) }
 
   is_begun = before.steps.any(step => step.has_begun(crew, now))
-  after == Garment { ..before, promise: after.promise, steps: after.steps }
-    and (not is_begun or before.maker() is none or after.maker() == before.maker())
+  after == Garment {
+    ..before,
+    asked_maker: after.asked_maker,
+    promise: after.promise,
+    steps: after.steps,
+  } and (not is_begun or before.maker() is none or after.maker() == before.maker())
 }
 
 fn keeps_step(crew: [Person], before: Step, after: Step, now: Minute) -> Bool {
@@ -291,13 +296,16 @@ fn can_come(departure: Minute, visits: [Span], span: Span) -> Bool {
 // commitment.
 pub fn makes_changes(before: Workbook, after: Workbook, changes: [Visitor], now: Minute) -> Bool {
   claim if result {
-    guarantees.changes_only_named(changes, before, after, now)
-      and every change in changes { guarantees.suits_change(change, after, now) }
+    guarantees.changes_only_named(changes, before, after, now) and every change in changes {
+      guarantees.suits_change(change, after, now)
+        and guarantees.has_asked_makers(change, before, after)
+    }
   }
 
   after.crew == before.crew
     and after.garments.size == before.garments.size
     and changes.all(change => suits_change(change, after, now))
+    and changes.all(change => has_asked_makers(change, before, after))
     and every index, garment in before.garments {
       if changes.any(change => change.garments.has(index)) {
         keeps_begun_work(before.crew, garment, after.garments[index], now)
@@ -319,6 +327,16 @@ fn keeps_begun_work(crew: [Person], before: Garment, after: Garment, now: Minute
       }
     })
     and is_same_garment(crew, before, after, now)
+}
+
+fn has_asked_makers(change: Visitor, before: Workbook, after: Workbook) -> Bool {
+  claim if result { guarantees.has_asked_makers(change, before, after) }
+
+  change.garments.all(position => {
+    was = before.garments[position]
+    asked = if was.has_one_maker { change.maker } else { none }
+    after.garments[position].asked_maker == (asked else was.asked_maker)
+  })
 }
 
 fn suits_change(change: Visitor, book: Workbook, now: Minute) -> Bool {

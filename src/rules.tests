@@ -318,3 +318,16 @@ test "a rebooked garment is shipped when it's finished, or today if that has pas
   expect may_rebook(shipped.replace("DAY", "09"), now: "09 00:00")
   expect not may_rebook(shipped.replace("DAY", each("08", "10")), now: "09 00:00")
 }
+
+test "a rebooking saves just the maker that its change asks for, and just for a jacket" {
+  for_chan = new_times.replace("Harris", "Harris\nmaker Chan")
+  saved = with_maker(rebooked_shop, "Chan")
+  expect may_rebook(saved, for_chan)
+  expect may_rebook(
+    saved,
+    "{for_chan}garment tie",
+    tie: tie_on_friday.replace("08 12:00", "09 12:00"),
+  )
+  expect not may_rebook(saved, each(new_times, for_chan.replace("Chan", "Lee")))
+  expect not may_rebook(rebooked_shop, for_chan)
+}

@@ -257,6 +257,20 @@ pub fn Workbook.unassigned_garments(self) -> List<Size> {
     .filter(index => @garments[index].has_one_maker and @garments[index].maker() is none)
 }
 
+// Each change that asks for a maker overrides what its garments asked for. No work changes hands.
+pub fn Workbook.with_asked_makers(self, changes: [Visitor]) -> Workbook {
+  var book = copy self
+  for change in changes {
+    maker = change.maker else continue
+    for position in change.garments {
+      edit garment = book.garments[position]
+      if garment.has_one_maker { garment.asked_maker = maker }
+    }
+  }
+
+  book
+}
+
 // Takes a step out of the diary, to be booked again. A jacket that's begun keeps its maker. A step
 // that's begun keeps its craftsperson, and what they'll have worked `notice` minutes from now.
 pub fn Workbook.release(edit self, id: StepId, now: Minute, notice: Int = 0) {

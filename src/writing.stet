@@ -14,7 +14,7 @@ pub fn revise(text: Str, file: WorkbookFile, order: Order?, plan: Workbook, now:
   claim guarantees.honors(file.book, read_back(result), now)
   claim if order is some(new) { guarantees.serves(new, file.book, read_back(result), now) }
 
-  revised = sound_text(text, file, plan, now)
+  revised = sound_text(text, file, [], plan, now)
   if not rules.keeps_commitments(file.book, plan, now) { panic("the plan breaks a commitment") }
   if order is some(new) and not rules.fills_order(file.book, plan, new, now) {
     panic("the plan doesn't suit the order")
@@ -34,7 +34,7 @@ pub fn rebook(
   claim read_back(result) == plan
   claim guarantees.is_fair_rebooking(changes, file.book, read_back(result), now)
 
-  revised = sound_text(text, file, plan, now)
+  revised = sound_text(text, file, changes, plan, now)
   if not rules.makes_changes(file.book, plan, changes, now) {
     panic("the plan doesn't suit the changes, or breaks a commitment")
   }
@@ -42,10 +42,16 @@ pub fn rebook(
   revised
 }
 
-fn sound_text(text: Str, file: WorkbookFile, plan: Workbook, now: Minute) -> Text {
+fn sound_text(
+  text: Str,
+  file: WorkbookFile,
+  changes: [Visitor],
+  plan: Workbook,
+  now: Minute,
+) -> Text {
   claim read_back(result) == plan and guarantees.is_sound(plan, now)
 
-  revised = with_plan(text, file, plan)
+  revised = with_plan(text, file, changes, plan)
   if read_back(revised) != plan { panic("the new workbook differs from the plan") }
   if not rules.faults(plan, now).is_empty() { panic("the plan breaks one of the shop's rules") }
   revised
@@ -55,14 +61,22 @@ pub fn read_back(text: Str) -> Workbook {
   reading.read_workbook(text).book catch _ { panic("the new workbook can't be read") }
 }
 
-fn with_plan(text: Str, file: WorkbookFile, plan: Workbook) -> Text {
+fn with_plan(text: Str, file: WorkbookFile, changes: [Visitor], plan: Workbook) -> Text {
   // For each of the text's lines, the lines that take its place.
   var output: List<List<Text>> = text.lines().map(line => List<Text>.filled(1, line))
   for position, number in file.promise_lines {
     promise = plan.garments[position].promise
     if promise == file.book.garments[position].promise { continue }
     edit line = output[number - 1][0]
-    line = line.replace(unicode.trim(line), promise_text(promise))
+    line = reworded(line, promise_text(promise))
+  }
+
+  asking = changes.filter(change => change.maker is not none)
+  for position in asking.flat_map(change => change.garments) {
+    maker = plan.garments[position].asked_maker else continue
+    if file.maker_lines[position] is some(number) { output[number - 1].clear() }
+    edit promise = output[file.promise_lines[position] - 1]
+    promise.push(reworded(promise[0], "maker {plan.crew[maker].name}"))
   }
 
   for id in file.book.step_ids() {
@@ -79,6 +93,9 @@ fn with_plan(text: Str, file: WorkbookFile, plan: Workbook) -> Text {
   newline = if text.contains("\r\n") { "\r\n" } else { "\n" }
   output.flat_map(group => group.map(line => "{line}{newline}")).join("")
 }
+
+// Keeps the line's indentation.
+fn reworded(line: Str, words: Str) -> Text { line.replace(unicode.trim(line), words) }
 
 fn garment_lines(garment: Garment, crew: [Person]) -> List<Text> {
   var output: List<Text> = ["  garment {garment.name}"]

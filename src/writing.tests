@@ -25,6 +25,32 @@ test "a new promise takes the place of the old one, and the lines around it stay
   expect rebook(text, file, [change], read_back(changed), at("07 09:00")) == changed
 }
 
+test "a change's maker goes directly under the promise, and any earlier maker line goes" {
+  newline = each("\n", "\r\n")
+  promise = "    collect 2027-01-11 12:00\n"
+  details = each(
+    "{promise}# Ring first.\n",
+    "MAKER chan\n{promise}# Ring first.\n",
+    "{promise}# Ring first.\nmaker Lee\n",
+  )
+  text = small_shop.replace(promise, details).replace("\n", newline)
+  saved =
+    small_shop.replace(promise, "{promise}    maker Chan\n# Ring first.\n").replace("\n", newline)
+  file = reading.read_workbook(text)
+  change = reading.read_change(
+    "order Harris\nmaker Chan\ndeparts 2027-01-12 09:00\navailable 2027-01-08 14:00-18:00\n"
+      + "available 2027-01-11 12:00-13:00\ngarment tweed jacket",
+    file.book,
+  )
+  expect rebook(text, file, [change], read_back(saved), at("07 09:00")) == saved
+
+  // A change that asks for nobody leaves the tailor's line as it is.
+  if details.starts_with("MAKER") {
+    expect rebook(text, file, [Visitor { ..change, maker: none }], file.book, at("07 09:00"))
+      == text
+  }
+}
+
 // Books an order in which `name` takes the place of one word. Returns false if it's refused.
 fn books_with(word: Str, name: Str) -> Bool {
   text = "craftsperson WHO\nskills SKILL\nhours Thu 09:00-18:00".replace(word, name)
