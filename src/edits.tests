@@ -52,6 +52,19 @@ fn edited(text: Str, kind: Edit, edit rng: Rng) -> Text {
   lines.join("\n")
 }
 
+// Half of the time, gives one of the jackets a new `maker` line.
+fn with_random_maker(text: Str, edit rng: Rng) -> Text {
+  file = reading.read_workbook(text) catch _ { return text }
+  position = rng.below(file.book.garments.size)
+  if not file.book.garments[position].has_one_maker or rng.chance(0.5) { return text }
+  var lines: List<Text> = text.lines().map(line => "{line}")
+  if file.maker_lines[position] is some(number) { lines[number - 1] = "" }
+  lines[file.promise_lines[position] - 1].insert(0, random_maker_line(edit rng))
+  lines.join("\n")
+}
+
+fn random_maker_line(edit rng: Rng) -> Text { "maker {["Chan", "Lee"][rng.below(2)]}\n" }
+
 fn with_length(line: Str, minutes: Int) -> Text {
   var fields: List<Text> = line.split(',').map(field => "{field}")
   if line.starts_with("stage") {
@@ -117,7 +130,7 @@ fn booked(text: Str, order_text: Str, now: Minute, notice: Int) -> Text? {
 }
 
 // Returns the edits after which `replan` had to mend something, and did.
-fn run_shop(edit rng: Rng) -> Set<Edit> {
+fn run_shop(edit rng: Rng, asks_for_makers: Bool = false) -> Set<Edit> {
   var text = copy small_shop, now = at("06 16:00"), mended = Set<Edit>()
   for customer in 0..4 {
     now += rng.below(1200)
@@ -129,6 +142,7 @@ fn run_shop(edit rng: Rng) -> Set<Edit> {
         draft = edited(draft, Edit.all[rng.below(Edit.all.size)], edit rng)
       }
 
+      if asks_for_makers { draft = with_random_maker(draft, edit rng) }
       saved = replanned(draft, now, notice) else continue
       if saved.trim_end() != draft.trim_end() { mended.add(kind) }
 
@@ -136,9 +150,12 @@ fn run_shop(edit rng: Rng) -> Set<Edit> {
       text = if rng.chance(0.5) { saved } else { draft }
     }
 
-    text = booked(text, random_order(customer, edit rng), now, notice)
-      else replanned(text, now, notice)
-      else text
+    var order = random_order(customer, edit rng)
+    if asks_for_makers and rng.chance(0.5) {
+      order = order.replace("departs", "{random_maker_line(edit rng)}departs")
+    }
+
+    text = booked(text, order, now, notice) else replanned(text, now, notice) else text
   }
 
   mended
@@ -190,9 +207,12 @@ fn open_change(book: Workbook, customer: Str) -> Visitor {
   }
 }
 
-fn other_lines(text: Str) -> List<Text> {
+// The lines that these changes have to leave alone.
+fn other_lines(text: Str, changes: [Visitor]) -> List<Text> {
+  var rewritten: List<Text> = ["booked", "collect", "ship"]
+  if changes.any(change => change.maker is not none) { rewritten.push("maker") }
   text.lines().map(line => "{line}").filter(line => {
-    not line.is_blank() and not ["booked", "collect", "ship"].has(line.trim().cut(' ').0)
+    not line.is_blank() and not rewritten.has(line.trim().cut(' ').0)
   })
 }
 
@@ -211,7 +231,11 @@ fn rebook(edit text: Text, changes: [Visitor], now: Minute, notice: Int) -> Endi
     expect not listed.is_empty()
     aside =
       (changes + listed.map(name => open_change(file.book, name))).flat_map(each => each.garments)
-    _ = planner.replan(file.book.without_unbegun_work(aside, now), now, notice)
+    _ = planner.replan(
+      file.book.with_asked_makers(changes).without_unbegun_work(aside, now),
+      now,
+      notice,
+    )
     return :others_to_ring
   }
 
@@ -219,7 +243,7 @@ fn rebook(edit text: Text, changes: [Visitor], now: Minute, notice: Int) -> Endi
   expect needless_moves(file.book, plan, now)
     .all(id => changes.any(change => change.garments.has(id.garment)))
   saved = writing.rebook(text, file, changes, plan, now)
-  expect other_lines(saved) == other_lines(text)
+  expect other_lines(saved, changes) == other_lines(text, changes)
   text = saved
   :saved
 }
@@ -243,7 +267,7 @@ fn check_that_times_stay(book: Workbook, customer: Str, now: Minute, notice: Int
 }
 
 // Takes three orders, and then rebooks customers between edits. Returns how the rebookings ended.
-fn run_rebookings(edit rng: Rng) -> Set<Ending> {
+fn run_rebookings(edit rng: Rng, asks_for_makers: Bool = false) -> Set<Ending> {
   var text = copy small_shop, now = at("06 16:00"), endings = Set<Ending>()
   for customer in 0..3 {
     text = booked(text, random_order(customer, edit rng), now, 0) else text
@@ -261,6 +285,7 @@ fn run_rebookings(edit rng: Rng) -> Set<Ending> {
       )
     }
 
+    if asks_for_makers { draft = with_random_maker(draft, edit rng) }
     book = reading.read_workbook(draft).book catch _ { continue }
     var customers = Set.of(book.garments.map(garment => "{garment.customer}")).keys()
     rng.shuffle(edit customers)
@@ -275,6 +300,10 @@ fn run_rebookings(edit rng: Rng) -> Set<Ending> {
           random_change(book, customer, edit rng)
         }
       )
+    }
+
+    for edit change in changes {
+      if asks_for_makers and rng.chance(0.3) { change.maker = rng.below(book.crew.size) }
     }
 
     ending = rebook(edit draft, changes, now, notice)
@@ -296,4 +325,11 @@ test "the generated rebookings end in every way" {
   var rng = random.new(1), endings = Set<Ending>()
   for _ in 0..30 { endings.add_all(run_rebookings(edit rng)) }
   expect endings == Set.of(Ending.all)
+}
+
+test "whoever is asked for, a plan or a rebooking keeps the rules or is refused" (seed: u16) {
+  set_time_limit(120s)
+  var rng = random.new(seed)
+  _ = run_shop(edit rng, asks_for_makers: true)
+  _ = run_rebookings(edit rng, asks_for_makers: true)
 }

@@ -19,6 +19,7 @@ data Piece {
   skills: List<Int>,        // Of the stage, the fitting and the alterations.
   booked: List<Spot> = [],  // This is empty for the visitor's.
   last_slot: Int? = none,   // This is none if it's shipped.
+  maker: Int? = none,       // Who was asked for, if it's a jacket.
 }
 
 data Shop {
@@ -37,6 +38,10 @@ fn Shop.allows(self, piece: Piece, own: [Spot], spot: Spot) -> Bool {
   has_skills = @skills[spot.person].has(piece.skill_at(hour))
     and (hour > 0 or not piece.is_jacket or @skills[spot.person].has(piece.skills[2]))
   if not has_skills or @away.has(spot) or spot.slot > (piece.last_slot else slots) { return false }
+  if hour != piece.stage_slots and piece.maker is some(asked) and spot.person != asked {
+    return false
+  }
+
   if hour == 0 { return true }
   is_same_person = hour < piece.stage_slots or (piece.is_jacket and hour > piece.stage_slots)
   own[hour - 1].slot < spot.slot and (not is_same_person or spot.person == own[0].person)
@@ -139,6 +144,7 @@ fn hour_text(slot: Int) -> Text { "{day(slot)} {9 + slot % 4}:00-{10 + slot % 4}
 fn Piece.text(self, number: Int) -> Text {
   var text = "garment {if @is_jacket { "jacket" } else { "cape" }} {number}\n"
   if @last_slot is some(slot) { text.add("collect {day(slot)} {10 + slot % 4}:00\n") }
+  if not @booked.is_empty() and @maker is some(maker) { text.add("maker {maker}\n") }
   for hour in 0..@stage_slots + 2 {
     if hour == 0 { text.add("stage sew, {@stage_slots}h, {@skills[0]}\n") }
     if hour == @stage_slots { text.add("fitting 1h, {@skills[1]}\n") }
@@ -162,6 +168,11 @@ fn Shop.texts(self) -> (Text, Text) {
     }
   }
 
+  if @pieces.first_where(piece => piece.booked.is_empty() and piece.is_jacket)?.maker
+      is some(maker) {
+    order.add("maker {maker}\n")
+  }
+
   for slot in @visits { order.add("available {hour_text(slot)}\n") }
   for number, piece in @pieces {
     if piece.booked.is_empty() {
@@ -174,11 +185,10 @@ fn Shop.texts(self) -> (Text, Text) {
   (book, order)
 }
 
-test "the offer is the best possible, and moves jobs only if that's needed for it" {
-  set_time_limit(120s)
-  var rng = random.new(2027), outcomes = Set<(List<Bool>?, Bool)>()
-  for _ in 0..500 {
-    shop = random_shop(edit rng)
+// Returns the offers that came up, each with whether it needed moves.
+fn check_offers(shops: [Shop]) -> Set<(List<Bool>?, Bool)> {
+  var outcomes = Set<(List<Bool>?, Bool)>()
+  for shop in shops {
     (text, order_text) = shop.texts()
     file = reading.read_workbook(text)
     order = reading.read_order(order_text, file)
@@ -197,8 +207,31 @@ test "the offer is the best possible, and moves jobs only if that's needed for i
     _ = writing.revise(text, file, order, plan, now)  // This panics if the plan breaks a rule.
   }
 
+  outcomes
+}
+
+test "the offer is the best possible, and moves jobs only if that's needed for it" {
+  set_time_limit(120s)
+  var rng = random.new(2027)
+
   // The shops were varied enough for a refusal, and for each offer both with moves and without.
-  expect outcomes.size == 9
+  expect check_offers(List.filled_by(500, _ => random_shop(edit rng))).size == 9
+}
+
+test "the offer is the best possible with the makers who were asked for" {
+  set_time_limit(120s)
+  var rng = random.new(2030)
+  var shops = List.filled_by(400, _ => random_shop(edit rng))
+  for edit shop in shops {
+    asked = rng.below(2)
+    for edit piece in shop.pieces {
+      if piece.is_jacket and (piece.booked.is_empty() or rng.chance(0.5)) {
+        piece.maker = piece.booked.first()?.person else asked
+      }
+    }
+  }
+
+  expect check_offers(shops).size == 9
 }
 
 test "a rebooking of garments that haven't begun is the best possible too" {
@@ -244,6 +277,19 @@ fn must_give_way(shop: Shop) -> List<Text> {
   listed
 }
 
+// Returns the customers that `replan` lists.
+fn check_whom_to_ring(shop: Shop) -> List<Text> {
+  book = reading.read_workbook(shop.texts().0).book
+  var listed = List<Text>()
+  _ = planner.replan(book, at("07 09:00")) catch reason {
+    listed = rebooking.who_gives_way(book, [], reason, at("07 09:00"))
+    expect not listed.is_empty()
+  }
+
+  expect listed == must_give_way(shop)
+  listed
+}
+
 test "after an absence, the customers to ring are just those that no timetable can spare" {
   set_time_limit(120s)
   var rng = random.new(2029), answers = Set<List<Text>>()
@@ -251,18 +297,27 @@ test "after an absence, the customers to ring are just those that no timetable c
     var shop = Shop { ..random_shop(edit rng, customers: 4), now: 0 }
     shop.pieces.retain(piece => not piece.booked.is_empty())
     shop.away = all_spots().filter(_ => rng.chance(0.15))
-    book = reading.read_workbook(shop.texts().0).book
-    var listed = List<Text>()
-    _ = planner.replan(book, at("07 09:00")) catch reason {
-      listed = rebooking.who_gives_way(book, [], reason, at("07 09:00"))
-      expect not listed.is_empty()
-    }
-
-    expect listed == must_give_way(shop)
-    answers.add(listed)
+    answers.add(check_whom_to_ring(shop))
   }
 
   expect answers.size == 11  // The shops were varied enough for many different lists.
+}
+
+test "maker lines that are written by hand are met if any timetable can, or else say whom to ring" {
+  set_time_limit(120s)
+  var rng = random.new(2031), answers = Set<List<Text>>()
+  for _ in 0..200 {
+    var shop = Shop { ..random_shop(edit rng, customers: 4), now: 0 }
+    shop.pieces.retain(piece => not piece.booked.is_empty())
+    shop.away = all_spots().filter(_ => rng.chance(0.03))
+    for edit piece in shop.pieces {
+      if piece.is_jacket and rng.chance(0.6) { piece.maker = rng.below(2) }
+    }
+
+    answers.add(check_whom_to_ring(shop))
+  }
+
+  expect answers.has([]) and answers.size > 5  // The shops were varied enough for many lists.
 }
 
 // Unlike the model's, these orders have odd lengths and two fittings, and arrive as time passes.
