@@ -1,7 +1,7 @@
 // What must never happen to a customer, worded from their side and not from the rules. Each is
 // proved from the guarantees, so it fails if one of those is loosened.
-import ./guarantees { holds, honors, is_away, is_fair_rebooking, is_sound }
-import ./workbook { Step, Visitor, Workbook }
+import ./guarantees { holds, honors, is_away, is_fair_change, is_fair_rebooking, is_sound, serves }
+import ./workbook { Garment, Order, PersonId, Step, Visitor, Workbook }
 
 spec fn is_booked_at(step: Step, minute: Int) -> Bool {
   any span in step.sessions { span.start <= minute < span.end }
@@ -128,4 +128,68 @@ pub proof fn no_work_is_lost_by_rebooking(
   claim if is_attended(before, was, minute) { step.worker == was.worker }
 
   prove is_booked_at(step, minute) == holds(step.sessions, minute)
+}
+
+// Whether nobody else has a hand in it, but for fittings and the steps that anyone may do.
+spec fn is_made_only_by(garment: Garment, maker: PersonId) -> Bool {
+  every step in garment.steps {
+    if step.worker is some(worker) and worker != maker {
+      step.kind == :fitting or step.is_for_anyone
+    }
+  }
+}
+
+// A customer who orders from a maker gets nobody else's making, and that's at no cost to those who
+// ordered before them.
+pub proof fn an_order_gets_its_maker(order: Order, before: Workbook, after: Workbook, now: Int) {
+  require is_fair_change(before, after, now), serves(order, before, after, now)
+
+  claim every index, wanted in order.garments {
+    if wanted.has_one_maker and order.maker is some(maker) {
+      is_made_only_by(after.garments[before.garments.size + index], maker)
+    }
+  }
+
+  claim every index, was in before.garments {
+    after.garments[index].promise == was.promise and every position, step in was.steps {
+      if step.kind == :fitting { after.garments[index].steps[position] == step }
+    }
+  }
+}
+
+// Once a garment asks for a maker, no later order or `replan` forgets that or finds a stand-in.
+pub proof fn nobody_stands_in(before: Workbook, after: Workbook, now: Int, garment: Size) {
+  require is_fair_change(before, after, now), garment < before.garments.size
+
+  spec was = before.garments[garment]
+  claim after.garments[garment].asked_maker == was.asked_maker
+  claim if was.has_one_maker and was.asked_maker is some(maker) {
+    is_made_only_by(after.garments[garment], maker)
+  }
+}
+
+// After a rebooking, a garment is with the maker that its customer last asked for.
+pub proof fn the_last_request_counts(
+  changes: [Visitor],
+  before: Workbook,
+  after: Workbook,
+  now: Int,
+  garment: Size,
+) {
+  require is_fair_rebooking(changes, before, after, now), garment < before.garments.size
+  require before.garments[garment].has_one_maker
+
+  claim every change in changes {
+    if change.garments.has(garment) and change.maker is some(maker) {
+      is_made_only_by(after.garments[garment], maker)
+    }
+  }
+
+  spec is_asked_again = any change in changes {
+    change.garments.has(garment) and change.maker is not none
+  }
+
+  claim if not is_asked_again and before.garments[garment].asked_maker is some(maker) {
+    is_made_only_by(after.garments[garment], maker)
+  }
 }
