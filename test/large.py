@@ -55,6 +55,13 @@ report = run("rebook", "workbook", "change")
 assert "Everything can be collected" in report, report
 run("check", "workbook")
 
+# A tenth of the jackets ask for the same maker.
+with open("workbook") as file:
+    write("asking", [file.read().replace("garment jacket", "garment jacket\nmaker coats 0", 20)])
+assert "maker asked for: coats 0" in run("check", "asking", exit_code=1)
+run("replan", "asking")
+run("check", "asking")
+
 day, fitter = re.search(r"(2027-\S+) .*fitting 1 +with (.*)", report).groups()
 with open("workbook") as file:
     write("workbook", [file.read().replace(f"person {fitter}", f"person {fitter}\naway {day}")])
