@@ -46,8 +46,8 @@ gone ends any command silently, with 141, and by then those three have saved.
 
 ## The workbook
 It's a text file that you edit. Indentation is optional, and a line that begins with `#` is a
-comment. Saving adds the new order, changes `booked` lines and a rebooked garment's promise, and
-leaves the other lines alone.
+comment. Saving adds the new order, changes `booked` lines and a rebooked garment's promise and
+`maker` line, and leaves the other lines alone.
 
     craftsperson Wong
       skills cutting, fitting
@@ -120,6 +120,25 @@ even if the garment has long been collected. Put the workbook right, and run it 
 A garment with no steps takes those of the pattern that its name ends with. List the most wanted
 garments first, since they get the first chance to be collected.
 
+## Asking for a maker
+An order or a change may have one line such as `maker Lee`, above its garments. Each of its garments
+that has one maker is then made by Lee, apart from the fittings and the steps marked `anyone`. If
+Lee can't finish in time, it's shipped, even if someone else could. If there's no plan with Lee, the
+command refuses:
+
+    fittings: no way was found to hold every fitting before Ms Silva departs (maker asked for: Lee)
+
+`book` and `rebook` save the line under each such garment's promise, in place of any earlier one. A
+change with no `maker` line keeps the saved ones. Every later plan respects them, even when Lee is
+away.
+
+You can also write, alter or delete the line in the workbook, between a `garment` line and its
+steps. If the work is booked to someone else, `check` lists it, and `replan` hands it to Lee.
+
+**A begun jacket still stays with its maker,** even if it has only been cut. A change that asks for
+someone else is refused. If a line in the workbook does, `replan`, `quote` and `book` refuse until
+you put it right. If its maker hasn't started on it, you can delete their `booked` lines instead.
+
 ## When plans change
 A change is an order file with the customer's new times. Its `garment` lines name garments that they
 already have, most wanted first, with nothing under them. Those garments get new promises, and their
@@ -189,7 +208,9 @@ properties (src/guarantees.stet and src/harms.stet):
   end before their fitting, and its alterations are reserved after it.
 - A fitting is never split, and the steps before one that's begun or done are all finished.
 - A garment that has one maker isn't shared, and keeps that maker once it's begun.
-- From now on, nobody is in two places at once, or works outside their hours or skills.
+- If a maker was asked for, nobody else has any of that garment's stages or alterations, but for
+  those marked `anyone`. The request is saved, and only a change that asks for someone else alters it.
+ in two places at once, or works outside their hours or skills.
 - The new garments are just those that were ordered. The visitor's fittings and collection are at
   times that they gave, before departure.
 - A new order has at most one collection, after all of its fittings, while someone is at work or
@@ -222,21 +243,24 @@ ordered together.
 **Only tested.** The proofs start from what was read, and stop at the report's rows and at the
 library's save. These are left to tests:
 - The rest of reading the command line, the clock and the files, including which garments are
-  jackets, which ones a change names, and that a step marked `done` has its `booked` lines ignored.
+  jackets, which ones a change names, whom a `maker` line names, and that a step marked `done` has
+  its `booked` lines ignored.
 - Putting dates, weekdays and times together in a row, and the rows in columns. Generated orders
   compare that text with the saved lines.
 - The report's other words, such as who does the work and which jobs move, the diary, and refusals.
 - That a save is whole, despite crashes and other runs, and leaves the tailor's other lines alone.
+- That a `maker` line is saved directly under its promise.
 - That a plan is found at all, that it's a good one, and that the check accepts it or a sound
   workbook. Generated runs book orders and replan between edits by hand, and compare what's done
   about an absence with an answer that's worked out a minute at a time.
 - That `replan` refuses lost minutes before a step that has begun, even if they weren't needed.
-- That a rebooked customer's times stay when they can, and whom to ring. In 200 tiny shops, the
+- That a rebooked customer's times stay when they can, and whom to ring. In 400 tiny shops, the
   `Rebook:` lines are those that trying every timetable gives.
 
 The search is by trial and error, so a refusal means that no plan was found, and not that none
-exists. In 500 tiny shops it gets the same garments collected as trying every timetable does. Of
+exists. In 900 tiny shops it gets the same garments collected as trying every timetable does. Of
 2,000 schedules planted with no slack at all, it missed 3. The examples take under 0.1 seconds, and
 a quote against 400 garments booked solid takes about 7. Replanning that shop around a maker's three
 weeks away takes about a minute. There, a changed flight takes about 7 seconds, listing 23 customers
 to ring takes about a minute, and rebooking after a maker's week away takes one or two.
+Booking two suits there with the same maker takes about 15 seconds.
