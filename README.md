@@ -207,10 +207,12 @@ properties (src/guarantees.stet and src/harms.stet):
 - Each garment's steps are in order, and each that isn't marked done has its full minutes. So stages
   end before their fitting, and its alterations are reserved after it.
 - A fitting is never split, and the steps before one that's begun or done are all finished.
-- A garment that has one maker isn't shared, and keeps that maker once it's begun.
-- If a maker was asked for, nobody else has any of that garment's stages or alterations, but for
-  those marked `anyone`. The request is saved, and only a change that asks for someone else alters it.
- in two places at once, or works outside their hours or skills.
+- In a garment that has one maker, one person does every stage and alteration that isn't marked
+  `anyone`. Once the garment is begun, it stays with that person.
+- If a maker was asked for, they are that person. The request is saved with each garment that has
+  one maker, and only a change that asks for someone else alters it. Other garments ignore it.
+- From now on, nobody is in two places at once, or works outside their hours or skills. Bookings in
+  the past aren't checked for that.
 - The new garments are just those that were ordered. The visitor's fittings and collection are at
   times that they gave, before departure.
 - A new order has at most one collection, after all of its fittings, while someone is at work or
@@ -226,17 +228,18 @@ ordered together.
 **Proved.**
 - What `quote`, `book`, `requote` and `rebook` print on success is the report of the workbook text
   that was checked.
-- That report has a part for each customer. It has a row for each new or named garment with its
-  promise, and rows for all of their fittings that are still to come and no others, each with its
-  day and hours. Its summary is "Everything can be collected" just when none of them is shipped. The
-  list of moves is empty just when no job of another garment moves.
+- That report gives each new or named garment's promise, and the day and hours of just those of its
+  fittings that are still to come. A customer's summary is "Everything can be collected" just when
+  none of those garments is shipped. The list of moves is empty just when no other garment's job
+  moves.
 - Only `book`, `rebook` and `replan` can change a file. They hand the checked text to the library's
   save, and report success only after that has succeeded. Without `--ship`, no new or named garment
   is saved as shipped.
-- A command that's refused, or can't read or save its files, never exits with 0.
-- `check` passes a workbook only if its bookings keep the rules above on promises, order, minutes,
-  absences, fittings, makers, hours, skills and clashes, and someone is at work for each collection
-  to come.
+- A command that's refused, or can't save the workbook, never exits with 0.
+- `check` passes a workbook only if all work ends by its promise, the bookings keep the rules above
+  on order, minutes, absences, fittings, makers, hours, skills and clashes, and someone is at work
+  for each collection to come. It sees only the workbook as it stands, so it can't tell that an edit
+  by hand has changed a promise, a fitting or a begun jacket's maker.
 - A garment's steps are read only if a stage comes first and each fitting has its alterations.
 - A date from 1970 on, or a time of day, is written as text that reads back as the same one.
 
@@ -245,6 +248,7 @@ library's save. These are left to tests:
 - The rest of reading the command line, the clock and the files, including which garments are
   jackets, which ones a change names, whom a `maker` line names, and that a step marked `done` has
   its `booked` lines ignored.
+- That a file which can't be read ends the command with an error.
 - Putting dates, weekdays and times together in a row, and the rows in columns. Generated orders
   compare that text with the saved lines.
 - The report's other words, such as who does the work and which jobs move, the diary, and refusals.
@@ -257,10 +261,13 @@ library's save. These are left to tests:
 - That a rebooked customer's times stay when they can, and whom to ring. In 400 tiny shops, the
   `Rebook:` lines are those that trying every timetable gives.
 
-The search is by trial and error, so a refusal means that no plan was found, and not that none
-exists. In 900 tiny shops it gets the same garments collected as trying every timetable does. Of
-2,000 schedules planted with no slack at all, it missed 3. The examples take under 0.1 seconds, and
-a quote against 400 garments booked solid takes about 7. Replanning that shop around a maker's three
+The search is by trial and error, so a refusal or a shipped garment means that no better plan was
+found, and not that none exists. REVIEWS.md has a small shop where it misses one, and a large one
+where it's far slower than the times below.
+
+In 900 tiny shops it gets the same garments collected as trying every timetable does. Of 2,000
+schedules planted with no slack at all, it missed 3. The examples take under 0.1 seconds, and a
+quote against 400 garments booked solid takes about 7. Replanning that shop around a maker's three
 weeks away takes about a minute. There, a changed flight takes about 7 seconds, listing 23 customers
-to ring takes about a minute, and rebooking after a maker's week away takes one or two.
-Booking two suits there with the same maker takes about 15 seconds.
+to ring takes about a minute, and rebooking after a maker's week away takes one or two. Booking two
+suits there with the same maker takes about 15 seconds.
