@@ -88,3 +88,101 @@ README.md or NOTES.md allows each of these. I tried them, and they could hurt.
 - Six bookings at once, the same order twice, a symbolic link, pipes, swapped files, a file cut short
   and CRLF. A save through a hard link leaves the other name with the old text.
 - Names and skills with Chinese, commas, odd spaces and mixed case.
+
+## 2027-01-08, a second review of the same code, at 2d87eaa
+Two more bugs, and the two above are still open. Neither new one loses data, or changes the promise
+of a customer who wasn't named. The inputs run in an empty folder, with `$PROGRAM` the built
+program, a copy of examples/workbook.txt, and these:
+
+    order() {  # the customer, their garments, and their visits in January
+      who=$1 garments=$2; shift 2
+      { echo "order $who"; echo "departs 2027-01-20 23:00"
+        for visit; do echo "available 2027-01-$visit"; done
+        for name in $garments; do echo "garment $name" | tr _ ' '; done; } > "$who"
+    }
+    run() { "$PROGRAM" "$@" --now "2027-01-07 09:00"; }
+
+### 3. Rebooking two customers together takes away times that suit and can be kept
+**Input.** Six orders are booked, all for collection. Two are then given back as changes, unaltered.
+
+    sed '/^order/,$d' workbook.txt > shop
+    order A navy_jacket "07 17:00-20:00" "09 15:00-19:00"
+    order B navy_jacket "08 15:00-19:00" "09 15:00-19:00"
+    order C "navy_jacket navy_trousers grey_jacket grey_trousers" "07 17:00-20:00" "14 09:00-20:00"
+    order D "navy_trousers grey_trousers" "07 09:00-20:00" "10 09:00-20:00"
+    order E "navy_trousers grey_trousers" "09 09:00-20:00"
+    order F navy_trousers "12 17:00-20:00"
+    for who in A B C D E F; do run book shop $who; done
+    run requote shop B D
+
+**The right answer.** Both keep their times, and D collects both pairs on Thursday at 17:00.
+README.md says that times stay if they "still suit and can be kept". The workbook as it stands keeps
+them, and `check` passes it. `requote shop D B` keeps them too, as does rebooking B and then D in
+two commands.
+
+**What it did.** B's times stay as they were, so B has no use for any of D's. Yet D is told:
+
+    All of the fittings can be finished, but 1 of the 2 garments must be shipped.
+      navy trousers  collect  Thu 2027-01-07 16:15
+      grey trousers  ship     Thu 2027-01-07
+
+It's the same if B really has a change, and can now come on the 11th too. In 400 shops of up to eight
+orders, I gave 1,600 sets of two to four unaltered changes, all for customers who were to collect
+everything. 33 got new times, 6 had a garment shipped, 2 were refused, and 5 more moved another
+customer's job. New times need no `--ship`, so `rebook` saves them, and the report doesn't say that
+they differ from those that the customer has.
+
+### 4. Nine jobs move where two would do, and all that it gains is an earlier collection
+**Input.**
+
+    cp workbook.txt shop; am=10:00-13:00
+    order A "navy_jacket navy_trousers" "08 $am" "11 $am" "13 $am"
+    order B "navy_jacket navy_trousers grey_jacket grey_trousers" "07 $am" "08 $am" "13 $am"
+    order C navy_trousers "07 $am" "09 $am" "13 $am"
+    order D "navy_trousers grey_trousers" "07 $am" "08 $am" "09 $am"
+    for who in A B C; do run book shop $who; done
+    run quote shop D
+    sed /01-08/d D > D-less
+    run quote shop D-less
+
+**The right answer.** At most two moves. The program finds that for D-less: one trip for fittings,
+and both pairs collected on Saturday at 12:15. That plan suits D too. NOTES.md ranks few moves above
+an early collection, and says that other people's jobs never move for an earlier one.
+
+**What it did.** It moved nine jobs, for one trip and a collection on Saturday at 10:00. Of 272
+random orders in the example shop that moved a job, 18 moved fewer with one visit left out, and had
+the same garments collected. Like bug 2, this is too many moves, but it needs only nine garments on
+the books and no `maker` line, so try it against any cure for that one.
+
+### More for the owner to decide
+I tried each of these, and they could hurt.
+- **A refused change gives advice that's easy to misread.** Book examples/order.txt, and have Mr
+  Okafor leave on Thursday at 23:00, with only his Thursday visit. `requote` says "The order could be
+  taken without: navy jacket, grey jacket". Leave those out of the change, and `rebook` says
+  "Everything can be collected before the flight", though both jackets keep their second fittings
+  and their collection on Friday. `check` passes. In 31 of 231 other such refusals, the shorter
+  change was refused as well. The advice is about cancelling the garments. Should it say so, and
+  should a report name the customer's garments that are left until after the flight?
+- **One extra stage replaces the whole pattern.** Order a `navy jacket` with only
+  `stage monogram, 30m, coats` under it, and it's promised within the hour, uncut and with no
+  fitting. Should a garment that has its own steps, and a pattern's name, get a warning?
+- **Shipping can be promised for a day when the shop is shut.** Requote Mrs Lau's finished trousers
+  on Sunday the 10th, after she has left, and they ship that Sunday. Should it be the next open day?
+- **The clock is read once, before any waiting.** I began a `book` at 10:14, with its order arriving
+  through a pipe four minutes later. At 10:18 it saved a cut from 10:15, which then counts as begun.
+  A run as slow as bug 2 has the same gap. Should it look at the clock again before it saves?
+
+### Also tried
+- Two blemishes. One Windows line ending in a workbook makes the next save give them to every line.
+  And a job whose middle sitting moves can be listed with the same `was` and `now` (1 in 1,190
+  replans).
+- 4 of 936 bookings asked the customer in on more days than the same order with a visit left out.
+- Nothing else in 100 shops with days passing and people away. Rebooking just the customers on the
+  `Rebook:` lines always worked, and shuffling the workbook never turned a refused `replan` into a
+  plan. For new orders, "could be taken without" was right all 166 times.
+- No panic in 4,800 commands by the real clock, at odd minutes, with an absence about to start or
+  just begun. Nor with about 5,400 accents, spaces, marks and cased letters in names and skills.
+- An edit to the workbook during a slow `book` is kept. A `book` that's killed, or hits a limit on
+  file size, leaves the workbook as it was, and a killed one doesn't block the next command.
+- Shops of eight people, filled an order at a time to between 159 and 207 garments: no command took
+  over 30 seconds. Nor did four other quotes in test/large.py's shop.
