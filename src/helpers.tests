@@ -72,6 +72,13 @@ pub const small_order = """
 
   """
 
+// An order or a change, with visits such as "08 10:00-12:00".
+pub fn order_for(customer: Str, visits: [Str], garments: [Str], departure: Str = "20 23:00") -> Text {
+  "order {customer}\ndeparts 2027-01-{departure}\n"
+    + visits.map(visit => "available 2027-01-{visit}\n").join("")
+    + garments.map(name => "garment {name}\n").join("")
+}
+
 // Two garments for the small shop, with up to two fittings each.
 pub fn random_order(customer: Int, edit rng: Rng) -> Text {
   var order = "order {customer}\ndeparts 2027-01-13 06:00\n"

@@ -4,7 +4,7 @@ import server/scenarios {
   CommandResult, check_all_or_nothing, check_concurrent, read_file, run_command, start_command,
   write_file,
 }
-import ./helpers { jacket_pattern, small_order, small_shop, with_away, with_maker }
+import ./helpers { jacket_pattern, order_for, small_order, small_shop, with_away, with_maker }
 
 const shop = jacket_pattern + small_shop
 const thursday = "--now '2027-01-07 09:00'"
@@ -789,6 +789,114 @@ test "a rebooking whose reader has gone is saved, and ends with 141" with scenar
 }
 
 // Lee only works in the afternoons.
+const six_orders: Str = embed "../test/shops/six-orders.txt"
+
+test "two customers who are rebooked together keep the times that suit them" with scenarios {
+  with_shop(() => {
+    write_file("shop", six_orders)
+    write_file("b", order_for("B", ["08 15:00-19:00", "09 15:00-19:00"], ["navy jacket"]))
+    write_file(
+      "d",
+      order_for("D", ["07 09:00-20:00", "10 09:00-20:00"], ["navy trousers", "grey trousers"]),
+    )
+    stdout = """
+      B departs Wed 2027-01-20 23:00.
+      Everything can be collected before the flight.
+
+      Garments
+        navy jacket  collect  Sat 2027-01-09 17:15  made by Lee
+
+      Fittings, in 2 appointments
+        Fri 2027-01-08  15:00-15:20  navy jacket: fitting 1  with Wong
+        Sat 2027-01-09  15:15-15:30  navy jacket: fitting 2  with Wong
+
+      D departs Wed 2027-01-20 23:00.
+      Everything can be collected before the flight.
+
+      Garments
+        navy trousers  collect  Thu 2027-01-07 17:00
+        grey trousers  collect  Thu 2027-01-07 17:00
+
+      Fittings, in 1 appointment
+        Thu 2027-01-07  15:00-15:10  navy trousers: fitting 1  with Wong
+        Thu 2027-01-07  15:10-15:20  grey trousers: fitting 1  with Wong
+
+      No existing job moves.
+
+      """
+    expect run_command("requote shop b d {thursday}") == CommandResult { stdout }
+  })
+}
+
+const two_coats = """
+  craftsperson Wong
+    skills fitting
+    hours Mon-Sat 09:00-19:00
+  craftsperson Chan
+    skills coats
+    hours Mon-Sat 09:00-19:00
+  order Mr Harris
+    garment coat
+      collect 2027-01-09 17:00
+      stage baste, 1h, coats
+        done Chan
+      fitting 30m, fitting
+        booked Wong, 2027-01-09 10:00-10:30
+      alterations 30m, coats
+        booked Chan, 2027-01-09 10:30-11:00
+  order Ms Silva
+    garment coat
+      collect 2027-01-08 11:00
+      stage baste, 1h, coats
+        done Chan
+      fitting 30m, fitting
+        booked Wong, 2027-01-08 10:00-10:30
+      alterations 30m, coats
+        booked Chan, 2027-01-08 10:30-11:00
+
+  """
+
+// The part of a report for a coat that's fitted and collected on Friday.
+fn coat_on_friday(customer: Str, fitting: Str, collection: Str) -> Text {
+  """
+    {customer} departs Fri 2027-01-08 21:00.
+    Everything can be collected before the flight.
+
+    Garments
+      coat  collect  Fri 2027-01-08 {collection}
+
+    Fittings, in 1 appointment
+      Fri 2027-01-08  {fitting}  coat: fitting 1  with Wong
+
+    """
+}
+
+// Mr Harris now leaves on Friday, and Ms Silva's times still suit her.
+fn requote_two_coats(his_visits: [Str]) -> CommandResult {
+  write_file("shop", two_coats)
+  write_file("harris", order_for("Mr Harris", his_visits, ["coat"], "08 21:00"))
+  write_file("silva", order_for("Ms Silva", ["08 10:00-13:00"], ["coat"], "08 21:00"))
+  run_command("requote shop harris silva {thursday}")
+}
+
+test "times that suit don't give way to another's earlier collection" with scenarios {
+  with_shop(() => {
+    his = coat_on_friday("Mr Harris", "10:30-11:00", "11:30")
+    hers = coat_on_friday("Ms Silva", "10:00-10:30", "11:00")
+    expect requote_two_coats(["08 10:00-13:00"])
+      == CommandResult { stdout: "{his}\n{hers}\nNo existing job moves.\n" }
+  })
+}
+
+test "times that suit give way so that an earlier customer can collect" with scenarios {
+  with_shop(() => {
+    his = coat_on_friday("Mr Harris", "10:00-10:30", "15:00")
+    hers = coat_on_friday("Ms Silva", "10:30-11:00", "11:30")
+    expect requote_two_coats(["08 10:00-10:30", "08 15:00-16:00"])
+      == CommandResult { stdout: "{his}\n{hers}\nNo existing job moves.\n" }
+  })
+}
+
 const part_time_lee = """
   craftsperson Wong
     skills cutting, fitting
