@@ -9,7 +9,7 @@ import ./reading
 import ./rebooking
 import ./rules
 import ./times { Minute, Span }
-import ./workbook { PersonId, Session, StepId, Visitor, Workbook }
+import ./workbook { PersonId, Promise, Session, StepId, Visitor, Workbook }
 import ./writing
 
 type Edit =
@@ -332,4 +332,84 @@ test "whoever is asked for, a plan or a rebooking keeps the rules or is refused"
   var rng = random.new(seed)
   _ = run_shop(edit rng, asks_for_makers: true)
   _ = run_rebookings(edit rng, asks_for_makers: true)
+}
+
+// When the change's garments are fitted and handed over.
+fn agreed_times(book: Workbook, change: Visitor) -> List<(Promise, List<Span>)> {
+  book.garments_at(change.garments).map(garment => {
+    (
+      garment.promise,
+      garment.steps.filter(step => step.kind == :fitting).flat_map(step => step.sessions),
+    )
+  })
+}
+
+// Changes that suit the times of each customer who's to collect everything, in a random order.
+fn suitable_changes(book: Workbook, now: Minute, edit rng: Rng) -> List<Visitor> {
+  var changes = Set.of(book.garments.map(garment => "{garment.customer}"))
+    .keys()
+    .map(name => open_change(book, name))
+  changes.retain(change => book.garments_at(change.garments).all(garment => {
+    garment.promise is :collect(time) and now <= time and rules.is_staffed(book.crew, time)
+  }))
+
+  rng.shuffle(edit changes)
+  changes
+}
+
+fn crowded_shop(edit rng: Rng) -> Text {
+  var text = copy small_shop
+  for customer in 0..6 {
+    text = booked(text, random_order(customer, edit rng), at("07 09:00"), 0) else text
+  }
+
+  text
+}
+
+test "customers whose times all suit and can be kept keep them, in any order" (seed: u16) {
+  set_time_limit(120s)
+  var rng = random.new(seed)
+  text = crowded_shop(edit rng)
+  for kind in [none, some(Edit.fall_ill), some(Edit.change_length)] {
+    book = reading.read_workbook(kind.map(each => edited(text, each, edit rng)) else text).book
+    (now, notice) = (at("07 09:00") + rng.below(300), rng.below(2) * rng.below(15))
+    if not planner.is_workable(book, now) { continue }
+
+    changes = suitable_changes(book, now, edit rng)
+    plan = rebooking.plan_changes(book, changes, now, notice)
+    expect rules.faults(plan, now) == [] and rules.makes_changes(book, plan, changes, now)
+    for change in changes {
+      expect agreed_times(plan, change) == agreed_times(book, change)
+    }
+
+    if rules.faults(book, now).is_empty() { expect plan == book }
+  }
+}
+
+test "nobody gives way to a customer who could collect as much without that" (seed: u16) {
+  set_time_limit(120s)
+  var rng = random.new(seed)
+  book = reading.read_workbook(crowded_shop(edit rng)).book
+  (now, notice) = (at("07 09:00") + rng.below(300), rng.below(2) * rng.below(15))
+  var changes = suitable_changes(book, now, edit rng)
+  place = rng.below(changes.size)
+  mover = random_change(book, changes[place].customer, edit rng)
+  changes[place] = mover
+
+  // Alone, the mover has to go around everyone else's times.
+  alone = rebooking.plan_changes(book, [mover], now, notice) catch _ { return }
+  collected = alone.garments_at(mover.garments).map(each => each.promise is :collect(_))
+  plan = rebooking.plan_changes(book, changes, now, notice) catch _ {
+    expect collected.has(false)
+    return
+  }
+
+  expect rules.faults(plan, now) == [] and rules.makes_changes(book, plan, changes, now)
+  if plan.garments_at(mover.garments).map(each => each.promise is :collect(_)) > collected {
+    return
+  }
+
+  for change in changes.filter(each => each != mover) {
+    expect agreed_times(plan, change) == agreed_times(book, change)
+  }
 }

@@ -397,6 +397,11 @@ pub spec fn suits_change(change: Visitor, book: Workbook, now: Int) -> Bool {
   }
 }
 
+// The change's garments are all to be collected together, and no time of theirs is against it.
+pub spec fn has_suitable_times(change: Visitor, book: Workbook, now: Int) -> Bool {
+  suits_change(change, book, now) and not ships_any_named([change], book)
+}
+
 pub spec fn is_at_new_times(change: Visitor, crew: [Person], garment: Garment, now: Int) -> Bool {
   garment.customer == change.customer
     and match garment.promise {

@@ -73,7 +73,12 @@ pub const small_order = """
   """
 
 // An order or a change, with visits such as "08 10:00-12:00".
-pub fn order_for(customer: Str, visits: [Str], garments: [Str], departure: Str = "20 23:00") -> Text {
+pub fn order_for(
+  customer: Str,
+  visits: [Str],
+  garments: [Str],
+  departure: Str = "20 23:00",
+) -> Text {
   "order {customer}\ndeparts 2027-01-{departure}\n"
     + visits.map(visit => "available 2027-01-{visit}\n").join("")
     + garments.map(name => "garment {name}\n").join("")

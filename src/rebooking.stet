@@ -1,5 +1,6 @@
 // Gives customers whose plans have changed new fittings and promises, and says whose have to
 // change.
+import ./guarantees
 import ./offers { Refusal }
 import ./planner { Proposals, Unworkable }
 import ./rules
@@ -12,6 +13,13 @@ pub data Unmet { change: Visitor, reason: Refusal }
 // Plans the changes in turn. Fails with `Unworkable` if the obstacle isn't the named garments'
 // unbegun work. Nothing new starts in the next `notice` minutes, unless a promise depends on that.
 pub fn plan_changes(book: Workbook, changes: [Visitor], now: Minute, notice: Int = 0) -> Workbook {
+  // If `check` passes, everyone's times suit and nobody asks for another maker, nothing moves.
+  spec asked = book.with_asked_makers(changes)
+  claim if rules.faults(asked, now).is_empty()
+      and every change in changes { guarantees.has_suitable_times(change, asked, now) } {
+    succeeds and result == asked
+  }
+
   named = changes.flat_map(change => change.garments)
   var reopened = book.with_asked_makers(changes)
   for change in changes { refuse_change_of_hands(reopened, change, now) }
