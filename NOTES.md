@@ -1,9 +1,11 @@
 # Notes
 
 ## Open questions
-- **Should a jacket that has only been cut go to the maker who's asked for?** It doesn't, if it's
-  booked to another maker, since cutting begins it and rule 4 comes first. To hand it over anyway,
-  delete that maker's `booked` lines.
+- **Should times that suit give way, to save an earlier customer from collecting in the last minute
+  of their visit?** They don't, by rule 19. Case 3 of the ticket "Five faults" has Ms Silva give way
+  so that Mr Harris collects at 15:00. But he can be fitted at 15:00 and collect at 16:00, so he'd
+  gain only an earlier collection, which that ticket rules out. If his visit ends at 15:59, the
+  answer is just as in the case.
 
 ## Rules that must always hold
 1. A new order never breaks an existing promise: the promise stays as it was, and all of the
@@ -33,6 +35,8 @@
     begun jacket from its maker.
 17. No plan gives a garment's making to someone other than the maker who was asked for.
 18. Asking for a maker never changes another customer's promise, or moves their fitting.
+19. Customers whose times all suit, and can all be kept, keep them, in whatever order their changes
+    are given.
 
 ## Other rules
 - A jacket's maker does every stage and alteration, unless the tailor marks one `anyone`. Any fitter
@@ -75,6 +79,8 @@
 - A rebooking sets the named garments' unbegun work aside, does what `replan` would for the rest,
   and then plans each customer like a new order. A later one may move an earlier one's jobs, but not
   their new fittings or promises.
+- Of the later customers whose times suit, those who come first are spared first. Their jobs, their
+  fitters and an unbegun jacket's maker may change for any aim of an earlier customer's.
 - A rebooked customer's times stay all together or not at all, so a fitting with no time means that
   all are chosen afresh. A fitting that keeps its time may get another fitter.
 - A fitting that's under way stays, whatever the change says, and isn't listed as still to come.

@@ -146,6 +146,10 @@ unbegun fittings and jobs are booked afresh, as a new order's would be. What has
 they were all to be collected together, and that time and their fittings still suit and can be kept,
 those times stay. A garment that isn't named keeps its promise and its fittings.
 
+With several changes, such times stay wherever their customer comes in the list. They give way only
+so that an earlier customer can keep their own times, be fitted, or collect more. If `check` passes,
+everyone's times suit, and no change asks for another maker, nothing moves at all.
+
 **A changed flight.** Mr Harris now leaves on Saturday, so examples/change.txt says:
 
     order Mr Harris

@@ -7,7 +7,7 @@ import ./workbook { Garment, Person, PersonId, Step, StepId, Workbook }
 pub data Job {
   id: StepId,
   minutes: Int,
-  is_fitting: Bool,
+  needs_visit: Bool,  // Whether it's a fitting whose time is still to be chosen.
   needs_maker: Bool,
   candidates: List<PersonId>,
   earliest: Minute,  // When the garment's booked work before this job ends.
@@ -19,7 +19,7 @@ pub data Appointment { id: StepId, span: Span }
 
 pub type Backlog {
   pub readonly jobs: List<Job>,     // Each garment's jobs are together, and in order.
-  pub readonly visits: List<Span>,  // When the customer can come for the unbooked fittings.
+  pub readonly visits: List<Span>,  // When the customer can come for the fittings that need a time.
   calendars: List<Calendar>,
 }
 
@@ -50,23 +50,25 @@ pub fn Backlog.new(
 
   unbooked = book.step_ids().filter(id => book.step(id).minutes_to_book() > 0)
   last_visit = visits.last()?.end else now
-  var jobs = unbooked.map(id => job_for(book, id, last_visit, now))
+  var jobs = unbooked.map(id => job_for(book, id, now))
   for edit job in jobs {
-    span = fixed.first_where(appointment => appointment.id == job.id)?.span else continue
-    job.minutes = span.minutes()
-    job.earliest = max(job.earliest, span.start)
-    job.latest = min(job.latest, span.end)
+    if fixed.first_where(appointment => appointment.id == job.id)?.span is some(span) {
+      job.needs_visit = false
+      job.minutes = span.minutes()
+      job.earliest = max(job.earliest, span.start)
+      job.latest = min(job.latest, span.end)
+    } else if job.needs_visit {
+      job.latest = min(job.latest, last_visit)
+    }
   }
 
   Backlog { jobs, visits, calendars }
 }
 
-fn job_for(book: Workbook, id: StepId, last_visit: Minute, now: Minute) -> Job {
+fn job_for(book: Workbook, id: StepId, now: Minute) -> Job {
   garment = book.garments[id.garment]
   step = garment.steps[id.step]
-  is_fitting = step.kind == :fitting
   var earliest = now, latest = garment.promise.deadline()
-  if is_fitting { latest = min(latest, last_visit) }
   for position, other in garment.steps {
     for span in other.sessions {
       if position <= id.step {
@@ -80,7 +82,7 @@ fn job_for(book: Workbook, id: StepId, last_visit: Minute, now: Minute) -> Job {
   Job {
     id,
     minutes: step.minutes_to_book(),
-    is_fitting,
+    needs_visit: step.kind == :fitting,
     needs_maker: garment.needs_maker(step),
     candidates: candidates_for(book.crew, garment, step),
     earliest,
@@ -129,7 +131,7 @@ pub fn Backlog.lay_out(self, strategy: Strategy, max_lateness: Int = Int.max_val
 
     for span in placement.sessions {
       calendars[placement.worker].reserve(span)
-      if job.is_fitting { visits = times.without(visits, span) }
+      if job.needs_visit { visits = times.without(visits, span) }
     }
 
     if job.needs_maker { makers[job.id.garment] = placement.worker }
@@ -181,7 +183,7 @@ fn Backlog.place(
 
 // This is empty if the calendar has no room for the job.
 fn Job.sessions_in(self, calendar: Calendar, ready: Minute, visits: [Span]) -> List<Span> {
-  if not @is_fitting { return calendar.sessions_for(@minutes, ready) else [] }
+  if not @needs_visit { return calendar.sessions_for(@minutes, ready) else [] }
   if calendar.appointment_for(@minutes, ready, visits) is some(span) { [span] } else { [] }
 }
 

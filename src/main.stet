@@ -12,6 +12,7 @@ import ./rebooking
 import ./report
 import ./rules
 import ./times { Minute }
+import ./turns
 import ./workbook { Visitor, Workbook }
 import ./writing { read_back }
 
@@ -222,7 +223,7 @@ fn offer_again(file: cli.File, text: Str, change_files: [ChangeFile], clock: Sho
   plan = rebooking.plan_changes(before.book, changes, clock.now, clock.notice) catch e {
     fail match e {
       planner.Unworkable(reason) => whom_to_ring(before.book, changes, reason, clock.now)
-      rebooking.Unmet(unmet) => refusal(report.refusal(before.book, unmet.change, unmet.reason))
+      turns.Unmet(unmet) => refusal(report.refusal(before.book, unmet.change, unmet.reason))
     }
   }
 

@@ -892,6 +892,17 @@ test "times that suit give way so that an earlier customer can collect" with sce
   with_shop(() => {
     his = coat_on_friday("Mr Harris", "10:00-10:30", "15:00")
     hers = coat_on_friday("Ms Silva", "10:30-11:00", "11:30")
+    expect requote_two_coats(["08 10:00-10:30", "08 15:00-15:59"])
+      == CommandResult { stdout: "{his}\n{hers}\nNo existing job moves.\n" }
+  })
+}
+
+// With one minute more, his coat can be fitted, altered and collected in the afternoon.
+test "times that suit don't give way to someone who can collect as their visit ends"
+    with scenarios {
+  with_shop(() => {
+    his = coat_on_friday("Mr Harris", "15:00-15:30", "16:00")
+    hers = coat_on_friday("Ms Silva", "10:00-10:30", "11:00")
     expect requote_two_coats(["08 10:00-10:30", "08 15:00-16:00"])
       == CommandResult { stdout: "{his}\n{hers}\nNo existing job moves.\n" }
   })

@@ -2,13 +2,12 @@
 import ./backlog { Appointment, Backlog }
 import ./calendar { Calendar }
 import ./planner { Planner, Proposals, Terms }
-import ./rules
 import ./times { Minute, Span }
 import ./workbook { Garment, Order, Person, Promise, StepId, Visitor, Workbook, some_day }
 
 // A plan for an order, while it's being improved.
-type Offer {
-  planner: Planner,
+pub type Offer {
+  pub readonly planner: Planner,
   now: Minute,
   first_call: Minute,  // Nothing is collected before the plan starts, or a begun fitting ends.
   visits: List<Span>,  // When the customer can come for a fitting.
@@ -32,101 +31,57 @@ pub fn plan_order(
   unassigned: [Size] = [],
 ) -> Workbook {
   if order.departure <= now { fail Refusal.has_departed }
-  plan_for(order.visitor(book), with_order(book, order), now, notice, Proposals {
-    makers: unassigned,
-  })
+  proposals = Proposals { makers: unassigned }
+  first_offer(with_order(book, order), order.visitor(book), now, notice, proposals).best_plan()
 }
 
-// Returns the draft with the change's garments booked and promised. They must have been reopened,
-// and the rest of the draft must have no faults.
-pub fn plan_change(
+// Finds how much of the change's garments can be collected. They must have been reopened, and the
+// rest of the draft must have no faults.
+pub fn offer_for_change(
   draft: Workbook,
   change: Visitor,
   now: Minute,
   notice: Int,
   proposals: Proposals,
-) -> Workbook {
+) -> Offer {
   has_fitting_to_hold = draft.garments_at(change.garments).any(garment => {
     garment.steps.any(step => step.is_fitting_to_come(draft.crew, now))
   })
 
   if change.departure <= now and has_fitting_to_hold { fail Refusal.has_departed }
-  plan_for(change, draft, now, notice, proposals)
+  first_offer(draft, change, now, notice, proposals)
 }
 
-// As `plan_change`, but with the collection and the fittings at the times that they have in `was`.
-// Returns none if those don't suit the change, or can't all be kept.
-pub fn keep_times(
-  was: Workbook,
+fn first_offer(
   draft: Workbook,
-  change: Visitor,
-  now: Minute,
-  notice: Int,
-  proposals: Proposals,
-) -> Workbook? {
-  terms = try agreed_terms(was, change, now)
-  var hint = copy draft
-  for position in change.garments { hint.garments[position] = was.garments[position] }
-
-  // These times were promised, so they may use the notice if they depend on it.
-  for start in if notice > 0 { [now + notice, now][..] } else { [now][..] } {
-    var keeper = Planner(draft, change.garments, start, proposals)
-    keeper.start_from(hint)
-    if not keeper.make_room(Terms { ..copy terms, visits: free_visits(draft, change, start) }) {
-      continue
-    }
-
-    keeper.put_jobs_back()
-    keeper.undo_needless_moves()
-    return keeper.plan
-  }
-
-  none
-}
-
-// Returns none unless the garments have one collection that suits the change, and each fitting
-// that's still to come has its time.
-fn agreed_terms(book: Workbook, change: Visitor, now: Minute) -> Terms? {
-  promises = change.garments.map(position => book.garments[position].promise)
-  :collect(at) = promises[0] else return none
-  is_suitable = promises.all(promise => promise == :collect(at))
-    and now <= at
-    and change.visits.any(visit => visit.start <= at <= visit.end)
-    and rules.is_staffed(book.crew, at)
-  fittings = book.step_ids().filter(id => {
-    change.garments.has(id.garment) and book.step(id).is_fitting_to_come(book.crew, now)
-  })
-
-  if not is_suitable or not fittings.all(id => rules.is_confirmed(book.step(id))) { return none }
-  Terms { promises, fixed: fittings.map(id => Appointment { id, span: book.step(id).sessions[0] }) }
-}
-
-// Books the unbooked work of the visitor's garments, and gives them their promises.
-fn plan_for(
   visitor: Visitor,
-  draft: Workbook,
   now: Minute,
   notice: Int,
   proposals: Proposals,
-) -> Workbook {
+) -> Offer {
   var offer = Offer(draft, visitor, now, notice, proposals)
   if not offer.choose_what_to_collect(visitor.garments.size) {
     fail why_refused(draft, visitor, now + notice, proposals)
   }
 
-  offer.planner.put_jobs_back()
+  offer
+}
+
+// Meets the other aims as well as it can, and gives the visitor's garments their promises.
+pub fn Offer.best_plan(take self) -> Workbook {
+  @planner.put_jobs_back()
 
   // This settles which of the customer's visits has the collection. Within that visit, it may then
   // be a little later to save them a trip.
-  offer.hasten_collection(may_add_trips: true)
-  while offer.save_a_trip() {}
-  offer.hasten_collection(may_add_trips: false)
-  offer.hasten_shipping()
-  offer.planner.undo_needless_moves()
-  offer.promised_plan()
+  @hasten_collection(may_add_trips: true)
+  while @save_a_trip() {}
+  @hasten_collection(may_add_trips: false)
+  @hasten_shipping()
+  @planner.undo_needless_moves()
+  @promised_plan()
 }
 
-fn Offer.new(
+pub fn Offer.new(
   draft: Workbook,
   visitor: Visitor,
   now: Minute,
@@ -147,6 +102,17 @@ fn Offer.new(
 
 fn Offer.make_room(edit self, promises: [Promise]) -> Bool {
   @planner.make_room(Terms { visits: @visits, promises })
+}
+
+// Makes room for the promises along with other customers' `fixed` fittings, starting from `hint`.
+pub fn Offer.make_room_around(
+  edit self,
+  promises: [Promise],
+  fixed: [Appointment],
+  hint: Workbook,
+) -> Bool {
+  @planner.start_from(hint)
+  @planner.make_room(Terms { visits: @visits, fixed, promises })
 }
 
 // If not everything can be collected, the garments get their chance in the order's own sequence.
@@ -266,7 +232,7 @@ fn Offer.counter_hours_for(self, ready: Minute) -> Span {
 // The same terms, but with the collection and every fitting over by the deadline.
 fn ending_at(terms: Terms, deadline: Minute) -> Terms {
   Terms {
-    movable: terms.movable,
+    ..terms,
     visits: times.without(terms.visits, Span { start: deadline, end: times.end_of_calendar }),
     promises: terms.promises.map(each => if each is :collect(_) {
       :collect(deadline)

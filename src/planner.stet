@@ -9,7 +9,7 @@ import ./backlog { Appointment, Backlog }
 pub data Terms {
   movable: List<StepId> = [],
   visits: List<Span> = [],        // When the visitor's fittings may be held.
-  fixed: List<Appointment> = [],  // Those of the fittings whose times are already agreed.
+  fixed: List<Appointment> = [],  // The fittings of customers who keep their times.
   promises: List<Promise> = [],   // One for each of the visitor's garments.
   notice: Int = 0,                // The minutes from now in which nothing new may start.
 }

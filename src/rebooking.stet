@@ -1,14 +1,11 @@
 // Gives customers whose plans have changed new fittings and promises, and says whose have to
 // change.
 import ./guarantees
-import ./offers { Refusal }
-import ./planner { Proposals, Unworkable }
+import ./planner { Unworkable }
 import ./rules
 import ./times { Minute }
+import ./turns { Unmet }
 import ./workbook { StepId, Visitor, Workbook }
-
-// A change that no plan was found for.
-pub data Unmet { change: Visitor, reason: Refusal }
 
 // Plans the changes in turn. Fails with `Unworkable` if the obstacle isn't the named garments'
 // unbegun work. Nothing new starts in the next `notice` minutes, unless a promise depends on that.
@@ -20,31 +17,17 @@ pub fn plan_changes(book: Workbook, changes: [Visitor], now: Minute, notice: Int
     succeeds and result == asked
   }
 
-  named = changes.flat_map(change => change.garments)
-  var reopened = book.with_asked_makers(changes)
-  for change in changes { refuse_change_of_hands(reopened, change, now) }
-  for position in named { reopened.reopen(position, now) }
-
-  var plan = planner.replan(set_aside(book, changes, now), now, notice)
-  for change in changes {
-    for position in change.garments { plan.garments[position] = reopened.garments[position] }
-    proposals = Proposals {
-      makers: book.unassigned_garments(),
-      jobs: plan.step_ids().filter(id => {
-        book.can_move(id, now) and (named.has(id.garment) or plan.step(id) != book.step(id))
-      }),
-    }
-
-    if offers.keep_times(book, plan, change, now, notice, proposals) is some(kept) {
-      plan = kept
-      continue
-    }
-
-    plan = offers.plan_change(plan, change, now, notice, proposals) catch reason {
-      fail Unmet { change, reason }
-    }
+  wanted = book.with_asked_makers(changes)
+  if changes.all(change => rules.has_suitable_times(change, wanted, now))
+      and rules.faults(wanted, now).is_empty() {
+    return wanted
   }
 
+  for change in changes { refuse_change_of_hands(wanted, change, now) }
+  others = planner.replan(set_aside(book, changes, now), now, notice)
+  var plan = turns.plan_in_turn(wanted, others, changes, now, notice)
+
+  named = changes.flat_map(change => change.garments)
   jobs = book.step_ids().filter(id => book.can_move(id, now))
   plan =
     planner.without_needless_moves(book, plan, jobs.filter(id => not named.has(id.garment)), now)

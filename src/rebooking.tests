@@ -190,6 +190,11 @@ test "the times are all chosen afresh unless all of them can stay" {
   expect times_of(rebooked(shop, [any_day])) == afresh
 }
 
+test "a collection doesn't stay if begun work runs past it" {
+  shop = small_shop.replace("11 12:00", "08 17:00")
+  expect promises(rebooked(shop, [any_day], "08 16:00")) == [:collect(at("08 17:30"))]
+}
+
 test "garments that were to be collected at different times get one new time" {
   tie =
     "garment tie\ncollect 2027-01-11 {each("12:00", "12:15")}\nstage cut, 1h, cutting\ndone Wong"
@@ -216,6 +221,57 @@ test "a fitting in the next few minutes keeps its time" {
   shop = small_shop.replace("08 15:00-15:30", "08 14:50-15:20")
   expect times_of(rebooked(shop, [any_day], "08 14:46", notice: 14))
     == ([during("08 14:50-15:20")], :collect(at("11 12:00")))
+}
+
+// Ho is the only fitter. Each customer has a fitting at the given time, and collects on Monday.
+fn fittings_at(customers: [(Str, Str)]) -> Text {
+  "craftsperson Ho\nskills silk\nhours Mon-Sat 09:00-18:00\n"
+    + "craftsperson Ng\nskills hems\nhours Mon-Sat 09:00-18:00\n"
+    + customers
+      .map(((name, when)) => {
+        "order {name}\ngarment tie\ncollect 2027-01-11 12:00\nstage sew, 1h, silk\ndone Ho\n"
+          + "fitting 30m, silk\nbooked Ho, 2027-01-{when}\nalterations 30m, hems\n"
+      })
+      .join("")
+}
+
+fn tie_change(customer: Str, visit: Str) -> Text {
+  change(customer, [visit, "11 12:00-12:01"], ["tie"])
+}
+
+fn tie_fittings(plan: Workbook) -> List<Span> {
+  plan.garments.flat_map(garment => garment.steps[1].sessions)
+}
+
+test "just those who have to give way do, and those who come first are spared" {
+  shop = fittings_at([
+    ("A", "09 10:00-10:30"),
+    ("B", "08 10:00-10:30"),
+    ("C", "08 10:30-11:00"),
+    ("D", "08 11:00-11:30"),
+  ])
+  changes = [
+    ("A", "08 10:00-11:00"),
+    ("B", "08 10:00-13:00"),
+    ("C", "08 10:00-13:00"),
+    ("D", "08 10:00-13:00"),
+  ]
+  expect tie_fittings(rebooked(shop, changes.map(((name, visit)) => tie_change(name, visit))))
+    == ["08 10:30-11:00", "08 10:00-10:30", "08 11:30-12:00", "08 11:00-11:30"].map(during)
+}
+
+test "nobody gives way to the second customer, if the first can be fitted later instead" {
+  shop = fittings_at([("A", "09 10:00-10:30"), ("B", "09 11:00-11:30"), ("C", "08 10:00-10:30")])
+  changes = [("A", "08 10:00-11:30"), ("B", "08 10:00-11:00"), ("C", "08 10:00-13:00")]
+  expect tie_fittings(rebooked(shop, changes.map(((name, visit)) => tie_change(name, visit))))
+    == ["08 11:00-11:30", "08 10:30-11:00", "08 10:00-10:30"].map(during)
+}
+
+test "the rest of another's begun job goes around times that suit" {
+  shop = fittings_at([("A", "07 10:00-10:30")])
+    + "order B\ngarment cape\nship 2027-01-20\nstage sew, 4h, silk\nbegun Ho"
+  expect sessions_in(rebooked(shop, [tie_change("A", "07 09:00-18:00")]))
+    .has("Ho 07 10:00-10:30 fitting 1")
 }
 
 fn asking_for(name: Str) -> Text { any_day.replace("Harris", "Harris\nmaker {name}") }

@@ -339,6 +339,14 @@ fn has_asked_makers(change: Visitor, before: Workbook, after: Workbook) -> Bool 
   })
 }
 
+// Whether the change's garments are all to be collected together, and their times suit it already.
+pub fn has_suitable_times(change: Visitor, book: Workbook, now: Minute) -> Bool {
+  claim result == guarantees.has_suitable_times(change, book, now)
+
+  suits_change(change, book, now)
+    and change.garments.all(position => book.garments[position].promise is :collect(_))
+}
+
 fn suits_change(change: Visitor, book: Workbook, now: Minute) -> Bool {
   claim if result { guarantees.suits_change(change, book, now) }
 

@@ -67,7 +67,7 @@ fn due_times(work: Backlog) -> List<Minute> {
       due[index] = min(due[index], due[index + 1] - 2 * work.jobs[index + 1].minutes)
     }
 
-    if job.is_fitting and work.visits.last_where(each => each.start < due[index]) is some(visit) {
+    if job.needs_visit and work.visits.last_where(each => each.start < due[index]) is some(visit) {
       due[index] = min(due[index], visit.end)
     }
   }
@@ -141,7 +141,7 @@ fn is_in_the_way(work: Backlog, other: Placement, held_up: Placement) -> Bool {
   other_job = work.jobs[other.job]
   other_job.id.garment != job.id.garment
     and other.end > held_up.ready
-    and (job.candidates.has(other.worker) or (job.is_fitting and other_job.is_fitting))
+    and (job.candidates.has(other.worker) or (job.needs_visit and other_job.needs_visit))
 }
 
 fn reassign(edit strategy: Strategy, jobs: [Job], index: Size, edit rng: random.Rng) {
