@@ -908,6 +908,113 @@ test "times that suit don't give way to someone who can collect as their visit e
   })
 }
 
+const five_garments = """
+  craftsperson Wong
+    skills fitting
+    hours Mon-Sat 09:00-19:00
+  craftsperson Chan
+    skills coats
+    hours Mon-Sat 09:00-19:00
+  order Mr Okafor
+    garment waistcoat
+      collect 2027-01-08 16:00
+      stage baste, 1h, coats
+        done Chan
+      fitting 30m, fitting
+        booked Wong, 2027-01-08 09:00-09:30
+      alterations 30m, coats
+        booked Chan, 2027-01-08 09:30-10:00
+    garment coat
+      collect 2027-01-08 11:00
+      stage baste, 1h, coats
+        done Chan
+      fitting 30m, fitting
+        booked Wong, 2027-01-08 10:00-10:30
+      alterations 30m, coats
+        booked Chan, 2027-01-08 10:30-11:00
+    garment shirt
+      collect 2027-01-08 15:45
+      stage baste, 1h, coats
+        done Chan
+      fitting 30m, fitting
+        booked Wong, 2027-01-08 11:00-11:30
+      alterations 30m, coats
+        booked Chan, 2027-01-08 11:30-12:00
+    garment cape
+      ship 2027-01-09
+      stage baste, 1h, coats
+        done Chan
+      fitting 30m, fitting
+        booked Wong, 2027-01-08 17:00-17:30
+      alterations 30m, coats
+        booked Chan, 2027-01-09 09:00-09:30
+    garment gown
+      ship 2027-01-09
+      stage baste, 1h, coats
+        done Chan
+      fitting 30m, fitting
+        booked Wong, 2027-01-08 12:00-12:30
+      alterations 30m, coats
+        booked Chan, 2027-01-09 09:30-10:00
+
+  """
+
+fn with_okafor_leaving(departure: Str, visit: Str, garments: [Str], scene: fn()) {
+  with_shop(() => {
+    write_file("shop", five_garments)
+    write_file("change", order_for("Mr Okafor", [visit], garments, departure))
+    scene()
+  })
+}
+
+test "the garments that a change leaves until after the flight are named" with scenarios {
+  with_okafor_leaving("08 16:00", "08 09:00-15:45", ["coat"], () => {
+    stdout = """
+      Mr Okafor departs Fri 2027-01-08 16:00.
+      The named garments can be collected before the flight.
+      Not in this change, and still booked after the flight: waistcoat, cape
+
+      Garments
+        coat  collect  Fri 2027-01-08 11:00
+
+      Fittings, in 1 appointment
+        Fri 2027-01-08  10:00-10:30  coat: fitting 1  with Wong
+
+      No existing job moves.
+
+      """
+    expect run_command("requote shop change {thursday}") == CommandResult { stdout }
+  })
+}
+
+test "a change that leaves garments out speaks only for those that it names" with scenarios {
+  with_okafor_leaving("08 21:00", "08 09:00-18:00", ["coat"], () => {
+    his = coat_on_friday("Mr Okafor", "10:00-10:30", "11:00")
+      .replace("Everything", "The named garments")
+    expect run_command("rebook shop change {thursday}")
+      == CommandResult { stdout: "{his}\nNo existing job moves.\n\nThe changes are saved.\n" }
+    expect read_file("shop") == five_garments
+  })
+}
+
+test "a refused change says what would have to be cancelled" with scenarios {
+  with_okafor_leaving("07 16:00", "07 10:00-10:30", ["coat", "cape"], () => {
+    stderr = """
+      fittings: no way was found to hold every fitting before Mr Okafor departs
+      The rest could be fitted if these were cancelled: cape
+
+      """
+    expect run_command("requote shop change {thursday}") == CommandResult { exit_code: 1, stderr }
+  })
+}
+
+test "a new order says nothing of its customer's earlier garments" with scenarios {
+  with_okafor_leaving("07 16:00", "07 10:00-10:30", ["tie\nstage sew, 1h, coats"], () => {
+    expect run_command("quote shop change {thursday}").stdout
+      .contains("\nEverything can be collected before the flight.\n\nGarments\n")
+  })
+}
+
 const part_time_lee = """
   craftsperson Wong
     skills cutting, fitting
