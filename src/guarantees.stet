@@ -417,6 +417,13 @@ pub spec fn is_at_new_times(change: Visitor, crew: [Person], garment: Garment, n
     }
 }
 
+// Whether the garment's customer is expected in the shop for it as they leave, or later.
+pub spec fn misses_flight(garment: Garment, departure: Int) -> Bool {
+  (garment.promise is :collect(at) and departure <= at) or any step in garment.steps {
+    step.kind == :fitting and any span in step.sessions { departure <= span.end }
+  }
+}
+
 pub spec fn has_step(book: Workbook, id: StepId) -> Bool {
   id.garment < book.garments.size and id.step < book.garments[id.garment].steps.size
 }

@@ -218,6 +218,17 @@ pub fn rebooking(before: Workbook, plan: Workbook, changes: [Visitor], now: Minu
   claim every change in changes { result.contains(offer(plan, change, now)) }
   claim result.contains(moves(before, plan, changes))
 
+  // Nobody flies without a garment, or misses its fitting, and finds no word of it here.
+  claim every change in changes {
+    every index, garment in plan.garments {
+      if garment.customer == change.customer
+          and not change.garments.has(index)
+          and guarantees.misses_flight(garment, change.departure) {
+        result.contains(garment.name)
+      }
+    }
+  }
+
   var text = ""
   for change in changes {
     add(edit text, offer(plan, change, now))

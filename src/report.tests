@@ -63,3 +63,46 @@ test "an order with no fittings lists none, and says if all of it is shipped" {
 
     """
 }
+
+type Hour = Int where 9 <= it <= 14
+
+// One of a customer's ties, which is fitted and then collected or shipped on Friday.
+data Tie { is_named: Bool, is_anothers: Bool, fitting_ends: Hour, collection: Hour? }
+
+test "a rebooking says which garments miss the flight, and promises no more than it covers" (
+  ties: List<Tie>,
+  departure: Hour,
+) {
+  var text = copy small_shop, missed = List<Text>(), is_whole = true
+  var change = "order Harris\ndeparts 2027-01-08 {departure}:00\ngarment tweed jacket\n"
+  for number, tie in ties {
+    promise = tie.collection.map(hour => "collect 2027-01-08 {hour}:00") else "ship 2027-01-09"
+    text.add(
+      "order {if tie.is_anothers { "Lau" } else { "Harris" }}\ngarment tie {number}\n{promise}\n"
+    )
+    text.add("stage sew, 1h, coats\nfitting 1h, fitting\n")
+    text.add("booked Wong, 2027-01-08 {tie.fitting_ends - 1}:00-{tie.fitting_ends}:00\n")
+    text.add("alterations 1h, coats\nbooked Chan, 2027-01-08 15:00-16:00\n")
+    if tie.is_anothers { continue }
+    if tie.is_named {
+      change.add("garment tie {number}\n")
+      continue
+    }
+
+    is_whole = false
+    if max(tie.fitting_ends, tie.collection else 0) >= departure { missed.push("tie {number}") }
+  }
+
+  book = reading.read_workbook(text).book
+  told = rebooking(book, book, [reading.read_change(change, book)], at("07 09:00"))
+  [_, summary_line, next, ..] = told.lines() else panic("a report has a heading")
+  is_collected = ties.all(tie => tie.is_anothers or not tie.is_named or tie.collection is not none)
+  expect summary_line.starts_with("Everything can") == (is_collected and is_whole)
+  expect summary_line.starts_with("The named garments can") == (is_collected and not is_whole)
+  expect next
+    == if missed.is_empty() {
+      ""
+    } else {
+      "Not in this change, and still booked after the flight: {missed.join(", ")}"
+    }
+}
