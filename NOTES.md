@@ -37,6 +37,8 @@
 18. Asking for a maker never changes another customer's promise, or moves their fitting.
 19. Customers whose times all suit, and can all be kept, keep them, in whatever order their changes
     are given.
+20. A rebooking's report names every garment of its customers that's left with a collection or a
+    fitting after their flight.
 
 ## Other rules
 - A jacket's maker does every stage and alteration, unless the tailor marks one `anyone`. Any fitter
@@ -84,8 +86,8 @@
 - A rebooked customer's times stay all together or not at all, so a fitting with no time means that
   all are chosen afresh. A fitting that keeps its time may get another fitter.
 - A fitting that's under way stays, whatever the change says, and isn't listed as still to come.
-- A change may leave out any garment, which keeps its times, even if they're after the new
-  departure.
+- A left-out garment is named even if its time after the flight has passed, unless that's a fitting
+  that's marked `done`. A new order's report says nothing of its customer's earlier garments.
 - A change that names no garment, or one garment twice, is bad input.
 - For the `Rebook:` lines, an unbegun fitting that loses any minute is wholly lost, since it can't
   be split. A customer's place is that of their first garment. `quote` and `book` give no such

@@ -144,11 +144,21 @@ A change is an order file with the customer's new times. Its `garment` lines nam
 already have, most wanted first, with nothing under them. Those garments get new promises, and their
 unbegun fittings and jobs are booked afresh, as a new order's would be. What has begun stays. If
 they were all to be collected together, and that time and their fittings still suit and can be kept,
-those times stay. A garment that isn't named keeps its promise and its fittings.
+those times stay.
 
 With several changes, such times stay wherever their customer comes in the list. They give way only
 so that an earlier customer can keep their own times, be fitted, or collect more. If `check` passes,
 everyone's times suit, and no change asks for another maker, nothing moves at all.
+
+**A garment that a change leaves out** keeps its promise and its fittings, and the summary then
+speaks only for the named ones. If its collection, or the end of a booked fitting, is at or after
+the new departure, the next line says so. A shipping date alone doesn't count.
+
+    The named garments can be collected before the flight.
+    Not in this change, and still booked after the flight: waistcoat, cape
+
+A refusal may say `The rest could be fitted if these were cancelled: cape`. That means deleting the
+cape from the workbook, and not just from the change.
 
 **A changed flight.** Mr Harris now leaves on Saturday, so examples/change.txt says:
 
@@ -234,8 +244,12 @@ ordered together.
   that was checked.
 - That report gives each new or named garment's promise, and the day and hours of just those of its
   fittings that are still to come. A customer's summary is "Everything can be collected" just when
-  none of those garments is shipped. The list of moves is empty just when no other garment's job
-  moves.
+  none of those garments is shipped, and their change leaves none out. The list of moves is empty
+  just when no other garment's job moves.
+- A rebooking's report has the name of each left-out garment that has a collection or a fitting
+  after its customer's flight.
+- If `check` passes, everyone's times suit, and no change asks for another maker, a rebooking's plan
+  moves nothing.
 - Only `book`, `rebook` and `replan` can change a file. They hand the checked text to the library's
   save, and report success only after that has succeeded. Without `--ship`, no new or named garment
   is saved as shipped.

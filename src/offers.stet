@@ -18,7 +18,7 @@ pub type Refusal =
   | has_departed
   | begun_with_another(garment: Text, maker: Text)
   | no_craftsperson(garment: Text, step: Text)
-  | cannot_be_fitted(garments: List<Text>)  // The order could be taken without these.
+  | cannot_be_fitted(garments: List<Text>)  // The rest could be fitted if these were cancelled.
 
 // Returns the workbook with the order's garments at its end. The workbook must have no faults.
 // Nothing in the next `notice` minutes is changed. The `unassigned` garments have no maker in the

@@ -28,16 +28,18 @@ pub fn diary(book: Workbook, now: Minute) -> Text {
   sections.join("\n")
 }
 
-// What the visitor is promised, and when they have to come.
-pub fn offer(plan: Workbook, visitor: Visitor, now: Minute) -> Text {
-  claim result.contains(summary(plan.garments_at(visitor.garments)))
+// What the visitor is promised, and when they have to come. Only a change has garments `left_out`.
+pub fn offer(plan: Workbook, visitor: Visitor, now: Minute, left_out: [Garment] = []) -> Text {
+  claim result.contains(summary(plan.garments_at(visitor.garments), left_out))
+  claim result.contains(warning(left_out, visitor.departure))
   claim result.contains(columns(promise_rows(plan, visitor.garments)))
   claim fittings(plan, visitor.garments, now).is_empty()
     or result.contains(columns(fitting_rows(plan, fittings(plan, visitor.garments, now))))
 
   garments = plan.garments_at(visitor.garments)
   var text = "{visitor.customer} departs {times.minute_label(visitor.departure)}.\n"
-  add(edit text, summary(garments))
+  add(edit text, summary(garments, left_out))
+  add(edit text, warning(left_out, visitor.departure))
   add(edit text, "\n\nGarments\n")
   add(edit text, columns(promise_rows(plan, visitor.garments)))
 
@@ -62,18 +64,71 @@ fn add(edit text: Text, part: Str) {
   text.add(part)
 }
 
-const nothing_shipped = "Everything can be collected before the flight."
+const all_collected = "Everything can be collected before the flight."
+const named_collected = "The named garments can be collected before the flight."
 
-fn summary(garments: [Garment]) -> Text {
-  claim (result == nothing_shipped) == every garment in garments { garment.promise is :collect(_) }
+fn summary(garments: [Garment], left_out: [Garment]) -> Text {
+  spec is_collected = every garment in garments { garment.promise is :collect(_) }
+  claim (result == all_collected) == (is_collected and left_out.is_empty())
+  claim (result == named_collected) == (is_collected and not left_out.is_empty())
 
   shipped = garments.count(garment => garment.promise is :ship(_))
-  if shipped == 0 { return nothing_shipped }
+  if shipped == 0 {
+    return if left_out.is_empty() { all_collected } else { named_collected }
+  }
+
   if shipped == garments.size {
     return "Any fittings can be finished, but everything has to be shipped."
   }
 
   "All of the fittings can be finished, but {shipped} of the {garments.size} garments must be shipped."
+}
+
+fn unnamed_garments(plan: Workbook, change: Visitor) -> List<Garment> {
+  claim every garment: Garment {
+    result.has(garment) == any index, each in plan.garments {
+      each == garment and garment.customer == change.customer and not change.garments.has(index)
+    }
+  }
+
+  var unnamed = List<Garment>()
+  for index, garment in plan.garments {
+    if garment.customer == change.customer and not change.garments.has(index) {
+      unnamed.push(garment)
+    }
+  }
+
+  unnamed
+}
+
+// The line that follows the summary, if there is one.
+fn warning(left_out: [Garment], departure: Minute) -> Text {
+  claim every garment in left_out {
+    if guarantees.misses_flight(garment, departure) { result.contains(garment.name) }
+  }
+
+  var text = ""
+  for garment in left_out {
+    if not needs_customer_from(garment, departure) { continue }
+    add(
+      edit text,
+      if text.is_empty() {
+        "\nNot in this change, and still booked after the flight: "
+      } else {
+        ", "
+      },
+    )
+    add(edit text, garment.name)
+  }
+
+  text
+}
+
+fn needs_customer_from(garment: Garment, time: Minute) -> Bool {
+  (garment.promise is :collect(at) and at >= time)
+    or garment.steps.any(
+      step => step.kind == :fitting and step.sessions.any(span => span.end >= time)
+    )
 }
 
 fn promise_rows(plan: Workbook, wanted: [Size]) -> List<List<Text>> {
@@ -142,6 +197,7 @@ fn fitting_rows(plan: Workbook, booked: [Session]) -> List<List<Text>> {
 
 pub fn refusal(book: Workbook, visitor: Visitor, reason: Refusal) -> Text {
   // A new order's garments aren't in the workbook yet.
+  is_new_order = visitor.garments.all(position => position >= book.garments.size)
   makers = asked_for(book, visitor.garments.map(position => {
     visitor.maker else book.garments.get(position)?.asked_maker
   }))
@@ -155,7 +211,14 @@ pub fn refusal(book: Workbook, visitor: Visitor, reason: Refusal) -> Text {
     :cannot_be_fitted(garments) => {
       var text = "no way was found to hold every fitting before {visitor.customer} departs{makers}"
       if 0 < garments.size < visitor.garments.size {
-        text.add("\nThe order could be taken without: {garments.join(", ")}")
+        // A garment that's only left out of a change would stay booked.
+        advice = if is_new_order {
+          "The order could be taken without"
+        } else {
+          "The rest could be fitted if these were cancelled"
+        }
+
+        text.add("\n{advice}: {garments.join(", ")}")
       }
 
       text
@@ -215,7 +278,10 @@ pub fn calls(customers: [Text]) -> Text {
 
 // Each rebooked customer's part, and then the moves of the garments that weren't named.
 pub fn rebooking(before: Workbook, plan: Workbook, changes: [Visitor], now: Minute) -> Text {
-  claim every change in changes { result.contains(offer(plan, change, now)) }
+  claim every change in changes {
+    result.contains(offer(plan, change, now, unnamed_garments(plan, change)))
+  }
+
   claim result.contains(moves(before, plan, changes))
 
   // Nobody flies without a garment, or misses its fitting, and finds no word of it here.
@@ -231,7 +297,7 @@ pub fn rebooking(before: Workbook, plan: Workbook, changes: [Visitor], now: Minu
 
   var text = ""
   for change in changes {
-    add(edit text, offer(plan, change, now))
+    add(edit text, offer(plan, change, now, unnamed_garments(plan, change)))
     add(edit text, "\n")
   }
 
