@@ -88,6 +88,28 @@ test "a plan that ships something is booked only with --ship" with scenarios {
   })
 }
 
+const ten_garments: Str = embed "../test/shops/ten-garments.txt"
+
+test "a suit that only just fits in a busy shop is taken" with scenarios {
+  with_shop(() => {
+    write_file("shop", ten_garments)
+    order = order_for(
+      "D",
+      ["09 15:00-19:00", "13 15:00-19:00"],
+      ["navy jacket", "navy trousers"],
+      "13 23:00",
+    )
+    write_file("order", order)
+    expect run_command("quote shop order {thursday}").stdout.count("collect  Wed 2027-01-13") == 2
+
+    write_file("order", order.replace("13 15:00", "13 18:45"))
+    refused = run_command("book shop order {thursday}")
+    expect refused.exit_code == 1 and refused.stdout == "" and refused.stderr.contains("--ship")
+    expect refused.stderr.contains("navy jacket    ship")
+      and refused.stderr.contains("navy trousers  collect")
+  })
+}
+
 // Either may make the jacket, but only Chan sews silk.
 const two_makers = """
   craftsperson Chan
