@@ -12,6 +12,7 @@ pub data Job {
   candidates: List<PersonId>,
   earliest: Minute,  // When the garment's booked work before this job ends.
   latest: Minute,  // When its next booked step starts, or it's promised, or its customer has gone.
+  weight: Int = 1,  // How much each of its late minutes counts against a layout.
 }
 
 // An unbooked fitting that has to be held at just this time, by any fitter.
@@ -20,6 +21,9 @@ pub data Appointment { id: StepId, span: Span }
 pub type Backlog {
   pub readonly jobs: List<Job>,     // Each garment's jobs are together, and in order.
   pub readonly visits: List<Span>,  // When the customer can come for the fittings that need a time.
+
+  // By job, when it has to end for the rest of its garment's jobs to have any chance.
+  pub readonly deadlines: List<Minute>,
   calendars: List<Calendar>,
 }
 
@@ -29,7 +33,15 @@ pub data Strategy {
   preferred: List<PersonId?>,  // By job. Without a preference, it goes to whoever ends it soonest.
 }
 
-pub data Placement { job: Size, worker: PersonId, ready: Minute, end: Minute, sessions: List<Span> }
+// A job is cut off at its deadline, so that it doesn't make every job after it late as well.
+pub data Placement {
+  job: Size,
+  worker: PersonId,
+  ready: Minute,
+  end: Minute,
+  sessions: List<Span>,
+  late_minutes: Int,  // How much of the work was cut off.
+}
 
 // The placements are in the strategy's sequence. Only a layout with no lateness can be booked.
 pub data Layout { placements: List<Placement>, lateness: Int }
@@ -62,7 +74,26 @@ pub fn Backlog.new(
     }
   }
 
-  Backlog { jobs, visits, calendars }
+  var work = Backlog { deadlines: jobs.map(job => job.latest), jobs, visits, calendars }
+  for index in reverse 0..work.jobs.size {
+    if work.has_successor(index) and work.latest_start(index + 1) is some(start) {
+      work.deadlines[index] = min(work.deadlines[index], start)
+    }
+  }
+
+  work
+}
+
+fn Backlog.latest_start(self, index: Size) -> Minute? {
+  job = @jobs[index]
+  window = Span { start: job.earliest, end: @deadlines[index] }
+  starts = job.candidates.filter_map(worker => if job.needs_visit {
+    @calendars[worker].latest_appointment(job.minutes, times.intersection(@visits, [window]))
+  } else {
+    @calendars[worker].latest_start(job.minutes, window)
+  })
+
+  starts.max()
 }
 
 fn job_for(book: Workbook, id: StepId, now: Minute) -> Job {
@@ -116,7 +147,7 @@ fn candidates_for(crew: [Person], garment: Garment, step: Step) -> List<PersonId
 }
 
 // Gives each job in turn the earliest time that's left. Returns none if nobody may do one of
-// them, or as soon as they're late by more than `max_lateness` minutes in all.
+// them, or as soon as their weighted lateness is above `max_lateness`.
 pub fn Backlog.lay_out(self, strategy: Strategy, max_lateness: Int = Int.max_value()) -> Layout? {
   var calendars = copy @calendars, visits = copy @visits
   var ready = @jobs.map(job => job.earliest), makers = Map<Size, PersonId>()
@@ -125,8 +156,9 @@ pub fn Backlog.lay_out(self, strategy: Strategy, max_lateness: Int = Int.max_val
     job = @jobs[index]
     var chosen = strategy.preferred[index]
     if job.needs_maker and makers.get(job.id.garment) is some(maker) { chosen = maker }
-    placement = try @place(index, chosen, ready[index], calendars, visits)
-    layout.lateness += max(placement.end - job.latest, 0)
+    window = Span { start: ready[index], end: @deadlines[index] }
+    placement = try @place(index, chosen, window, calendars, visits)
+    layout.lateness += job.weight * placement.late_minutes
     if layout.lateness > max_lateness { return none }
 
     for span in placement.sessions {
@@ -142,12 +174,20 @@ pub fn Backlog.lay_out(self, strategy: Strategy, max_lateness: Int = Int.max_val
   layout
 }
 
+// Makes the jobs that are late in this layout count for more in the next ones.
+pub fn Backlog.stress_late_jobs(edit self, layout: Layout) {
+  for placement in layout.placements {
+    if placement.late_minutes > 0 { @jobs[placement.job].weight += 1 }
+  }
+}
+
 // A job that would be late even if its garment had first call on all of the free time.
 pub fn Backlog.hopeless_job(self) -> StepId? {
   var ready = @jobs.map(job => job.earliest)
   for index, job in @jobs {
-    placement = @place(index, none, ready[index], @calendars, @visits) else return job.id
-    if placement.end > job.latest { return job.id }
+    window = Span { start: ready[index], end: job.latest }
+    placement = @place(index, none, window, @calendars, @visits) else return job.id
+    if placement.late_minutes > 0 { return job.id }
     if @has_successor(index) { ready[index + 1] = max(ready[index + 1], placement.end) }
   }
 
@@ -162,7 +202,7 @@ fn Backlog.place(
   self,
   index: Size,
   chosen: PersonId?,
-  ready: Minute,
+  window: Span,
   calendars: [Calendar],
   visits: [Span],
 ) -> Placement? {
@@ -170,12 +210,15 @@ fn Backlog.place(
   var best: Placement? = none
   for worker in job.candidates {
     if chosen is not none and chosen != worker { continue }
-    sessions = job.sessions_in(calendars[worker], ready, visits)
+    var sessions = job.sessions_in(calendars[worker], window.start, visits)
+    var end = sessions.last()?.end else window.end
+    if end > window.end {
+      (sessions, end) = (times.before(sessions, window.end), window.end)
+    }
 
-    // A job that gets no time counts as late, and later if it was ready later, to guide the search.
-    end = sessions.last()?.end else (max(ready, job.latest) + job.minutes)
-    if best is some(other) and other.end <= end { continue }
-    best = Placement { job: index, worker, ready, end, sessions }
+    late_minutes = job.minutes - sessions.sum(span => span.minutes())
+    if best is some(other) and (other.late_minutes, other.end) <= (late_minutes, end) { continue }
+    best = Placement { job: index, worker, ready: window.start, end, sessions, late_minutes }
   }
 
   best

@@ -44,3 +44,10 @@ test "a jacket waits for its maker, where other garments go to whoever is free" 
   expect laid_out(text)?.has("Chan 12 09:00-11:00 alterations 1") == true
   expect laid_out(text.replace("jacket", "cape"))?.has("Lee 11 09:00-11:00 alterations 1") == true
 }
+
+test "a deadline leaves time for the last fitting that can be held, and for all that follows" {
+  book = reading.read_workbook(without_bookings(small_shop)).book
+  visits = [during("07 16:00-18:00"), during("08 12:00-14:15"), during("11 10:00-12:00")]
+  expect Backlog(book, visits, at("07 09:00")).deadlines
+    == ["07 17:30", "08 12:30", "11 10:00", "11 12:00"].map(at)
+}

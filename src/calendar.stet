@@ -4,7 +4,7 @@ import ./workbook { Person }
 
 // Free time is worked out from the weekly hours when it's asked for, so there's no horizon.
 pub type Calendar {
-  hours: [List<Span>; 7],
+  hours: Frozen<[List<Span>; 7]>,  // Every trial of a search copies the calendars.
 
   // Sorted, and apart from each other. A booking that ends a shift runs on here until the next one,
   // so that weeks with no free minute are a single span to skip.
@@ -12,7 +12,7 @@ pub type Calendar {
 }
 
 pub fn Calendar.new(person: Person, booked: [Span]) -> Calendar {
-  var calendar = Calendar { hours: person.hours, busy: person.away }
+  var calendar = Calendar { hours: Frozen.of(person.hours), busy: person.away }
   for span in booked { calendar.reserve(span) }
   calendar
 }
@@ -55,6 +55,33 @@ pub fn Calendar.appointment_for(self, minutes: Int, ready: Minute, windows: [Spa
     for gap in @gaps_in(Span { start: max(window.start, ready), end: window.end }) {
       if gap.minutes() >= minutes { return Span { start: gap.start, end: gap.start + minutes } }
     }
+  }
+
+  none
+}
+
+// The last time at which work that can be put down may start, and still be done inside the window.
+pub fn Calendar.latest_start(self, minutes: Int, window: Span) -> Minute? {
+  // The window may be centuries long, so this works back from its end in growing strides.
+  var left = minutes, end = window.end, stride = 2 * minutes
+  while end > window.start {
+    start = max(end - stride, window.start)
+    for gap in reverse @gaps_in(Span { start, end }) {
+      if gap.minutes() >= left { return gap.end - left }
+      left -= gap.minutes()
+    }
+
+    (end, stride) = (start, 2 * stride)
+  }
+
+  none
+}
+
+// When the last unbroken stretch inside one of the sorted windows starts.
+pub fn Calendar.latest_appointment(self, minutes: Int, windows: [Span]) -> Minute? {
+  for window in reverse windows {
+    gap = @gaps_in(window).last_where(each => each.minutes() >= minutes) else continue
+    return gap.end - minutes
   }
 
   none

@@ -43,3 +43,19 @@ test "each job gets the same minutes as a walk along the clock finds" (jobs: Lis
     for span in sessions { calendar.reserve(span) }
   }
 }
+
+test "work that starts at its latest start is in time, and a minute later it isn't" (
+  hours_in: u8,
+  length: u8,
+) {
+  calendar = chan([during("05 10:10-12:00"), during("09 14:30-18:00")])
+  window = Span { start: at("04 00:00"), end: at("04 00:00") + 61 * Int(hours_in) }
+  minutes = 7 * Int(length) + 1
+  start = calendar.latest_start(minutes, window) else (window.start - 1)
+  expect start < window.start
+    or calendar.sessions_for(minutes, start).map(spans => spans.all(span => window.covers(span)))
+      == true
+  expect calendar.sessions_for(minutes, start + 1)
+      .map(spans => spans.all(span => window.covers(span)))
+    == false
+}

@@ -1,6 +1,6 @@
 // Books a workbook's unbooked work, and moves other jobs only where it has to.
 import ./rules { Fault }
-import ./search
+import ./search { Effort }
 import ./times { Minute, Span }
 import ./workbook { Promise, StepId, Workbook }
 import ./backlog { Appointment, Backlog }
@@ -45,7 +45,7 @@ pub fn Planner.new(base: Workbook, wanted: [Size], now: Minute, proposals: Propo
 pub fn Planner.start_from(edit self, take hint: Workbook) { @plan = hint }
 
 // Adopts the terms if a plan is found for them.
-pub fn Planner.attempt(edit self, terms: Terms) -> Bool {
+pub fn Planner.attempt(edit self, terms: Terms, effort: Effort = :fair) -> Bool {
   var draft = copy @base
   for id in terms.movable { draft.release(id, @now, terms.notice) }
   for id in terms.movable.filter(each => @proposals.makers.has(each.garment)) {
@@ -61,8 +61,8 @@ pub fn Planner.attempt(edit self, terms: Terms) -> Bool {
     garment.promise = promise
   }
 
-  @plan =
-    search.complete(draft, terms.visits, @now + terms.notice, @plan, terms.fixed) else return false
+  @plan = search.complete(draft, terms.visits, @now + terms.notice, @plan, terms.fixed, effort)
+    else return false
   @terms = terms
   true
 }
@@ -73,7 +73,8 @@ pub fn Planner.make_room(edit self, terms: Terms) -> Bool {
     (@base.can_move(id, @now) or @proposals.jobs.has(id)) and not @base.step(id).sessions.is_empty()
   })
 
-  @attempt(terms) or (movable != terms.movable and @attempt(Terms { ..terms, movable }))
+  @attempt(terms, :full)
+    or (movable != terms.movable and @attempt(Terms { ..terms, movable }, :full))
 }
 
 // Returns each job that needn't have moved to its own place. The latest go first, since they're the

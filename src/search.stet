@@ -7,9 +7,18 @@ import ./times { Minute, Span }
 import ./workbook { Workbook }
 
 // The effort is counted in trials and the seed is fixed, so a question always gets the same answer.
-const starts = 10
-const trials_per_start = 200
+pub table Effort | starts: Int | trials_per_job: Int {
+  fair           | 6           | 10
+  full           | 10          | 25  // For when a sale or a promise depends on it.
+}
+
 const seed = 1
+
+// Beyond this many jobs there are fewer trials, since each takes longer.
+const large_backlog = 100
+
+// How many trials may pass without progress before the late jobs are stressed.
+const patience = 30
 
 // Books all of the draft's unbooked work, and leaves the rest alone. `hint` is the same workbook
 // with some or all of that work booked, in a way that's worth staying close to.
@@ -19,25 +28,34 @@ pub fn complete(
   now: Minute,
   hint: Workbook,
   fixed: [Appointment] = [],
+  effort: Effort = :full,
 ) -> Workbook? {
   work = Backlog(draft, visits, now, fixed)
   if work.hopeless_job() is not none { return none }
-  guesses = [as_in_hint(work, hint), most_urgent_first(work)]
+  work.book_into(edit draft, try find_layout(work, as_in_hint(work, hint), effort))
+  draft
+}
+
+fn find_layout(work: Backlog, hinted: Strategy, effort: Effort) -> Layout? {
+  if work.lay_out(hinted, max_lateness: 0) is some(layout) { return layout }
+
+  most_urgent_first = sequence_by(work, work.deadlines)
+  guesses = [
+    Strategy { sequence: most_urgent_first, preferred: hinted.preferred },
+    Strategy { sequence: most_urgent_first, preferred: List.filled(work.jobs.size, none) },
+    hinted,
+  ]
+
+  count = work.jobs.size
+  trials = effort.trials_per_job * min(count, (large_backlog * large_backlog).ceil_div(count))
   var rng = random.new(seed)
-  for start in 0..starts {
-    layout = improve(work, guesses[start % 2], edit rng) else continue
-    work.book_into(edit draft, layout)
-    return draft
+  for start in 0..effort.starts {
+    if improve(work, guesses[start % guesses.size], trials, edit rng) is some(layout) {
+      return layout
+    }
   }
 
   none
-}
-
-fn most_urgent_first(work: Backlog) -> Strategy {
-  Strategy {
-    sequence: sequence_by(work, due_times(work)),
-    preferred: List.filled(work.jobs.size, none),
-  }
 }
 
 // If the hint fits, so does this: jobs that pick in the order in which they ended end no later.
@@ -83,21 +101,35 @@ fn sequence_by(work: Backlog, take due: List<Minute>) -> List<Size> {
   List.filled_by(due.size, index => Size(index)).sorted_by(index => due[index])
 }
 
-// Keeps each change that makes things no worse, until nothing is late.
-fn improve(work: Backlog, take strategy: Strategy, edit rng: random.Rng) -> Layout? {
-  var layout = try work.lay_out(strategy)
-  for _ in 0..trials_per_start {
+// Keeps each change that makes things no worse, until nothing is late. A job that stays late counts
+// for more and more, until it's worth making others late in its place.
+fn improve(
+  take work: Backlog,
+  take strategy: Strategy,
+  trials: Int,
+  edit rng: random.Rng,
+) -> Layout? {
+  var layout = try work.lay_out(strategy), stuck_for = 0
+  for _ in 0..trials {
     if layout.lateness == 0 { break }
+    stuck_for += 1
+    if stuck_for > patience {
+      work.stress_late_jobs(layout)
+      layout = try work.lay_out(strategy)
+      stuck_for = 0
+    }
+
     var trial = copy strategy
     loop {
       change(edit trial, work, layout, edit rng)
 
       // Some changes only help together, as when two people swap jobs.
-      if rng.chance(0.3) { break }
+      if rng.chance(0.6) { break }
     }
 
-    layout = work.lay_out(trial, max_lateness: layout.lateness) else continue
-    strategy = trial
+    next = work.lay_out(trial, max_lateness: layout.lateness) else continue
+    if next.lateness < layout.lateness { stuck_for = 0 }
+    (strategy, layout) = (trial, next)
   }
 
   if layout.lateness == 0 { layout } else { none }
@@ -125,9 +157,8 @@ fn change(edit strategy: Strategy, work: Backlog, layout: Layout, edit rng: rand
 fn pick_held_up(work: Backlog, layout: Layout, edit rng: random.Rng) -> Size {
   placements = layout.placements
   positions = List.filled_by(placements.size, at => Size(at))
-  late = rng.choice(
-    positions.filter(at => placements[at].end > work.jobs[placements[at].job].latest)
-  ) else panic("a layout with lateness has a late job")
+  late = rng.choice(positions.filter(at => placements[at].late_minutes > 0))
+    else panic("a layout with lateness has a late job")
   if rng.chance(0.2) { return rng.below(late + 1) }
 
   garment = work.jobs[placements[late].job].id.garment
