@@ -11,9 +11,9 @@ PATTERNS = {
 }
 
 
-def run(*arguments, exit_code=0):
+def run(*arguments, exit_code=0, timeout=None):
     command = [os.environ["PROGRAM"], *arguments, "--now", "2027-01-07 09:00"]
-    done = subprocess.run(command, capture_output=True, text=True)
+    done = subprocess.run(command, capture_output=True, text=True, timeout=timeout)
     assert done.returncode == exit_code, done.stderr
     return done.stdout if exit_code == 0 else done.stderr
 
@@ -41,6 +41,11 @@ for cloth in ["navy", "grey"]:
         order += [f"garment {cloth} {name}", *PATTERNS[name]]
         order += ["fitting 20m, cutting", f"alterations 90m, {skill}"]
 write("order", order)
+
+write("asking", [order[0], "maker coats 0", *order[1:]])
+report = run("quote", "workbook", "asking", timeout=60)
+assert "Everything can be collected" in report, report
+assert report.count(" was ") <= 60, report
 
 report = run("book", "workbook", "order")
 assert "Everything can be collected" in report, report
