@@ -1,5 +1,6 @@
 #!/usr/bin/env python3
 """Books and rebooks two suits in a shop of 12 people who have no free minute for a month."""
+import datetime
 import os
 import re
 import subprocess
@@ -42,10 +43,27 @@ for cloth in ["navy", "grey"]:
         order += ["fitting 20m, cutting", f"alterations 90m, {skill}"]
 write("order", order)
 
-write("asking", [order[0], "maker coats 0", *order[1:]])
-report = run("quote", "workbook", "asking", timeout=60)
-assert "Everything can be collected" in report, report
-assert report.count(" was ") <= 60, report
+
+def due_soon(garment):
+    """Has it shipped two days after its last booking."""
+    last_day = datetime.date.fromisoformat(max(re.findall(r"booked .*, (\S+)", garment)))
+    return garment.replace("2027-06-30", str(last_day + datetime.timedelta(days=2)))
+
+
+def check_quote(book, maker_lines):
+    write("asking", [order[0], *maker_lines, *order[1:]])
+    report = run("quote", book, "asking", timeout=60)
+    assert "Everything can be collected" in report, report
+    assert report.count(" was ") <= 60, report
+
+
+for number in range(4):
+    check_quote("workbook", [f"maker coats {number}"])
+
+with open("workbook") as file:
+    crew, *garments = re.split("(?=order )", file.read())
+write("tight", [crew, *map(due_soon, garments)])
+check_quote("tight", [])
 
 report = run("book", "workbook", "order")
 assert "Everything can be collected" in report, report
