@@ -80,18 +80,30 @@ pub fn Planner.make_room(edit self, terms: Terms) -> Bool {
 // Returns each job that needn't have moved to its own place. The latest go first, since they're the
 // least likely to be in the way, and the rest then have less to search.
 pub fn Planner.put_jobs_back(edit self) {
-  @put_back(
-    @terms.movable.sorted_by(id => (@proposals.jobs.has(id), -@base.step(id).sessions[0].start))
-  )
+  jobs = @terms.movable.sorted_by(id => -@base.step(id).sessions[0].start)
+  @put_garments_back(jobs.filter(id => not @proposals.jobs.has(id)))
+  @put_garments_back(jobs.filter(id => @proposals.jobs.has(id)))
 }
 
-fn Planner.put_back(edit self, jobs: [StepId]) {
-  if jobs.is_empty() { return }
-  returning = Set.of(jobs)
+// Whole garments go first. A job that went back alone would hem in the rest of its garment's, and
+// the search can't fit hundreds of jobs that have no slack.
+fn Planner.put_garments_back(edit self, jobs: [StepId]) {
+  @put_back(jobs.reversed().group_by(id => id.garment).values().reversed())
+  @put_each_back(jobs.filter(id => @terms.movable.has(id)))
+}
+
+fn Planner.put_each_back(edit self, jobs: [StepId]) {
+  @put_back(jobs.map(id => List.filled(1, id)))
+}
+
+// Each group goes back whole, or not at all. Trying many at once saves a search for each.
+fn Planner.put_back(edit self, groups: [List<StepId>]) {
+  if groups.is_empty() { return }
+  returning = Set.of(groups.flat_map(group => group))
   movable = @terms.movable.filter(id => not returning.has(id))
-  if @attempt(Terms { ..@terms, movable }) or jobs.size == 1 { return }
-  @put_back(jobs[..jobs.size / 2])
-  @put_back(jobs[jobs.size / 2..])
+  if @attempt(Terms { ..@terms, movable }, :slight) or groups.size == 1 { return }
+  @put_back(groups[..groups.size / 2])
+  @put_back(groups[groups.size / 2..])
 }
 
 // The search can miss a way to put a job back, and later attempts can free its old place. So this

@@ -8,6 +8,7 @@ import ./workbook { Workbook }
 
 // The effort is counted in trials and the seed is fixed, so a question always gets the same answer.
 pub table Effort | starts: Int | trials_per_job: Int {
+  slight         | 3           | 3  // For a question that's asked hundreds of times.
   fair           | 6           | 10
   full           | 10          | 25  // For when a sale or a promise depends on it.
 }
