@@ -110,6 +110,67 @@ test "a suit that only just fits in a busy shop is taken" with scenarios {
   })
 }
 
+const nine_garments: Str = embed "../test/shops/nine-garments.txt"
+
+test "two pairs of trousers move no more than the two jobs that are enough" with scenarios {
+  with_shop(() => {
+    write_file("shop", nine_garments)
+    mornings = ["07 10:00-13:00", "08 10:00-13:00", "09 10:00-13:00"]
+    write_file("order", order_for("D", mornings, ["navy trousers", "grey trousers"]))
+    stdout = run_command("quote shop order {thursday}").stdout
+    expect stdout.count("collect  Sat 2027-01-09") == 2 and stdout.count(" was ") <= 2
+  })
+}
+
+test "one long job moves in place of three short ones" with scenarios {
+  with_shop(() => {
+    text = """
+      craftsperson Wong
+        skills fitting
+        hours Mon-Sat 09:00-19:00
+      craftsperson Mei
+        skills sewing
+        hours Mon-Fri 09:00-12:00
+      order Mrs Lau
+        garment scarf
+          collect 2027-01-11 12:00
+          stage sew, 1h, sewing
+            booked Mei, 2027-01-07 09:00-10:00
+        garment sash
+          collect 2027-01-11 12:00
+          stage sew, 1h, sewing
+            booked Mei, 2027-01-07 10:00-11:00
+        garment tie
+          collect 2027-01-11 12:00
+          stage sew, 1h, sewing
+            booked Mei, 2027-01-07 11:00-12:00
+      order Mr Harris
+        garment shirt
+          collect 2027-01-11 12:00
+          stage sew, 3h, sewing
+            booked Mei, 2027-01-08 09:00-12:00
+      """
+    write_file("shop", text)
+    write_file(
+      "order",
+      order_for("Ms Silva", ["09 10:00-11:00"], ["blouse\nstage sew, 3h, sewing"], "09 21:00"),
+    )
+    stdout = """
+      Ms Silva departs Sat 2027-01-09 21:00.
+      Everything can be collected before the flight.
+
+      Garments
+        blouse  collect  Sat 2027-01-09 10:00
+
+      Jobs that move
+        Mr Harris, shirt: sew  was  Fri 2027-01-08 09:00 to 12:00, Mei
+                               now  Mon 2027-01-11 09:00 to 12:00, Mei
+
+      """
+    expect run_command("quote shop order {thursday}") == CommandResult { stdout }
+  })
+}
+
 // Either may make the jacket, but only Chan sews silk.
 const two_makers = """
   craftsperson Chan
