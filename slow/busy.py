@@ -19,13 +19,14 @@ HOURS = ["10:00-13:00", "15:00-19:00", "17:00-20:00", "09:00-20:00"]
 
 
 def answer(workbook, order, *command):
-    """Says whether each garment is collected, so that a better answer is greater."""
+    """Whether each garment is collected, and minus the moves. So a better answer is greater."""
     path = workbook.with_name("order")
     path.write_text("\n".join(order))
     arguments = [os.environ["PROGRAM"], *command, workbook, path, "--now", "2027-01-07 09:00"]
     done = subprocess.run(arguments, capture_output=True, text=True)
     assert done.returncode == 0 or "no way was found to hold" in done.stderr, done.stderr
-    return [word == "collect" for word in re.findall("  (collect|ship) ", done.stdout)]
+    collected = [word == "collect" for word in re.findall("  (collect|ship) ", done.stdout)]
+    return collected, -done.stdout.count(" was ")
 
 
 def fill_shop(seed):
@@ -52,6 +53,9 @@ if __name__ == "__main__":
     with multiprocessing.Pool() as pool:
         answers = [pair for shop in pool.map(fill_shop, range(SHOPS), 1) for pair in shop]
 
-    missed = sum(own < best for own, best in answers)
+    missed = sum(own[0] < best[0] for own, best in answers)
     print(f"{missed} of {len(answers)} orders were needlessly refused, or had a garment shipped")
-    assert missed <= len(answers) / 500
+    moving = [(own, best) for own, best in answers if own[0] == best[0] and own[1] < 0]
+    wasteful = sum(own < best for own, best in moving)
+    print(f"{wasteful} of the {len(moving)} that moved a job could have moved fewer")
+    assert missed <= len(answers) / 500 and wasteful <= len(moving) / 50

@@ -1,7 +1,7 @@
 // Compares offers with a model that tries every possible timetable, in shops small enough for that.
 // They have two people, and eight one-hour slots before departure: 09:00 to 13:00 on two days.
 import random { Rng }
-import ./helpers { at, random_order, small_shop }
+import ./helpers { at, order_for, random_order, small_shop }
 import ./offers
 import ./planner
 import ./reading
@@ -330,4 +330,59 @@ test "order after order is booked, and the rules still hold" (seed: u16) {
     plan = offers.plan_order(file.book, order, now) catch _ { continue }
     text = writing.revise(text, file, order, plan, now)
   }
+}
+
+// One person sews every morning from 09:00 to 13:00. A job's `start` and `due` count those hours.
+data Sewing { start: Int, hours: Int, due: Int }
+
+fn sewing_hour(hour: Int) -> Text { "2027-01-{(7 + hour / 4).zero_pad(2)} {9 + hour % 4}:00" }
+
+// Whether the new job fits if just the jobs in the bit set `moving` may move.
+fn fits_by_moving(jobs: [Sewing], moving: Int, new: Sewing) -> Bool {
+  var loose: List<Sewing> = [new], staying = List<Sewing>()
+  for index, job in jobs {
+    if (moving >> index) % 2 == 1 { loose.push(job) } else { staying.push(job) }
+  }
+
+  loose.all(last => {
+    taken = staying.sum(job => (last.due - job.start).clamp(0, job.hours))
+    taken + loose.filter(job => job.due <= last.due).sum(job => job.hours) <= last.due
+  })
+}
+
+test "an order moves as few jobs as trying every set of them does" {
+  set_time_limit(120s)
+  var rng = random.new(2032), counts = Set<Int>()
+  for _ in 0..100 {
+    var text = "craftsperson Mei\nskills silk\nhours Mon-Sun 09:00-13:00\norder Lau\n"
+    var jobs = List<Sewing>(), start = 0
+    for number in 0..7 {
+      hours = rng.between(1, 4)
+      job = Sewing { start, hours, due: start + hours + rng.below(24) }
+      text.add("garment {number}\ncollect {sewing_hour(job.due)}\nstage sew, {hours}h, silk\n")
+      for hour in start..start + hours {
+        text.add("booked Mei, {sewing_hour(hour)}-{10 + hour % 4}:00\n")
+      }
+
+      jobs.push(job)
+      start += hours
+    }
+
+    new = Sewing { start: 0, hours: rng.between(2, 7), due: rng.between(7, 14) }
+    sets = List.filled_by(128, moving => moving).filter(moving => fits_by_moving(jobs, moving, new))
+    fewest = sets.map(moving => moving.to_radix(2, 0).count("1")).min() else continue
+    counts.add(fewest)
+
+    file = reading.read_workbook(text)
+    visit = "{sewing_hour(new.due).trim_prefix("2027-01-")}-{9 + new.due % 4}:01"
+    order = reading.read_order(
+      order_for("Silva", [visit], ["blouse\nstage sew, {new.hours}h, silk"]),
+      file,
+    )
+    plan = offers.plan_order(file.book, order, at("07 09:00"))
+    expect plan.garments[7].promise is :collect(_)
+    expect file.book.step_ids().count(id => plan.step(id) != file.book.step(id)) == fewest
+  }
+
+  expect counts.has_all(Set.of([1, 2, 3]))  // The shops were varied enough.
 }
