@@ -1,9 +1,16 @@
 // Books a workbook's unbooked work, and moves other jobs only where it has to.
+import random
 import ./rules { Fault }
 import ./search { Effort }
 import ./times { Minute, Span }
 import ./workbook { Promise, StepId, Workbook }
 import ./backlog { Appointment, Backlog }
+
+// The effort that goes into trading one move for another.
+const max_trades = 100
+const max_fruitless_trades = 30  // In a row.
+const max_neighbors = 30         // The jobs whose garments a trade may free.
+const max_retried = 10           // The other moved jobs that it then tries to put back.
 
 // What a plan has to achieve, and what it may use.
 pub data Terms {
@@ -67,21 +74,27 @@ pub fn Planner.attempt(edit self, terms: Terms, effort: Effort = :fair) -> Bool 
   true
 }
 
-// Tries the gaps in the diary first, and then lets every job move that can.
+// Tries the gaps in the diary first, then moving what this run has booked, and then every job.
 pub fn Planner.make_room(edit self, terms: Terms) -> Bool {
   movable = @base.step_ids().filter(id => {
     (@base.can_move(id, @now) or @proposals.jobs.has(id)) and not @base.step(id).sessions.is_empty()
   })
 
-  @attempt(terms, :full)
-    or (movable != terms.movable and @attempt(Terms { ..terms, movable }, :full))
+  proposed = terms.movable + movable.filter(id => @proposals.jobs.has(id))
+  for jobs in Set.of([terms.movable, proposed, movable]) {
+    if @attempt(Terms { ..copy terms, movable: jobs }, :full) { return true }
+  }
+
+  false
 }
 
 // Returns each job that needn't have moved to its own place. The latest go first, since they're the
 // least likely to be in the way, and the rest then have less to search.
 pub fn Planner.put_jobs_back(edit self) {
   jobs = @terms.movable.sorted_by(id => -@base.step(id).sessions[0].start)
-  @put_garments_back(jobs.filter(id => not @proposals.jobs.has(id)))
+  tailors = jobs.filter(id => not @proposals.jobs.has(id))
+  @put_garments_back(tailors)
+  @trade_moves(tailors)
   @put_garments_back(jobs.filter(id => @proposals.jobs.has(id)))
 }
 
@@ -104,6 +117,54 @@ fn Planner.put_back(edit self, groups: [List<StepId>]) {
   if @attempt(Terms { ..@terms, movable }, :slight) or groups.size == 1 { return }
   @put_back(groups[..groups.size / 2])
   @put_back(groups[groups.size / 2..])
+}
+
+// Putting jobs back leaves moves that can't be undone one at a time, but others might do with
+// fewer. So this tries moving other `jobs` in their place, and keeps the first plan with the
+// fewest.
+fn Planner.trade_moves(edit self, jobs: [StepId]) {
+  var rng = random.new(search.seed), current = copy self, fruitless = 0
+  for _ in 0..max_trades {
+    if @moves().size <= 1 or fruitless == max_fruitless_trades { return }
+    fruitless += 1
+    trial = current.after_trade(jobs, edit rng) else continue
+    if trial.moves().size > @moves().size { continue }
+    if trial.moves().size < @moves().size { (self, fruitless) = (copy trial, 0) }
+
+    // An even trade may open the way to a better one.
+    current = trial
+  }
+}
+
+fn Planner.moves(self) -> List<StepId> { @terms.movable.filter(id => not @proposals.jobs.has(id)) }
+
+// Returns one moved job to its place, by freeing some of the garments that have work nearby.
+fn Planner.after_trade(take self, jobs: [StepId], edit rng: random.Rng) -> Planner? {
+  returning = try rng.choice(@moves())
+  retried = @nearest_to(returning, @moves().filter(id => id != returning), max_retried)
+  var neighbors = @nearest_to(returning, jobs, max_neighbors)
+  rng.shuffle(edit neighbors)
+  neighbors.truncate(rng.between(1, max_neighbors))
+  garments = (neighbors + [returning]).map(id => id.garment)
+  var freed = jobs.filter(id => garments.has(id.garment) and not @terms.movable.has(id))
+  rng.shuffle(edit freed)
+  movable = @terms.movable.filter(id => id != returning) + freed
+  if not @attempt(Terms { ..@terms, movable }, :slight) { return none }
+
+  @put_each_back(freed + retried)
+  self
+}
+
+// Those of the jobs whose old places are closest to the moved job's old or new one.
+fn Planner.nearest_to(self, moved: StepId, jobs: [StepId], count: Size) -> List<StepId> {
+  was = @base.step(moved).sessions[0].start
+  planned = @plan.step(moved).sessions[0].start
+  sorted = jobs.sorted_by(id => {
+    start = @base.step(id).sessions[0].start
+    min((start - was).abs(), (start - planned).abs())
+  })
+
+  sorted.first_items(count)
 }
 
 // The search can miss a way to put a job back, and later attempts can free its old place. So this

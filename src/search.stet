@@ -13,7 +13,7 @@ pub table Effort | starts: Int | trials_per_job: Int {
   full           | 10          | 25  // For when a sale or a promise depends on it.
 }
 
-const seed = 1
+pub const seed = 1
 
 // Beyond this many jobs there are fewer trials, since each takes longer.
 const large_backlog = 100
