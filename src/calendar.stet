@@ -103,12 +103,16 @@ fn Calendar.next_gap(self, ready: Minute) -> Span? {
   claim if result is some(gap) { ready <= gap.start < gap.end }
 
   var from = ready
-  loop {
-    shift = try @next_shift(from)
-    taken = @busy.get(@busy.partition_point(each => each.end <= shift.start)) else return shift
-    if shift.start < taken.start { return Span { ..shift, end: min(shift.end, taken.start) } }
-    from = taken.end
+  for taken in @busy[@busy.partition_point(each => each.end <= ready)..] {
+    if from < taken.start {
+      shift = try @next_shift(from)
+      if shift.start < taken.start { return Span { ..shift, end: min(shift.end, taken.start) } }
+    }
+
+    from = max(from, taken.end)
   }
+
+  @next_shift(from)
 }
 
 // What's left of the shift that's under way at `from`, or else the next one.
