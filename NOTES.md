@@ -48,8 +48,7 @@
 - If a begun jacket is with one maker and another is asked for, there's no plan, even if it's
   finished. A change that asks for that is refused. A `maker` line in the workbook that does needs
   an edit by hand, or a change that asks for the maker that the jacket has.
-- An order or a change may ask for a maker though none of its garments has one maker. Nothing is
-  then saved about it. A maker who lacks a skill means a refusal, and isn't bad input.
+- Asking for a maker who lacks a skill means a refusal, and isn't bad input.
 - In the workbook, a `maker` line belongs to one garment. One directly under `order` is bad input.
 - A refusal for want of time or skill names the makers who were asked for, even by saved lines.
 - A job is one stage, or one round of alterations. So the later stages of a garment that is under
@@ -58,7 +57,6 @@
   the order is refused.
 - Other people's jobs move only to get an order fitted, or more of it collected, before departure,
   or to keep a rebooked customer's times, and never for an earlier collection.
-- A promised collection that nobody is at work for doesn't stop new orders. Only `check` lists it.
 - `book` plans afresh and prints what it saved, so its times can differ from the last quote's if the
   clock or the workbook has changed. Only shipping needs consent.
 - The aims, in order: garments collected, in the order listed; few jobs moved; collection at an
@@ -69,7 +67,7 @@
   come and someone is at work.
 - A shipping date is the day on which the garment is finished, or today if that has passed. Transit
   time isn't counted.
-- A visit has to end before the departure. No time is added for the trip to the airport.
+- A visit has to end before the departure.
 - An order is refused if its departure has passed, or its customer already has a garment of that name.
   A change whose departure has passed is refused only if a named garment has an unbegun fitting.
 - `quote` and `book` first do what `replan` would. If the existing promises can't be kept, they
@@ -78,9 +76,11 @@
 - A step that's short of booked minutes gets the rest after its last sitting. If it lost minutes,
   all that remains of it is booked afresh, so its later sittings may move too. A new order doesn't
   then move a begun one again, but a rebooking may.
-- A rebooking sets the named garments' unbegun work aside, does what `replan` would for the rest,
-  and then plans each customer like a new order. A later one may move an earlier one's jobs, but not
-  their new fittings or promises.
+- Unless nothing has to move, a rebooking sets the named garments' unbegun work aside, does what
+  `replan` would for the rest, and then plans each customer like a new order. A later one may move
+  an earlier one's jobs, but not their new fittings or promises.
+- A customer gets the first choice of new times, ahead of their turn, if that lets another keep their
+  old ones and nobody collects less.
 - Of the later customers whose times suit, those who come first are spared first. Their jobs, their
   fitters and an unbegun jacket's maker may change for any aim of an earlier customer's.
 - A rebooked customer's times stay all together or not at all, so a fitting with no time means that

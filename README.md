@@ -209,6 +209,24 @@ That also does what `replan` would for everyone else. Customers who come earlier
 spared first. If several are listed, give all of their changes to one command. They're planned in
 the order given, and if any can't be fitted, nothing is saved.
 
+## Limits
+- **A `maker` line can apply to nothing.** If none of the garments has one maker, as with a blazer
+  that has no `one maker` line, the request is dropped with no warning.
+- **One step under an order's garment replaces its whole pattern,** with no warning.
+- **No time is left for the airport.** A collection can be a minute before the departure, if an
+  `available` line allows it.
+- **Shipping can be promised for a day when the shop is shut,** if the garment is already finished.
+- **Only `check` lists a promised collection that nobody is at work for.** `replan` is silent, and
+  new orders are still taken.
+- **Bookings in the past are taken on trust.** One with a mistyped year counts as worked, and past
+  clashes aren't listed.
+- **The order of the changes can decide a rebooking.** Of two customers who need new times, the first
+  may take the only one that suits the second. Try them the other way round.
+- **The clock is read once,** as the command starts. A run that waits or is slow can save work that
+  starts in the past, and so counts as begun.
+- One Windows line ending in a workbook makes the next save give them to every line.
+- A move shows only where a job starts and ends, so `was` and `now` can read the same.
+
 ## What's sure
 **Checked on every call.** Before a plan is shown or saved, the new workbook is read back and
 checked, and the program stops if the check fails. It's proved that a plan which passes has these
@@ -270,22 +288,39 @@ library's save. These are left to tests:
 - Putting dates, weekdays and times together in a row, and the rows in columns. Generated orders
   compare that text with the saved lines.
 - The report's other words, such as who does the work and which jobs move, the diary, and refusals.
+  That includes the wording of the line on left-out garments, and that it names no others.
 - That a save is whole, despite crashes and other runs, and leaves the tailor's other lines alone.
 - That a `maker` line is saved directly under its promise.
 - That a plan is found at all, that it's a good one, and that the check accepts it or a sound
   workbook. Generated runs book orders and replan between edits by hand, and compare what's done
   about an absence with an answer that's worked out a minute at a time.
 - That `replan` refuses lost minutes before a step that has begun, even if they weren't needed.
-- That a rebooked customer's times stay when they can, and whom to ring. In 400 tiny shops, the
-  `Rebook:` lines are those that trying every timetable gives.
+- That times which suit stay when the workbook has problems or someone else's times change, and whom
+  to ring. In 400 tiny shops, the `Rebook:` lines are those that trying every timetable gives.
 
-The search is by trial and error, so a refusal or a shipped garment means that no better plan was
-found, and not that none exists. REVIEWS.md has a small shop where it misses one, and a large one
-where it's far slower than the times below.
+## How good the search is
+It's by trial and error. So a refusal, a shipped garment, new times or a moved job means that no
+better plan was found, and not that none exists.
 
-In 900 tiny shops it gets the same garments collected as trying every timetable does. Of 2,000
-schedules planted with no slack at all, it missed 3. The examples take under 0.1 seconds, and a
-quote against 400 garments booked solid takes about 7. Replanning that shop around a maker's three
-weeks away takes about a minute. There, a changed flight takes about 7 seconds, listing 23 customers
-to ring takes about a minute, and rebooking after a maker's week away takes one or two. Booking two
-suits there with the same maker takes about 15 seconds.
+slow/busy.py fills the example shop with six random orders, 300 times over. It also quotes each order
+with each coat maker asked for, and with each visit left out, since those plans would suit it too.
+The rates count only the misses that this reveals, so the true ones are somewhat higher.
+- **2 of the 1,800 orders (0.1%)** were refused, or had a garment shipped, where one of those did
+  better.
+- **3 of the 436 orders that moved a job (0.7%)** moved more than one of those did.
+
+In 900 tiny shops it gets the same garments collected as trying every timetable does. In shops of one
+person and seven jobs, it moves as few as trying every set of jobs does.
+
+The examples take under 0.1 seconds. An order in a small shop that's nearly full can take 3 or 4, and
+in one of eight people and 125 garments, up to 12. These are for test/large.py's shop, which has 400
+garments booked solid. In the tight one, each is due two days after its last booking.
+
+| Command | Seconds | Jobs moved |
+|-|-|-|
+| A quote for two suits, with any coat maker asked for or none | 2 | 20 to 23 |
+| The same in the tight shop | 9 to 26 | 37 to 47 |
+| A changed flight | 1 | 7 |
+| A changed flight, when a maker is away for a week | 2 | 28 |
+| `replan` around a maker's three weeks away | 2 | 62 |
+| The same in the tight shop, which lists 16 customers to ring | 23 | |
