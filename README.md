@@ -220,8 +220,8 @@ the order given, and if any can't be fitted, nothing is saved.
   new orders are still taken.
 - **Bookings in the past are taken on trust.** One with a mistyped year counts as worked, and past
   clashes aren't listed.
-- **The order of the changes can decide a rebooking.** Of two customers who need new times, the first
-  may take the only one that suits the second. Try them the other way round.
+- **The order of the changes can decide a rebooking.** Of two customers who need new times, the
+  first may take the only one that suits the second. Try them the other way round.
 - **The clock is read once,** as the command starts. A run that waits or is slow can save work that
   starts in the past, and so counts as begun.
 - One Windows line ending in a workbook makes the next save give them to every line.
@@ -302,19 +302,19 @@ library's save. These are left to tests:
 It's by trial and error. So a refusal, a shipped garment, new times or a moved job means that no
 better plan was found, and not that none exists.
 
-slow/busy.py fills the example shop with six random orders, 300 times over. It also quotes each order
-with each coat maker asked for, and with each visit left out, since those plans would suit it too.
-The rates count only the misses that this reveals, so the true ones are somewhat higher.
+slow/busy.py fills the example shop with six random orders, 300 times over. It also quotes each
+order with each coat maker asked for, and with each visit left out, since those plans would suit it
+too. The rates count only the misses that this reveals, so the true ones are somewhat higher.
 - **2 of the 1,800 orders (0.1%)** were refused, or had a garment shipped, where one of those did
   better.
 - **3 of the 436 orders that moved a job (0.7%)** moved more than one of those did.
 
-In 900 tiny shops it gets the same garments collected as trying every timetable does. In shops of one
-person and seven jobs, it moves as few as trying every set of jobs does.
+In 900 tiny shops it gets the same garments collected as trying every timetable does. In shops of
+one person and seven jobs, it moves as few as trying every set of jobs does.
 
-The examples take under 0.1 seconds. An order in a small shop that's nearly full can take 3 or 4, and
-in one of eight people and 125 garments, up to 12. These are for test/large.py's shop, which has 400
-garments booked solid. In the tight one, each is due two days after its last booking.
+The examples take under 0.1 seconds. An order in a small shop that's nearly full can take 3 or 4,
+and in one of eight people and 125 garments, up to 12. These are for test/large.py's shop, which has
+400 garments booked solid. In the tight one, each is due two days after its last booking.
 
 | Command | Seconds | Jobs moved |
 |-|-|-|

@@ -399,9 +399,10 @@ test "nobody gives way to a customer who could collect as much without that" (se
   // Alone, the mover has to go around everyone else's times.
   alone = rebooking.plan_changes(book, [mover], now, notice) catch _ { return }
   collected = alone.garments_at(mover.garments).map(each => each.promise is :collect(_))
-  plan = rebooking.plan_changes(book, changes, now, notice) catch _ {
-    expect collected.has(false)
-    return
+  plan = rebooking.plan_changes(book, changes, now, notice) catch e {
+    // Someone who rightly gave way may have no other time.
+    if collected.has(false) { return }
+    fail e
   }
 
   expect rules.faults(plan, now) == [] and rules.makes_changes(book, plan, changes, now)

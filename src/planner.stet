@@ -92,9 +92,9 @@ pub fn Planner.make_room(edit self, terms: Terms) -> Bool {
 // least likely to be in the way, and the rest then have less to search.
 pub fn Planner.put_jobs_back(edit self) {
   jobs = @terms.movable.sorted_by(id => -@base.step(id).sessions[0].start)
-  tailors = jobs.filter(id => not @proposals.jobs.has(id))
-  @put_garments_back(tailors)
-  @trade_moves(tailors)
+  existing = jobs.filter(id => not @proposals.jobs.has(id))
+  @put_garments_back(existing)
+  @trade_moves(existing)
   @put_garments_back(jobs.filter(id => @proposals.jobs.has(id)))
 }
 
@@ -119,9 +119,8 @@ fn Planner.put_back(edit self, groups: [List<StepId>]) {
   @put_back(groups[groups.size / 2..])
 }
 
-// Putting jobs back leaves moves that can't be undone one at a time, but others might do with
-// fewer. So this tries moving other `jobs` in their place, and keeps the first plan with the
-// fewest.
+// Though no moved job can go back alone, one other job might move in place of several. So this
+// tries trading them for others among `jobs`, and keeps the first plan with the fewest moves.
 fn Planner.trade_moves(edit self, jobs: [StepId]) {
   var rng = random.new(search.seed), current = copy self, fruitless = 0
   for _ in 0..max_trades {
