@@ -166,11 +166,6 @@ test "whatever the tailor edits, a plan keeps the rules or is refused" (seed: u1
   _ = run_shop(edit rng)
 }
 
-test "a job goes back to its place, though the search for that failed" {
-  var rng = random.new(1327)  // The fourth order of this run is the one.
-  _ = run_shop(edit rng)
-}
-
 test "every kind of edit can be mended" {
   var rng = random.new(1), mended = Set<Edit>()
   for _ in 0..30 { mended.add_all(run_shop(edit rng)) }

@@ -1,4 +1,6 @@
-import ./helpers { at, during, jacket_pattern, sessions_in, small_order, small_shop, with_maker }
+import ./helpers {
+  at, during, jacket_pattern, order_for, sessions_in, small_order, small_shop, with_maker,
+}
 import ./reading
 import ./rules
 
@@ -40,6 +42,48 @@ test "an unstarted job makes room, and nothing else moves" {
   expect sessions.has("Wong 07 15:00-15:30 fitting 1")
   expect sessions_in(reading.read_workbook(chan_alone).book).filter(each => not sessions.has(each))
     == ["Chan 07 10:00-13:00 baste"]
+}
+
+// Lau's scarf has to move for the tie. Her sheet can stay, but only if the other three garments are
+// pressed by 11:30, which leaves no slack.
+test "a job goes back to its place, though the search for that failed" {
+  crew = [("Wong", "cutting"), ("Chan", "coats"), ("Mei", "pressing"), ("Ho", "silk")].map(
+    ((name, skill)) => "craftsperson {name}\nskills {skill}\nhours Mon-Sat 09:00-19:00\n"
+  )
+  shop = crew.join("") + """
+    order Lau
+      garment scarf
+        ship 2027-01-20
+        stage sew, 10h, silk
+          booked Ho, 2027-01-07 09:00-19:00
+      garment sheet
+        ship 2027-01-20
+        stage press, 7h30m, pressing
+          booked Mei, 2027-01-07 11:30-19:00
+    """
+  var text = order_for("Okafor", ["07 09:00-19:00"], ["tie\nstage sew, 1h, silk"])
+  for (name, cut, sew, press) in [
+    ("coat", 15, 60, 30),
+    ("cape", 30, 15, 45),
+    ("gown", 30, 15, 30),
+  ] {
+    text.add("garment {name}\nstage cut, {cut}m, cutting\nstage sew, {sew}m, coats\n")
+    text.add("stage press, {press}m, pressing\n")
+  }
+
+  // The quick search for fewer moves misses the way to do that. If it comes to find it, this test
+  // needs a harder order.
+  file = reading.read_workbook(shop)
+  order = reading.read_order(text, file)
+  sheet = StepId { garment: 1, step: 0 }
+  draft = with_order(file.book, order)
+  var offer = first_offer(draft, order.visitor(file.book), at("07 09:00"), 0, Proposals {})
+  offer.planner.put_jobs_back()
+  expect offer.planner.plan.step(sheet) != file.book.step(sheet)
+
+  // The search for an earlier collection finds it, and so frees the sheet's old place.
+  expect promises(shop, text) == List.filled(4, Promise.collect(at("07 11:30")))
+  expect planned(shop, text).step(sheet) == file.book.step(sheet)
 }
 
 test "an order is refused if making room would move a job that has begun" {

@@ -218,7 +218,9 @@ test "another customer's job moves, if that's needed to keep the times" {
 }
 
 test "a fitting in the next few minutes keeps its time" {
-  shop = small_shop.replace("08 15:00-15:30", "08 14:50-15:20")
+  // With work still to book, the rebooking has to search. With none, it leaves everything as it is.
+  unbooked = each("order Lau\ngarment cape\nship 2027-01-20\nstage sew, 1h, coats", "")
+  shop = small_shop.replace("08 15:00-15:30", "08 14:50-15:20") + unbooked
   expect times_of(rebooked(shop, [any_day], "08 14:46", notice: 14))
     == ([during("08 14:50-15:20")], :collect(at("11 12:00")))
 }
