@@ -46,13 +46,14 @@ pub data Placement {
 // The placements are in the strategy's sequence. Only a layout with no lateness can be booked.
 pub data Layout { placements: List<Placement>, lateness: Int }
 
+// None of the work can be laid out before `start`.
 pub fn Backlog.new(
   book: Workbook,
   visits: [Span],
-  now: Minute,
+  start: Minute,
   fixed: [Appointment] = [],
 ) -> Backlog {
-  sessions = book.sessions_after(now)
+  sessions = book.sessions_after(start)
   calendars = List.filled_by(book.crew.size, worker => {
     Calendar(
       book.crew[worker],
@@ -61,8 +62,8 @@ pub fn Backlog.new(
   })
 
   unbooked = book.step_ids().filter(id => book.step(id).minutes_to_book() > 0)
-  last_visit = visits.last()?.end else now
-  var jobs = unbooked.map(id => job_for(book, id, now))
+  last_visit = visits.last()?.end else start
+  var jobs = unbooked.map(id => job_for(book, id, start))
   for edit job in jobs {
     if fixed.first_where(appointment => appointment.id == job.id)?.span is some(span) {
       job.needs_visit = false
@@ -76,8 +77,8 @@ pub fn Backlog.new(
 
   var work = Backlog { deadlines: jobs.map(job => job.latest), jobs, visits, calendars }
   for index in reverse 0..work.jobs.size {
-    if work.has_successor(index) and work.latest_start(index + 1) is some(start) {
-      work.deadlines[index] = min(work.deadlines[index], start)
+    if work.has_successor(index) and work.latest_start(index + 1) is some(latest) {
+      work.deadlines[index] = min(work.deadlines[index], latest)
     }
   }
 
@@ -96,10 +97,10 @@ fn Backlog.latest_start(self, index: Size) -> Minute? {
   starts.max()
 }
 
-fn job_for(book: Workbook, id: StepId, now: Minute) -> Job {
+fn job_for(book: Workbook, id: StepId, start: Minute) -> Job {
   garment = book.garments[id.garment]
   step = garment.steps[id.step]
-  var earliest = now, latest = garment.promise.deadline()
+  var earliest = start, latest = garment.promise.deadline()
   for position, other in garment.steps {
     for span in other.sessions {
       if position <= id.step {

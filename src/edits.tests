@@ -2,13 +2,13 @@
 // `writing.revise` panics on a plan that breaks a rule, so these also show that no edit leads to
 // one.
 import random { Rng }
-import ./helpers { at, random_order, small_shop }
+import ./helpers { at, clock_at, random_order, small_shop }
 import ./offers
 import ./planner
 import ./reading
 import ./rebooking
 import ./rules
-import ./times { Minute, Span }
+import ./times { Minute, ShopTime, Span }
 import ./workbook { PersonId, Promise, Session, StepId, Visitor, Workbook }
 import ./writing
 
@@ -102,25 +102,27 @@ fn needless_moves(before: Workbook, plan: Workbook, now: Minute) -> List<StepId>
 }
 
 // What `replan` saves, or none if it refuses.
-fn replanned(text: Str, now: Minute, notice: Int) -> Text? {
+fn replanned(text: Str, clock: ShopTime) -> Text? {
+  now = clock.now
   file = reading.read_workbook(text) catch _ { return none }
-  plan = planner.replan(file.book, now, notice) catch _ {
+  plan = planner.replan(file.book, clock) catch _ {
     expect not rules.faults(file.book, now).is_empty()
     return none
   }
 
   expect history(plan, now) == history(file.book, now)
   expect needless_moves(file.book, plan, now) == []
-  expect planner.replan(plan, now) == plan
+  expect planner.replan(plan, ShopTime { now }) == plan
   writing.revise(text, file, none, plan, now)
 }
 
 // What `book` saves, or none if it refuses.
-fn booked(text: Str, order_text: Str, now: Minute, notice: Int) -> Text? {
+fn booked(text: Str, order_text: Str, clock: ShopTime) -> Text? {
+  now = clock.now
   file = reading.read_workbook(text)
   order = reading.read_order(order_text, file)
-  settled = planner.replan(file.book, now, notice)
-  plan = offers.plan_order(settled, order, now, notice, file.book.unassigned_garments()) catch _ {
+  settled = planner.replan(file.book, clock)
+  plan = offers.plan_order(settled, order, clock, file.book.unassigned_garments()) catch _ {
     return none
   }
 
@@ -134,7 +136,7 @@ fn run_shop(edit rng: Rng, asks_for_makers: Bool = false) -> Set<Edit> {
   var text = copy small_shop, now = at("06 16:00"), mended = Set<Edit>()
   for customer in 0..4 {
     now += rng.below(1200)
-    notice = if rng.chance(0.5) { 0 } else { rng.below(15) }
+    clock = ShopTime { now, notice: if rng.chance(0.5) { 0 } else { rng.below(15) } }
     for _ in 0..3 {
       kind = Edit.all[rng.below(Edit.all.size)]
       var draft = edited(text, kind, edit rng)
@@ -143,7 +145,7 @@ fn run_shop(edit rng: Rng, asks_for_makers: Bool = false) -> Set<Edit> {
       }
 
       if asks_for_makers { draft = with_random_maker(draft, edit rng) }
-      saved = replanned(draft, now, notice) else continue
+      saved = replanned(draft, clock) else continue
       if saved.trim_end() != draft.trim_end() { mended.add(kind) }
 
       // Half of the time, the next order finds the workbook still unmended.
@@ -155,7 +157,7 @@ fn run_shop(edit rng: Rng, asks_for_makers: Bool = false) -> Set<Edit> {
       order = order.replace("departs", "{random_maker_line(edit rng)}departs")
     }
 
-    text = booked(text, order, now, notice) else replanned(text, now, notice) else text
+    text = booked(text, order, clock) else replanned(text, clock) else text
   }
 
   mended
@@ -214,9 +216,10 @@ fn other_lines(text: Str, changes: [Visitor]) -> List<Text> {
 type Ending = saved | unmet | others_to_ring | for_the_tailor
 
 // Saves the changes in `text`, if they can be made.
-fn rebook(edit text: Text, changes: [Visitor], now: Minute, notice: Int) -> Ending {
+fn rebook(edit text: Text, changes: [Visitor], clock: ShopTime) -> Ending {
+  now = clock.now
   file = reading.read_workbook(text)
-  plan = rebooking.plan_changes(file.book, changes, now, notice) catch e {
+  plan = rebooking.plan_changes(file.book, changes, clock) catch e {
     planner.Unworkable(reason) = e else return :unmet
     expect not rules.faults(file.book, now).is_empty()
     listed = rebooking.who_gives_way(file.book, changes, reason, now)
@@ -226,11 +229,7 @@ fn rebook(edit text: Text, changes: [Visitor], now: Minute, notice: Int) -> Endi
     expect not listed.is_empty()
     aside =
       (changes + listed.map(name => open_change(file.book, name))).flat_map(each => each.garments)
-    _ = planner.replan(
-      file.book.with_asked_makers(changes).without_unbegun_work(aside, now),
-      now,
-      notice,
-    )
+    _ = planner.replan(file.book.with_asked_makers(changes).without_unbegun_work(aside, now), clock)
     return :others_to_ring
   }
 
@@ -244,7 +243,8 @@ fn rebook(edit text: Text, changes: [Visitor], now: Minute, notice: Int) -> Endi
 }
 
 // A customer who can still come at all of their times keeps them, and nobody else is disturbed.
-fn check_that_times_stay(book: Workbook, customer: Str, now: Minute, notice: Int) {
+fn check_that_times_stay(book: Workbook, customer: Str, clock: ShopTime) {
+  now = clock.now
   change = open_change(book, customer)
   promise = book.garments[change.garments[0]].promise
   if promise is :ship(_) or promise.deadline() < now { return }
@@ -252,10 +252,11 @@ fn check_that_times_stay(book: Workbook, customer: Str, now: Minute, notice: Int
   if not rules.faults(book, now).is_empty() { return }
   if not rules.unstaffed_collections(book, now).is_empty() { return }
 
-  plan = rebooking.plan_changes(book, [change], now, notice)
+  plan = rebooking.plan_changes(book, [change], clock)
   expect plan.garments.map(each => each.promise) == book.garments.map(each => each.promise)
   for id in book.step_ids() {
-    if book.step(id).kind == :fitting or (notice == 0 and not change.garments.has(id.garment)) {
+    if book.step(id).kind == :fitting
+        or (clock.notice == 0 and not change.garments.has(id.garment)) {
       expect plan.step(id) == book.step(id)
     }
   }
@@ -265,12 +266,12 @@ fn check_that_times_stay(book: Workbook, customer: Str, now: Minute, notice: Int
 fn run_rebookings(edit rng: Rng, asks_for_makers: Bool = false) -> Set<Ending> {
   var text = copy small_shop, now = at("06 16:00"), endings = Set<Ending>()
   for customer in 0..3 {
-    text = booked(text, random_order(customer, edit rng), now, 0) else text
+    text = booked(text, random_order(customer, edit rng), ShopTime { now }) else text
   }
 
   for _ in 0..5 {
     now += rng.below(1500)
-    notice = if rng.chance(0.5) { 0 } else { rng.below(15) }
+    clock = ShopTime { now, notice: if rng.chance(0.5) { 0 } else { rng.below(15) } }
     var draft = copy text
     for _ in 0..rng.below(3) {
       draft = edited(
@@ -284,7 +285,7 @@ fn run_rebookings(edit rng: Rng, asks_for_makers: Bool = false) -> Set<Ending> {
     book = reading.read_workbook(draft).book catch _ { continue }
     var customers = Set.of(book.garments.map(garment => "{garment.customer}")).keys()
     rng.shuffle(edit customers)
-    check_that_times_stay(book, customers[0], now, notice)
+    check_that_times_stay(book, customers[0], clock)
 
     var changes = List<Visitor>()
     for customer in customers[..rng.between(1, customers.size)] {
@@ -301,7 +302,7 @@ fn run_rebookings(edit rng: Rng, asks_for_makers: Bool = false) -> Set<Ending> {
       if asks_for_makers and rng.chance(0.3) { change.maker = rng.below(book.crew.size) }
     }
 
-    ending = rebook(edit draft, changes, now, notice)
+    ending = rebook(edit draft, changes, clock)
     if ending == :saved { text = draft }
     endings.add(ending)
   }
@@ -355,7 +356,7 @@ fn suitable_changes(book: Workbook, now: Minute, edit rng: Rng) -> List<Visitor>
 fn crowded_shop(edit rng: Rng) -> Text {
   var text = copy small_shop
   for customer in 0..6 {
-    text = booked(text, random_order(customer, edit rng), at("07 09:00"), 0) else text
+    text = booked(text, random_order(customer, edit rng), clock_at("07 09:00")) else text
   }
 
   text
@@ -367,11 +368,12 @@ test "customers whose times all suit and can be kept keep them, in any order" (s
   text = crowded_shop(edit rng)
   for kind in [none, some(Edit.fall_ill), some(Edit.change_length)] {
     book = reading.read_workbook(kind.map(each => edited(text, each, edit rng)) else text).book
-    (now, notice) = (at("07 09:00") + rng.below(300), rng.below(2) * rng.below(15))
+    now = at("07 09:00") + rng.below(300)
+    clock = ShopTime { now, notice: rng.below(2) * rng.below(15) }
     if not planner.is_workable(book, now) { continue }
 
     changes = suitable_changes(book, now, edit rng)
-    plan = rebooking.plan_changes(book, changes, now, notice)
+    plan = rebooking.plan_changes(book, changes, clock)
     expect rules.faults(plan, now) == [] and rules.makes_changes(book, plan, changes, now)
     for change in changes {
       expect agreed_times(plan, change) == agreed_times(book, change)
@@ -385,16 +387,17 @@ test "nobody gives way to a customer who could collect as much without that" (se
   set_time_limit(120s)
   var rng = random.new(seed)
   book = reading.read_workbook(crowded_shop(edit rng)).book
-  (now, notice) = (at("07 09:00") + rng.below(300), rng.below(2) * rng.below(15))
+  now = at("07 09:00") + rng.below(300)
+  clock = ShopTime { now, notice: rng.below(2) * rng.below(15) }
   var changes = suitable_changes(book, now, edit rng)
   place = rng.below(changes.size)
   mover = random_change(book, changes[place].customer, edit rng)
   changes[place] = mover
 
   // Alone, the mover has to go around everyone else's times.
-  alone = rebooking.plan_changes(book, [mover], now, notice) catch _ { return }
+  alone = rebooking.plan_changes(book, [mover], clock) catch _ { return }
   collected = alone.garments_at(mover.garments).map(each => each.promise is :collect(_))
-  plan = rebooking.plan_changes(book, changes, now, notice) catch e {
+  plan = rebooking.plan_changes(book, changes, clock) catch e {
     // Someone who rightly gave way may have no other time.
     if collected.has(false) { return }
     fail e

@@ -1,12 +1,14 @@
 // A small shop, and shorthand for the times of its week.
 import random { Rng }
-import ./times { Minute, Span }
+import ./times { Minute, ShopTime, Span }
 import ./workbook { Workbook }
 
 // Reads a time in January 2027, such as "07 09:00". The 7th is a Thursday.
 pub fn at(text: Str) -> Minute {
   times.parse_minute("2027-01-{text}") else panic("not a time")
 }
+
+pub fn clock_at(text: Str, notice: Int = 0) -> ShopTime { ShopTime { now: at(text), notice } }
 
 pub fn during(text: Str) -> Span { times.parse_span("2027-01-{text}") else panic("not a span") }
 

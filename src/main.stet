@@ -11,7 +11,7 @@ import ./reading { WorkbookFile }
 import ./rebooking
 import ./report
 import ./rules
-import ./times { Minute }
+import ./times { Minute, ShopTime }
 import ./turns
 import ./workbook { Visitor, Workbook }
 import ./writing { read_back }
@@ -47,10 +47,6 @@ table Outcome | exit_code: u8 {
   bad_input   | 2
   not_written | 3
 }
-
-// What's before `now` is past. A plan starts `notice` minutes later, so the tailor can read it
-// first.
-data ShopTime { now: Minute, notice: Int = 0 }
 
 // What to print about a plan, and the workbook's text with that plan in it.
 data Revision { report: Text, text: Text, needs_shipping: Bool = false }
@@ -190,12 +186,12 @@ fn offer(
   before = parse_workbook(file, text)
   order = reading.read_order(order_text, before) catch e { fail mistake_in(order_file, e) }
   visitor = order.visitor(before.book)
-  settled = planner.replan(before.book, clock.now, clock.notice) catch reason {
+  settled = planner.replan(before.book, clock) catch reason {
     fail refusal(report.unworkable(before.book, reason, clock.now))
   }
 
   unassigned = before.book.unassigned_garments()
-  plan = offers.plan_order(settled, order, clock.now, clock.notice, unassigned) catch e {
+  plan = offers.plan_order(settled, order, clock, unassigned) catch e {
     fail refusal(report.refusal(before.book, visitor, e))
   }
 
@@ -220,7 +216,7 @@ fn offer_again(file: cli.File, text: Str, change_files: [ChangeFile], clock: Sho
 
   before = parse_workbook(file, text)
   changes = parse_changes(change_files, before.book)
-  plan = rebooking.plan_changes(before.book, changes, clock.now, clock.notice) catch e {
+  plan = rebooking.plan_changes(before.book, changes, clock) catch e {
     fail match e {
       planner.Unworkable(reason) => whom_to_ring(before.book, changes, reason, clock.now)
       turns.Unmet(unmet) => refusal(report.refusal(before.book, unmet.change, unmet.reason))
@@ -281,7 +277,7 @@ fn replan(file: cli.File, text: Str, clock: ShopTime) -> Revision {
   }
 
   before = parse_workbook(file, text)
-  plan = planner.replan(before.book, clock.now, clock.notice) catch reason {
+  plan = planner.replan(before.book, clock) catch reason {
     fail whom_to_ring(before.book, [], reason, clock.now)
   }
 

@@ -1,11 +1,12 @@
 // Compares offers with a model that tries every possible timetable, in shops small enough for that.
 // They have two people, and eight one-hour slots before departure: 09:00 to 13:00 on two days.
 import random { Rng }
-import ./helpers { at, order_for, random_order, small_shop }
+import ./helpers { at, clock_at, order_for, random_order, small_shop }
 import ./offers
 import ./planner
 import ./reading
 import ./rebooking
+import ./times { ShopTime }
 import ./writing
 
 const slots = 8
@@ -197,7 +198,7 @@ fn check_offers(shops: [Shop]) -> Set<(List<Bool>?, Bool)> {
     needs_moves = best_offer(shop, may_move: false) != best
     outcomes.add((best, needs_moves))
 
-    plan = offers.plan_order(file.book, order, now) catch _ {
+    plan = offers.plan_order(file.book, order, ShopTime { now }) catch _ {
       expect best is none
       continue
     }
@@ -250,7 +251,7 @@ test "a rebooking of garments that haven't begun is the best possible too" {
     best = best_offer(shop, may_move: true)
     outcomes.add(best)
 
-    plan = rebooking.plan_changes(file.book, [change], now) catch _ {
+    plan = rebooking.plan_changes(file.book, [change], ShopTime { now }) catch _ {
       expect best is none
       continue
     }
@@ -281,7 +282,7 @@ fn must_give_way(shop: Shop) -> List<Text> {
 fn check_whom_to_ring(shop: Shop) -> List<Text> {
   book = reading.read_workbook(shop.texts().0).book
   var listed = List<Text>()
-  _ = planner.replan(book, at("07 09:00")) catch reason {
+  _ = planner.replan(book, clock_at("07 09:00")) catch reason {
     listed = rebooking.who_gives_way(book, [], reason, at("07 09:00"))
     expect not listed.is_empty()
   }
@@ -327,7 +328,7 @@ test "order after order is booked, and the rules still hold" (seed: u16) {
     now += rng.below(600)
     file = reading.read_workbook(text)
     order = reading.read_order(random_order(customer, edit rng), file)
-    plan = offers.plan_order(file.book, order, now) catch _ { continue }
+    plan = offers.plan_order(file.book, order, ShopTime { now }) catch _ { continue }
     text = writing.revise(text, file, order, plan, now)
   }
 }
@@ -379,7 +380,7 @@ test "an order moves as few jobs as trying every set of them does" {
       order_for("Silva", [visit], ["blouse\nstage sew, {new.hours}h, silk"]),
       file,
     )
-    plan = offers.plan_order(file.book, order, at("07 09:00"))
+    plan = offers.plan_order(file.book, order, clock_at("07 09:00"))
     expect plan.garments[7].promise is :collect(_)
     expect file.book.step_ids().count(id => plan.step(id) != file.book.step(id)) == fewest
   }

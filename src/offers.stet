@@ -2,7 +2,7 @@
 import ./backlog { Appointment, Backlog }
 import ./calendar { Calendar }
 import ./planner { Planner, Proposals, Terms }
-import ./times { Minute, Span }
+import ./times { Cutoffs, Minute, ShopTime, Span }
 import ./workbook { Garment, Order, Person, Promise, StepId, Visitor, Workbook, some_day }
 
 // A plan for an order, while it's being improved.
@@ -21,18 +21,17 @@ pub type Refusal =
   | cannot_be_fitted(garments: List<Text>)  // The rest could be fitted if these were cancelled.
 
 // Returns the workbook with the order's garments at its end. The workbook must have no faults.
-// Nothing in the next `notice` minutes is changed. The `unassigned` garments have no maker in the
+// Nothing during the notice is changed. The `unassigned` garments have no maker in the
 // tailor's file, so theirs may change even if they're begun.
 pub fn plan_order(
   book: Workbook,
   order: Order,
-  now: Minute,
-  notice: Int = 0,
+  clock: ShopTime,
   unassigned: [Size] = [],
 ) -> Workbook {
-  if order.departure <= now { fail Refusal.has_departed }
+  if order.departure <= clock.now { fail Refusal.has_departed }
   proposals = Proposals { makers: unassigned }
-  first_offer(with_order(book, order), order.visitor(book), now, notice, proposals).best_plan()
+  first_offer(with_order(book, order), order.visitor(book), clock, proposals).best_plan()
 }
 
 // Finds how much of the change's garments can be collected. They must have been reopened, and the
@@ -40,28 +39,21 @@ pub fn plan_order(
 pub fn offer_for_change(
   draft: Workbook,
   change: Visitor,
-  now: Minute,
-  notice: Int,
+  clock: ShopTime,
   proposals: Proposals,
 ) -> Offer {
   has_fitting_to_hold = draft.garments_at(change.garments).any(garment => {
-    garment.steps.any(step => step.is_fitting_to_come(draft.crew, now))
+    garment.steps.any(step => step.is_fitting_to_come(draft.crew, clock.now))
   })
 
-  if change.departure <= now and has_fitting_to_hold { fail Refusal.has_departed }
-  first_offer(draft, change, now, notice, proposals)
+  if change.departure <= clock.now and has_fitting_to_hold { fail Refusal.has_departed }
+  first_offer(draft, change, clock, proposals)
 }
 
-fn first_offer(
-  draft: Workbook,
-  visitor: Visitor,
-  now: Minute,
-  notice: Int,
-  proposals: Proposals,
-) -> Offer {
-  var offer = Offer(draft, visitor, now, notice, proposals)
+fn first_offer(draft: Workbook, visitor: Visitor, clock: ShopTime, proposals: Proposals) -> Offer {
+  var offer = Offer(draft, visitor, clock, proposals)
   if not offer.choose_what_to_collect(visitor.garments.size) {
-    fail why_refused(draft, visitor, now + notice, proposals)
+    fail why_refused(draft, visitor, clock, proposals)
   }
 
   offer
@@ -84,15 +76,14 @@ pub fn Offer.best_plan(take self) -> Workbook {
 pub fn Offer.new(
   draft: Workbook,
   visitor: Visitor,
-  now: Minute,
-  notice: Int,
+  clock: ShopTime,
   proposals: Proposals,
 ) -> Offer {
-  start = now + notice
+  start = clock.start()
   first_call = max(fitting_times(draft.garments_at(visitor.garments)).last()?.end else start, start)
   Offer {
-    planner: Planner(draft, visitor.garments, start, proposals),
-    now,
+    planner: Planner(draft, visitor.garments, clock.cutoffs_for_offer(), proposals),
+    now: clock.now,
     first_call,
     visits: free_visits(draft, visitor, start),
     counter_hours: staffed_visits(draft.crew, visitor.visits)
@@ -130,21 +121,29 @@ fn Offer.choose_what_to_collect(edit self, count: Size) -> Bool {
   true
 }
 
-fn why_refused(draft: Workbook, visitor: Visitor, now: Minute, proposals: Proposals) -> Refusal {
-  if Backlog(draft, [], now).jobs.first_where(job => job.candidates.is_empty()) is some(job) {
+fn why_refused(
+  draft: Workbook,
+  visitor: Visitor,
+  clock: ShopTime,
+  proposals: Proposals,
+) -> Refusal {
+  Cutoffs { begun_by, start } = clock.cutoffs_for_offer()
+  if Backlog(draft, [], start).jobs.first_where(job => job.candidates.is_empty()) is some(job) {
     return no_craftsperson(draft, job.id)
   }
 
   // With no fittings to be ready for, a job is hopeless only if nobody ever has the hours.
   var unfitted = copy draft
   for edit garment in unfitted.garments { garment.steps.retain(step => step.kind != :fitting) }
-  if Backlog(unfitted, [], now).hopeless_job() is some(id) { return no_craftsperson(unfitted, id) }
+  if Backlog(unfitted, [], start).hopeless_job() is some(id) {
+    return no_craftsperson(unfitted, id)
+  }
 
   var smaller = Visitor { ..visitor, garments: [] }, left_out = List<Text>()
   for position in visitor.garments {
     smaller.garments.push(position)
     others = visitor.garments.filter(each => not smaller.garments.has(each))
-    var offer = Offer(draft.without_unbegun_work(others, now), smaller, now, 0, proposals)
+    var offer = Offer(draft.without_unbegun_work(others, begun_by), smaller, clock, proposals)
     if offer.make_room(List.filled(smaller.garments.size, some_day)) { continue }
     _ = smaller.garments.pop()
     left_out.push(draft.garments[position].name)
@@ -183,8 +182,8 @@ fn staffed_visits(crew: [Person], visits: [Span]) -> List<Span> {
 }
 
 // The customer may already have fittings for an earlier order.
-fn free_visits(book: Workbook, visitor: Visitor, now: Minute) -> List<Span> {
-  var free = visitor.visits.filter(visit => visit.end > now)
+fn free_visits(book: Workbook, visitor: Visitor, start: Minute) -> List<Span> {
+  var free = visitor.visits.filter(visit => visit.end > start)
   for fitting in fitting_times(book.garments.filter(each => each.customer == visitor.customer)) {
     free = times.without(free, fitting)
   }

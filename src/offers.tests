@@ -1,5 +1,5 @@
 import ./helpers {
-  at, during, jacket_pattern, order_for, sessions_in, small_order, small_shop, with_maker,
+  at, clock_at, during, jacket_pattern, order_for, sessions_in, small_order, small_shop, with_maker,
 }
 import ./reading
 import ./rules
@@ -7,7 +7,7 @@ import ./rules
 fn planned(shop: Str, order_text: Str, now: Str = "07 09:00") -> Workbook {
   file = reading.read_workbook("{jacket_pattern}{shop}")
   order = reading.read_order(order_text, file)
-  plan = plan_order(file.book, order, at(now))
+  plan = plan_order(file.book, order, clock_at(now))
   expect rules.faults(plan, at(now)) == []
   expect rules.keeps_commitments(file.book, plan, at(now))
   plan
@@ -77,7 +77,7 @@ test "a job goes back to its place, though the search for that failed" {
   order = reading.read_order(text, file)
   sheet = StepId { garment: 1, step: 0 }
   draft = with_order(file.book, order)
-  var offer = first_offer(draft, order.visitor(file.book), at("07 09:00"), 0, Proposals {})
+  var offer = first_offer(draft, order.visitor(file.book), clock_at("07 09:00"), Proposals {})
   offer.planner.put_jobs_back()
   expect offer.planner.plan.step(sheet) != file.book.step(sheet)
 

@@ -2,7 +2,7 @@
 import random
 import ./rules { Fault }
 import ./search { Effort }
-import ./times { Minute, Span }
+import ./times { Cutoffs, Minute, ShopTime, Span }
 import ./workbook { Promise, StepId, Workbook }
 import ./backlog { Appointment, Backlog }
 
@@ -18,7 +18,6 @@ pub data Terms {
   visits: List<Span> = [],        // When the visitor's fittings may be held.
   fixed: List<Appointment> = [],  // The fittings of customers who keep their times.
   promises: List<Promise> = [],   // One for each of the visitor's garments.
-  notice: Int = 0,                // The minutes from now in which nothing new may start.
 }
 
 // What this run has put in a planner's base, and the tailor's file doesn't have yet.
@@ -30,7 +29,7 @@ pub data Proposals {
 // Holds the last terms that could be met, and their plan. Callers improve it by trying harder ones.
 pub type Planner {
   base: Workbook,
-  now: Minute,
+  cutoffs: Cutoffs,
   is_mending: Bool = false,  // Whether some of the base's bookings may be unable to stand.
   proposals: Proposals = Proposals {},
   pub readonly wanted: List<Size> = [],  // The positions of the visitor's garments.
@@ -44,8 +43,13 @@ pub type Unworkable =
   | no_time_for(StepId)
   | too_much_work
 
-pub fn Planner.new(base: Workbook, wanted: [Size], now: Minute, proposals: Proposals) -> Planner {
-  Planner { base: copy base, now, proposals, wanted, terms: Terms {}, plan: copy base }
+pub fn Planner.new(
+  base: Workbook,
+  wanted: [Size],
+  cutoffs: Cutoffs,
+  proposals: Proposals,
+) -> Planner {
+  Planner { base: copy base, cutoffs, proposals, wanted, terms: Terms {}, plan: copy base }
 }
 
 // Has the next search stay close to `hint`, which is the base with more of its work booked.
@@ -54,21 +58,21 @@ pub fn Planner.start_from(edit self, take hint: Workbook) { @plan = hint }
 // Adopts the terms if a plan is found for them.
 pub fn Planner.attempt(edit self, terms: Terms, effort: Effort = :fair) -> Bool {
   var draft = copy @base
-  for id in terms.movable { draft.release(id, @now, terms.notice) }
+  for id in terms.movable { draft.release(id, @cutoffs) }
   for id in terms.movable.filter(each => @proposals.makers.has(each.garment)) {
     edit step = draft.garments[id.garment].steps[id.step]
-    if not step.has_begun(draft.crew, @now) { step.worker = none }
+    if not step.has_begun(draft.crew, @cutoffs.begun_by) { step.worker = none }
   }
 
-  if @is_mending and not bad_bookings(draft, @now).is_empty() { return false }
+  if @is_mending and not bad_bookings(draft, @cutoffs.begun_by).is_empty() { return false }
 
   for index, promise in terms.promises {
     edit garment = draft.garments[@wanted[index]]
-    if garment.finish_time(@now) > promise.deadline() { return false }
+    if garment.finish_time(@cutoffs.begun_by) > promise.deadline() { return false }
     garment.promise = promise
   }
 
-  @plan = search.complete(draft, terms.visits, @now + terms.notice, @plan, terms.fixed, effort)
+  @plan = search.complete(draft, terms.visits, @cutoffs.start, @plan, terms.fixed, effort)
     else return false
   @terms = terms
   true
@@ -77,7 +81,8 @@ pub fn Planner.attempt(edit self, terms: Terms, effort: Effort = :fair) -> Bool 
 // Tries the gaps in the diary first, then moving what this run has booked, and then every job.
 pub fn Planner.make_room(edit self, terms: Terms) -> Bool {
   movable = @base.step_ids().filter(id => {
-    (@base.can_move(id, @now) or @proposals.jobs.has(id)) and not @base.step(id).sessions.is_empty()
+    (@base.can_move(id, @cutoffs.begun_by) or @proposals.jobs.has(id))
+      and not @base.step(id).sessions.is_empty()
   })
 
   proposed = terms.movable + movable.filter(id => @proposals.jobs.has(id))
@@ -171,7 +176,8 @@ fn Planner.nearest_to(self, moved: StepId, jobs: [StepId], count: Size) -> List<
 pub fn Planner.undo_needless_moves(edit self) {
   loop {
     needless = @terms.movable.find_where(id => {
-      @plan.step(id) != @base.step(id) and rules.faults(@plan_with_unmoved(id), @now).is_empty()
+      @plan.step(id) != @base.step(id)
+        and rules.faults(@plan_with_unmoved(id), @cutoffs.begun_by).is_empty()
     }) else return
 
     returning = @terms.movable.remove(needless)
@@ -186,7 +192,7 @@ pub fn without_needless_moves(
   jobs: [StepId],
   now: Minute,
 ) -> Workbook {
-  var planner = Planner { base, now, terms: Terms { movable: jobs }, plan }
+  var planner = Planner { base, cutoffs: Cutoffs.at(now), terms: Terms { movable: jobs }, plan }
   planner.undo_needless_moves()
   planner.plan
 }
@@ -198,18 +204,18 @@ fn Planner.plan_with_unmoved(self, id: StepId) -> Workbook {
 }
 
 // Books whatever work has no time, has lost minutes, or is unstarted and has a time that can't
-// stand. It starts no sooner than `notice` minutes from now, unless a promise depends on that.
-pub fn replan(book: Workbook, now: Minute, notice: Int = 0) -> Workbook {
-  if rules.faults(book, now).is_empty() { return book }
+// stand. It leaves the notice free, unless a promise depends on that.
+pub fn replan(book: Workbook, clock: ShopTime) -> Workbook {
+  if rules.faults(book, clock.now).is_empty() { return book }
 
-  var planner = mend(book, now, notice)
+  var planner = mend(book, clock)
   planner.put_jobs_back()
   planner.undo_needless_moves()
 
   // A sitting that's under way was cut where the plan starts, and may well carry on from there.
   var plan = copy planner.plan
   for id in planner.terms.movable {
-    plan.garments[id.garment].steps[id.step].rejoin(now + planner.terms.notice)
+    plan.garments[id.garment].steps[id.step].rejoin(planner.cutoffs.start)
   }
 
   plan
@@ -217,24 +223,26 @@ pub fn replan(book: Workbook, now: Minute, notice: Int = 0) -> Workbook {
 
 // Whether `replan` finds a way to keep every promise and fitting.
 pub fn is_workable(book: Workbook, now: Minute) -> Bool {
-  _ = mend(book, now, notice: 0) catch _ { return false }
+  _ = mend(book, ShopTime { now }) catch _ { return false }
   true
 }
 
 // Finds a plan with no faults, however many jobs that moves.
-fn mend(book: Workbook, now: Minute, notice: Int) -> Planner {
+fn mend(book: Workbook, clock: ShopTime) -> Planner {
+  now = clock.now
   movable = bad_bookings(book, now).map(fault => fault.id).filter(id => book.can_move(id, now))
   var cleared = copy book
-  for id in movable { cleared.release(id, now) }
+  for id in movable { cleared.release(id, Cutoffs.at(now)) }
   lasting = bad_bookings(cleared, now)
   if not lasting.is_empty() { fail Unworkable.faults(lasting) }
 
   // Both sides of a clash are at fault, so one of them may yet go back to its place.
-  var planner = Planner { base: book, now, is_mending: true, terms: Terms {}, plan: cleared }
-  is_mended = planner.make_room(Terms { movable, notice })
-    or (notice > 0 and planner.make_room(Terms { movable }))
-  if not is_mended { fail why_unworkable(cleared, now) }
-  planner
+  for cutoffs in clock.with_then_without_notice().map(each => each.cutoffs_for_mending()) {
+    var planner = Planner { base: book, cutoffs, is_mending: true, terms: Terms {}, plan: cleared }
+    if planner.make_room(Terms { movable: copy movable }) { return planner }
+  }
+
+  fail why_unworkable(cleared, now)
 }
 
 // The faults that booking more time wouldn't mend.
@@ -246,7 +254,7 @@ fn bad_bookings(book: Workbook, now: Minute) -> List<Fault> {
 
 fn why_unworkable(take book: Workbook, now: Minute) -> Unworkable {
   for id in book.step_ids() {
-    if book.can_move(id, now) { book.release(id, now) }
+    if book.can_move(id, now) { book.release(id, Cutoffs.at(now)) }
   }
 
   if Backlog(book, [], now).hopeless_job() is some(id) { :no_time_for(id) } else { :too_much_work }

@@ -1,10 +1,10 @@
 import random
-import ./helpers { at, sessions_in, small_shop, with_away, with_maker }
+import ./helpers { at, clock_at, sessions_in, small_shop, with_away, with_maker }
 import ./reading
 import ./writing
 
 fn replanned(text: Str, now: Str = "07 09:00") -> List<Text> {
-  sessions_in(replan(reading.read_workbook(text).book, at(now)))
+  sessions_in(replan(reading.read_workbook(text).book, clock_at(now)))
 }
 
 fn with_chan_away(when: Str) -> Text { with_away(small_shop, "Chan", when) }
@@ -37,7 +37,7 @@ test "the job that stays keeps its sittings, even two that meet where the plan s
   cape = "garment cape\nship 2027-01-20\nstage chalk, 1h, cutting\nbooked {sittings}"
   shop = small_shop.replace("Wong, 2027-01-07 09:00-10:00", sittings) + cape
   book = reading.read_workbook(shop).book
-  plan = replan(book, at("07 09:00"), notice: 10)
+  plan = replan(book, clock_at("07 09:00", notice: 10))
   expect book.step_ids().count(id => plan.step(id) != book.step(id)) == 1
 }
 
@@ -188,7 +188,7 @@ test "whenever Chan is away, the work is kept and the rest is booked if there's 
   free = minutes_in([Span { start: now, end: at("08 15:00") }])
     .filter(minute => minute / 60 % 24 is 9..=12 | 14..=17 and not absent.has(minute))
 
-  plan = replan(file.book, now, notice) catch _ {
+  plan = replan(file.book, ShopTime { now, notice }) catch _ {
     expect worked.size + free.size < 240
     return
   }

@@ -3,20 +3,21 @@
 import ./guarantees
 import ./planner { Unworkable }
 import ./rules
-import ./times { Minute }
+import ./times { Minute, ShopTime }
 import ./turns { Unmet }
 import ./workbook { StepId, Visitor, Workbook }
 
 // Plans the changes in turn. Fails with `Unworkable` if the obstacle isn't the named garments'
-// unbegun work. Nothing new starts in the next `notice` minutes, unless a promise depends on that.
-pub fn plan_changes(book: Workbook, changes: [Visitor], now: Minute, notice: Int = 0) -> Workbook {
+// unbegun work. Nothing new starts during the notice, unless a promise depends on that.
+pub fn plan_changes(book: Workbook, changes: [Visitor], clock: ShopTime) -> Workbook {
   // If `check` passes, everyone's times suit and nobody asks for another maker, nothing moves.
   spec asked = book.with_asked_makers(changes)
-  claim if rules.faults(asked, now).is_empty()
-      and every change in changes { guarantees.has_suitable_times(change, asked, now) } {
+  claim if rules.faults(asked, clock.now).is_empty()
+      and every change in changes { guarantees.has_suitable_times(change, asked, clock.now) } {
     succeeds and result == asked
   }
 
+  now = clock.now
   wanted = book.with_asked_makers(changes)
   if changes.all(change => rules.has_suitable_times(change, wanted, now))
       and rules.faults(wanted, now).is_empty() {
@@ -24,8 +25,8 @@ pub fn plan_changes(book: Workbook, changes: [Visitor], now: Minute, notice: Int
   }
 
   for change in changes { refuse_change_of_hands(wanted, change, now) }
-  others = planner.replan(set_aside(book, changes, now), now, notice)
-  var plan = turns.plan_in_turn(wanted, others, changes, now, notice)
+  others = planner.replan(set_aside(book, changes, now), clock)
+  var plan = turns.plan_in_turn(wanted, others, changes, clock)
 
   named = changes.flat_map(change => change.garments)
   jobs = book.step_ids().filter(id => book.can_move(id, now))
@@ -34,7 +35,7 @@ pub fn plan_changes(book: Workbook, changes: [Visitor], now: Minute, notice: Int
 
   // A sitting that's under way was cut where a plan starts, and may well carry on from there.
   for id in jobs.filter(each => book.step(each) != plan.step(each)) {
-    for cut in [now, now + notice] { plan.garments[id.garment].steps[id.step].rejoin(cut) }
+    for cut in [now, clock.start()] { plan.garments[id.garment].steps[id.step].rejoin(cut) }
   }
 
   // One customer's plan can bring forward the work of another who came before.

@@ -1,4 +1,4 @@
-import ./helpers { at, during, sessions_in, small_shop, with_away, with_maker }
+import ./helpers { at, clock_at, during, sessions_in, small_shop, with_away, with_maker }
 import ./reading
 import ./rules { Fault }
 import ./times { Span }
@@ -15,7 +15,7 @@ fn change(customer: Str, visits: [Str], garments: [Str] = ["tweed jacket"]) -> T
 fn rebooked(text: Str, change_texts: [Text], now: Str = "07 09:00", notice: Int = 0) -> Workbook {
   file = reading.read_workbook(text)
   changes = change_texts.map(each => reading.read_change(each, file.book))
-  plan = plan_changes(file.book, changes, at(now), notice)
+  plan = plan_changes(file.book, changes, clock_at(now, notice))
   _ = writing.rebook(text, file, changes, plan, at(now))  // This panics if the plan breaks a rule.
   plan
 }
@@ -347,7 +347,10 @@ test "a job that has to move anyway makes room, in place of one that needn't" {
 
 fn to_ring(text: Str, now: Str = "07 09:00") -> List<Text> {
   book = reading.read_workbook(text).book
-  _ = planner.replan(book, at(now)) catch reason { return who_gives_way(book, [], reason, at(now)) }
+  _ = planner.replan(book, clock_at(now)) catch reason {
+    return who_gives_way(book, [], reason, at(now))
+  }
+
   panic("the workbook can be replanned")
 }
 

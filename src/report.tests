@@ -1,6 +1,7 @@
 import random
 import ./helpers { at, random_order, small_shop }
 import ./reading
+import ./times { ShopTime }
 import ./writing
 
 // The 4th of January 2027 is a Monday.
@@ -41,7 +42,7 @@ test "the customer is told just what the workbook's new lines say" (seed: u16) {
   now = at("07 08:00") + rng.below(600)
   file = reading.read_workbook(small_shop)
   order = reading.read_order(random_order(1, edit rng), file)
-  plan = offers.plan_order(file.book, order, now) catch _ { return }
+  plan = offers.plan_order(file.book, order, ShopTime { now }) catch _ { return }
   saved = writing.revise(small_shop, file, order, plan, now).cut_text("order 1").1 else ""
 
   rows = offer(plan, order.visitor(file.book), now).lines().filter(line => line.starts_with("  "))
@@ -53,7 +54,7 @@ test "an order with no fittings lists none, and says if all of it is shipped" {
   tie = "order Okafor\ndeparts 2027-01-07 12:00\ngarment tie\nstage cut, 23h, cutting"
   order = reading.read_order(tie, file)
   now = at("07 09:00")
-  plan = offers.plan_order(file.book, order, now)
+  plan = offers.plan_order(file.book, order, ShopTime { now })
   expect offer(plan, order.visitor(file.book), now) == """
     Okafor departs Thu 2027-01-07 12:00.
     Any fittings can be finished, but everything has to be shipped.

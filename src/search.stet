@@ -21,17 +21,17 @@ const large_backlog = 100
 // How many trials may pass without progress before the late jobs are stressed.
 const patience = 30
 
-// Books all of the draft's unbooked work, and leaves the rest alone. `hint` is the same workbook
-// with some or all of that work booked, in a way that's worth staying close to.
+// Books all of the draft's unbooked work from `start` on, and leaves the rest alone. `hint` is the
+// same workbook with some or all of that work booked, in a way that's worth staying close to.
 pub fn complete(
   take draft: Workbook,
   visits: [Span],
-  now: Minute,
+  start: Minute,
   hint: Workbook,
   fixed: [Appointment] = [],
   effort: Effort = :full,
 ) -> Workbook? {
-  work = Backlog(draft, visits, now, fixed)
+  work = Backlog(draft, visits, start, fixed)
   if work.hopeless_job() is not none { return none }
   work.book_into(edit draft, try find_layout(work, as_in_hint(work, hint), effort))
   draft

@@ -8,12 +8,36 @@ pub type Minute = Int
 // The minutes from `start` up to, but not including, `end`.
 pub data Span { start: Minute, end: Minute }
 
+// What's before `now` is past. A plan starts `notice` minutes later, so the tailor can read it
+// first.
+pub data ShopTime { now: Minute, notice: Int = 0 }
+
+// The two times that a planner goes by. Work that has begun by `begun_by` is no longer free to
+// move, and nothing new is booked before `start`.
+pub data Cutoffs { begun_by: Minute, start: Minute }
+
 pub const minutes_per_day = 1440
 
 // The end of the year 9999. No later date can be written.
 pub const end_of_calendar = 2_932_897 * minutes_per_day
 
 pub const weekday_names: List<Text> = ["Mon", "Tue", "Wed", "Thu", "Fri", "Sat", "Sun"]
+
+// When a plan starts.
+pub fn ShopTime.start(self) -> Minute { @now + @notice }
+
+// What's already promised may use the notice if it depends on that, so its plan tries each in turn.
+pub fn ShopTime.with_then_without_notice(self) -> List<ShopTime> {
+  if @notice == 0 { [self] } else { [self, ShopTime { now: @now }] }
+}
+
+// An offer changes nothing during the notice, so it counts work that starts then as begun.
+pub fn ShopTime.cutoffs_for_offer(self) -> Cutoffs { Cutoffs.at(@start()) }
+
+// Mending can't do that, since a booking during the notice may be the one that can't stand.
+pub fn ShopTime.cutoffs_for_mending(self) -> Cutoffs { Cutoffs { begun_by: @now, start: @start() } }
+
+pub fn Cutoffs.at(time: Minute) -> Cutoffs { Cutoffs { begun_by: time, start: time } }
 
 pub fn Span.minutes(self) -> Int { @end - @start }
 

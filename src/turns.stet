@@ -3,7 +3,7 @@ import ./backlog { Appointment }
 import ./offers { Offer, Refusal }
 import ./planner { Proposals }
 import ./rules
-import ./times { Minute }
+import ./times { ShopTime }
 import ./workbook { Promise, StepId, Visitor, Workbook }
 
 // A change that no plan was found for.
@@ -13,8 +13,7 @@ pub data Unmet { change: Visitor, reason: Refusal }
 type Turns {
   book: Workbook,  // The tailor's, with the makers that the changes ask for.
   named: List<Size>,
-  now: Minute,
-  notice: Int,
+  clock: ShopTime,
   plan: Workbook,
   // Those who have their old times in the plan, even before their turn.
   keepers: List<Visitor> = [],
@@ -28,16 +27,9 @@ pub fn plan_in_turn(
   book: Workbook,
   others: Workbook,
   changes: [Visitor],
-  now: Minute,
-  notice: Int,
+  clock: ShopTime,
 ) -> Workbook {
-  start = Turns {
-    book,
-    named: changes.flat_map(change => change.garments),
-    now,
-    notice,
-    plan: others,
-  }
+  start = Turns { book, named: changes.flat_map(change => change.garments), clock, plan: others }
 
   var turns = copy start
   for index, change in changes {
@@ -78,7 +70,7 @@ fn Turns.take_turn(edit self, change: Visitor, later: [Visitor]) {
   positions = ([change] + later).flat_map(each => each.garments)
   var draft = copy @plan
   for position in positions { draft.garments[position] = @book.garments[position] }
-  draft = draft.without_unbegun_work(positions, @now)
+  draft = draft.without_unbegun_work(positions, @clock.now)
 
   turn = @with_old_times(draft, change, waiting) else @with_new_times(draft, change, waiting)
   @keepers = @keepers.filter(each => each != change and not later.has(each)) + turn.keepers
@@ -92,7 +84,7 @@ fn Turns.may_keep_times(self, change: Visitor) -> Bool {
   })
 
   booked = fittings.flat_map(id => @book.step(id).sessions)
-  rules.has_suitable_times(change, @book, @now) and @fittings_to_come(change).all(id => {
+  rules.has_suitable_times(change, @book, @clock.now) and @fittings_to_come(change).all(id => {
     rules.is_confirmed(@book.step(id))
       and booked.count(span => span.overlaps(@book.step(id).sessions[0])) == 1
   })
@@ -100,7 +92,7 @@ fn Turns.may_keep_times(self, change: Visitor) -> Bool {
 
 fn Turns.fittings_to_come(self, change: Visitor) -> List<StepId> {
   @book.step_ids().filter(id => {
-    change.garments.has(id.garment) and @book.step(id).is_fitting_to_come(@book.crew, @now)
+    change.garments.has(id.garment) and @book.step(id).is_fitting_to_come(@book.crew, @clock.now)
   })
 }
 
@@ -112,7 +104,7 @@ fn Turns.with_old_times(self, draft: Workbook, change: Visitor, waiting: [Visito
 
 fn Turns.with_new_times(self, take draft: Workbook, change: Visitor, waiting: [Visitor]) -> Turn {
   for position in change.garments { @reopen(edit draft, position) }
-  alone = offers.offer_for_change(draft, change, @now, @notice, @proposals(draft)) catch reason {
+  alone = offers.offer_for_change(draft, change, @clock, @proposals(draft)) catch reason {
     fail Unmet { change, reason }
   }
 
@@ -146,14 +138,14 @@ fn Turns.turn_around(
 ) -> Turn? {
   // Begun work can't move, so what this run added to it is booked again.
   for id in draft.step_ids()
-      .filter(each => not @named.has(each.garment) and not @book.can_move(each, @now)) {
+      .filter(each => not @named.has(each.garment) and not @book.can_move(each, @clock.now)) {
     draft.garments[id.garment].steps[id.step] = @book.step(id)
   }
 
   for position in keepers.flat_map(keeper => keeper.garments) {
     @reopen(edit draft, position)
     promise = @book.garments[position].promise
-    if draft.garments[position].finish_time(@now) > promise.deadline() { return none }
+    if draft.garments[position].finish_time(@clock.now) > promise.deadline() { return none }
     draft.garments[position].promise = promise
     hint.garments[position] = @book.garments[position]
   }
@@ -170,9 +162,9 @@ fn Turns.turn_around(
   fixed = keepers
     .flat_map(keeper => @fittings_to_come(keeper))
     .map(id => Appointment { id, span: @book.step(id).sessions[0] })
-  for notice in Set.of([@notice, 0]) {
+  for clock in @clock.with_then_without_notice() {
     for start in hints {
-      var offer = Offer(draft, visitor, @now, notice, @proposals(draft))
+      var offer = Offer(draft, visitor, clock, @proposals(draft))
       if offer.make_room_around(promises, fixed, start) { return Turn { offer, keepers } }
     }
   }
@@ -182,14 +174,15 @@ fn Turns.turn_around(
 
 fn Turns.reopen(self, edit draft: Workbook, position: Size) {
   draft.garments[position] = @book.garments[position]
-  draft.reopen(position, @now)
+  draft.reopen(position, @clock.now)
 }
 
 fn Turns.proposals(self, draft: Workbook) -> Proposals {
   Proposals {
     makers: @book.unassigned_garments(),
     jobs: draft.step_ids().filter(id => {
-      @book.can_move(id, @now) and (@named.has(id.garment) or draft.step(id) != @book.step(id))
+      @book.can_move(id, @clock.now)
+        and (@named.has(id.garment) or draft.step(id) != @book.step(id))
     }),
   }
 }

@@ -1,6 +1,6 @@
 // The shop's people, and the work that it has promised.
 import ./guarantees
-import ./times { Minute, Span }
+import ./times { Cutoffs, Minute, Span }
 
 // A position in the workbook's crew.
 pub type PersonId = Size
@@ -272,16 +272,16 @@ pub fn Workbook.with_asked_makers(self, changes: [Visitor]) -> Workbook {
 }
 
 // Takes a step out of the diary, to be booked again. A jacket that's begun keeps its maker. A step
-// that's begun keeps its craftsperson, and what they'll have worked `notice` minutes from now.
-pub fn Workbook.release(edit self, id: StepId, now: Minute, notice: Int = 0) {
+// that's begun keeps its craftsperson, and what they'll have worked when the plan starts.
+pub fn Workbook.release(edit self, id: StepId, cutoffs: Cutoffs) {
   edit garment = @garments[id.garment]
-  if garment.steps[id.step].has_begun(@crew, now) {
-    garment.steps[id.step].sessions = garment.steps[id.step].worked(@crew, now + notice)
+  if garment.steps[id.step].has_begun(@crew, cutoffs.begun_by) {
+    garment.steps[id.step].sessions = garment.steps[id.step].worked(@crew, cutoffs.start)
     return
   }
 
   keeps_maker = garment.needs_maker(garment.steps[id.step])
-    and garment.steps.any(step => step.has_begun(@crew, now))
+    and garment.steps.any(step => step.has_begun(@crew, cutoffs.begun_by))
   garment.steps[id.step].worker = if keeps_maker { garment.maker() } else { none }
   garment.steps[id.step].sessions.clear()
 }
@@ -291,7 +291,7 @@ pub fn Workbook.reopen(edit self, position: Size, now: Minute) {
   @garments[position].promise = some_day
   for step in 0..@garments[position].steps.size {
     id = StepId { garment: position, step }
-    if @can_move(id, now) or not @step(id).has_begun(@crew, now) { @release(id, now) }
+    if @can_move(id, now) or not @step(id).has_begun(@crew, now) { @release(id, Cutoffs.at(now)) }
   }
 }
 

@@ -1,5 +1,6 @@
-import ./helpers { at, small_shop }
+import ./helpers { at, clock_at, small_shop }
 import ./offers
+import ./times { ShopTime }
 
 test "only the lines of a step that moved are rewritten" {
   newline = each("\n", "\r\n")
@@ -57,7 +58,7 @@ fn books_with(word: Str, name: Str) -> Bool {
   order_text = "order CUSTOMER\ndeparts 2027-01-08 09:00\ngarment GARMENT\nstage STAGE, 1h, SKILL"
   file = reading.read_workbook(text) catch _ { return false }
   order = reading.read_order(order_text.replace(word, name), file) catch _ { return false }
-  plan = offers.plan_order(file.book, order, at("07 09:00")) catch _ { return false }
+  plan = offers.plan_order(file.book, order, clock_at("07 09:00")) catch _ { return false }
   read_back(revise(text, file, order, plan, at("07 09:00"))) == plan
 }
 
@@ -87,7 +88,10 @@ test "the last days of the calendar can be booked, and work that would outlast i
   now = times.end_of_calendar - 24 * 60
   tie = "order Lau\ndeparts 9999-12-31 23:59\ngarment tie\nstage sew, 24h, silk"
   order = reading.read_order(tie, file)
-  expect revise(text, file, order, offers.plan_order(file.book, order, now), now)
+  expect revise(text, file, order, offers.plan_order(file.book, order, ShopTime { now }), now)
     .ends_with("booked Ho, 9999-12-31 00:00-24:00\n")
-  expect offers.plan_order(file.book, order, now + 1) fails :no_craftsperson("tie", "sew")
+  expect offers.plan_order(file.book, order, ShopTime { now: now + 1 }) fails :no_craftsperson(
+    "tie",
+    "sew",
+  )
 }
