@@ -4,7 +4,7 @@
 import random { Rng }
 import ./helpers { at, clock_at, random_order, small_shop }
 import ./offers
-import ./planner
+import ./replanning
 import ./reading
 import ./rebooking
 import ./rules
@@ -105,14 +105,14 @@ fn needless_moves(before: Workbook, plan: Workbook, now: Minute) -> List<StepId>
 fn replanned(text: Str, clock: ShopTime) -> Text? {
   now = clock.now
   file = reading.read_workbook(text) catch _ { return none }
-  plan = planner.replan(file.book, clock) catch _ {
+  plan = replanning.replan(file.book, clock) catch _ {
     expect not rules.faults(file.book, now).is_empty()
     return none
   }
 
   expect history(plan, now) == history(file.book, now)
   expect needless_moves(file.book, plan, now) == []
-  expect planner.replan(plan, ShopTime { now }) == plan
+  expect replanning.replan(plan, ShopTime { now }) == plan
   writing.revise(text, file, none, plan, now)
 }
 
@@ -121,7 +121,7 @@ fn booked(text: Str, order_text: Str, clock: ShopTime) -> Text? {
   now = clock.now
   file = reading.read_workbook(text)
   order = reading.read_order(order_text, file)
-  settled = planner.replan(file.book, clock)
+  settled = replanning.replan(file.book, clock)
   plan = offers.plan_order(settled, order, clock, file.book.unassigned_garments()) catch _ {
     return none
   }
@@ -220,7 +220,7 @@ fn rebook(edit text: Text, changes: [Visitor], clock: ShopTime) -> Ending {
   now = clock.now
   file = reading.read_workbook(text)
   plan = rebooking.plan_changes(file.book, changes, clock) catch e {
-    planner.Unworkable(reason) = e else return :unmet
+    replanning.Unworkable(reason) = e else return :unmet
     expect not rules.faults(file.book, now).is_empty()
     listed = rebooking.who_gives_way(file.book, changes, reason, now)
     if reason is :faults(_) { return :for_the_tailor }
@@ -229,7 +229,10 @@ fn rebook(edit text: Text, changes: [Visitor], clock: ShopTime) -> Ending {
     expect not listed.is_empty()
     aside =
       (changes + listed.map(name => open_change(file.book, name))).flat_map(each => each.garments)
-    _ = planner.replan(file.book.with_asked_makers(changes).without_unbegun_work(aside, now), clock)
+    _ = replanning.replan(
+      file.book.with_asked_makers(changes).without_unbegun_work(aside, now),
+      clock,
+    )
     return :others_to_ring
   }
 
@@ -370,7 +373,7 @@ test "customers whose times all suit and can be kept keep them, in any order" (s
     book = reading.read_workbook(kind.map(each => edited(text, each, edit rng)) else text).book
     now = at("07 09:00") + rng.below(300)
     clock = ShopTime { now, notice: rng.below(2) * rng.below(15) }
-    if not planner.is_workable(book, now) { continue }
+    if not replanning.is_workable(book, now) { continue }
 
     changes = suitable_changes(book, now, edit rng)
     plan = rebooking.plan_changes(book, changes, clock)

@@ -6,7 +6,7 @@ import zone
 import ./guarantees
 import ./lines { Mistake }
 import ./offers
-import ./planner
+import ./replanning
 import ./reading { WorkbookFile }
 import ./rebooking
 import ./report
@@ -186,7 +186,7 @@ fn offer(
   before = parse_workbook(file, text)
   order = reading.read_order(order_text, before) catch e { fail mistake_in(order_file, e) }
   visitor = order.visitor(before.book)
-  settled = planner.replan(before.book, clock) catch reason {
+  settled = replanning.replan(before.book, clock) catch reason {
     fail refusal(report.unworkable(before.book, reason, clock.now))
   }
 
@@ -218,7 +218,7 @@ fn offer_again(file: cli.File, text: Str, change_files: [ChangeFile], clock: Sho
   changes = parse_changes(change_files, before.book)
   plan = rebooking.plan_changes(before.book, changes, clock) catch e {
     fail match e {
-      planner.Unworkable(reason) => whom_to_ring(before.book, changes, reason, clock.now)
+      replanning.Unworkable(reason) => whom_to_ring(before.book, changes, reason, clock.now)
       turns.Unmet(unmet) => refusal(report.refusal(before.book, unmet.change, unmet.reason))
     }
   }
@@ -277,7 +277,7 @@ fn replan(file: cli.File, text: Str, clock: ShopTime) -> Revision {
   }
 
   before = parse_workbook(file, text)
-  plan = planner.replan(before.book, clock) catch reason {
+  plan = replanning.replan(before.book, clock) catch reason {
     fail whom_to_ring(before.book, [], reason, clock.now)
   }
 
@@ -290,7 +290,7 @@ fn replan(file: cli.File, text: Str, clock: ShopTime) -> Revision {
 fn whom_to_ring(
   book: Workbook,
   changes: [Visitor],
-  reason: planner.Unworkable,
+  reason: replanning.Unworkable,
   now: Minute,
 ) -> Failure {
   customers = rebooking.who_gives_way(book, changes, reason, now)

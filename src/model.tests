@@ -3,7 +3,7 @@
 import random { Rng }
 import ./helpers { at, clock_at, order_for, random_order, small_shop }
 import ./offers
-import ./planner
+import ./replanning
 import ./reading
 import ./rebooking
 import ./times { ShopTime }
@@ -282,7 +282,7 @@ fn must_give_way(shop: Shop) -> List<Text> {
 fn check_whom_to_ring(shop: Shop) -> List<Text> {
   book = reading.read_workbook(shop.texts().0).book
   var listed = List<Text>()
-  _ = planner.replan(book, clock_at("07 09:00")) catch reason {
+  _ = replanning.replan(book, clock_at("07 09:00")) catch reason {
     listed = rebooking.who_gives_way(book, [], reason, at("07 09:00"))
     expect not listed.is_empty()
   }

@@ -82,7 +82,7 @@ pub fn Offer.new(
   start = clock.start()
   first_call = max(fitting_times(draft.garments_at(visitor.garments)).last()?.end else start, start)
   Offer {
-    planner: Planner(draft, visitor.garments, clock.cutoffs_for_offer(), proposals),
+    planner: Planner(draft, clock.cutoffs_for_offer(), visitor.garments, proposals),
     now: clock.now,
     first_call,
     visits: free_visits(draft, visitor, start),

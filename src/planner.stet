@@ -1,10 +1,10 @@
 // Books a workbook's unbooked work, and moves other jobs only where it has to.
 import random
-import ./rules { Fault }
+import ./rules
 import ./search { Effort }
-import ./times { Cutoffs, Minute, ShopTime, Span }
+import ./times { Cutoffs, Minute, Span }
 import ./workbook { Promise, StepId, Workbook }
-import ./backlog { Appointment, Backlog }
+import ./backlog { Appointment }
 
 // The effort that goes into trading one move for another.
 const max_trades = 100
@@ -28,28 +28,31 @@ pub data Proposals {
 
 // Holds the last terms that could be met, and their plan. Callers improve it by trying harder ones.
 pub type Planner {
-  base: Workbook,
-  cutoffs: Cutoffs,
-  is_mending: Bool = false,  // Whether some of the base's bookings may be unable to stand.
-  proposals: Proposals = Proposals {},
-  pub readonly wanted: List<Size> = [],  // The positions of the visitor's garments.
+  pub readonly base: Workbook,
+  pub readonly cutoffs: Cutoffs,
+  pub readonly wanted: List<Size>,  // The positions of the visitor's garments.
+  pub readonly proposals: Proposals,
+  doubtful: List<StepId>,  // Their bookings in the base may not stand, so each attempt checks them.
   pub readonly terms: Terms,
   pub readonly plan: Workbook,
 }
 
-// Why the promises that are already in a workbook can't be kept.
-pub type Unworkable =
-  | faults(List<Fault>)  // Moving jobs can't mend these.
-  | no_time_for(StepId)
-  | too_much_work
-
 pub fn Planner.new(
   base: Workbook,
-  wanted: [Size],
   cutoffs: Cutoffs,
-  proposals: Proposals,
+  wanted: [Size] = [],
+  proposals: Proposals = Proposals {},
+  doubtful: [StepId] = [],
 ) -> Planner {
-  Planner { base: copy base, cutoffs, proposals, wanted, terms: Terms {}, plan: copy base }
+  Planner {
+    base: copy base,
+    cutoffs,
+    wanted,
+    proposals,
+    doubtful,
+    terms: Terms {},
+    plan: copy base,
+  }
 }
 
 // Has the next search stay close to `hint`, which is the base with more of its work booked.
@@ -64,7 +67,7 @@ pub fn Planner.attempt(edit self, terms: Terms, effort: Effort = :fair) -> Bool 
     if not step.has_begun(draft.crew, @cutoffs.begun_by) { step.worker = none }
   }
 
-  if @is_mending and not bad_bookings(draft, @cutoffs.begun_by).is_empty() { return false }
+  if @doubtful.any(id => is_badly_booked(draft, id, @cutoffs.begun_by)) { return false }
 
   for index, promise in terms.promises {
     edit garment = draft.garments[@wanted[index]]
@@ -72,10 +75,16 @@ pub fn Planner.attempt(edit self, terms: Terms, effort: Effort = :fair) -> Bool 
     garment.promise = promise
   }
 
-  @plan = search.complete(draft, terms.visits, @cutoffs.start, @plan, terms.fixed, effort)
+  @plan = search.complete(draft, terms.visits, @cutoffs.start, @plan, effort, terms.fixed)
     else return false
   @terms = terms
   true
+}
+
+// Whether the step has a fault that booking more time wouldn't mend.
+pub fn is_badly_booked(book: Workbook, id: StepId, now: Minute) -> Bool {
+  rules.problem_with(book, id, now) is some(problem)
+    and (problem != :short or book.step(id).has_lost_minutes(book.crew))
 }
 
 // Tries the gaps in the diary first, then moving what this run has booked, and then every job.
@@ -192,7 +201,7 @@ pub fn without_needless_moves(
   jobs: [StepId],
   now: Minute,
 ) -> Workbook {
-  var planner = Planner { base, cutoffs: Cutoffs.at(now), terms: Terms { movable: jobs }, plan }
+  var planner = Planner { ..Planner(base, Cutoffs.at(now)), terms: Terms { movable: jobs }, plan }
   planner.undo_needless_moves()
   planner.plan
 }
@@ -201,61 +210,4 @@ fn Planner.plan_with_unmoved(self, id: StepId) -> Workbook {
   var plan = copy @plan
   plan.garments[id.garment].steps[id.step] = @base.step(id)
   plan
-}
-
-// Books whatever work has no time, has lost minutes, or is unstarted and has a time that can't
-// stand. It leaves the notice free, unless a promise depends on that.
-pub fn replan(book: Workbook, clock: ShopTime) -> Workbook {
-  if rules.faults(book, clock.now).is_empty() { return book }
-
-  var planner = mend(book, clock)
-  planner.put_jobs_back()
-  planner.undo_needless_moves()
-
-  // A sitting that's under way was cut where the plan starts, and may well carry on from there.
-  var plan = copy planner.plan
-  for id in planner.terms.movable {
-    plan.garments[id.garment].steps[id.step].rejoin(planner.cutoffs.start)
-  }
-
-  plan
-}
-
-// Whether `replan` finds a way to keep every promise and fitting.
-pub fn is_workable(book: Workbook, now: Minute) -> Bool {
-  _ = mend(book, ShopTime { now }) catch _ { return false }
-  true
-}
-
-// Finds a plan with no faults, however many jobs that moves.
-fn mend(book: Workbook, clock: ShopTime) -> Planner {
-  now = clock.now
-  movable = bad_bookings(book, now).map(fault => fault.id).filter(id => book.can_move(id, now))
-  var cleared = copy book
-  for id in movable { cleared.release(id, Cutoffs.at(now)) }
-  lasting = bad_bookings(cleared, now)
-  if not lasting.is_empty() { fail Unworkable.faults(lasting) }
-
-  // Both sides of a clash are at fault, so one of them may yet go back to its place.
-  for cutoffs in clock.with_then_without_notice().map(each => each.cutoffs_for_mending()) {
-    var planner = Planner { base: book, cutoffs, is_mending: true, terms: Terms {}, plan: cleared }
-    if planner.make_room(Terms { movable: copy movable }) { return planner }
-  }
-
-  fail why_unworkable(cleared, now)
-}
-
-// The faults that booking more time wouldn't mend.
-fn bad_bookings(book: Workbook, now: Minute) -> List<Fault> {
-  rules.faults(book, now).filter(fault => {
-    fault.problem != :short or book.step(fault.id).has_lost_minutes(book.crew)
-  })
-}
-
-fn why_unworkable(take book: Workbook, now: Minute) -> Unworkable {
-  for id in book.step_ids() {
-    if book.can_move(id, now) { book.release(id, Cutoffs.at(now)) }
-  }
-
-  if Backlog(book, [], now).hopeless_job() is some(id) { :no_time_for(id) } else { :too_much_work }
 }

@@ -1,7 +1,8 @@
 // Gives customers whose plans have changed new fittings and promises, and says whose have to
 // change.
 import ./guarantees
-import ./planner { Unworkable }
+import ./planner
+import ./replanning { Unworkable }
 import ./rules
 import ./times { Minute, ShopTime }
 import ./turns { Unmet }
@@ -25,7 +26,7 @@ pub fn plan_changes(book: Workbook, changes: [Visitor], clock: ShopTime) -> Work
   }
 
   for change in changes { refuse_change_of_hands(wanted, change, now) }
-  others = planner.replan(set_aside(book, changes, now), clock)
+  others = replanning.replan(set_aside(book, changes, now), clock)
   var plan = turns.plan_in_turn(wanted, others, changes, clock)
 
   named = changes.flat_map(change => change.garments)
@@ -101,7 +102,7 @@ fn is_lost_fitting(book: Workbook, id: StepId, now: Minute) -> Bool {
 // spared already. Trying many at once saves a search for each.
 fn spare(edit giving_way: Set<Text>, customers: [Text], shop: Workbook, now: Minute) {
   others = giving_way.difference(Set.of(customers))
-  if planner.is_workable(without_customers(shop, others, now), now) {
+  if replanning.is_workable(without_customers(shop, others, now), now) {
     giving_way = others
   } else if customers.size > 1 {
     spare(edit giving_way, customers[..customers.size / 2], shop, now)

@@ -84,7 +84,7 @@ test "lost minutes in a begun fitting, or before a begun step, are left for the 
     shop,
     [change("Harris", ["09 09:00-18:00"])],
     "08 16:00",
-  ) fails planner.Unworkable.faults([Fault { problem: :away, .. }, ..])
+  ) fails replanning.Unworkable.faults([Fault { problem: :away, .. }, ..])
 }
 
 test "a departure that has passed is refused only while a fitting is left to hold" {
@@ -347,7 +347,7 @@ test "a job that has to move anyway makes room, in place of one that needn't" {
 
 fn to_ring(text: Str, now: Str = "07 09:00") -> List<Text> {
   book = reading.read_workbook(text).book
-  _ = planner.replan(book, clock_at(now)) catch reason {
+  _ = replanning.replan(book, clock_at(now)) catch reason {
     return who_gives_way(book, [], reason, at(now))
   }
 

@@ -2,7 +2,7 @@
 import unicode
 import ./guarantees
 import ./offers { Refusal }
-import ./planner { Unworkable }
+import ./replanning { Unworkable }
 import ./rules { Fault }
 import ./times { Minute }
 import ./workbook { Garment, PersonId, Session, Step, StepId, Visitor, Workbook }

@@ -48,7 +48,7 @@ pub fn unstaffed_collections(book: Workbook, now: Minute) -> List<Garment> {
   })
 }
 
-fn problem_with(book: Workbook, id: StepId, now: Minute) -> Problem? {
+pub fn problem_with(book: Workbook, id: StepId, now: Minute) -> Problem? {
   claim if result is none { guarantees.is_sound_step(book, id.garment, id.step, now) }
 
   garment = book.garments[id.garment]

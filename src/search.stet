@@ -28,8 +28,8 @@ pub fn complete(
   visits: [Span],
   start: Minute,
   hint: Workbook,
+  effort: Effort,
   fixed: [Appointment] = [],
-  effort: Effort = :full,
 ) -> Workbook? {
   work = Backlog(draft, visits, start, fixed)
   if work.hopeless_job() is not none { return none }

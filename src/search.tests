@@ -4,7 +4,7 @@ import ./rules
 
 fn completed(text: Str) -> Workbook? {
   draft = reading.read_workbook(text).book
-  complete(draft, [], at("07 09:00"), hint: draft)
+  complete(draft, [], at("07 09:00"), hint: draft, effort: :full)
 }
 
 const crew = """
@@ -70,7 +70,7 @@ test "a schedule is found where one was planted with no slack" {
   var rng = random.new(7), missed = List<Int>()
   for round in 0..200 {
     draft = planted_workbook(2 + round % 7, edit rng)
-    if complete(draft, [], at("07 09:00"), hint: draft) is some(book) {
+    if complete(draft, [], at("07 09:00"), hint: draft, effort: :full) is some(book) {
       expect rules.faults(book, at("07 09:00")) == []
     } else {
       missed.push(round)

@@ -1,6 +1,7 @@
 import random
 import ./helpers { at, clock_at, sessions_in, small_shop, with_away, with_maker }
 import ./reading
+import ./times { Span }
 import ./writing
 
 fn replanned(text: Str, now: Str = "07 09:00") -> List<Text> {
