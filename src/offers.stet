@@ -1,6 +1,7 @@
 // Decides what can be promised to a visitor.
 import ./backlog { Appointment, Backlog }
 import ./calendar { Calendar }
+import ./moves
 import ./planner { Planner, Proposals, Terms }
 import ./times { Cutoffs, Minute, ShopTime, Span }
 import ./workbook { Garment, Order, Person, Promise, StepId, Visitor, Workbook, some_day }
@@ -61,7 +62,7 @@ fn first_offer(draft: Workbook, visitor: Visitor, clock: ShopTime, proposals: Pr
 
 // Meets the other aims as well as it can, and gives the visitor's garments their promises.
 pub fn Offer.best_plan(take self) -> Workbook {
-  @planner.put_jobs_back()
+  moves.pin_where_possible(edit @planner)
 
   // This settles which of the customer's visits has the collection. Within that visit, it may then
   // be a little later to save them a trip.
@@ -69,8 +70,7 @@ pub fn Offer.best_plan(take self) -> Workbook {
   while @save_a_trip() {}
   @hasten_collection(may_add_trips: false)
   @hasten_shipping()
-  @planner.undo_needless_moves()
-  @promised_plan()
+  @with_promises(moves.restored_plan(@planner))
 }
 
 pub fn Offer.new(
@@ -315,8 +315,7 @@ fn Offer.hasten_shipping(edit self) {
 }
 
 // The plan, with each of the visitor's garments promised for when it will be ready.
-fn Offer.promised_plan(self) -> Workbook {
-  var plan = copy @planner.plan
+fn Offer.with_promises(self, take plan: Workbook) -> Workbook {
   for position in @planner.wanted {
     edit garment = plan.garments[position]
     garment.promise = match garment.promise {

@@ -78,7 +78,7 @@ test "a job goes back to its place, though the search for that failed" {
   sheet = StepId { garment: 1, step: 0 }
   draft = with_order(file.book, order)
   var offer = first_offer(draft, order.visitor(file.book), clock_at("07 09:00"), Proposals {})
-  offer.planner.put_jobs_back()
+  moves.pin_where_possible(edit offer.planner)
   expect offer.planner.plan.step(sheet) != file.book.step(sheet)
 
   // The search for an earlier collection finds it, and so frees the sheet's old place.

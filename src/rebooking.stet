@@ -1,7 +1,7 @@
 // Gives customers whose plans have changed new fittings and promises, and says whose have to
 // change.
 import ./guarantees
-import ./planner
+import ./moves
 import ./replanning { Unworkable }
 import ./rules
 import ./times { Minute, ShopTime }
@@ -31,13 +31,8 @@ pub fn plan_changes(book: Workbook, changes: [Visitor], clock: ShopTime) -> Work
 
   named = changes.flat_map(change => change.garments)
   jobs = book.step_ids().filter(id => book.can_move(id, now))
-  plan =
-    planner.without_needless_moves(book, plan, jobs.filter(id => not named.has(id.garment)), now)
-
-  // A sitting that's under way was cut where a plan starts, and may well carry on from there.
-  for id in jobs.filter(each => book.step(each) != plan.step(each)) {
-    for cut in [now, clock.start()] { plan.garments[id.garment].steps[id.step].rejoin(cut) }
-  }
+  moves.restore_where_free(edit plan, book, jobs.filter(id => not named.has(id.garment)), now)
+  plan.rejoin_sittings(book, jobs, [now, clock.start()])
 
   // One customer's plan can bring forward the work of another who came before.
   for position in named {

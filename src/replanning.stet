@@ -1,5 +1,6 @@
 // Mends a workbook that has faults, with every promise and fitting kept.
 import ./backlog { Backlog }
+import ./moves
 import ./planner { Planner, Terms, is_badly_booked }
 import ./rules { Fault }
 import ./times { Cutoffs, Minute, ShopTime }
@@ -17,15 +18,9 @@ pub fn replan(book: Workbook, clock: ShopTime) -> Workbook {
   if rules.faults(book, clock.now).is_empty() { return book }
 
   var planner = mend(book, clock)
-  planner.put_jobs_back()
-  planner.undo_needless_moves()
-
-  // A sitting that's under way was cut where the plan starts, and may well carry on from there.
-  var plan = copy planner.plan
-  for id in planner.terms.movable {
-    plan.garments[id.garment].steps[id.step].rejoin(planner.cutoffs.start)
-  }
-
+  moves.pin_where_possible(edit planner)
+  var plan = moves.restored_plan(planner)
+  plan.rejoin_sittings(book, planner.terms.movable, [planner.cutoffs.start])
   plan
 }
 

@@ -198,8 +198,17 @@ pub fn Workbook.can_move(self, id: StepId, now: Minute) -> Bool {
   not @garments[id.garment].steps[id.step + 1..].any(later => later.has_begun(@crew, now))
 }
 
+// A sitting that's under way is cut where a plan starts, and may well carry on from there. This
+// undoes those cuts, in each of the jobs that's booked otherwise than in `before`.
+pub fn Workbook.rejoin_sittings(edit self, before: Workbook, jobs: [StepId], cuts: [Minute]) {
+  for id in jobs {
+    if @step(id) == before.step(id) { continue }
+    for cut in cuts { @garments[id.garment].steps[id.step].rejoin(cut) }
+  }
+}
+
 // Makes one sitting of two that meet at `cut`, unless that's midnight, which no sitting crosses.
-pub fn Step.rejoin(edit self, cut: Minute) {
+fn Step.rejoin(edit self, cut: Minute) {
   second = @sessions.find_where(span => span.start == cut) else return
   if second == 0 or @sessions[second - 1].end != cut or cut == times.start_of_day(cut) { return }
   rest = @sessions.remove(second)
