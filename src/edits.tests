@@ -9,7 +9,7 @@ import ./reading
 import ./rebooking
 import ./rules
 import ./times { Minute, ShopTime, Span }
-import ./workbook { PersonId, Promise, Session, StepId, Visitor, Workbook }
+import ./workbook { Change, PersonId, Promise, Session, StepId, Visitor, Workbook }
 import ./writing
 
 type Edit =
@@ -175,7 +175,7 @@ test "every kind of edit can be mended" {
 }
 
 // New times for some of a customer's garments. Their departure may have passed.
-fn random_change(book: Workbook, customer: Str, edit rng: Rng) -> Visitor {
+fn random_change(book: Workbook, customer: Str, edit rng: Rng) -> Change {
   var text = "order {customer}\ndeparts 2027-01-13 06:00\n"
   if rng.chance(0.1) {
     text = text.replace("01-13", "01-06")
@@ -194,20 +194,22 @@ fn random_change(book: Workbook, customer: Str, edit rng: Rng) -> Visitor {
 }
 
 // A change for all of the customer's garments, which lets them come at any time.
-fn open_change(book: Workbook, customer: Str) -> Visitor {
+fn open_change(book: Workbook, customer: Str) -> Change {
   positions = List.filled_by(book.garments.size, index => Size(index))
-  Visitor {
-    customer,
-    departure: at("31 00:00"),
-    visits: [Span { start: at("01 00:00"), end: at("30 00:00") }],
+  Change {
+    visitor: Visitor {
+      customer,
+      departure: at("31 00:00"),
+      visits: [Span { start: at("01 00:00"), end: at("30 00:00") }],
+    },
     garments: positions.filter(each => book.garments[each].customer == customer),
   }
 }
 
 // The lines that these changes have to leave alone.
-fn other_lines(text: Str, changes: [Visitor]) -> List<Text> {
+fn other_lines(text: Str, changes: [Change]) -> List<Text> {
   var rewritten: List<Text> = ["booked", "collect", "ship"]
-  if changes.any(change => change.maker is not none) { rewritten.push("maker") }
+  if changes.any(change => change.visitor.maker is not none) { rewritten.push("maker") }
   text.lines().map(line => "{line}").filter(line => {
     not line.is_blank() and not rewritten.has(line.trim().cut(' ').0)
   })
@@ -216,7 +218,7 @@ fn other_lines(text: Str, changes: [Visitor]) -> List<Text> {
 type Ending = saved | unmet | others_to_ring | for_the_tailor
 
 // Saves the changes in `text`, if they can be made.
-fn rebook(edit text: Text, changes: [Visitor], clock: ShopTime) -> Ending {
+fn rebook(edit text: Text, changes: [Change], clock: ShopTime) -> Ending {
   now = clock.now
   file = reading.read_workbook(text)
   plan = rebooking.plan_changes(file.book, changes, clock) catch e {
@@ -290,7 +292,7 @@ fn run_rebookings(edit rng: Rng, asks_for_makers: Bool = false) -> Set<Ending> {
     rng.shuffle(edit customers)
     check_that_times_stay(book, customers[0], clock)
 
-    var changes = List<Visitor>()
+    var changes = List<Change>()
     for customer in customers[..rng.between(1, customers.size)] {
       changes.push(
         if rng.chance(0.3) {
@@ -302,7 +304,7 @@ fn run_rebookings(edit rng: Rng, asks_for_makers: Bool = false) -> Set<Ending> {
     }
 
     for edit change in changes {
-      if asks_for_makers and rng.chance(0.3) { change.maker = rng.below(book.crew.size) }
+      if asks_for_makers and rng.chance(0.3) { change.visitor.maker = rng.below(book.crew.size) }
     }
 
     ending = rebook(edit draft, changes, clock)
@@ -334,7 +336,7 @@ test "whoever is asked for, a plan or a rebooking keeps the rules or is refused"
 }
 
 // When the change's garments are fitted and handed over.
-fn agreed_times(book: Workbook, change: Visitor) -> List<(Promise, List<Span>)> {
+fn agreed_times(book: Workbook, change: Change) -> List<(Promise, List<Span>)> {
   book.garments_at(change.garments).map(garment => {
     (
       garment.promise,
@@ -344,7 +346,7 @@ fn agreed_times(book: Workbook, change: Visitor) -> List<(Promise, List<Span>)> 
 }
 
 // Changes that suit the times of each customer who's to collect everything, in a random order.
-fn suitable_changes(book: Workbook, now: Minute, edit rng: Rng) -> List<Visitor> {
+fn suitable_changes(book: Workbook, now: Minute, edit rng: Rng) -> List<Change> {
   var changes = Set.of(book.garments.map(garment => "{garment.customer}"))
     .keys()
     .map(name => open_change(book, name))
@@ -394,7 +396,7 @@ test "nobody gives way to a customer who could collect as much without that" (se
   clock = ShopTime { now, notice: rng.below(2) * rng.below(15) }
   var changes = suitable_changes(book, now, edit rng)
   place = rng.below(changes.size)
-  mover = random_change(book, changes[place].customer, edit rng)
+  mover = random_change(book, changes[place].visitor.customer, edit rng)
   changes[place] = mover
 
   // Alone, the mover has to go around everyone else's times.

@@ -1,7 +1,9 @@
 // The rules of NOTES.md, as terms for claims. They use none of the program's own helpers, so that a
 // slip in one of those can't change what's proved.
 import ./times { Span }
-import ./workbook { Garment, Order, Pattern, Person, Session, Step, StepId, Visitor, Workbook }
+import ./workbook {
+  Change, Garment, Order, Pattern, Person, Session, Step, StepId, Visitor, Workbook,
+}
 
 pub spec fn is_fair_change(before: Workbook, after: Workbook, now: Int) -> Bool {
   is_sound(after, now) and honors(before, after, now)
@@ -245,10 +247,10 @@ pub spec fn serves(order: Order, before: Workbook, after: Workbook, now: Int) ->
 }
 
 pub spec fn is_as_ordered(order: Order, wanted: Pattern, garment: Garment, now: Int) -> Bool {
-  garment.customer == order.customer
+  garment.customer == order.visitor.customer
     and garment.name == wanted.name
     and garment.has_one_maker == wanted.has_one_maker
-    and garment.asked_maker == (if wanted.has_one_maker { order.maker } else { none })
+    and garment.asked_maker == (if wanted.has_one_maker { order.visitor.maker } else { none })
     and are_all_ahead(wanted.steps, garment.steps, now)
     and is_convenient(order, garment, now)
     and is_shipped_promptly(garment)
@@ -282,7 +284,7 @@ pub spec fn adds_shipping(before: Workbook, after: Workbook) -> Bool {
   }
 }
 
-pub spec fn ships_any_named(changes: [Visitor], book: Workbook) -> Bool {
+pub spec fn ships_any_named(changes: [Change], book: Workbook) -> Bool {
   any change in changes {
     any position in change.garments { book.garments.get(position)?.promise is some(:ship(_)) }
   }
@@ -304,27 +306,24 @@ pub spec fn are_all_ahead(wanted: [Step], planned: [Step], now: Int) -> Bool {
 }
 
 pub spec fn is_convenient(order: Order, garment: Garment, now: Int) -> Bool {
-  if garment.promise is :collect(at)
-      and not (now <= at and can_attend(order.departure, order.visits, at, at)) {
+  if garment.promise is :collect(at) and not (now <= at and can_attend(order.visitor, at, at)) {
     return false
   }
 
   every step in garment.steps {
     every span in step.sessions {
-      if step.kind == :fitting {
-        can_attend(order.departure, order.visits, span.start, span.end)
-      }
+      if step.kind == :fitting { can_attend(order.visitor, span.start, span.end) }
     }
   }
 }
 
-spec fn can_attend(departure: Int, visits: [Span], from: Int, to: Int) -> Bool {
-  to < departure and any visit in visits { visit.start <= from and to <= visit.end }
+spec fn can_attend(visitor: Visitor, from: Int, to: Int) -> Bool {
+  to < visitor.departure and any visit in visitor.visits { visit.start <= from and to <= visit.end }
 }
 
 // What has to be true of a rebooking.
 pub spec fn is_fair_rebooking(
-  changes: [Visitor],
+  changes: [Change],
   before: Workbook,
   after: Workbook,
   now: Int,
@@ -337,26 +336,26 @@ pub spec fn is_fair_rebooking(
 }
 
 // A change that asks for nobody keeps the makers who were asked for before.
-pub spec fn has_asked_makers(change: Visitor, before: Workbook, after: Workbook) -> Bool {
+pub spec fn has_asked_makers(change: Change, before: Workbook, after: Workbook) -> Bool {
   every position in change.garments {
     position < before.garments.size
       and position < after.garments.size
-      and if change.maker is not none and before.garments[position].has_one_maker {
-        after.garments[position].asked_maker == change.maker
+      and if change.visitor.maker is not none and before.garments[position].has_one_maker {
+        after.garments[position].asked_maker == change.visitor.maker
       } else {
         after.garments[position].asked_maker == before.garments[position].asked_maker
       }
   }
 }
 
-pub spec fn is_named(changes: [Visitor], index: Int) -> Bool {
+pub spec fn is_named(changes: [Change], index: Int) -> Bool {
   any change in changes {
     any position in change.garments { position == index }
   }
 }
 
 pub spec fn changes_only_named(
-  changes: [Visitor],
+  changes: [Change],
   before: Workbook,
   after: Workbook,
   now: Int,
@@ -385,10 +384,10 @@ pub spec fn carries_on(crew: [Person], before: Garment, after: Garment, now: Int
     and is_same_garment(crew, before, after, now)
 }
 
-pub spec fn suits_change(change: Visitor, book: Workbook, now: Int) -> Bool {
+pub spec fn suits_change(change: Change, book: Workbook, now: Int) -> Bool {
   every position in change.garments {
     position < book.garments.size
-      and is_at_new_times(change, book.crew, book.garments[position], now)
+      and is_at_new_times(change.visitor, book.crew, book.garments[position], now)
       and if book.garments[position].promise is :collect(at) {
         is_open(book.crew, at) and every other in change.garments {
           other < book.garments.size and agrees_with_collection(book.garments[other], at)
@@ -398,21 +397,19 @@ pub spec fn suits_change(change: Visitor, book: Workbook, now: Int) -> Bool {
 }
 
 // The change's garments are all to be collected together, and no time of theirs is against it.
-pub spec fn has_suitable_times(change: Visitor, book: Workbook, now: Int) -> Bool {
+pub spec fn has_suitable_times(change: Change, book: Workbook, now: Int) -> Bool {
   suits_change(change, book, now) and not ships_any_named([change], book)
 }
 
-pub spec fn is_at_new_times(change: Visitor, crew: [Person], garment: Garment, now: Int) -> Bool {
-  garment.customer == change.customer
+pub spec fn is_at_new_times(visitor: Visitor, crew: [Person], garment: Garment, now: Int) -> Bool {
+  garment.customer == visitor.customer
     and match garment.promise {
-      :collect(at) => now <= at and can_attend(change.departure, change.visits, at, at)
+      :collect(at) => now <= at and can_attend(visitor, at, at)
       :ship(day) => now < day + 24 * 60 and (day <= now or is_shipped_promptly(garment))
     }
     and every step in garment.steps {
       if step.kind == :fitting and not is_begun(crew, step, now) {
-        every span in step.sessions {
-          can_attend(change.departure, change.visits, span.start, span.end)
-        }
+        every span in step.sessions { can_attend(visitor, span.start, span.end) }
       }
     }
 }

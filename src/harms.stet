@@ -1,7 +1,7 @@
 // What must never happen to a customer, worded from their side and not from the rules. Each is
 // proved from the guarantees, so it fails if one of those is loosened.
 import ./guarantees { holds, honors, is_away, is_fair_change, is_fair_rebooking, is_sound, serves }
-import ./workbook { Garment, Order, PersonId, Step, Visitor, Workbook }
+import ./workbook { Change, Garment, Order, PersonId, Step, Workbook }
 
 spec fn is_booked_at(step: Step, minute: Int) -> Bool {
   any span in step.sessions { span.start <= minute < span.end }
@@ -69,14 +69,14 @@ pub proof fn nobody_sews_while_away(book: Workbook, now: Int, garment: Size, pos
 
 // A customer who has asked for no change comes and collects just when they were told to.
 pub proof fn nobody_else_is_let_down(
-  changes: [Visitor],
+  changes: [Change],
   before: Workbook,
   after: Workbook,
   now: Int,
   garment: Size,
 ) {
   require is_fair_rebooking(changes, before, after, now), garment < before.garments.size
-  require every change in changes { change.customer != before.garments[garment].customer }
+  require every change in changes { change.visitor.customer != before.garments[garment].customer }
 
   claim after.garments[garment].promise == before.garments[garment].promise
   claim every position, step in before.garments[garment].steps {
@@ -87,11 +87,11 @@ pub proof fn nobody_else_is_let_down(
 // A rebooked customer isn't expected for a fitting that was still to come, or for their collection,
 // at a time that has passed or once their plane has left.
 pub proof fn no_flight_is_missed(
-  changes: [Visitor],
+  changes: [Change],
   before: Workbook,
   after: Workbook,
   now: Int,
-  change: Visitor,
+  change: Change,
   garment: Size,
   position: Size,
 ) {
@@ -100,17 +100,17 @@ pub proof fn no_flight_is_missed(
   require position < before.garments[garment].steps.size
 
   spec was = before.garments[garment].steps[position]
-  claim if after.garments[garment].promise is :collect(at) { now <= at < change.departure }
+  claim if after.garments[garment].promise is :collect(at) { now <= at < change.visitor.departure }
   claim if was.kind == :fitting and not guarantees.is_begun(before.crew, was, now) {
     after.garments[garment].steps[position].sessions is [visit]
       and now <= visit.start
-      and visit.end < change.departure
+      and visit.end < change.visitor.departure
   }
 }
 
 // Nor does a rebooking rewrite the past, whichever garments it names.
 pub proof fn no_work_is_lost_by_rebooking(
-  changes: [Visitor],
+  changes: [Change],
   before: Workbook,
   after: Workbook,
   now: Int,
@@ -145,7 +145,7 @@ pub proof fn an_order_gets_its_maker(order: Order, before: Workbook, after: Work
   require is_fair_change(before, after, now), serves(order, before, after, now)
 
   claim every index, wanted in order.garments {
-    if wanted.has_one_maker and order.maker is some(maker) {
+    if wanted.has_one_maker and order.visitor.maker is some(maker) {
       is_made_only_by(after.garments[before.garments.size + index], maker)
     }
   }
@@ -170,7 +170,7 @@ pub proof fn nobody_stands_in(before: Workbook, after: Workbook, now: Int, garme
 
 // After a rebooking, a garment is with the maker that its customer last asked for.
 pub proof fn the_last_request_counts(
-  changes: [Visitor],
+  changes: [Change],
   before: Workbook,
   after: Workbook,
   now: Int,
@@ -180,13 +180,13 @@ pub proof fn the_last_request_counts(
   require before.garments[garment].has_one_maker
 
   claim every change in changes {
-    if change.garments.has(garment) and change.maker is some(maker) {
+    if change.garments.has(garment) and change.visitor.maker is some(maker) {
       is_made_only_by(after.garments[garment], maker)
     }
   }
 
   spec is_asked_again = any change in changes {
-    change.garments.has(garment) and change.maker is not none
+    change.garments.has(garment) and change.visitor.maker is not none
   }
 
   claim if not is_asked_again and before.garments[garment].asked_maker is some(maker) {

@@ -13,7 +13,7 @@ import ./report
 import ./rules
 import ./times { Minute, ShopTime }
 import ./turns
-import ./workbook { Visitor, Workbook }
+import ./workbook { Change, Workbook }
 import ./writing { read_back }
 
 // Fits a visitor's order into a tailor's workbook, and says what can be promised before departure.
@@ -179,24 +179,23 @@ fn offer(
     guarantees.is_fair_change(was.book, saved, clock.now)
       and guarantees.serves(wanted, was.book, saved, clock.now)
       and result.report
-        == "{report.offer(saved, wanted.visitor(was.book), clock.now)}\n{report.moves(was.book, saved)}"
+        == "{report.offer(saved, wanted.as_change(was.book), clock.now)}\n{report.moves(was.book, saved)}"
       and result.needs_shipping == guarantees.adds_shipping(was.book, saved)
   }
 
   before = parse_workbook(file, text)
   order = reading.read_order(order_text, before) catch e { fail mistake_in(order_file, e) }
-  visitor = order.visitor(before.book)
   settled = replanning.replan(before.book, clock) catch reason {
     fail refusal(report.unworkable(before.book, reason, clock.now))
   }
 
   unassigned = before.book.unassigned_garments()
   plan = offers.plan_order(settled, order, clock, unassigned) catch e {
-    fail refusal(report.refusal(before.book, visitor, e))
+    fail refusal(report.order_refusal(before.book, order, e))
   }
 
   Revision {
-    report: "{report.offer(plan, visitor, clock.now)}\n{report.moves(before.book, plan)}",
+    report: "{report.offer(plan, order.as_change(before.book), clock.now)}\n{report.moves(before.book, plan)}",
     text: writing.revise(text, before, order, plan, clock.now),
     needs_shipping: plan.garments.last_items(order.garments.size)
       .any(each => each.promise is :ship(_)),
@@ -219,7 +218,7 @@ fn offer_again(file: cli.File, text: Str, change_files: [ChangeFile], clock: Sho
   plan = rebooking.plan_changes(before.book, changes, clock) catch e {
     fail match e {
       replanning.Unworkable(reason) => whom_to_ring(before.book, changes, reason, clock.now)
-      turns.Unmet(unmet) => refusal(report.refusal(before.book, unmet.change, unmet.reason))
+      turns.Unmet(unmet) => refusal(report.change_refusal(before.book, unmet.change, unmet.reason))
     }
   }
 
@@ -289,7 +288,7 @@ fn replan(file: cli.File, text: Str, clock: ShopTime) -> Revision {
 
 fn whom_to_ring(
   book: Workbook,
-  changes: [Visitor],
+  changes: [Change],
   reason: replanning.Unworkable,
   now: Minute,
 ) -> Failure {
@@ -368,8 +367,8 @@ fn load_changes(files: [cli.File]) -> List<ChangeFile> {
   files.map(file => ChangeFile { file, text: read_text(file) })
 }
 
-fn parse_changes(files: [ChangeFile], book: Workbook) -> List<Visitor> {
-  var changes = List<Visitor>()
+fn parse_changes(files: [ChangeFile], book: Workbook) -> List<Change> {
+  var changes = List<Change>()
   for each in files {
     change = reading.read_change(each.text, book, changes) catch e { fail mistake_in(each.file, e) }
     changes.push(change)

@@ -4,7 +4,7 @@ import ./calendar { Calendar }
 import ./moves
 import ./planner { Planner, Proposals, Terms }
 import ./times { Cutoffs, Minute, ShopTime, Span }
-import ./workbook { Garment, Order, Person, Promise, StepId, Visitor, Workbook, some_day }
+import ./workbook { Change, Garment, Order, Person, Promise, StepId, Visitor, Workbook, some_day }
 
 // A plan for an order, while it's being improved.
 pub type Offer {
@@ -30,16 +30,16 @@ pub fn plan_order(
   clock: ShopTime,
   unassigned: [Size] = [],
 ) -> Workbook {
-  if order.departure <= clock.now { fail Refusal.has_departed }
+  if order.visitor.departure <= clock.now { fail Refusal.has_departed }
   proposals = Proposals { makers: unassigned }
-  first_offer(with_order(book, order), order.visitor(book), clock, proposals).best_plan()
+  first_offer(with_order(book, order), order.as_change(book), clock, proposals).best_plan()
 }
 
 // Finds how much of the change's garments can be collected. They must have been reopened, and the
 // rest of the draft must have no faults.
 pub fn offer_for_change(
   draft: Workbook,
-  change: Visitor,
+  change: Change,
   clock: ShopTime,
   proposals: Proposals,
 ) -> Offer {
@@ -47,14 +47,14 @@ pub fn offer_for_change(
     garment.steps.any(step => step.is_fitting_to_come(draft.crew, clock.now))
   })
 
-  if change.departure <= clock.now and has_fitting_to_hold { fail Refusal.has_departed }
+  if change.visitor.departure <= clock.now and has_fitting_to_hold { fail Refusal.has_departed }
   first_offer(draft, change, clock, proposals)
 }
 
-fn first_offer(draft: Workbook, visitor: Visitor, clock: ShopTime, proposals: Proposals) -> Offer {
-  var offer = Offer(draft, visitor, clock, proposals)
-  if not offer.choose_what_to_collect(visitor.garments.size) {
-    fail why_refused(draft, visitor, clock, proposals)
+fn first_offer(draft: Workbook, change: Change, clock: ShopTime, proposals: Proposals) -> Offer {
+  var offer = Offer(draft, change, clock, proposals)
+  if not offer.choose_what_to_collect(change.garments.size) {
+    fail why_refused(draft, change, clock, proposals)
   }
 
   offer
@@ -73,20 +73,15 @@ pub fn Offer.best_plan(take self) -> Workbook {
   @with_promises(moves.restored_plan(@planner))
 }
 
-pub fn Offer.new(
-  draft: Workbook,
-  visitor: Visitor,
-  clock: ShopTime,
-  proposals: Proposals,
-) -> Offer {
+pub fn Offer.new(draft: Workbook, change: Change, clock: ShopTime, proposals: Proposals) -> Offer {
   start = clock.start()
-  first_call = max(fitting_times(draft.garments_at(visitor.garments)).last()?.end else start, start)
+  first_call = max(fitting_times(draft.garments_at(change.garments)).last()?.end else start, start)
   Offer {
-    planner: Planner(draft, clock.cutoffs_for_offer(), visitor.garments, proposals),
+    planner: Planner(draft, clock.cutoffs_for_offer(), change.garments, proposals),
     now: clock.now,
     first_call,
-    visits: free_visits(draft, visitor, start),
-    counter_hours: staffed_visits(draft.crew, visitor.visits)
+    visits: free_visits(draft, change.visitor, start),
+    counter_hours: staffed_visits(draft.crew, change.visitor.visits)
       .filter(span => span.end >= first_call),
   }
 }
@@ -121,12 +116,7 @@ fn Offer.choose_what_to_collect(edit self, count: Size) -> Bool {
   true
 }
 
-fn why_refused(
-  draft: Workbook,
-  visitor: Visitor,
-  clock: ShopTime,
-  proposals: Proposals,
-) -> Refusal {
+fn why_refused(draft: Workbook, change: Change, clock: ShopTime, proposals: Proposals) -> Refusal {
   Cutoffs { begun_by, start } = clock.cutoffs_for_offer()
   if Backlog(draft, [], start).jobs.first_where(job => job.candidates.is_empty()) is some(job) {
     return no_craftsperson(draft, job.id)
@@ -139,10 +129,10 @@ fn why_refused(
     return no_craftsperson(unfitted, id)
   }
 
-  var smaller = Visitor { ..visitor, garments: [] }, left_out = List<Text>()
-  for position in visitor.garments {
+  var smaller = Change { ..change, garments: [] }, left_out = List<Text>()
+  for position in change.garments {
     smaller.garments.push(position)
-    others = visitor.garments.filter(each => not smaller.garments.has(each))
+    others = change.garments.filter(each => not smaller.garments.has(each))
     var offer = Offer(draft.without_unbegun_work(others, begun_by), smaller, clock, proposals)
     if offer.make_room(List.filled(smaller.garments.size, some_day)) { continue }
     _ = smaller.garments.pop()
@@ -159,10 +149,10 @@ fn no_craftsperson(draft: Workbook, id: StepId) -> Refusal {
 fn with_order(take book: Workbook, order: Order) -> Workbook {
   for wanted in order.garments {
     book.garments.push(Garment {
-      customer: order.customer,
+      customer: order.visitor.customer,
       name: wanted.name,
       has_one_maker: wanted.has_one_maker,
-      asked_maker: if wanted.has_one_maker { order.maker } else { none },
+      asked_maker: if wanted.has_one_maker { order.visitor.maker } else { none },
       promise: some_day,
       steps: wanted.steps,
     })

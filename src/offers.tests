@@ -77,7 +77,7 @@ test "a job goes back to its place, though the search for that failed" {
   order = reading.read_order(text, file)
   sheet = StepId { garment: 1, step: 0 }
   draft = with_order(file.book, order)
-  var offer = first_offer(draft, order.visitor(file.book), clock_at("07 09:00"), Proposals {})
+  var offer = first_offer(draft, order.as_change(file.book), clock_at("07 09:00"), Proposals {})
   moves.pin_where_possible(edit offer.planner)
   expect offer.planner.plan.step(sheet) != file.book.step(sheet)
 

@@ -1,9 +1,9 @@
 // Reads the files that the tailor writes. README.md describes them.
 import unicode
 import ./lines { Block, Line, Mistake }
-import ./times { Minute, Span }
+import ./times { Span }
 import ./workbook {
-  Garment, Kind, Order, Pattern, Person, PersonId, Promise, Step, Visitor, Workbook,
+  Change, Garment, Kind, Order, Pattern, Person, PersonId, Promise, Step, Visitor, Workbook,
 }
 
 // The numbers of a step's own line and of its `booked` lines.
@@ -57,8 +57,7 @@ pub fn read_workbook(text: Str) -> WorkbookFile {
 pub fn read_order(text: Str, shop: WorkbookFile) -> Order {
   (details, blocks) = split_order(text)
   customer = read_customer(details[0], shop.book)
-  maker = read_maker(details, shop.book.crew)
-  (departure, visits) = read_stay(details[0], details[1..])
+  visitor = read_visitor(customer, details, shop.book.crew)
   var garments = List<Pattern>()
   for block in blocks {
     name = read_garment_name(block.heading, customer, shop.book.garments)
@@ -70,24 +69,23 @@ pub fn read_order(text: Str, shop: WorkbookFile) -> Order {
   }
 
   if garments.is_empty() { fail details[0].mistake("an order needs a garment") }
-  Order { customer, departure, visits, garments, maker }
+  Order { visitor, garments }
 }
 
 // Reads an order file that gives a customer new times, and names garments that they already have.
 // The `earlier` changes are to be made along with it.
-pub fn read_change(text: Str, book: Workbook, earlier: [Visitor] = []) -> Visitor {
+pub fn read_change(text: Str, book: Workbook, earlier: [Change] = []) -> Change {
   (details, blocks) = split_order(text)
   customer = read_customer(details[0], book)
   if not book.garments.any(garment => garment.customer == customer) {
     fail details[0].mistake("the workbook has no customer named {customer}")
   }
 
-  if earlier.any(other => other.customer == customer) {
+  if earlier.any(other => other.visitor.customer == customer) {
     fail details[0].mistake("there's already a change for {customer}")
   }
 
-  maker = read_maker(details, book.crew)
-  (departure, visits) = read_stay(details[0], details[1..])
+  visitor = read_visitor(customer, details, book.crew)
   var garments = List<Size>()
   for block in blocks {
     name = block.heading.name()
@@ -107,7 +105,7 @@ pub fn read_change(text: Str, book: Workbook, earlier: [Visitor] = []) -> Visito
   }
 
   if garments.is_empty() { fail details[0].mistake("a change needs a garment") }
-  Visitor { customer, departure, visits, garments, maker }
+  Change { visitor, garments }
 }
 
 // Returns the lines before the first garment, which begin with the `order` line, and the garments.
@@ -120,20 +118,21 @@ fn split_order(text: Str) -> (List<Line>, List<Block>) {
   (details, blocks)
 }
 
-// Returns when the visitor leaves, and when they can come to the shop.
-fn read_stay(heading: Line, details: [Line]) -> (Minute, List<Span>) {
+// Reads the lines before the first garment, whose `order` line has named the customer.
+fn read_visitor(customer: Str, details: [Line], crew: [Person]) -> Visitor {
+  maker = read_maker(details, crew)
   [departs] = details.filter(line => line.keyword == "departs")
-    else fail heading.mistake("an order needs one 'departs' line, before its garments")
+    else fail details[0].mistake("an order needs one 'departs' line, before its garments")
   departure = times.parse_minute(departs.value) else fail departs.malformed("2027-01-09 23:00")
   var visits = List<Span>()
-  for line in details.filter(each => each.keyword != "departs" and not names_maker(each)) {
+  for line in details[1..].filter(each => each.keyword != "departs" and not names_maker(each)) {
     if line.keyword != "available" { fail line.misplaced("departs, available or garment") }
     visit = times.parse_span(line.value) else fail line.malformed("2027-01-08 17:00-20:00")
     if visit.end >= departure { fail line.mistake("a visit has to end before the departure") }
     visits.push(visit)
   }
 
-  (departure, times.merged(visits))
+  Visitor { customer, departure, visits: times.merged(visits), maker }
 }
 
 // Without steps of its own, it takes those of the known pattern that its name ends with.

@@ -119,8 +119,8 @@ test "an ordered garment has its own steps, or those of the closest pattern" {
   order = order_from(
     "{small_order}garment red Dinner Jacket\ngarment top coat\ngarment tie\nstage sew, 5m, silk"
   )
-  expect order.departure == at("09 20:00")
-  expect order.visits == [during("08 10:00-12:00"), during("09 10:00-12:00")]
+  expect order.visitor.departure == at("09 20:00")
+  expect order.visitor.visits == [during("08 10:00-12:00"), during("09 10:00-12:00")]
   expect order.garments.map(garment => (garment.steps[0].minutes, garment.has_one_maker))
     == [(60, true), (540, true), (60, true), (5, false)]
 }
@@ -146,9 +146,10 @@ test "a mistake in an order is reported with its line" {
 }
 
 test "an order may ask for one craftsperson, above its garments" {
-  expect order_from(small_order).maker is none
+  plain = order_from(small_order)
+  expect plain.visitor.maker is none
   asking = small_order.replace("Okafor", "Okafor\nMaker LEE")
-  expect order_from(asking) == Order { ..order_from(small_order), maker: 2 }
+  expect order_from(asking) == Order { ..plain, visitor: Visitor { ..plain.visitor, maker: 2 } }
   expect order_from(asking.replace("LEE", each("Ho", "", "Lee, Chan"))) fails Mistake {
     line: 2,
     ..,
@@ -195,7 +196,7 @@ const harris_change = """
 
   """
 
-fn change_from(text: Str, earlier: [Visitor] = []) -> Visitor {
+fn change_from(text: Str, earlier: [Change] = []) -> Change {
   tie = cape.replace("cape", "tie")
   read_change(
     text,
@@ -205,15 +206,17 @@ fn change_from(text: Str, earlier: [Visitor] = []) -> Visitor {
 }
 
 test "a change names a customer's own garments, most wanted first" {
-  expect change_from(harris_change) == Visitor {
-    customer: "Harris",
-    departure: at("09 20:00"),
-    visits: [during("08 10:00-12:00")],
+  expect change_from(harris_change) == Change {
+    visitor: Visitor {
+      customer: "Harris",
+      departure: at("09 20:00"),
+      visits: [during("08 10:00-12:00")],
+    },
     garments: [3, 0],
   }
 }
 
-fn mistake_in_change(text: Str, earlier: [Visitor] = []) -> Text {
+fn mistake_in_change(text: Str, earlier: [Change] = []) -> Text {
   _ = change_from(text, earlier) catch e { return "{e.line}: {e.message}" }
   "accepted"
 }
@@ -235,7 +238,8 @@ test "a mistake in a change is reported with its line" {
 
 test "a change may ask for one craftsperson, above its garments" {
   asking = harris_change.replace("HARRIS", "HARRIS\nmaker chan")
-  expect change_from(asking) == Visitor { ..change_from(harris_change), maker: 1 }
+  plain = change_from(harris_change)
+  expect change_from(asking) == Change { ..plain, visitor: Visitor { ..plain.visitor, maker: 1 } }
   expect mistake_in_change(asking.replace("chan", "Ho")) == "2: there's no craftsperson named 'Ho'"
   expect mistake_in_change(asking.replace("chan", "Chan\nmaker Lee"))
     == "3: there's already a 'maker' line"

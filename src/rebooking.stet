@@ -6,11 +6,11 @@ import ./replanning { Unworkable }
 import ./rules
 import ./times { Minute, ShopTime }
 import ./turns { Unmet }
-import ./workbook { StepId, Visitor, Workbook }
+import ./workbook { Change, StepId, Workbook }
 
 // Plans the changes in turn. Fails with `Unworkable` if the obstacle isn't the named garments'
 // unbegun work. Nothing new starts during the notice, unless a promise depends on that.
-pub fn plan_changes(book: Workbook, changes: [Visitor], clock: ShopTime) -> Workbook {
+pub fn plan_changes(book: Workbook, changes: [Change], clock: ShopTime) -> Workbook {
   // If `check` passes, everyone's times suit and nobody asks for another maker, nothing moves.
   spec asked = book.with_asked_makers(changes)
   claim if rules.faults(asked, clock.now).is_empty()
@@ -44,7 +44,7 @@ pub fn plan_changes(book: Workbook, changes: [Visitor], clock: ShopTime) -> Work
 }
 
 // A begun jacket stays with its maker, so there's no plan with any other.
-fn refuse_change_of_hands(book: Workbook, change: Visitor, now: Minute) {
+fn refuse_change_of_hands(book: Workbook, change: Change, now: Minute) {
   for garment in book.garments_at(change.garments) {
     if garment.maker() is some(maker) and garment.is_begun_with_another(book.crew, now) {
       fail Unmet { change, reason: :begun_with_another(garment.name, book.crew[maker].name) }
@@ -53,7 +53,7 @@ fn refuse_change_of_hands(book: Workbook, change: Visitor, now: Minute) {
 }
 
 // What the changes have to be planned around.
-fn set_aside(book: Workbook, changes: [Visitor], now: Minute) -> Workbook {
+fn set_aside(book: Workbook, changes: [Change], now: Minute) -> Workbook {
   named = changes.flat_map(change => change.garments)
   book.with_asked_makers(changes).without_unbegun_work(named, now)
 }
@@ -62,7 +62,7 @@ fn set_aside(book: Workbook, changes: [Visitor], now: Minute) -> Workbook {
 // none unless the refusal is for want of time, or over a lost fitting.
 pub fn who_gives_way(
   book: Workbook,
-  changes: [Visitor],
+  changes: [Change],
   reason: Unworkable,
   now: Minute,
 ) -> List<Text> {

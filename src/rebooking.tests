@@ -2,7 +2,7 @@ import ./helpers { at, clock_at, during, sessions_in, small_shop, with_away, wit
 import ./reading
 import ./rules { Fault }
 import ./times { Span }
-import ./workbook { Promise }
+import ./workbook { Promise, Visitor }
 import ./writing
 
 // A change for a customer who leaves on the 13th, with visits such as "08 10:00-12:00".
@@ -141,7 +141,7 @@ test "the first change has the first choice, and one that can't be met refuses t
   harris = change("Harris", ["08 09:00-10:00"])
   silva = change("Silva", ["08 09:00-09:30"])
   expect rebooked(two_customers, [harris, silva]) fails Unmet {
-    change: Visitor { customer: "Silva", .. },
+    change: Change { visitor: Visitor { customer: "Silva", .. }, .. },
     ..,
   }
 

@@ -5,7 +5,7 @@ import ./offers { Refusal }
 import ./replanning { Unworkable }
 import ./rules { Fault }
 import ./times { Minute }
-import ./workbook { Garment, PersonId, Session, Step, StepId, Visitor, Workbook }
+import ./workbook { Change, Garment, Order, PersonId, Session, Step, StepId, Visitor, Workbook }
 
 // Each craftsperson's bookings from now on.
 pub fn diary(book: Workbook, now: Minute) -> Text {
@@ -29,21 +29,21 @@ pub fn diary(book: Workbook, now: Minute) -> Text {
 }
 
 // What the visitor is promised, and when they have to come. Only a change has garments `left_out`.
-pub fn offer(plan: Workbook, visitor: Visitor, now: Minute, left_out: [Garment] = []) -> Text {
-  claim result.contains(summary(plan.garments_at(visitor.garments), left_out))
-  claim result.contains(warning(left_out, visitor.departure))
-  claim result.contains(columns(promise_rows(plan, visitor.garments)))
-  claim fittings(plan, visitor.garments, now).is_empty()
-    or result.contains(columns(fitting_rows(plan, fittings(plan, visitor.garments, now))))
+pub fn offer(plan: Workbook, change: Change, now: Minute, left_out: [Garment] = []) -> Text {
+  claim result.contains(summary(plan.garments_at(change.garments), left_out))
+  claim result.contains(warning(left_out, change.visitor.departure))
+  claim result.contains(columns(promise_rows(plan, change.garments)))
+  claim fittings(plan, change.garments, now).is_empty()
+    or result.contains(columns(fitting_rows(plan, fittings(plan, change.garments, now))))
 
-  garments = plan.garments_at(visitor.garments)
-  var text = "{visitor.customer} departs {times.minute_label(visitor.departure)}.\n"
+  garments = plan.garments_at(change.garments)
+  var text = "{change.visitor.customer} departs {times.minute_label(change.visitor.departure)}.\n"
   add(edit text, summary(garments, left_out))
-  add(edit text, warning(left_out, visitor.departure))
+  add(edit text, warning(left_out, change.visitor.departure))
   add(edit text, "\n\nGarments\n")
-  add(edit text, columns(promise_rows(plan, visitor.garments)))
+  add(edit text, columns(promise_rows(plan, change.garments)))
 
-  booked = fittings(plan, visitor.garments, now)
+  booked = fittings(plan, change.garments, now)
   if not booked.is_empty() {
     trips =
       offers.appointments(plan.crew, garments, now).size.with_noun("appointment", "appointments")
@@ -84,16 +84,18 @@ fn summary(garments: [Garment], left_out: [Garment]) -> Text {
   "All of the fittings can be finished, but {shipped} of the {garments.size} garments must be shipped."
 }
 
-fn unnamed_garments(plan: Workbook, change: Visitor) -> List<Garment> {
+fn unnamed_garments(plan: Workbook, change: Change) -> List<Garment> {
   claim every garment: Garment {
     result.has(garment) == any index, each in plan.garments {
-      each == garment and garment.customer == change.customer and not change.garments.has(index)
+      each == garment
+        and garment.customer == change.visitor.customer
+        and not change.garments.has(index)
     }
   }
 
   var unnamed = List<Garment>()
   for index, garment in plan.garments {
-    if garment.customer == change.customer and not change.garments.has(index) {
+    if garment.customer == change.visitor.customer and not change.garments.has(index) {
       unnamed.push(garment)
     }
   }
@@ -195,35 +197,35 @@ fn fitting_rows(plan: Workbook, booked: [Session]) -> List<List<Text>> {
   ])
 }
 
-pub fn refusal(book: Workbook, visitor: Visitor, reason: Refusal) -> Text {
-  // A new order's garments aren't in the workbook yet.
-  is_new_order = visitor.garments.all(position => position >= book.garments.size)
-  makers = asked_for(book, visitor.garments.map(position => {
-    visitor.maker else book.garments.get(position)?.asked_maker
-  }))
+pub fn order_refusal(book: Workbook, order: Order, reason: Refusal) -> Text {
+  obstacle(order.visitor, reason, asked_for(book, [order.visitor.maker]))
+    + advice("The order could be taken without", reason, order.garments.size)
+}
 
+pub fn change_refusal(book: Workbook, change: Change, reason: Refusal) -> Text {
+  makers = book.garments_at(change.garments).map(each => change.visitor.maker else each.asked_maker)
+
+  // A garment that's only left out of a change would stay booked.
+  obstacle(change.visitor, reason, asked_for(book, makers))
+    + advice("The rest could be fitted if these were cancelled", reason, change.garments.size)
+}
+
+fn obstacle(visitor: Visitor, reason: Refusal, makers: Str) -> Text {
   match reason {
     :has_departed => "the departure, {times.minute_label(visitor.departure)}, has already passed"
     :begun_with_another(garment, maker) =>
       "{visitor.customer}, {garment} is begun, and has to stay with {maker}{makers}"
     :no_craftsperson(garment, step) =>
       "nobody has the skills and the hours for {garment}: {step}{makers}"
-    :cannot_be_fitted(garments) => {
-      var text = "no way was found to hold every fitting before {visitor.customer} departs{makers}"
-      if 0 < garments.size < visitor.garments.size {
-        // A garment that's only left out of a change would stay booked.
-        advice = if is_new_order {
-          "The order could be taken without"
-        } else {
-          "The rest could be fitted if these were cancelled"
-        }
-
-        text.add("\n{advice}: {garments.join(", ")}")
-      }
-
-      text
-    }
+    :cannot_be_fitted(_) =>
+      "no way was found to hold every fitting before {visitor.customer} departs{makers}"
   }
+}
+
+// A line on the garments that are in the way, if the rest of those `asked` for could be fitted.
+fn advice(words: Str, reason: Refusal, asked: Size) -> Text {
+  :cannot_be_fitted(garments) = reason else return ""
+  if 0 < garments.size < asked { "\n{words}: {garments.join(", ")}" } else { "" }
 }
 
 // What a message ends with, if any makers were asked for.
@@ -277,7 +279,7 @@ pub fn calls(customers: [Text]) -> Text {
 }
 
 // Each rebooked customer's part, and then the moves of the garments that weren't named.
-pub fn rebooking(before: Workbook, plan: Workbook, changes: [Visitor], now: Minute) -> Text {
+pub fn rebooking(before: Workbook, plan: Workbook, changes: [Change], now: Minute) -> Text {
   claim every change in changes {
     result.contains(offer(plan, change, now, unnamed_garments(plan, change)))
   }
@@ -287,9 +289,9 @@ pub fn rebooking(before: Workbook, plan: Workbook, changes: [Visitor], now: Minu
   // Nobody flies without a garment, or misses its fitting, and finds no word of it here.
   claim every change in changes {
     every index, garment in plan.garments {
-      if garment.customer == change.customer
+      if garment.customer == change.visitor.customer
           and not change.garments.has(index)
-          and guarantees.misses_flight(garment, change.departure) {
+          and guarantees.misses_flight(garment, change.visitor.departure) {
         result.contains(garment.name)
       }
     }
@@ -308,7 +310,7 @@ pub fn rebooking(before: Workbook, plan: Workbook, changes: [Visitor], now: Minu
 const nothing_moves = "No existing job moves.\n"
 
 // The steps of `before` that the plan books differently, in garments that no change names.
-pub fn moves(before: Workbook, plan: Workbook, changes: [Visitor] = []) -> Text {
+pub fn moves(before: Workbook, plan: Workbook, changes: [Change] = []) -> Text {
   claim (result == nothing_moves) == every id: StepId {
     if guarantees.has_step(before, id) and not guarantees.is_named(changes, id.garment) {
       guarantees.is_unmoved(before, plan, id)

@@ -45,7 +45,7 @@ test "the customer is told just what the workbook's new lines say" (seed: u16) {
   plan = offers.plan_order(file.book, order, ShopTime { now }) catch _ { return }
   saved = writing.revise(small_shop, file, order, plan, now).cut_text("order 1").1 else ""
 
-  rows = offer(plan, order.visitor(file.book), now).lines().filter(line => line.starts_with("  "))
+  rows = offer(plan, order.as_change(file.book), now).lines().filter(line => line.starts_with("  "))
   expect rows.map(row => row.words().list().join(" ")) == rows_for(saved)
 }
 
@@ -55,7 +55,7 @@ test "an order with no fittings lists none, and says if all of it is shipped" {
   order = reading.read_order(tie, file)
   now = at("07 09:00")
   plan = offers.plan_order(file.book, order, ShopTime { now })
-  expect offer(plan, order.visitor(file.book), now) == """
+  expect offer(plan, order.as_change(file.book), now) == """
     Okafor departs Thu 2027-01-07 12:00.
     Any fittings can be finished, but everything has to be shipped.
 

@@ -2,7 +2,7 @@
 // whose answers it judges.
 import ./guarantees
 import ./times { Minute, Span }
-import ./workbook { Garment, Order, Pattern, Person, Step, StepId, Visitor, Workbook }
+import ./workbook { Change, Garment, Order, Pattern, Person, Step, StepId, Visitor, Workbook }
 
 pub table Problem | message: Str {
   unconfirmed     | "needs one 'booked' line for the whole fitting"
@@ -225,17 +225,22 @@ pub fn fills_order(before: Workbook, after: Workbook, order: Order, now: Minute)
   after.garments.size == before.garments.size + order.garments.size
     and can_hand_over(after.crew, after.garments[before.garments.size..])
     and every index, wanted in order.garments {
-      fills_item(order, wanted, after.garments[before.garments.size + index], now)
+      fills_item(order, wanted, after.crew, after.garments[before.garments.size + index], now)
     }
 }
 
-fn fills_item(order: Order, wanted: Pattern, garment: Garment, now: Minute) -> Bool {
+fn fills_item(
+  order: Order,
+  wanted: Pattern,
+  crew: [Person],
+  garment: Garment,
+  now: Minute,
+) -> Bool {
   claim if result { guarantees.is_as_ordered(order, wanted, garment, now) }
 
-  garment.customer == order.customer
-    and is_made_as(wanted, garment, now)
-    and garment.asked_maker == (if wanted.has_one_maker { order.maker } else { none })
-    and suits_visitor(garment, order, now)
+  is_made_as(wanted, garment, now)
+    and garment.asked_maker == (if wanted.has_one_maker { order.visitor.maker } else { none })
+    and suits_visitor(order.visitor, crew, garment, now)
     and not is_shipped_late(garment)
 }
 
@@ -276,25 +281,30 @@ fn is_made_as(wanted: Pattern, garment: Garment, now: Minute) -> Bool {
     }
 }
 
-fn suits_visitor(garment: Garment, order: Order, now: Minute) -> Bool {
-  if garment.promise is :collect(at)
-      and (at < now or not can_come(order.departure, order.visits, Span { start: at, end: at })) {
-    return false
+// Whether it's the visitor's garment, and all that's still to come of it is at times that suit
+// them.
+fn suits_visitor(visitor: Visitor, crew: [Person], garment: Garment, now: Minute) -> Bool {
+  claim if result { guarantees.is_at_new_times(visitor, crew, garment, now) }
+
+  is_fair_promise = match garment.promise {
+    :collect(at) => now <= at and can_come(visitor, Span { start: at, end: at })
+    :ship(day) => now < garment.promise.deadline() and (day <= now or not is_shipped_late(garment))
   }
 
-  garment.steps.all(
-    step => step.kind != :fitting
-      or step.sessions.all(span => can_come(order.departure, order.visits, span))
-  )
+  garment.customer == visitor.customer and is_fair_promise and garment.steps.all(step => {
+    step.kind != :fitting
+      or step.has_begun(crew, now)
+      or step.sessions.all(span => can_come(visitor, span))
+  })
 }
 
-fn can_come(departure: Minute, visits: [Span], span: Span) -> Bool {
-  span.end < departure and visits.any(visit => visit.covers(span))
+fn can_come(visitor: Visitor, span: Span) -> Bool {
+  span.end < visitor.departure and visitor.visits.any(visit => visit.covers(span))
 }
 
 // Whether the plan gives the named garments times that suit their changes, and keeps every other
 // commitment.
-pub fn makes_changes(before: Workbook, after: Workbook, changes: [Visitor], now: Minute) -> Bool {
+pub fn makes_changes(before: Workbook, after: Workbook, changes: [Change], now: Minute) -> Bool {
   claim if result {
     guarantees.changes_only_named(changes, before, after, now) and every change in changes {
       guarantees.suits_change(change, after, now)
@@ -329,44 +339,28 @@ fn keeps_begun_work(crew: [Person], before: Garment, after: Garment, now: Minute
     and is_same_garment(crew, before, after, now)
 }
 
-fn has_asked_makers(change: Visitor, before: Workbook, after: Workbook) -> Bool {
+fn has_asked_makers(change: Change, before: Workbook, after: Workbook) -> Bool {
   claim if result { guarantees.has_asked_makers(change, before, after) }
 
   change.garments.all(position => {
     was = before.garments[position]
-    asked = if was.has_one_maker { change.maker } else { none }
+    asked = if was.has_one_maker { change.visitor.maker } else { none }
     after.garments[position].asked_maker == (asked else was.asked_maker)
   })
 }
 
 // Whether the change's garments are all to be collected together, and their times suit it already.
-pub fn has_suitable_times(change: Visitor, book: Workbook, now: Minute) -> Bool {
+pub fn has_suitable_times(change: Change, book: Workbook, now: Minute) -> Bool {
   claim result == guarantees.has_suitable_times(change, book, now)
 
   suits_change(change, book, now)
     and change.garments.all(position => book.garments[position].promise is :collect(_))
 }
 
-fn suits_change(change: Visitor, book: Workbook, now: Minute) -> Bool {
+fn suits_change(change: Change, book: Workbook, now: Minute) -> Bool {
   claim if result { guarantees.suits_change(change, book, now) }
 
   garments = book.garments_at(change.garments)
   can_hand_over(book.crew, garments)
-    and garments.all(garment => is_at_new_times(change, book.crew, garment, now))
-}
-
-fn is_at_new_times(change: Visitor, crew: [Person], garment: Garment, now: Minute) -> Bool {
-  claim if result { guarantees.is_at_new_times(change, crew, garment, now) }
-
-  is_fair_promise = match garment.promise {
-    :collect(at) =>
-      now <= at and can_come(change.departure, change.visits, Span { start: at, end: at })
-    :ship(day) => now < garment.promise.deadline() and (day <= now or not is_shipped_late(garment))
-  }
-
-  garment.customer == change.customer and is_fair_promise and garment.steps.all(step => {
-    step.kind != :fitting
-      or step.has_begun(crew, now)
-      or step.sessions.all(span => can_come(change.departure, change.visits, span))
-  })
+    and garments.all(garment => suits_visitor(change.visitor, book.crew, garment, now))
 }

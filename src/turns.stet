@@ -4,10 +4,10 @@ import ./offers { Offer, Refusal }
 import ./planner { Proposals }
 import ./rules
 import ./times { ShopTime }
-import ./workbook { Promise, StepId, Visitor, Workbook }
+import ./workbook { Change, Promise, StepId, Workbook }
 
 // A change that no plan was found for.
-pub data Unmet { change: Visitor, reason: Refusal }
+pub data Unmet { change: Change, reason: Refusal }
 
 // A rebooking, after some of its customers have had their turn.
 type Turns {
@@ -16,17 +16,17 @@ type Turns {
   clock: ShopTime,
   plan: Workbook,
   // Those who have their old times in the plan, even before their turn.
-  keepers: List<Visitor> = [],
+  keepers: List<Change> = [],
 }
 
 // An offer for one customer, and those whose old times it has room for.
-data Turn { offer: Offer, keepers: List<Visitor> }
+data Turn { offer: Offer, keepers: List<Change> }
 
 // `others` is `book` with the named garments' unbegun work set aside, and must have no faults.
 pub fn plan_in_turn(
   book: Workbook,
   others: Workbook,
-  changes: [Visitor],
+  changes: [Change],
   clock: ShopTime,
 ) -> Workbook {
   start = Turns { book, named: changes.flat_map(change => change.garments), clock, plan: others }
@@ -48,7 +48,7 @@ pub fn plan_in_turn(
   turns.plan
 }
 
-fn Turns.after_turns(take self, changes: [Visitor], later: [Visitor]) -> Turns {
+fn Turns.after_turns(take self, changes: [Change], later: [Change]) -> Turns {
   for index, change in changes { @take_turn(change, changes[index + 1..] + later) }
   self
 }
@@ -65,7 +65,7 @@ fn Turns.is_better_than(self, other: Turns) -> Bool {
 
 // The customer keeps their times, or else collects as much as if the later ones weren't there. Only
 // once those have been spared is the collection brought forward, or a trip saved.
-fn Turns.take_turn(edit self, change: Visitor, later: [Visitor]) {
+fn Turns.take_turn(edit self, change: Change, later: [Change]) {
   waiting = later.filter(each => @may_keep_times(each))
   positions = ([change] + later).flat_map(each => each.garments)
   var draft = copy @plan
@@ -78,9 +78,10 @@ fn Turns.take_turn(edit self, change: Visitor, later: [Visitor]) {
 }
 
 // Whether the customer's times suit the change, and each fitting to come has one of its own.
-fn Turns.may_keep_times(self, change: Visitor) -> Bool {
+fn Turns.may_keep_times(self, change: Change) -> Bool {
   fittings = @book.step_ids().filter(id => {
-    @book.garments[id.garment].customer == change.customer and @book.step(id).kind == :fitting
+    @book.garments[id.garment].customer == change.visitor.customer
+      and @book.step(id).kind == :fitting
   })
 
   booked = fittings.flat_map(id => @book.step(id).sessions)
@@ -90,19 +91,19 @@ fn Turns.may_keep_times(self, change: Visitor) -> Bool {
   })
 }
 
-fn Turns.fittings_to_come(self, change: Visitor) -> List<StepId> {
+fn Turns.fittings_to_come(self, change: Change) -> List<StepId> {
   @book.step_ids().filter(id => {
     change.garments.has(id.garment) and @book.step(id).is_fitting_to_come(@book.crew, @clock.now)
   })
 }
 
-fn Turns.with_old_times(self, draft: Workbook, change: Visitor, waiting: [Visitor]) -> Turn? {
+fn Turns.with_old_times(self, draft: Workbook, change: Change, waiting: [Change]) -> Turn? {
   if not @may_keep_times(change) { return none }
-  nothing_to_promise = Visitor { ..change, garments: [] }
+  nothing_to_promise = Change { ..change, garments: [] }
   spare(waiting, spared => @turn_around([change] + spared, draft, nothing_to_promise, [], draft))
 }
 
-fn Turns.with_new_times(self, take draft: Workbook, change: Visitor, waiting: [Visitor]) -> Turn {
+fn Turns.with_new_times(self, take draft: Workbook, change: Change, waiting: [Change]) -> Turn {
   for position in change.garments { @reopen(edit draft, position) }
   alone = offers.offer_for_change(draft, change, @clock, @proposals(draft)) catch reason {
     fail Unmet { change, reason }
@@ -115,10 +116,10 @@ fn Turns.with_new_times(self, take draft: Workbook, change: Visitor, waiting: [V
 }
 
 // Spares each of the customers who can be, along with those before them.
-fn spare(customers: [Visitor], attempt: fn([Visitor]) -> Turn?) -> Turn? {
+fn spare(customers: [Change], attempt: fn([Change]) -> Turn?) -> Turn? {
   if attempt(customers) is some(turn) { return turn }
   if customers.is_empty() { return none }
-  var best = try attempt([]), spared = List<Visitor>()
+  var best = try attempt([]), spared = List<Change>()
   for customer in customers {
     spared.push(customer)
     if attempt(spared) is some(turn) { best = turn } else { _ = spared.pop() }
@@ -130,9 +131,9 @@ fn spare(customers: [Visitor], attempt: fn([Visitor]) -> Turn?) -> Turn? {
 // Makes room in the draft for the keepers' old times, and for the visitor's promises.
 fn Turns.turn_around(
   self,
-  keepers: [Visitor],
+  keepers: [Change],
   take draft: Workbook,
-  visitor: Visitor,
+  visitor: Change,
   promises: [Promise],
   take hint: Workbook,
 ) -> Turn? {

@@ -49,23 +49,20 @@ pub data Workbook { crew: List<Person>, garments: List<Garment> }
 // How a garment is made. None of the steps is booked.
 pub data Pattern { name: Text, has_one_maker: Bool, steps: List<Step> }
 
-// What a visitor asks for.
-pub data Order {
-  customer: Text,
-  departure: Minute,
-  visits: List<Span>,       // When they can come. These are sorted, and end before the departure.
-  garments: List<Pattern>,  // The most wanted comes first.
-  maker: PersonId? = none,  // Who is to make those of the garments that have one maker.
-}
-
-// A customer's times, and the garments in a workbook that are to be planned around them.
+// What a customer says of themselves, whether they're ordering or changing their plans.
 pub data Visitor {
   customer: Text,
   departure: Minute,
   visits: List<Span>,       // When they can come. These are sorted, and end before the departure.
-  garments: List<Size>,     // Positions in the workbook. The most wanted comes first.
-  maker: PersonId? = none,  // Who is to make those of the garments that have one maker.
+  maker: PersonId? = none,  // Who is to make those of their garments that have one maker.
 }
+
+// New garments for a visitor. The most wanted comes first.
+pub data Order { visitor: Visitor, garments: List<Pattern> }
+
+// The positions in a workbook of the garments that are to be planned around a visitor's times. The
+// most wanted comes first.
+pub data Change { visitor: Visitor, garments: List<Size> }
 
 // The position of a garment in the workbook, and of a step in that garment.
 pub data StepId { garment: Size, step: Size }
@@ -81,17 +78,14 @@ pub fn Promise.deadline(self) -> Minute {
   }
 }
 
-// The order's garments will come after those that are in `book`.
-pub fn Order.visitor(self, book: Workbook) -> Visitor {
+// An order is planned and reported as a change to its garments, once they've been added to `book`.
+pub fn Order.as_change(self, book: Workbook) -> Change {
   claim result.garments.size == @garments.size
   claim every index, position in result.garments { position == book.garments.size + index }
 
-  Visitor {
-    customer: @customer,
-    departure: @departure,
-    visits: @visits,
+  Change {
+    visitor: @visitor,
     garments: List.filled_by(@garments.size, index => Size(book.garments.size + index)),
-    maker: @maker,
   }
 }
 
@@ -267,10 +261,10 @@ pub fn Workbook.unassigned_garments(self) -> List<Size> {
 }
 
 // Each change that asks for a maker overrides what its garments asked for. No work changes hands.
-pub fn Workbook.with_asked_makers(self, changes: [Visitor]) -> Workbook {
+pub fn Workbook.with_asked_makers(self, changes: [Change]) -> Workbook {
   var book = copy self
   for change in changes {
-    maker = change.maker else continue
+    maker = change.visitor.maker else continue
     for position in change.garments {
       edit garment = book.garments[position]
       if garment.has_one_maker { garment.asked_maker = maker }

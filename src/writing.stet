@@ -4,7 +4,7 @@ import ./guarantees
 import ./reading { StepLines, WorkbookFile }
 import ./rules
 import ./times { Minute }
-import ./workbook { Garment, Order, Person, Promise, Step, Visitor, Workbook }
+import ./workbook { Change, Garment, Order, Person, Promise, Step, Workbook }
 
 // The text to save, after a new order or none. It's read back and checked first, so that no slip in
 // the planner or in this module can be offered to a customer, or reach the file.
@@ -27,7 +27,7 @@ pub fn revise(text: Str, file: WorkbookFile, order: Order?, plan: Workbook, now:
 pub fn rebook(
   text: Str,
   file: WorkbookFile,
-  changes: [Visitor],
+  changes: [Change],
   plan: Workbook,
   now: Minute,
 ) -> Text {
@@ -45,7 +45,7 @@ pub fn rebook(
 fn sound_text(
   text: Str,
   file: WorkbookFile,
-  changes: [Visitor],
+  changes: [Change],
   plan: Workbook,
   now: Minute,
 ) -> Text {
@@ -61,7 +61,7 @@ pub fn read_back(text: Str) -> Workbook {
   reading.read_workbook(text).book catch _ { panic("the new workbook can't be read") }
 }
 
-fn with_plan(text: Str, file: WorkbookFile, changes: [Visitor], plan: Workbook) -> Text {
+fn with_plan(text: Str, file: WorkbookFile, changes: [Change], plan: Workbook) -> Text {
   // For each of the text's lines, the lines that take its place.
   var output: List<List<Text>> = text.lines().map(line => List<Text>.filled(1, line))
   for position, number in file.promise_lines {
@@ -71,7 +71,7 @@ fn with_plan(text: Str, file: WorkbookFile, changes: [Visitor], plan: Workbook) 
     line = reworded(line, promise_text(promise))
   }
 
-  asking = changes.filter(change => change.maker is not none)
+  asking = changes.filter(change => change.visitor.maker is not none)
   for position in asking.flat_map(change => change.garments) {
     maker = plan.garments[position].asked_maker else continue
     if file.maker_lines[position] is some(number) { output[number - 1].clear() }

@@ -1,6 +1,7 @@
 import ./helpers { at, clock_at, small_shop }
 import ./offers
 import ./times { ShopTime }
+import ./workbook { Visitor }
 
 test "only the lines of a step that moved are rewritten" {
   newline = each("\n", "\r\n")
@@ -47,8 +48,13 @@ test "a change's maker goes directly under the promise, and any earlier maker li
 
   // A change that asks for nobody leaves the tailor's line as it is.
   if details.starts_with("MAKER") {
-    expect rebook(text, file, [Visitor { ..change, maker: none }], file.book, at("07 09:00"))
-      == text
+    expect rebook(
+      text,
+      file,
+      [Change { ..change, visitor: Visitor { ..change.visitor, maker: none } }],
+      file.book,
+      at("07 09:00"),
+    ) == text
   }
 }
 
