@@ -16,7 +16,7 @@ pub data Job {
 }
 
 // An unbooked fitting that has to be held at just this time, by any fitter.
-pub data Appointment { id: StepId, span: Span }
+pub data FixedFitting { id: StepId, span: Span }
 
 pub type Backlog {
   pub readonly jobs: List<Job>,     // Each garment's jobs are together, and in order.
@@ -51,7 +51,7 @@ pub fn Backlog.new(
   book: Workbook,
   visits: [Span],
   start: Minute,
-  fixed: [Appointment] = [],
+  fixed: [FixedFitting] = [],
 ) -> Backlog {
   sessions = book.sessions_after(start)
   calendars = List.filled_by(book.crew.size, worker => {
@@ -65,7 +65,7 @@ pub fn Backlog.new(
   last_visit = visits.last()?.end else start
   var jobs = unbooked.map(id => job_for(book, id, start))
   for edit job in jobs {
-    if fixed.first_where(appointment => appointment.id == job.id)?.span is some(span) {
+    if fixed.first_where(fitting => fitting.id == job.id)?.span is some(span) {
       job.needs_visit = false
       job.minutes = span.minutes()
       job.earliest = max(job.earliest, span.start)
@@ -89,7 +89,7 @@ fn Backlog.latest_start(self, index: Size) -> Minute? {
   job = @jobs[index]
   window = Span { start: job.earliest, end: @deadlines[index] }
   starts = job.candidates.filter_map(worker => if job.needs_visit {
-    @calendars[worker].latest_appointment(job.minutes, times.intersection(@visits, [window]))
+    @calendars[worker].latest_stretch_start(job.minutes, times.intersection(@visits, [window]))
   } else {
     @calendars[worker].latest_start(job.minutes, window)
   })
@@ -228,7 +228,7 @@ fn Backlog.place(
 // This is empty if the calendar has no room for the job.
 fn Job.sessions_in(self, calendar: Calendar, ready: Minute, visits: [Span]) -> List<Span> {
   if not @needs_visit { return calendar.sessions_for(@minutes, ready) else [] }
-  if calendar.appointment_for(@minutes, ready, visits) is some(span) { [span] } else { [] }
+  if calendar.first_stretch(@minutes, ready, visits) is some(span) { [span] } else { [] }
 }
 
 // Writes a layout into the workbook that this backlog was made from.

@@ -50,7 +50,7 @@ pub fn Calendar.sessions_for(self, minutes: Int, ready: Minute) -> List<Span>? {
 }
 
 // The earliest unbroken stretch inside one of the sorted windows.
-pub fn Calendar.appointment_for(self, minutes: Int, ready: Minute, windows: [Span]) -> Span? {
+pub fn Calendar.first_stretch(self, minutes: Int, ready: Minute, windows: [Span]) -> Span? {
   for window in windows {
     for gap in @gaps_in(Span { start: max(window.start, ready), end: window.end }) {
       if gap.minutes() >= minutes { return Span { start: gap.start, end: gap.start + minutes } }
@@ -78,7 +78,7 @@ pub fn Calendar.latest_start(self, minutes: Int, window: Span) -> Minute? {
 }
 
 // When the last unbroken stretch inside one of the sorted windows starts.
-pub fn Calendar.latest_appointment(self, minutes: Int, windows: [Span]) -> Minute? {
+pub fn Calendar.latest_stretch_start(self, minutes: Int, windows: [Span]) -> Minute? {
   for window in reverse windows {
     gap = @gaps_in(window).last_where(each => each.minutes() >= minutes) else continue
     return gap.end - minutes

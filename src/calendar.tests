@@ -10,10 +10,10 @@ test "work goes around lunch, other jobs and Sunday" {
     == [during("09 12:00-13:00"), during("09 14:00-14:30"), during("11 09:00-09:30")]
 }
 
-test "an appointment is never split, and may fill its window" {
+test "a fitting's stretch is never split, and may fill its window" {
   windows = [during("07 12:45-14:15"), during("08 10:00-10:30")]
-  expect chan([]).appointment_for(30, at("07 09:00"), windows) == during("08 10:00-10:30")
-  expect chan([]).appointment_for(30, at("08 10:01"), windows) is none
+  expect chan([]).first_stretch(30, at("07 09:00"), windows) == during("08 10:00-10:30")
+  expect chan([]).first_stretch(30, at("08 10:01"), windows) is none
 }
 
 test "someone with no hours, or who is away for good, is never free" {

@@ -1,6 +1,6 @@
 // Runs a shop for some days, while the tailor edits the workbook by hand between orders.
-// `writing.revise` panics on a plan that breaks a rule, so these also show that no edit leads to
-// one.
+// `writing.checked_text` panics on a plan that breaks a rule, so these also show that no edit leads
+// to one.
 import random { Rng }
 import ./helpers { at, clock_at, random_order, small_shop }
 import ./offers
@@ -113,7 +113,7 @@ fn replanned(text: Str, clock: ShopTime) -> Text? {
   expect history(plan, now) == history(file.book, now)
   expect needless_moves(file.book, plan, now) == []
   expect replanning.replan(plan, ShopTime { now }) == plan
-  writing.revise(text, file, none, plan, now)
+  writing.checked_text(text, file, none, plan, now)
 }
 
 // What `book` saves, or none if it refuses.
@@ -128,7 +128,7 @@ fn booked(text: Str, order_text: Str, clock: ShopTime) -> Text? {
 
   expect history(plan, now) == history(file.book, now)
   expect needless_moves(file.book, plan, now) == []
-  writing.revise(text, file, order, plan, now)
+  writing.checked_text(text, file, order, plan, now)
 }
 
 // Returns the edits after which `replan` had to mend something, and did.
@@ -241,7 +241,7 @@ fn rebook(edit text: Text, changes: [Change], clock: ShopTime) -> Ending {
   expect history(plan, now) == history(file.book, now)
   expect needless_moves(file.book, plan, now)
     .all(id => changes.any(change => change.garments.has(id.garment)))
-  saved = writing.rebook(text, file, changes, plan, now)
+  saved = writing.checked_rebooking_text(text, file, changes, plan, now)
   expect other_lines(saved, changes) == other_lines(text, changes)
   text = saved
   :saved

@@ -196,7 +196,7 @@ fn offer(
 
   Revision {
     report: "{report.offer(plan, order.as_change(before.book), clock.now)}\n{report.moves(before.book, plan)}",
-    text: writing.revise(text, before, order, plan, clock.now),
+    text: writing.checked_text(text, before, order, plan, clock.now),
     needs_shipping: plan.garments.last_items(order.garments.size)
       .any(each => each.promise is :ship(_)),
   }
@@ -224,14 +224,14 @@ fn offer_again(file: cli.File, text: Str, change_files: [ChangeFile], clock: Sho
 
   Revision {
     report: report.rebooking(before.book, plan, changes, clock.now),
-    text: writing.rebook(text, before, changes, plan, clock.now),
+    text: writing.checked_rebooking_text(text, before, changes, plan, clock.now),
     needs_shipping: changes.any(change => {
       change.garments.any(position => plan.garments[position].promise is :ship(_))
     }),
   }
 }
 
-fn revise(file: cli.File, text: Str, request: Request, clock: ShopTime) -> Revision {
+fn revision_for(file: cli.File, text: Str, request: Request, clock: ShopTime) -> Revision {
   claim if succeeds and request is not :rebook(_, _) {
     guarantees.is_fair_change(reading.read_workbook(text).book, read_back(result.text), clock.now)
   }
@@ -282,7 +282,7 @@ fn replan(file: cli.File, text: Str, clock: ShopTime) -> Revision {
 
   Revision {
     report: report.moves(before.book, plan),
-    text: writing.revise(text, before, none, plan, clock.now),
+    text: writing.checked_text(text, before, none, plan, clock.now),
   }
 }
 
@@ -301,7 +301,9 @@ fn update(file: cli.File, request: Request, clock: ShopTime) -> Text {
   claim never uses files except [io.update]
   claim io.update.calls.size <= 1
   claim if succeeds { io.update returned _ }
-  claim if succeeds { last revise returned revision and result == revision.report }
+  claim if succeeds {
+    last revision_for returned revision and result == revision.report
+  }
 
   name = file.path().display()
   var output = ""
@@ -309,13 +311,13 @@ fn update(file: cli.File, request: Request, clock: ShopTime) -> Text {
     // The bytes to save, and the report, are those of one revision of what the file holds now.
     claim if succeeds {
       contents?.utf8() is some(text)
-        and result == revise(file, text, request, clock).text.bytes
-        and output == revise(file, text, request, clock).report
+        and result == revision_for(file, text, request, clock).text.bytes
+        and output == revision_for(file, text, request, clock).report
     }
 
     bytes = contents else fail bad_input("{name}: no such file or folder")
     text = bytes.utf8() else fail bad_input("{name}: it isn't UTF-8 text")
-    revision = revise(file, text, request, clock)
+    revision = revision_for(file, text, request, clock)
     output = revision.report
     copy revision.text.bytes
   }) catch io.Error(e) {

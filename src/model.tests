@@ -205,7 +205,9 @@ fn check_offers(shops: [Shop]) -> Set<(List<Bool>?, Bool)> {
 
     expect best == plan.garments.last_items(2).map(garment => garment.promise is :collect(_))
     expect needs_moves == (plan.garments[..file.book.garments.size] != file.book.garments)
-    _ = writing.revise(text, file, order, plan, now)  // This panics if the plan breaks a rule.
+
+    // This panics if the plan breaks a rule.
+    _ = writing.checked_text(text, file, order, plan, now)
   }
 
   outcomes
@@ -259,7 +261,9 @@ test "a rebooking of garments that haven't begun is the best possible too" {
     expect best == plan.garments[..2].map(garment => garment.promise is :collect(_))
     expect (best_offer(shop, may_move: false) != best)
       == (plan.garments[2..] != file.book.garments[2..])
-    _ = writing.rebook(text, file, [change], plan, now)  // This panics if the plan breaks a rule.
+
+    // This panics if the plan breaks a rule.
+    _ = writing.checked_rebooking_text(text, file, [change], plan, now)
   }
 
   expect outcomes.size == 5
@@ -329,7 +333,7 @@ test "order after order is booked, and the rules still hold" (seed: u16) {
     file = reading.read_workbook(text)
     order = reading.read_order(random_order(customer, edit rng), file)
     plan = offers.plan_order(file.book, order, ShopTime { now }) catch _ { continue }
-    text = writing.revise(text, file, order, plan, now)
+    text = writing.checked_text(text, file, order, plan, now)
   }
 }
 

@@ -1,5 +1,5 @@
 // Decides what can be promised to a visitor.
-import ./backlog { Appointment, Backlog }
+import ./backlog { FixedFitting, Backlog }
 import ./calendar { Calendar }
 import ./moves
 import ./planner { Planner, Proposals, Terms }
@@ -94,7 +94,7 @@ fn Offer.make_room(edit self, promises: [Promise]) -> Bool {
 pub fn Offer.make_room_around(
   edit self,
   promises: [Promise],
-  fixed: [Appointment],
+  fixed: [FixedFitting],
   hint: Workbook,
 ) -> Bool {
   @planner.start_from(hint)
@@ -187,7 +187,8 @@ fn fitting_times(garments: [Garment]) -> List<Span> {
   times.merged(fittings.flat_map(fitting => fitting.sessions))
 }
 
-// The times when the customer has still to come for these garments' fittings.
+// The trips that the customer has still to make for these garments, each for one fitting or
+// several.
 pub fn appointments(crew: [Person], garments: [Garment], now: Minute) -> List<Span> {
   fittings = garments.flat_map(garment => {
     garment.steps.filter(step => step.is_fitting_to_come(crew, now))

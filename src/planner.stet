@@ -4,14 +4,14 @@ import ./rules
 import ./search { Effort }
 import ./times { Cutoffs, Minute, Span }
 import ./workbook { Promise, StepId, Workbook }
-import ./backlog { Appointment }
+import ./backlog { FixedFitting }
 
 // What a plan has to achieve, and what it may use.
 pub data Terms {
   movable: List<StepId> = [],
-  visits: List<Span> = [],        // When the visitor's fittings may be held.
-  fixed: List<Appointment> = [],  // The fittings of customers who keep their times.
-  promises: List<Promise> = [],   // One for each of the visitor's garments.
+  visits: List<Span> = [],         // When the visitor's fittings may be held.
+  fixed: List<FixedFitting> = [],  // The fittings of customers who keep their times.
+  promises: List<Promise> = [],    // One for each of the visitor's garments.
 }
 
 // What this run has put in a planner's base, and the tailor's file doesn't have yet.

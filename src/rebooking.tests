@@ -16,7 +16,9 @@ fn rebooked(text: Str, change_texts: [Text], now: Str = "07 09:00", notice: Int 
   file = reading.read_workbook(text)
   changes = change_texts.map(each => reading.read_change(each, file.book))
   plan = plan_changes(file.book, changes, clock_at(now, notice))
-  _ = writing.rebook(text, file, changes, plan, at(now))  // This panics if the plan breaks a rule.
+
+  // This panics if the plan breaks a rule.
+  _ = writing.checked_rebooking_text(text, file, changes, plan, at(now))
   plan
 }
 

@@ -194,7 +194,7 @@ test "whenever Chan is away, the work is kept and the rest is booked if there's 
     return
   }
 
-  _ = writing.revise(text, file, none, plan, now)  // This panics if the plan breaks a rule.
+  _ = writing.checked_text(text, file, none, plan, now)  // This panics if the plan breaks a rule.
   baste = plan.garments[0].steps[1]
   minutes = minutes_in(baste.sessions)
   expect minutes.size == 240 and minutes[..worked.size] == worked

@@ -13,7 +13,7 @@ fn with_weekday(date: Str) -> Text {
 // The rows that the saved lines of an order call for: its promises, and then its fittings by time.
 // This works on the text alone, with none of the program's own reading or labels.
 fn rows_for(saved: Str) -> List<Text> {
-  var promises = List<Text>(), appointments = List<(Text, Text)>()
+  var promises = List<Text>(), booked = List<(Text, Text)>()
   var garment = "", round = 0, previous = ""
   for line in saved.lines() {
     (keyword, some(value)) = line.trim().cut(' ') else continue
@@ -23,7 +23,7 @@ fn rows_for(saved: Str) -> List<Text> {
       "booked" if previous == "fitting" => {
         (who, some(when)) = value.cut_text(", ") else panic("not a booking")
         round += 1
-        appointments.push((when, "{with_weekday(when)} {garment}: fitting {round} with {who}"))
+        booked.push((when, "{with_weekday(when)} {garment}: fitting {round} with {who}"))
       }
       "booked" if previous == "alterations" and garment == "jacket" and round == 1 => {
         promises[promises.size - 1].add(" made by {value.cut(',').0}")
@@ -34,7 +34,7 @@ fn rows_for(saved: Str) -> List<Text> {
     previous = keyword
   }
 
-  promises + appointments.sorted().map(each => each.1)
+  promises + booked.sorted().map(each => each.1)
 }
 
 test "the customer is told just what the workbook's new lines say" (seed: u16) {
@@ -43,7 +43,7 @@ test "the customer is told just what the workbook's new lines say" (seed: u16) {
   file = reading.read_workbook(small_shop)
   order = reading.read_order(random_order(1, edit rng), file)
   plan = offers.plan_order(file.book, order, ShopTime { now }) catch _ { return }
-  saved = writing.revise(small_shop, file, order, plan, now).cut_text("order 1").1 else ""
+  saved = writing.checked_text(small_shop, file, order, plan, now).cut_text("order 1").1 else ""
 
   rows = offer(plan, order.as_change(file.book), now).lines().filter(line => line.starts_with("  "))
   expect rows.map(row => row.words().list().join(" ")) == rows_for(saved)

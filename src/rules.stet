@@ -318,14 +318,14 @@ pub fn makes_changes(before: Workbook, after: Workbook, changes: [Change], now: 
     and changes.all(change => has_asked_makers(change, before, after))
     and every index, garment in before.garments {
       if changes.any(change => change.garments.has(index)) {
-        keeps_begun_work(before.crew, garment, after.garments[index], now)
+        carries_on(before.crew, garment, after.garments[index], now)
       } else {
         keeps_garment(before.crew, garment, after.garments[index], now)
       }
     }
 }
 
-fn keeps_begun_work(crew: [Person], before: Garment, after: Garment, now: Minute) -> Bool {
+fn carries_on(crew: [Person], before: Garment, after: Garment, now: Minute) -> Bool {
   claim if result { guarantees.carries_on(crew, before, after, now) }
 
   after.steps.size == before.steps.size

@@ -2,7 +2,7 @@
 // method is quick, so it improves a good guess by trial and error, and starts again if it gets
 // stuck.
 import random
-import ./backlog { Appointment, Backlog, Job, Layout, Placement, Strategy }
+import ./backlog { FixedFitting, Backlog, Job, Layout, Placement, Strategy }
 import ./times { Minute, Span }
 import ./workbook { Workbook }
 
@@ -29,7 +29,7 @@ pub fn complete(
   start: Minute,
   hint: Workbook,
   effort: Effort,
-  fixed: [Appointment] = [],
+  fixed: [FixedFitting] = [],
 ) -> Workbook? {
   work = Backlog(draft, visits, start, fixed)
   if work.hopeless_job() is not none { return none }

@@ -1,5 +1,5 @@
 // Plans rebooked customers one at a time, around the times of those who can keep theirs.
-import ./backlog { Appointment }
+import ./backlog { FixedFitting }
 import ./offers { Offer, Refusal }
 import ./planner { Proposals }
 import ./rules
@@ -162,7 +162,7 @@ fn Turns.turn_around(
   // These times were promised, so the plan may use the notice if they depend on it.
   fixed = keepers
     .flat_map(keeper => @fittings_to_come(keeper))
-    .map(id => Appointment { id, span: @book.step(id).sessions[0] })
+    .map(id => FixedFitting { id, span: @book.step(id).sessions[0] })
   for clock in @clock.with_then_without_notice() {
     for start in hints {
       var offer = Offer(draft, visitor, clock, @proposals(draft))

@@ -8,7 +8,13 @@ import ./workbook { Change, Garment, Order, Person, Promise, Step, Workbook }
 
 // The text to save, after a new order or none. It's read back and checked first, so that no slip in
 // the planner or in this module can be offered to a customer, or reach the file.
-pub fn revise(text: Str, file: WorkbookFile, order: Order?, plan: Workbook, now: Minute) -> Text {
+pub fn checked_text(
+  text: Str,
+  file: WorkbookFile,
+  order: Order?,
+  plan: Workbook,
+  now: Minute,
+) -> Text {
   claim read_back(result) == plan
   claim guarantees.is_sound(read_back(result), now)
   claim guarantees.honors(file.book, read_back(result), now)
@@ -24,7 +30,7 @@ pub fn revise(text: Str, file: WorkbookFile, order: Order?, plan: Workbook, now:
 }
 
 // The text to save after a rebooking, which is checked in the same way.
-pub fn rebook(
+pub fn checked_rebooking_text(
   text: Str,
   file: WorkbookFile,
   changes: [Change],

@@ -8,7 +8,7 @@ test "only the lines of a step that moved are rewritten" {
   text = "# Ask about  buttons.\n\n{small_shop}".replace("\n", newline)
   moved = text.replace("08 15:30-17:30", "09 09:00-11:00")
   plan = reading.read_workbook(moved).book
-  expect revise(text, reading.read_workbook(text), none, plan, at("07 09:00")) == moved
+  expect checked_text(text, reading.read_workbook(text), none, plan, at("07 09:00")) == moved
 }
 
 test "a new promise takes the place of the old one, and the lines around it stay" {
@@ -24,7 +24,7 @@ test "a new promise takes the place of the old one, and the lines around it stay
   )
   new = each("Collect  2027-01-11 12:00", "collect 2027-01-08 18:00", "ship 2027-01-08")
   changed = text.replace("Collect  2027-01-11 12:00", new).replace("15:00-15:30", "14:00-14:30")
-  expect rebook(text, file, [change], read_back(changed), at("07 09:00")) == changed
+  expect checked_rebooking_text(text, file, [change], read_back(changed), at("07 09:00")) == changed
 }
 
 test "a change's maker goes directly under the promise, and any earlier maker line goes" {
@@ -44,11 +44,11 @@ test "a change's maker goes directly under the promise, and any earlier maker li
       + "available 2027-01-11 12:00-13:00\ngarment tweed jacket",
     file.book,
   )
-  expect rebook(text, file, [change], read_back(saved), at("07 09:00")) == saved
+  expect checked_rebooking_text(text, file, [change], read_back(saved), at("07 09:00")) == saved
 
   // A change that asks for nobody leaves the tailor's line as it is.
   if details.starts_with("MAKER") {
-    expect rebook(
+    expect checked_rebooking_text(
       text,
       file,
       [Change { ..change, visitor: Visitor { ..change.visitor, maker: none } }],
@@ -65,7 +65,7 @@ fn books_with(word: Str, name: Str) -> Bool {
   file = reading.read_workbook(text) catch _ { return false }
   order = reading.read_order(order_text.replace(word, name), file) catch _ { return false }
   plan = offers.plan_order(file.book, order, clock_at("07 09:00")) catch _ { return false }
-  read_back(revise(text, file, order, plan, at("07 09:00"))) == plan
+  read_back(checked_text(text, file, order, plan, at("07 09:00"))) == plan
 }
 
 const named = ["WHO", "SKILL", "CUSTOMER", "GARMENT", "STAGE"]
@@ -94,7 +94,7 @@ test "the last days of the calendar can be booked, and work that would outlast i
   now = times.end_of_calendar - 24 * 60
   tie = "order Lau\ndeparts 9999-12-31 23:59\ngarment tie\nstage sew, 24h, silk"
   order = reading.read_order(tie, file)
-  expect revise(text, file, order, offers.plan_order(file.book, order, ShopTime { now }), now)
+  expect checked_text(text, file, order, offers.plan_order(file.book, order, ShopTime { now }), now)
     .ends_with("booked Ho, 9999-12-31 00:00-24:00\n")
   expect offers.plan_order(file.book, order, ShopTime { now: now + 1 }) fails :no_craftsperson(
     "tie",
