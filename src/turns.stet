@@ -1,10 +1,11 @@
 // Plans rebooked customers one at a time, around the times of those who can keep theirs.
 import ./backlog { FixedFitting }
+import ./moves
 import ./offers { Offer, Refusal }
-import ./planner { Proposals }
+import ./planner { Planner, Proposals, Terms }
 import ./rules
 import ./times { ShopTime }
-import ./workbook { Change, Promise, StepId, Workbook }
+import ./workbook { Change, StepId, Workbook, named_by }
 
 // A change that no plan was found for.
 pub data Unmet { change: Change, reason: Refusal }
@@ -19,8 +20,11 @@ type Turns {
   keepers: List<Change> = [],
 }
 
-// An offer for one customer, and those whose old times it has room for.
-data Turn { offer: Offer, keepers: List<Change> }
+// The plan after one customer's turn, and those from that customer on who keep their old times.
+data Turn { plan: Workbook, keepers: List<Change> }
+
+// A draft in which some keepers have their old promises again, and the fittings to hold for them.
+data Reservation { draft: Workbook, fittings: List<FixedFitting>, proposals: Proposals }
 
 // `others` is `book` with the named garments' unbegun work set aside, and must have no faults.
 pub fn plan_in_turn(
@@ -29,7 +33,7 @@ pub fn plan_in_turn(
   changes: [Change],
   clock: ShopTime,
 ) -> Workbook {
-  start = Turns { book, named: changes.flat_map(change => change.garments), clock, plan: others }
+  start = Turns { book, named: named_by(changes), clock, plan: others }
 
   var turns = copy start
   for index, change in changes {
@@ -67,14 +71,14 @@ fn Turns.is_better_than(self, other: Turns) -> Bool {
 // once those have been spared is the collection brought forward, or a trip saved.
 fn Turns.take_turn(edit self, change: Change, later: [Change]) {
   waiting = later.filter(each => @may_keep_times(each))
-  positions = ([change] + later).flat_map(each => each.garments)
+  positions = named_by([change] + later)
   var draft = copy @plan
   for position in positions { draft.garments[position] = @book.garments[position] }
   draft = draft.without_unbegun_work(positions, @clock.now)
 
   turn = @with_old_times(draft, change, waiting) else @with_new_times(draft, change, waiting)
   @keepers = @keepers.filter(each => each != change and not later.has(each)) + turn.keepers
-  @plan = turn.offer.best_plan()
+  @plan = turn.plan
 }
 
 // Whether the customer's times suit the change, and each fitting to come has one of its own.
@@ -97,10 +101,14 @@ fn Turns.fittings_to_come(self, change: Change) -> List<StepId> {
   })
 }
 
+// There's nothing new to promise this customer, so all that's left to aim for is few moves.
 fn Turns.with_old_times(self, draft: Workbook, change: Change, waiting: [Change]) -> Turn? {
   if not @may_keep_times(change) { return none }
-  nothing_to_promise = Change { ..change, garments: [] }
-  spare(waiting, spared => @turn_around([change] + spared, draft, nothing_to_promise, [], draft))
+  (found, spared) =
+    try spare_in_order(waiting, others => @planner_keeping([change] + others, draft))
+  var planner = found
+  moves.pin_where_possible(edit planner)
+  Turn { plan: moves.restored_plan(planner), keepers: [change] + spared }
 }
 
 fn Turns.with_new_times(self, take draft: Workbook, change: Change, waiting: [Change]) -> Turn {
@@ -109,68 +117,102 @@ fn Turns.with_new_times(self, take draft: Workbook, change: Change, waiting: [Ch
     fail Unmet { change, reason }
   }
 
-  spare(waiting, spared => {
-    if spared.is_empty() { return Turn { offer: alone, keepers: [] } }
-    @turn_around(spared, draft, change, alone.planner.terms.promises, alone.planner.plan)
-  }) else panic("there's a turn that spares nobody")
+  (offer, spared) = spare_in_order(waiting, others => {
+    if others.is_empty() { some(alone) } else { @offer_keeping(others, draft, change, alone) }
+  }) else panic("there's an offer that spares nobody")
+
+  Turn { plan: offer.best_plan(), keepers: spared }
 }
 
-// Spares each of the customers who can be, along with those before them.
-fn spare(customers: [Change], attempt: fn([Change]) -> Turn?) -> Turn? {
-  if attempt(customers) is some(turn) { return turn }
+// Spares each of the customers who can be, along with those before them. Returns what `attempt`
+// found for those who are spared, and who they are.
+fn spare_in_order<T: Owned>(
+  customers: [Change],
+  attempt: fn([Change]) -> T?,
+) -> (T, List<Change>)? {
+  if attempt(customers) is some(found) { return (found, copy customers) }
   if customers.is_empty() { return none }
   var best = try attempt([]), spared = List<Change>()
   for customer in customers {
     spared.push(customer)
-    if attempt(spared) is some(turn) { best = turn } else { _ = spared.pop() }
+    if attempt(spared) is some(found) { best = found } else { _ = spared.pop() }
   }
 
-  best
+  (best, spared)
 }
 
-// Makes room in the draft for the keepers' old times, and for the visitor's promises.
-fn Turns.turn_around(
+// Makes room in the draft for the keepers' old times.
+fn Turns.planner_keeping(self, keepers: [Change], draft: Workbook) -> Planner? {
+  reserved = try @reserve(keepers, draft)
+  @search_from(@hints(keepers, draft), (clock, hint) => {
+    var planner = Planner(reserved.draft, clock.cutoffs_for_offer(), proposals: reserved.proposals)
+    planner.start_from(hint)
+    if planner.make_room(Terms { fixed: reserved.fittings }) { some(planner) } else { none }
+  })
+}
+
+// The same, and for the change to collect as much as it does in the offer that it has `alone`.
+fn Turns.offer_keeping(
   self,
   keepers: [Change],
-  take draft: Workbook,
-  visitor: Change,
-  promises: [Promise],
-  take hint: Workbook,
-) -> Turn? {
-  // Begun work can't move, so what this run added to it is booked again.
-  for id in draft.step_ids()
-      .filter(each => not @named.has(each.garment) and not @book.can_move(each, @clock.now)) {
-    draft.garments[id.garment].steps[id.step] = @book.step(id)
-  }
+  draft: Workbook,
+  change: Change,
+  alone: Offer,
+) -> Offer? {
+  reserved = try @reserve(keepers, draft)
+  promises = alone.planner.terms.promises
+  @search_from(@hints(keepers, alone.planner.plan), (clock, hint) => {
+    var offer = Offer(reserved.draft, change, clock, reserved.proposals)
+    if offer.make_room_around(promises, reserved.fittings, hint) { some(offer) } else { none }
+  })
+}
 
-  for position in keepers.flat_map(keeper => keeper.garments) {
-    @reopen(edit draft, position)
-    promise = @book.garments[position].promise
-    if draft.garments[position].finish_time(@clock.now) > promise.deadline() { return none }
-    draft.garments[position].promise = promise
-    hint.garments[position] = @book.garments[position]
-  }
-
-  // The tailor's bookings have the makers to stay with. Failing that, the last turn knew a way.
-  var proven = copy hint
-  for position in keepers.filter(each => @keepers.has(each)).flat_map(each => each.garments) {
-    proven.garments[position] = @plan.garments[position]
-  }
-
-  hints: List<Workbook> = if proven == hint { [hint] } else { [hint, proven] }
-
-  // These times were promised, so the plan may use the notice if they depend on it.
-  fixed = keepers
-    .flat_map(keeper => @fittings_to_come(keeper))
-    .map(id => FixedFitting { id, span: @book.step(id).sessions[0] })
+// The keepers' times were promised, so the search may use the notice if they depend on it.
+fn Turns.search_from<T>(self, hints: [Workbook], search: fn(ShopTime, Workbook) -> T?) -> T? {
   for clock in @clock.with_then_without_notice() {
-    for start in hints {
-      var offer = Offer(draft, visitor, clock, @proposals(draft))
-      if offer.make_room_around(promises, fixed, start) { return Turn { offer, keepers } }
+    for hint in hints {
+      if search(clock, hint) is some(found) { return found }
     }
   }
 
   none
+}
+
+// Returns none if a keeper's begun work already runs past their promise.
+fn Turns.reserve(self, keepers: [Change], take draft: Workbook) -> Reservation? {
+  @unbook_additions_to_begun_work(edit draft)
+  for position in named_by(keepers) {
+    @reopen(edit draft, position)
+    promise = @book.garments[position].promise
+    if draft.garments[position].finish_time(@clock.now) > promise.deadline() { return none }
+    draft.garments[position].promise = promise
+  }
+
+  fittings = keepers
+    .flat_map(keeper => @fittings_to_come(keeper))
+    .map(id => FixedFitting { id, span: @book.step(id).sessions[0] })
+  Reservation { proposals: @proposals(draft), fittings, draft }
+}
+
+// Begun work can't move, so what this run added to it has to be booked again, around the keepers.
+fn Turns.unbook_additions_to_begun_work(self, edit draft: Workbook) {
+  for id in draft.step_ids() {
+    if @named.has(id.garment) or @book.can_move(id, @clock.now) { continue }
+    draft.garments[id.garment].steps[id.step] = @book.step(id)
+  }
+}
+
+// Plans for a search to stay close to, which are `plan` with the keepers' work added. The tailor's
+// bookings come first, since they have the makers to stay with. Failing that, the last turn knew a
+// way.
+fn Turns.hints(self, keepers: [Change], take plan: Workbook) -> List<Workbook> {
+  for position in named_by(keepers) { plan.garments[position] = @book.garments[position] }
+  var proven = copy plan
+  for position in named_by(keepers.filter(each => @keepers.has(each))) {
+    proven.garments[position] = @plan.garments[position]
+  }
+
+  if proven == plan { [plan] } else { [plan, proven] }
 }
 
 fn Turns.reopen(self, edit draft: Workbook, position: Size) {

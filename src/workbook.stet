@@ -89,6 +89,9 @@ pub fn Order.as_change(self, book: Workbook) -> Change {
   }
 }
 
+// The positions of the garments that the changes name.
+pub fn named_by(changes: [Change]) -> List<Size> { changes.flat_map(change => change.garments) }
+
 pub fn Workbook.garments_at(self, positions: [Size]) -> List<Garment> {
   claim result.size == positions.size
   claim every index, position in positions { @garments.get(position) == result[index] }
