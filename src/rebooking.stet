@@ -6,7 +6,7 @@ import ./replanning { Unworkable }
 import ./rules
 import ./times { Minute, ShopTime }
 import ./turns { Unmet }
-import ./workbook { Change, StepId, Workbook }
+import ./workbook { Change, StepId, Workbook, named_by }
 
 // Plans the changes in turn. Fails with `Unworkable` if the obstacle isn't the named garments'
 // unbegun work. Nothing new starts during the notice, unless a promise depends on that.
@@ -26,20 +26,14 @@ pub fn plan_changes(book: Workbook, changes: [Change], clock: ShopTime) -> Workb
   }
 
   for change in changes { refuse_change_of_hands(wanted, change, now) }
-  others = replanning.replan(set_aside(book, changes, now), clock)
+  named = named_by(changes)
+  others = replanning.replan(wanted.without_unbegun_work(named, now), clock)
   var plan = turns.plan_in_turn(wanted, others, changes, clock)
 
-  named = changes.flat_map(change => change.garments)
+  // Each planner knew only the plan before its own, and not the tailor's bookings.
   jobs = book.step_ids().filter(id => book.can_move(id, now))
   moves.restore_where_free(edit plan, book, jobs.filter(id => not named.has(id.garment)), now)
   plan.rejoin_sittings(book, jobs, [now, clock.start()])
-
-  // One customer's plan can bring forward the work of another who came before.
-  for position in named {
-    edit garment = plan.garments[position]
-    if garment.promise is :ship(_) { garment.promise = :ship(garment.shipping_day(now)) }
-  }
-
   plan
 }
 
@@ -50,12 +44,6 @@ fn refuse_change_of_hands(book: Workbook, change: Change, now: Minute) {
       fail Unmet { change, reason: :begun_with_another(garment.name, book.crew[maker].name) }
     }
   }
-}
-
-// What the changes have to be planned around.
-fn set_aside(book: Workbook, changes: [Change], now: Minute) -> Workbook {
-  named = changes.flat_map(change => change.garments)
-  book.with_asked_makers(changes).without_unbegun_work(named, now)
 }
 
 // The customers who have to be rebooked as well as `changes`, in the workbook's order. There are
@@ -70,7 +58,7 @@ pub fn who_gives_way(
     return []
   }
 
-  var shop = set_aside(book, changes, now)
+  var shop = book.with_asked_makers(changes).without_unbegun_work(named_by(changes), now)
   var customers = List<Text>()
   for garment in shop.garments { customers.push_unique(garment.customer) }
 
@@ -85,7 +73,7 @@ pub fn who_gives_way(
   }
 
   var giving_way = Set.of(customers)
-  spare(edit giving_way, customers, shop, now)
+  cross_off(edit giving_way, customers, shop, now)
   customers.filter(customer => giving_way.has(customer))
 }
 
@@ -93,15 +81,15 @@ fn is_lost_fitting(book: Workbook, id: StepId, now: Minute) -> Bool {
   book.step(id).is_fitting_to_come(book.crew, now) and book.step(id).has_lost_minutes(book.crew)
 }
 
-// Spares each of the customers in turn, if their work can be done along with that of those who are
-// spared already. Trying many at once saves a search for each.
-fn spare(edit giving_way: Set<Text>, customers: [Text], shop: Workbook, now: Minute) {
+// Takes each of the customers off the list in turn, if their work can be done along with that of
+// those who are off it already. Trying many at once saves a search for each.
+fn cross_off(edit giving_way: Set<Text>, customers: [Text], shop: Workbook, now: Minute) {
   others = giving_way.difference(Set.of(customers))
   if replanning.is_workable(without_customers(shop, others, now), now) {
     giving_way = others
   } else if customers.size > 1 {
-    spare(edit giving_way, customers[..customers.size / 2], shop, now)
-    spare(edit giving_way, customers[customers.size / 2..], shop, now)
+    cross_off(edit giving_way, customers[..customers.size / 2], shop, now)
+    cross_off(edit giving_way, customers[customers.size / 2..], shop, now)
   }
 }
 

@@ -49,7 +49,18 @@ pub fn plan_in_turn(
     if reordered.is_better_than(turns) { turns = reordered }
   }
 
-  turns.plan
+  turns.finished_plan()
+}
+
+// One customer's turn can bring forward the work of another who came before, so the shipping dates
+// are settled last.
+fn Turns.finished_plan(take self) -> Workbook {
+  for position in @named {
+    edit garment = @plan.garments[position]
+    if garment.promise is :ship(_) { garment.promise = :ship(garment.shipping_day(@clock.now)) }
+  }
+
+  @plan
 }
 
 fn Turns.after_turns(take self, changes: [Change], later: [Change]) -> Turns {
