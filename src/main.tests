@@ -9,14 +9,32 @@ import ./helpers { jacket_pattern, order_for, small_order, small_shop, with_away
 const shop = jacket_pattern + small_shop
 const thursday = "--now '2027-01-07 09:00'"
 
-fn with_shop(scene: fn()) {
-  scenarios.run(main, autostart: false, files: [("shop", shop), ("order", small_order)], scene)
+// Runs the scene with this workbook in the file "shop".
+fn with_shop(text: Str, scene: fn()) {
+  scenarios.run(main, autostart: false, files: [("shop", text)], scene)
 }
 
+// The same for a scene that makes its own workbooks.
+fn with_no_shop(scene: fn()) { scenarios.run(main, autostart: false, scene) }
+
+// The same, with an order in the file "order" too.
+fn with_order(text: Str, order: Str, scene: fn()) {
+  scenarios.run(main, autostart: false, files: [("shop", text), ("order", order)], scene)
+}
+
+fn craftsperson(name: Str, skills: Str, hours: Str) -> Text {
+  "craftsperson {name}\n  skills {skills}\n  hours Mon-Sat {hours}\n"
+}
+
+const wong = craftsperson("Wong", "cutting, fitting", "09:00-19:00")
+
+fn coat_maker(name: Str, hours: Str) -> Text { craftsperson(name, "coats", hours) }
+
+const wong_and_chan = wong + coat_maker("Chan", "09:00-19:00")
+
 test "a quote says what can be promised, and changes nothing" with scenarios {
-  with_shop(() => {
-    saturday_only = small_order.replace("available 2027-01-08", "#").replace("12:00", "12:30")
-    write_file("order", "{saturday_only}garment grey jacket")
+  saturday_only = small_order.replace("available 2027-01-08", "#").replace("12:00", "12:30")
+  with_order(shop, "{saturday_only}garment grey jacket", () => {
     stdout = """
       Okafor departs Sat 2027-01-09 20:00.
       All of the fittings can be finished, but 1 of the 2 garments must be shipped.
@@ -38,9 +56,8 @@ test "a quote says what can be promised, and changes nothing" with scenarios {
 }
 
 test "an order that can't be fitted is refused, with a smaller one that can" with scenarios {
-  with_shop(() => {
-    one_fitting = small_order.replace("available 2027-01-08", "#").replace("12:00", "10:30")
-    write_file("order", "{one_fitting}garment grey jacket")
+  one_fitting = small_order.replace("available 2027-01-08", "#").replace("12:00", "10:30")
+  with_order(shop, "{one_fitting}garment grey jacket", () => {
     stderr = """
       fittings: no way was found to hold every fitting before Okafor departs
       The order could be taken without: grey jacket
@@ -51,7 +68,7 @@ test "an order that can't be fitted is refused, with a smaller one that can" wit
 }
 
 test "booking adds the quoted plan to the workbook, once" with scenarios {
-  with_shop(() => {
+  with_order(shop, small_order, () => {
     quoted = run_command("quote shop order {thursday}").stdout
     expect run_command("book shop order {thursday}")
       == CommandResult { stdout: "{quoted}\nThe order is booked.\n" }
@@ -78,8 +95,7 @@ test "booking adds the quoted plan to the workbook, once" with scenarios {
 }
 
 test "a plan that ships something is booked only with --ship" with scenarios {
-  with_shop(() => {
-    write_file("order", small_order.replace("available 2027-01-08", "#"))
+  with_order(shop, small_order.replace("available 2027-01-08", "#"), () => {
     refused = run_command("book shop order {thursday}")
     expect refused.exit_code == 1 and refused.stderr.contains("add --ship")
     expect read_file("shop") == shop
@@ -91,15 +107,13 @@ test "a plan that ships something is booked only with --ship" with scenarios {
 const ten_garments: Str = embed "../test/shops/ten-garments.txt"
 
 test "a suit that only just fits in a busy shop is taken" with scenarios {
-  with_shop(() => {
-    write_file("shop", ten_garments)
-    order = order_for(
-      "D",
-      ["09 15:00-19:00", "13 15:00-19:00"],
-      ["navy jacket", "navy trousers"],
-      "13 23:00",
-    )
-    write_file("order", order)
+  order = order_for(
+    "D",
+    ["09 15:00-19:00", "13 15:00-19:00"],
+    ["navy jacket", "navy trousers"],
+    "13 23:00",
+  )
+  with_order(ten_garments, order, () => {
     expect run_command("quote shop order {thursday}").stdout.count("collect  Wed 2027-01-13") == 2
 
     write_file("order", order.replace("13 15:00", "13 18:45"))
@@ -113,48 +127,42 @@ test "a suit that only just fits in a busy shop is taken" with scenarios {
 const nine_garments: Str = embed "../test/shops/nine-garments.txt"
 
 test "two pairs of trousers move no more than the two jobs that are enough" with scenarios {
-  with_shop(() => {
-    write_file("shop", nine_garments)
-    mornings = ["07 10:00-13:00", "08 10:00-13:00", "09 10:00-13:00"]
-    write_file("order", order_for("D", mornings, ["navy trousers", "grey trousers"]))
+  mornings = ["07 10:00-13:00", "08 10:00-13:00", "09 10:00-13:00"]
+  with_order(nine_garments, order_for("D", mornings, ["navy trousers", "grey trousers"]), () => {
     stdout = run_command("quote shop order {thursday}").stdout
     expect stdout.count("collect  Sat 2027-01-09") == 2 and stdout.count(" was ") <= 2
   })
 }
 
 test "one long job moves in place of three short ones" with scenarios {
-  with_shop(() => {
-    text = """
-      craftsperson Wong
-        skills fitting
-        hours Mon-Sat 09:00-19:00
-      craftsperson Mei
-        skills sewing
-        hours Mon-Fri 09:00-12:00
-      order Mrs Lau
-        garment scarf
-          collect 2027-01-11 12:00
-          stage sew, 1h, sewing
-            booked Mei, 2027-01-07 09:00-10:00
-        garment sash
-          collect 2027-01-11 12:00
-          stage sew, 1h, sewing
-            booked Mei, 2027-01-07 10:00-11:00
-        garment tie
-          collect 2027-01-11 12:00
-          stage sew, 1h, sewing
-            booked Mei, 2027-01-07 11:00-12:00
-      order Mr Harris
-        garment shirt
-          collect 2027-01-11 12:00
-          stage sew, 3h, sewing
-            booked Mei, 2027-01-08 09:00-12:00
-      """
-    write_file("shop", text)
-    write_file(
-      "order",
-      order_for("Ms Silva", ["09 10:00-11:00"], ["blouse\nstage sew, 3h, sewing"], "09 21:00"),
-    )
+  text = """
+    craftsperson Wong
+      skills fitting
+      hours Mon-Sat 09:00-19:00
+    craftsperson Mei
+      skills sewing
+      hours Mon-Fri 09:00-12:00
+    order Mrs Lau
+      garment scarf
+        collect 2027-01-11 12:00
+        stage sew, 1h, sewing
+          booked Mei, 2027-01-07 09:00-10:00
+      garment sash
+        collect 2027-01-11 12:00
+        stage sew, 1h, sewing
+          booked Mei, 2027-01-07 10:00-11:00
+      garment tie
+        collect 2027-01-11 12:00
+        stage sew, 1h, sewing
+          booked Mei, 2027-01-07 11:00-12:00
+    order Mr Harris
+      garment shirt
+        collect 2027-01-11 12:00
+        stage sew, 3h, sewing
+          booked Mei, 2027-01-08 09:00-12:00
+    """
+  order = order_for("Ms Silva", ["09 10:00-11:00"], ["blouse\nstage sew, 3h, sewing"], "09 21:00")
+  with_order(text, order, () => {
     stdout = """
       Ms Silva departs Sat 2027-01-09 21:00.
       Everything can be collected before the flight.
@@ -192,15 +200,14 @@ const tie_today =
 
 test "a jacket that's cut, but has no maker yet, goes to whoever a new order can spare"
     with scenarios {
-  with_shop(() => {
-    write_file("shop", "{two_makers}{finished_cut}stage sew, 8h, coats")
-    write_file("order", "{tie_today}stage sew, 1h, silk")
+  text = "{two_makers}{finished_cut}stage sew, 8h, coats"
+  with_order(text, "{tie_today}stage sew, 1h, silk", () => {
     expect run_command("book shop order {thursday}").stdout.contains("Everything can be collected")
   })
 }
 
 test "having cut a jacket that has no maker changes no answer" with scenarios {
-  with_shop(() => {
+  with_no_shop(() => {
     work = "stage baste, {each(1, 4)}h, coats\nstage finish, {each(1, 4)}h, coats"
     fitting = each("", "fitting 20m, coats\nalterations 20m, silk")
     hopeless = each("", "garment cape\nstage sew, 9h, silk\nfitting 1m, silk\nalterations 1m, silk")
@@ -222,18 +229,18 @@ table Rival   | arguments: Str {
 }
 
 test "two commands at once act as if one ran after the other" (rival: Rival) with scenarios {
-  with_shop(() => {
+  with_order(shop, small_order, () => {
     write_file("other", small_order.replace("Okafor", "Silva"))
     check_concurrent("book shop order --ship {thursday}", "{rival.arguments} {thursday}")
   })
 }
 
 test "whatever fails, an order is booked whole or not at all" with scenarios {
-  with_shop(() => check_all_or_nothing("book shop order {thursday}"))
+  with_order(shop, small_order, () => check_all_or_nothing("book shop order {thursday}"))
 }
 
 test "without --now, it's the next quarter hour by the local clock" with scenarios {
-  with_shop(() => {
+  with_no_shop(() => {
     local = Clock.now() + 8h
     tomorrow = time.date(local + 24h)
     write_file(
@@ -274,7 +281,7 @@ fn shop_without_ho(today: Str, hours: Str, promise: Str) -> Text {
 }
 
 test "a job before the next quarter hour doesn't count as worked" with scenarios {
-  with_shop(() => {
+  with_no_shop(() => {
     (setting, today) = zone_showing(9 * 60 + 1)
     write_file("shop", shop_without_ho(today, "09:05-09:15", promise: "12:00"))
     expect run_command("{setting} diary shop").stdout.contains("09:05-09:15")
@@ -293,7 +300,7 @@ test "the clock agrees with --now on what's past, and on what can be mended" (
   start: PastNine,
   promise: PastNine,
 ) with scenarios {
-  with_shop(() => {
+  with_no_shop(() => {
     (setting, today) = zone_showing(9 * 60 + minute)
     now = "--now '{today} 09:{minute}'"
     text = shop_without_ho(today, "09:{start}-09:{start + 10}", "09:{promise + 10}")
@@ -309,7 +316,7 @@ test "the clock agrees with --now on what's past, and on what can be mended" (
 }
 
 test "the diary lists what hasn't ended yet" with scenarios {
-  with_shop(() => {
+  with_shop(shop, () => {
     expect run_command("diary shop --now '2027-01-07 13:00'").stdout == """
       Wong
         Fri 2027-01-08  15:00-15:30  Harris, tweed jacket: fitting 1
@@ -326,7 +333,7 @@ test "the diary lists what hasn't ended yet" with scenarios {
 }
 
 test "check passes a sound workbook, and lists the problems of another" with scenarios {
-  with_shop(() => {
+  with_shop(shop, () => {
     expect run_command("check shop {thursday}")
       == CommandResult { stdout: "All of the work is booked, and every promise is kept.\n" }
 
@@ -341,8 +348,7 @@ test "check passes a sound workbook, and lists the problems of another" with sce
 }
 
 test "check lists a collection that nobody is at work for, until it has passed" with scenarios {
-  with_shop(() => {
-    write_file("shop", shop.replace("  skills", "away 2027-01-11\nskills"))
+  with_order(shop.replace("  skills", "away 2027-01-11\nskills"), small_order, () => {
     stderr = """
       fittings: the workbook has 1 problem
         Harris, tweed jacket: nobody is at work for the collection on Mon 2027-01-11 12:00
@@ -358,9 +364,8 @@ test "check lists a collection that nobody is at work for, until it has passed" 
 }
 
 test "replan saves its moves, and leaves a workbook that it can't mend" with scenarios {
-  with_shop(() => {
-    away = small_shop.replace("person Chan", "person Chan\naway 2027-01-08 17:00-18:00")
-    write_file("shop", away)
+  away = small_shop.replace("person Chan", "person Chan\naway 2027-01-08 17:00-18:00")
+  with_shop(away, () => {
     expect run_command("replan shop {thursday}").stdout == """
       Jobs that move
         Harris, tweed jacket: alterations 1  was  Fri 2027-01-08 15:30 to 17:30, Chan
@@ -381,16 +386,7 @@ test "replan saves its moves, and leaves a workbook that it can't mend" with sce
 }
 
 // Chan is to baste a jacket on Thursday morning, for a fitting on Friday evening.
-const harris = """
-  craftsperson Wong
-    skills cutting, fitting
-    hours Mon-Sat 09:00-19:00
-  craftsperson Chan
-    skills coats
-    hours Mon-Sat 09:00-18:00
-  craftsperson Lee
-    skills coats
-    hours Mon-Sat 09:00-18:00
+const harris = wong + coat_maker("Chan", "09:00-18:00") + coat_maker("Lee", "09:00-18:00") + """
   order Mr Harris
     garment tweed jacket
       collect 2027-01-09 17:00
@@ -406,8 +402,7 @@ const harris = """
 const one_oclock = "--now '2027-01-07 13:00'"
 
 test "a morning that its craftsperson was away for is listed, and booked again" with scenarios {
-  with_shop(() => {
-    write_file("shop", with_away(harris, "Chan", "2027-01-07 09:00-13:00"))
+  with_shop(with_away(harris, "Chan", "2027-01-07 09:00-13:00"), () => {
     stderr = """
       fittings: the workbook has 1 problem
         Mr Harris, tweed jacket: baste is booked while its craftsperson is away
@@ -426,8 +421,7 @@ test "a morning that its craftsperson was away for is listed, and booked again" 
 }
 
 test "a jacket whose only past work was lost may change maker" with scenarios {
-  with_shop(() => {
-    write_file("shop", with_away(harris, "Chan", "2027-01-07 to 2027-01-08"))
+  with_shop(with_away(harris, "Chan", "2027-01-07 to 2027-01-08"), () => {
     stdout = """
       Jobs that move
         Mr Harris, tweed jacket: baste          was  Thu 2027-01-07 09:00 to 13:00, Chan
@@ -441,9 +435,8 @@ test "a jacket whose only past work was lost may change maker" with scenarios {
 }
 
 test "someone who goes home ill keeps what they worked, and does the rest later" with scenarios {
-  with_shop(() => {
-    ill = with_away(harris, "Chan", "2027-01-07 11:00-18:00")
-    write_file("shop", ill)
+  ill = with_away(harris, "Chan", "2027-01-07 11:00-18:00")
+  with_shop(ill, () => {
     stdout = """
       Jobs that move
         Mr Harris, tweed jacket: baste  was  Thu 2027-01-07 09:00 to 13:00, Chan
@@ -474,11 +467,10 @@ test "someone who goes home ill keeps what they worked, and does the rest later"
 }
 
 test "a begun step isn't handed over, even to keep a promise" with scenarios {
-  with_shop(() => {
-    ill = with_away(harris, "Chan", "2027-01-07 11:00-18:00\naway 2027-01-08 09:00-18:00")
-    name = each("tweed jacket", "cape")
-    text = ill.replace("tweed jacket", name)
-    write_file("shop", text)
+  ill = with_away(harris, "Chan", "2027-01-07 11:00-18:00\naway 2027-01-08 09:00-18:00")
+  name = each("tweed jacket", "cape")
+  text = ill.replace("tweed jacket", name)
+  with_shop(text, () => {
     stderr =
       "fittings: nobody who may do it has time for Mr Harris, {name}: baste\nRebook: Mr Harris\n"
     expect run_command("replan shop {one_oclock}") == CommandResult { exit_code: 1, stderr }
@@ -487,19 +479,17 @@ test "a begun step isn't handed over, even to keep a promise" with scenarios {
 }
 
 test "lost work that a later step has followed is for the tailor to settle" with scenarios {
-  with_shop(() => {
-    cut = "stage cut, 1h, cutting, anyone\nbooked Wong, 2027-01-06 09:00-10:00\n"
-    text =
-      with_away(harris, "Wong", "2027-01-06 09:00-19:00").replace("stage baste", "{cut}stage baste")
-    write_file("shop", text)
-    stderr = """
-      fittings: the workbook has 2 problems
-        Mr Harris, tweed jacket: cut is booked while its craftsperson is away
-        Mr Harris, tweed jacket: baste has begun, but an earlier step isn't done
+  cut = "stage cut, 1h, cutting, anyone\nbooked Wong, 2027-01-06 09:00-10:00\n"
+  text =
+    with_away(harris, "Wong", "2027-01-06 09:00-19:00").replace("stage baste", "{cut}stage baste")
+  stderr = """
+    fittings: the workbook has 2 problems
+      Mr Harris, tweed jacket: cut is booked while its craftsperson is away
+      Mr Harris, tweed jacket: baste has begun, but an earlier step isn't done
 
-      """
-    command = each("check shop", "replan shop", "quote shop order", "book shop order")
-    write_file("order", "{small_order}stage sew, 1h, coats")
+    """
+  command = each("check shop", "replan shop", "quote shop order", "book shop order")
+  with_order(text, "{small_order}stage sew, 1h, coats", () => {
     expect run_command("{command} {one_oclock}") == CommandResult { exit_code: 1, stderr }
     expect read_file("shop") == text
 
@@ -512,12 +502,11 @@ test "lost work that a later step has followed is for the tailor to settle" with
 }
 
 test "a step that's done loses nothing, and past work out of hours counts" with scenarios {
-  with_shop(() => {
-    cut = "stage cut, 1h, cutting, anyone\nbooked Wong, 2027-01-06 09:00-10:00\ndone Wong\n"
-    text = with_away(harris, "Wong", "2027-01-06 09:00-19:00")
-      .replace("stage baste", "{cut}stage baste")
-      .replace("07 09:00-13:00", "06 17:00-21:00")
-    write_file("shop", text)
+  cut = "stage cut, 1h, cutting, anyone\nbooked Wong, 2027-01-06 09:00-10:00\ndone Wong\n"
+  text = with_away(harris, "Wong", "2027-01-06 09:00-19:00")
+    .replace("stage baste", "{cut}stage baste")
+    .replace("07 09:00-13:00", "06 17:00-21:00")
+  with_shop(text, () => {
     expect run_command("check shop {one_oclock}")
       == CommandResult { stdout: "All of the work is booked, and every promise is kept.\n" }
   })
@@ -538,8 +527,7 @@ const friday_flight = """
 const eleven = "--now '2027-01-07 11:00'"
 
 test "a requote changes nothing, and a rebooking saves the same plan" with scenarios {
-  with_shop(() => {
-    write_file("shop", tweed)
+  with_shop(tweed, () => {
     write_file("change", friday_flight)
     stdout = """
       Mr Harris departs Fri 2027-01-08 15:00.
@@ -567,9 +555,8 @@ test "a requote changes nothing, and a rebooking saves the same plan" with scena
 }
 
 test "a rebooking that ships something is saved only with --ship" with scenarios {
-  with_shop(() => {
-    text = each(tweed, tweed.replace("collect 2027-01-09 17:00", "ship 2027-01-09"))
-    write_file("shop", text)
+  text = each(tweed, tweed.replace("collect 2027-01-09 17:00", "ship 2027-01-09"))
+  with_shop(text, () => {
     write_file(
       "change",
       friday_flight.replace("08 15:00", "07 22:00").replace("available 2027-01-08", "#"),
@@ -608,19 +595,18 @@ test "a rebooking that ships something is saved only with --ship" with scenarios
 }
 
 test "times that still suit are kept, and a finished garment is shipped today" with scenarios {
-  with_shop(() => {
-    finished = """
-      order Ms Silva
-        garment navy jacket
-          collect 2027-01-06 17:00
-          stage baste, 4h, coats
-            done Chan
-          fitting 20m, fitting
-            done Wong
-          alterations 40m, coats
-            done Chan
-      """
-    write_file("shop", tweed + finished)
+  finished = """
+    order Ms Silva
+      garment navy jacket
+        collect 2027-01-06 17:00
+        stage baste, 4h, coats
+          done Chan
+        fitting 20m, fitting
+          done Wong
+        alterations 40m, coats
+          done Chan
+    """
+  with_shop(tweed + finished, () => {
     write_file("silva", "order Ms Silva\ndeparts 2027-01-06 21:00\ngarment navy jacket")
     write_file(
       "harris",
@@ -657,8 +643,7 @@ test "times that still suit are kept, and a finished garment is shipped today" w
 }
 
 test "a fitting that's under way isn't listed or counted" with scenarios {
-  with_shop(() => {
-    write_file("shop", "{tweed}fitting 10m, fitting\nalterations 10m, coats")
+  with_shop("{tweed}fitting 10m, fitting\nalterations 10m, coats", () => {
     write_file(
       "change",
       "order Mr Harris\ndeparts 2027-01-09 20:00\navailable 2027-01-09 10:00-12:00\ngarment tweed jacket",
@@ -674,13 +659,7 @@ test "a fitting that's under way isn't listed or counted" with scenarios {
 }
 
 // Chan alone has two jackets to baste on Thursday, for fittings on Friday.
-const busy_chan = """
-  craftsperson Wong
-    skills cutting, fitting
-    hours Mon-Sat 09:00-19:00
-  craftsperson Chan
-    skills coats
-    hours Mon-Sat 09:00-18:00
+const busy_chan = wong + coat_maker("Chan", "09:00-18:00") + """
   order Mr Harris
     garment tweed jacket
       collect 2027-01-09 17:00
@@ -712,8 +691,7 @@ const silva_on_saturday = """
   """
 
 test "rebooking one customer mends a sick day, and lists only the others' moves" with scenarios {
-  with_shop(() => {
-    write_file("shop", with_away(busy_chan, "Chan", "2027-01-07"))
+  with_shop(with_away(busy_chan, "Chan", "2027-01-07"), () => {
     write_file("silva", silva_on_saturday)
     stdout = """
       Ms Silva departs Sat 2027-01-09 21:00.
@@ -739,8 +717,7 @@ test "rebooking one customer mends a sick day, and lists only the others' moves"
 
 test "a refusal for want of time says whom to ring, and spares those who come first"
     with scenarios {
-  with_shop(() => {
-    write_file("shop", with_away(busy_chan, "Chan", "2027-01-07"))
+  with_shop(with_away(busy_chan, "Chan", "2027-01-07"), () => {
     stderr =
       "fittings: no way was found to keep all of the promises that are already in the workbook\n"
     expect run_command("replan shop {thursday}")
@@ -752,8 +729,7 @@ test "a refusal for want of time says whom to ring, and spares those who come fi
 }
 
 test "a refusal over a lost fitting says whom to ring" with scenarios {
-  with_shop(() => {
-    write_file("shop", with_away(busy_chan, "Wong", "2027-01-08 13:20-19:00"))
+  with_shop(with_away(busy_chan, "Wong", "2027-01-08 13:20-19:00"), () => {
     stderr = """
       fittings: the workbook has 1 problem
         Ms Silva, navy jacket: fitting 1 is booked while its craftsperson is away
@@ -767,8 +743,7 @@ test "a refusal over a lost fitting says whom to ring" with scenarios {
 
 // Chan is ill for two days, and both customers have agreed to come later.
 fn with_two_changes(scene: fn()) {
-  with_shop(() => {
-    write_file("shop", with_away(busy_chan, "Chan", "2027-01-07 to 2027-01-08"))
+  with_shop(with_away(busy_chan, "Chan", "2027-01-07 to 2027-01-08"), () => {
     write_file(
       "harris",
       """
@@ -837,6 +812,7 @@ test "one change that's refused or unreadable stops the others" with scenarios {
   with_two_changes(() => {
     before = read_file("shop")
     write_file("saturday", silva_on_saturday)
+    write_file("order", small_order)
     (changes, exit_code, message) = each(
       ("harris saturday", 1, "no way was found to hold every fitting before Ms Silva departs"),
       ("harris silva saturday", 2, "saturday:1: there's already a change for Ms Silva"),
@@ -871,12 +847,10 @@ test "a rebooking whose reader has gone is saved, and ends with 141" with scenar
   })
 }
 
-// Lee only works in the afternoons.
 const six_orders: Str = embed "../test/shops/six-orders.txt"
 
 test "two customers who are rebooked together keep the times that suit them" with scenarios {
-  with_shop(() => {
-    write_file("shop", six_orders)
+  with_shop(six_orders, () => {
     write_file("b", order_for("B", ["08 15:00-19:00", "09 15:00-19:00"], ["navy jacket"]))
     write_file(
       "d",
@@ -911,13 +885,7 @@ test "two customers who are rebooked together keep the times that suit them" wit
   })
 }
 
-const two_coats = """
-  craftsperson Wong
-    skills fitting
-    hours Mon-Sat 09:00-19:00
-  craftsperson Chan
-    skills coats
-    hours Mon-Sat 09:00-19:00
+const two_coats = wong_and_chan + """
   order Mr Harris
     garment coat
       collect 2027-01-09 17:00
@@ -956,14 +924,13 @@ fn coat_on_friday(customer: Str, fitting: Str, collection: Str) -> Text {
 
 // Mr Harris now leaves on Friday, and Ms Silva's times still suit her.
 fn requote_two_coats(his_visits: [Str]) -> CommandResult {
-  write_file("shop", two_coats)
   write_file("harris", order_for("Mr Harris", his_visits, ["coat"], "08 21:00"))
   write_file("silva", order_for("Ms Silva", ["08 10:00-13:00"], ["coat"], "08 21:00"))
   run_command("requote shop harris silva {thursday}")
 }
 
 test "times that suit don't give way to another's earlier collection" with scenarios {
-  with_shop(() => {
+  with_shop(two_coats, () => {
     his = coat_on_friday("Mr Harris", "10:30-11:00", "11:30")
     hers = coat_on_friday("Ms Silva", "10:00-10:30", "11:00")
     expect requote_two_coats(["08 10:00-13:00"])
@@ -972,7 +939,7 @@ test "times that suit don't give way to another's earlier collection" with scena
 }
 
 test "times that suit give way so that an earlier customer can collect" with scenarios {
-  with_shop(() => {
+  with_shop(two_coats, () => {
     his = coat_on_friday("Mr Harris", "10:00-10:30", "15:00")
     hers = coat_on_friday("Ms Silva", "10:30-11:00", "11:30")
     expect requote_two_coats(["08 10:00-10:30", "08 15:00-15:59"])
@@ -983,7 +950,7 @@ test "times that suit give way so that an earlier customer can collect" with sce
 // With one minute more, his coat can be fitted, altered and collected in the afternoon.
 test "times that suit don't give way to someone who can collect as their visit ends"
     with scenarios {
-  with_shop(() => {
+  with_shop(two_coats, () => {
     his = coat_on_friday("Mr Harris", "15:00-15:30", "16:00")
     hers = coat_on_friday("Ms Silva", "10:00-10:30", "11:00")
     expect requote_two_coats(["08 10:00-10:30", "08 15:00-16:00"])
@@ -991,13 +958,7 @@ test "times that suit don't give way to someone who can collect as their visit e
   })
 }
 
-const five_garments = """
-  craftsperson Wong
-    skills fitting
-    hours Mon-Sat 09:00-19:00
-  craftsperson Chan
-    skills coats
-    hours Mon-Sat 09:00-19:00
+const five_garments = wong_and_chan + """
   order Mr Okafor
     garment waistcoat
       collect 2027-01-08 16:00
@@ -1043,8 +1004,7 @@ const five_garments = """
   """
 
 fn with_okafor_leaving(departure: Str, visit: Str, garments: [Str], scene: fn()) {
-  with_shop(() => {
-    write_file("shop", five_garments)
+  with_shop(five_garments, () => {
     write_file("change", order_for("Mr Okafor", [visit], garments, departure))
     scene()
   })
@@ -1098,18 +1058,9 @@ test "a new order says nothing of its customer's earlier garments" with scenario
   })
 }
 
-const part_time_lee = """
-  craftsperson Wong
-    skills cutting, fitting
-    hours Mon-Sat 09:00-19:00
-  craftsperson Chan
-    skills coats, hems
-    hours Mon-Sat 09:00-19:00
-  craftsperson Lee
-    skills coats
-    hours Mon-Sat 13:00-17:00
-
-  """
+// Lee only works in the afternoons.
+const part_time_lee =
+  wong + craftsperson("Chan", "coats, hems", "09:00-19:00") + coat_maker("Lee", "13:00-17:00")
 
 const harris_wants_lee = part_time_lee + """
   order Mr Harris
@@ -1126,8 +1077,7 @@ const harris_wants_lee = part_time_lee + """
   """
 
 test "replan hands a jacket to the maker that the workbook asks for" with scenarios {
-  with_shop(() => {
-    write_file("shop", harris_wants_lee)
+  with_shop(harris_wants_lee, () => {
     stdout = """
       Jobs that move
         Mr Harris, tweed jacket: baste          was  Thu 2027-01-07 13:00 to 17:00, Chan
@@ -1143,8 +1093,7 @@ test "replan hands a jacket to the maker that the workbook asks for" with scenar
 
 test "check lists work that's with another maker, and says if it's too late to hand over"
     with scenarios {
-  with_shop(() => {
-    write_file("shop", harris_wants_lee)
+  with_shop(harris_wants_lee, () => {
     stderr = """
       fittings: the workbook has 2 problems
         Mr Harris, tweed jacket: baste isn't with the garment's maker (maker asked for: Lee)
@@ -1163,9 +1112,8 @@ test "check lists work that's with another maker, and says if it's too late to h
 
 test "if the maker who was asked for is away, replan names them and says whom to ring"
     with scenarios {
-  with_shop(() => {
-    with_lee = harris_wants_lee.replace("booked Chan", "booked Lee")
-    write_file("shop", with_away(with_lee, "Lee", "2027-01-07"))
+  with_lee = harris_wants_lee.replace("booked Chan", "booked Lee")
+  with_shop(with_away(with_lee, "Lee", "2027-01-07"), () => {
     stderr = """
       fittings: nobody who may do it has time for Mr Harris, tweed jacket: baste (maker asked for: Lee)
       Rebook: Mr Harris
@@ -1177,12 +1125,11 @@ test "if the maker who was asked for is away, replan names them and says whom to
 
 test "too much work is refused with the makers who were asked for, unless they've finished"
     with scenarios {
-  with_shop(() => {
-    text = with_maker(with_away(busy_chan, "Chan", "2027-01-07"), "Chan")
-      + "garment silk jacket\nship 2027-02-01\nmaker Wong\nstage cut, 1h, cutting\n"
-    (mark, makers) =
-      each(("", "makers asked for: Chan, Wong"), ("done Wong", "maker asked for: Chan"))
-    write_file("shop", text + mark)
+  text = with_maker(with_away(busy_chan, "Chan", "2027-01-07"), "Chan")
+    + "garment silk jacket\nship 2027-02-01\nmaker Wong\nstage cut, 1h, cutting\n"
+  (mark, makers) =
+    each(("", "makers asked for: Chan, Wong"), ("done Wong", "maker asked for: Chan"))
+  with_shop(text + mark, () => {
     expect run_command("replan shop {thursday}").stderr
       .ends_with("already in the workbook ({makers})\nRebook: Ms Silva\n")
   })
@@ -1220,11 +1167,7 @@ fn with_order_for_lee(scene: fn()) {
       fitting 20m, fitting
       alterations 40m, coats
     """
-  with_shop(() => {
-    write_file("shop", part_time_lee + pattern)
-    write_file("order", silva_wants_lee)
-    scene()
-  })
+  with_order(part_time_lee + pattern, silva_wants_lee, scene)
 }
 
 test "an order is booked with the maker that it asks for, who is saved under the promise"
@@ -1295,11 +1238,9 @@ test "a change that asks for another maker replaces the saved one" with scenario
 
 test "a change is refused by name, whether it asks for its maker or the workbook does"
     with scenarios {
-  with_shop(() => {
-    (saved, asked) = each(("maker Lee", ""), ("", "maker Lee"), ("maker Chan", "maker Lee"))
-    text =
-      with_away(harris_wants_lee, "Lee", "2027-01-07 to 2027-01-08").replace("maker Lee", saved)
-    write_file("shop", text)
+  (saved, asked) = each(("maker Lee", ""), ("", "maker Lee"), ("maker Chan", "maker Lee"))
+  text = with_away(harris_wants_lee, "Lee", "2027-01-07 to 2027-01-08").replace("maker Lee", saved)
+  with_shop(text, () => {
     write_file("change", friday_flight.replace("Harris", "Harris\n{asked}"))
     (now, message) = each(
       ("09:00", "no way was found to hold every fitting before Mr Harris departs"),
@@ -1312,7 +1253,7 @@ test "a change is refused by name, whether it asks for its maker or the workbook
 }
 
 test "input that can't be read ends with 2" with scenarios {
-  with_shop(() => {
+  with_shop(shop, () => {
     write_file("typo", "craftsperson\n")
     expect run_command("diary typo") == CommandResult {
       exit_code: 2,
@@ -1326,7 +1267,7 @@ test "input that can't be read ends with 2" with scenarios {
 }
 
 test "a reader that goes away ends the tool with 141" with scenarios {
-  with_shop(() => {
+  with_shop(shop, () => {
     process = start_command("diary shop {thursday}")
     process.close_output()
     expect process.wait_for_exit(1m) == 141
