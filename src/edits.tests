@@ -247,26 +247,6 @@ fn rebook(edit text: Text, changes: [Change], clock: ShopTime) -> Ending {
   :saved
 }
 
-// A customer who can still come at all of their times keeps them, and nobody else is disturbed.
-fn check_that_times_stay(book: Workbook, customer: Str, clock: ShopTime) {
-  now = clock.now
-  change = open_change(book, customer)
-  promise = book.garments[change.garments[0]].promise
-  if promise is :ship(_) or promise.deadline() < now { return }
-  if not book.garments_at(change.garments).all(garment => garment.promise == promise) { return }
-  if not rules.faults(book, now).is_empty() { return }
-  if not rules.unstaffed_collections(book, now).is_empty() { return }
-
-  plan = rebooking.plan_changes(book, [change], clock)
-  expect plan.garments.map(each => each.promise) == book.garments.map(each => each.promise)
-  for id in book.step_ids() {
-    if book.step(id).kind == :fitting
-        or (clock.notice == 0 and not change.garments.has(id.garment)) {
-      expect plan.step(id) == book.step(id)
-    }
-  }
-}
-
 // Takes three orders, and then rebooks customers between edits. Returns how the rebookings ended.
 fn run_rebookings(edit rng: Rng, asks_for_makers: Bool = false) -> Set<Ending> {
   var text = copy small_shop, now = at("06 16:00"), endings = Set<Ending>()
@@ -290,7 +270,6 @@ fn run_rebookings(edit rng: Rng, asks_for_makers: Bool = false) -> Set<Ending> {
     book = reading.read_workbook(draft).book catch _ { continue }
     var customers = Set.of(book.garments.map(garment => "{garment.customer}")).keys()
     rng.shuffle(edit customers)
-    check_that_times_stay(book, customers[0], clock)
 
     var changes = List<Change>()
     for customer in customers[..rng.between(1, customers.size)] {

@@ -1,15 +1,12 @@
-import ./helpers { at, clock_at, during, sessions_in, small_shop, with_away, with_maker }
+import ./helpers { at, clock_at, during, order_for, sessions_in, small_shop, with_away, with_maker }
 import ./reading
 import ./rules { Fault }
 import ./times { Span }
 import ./workbook { Promise, Visitor }
 import ./writing
 
-// A change for a customer who leaves on the 13th, with visits such as "08 10:00-12:00".
-fn change(customer: Str, visits: [Str], garments: [Str] = ["tweed jacket"]) -> Text {
-  "order {customer}\ndeparts 2027-01-13 20:00\n"
-    + visits.map(visit => "available 2027-01-{visit}\n").join("")
-    + garments.map(name => "garment {name}\n").join("")
+fn jacket_change(customer: Str, visits: [Str]) -> Text {
+  order_for(customer, visits, ["tweed jacket"])
 }
 
 fn rebooked(text: Str, change_texts: [Text], now: Str = "07 09:00", notice: Int = 0) -> Workbook {
@@ -24,7 +21,7 @@ fn rebooked(text: Str, change_texts: [Text], now: Str = "07 09:00", notice: Int 
 
 fn promises(plan: Workbook) -> List<Promise> { plan.garments.map(garment => garment.promise) }
 
-const early = change("Harris", ["08 09:00-10:00", "08 12:00-13:00"])
+const early = jacket_change("Harris", ["08 09:00-10:00", "08 12:00-13:00"])
 
 test "a begun step stays, and the rest is booked afresh for the new times" {
   plan = rebooked(small_shop, [early], "07 11:00")
@@ -55,7 +52,7 @@ test "a fitting with no time, a bad time or a lost one is booked afresh" {
 
 test "what remains of a job that lost minutes is booked afresh, with the same craftsperson" {
   cape = with_away(small_shop, "Chan", "2027-01-07 11:00-18:00").replace("jacket", "cape")
-  late = change("Harris", ["08 09:00-13:00"], ["tweed cape"])
+  late = order_for("Harris", ["08 09:00-13:00"], ["tweed cape"])
   expect sessions_in(rebooked(cape, [late], "07 12:00"))[1..4]
     == ["Chan 07 10:00-11:00 baste", "Chan 08 09:00-12:00 baste", "Wong 08 12:00-12:30 fitting 1"]
 
@@ -67,7 +64,7 @@ test "what remains of a job that lost minutes is booked afresh, with the same cr
 
 test "a jacket may change maker only until it's begun" {
   shop = with_away(small_shop, "Chan", "2027-01-07 to 2027-01-12")
-  friday = change("Harris", ["08 10:00-11:00"])
+  friday = jacket_change("Harris", ["08 10:00-11:00"])
   expect rebooked(shop, [friday]).garments[0].maker() == 2
   expect rebooked(shop, [friday], "07 09:01") fails Unmet { reason: :cannot_be_fitted(_), .. }
 
@@ -84,7 +81,7 @@ test "lost minutes in a begun fitting, or before a begun step, are left for the 
   shop = with_away(small_shop, who, "2027-01-{when}")
   expect rebooked(
     shop,
-    [change("Harris", ["09 09:00-18:00"])],
+    [jacket_change("Harris", ["09 09:00-18:00"])],
     "08 16:00",
   ) fails replanning.Unworkable.faults([Fault { problem: :away, .. }, ..])
 }
@@ -98,21 +95,21 @@ test "a departure that has passed is refused only while a fitting is left to hol
 }
 
 test "a finished garment is collected at the next quarter hour that suits" {
-  tuesday = change("Harris", ["11 09:00-10:00", "12 10:05-11:10"])
+  tuesday = jacket_change("Harris", ["11 09:00-10:00", "12 10:05-11:10"])
   (now, expected) =
     each(("09:00", "10:05"), ("10:06", "10:15"), ("10:15", "10:15"), ("11:01", "11:10"))
   expect promises(rebooked(small_shop, [tuesday], "12 {now}")) == [:collect(at("12 {expected}"))]
 }
 
 test "nothing is collected before a begun step or fitting ends" {
-  expect promises(rebooked(small_shop, [change("Harris", ["08 16:00-18:00"])], "08 16:00"))
+  expect promises(rebooked(small_shop, [jacket_change("Harris", ["08 16:00-18:00"])], "08 16:00"))
     == [:collect(at("08 17:30"))]
-  expect promises(rebooked(small_shop, [change("Harris", ["08 16:00-17:29"])], "08 16:00"))
+  expect promises(rebooked(small_shop, [jacket_change("Harris", ["08 16:00-17:29"])], "08 16:00"))
     == [:ship(at("08 00:00"))]
 
   shop = "{small_shop}garment tie\nship 2027-01-07\nstage cut, 1h, cutting\ndone Wong"
   until = each("15:29", "16:00")
-  both = change("Harris", ["08 15:00-{until}"], ["tie", "tweed jacket"])
+  both = order_for("Harris", ["08 15:00-{until}"], ["tie", "tweed jacket"])
   expect promises(rebooked(shop, [both], "08 15:05"))[1]
     == if until == "16:00" { :collect(at("08 15:30")) } else { :ship(at("08 00:00")) }
 }
@@ -132,16 +129,16 @@ const two_customers = small_shop + """
   """
 
 test "two customers can swap their times, since both are set aside first" {
-  harris = change("Harris", ["09 09:00-09:30"])
-  silva = change("Silva", ["08 15:00-15:30"])
+  harris = jacket_change("Harris", ["09 09:00-09:30"])
+  silva = jacket_change("Silva", ["08 15:00-15:30"])
   expect rebooked(two_customers, [each(harris, silva)]) fails Unmet { .. }
   expect promises(rebooked(two_customers, [harris, silva]))
     == [:ship(at("09 00:00")), :ship(at("08 00:00"))]
 }
 
 test "the first change has the first choice, and one that can't be met refuses them all" {
-  harris = change("Harris", ["08 09:00-10:00"])
-  silva = change("Silva", ["08 09:00-09:30"])
+  harris = jacket_change("Harris", ["08 09:00-10:00"])
+  silva = jacket_change("Silva", ["08 09:00-09:30"])
   expect rebooked(two_customers, [harris, silva]) fails Unmet {
     change: Change { visitor: Visitor { customer: "Silva", .. }, .. },
     ..,
@@ -155,11 +152,11 @@ test "the first change has the first choice, and one that can't be met refuses t
 test "a new fitting avoids that of the customer's garment that wasn't named" {
   shop = two_customers.replace("Silva\n  garment tweed", "Harris\n  garment navy")
     + "craftsperson Ho\nskills fitting\nhours Sat 09:00-18:00"
-  expect sessions_in(rebooked(shop, [change("Harris", ["09 09:00-10:00"])]))
+  expect sessions_in(rebooked(shop, [jacket_change("Harris", ["09 09:00-10:00"])]))
     .has("Ho 09 09:30-10:00 fitting 1")
 }
 
-const any_day = change("Harris", ["07 09:00-18:00", "08 09:00-18:00", "11 09:00-18:00"])
+const any_day = jacket_change("Harris", ["07 09:00-18:00", "08 09:00-18:00", "11 09:00-18:00"])
 
 // When Harris's jacket is fitted and collected.
 fn times_of(plan: Workbook) -> (List<Span>, Promise) {
@@ -240,7 +237,7 @@ fn fittings_at(customers: [(Str, Str)]) -> Text {
 }
 
 fn tie_change(customer: Str, visit: Str) -> Text {
-  change(customer, [visit, "11 12:00-12:01"], ["tie"])
+  order_for(customer, [visit, "11 12:00-12:01"], ["tie"])
 }
 
 fn tie_fittings(plan: Workbook) -> List<Span> {
@@ -330,8 +327,8 @@ const interrupted = """
   """
 
 test "what remains of another's job that lost minutes gives way to a change" {
-  harris = change("Harris", ["07 12:00-12:15"], ["tie"])
-  changes = each([harris][..], [change("Lau", [], ["cape"]), harris][..])
+  harris = order_for("Harris", ["07 12:00-12:15"], ["tie"])
+  changes = each([harris][..], [order_for("Lau", [], ["cape"]), harris][..])
   expect sessions_in(rebooked(interrupted, changes, "07 11:00"))
     == ["Chan 07 09:00-10:00 sew", "Chan 07 11:00-12:00 sew", "Chan 07 12:00-15:00 sew"]
   expect promises(rebooked(interrupted, changes, "07 11:00"))[0] == :collect(at("07 12:00"))
@@ -340,8 +337,8 @@ test "what remains of another's job that lost minutes gives way to a change" {
 test "a job that has to move anyway makes room, in place of one that needn't" {
   silva = "order Silva\ngarment scarf\ncollect 2027-01-07 17:00\nstage hem, 1h, coats\nbooked Chan, 2027-01-07 11:00-12:00"
   shop = interrupted.replace("booked Chan, 2027-01-07 09:00-13:00", "") + silva
-  harris = change("Harris", ["07 13:00-13:15"], ["tie"])
-  changes = each([harris][..], [change("Lau", [], ["cape"]), harris][..])
+  harris = order_for("Harris", ["07 13:00-13:15"], ["tie"])
+  changes = each([harris][..], [order_for("Lau", [], ["cape"]), harris][..])
   plan = rebooked(shop, changes, "07 11:00")
   expect promises(plan)[0] == :collect(at("07 13:00"))
   expect plan.garments[2].steps[0].sessions == [during("07 11:00-12:00")]
