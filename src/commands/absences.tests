@@ -1,7 +1,7 @@
 // What the commands do about a craftsperson who is away.
 import server/scenarios { CommandResult, read_file, run_command, write_file }
-import ../helpers { small_order, with_away }
-import ./shops { busy_chan, harris, thursday, with_order, with_shop }
+import ../helpers { order_for, small_order, with_away }
+import ./shops { busy_chan, cape_for_lau, harris, thursday, with_order, with_shop }
 
 const one_oclock = "--now '2027-01-07 13:00'"
 
@@ -67,6 +67,26 @@ test "someone who goes home ill keeps what they worked, and does the rest later"
     write_file("order", "{small_order}stage sew, 1h, coats")
     command = each("quote", "book")
     expect run_command("{command} unmended order --now '2027-01-07 11:00'").stdout.contains(stdout)
+  })
+}
+
+test "a quote goes around the work that it has to book again" with scenarios {
+  ill = with_away(cape_for_lau("07 14:00"), "Chan", "2027-01-07 09:00-12:00")
+  tie = order_for("Mr Okafor", ["07 12:00-18:00"], ["tie\nstage sew, 50m, coats"], "07 21:00")
+  with_order(ill, tie, () => {
+    stdout = """
+      Mr Okafor departs Thu 2027-01-07 21:00.
+      Everything can be collected before the flight.
+
+      Garments
+        tie  collect  Thu 2027-01-07 15:00
+
+      Jobs that move
+        Mrs Lau, cape: sew  was  Thu 2027-01-07 09:00 to 11:00, Chan
+                            now  Thu 2027-01-07 12:00 to 14:00, Chan
+
+      """
+    expect run_command("quote shop order {thursday}") == CommandResult { stdout }
   })
 }
 

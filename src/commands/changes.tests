@@ -1,7 +1,9 @@
 // `requote` and `rebook`, where no customer is in the way of another.
 import server/scenarios { CommandResult, read_file, run_command, write_file }
 import ../helpers { order_for }
-import ./shops { coat_on_friday, friday_flight, harris, thursday, with_shop, wong_and_chan }
+import ./shops {
+  cape_for_lau, coat_on_friday, friday_flight, harris, thursday, with_shop, wong_and_chan,
+}
 
 const tweed =
   harris.replace("alterations 1h", "alterations 40m").replace("09:00-10:00", "09:00-09:40")
@@ -204,6 +206,25 @@ test "the garments that a change leaves until after the flight are named" with s
 
       Fittings, in 1 appointment
         Fri 2027-01-08  10:00-10:30  coat: fitting 1  with Wong
+
+      No existing job moves.
+
+      """
+    expect run_command("requote shop change {thursday}") == CommandResult { stdout }
+  })
+}
+
+test "a garment that's left out is named to a customer who has already gone" with scenarios {
+  scarf = "garment scarf\ncollect 2027-01-08 12:00\nstage hem, 30m, coats\ndone Chan"
+  with_shop(cape_for_lau("08 12:00") + scarf, () => {
+    write_file("change", order_for("Mrs Lau", [], ["cape"], "06 21:00"))
+    stdout = """
+      Mrs Lau departs Wed 2027-01-06 21:00.
+      Any fittings can be finished, but everything has to be shipped.
+      Not in this change, and still booked after the flight: scarf
+
+      Garments
+        cape  ship  Thu 2027-01-07
 
       No existing job moves.
 

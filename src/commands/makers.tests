@@ -1,8 +1,9 @@
 // What the commands do about a maker who was asked for.
 import server/scenarios { CommandResult, read_file, run_command, write_file }
-import ../helpers { with_away, with_maker }
+import ../helpers { order_for, with_away, with_maker }
 import ./shops {
   busy_chan, coat_maker, craftsperson, friday_flight, thursday, with_order, with_shop, wong,
+  wong_and_chan,
 }
 
 // Lee only works in the afternoons.
@@ -196,5 +197,24 @@ test "a change is refused by name, whether it asks for its maker or the workbook
     expect run_command("rebook shop change --ship --now '2027-01-07 {now}'")
       == CommandResult { exit_code: 1, stderr: "fittings: {message} (maker asked for: Lee)\n" }
     expect read_file("shop") == text
+  })
+}
+
+test "a jacket that has only been cut can't go to another maker" with scenarios {
+  text = wong_and_chan + coat_maker("Lee", "09:00-19:00") + """
+    order Mr Harris
+      garment tweed jacket
+        collect 2027-01-09 17:00
+        stage cut, 1h, cutting, anyone
+          done Wong
+        stage baste, 3h, coats
+          booked Chan, 2027-01-08 09:00-12:00
+    """
+  with_shop(text, () => {
+    change = order_for("Mr Harris\nmaker Lee", ["09 16:00-18:00"], ["tweed jacket"], "09 21:00")
+    write_file("change", change)
+    message = "Mr Harris, tweed jacket is begun, and has to stay with Chan (maker asked for: Lee)"
+    expect run_command("requote shop change {thursday}")
+      == CommandResult { exit_code: 1, stderr: "fittings: {message}\n" }
   })
 }

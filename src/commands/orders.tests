@@ -2,8 +2,8 @@
 import server/scenarios {
   CommandResult, check_all_or_nothing, check_concurrent, read_file, run_command, write_file,
 }
-import ../helpers { order_for, small_order }
-import ./shops { shop, thursday, with_no_shop, with_order }
+import ../helpers { jacket_pattern, order_for, small_order }
+import ./shops { shop, thursday, with_no_shop, with_order, wong_and_chan }
 
 test "a quote says what can be promised, and changes nothing" with scenarios {
   saturday_only = small_order.replace("available 2027-01-08", "#").replace("12:00", "12:30")
@@ -210,4 +210,41 @@ test "two commands at once act as if one ran after the other" (rival: Rival) wit
 
 test "whatever fails, an order is booked whole or not at all" with scenarios {
   with_order(shop, small_order, () => check_all_or_nothing("book shop order {thursday}"))
+}
+
+test "a day trip has room for one jacket, which is shipped, and is then in the diary"
+    with scenarios {
+  one = order_for("Ms Silva", ["07 13:00-13:30"], ["navy jacket"], "07 21:00")
+  with_order(wong_and_chan + jacket_pattern, "{one}garment grey jacket", () => {
+    refused = run_command("book shop order --ship {thursday}")
+    expect refused.exit_code == 1 and refused.stdout == ""
+    expect refused.stderr.contains("The order could be taken without: grey jacket")
+
+    write_file("order", one)
+    stdout = """
+      Ms Silva departs Thu 2027-01-07 21:00.
+      Any fittings can be finished, but everything has to be shipped.
+
+      Garments
+        navy jacket  ship  Thu 2027-01-07  made by Chan
+
+      Fittings, in 1 appointment
+        Thu 2027-01-07  13:00-13:30  navy jacket: fitting 1  with Wong
+
+      No existing job moves.
+
+      The order is booked.
+
+      """
+    expect run_command("book shop order --ship {thursday}") == CommandResult { stdout }
+    expect run_command("diary shop --now '2027-01-07 10:00'").stdout == """
+      Wong
+        Thu 2027-01-07  13:00-13:30  Ms Silva, navy jacket: fitting 1
+
+      Chan
+        Thu 2027-01-07  10:00-13:00  Ms Silva, navy jacket: baste
+        Thu 2027-01-07  13:30-15:30  Ms Silva, navy jacket: alterations 1
+
+      """
+  })
 }

@@ -29,6 +29,18 @@ pub fn coat_maker(name: Str, hours: Str) -> Text { craftsperson(name, "coats", h
 
 pub const wong_and_chan = wong + coat_maker("Chan", "09:00-19:00")
 
+// Chan is to sew a cape on Thursday morning.
+pub fn cape_for_lau(collection: Str) -> Text {
+  wong_and_chan + """
+    order Mrs Lau
+      garment cape
+        collect 2027-01-{collection}
+        stage sew, 2h, coats
+          booked Chan, 2027-01-07 09:00-11:00
+
+    """
+}
+
 // Chan is to baste a jacket on Thursday morning, for a fitting on Friday evening.
 pub const harris = wong + coat_maker("Chan", "09:00-18:00") + coat_maker("Lee", "09:00-18:00") + """
   order Mr Harris

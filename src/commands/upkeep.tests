@@ -1,7 +1,7 @@
 // `diary`, `check` and `replan`.
 import server/scenarios { CommandResult, read_file, run_command, write_file }
 import ../helpers { small_order, small_shop }
-import ./shops { shop, thursday, with_order, with_shop }
+import ./shops { cape_for_lau, shop, thursday, with_order, with_shop }
 
 test "the diary lists what hasn't ended yet" with scenarios {
   with_shop(shop, () => {
@@ -48,6 +48,17 @@ test "check lists a collection that nobody is at work for, until it has passed" 
 
     // It takes nobody's time, so it doesn't hold up another customer's order.
     expect run_command("book shop order {thursday}").exit_code == 0
+  })
+}
+
+test "check lists a collection on a day when the shop is shut" with scenarios {
+  with_shop(cape_for_lau("10 12:00"), () => {
+    stderr = """
+      fittings: the workbook has 1 problem
+        Mrs Lau, cape: nobody is at work for the collection on Sun 2027-01-10 12:00
+
+      """
+    expect run_command("check shop {thursday}") == CommandResult { exit_code: 1, stderr }
   })
 }
 
