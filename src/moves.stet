@@ -12,7 +12,7 @@ import ./workbook { StepId, Workbook }
 const max_trades = 100
 const max_fruitless_trades = 30  // In a row.
 const max_neighbors = 30         // The jobs whose garments a trade may free.
-const max_retried = 10           // The other moved jobs that it then tries to put back.
+const max_retried = 10           // The other moved jobs that it then tries to pin.
 
 // Pins as many of the movable jobs as it can. The latest go first, since they're the least likely
 // to be in the way, and the rest then have less to search.

@@ -54,6 +54,38 @@ test "a jacket changes maker as a whole, and only until it's cut" {
   expect replanned(text, "07 09:01") fails :no_time_for(StepId { garment: 0, step: 3 })
 }
 
+// The lining is the only step at fault, but to pin it would leave the finishing with the wrong
+// maker.
+test "a step that's with a second maker doesn't go back, though the one before it could follow" {
+  text = """
+    craftsperson Chan
+      skills coats
+      hours Thu 09:00-13:00
+    craftsperson Lee
+      skills coats
+      hours Thu 09:00-11:00
+    order Harris
+      garment jacket
+        collect 2027-01-07 12:00
+        stage baste, 1h, coats
+          booked Chan, 2027-01-07 09:00-10:00
+        stage line, 1h, coats
+          booked Lee, 2027-01-07 10:00-11:00
+        stage finish, 1h, coats
+          booked Chan, 2027-01-07 11:00-12:00
+      garment cape
+        ship 2027-01-07
+        stage sew, 1h, coats
+          booked Chan, 2027-01-07 10:00-11:00
+    """
+  expect replanned(text) == [
+    "Chan 07 09:00-10:00 baste",
+    "Chan 07 10:00-11:00 line",
+    "Chan 07 11:00-12:00 finish",
+    "Chan 07 12:00-13:00 sew",
+  ]
+}
+
 test "a jacket goes to the maker who's asked for, unless it's begun and has another" {
   text = with_maker(small_shop, "Lee")
   by_lee: List<Text> = [
