@@ -1,4 +1,4 @@
-# For src/commands/orders.tests: the example shop after three more orders, on Thursday 7 January 2027.
+# For src/commands/orders.tests: the example shop after three more orders, on 7 January 2027.
 # Two more pairs of trousers fit by Saturday if two jobs move. An earlier search moved nine.
 
 craftsperson Wong

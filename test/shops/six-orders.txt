@@ -1,4 +1,4 @@
-# For src/commands/joint_changes.tests: the example's crew with six orders, on Thursday 7 January 2027.
+# For src/commands/joint_changes.tests: the example's crew with six orders, on 7 January 2027.
 # B and D can both keep their times. An earlier rebooking of the two together took D's away.
 
 craftsperson Wong

@@ -1,4 +1,4 @@
-# For src/commands/orders.tests: the example shop after three more orders, on Thursday 7 January 2027.
+# For src/commands/orders.tests: the example shop after three more orders, on 7 January 2027.
 # One more suit only just fits by the 13th. An earlier search refused it.
 
 craftsperson Wong
