@@ -35,6 +35,11 @@
 - If a begun jacket is with one maker and another is asked for, there's no plan, even if it's
   finished. A change that asks for the maker that it has puts a wrong `maker` line right.
 - Asking for a maker who lacks a skill means a refusal, and isn't bad input.
+- `book` and `rebook` save a `maker` line directly under the promise of each garment that has one
+  maker, in place of any earlier line. A change with no `maker` line keeps the saved ones.
+- `check` lists work that's booked to someone other than the maker who was asked for, and `replan`
+  hands it over. If the jacket is begun, `replan`, `quote` and `book` refuse until the tailor
+  corrects the line, or deletes the `booked` lines of a maker who hasn't started on it.
 - A refusal for want of time or skill names the makers who were asked for, even by saved lines.
 
 ### Offers
@@ -57,31 +62,43 @@
 
 ### Checking and replanning
 - `check` lists one problem for a step, and lists its lost minutes only if it has no other.
+- `replan` takes lost minutes out of a step's `booked` lines, and books the rest from now on. A step
+  that was wholly lost hasn't begun, so it may go to someone else.
 - A step that's short of booked minutes gets the rest after its last sitting. If it lost minutes,
   all that remains of it is booked afresh, so its later sittings may move too. A new order doesn't
   then move a begun one again, but a rebooking may.
-- For the `Rebook:` lines, an unbegun fitting that loses any minute is wholly lost, since it can't
-  be split. A customer's place is that of their first garment. `quote` and `book` give no such
-  lines.
+- For the `Rebook:` lines, customers who come earlier in the workbook are spared first, and a
+  customer's place is that of their first garment. An unbegun fitting that loses any minute is
+  wholly lost, since it can't be split. `quote` and `book` give no such lines.
 - A garment that needs an edit by hand doesn't count toward whom to ring, so the list may differ
   after the edit.
-- A `replan` that moves nothing still counts as having saved the workbook.
 
 ### Rebooking
 - Unless nothing has to move, a rebooking sets the named garments' unbegun work aside, does what
-  `replan` would for the rest, and then plans each customer like a new order. A later one may move
-  an earlier one's jobs, but not their new fittings or promises.
-- A rebooked customer's times stay all together or not at all, so a fitting with no time means that
-  all are chosen afresh. A fitting that keeps its time may get another fitter.
-- Of the later customers whose times suit, those who come first are spared first. Their jobs, their
-  fitters and an unbegun jacket's maker may change for any aim of an earlier customer's.
+  `replan` would for the rest, and then plans each customer like a new order, in the order given. A
+  later one may move an earlier one's jobs, but not their new fittings or promises. If any can't be
+  fitted, nothing is saved.
+- A rebooked customer's times stay only if the named garments were all to be collected together.
+  They stay all together or not at all, so a fitting with no time means that all are chosen afresh.
+  A fitting that keeps its time may get another fitter.
+- Times that suit give way only so that an earlier customer can keep their own times, be fitted, or
+  collect more, and never for an earlier collection. Those who come first are spared first. Their
+  jobs, their fitters and an unbegun jacket's maker may change for any aim of an earlier customer's.
 - A customer gets the first choice of new times, ahead of their turn, if that lets another keep
   their old ones and nobody collects less.
 - A fitting that's under way stays, whatever the change says, and isn't listed as still to come.
-- A left-out garment is named even if its time after the flight has passed, unless that's a fitting
-  that's marked `done`. A new order's report says nothing of its customer's earlier garments.
+- If a change leaves garments out, the summary speaks only for the named ones. The next line names
+  each left-out garment whose collection, or the end of a booked fitting, is at or after the
+  departure, even if that time has passed. A shipping date or a fitting that's marked `done` doesn't
+  count. A new order's report says nothing of its customer's earlier garments.
 
-### Input
+### Input and output
+- Without `--now`, a plan starts at the next quarter hour by the local clock, or sooner if an
+  existing promise depends on it.
+- If `book`, `rebook` or `replan` loses only its output, the message says "the workbook was saved",
+  even if `replan` moved nothing. A pipe whose reader has gone ends any command silently, with 141,
+  and by then those three have saved.
+- A garment's steps have to begin with a stage.
 - Names and skills are compared without regard to case.
 - All times are on the shop's wall clock, and no shift or visit crosses midnight.
 - A visit has to end before the departure.

@@ -1,32 +1,62 @@
 # Fittings Before the Flight
 
-`fittings` fits a visitor's order into a tailor's workbook, and says what can be promised before
-departure. It offers a collection time, or a plan to finish the fittings and ship some garments
-later. Unstarted jobs move only if that's needed.
+`fittings` is a command for a tailor whose customers are only in town for a few days. It fits a
+visitor's order in among the work that the shop has already promised, and says what can be ready
+before their flight. It offers a time to collect, or a plan to finish the fittings and ship some
+garments later. It moves other jobs only if they haven't started and the order needs the room.
 
-Build it with `stet build -o tmp/fittings`. Then, for two suits and a flight on Saturday:
+## Quoting and booking an order
+You give it two text files. The *workbook* lists the shop's people and their hours, how each kind of
+garment is made, and the orders that are already booked. The *order* says what a visitor wants, and
+when they can come.
 
-    $ tmp/fittings quote examples/workbook.txt examples/late-order.txt --now "2027-01-07 09:30"
-    Ms Silva departs Sat 2027-01-09 21:00.
-    All of the fittings can be finished, but 1 of the 4 garments must be shipped.
+Build the program with `stet build -o tmp/fittings`, and take a copy of the example workbook. Mr
+Okafor wants two suits, and flies on Saturday night.
+
+    $ cp examples/workbook.txt tmp/workbook.txt
+    $ cat examples/order.txt
+    order Mr Okafor
+      departs 2027-01-09 23:00
+      available 2027-01-07 17:00-20:00
+      available 2027-01-08 17:00-20:00
+      available 2027-01-09 10:00-16:00
+      garment navy jacket
+      garment navy trousers
+      garment grey jacket
+      garment grey trousers
+
+`quote` says what you can promise him, and changes nothing. The examples give the time with `--now`,
+which you'd leave out in the shop.
+
+    $ tmp/fittings quote tmp/workbook.txt examples/order.txt --now "2027-01-07 09:30"
+    Mr Okafor departs Sat 2027-01-09 23:00.
+    Everything can be collected before the flight.
 
     Garments
-      navy jacket    collect  Sat 2027-01-09 17:45  made by Chan
-      navy trousers  collect  Sat 2027-01-09 17:45
-      grey jacket    ship     Sat 2027-01-09        made by Lee
-      grey trousers  collect  Sat 2027-01-09 17:45
+      navy jacket    collect  Fri 2027-01-08 19:15  made by Lee
+      navy trousers  collect  Fri 2027-01-08 19:15
+      grey jacket    collect  Fri 2027-01-08 19:15  made by Chan
+      grey trousers  collect  Fri 2027-01-08 19:15
 
     Fittings, in 2 appointments
-      Fri 2027-01-08  17:00-17:20  navy jacket: fitting 1    with Wong
-      Fri 2027-01-08  17:20-17:40  grey jacket: fitting 1    with Wong
-      Fri 2027-01-08  17:40-17:50  navy trousers: fitting 1  with Wong
-      Fri 2027-01-08  17:50-18:00  grey trousers: fitting 1  with Wong
-      Sat 2027-01-09  16:00-16:15  navy jacket: fitting 2    with Wong
-      Sat 2027-01-09  16:15-16:30  grey jacket: fitting 2    with Wong
+      Thu 2027-01-07  17:00-17:20  grey jacket: fitting 1    with Wong
+      Thu 2027-01-07  17:20-17:40  navy jacket: fitting 1    with Wong
+      Thu 2027-01-07  17:40-17:50  navy trousers: fitting 1  with Wong
+      Fri 2027-01-08  17:00-17:10  grey trousers: fitting 1  with Wong
+      Fri 2027-01-08  17:10-17:25  navy jacket: fitting 2    with Wong
+      Fri 2027-01-08  17:25-17:40  grey jacket: fitting 2    with Wong
 
-    No existing job moves.
+    Jobs that move
+      Mr Harris, tweed jacket: finish  was  Fri 2027-01-08 10:30 to 17:30, Chan
+                                       now  Fri 2027-01-08 17:20 to Sat 2027-01-09 15:20, Chan
 
-The customer in examples/order.txt can come on Thursday too. One job moves, and he collects it all.
+If he agrees, `book` saves the plan in the workbook. It prints the plan again, and one more line.
+
+    $ tmp/fittings book tmp/workbook.txt examples/order.txt --now "2027-01-07 09:30" | tail -n 1
+    The order is booked.
+
+The customer in examples/late-order.txt can't come until Friday. Quote her order against
+examples/workbook.txt, and one of her jackets has to be shipped.
 
 | Command | What it does |
 |-|-|
@@ -38,13 +68,42 @@ The customer in examples/order.txt can come on Thursday too. One job moves, and 
 | `check WORKBOOK` | Lists what's wrong with a workbook, as after an edit by hand. |
 | `replan WORKBOOK` | Books work that has no time, or a time that can't stand, as when someone is ill. |
 
-Without `--now`, planning starts at the next quarter hour by the local clock, or sooner if an
-existing promise depends on it. The exit code is 1 for a refusal or a workbook with problems, 2 for
-bad input, and 3 if the workbook couldn't be updated or the output was lost. If `book`, `rebook` or
-`replan` loses only its output, the message says "the workbook was saved". A pipe whose reader has
-gone ends any command silently, with 141, and by then those three have saved.
+The exit code is 1 for a refusal or a workbook with problems, 2 for bad input, and 3 if the workbook
+couldn't be updated or the output was lost.
 
-## The workbook
+## What is proved, and what is only tested
+**Every plan is checked before it's shown or saved,** and the program stops if the check fails. It's
+proved that a plan which passes keeps these rules (src/guarantees.stet and src/harms.stet):
+- No promise or confirmed fitting changes, unless a rebooking names its garment, and all work ends
+  by its promise.
+- Each garment is ready for its fitting, and has its full alteration minutes afterward. No step
+  counts on time when its craftsperson is away.
+- A begun jacket stays with its maker, and a jacket is made by whoever was asked for. No plan
+  changes what has been worked, or books anything in the past.
+- From now on, nobody is in two places at once, or works outside their hours or skills.
+- A visitor gets just what they ordered. Their new fittings and any collection are at times that
+  they gave, before their departure.
+
+**These are proved as well:**
+- A report is of the plan that was checked, and has each new or named garment's promise and coming
+  fittings. After a change, it also names each left-out garment that misses the flight.
+- Only `book`, `rebook` and `replan` can change a file, and no new or named garment is saved as
+  shipped without `--ship`. A command that's refused, or can't save, never exits with 0.
+- `check` passes a workbook only if its work is all booked, in order and on time, and keeps the
+  rules on makers, absences, hours, skills and clashes. It sees only the workbook as it stands, so
+  it can't tell that an edit by hand has changed a promise, a fitting or a begun jacket's maker.
+- If `check` passes, everyone's times suit, and no change asks for another maker, a rebooking moves
+  nothing.
+
+**These are only tested:**
+- That a plan is found at all, that it's a good one, and that `check` accepts a sound workbook. This
+  includes keeping times that suit in other cases, whom to ring, and what's left for you to settle.
+- Reading the command line, the clock and the files, including which garments are jackets.
+- The layout and most of the wording of reports, the diary and refusals.
+- That a save is whole, despite crashes and other runs, and leaves your other lines alone.
+
+## The files
+### The workbook
 It's a text file that you edit. Indentation is optional, and a line that begins with `#` is a
 comment. Saving adds the new order, changes `booked` lines and a rebooked garment's promise and
 `maker` line, and leaves the other lines alone.
@@ -89,25 +148,7 @@ comment. Saving adds the new order, changes `booked` lines and a rebooked garmen
   For work that's ahead of the diary, write `begun NAME` or `done NAME`.
 - To cancel an order, or clear away one that's collected, delete its lines.
 
-## When someone is away
-Give them an `away` line, before or after the fact. Their booked minutes inside it are lost, unless
-the step is marked `done`. `check` lists the step. `replan` takes those minutes out of its `booked`
-lines, keeps the ones that were worked, and books the rest from now on, with the same person. A step
-that was wholly lost hasn't begun, so it may go to someone else, but a begun jacket keeps its maker.
-
-In three cases `replan` can't mend an absence, and saves nothing. `quote` and `book` then refuse too,
-even if the garment has long been collected. Put the workbook right, and run it again.
-- **A step lost minutes, and a later one has begun.** Only you know what really happened.
-  - If the step was finished after all, write `done NAME` under it. If that isn't who was booked,
-    delete its `booked` lines too. If the `away` line is wrong, correct that instead.
-  - If it wasn't, delete the `booked`, `begun` and `done` lines of the later steps that didn't
-    really happen. If a fitting is among them, `rebook` its customer.
-- **A fitting lost minutes.** If it was held, mark it `done` in the same way. Otherwise change its
-  `booked` line to another fitter, or `rebook` its customer. If it had begun, first delete its
-  `booked` line and any `begun` line.
-- **The promises can't be kept.** Add hours, or `rebook` the customers that the message lists.
-
-## An order
+### An order
 
     order Ms Silva
       departs 2027-01-09 21:00
@@ -120,54 +161,30 @@ even if the garment has long been collected. Put the workbook right, and run it 
 A garment with no steps takes those of the pattern that its name ends with. List the most wanted
 garments first, since they get the first chance to be collected.
 
-## Asking for a maker
-An order or a change may have one line such as `maker Lee`, above its garments. Each of its garments
-that has one maker is then made by Lee, apart from the fittings and the steps marked `anyone`. If
-Lee can't finish in time, it's shipped, even if someone else could. If there's no plan with Lee, the
-command refuses:
+### A change
+A change is an order file with a customer's new times. Its `garment` lines name garments that they
+already have, most wanted first, with nothing under them.
 
-    fittings: no way was found to hold every fitting before Ms Silva departs (maker asked for: Lee)
-
-`book` and `rebook` save the line under each such garment's promise, in place of any earlier one. A
-change with no `maker` line keeps the saved ones. Every later plan respects them, even when Lee is
-away.
+### Asking for a maker
+An order or a change may have one line such as `maker Lee`, above its garments. Lee then makes each
+of its garments that has one maker. What Lee can't finish in time is shipped, even if someone else
+could, and if there's no plan with Lee, the command refuses. The line is saved with the garment, and
+every later plan respects it, even when Lee is away.
 
 You can also write, alter or delete the line in the workbook, between a `garment` line and its
-steps. If the work is booked to someone else, `check` lists it, and `replan` hands it to Lee.
-
-**A begun jacket still stays with its maker,** even if it has only been cut. A change that asks for
-someone else is refused. If a line in the workbook does, `replan`, `quote` and `book` refuse until
-you put it right. If its maker hasn't started on it, you can delete their `booked` lines instead.
+steps, and then run `replan`. But a begun jacket stays with its maker, even if it has only been cut,
+so asking for someone else is refused.
 
 ## When plans change
-A change is an order file with the customer's new times. Its `garment` lines name garments that they
-already have, most wanted first, with nothing under them. Those garments get new promises, and their
-unbegun fittings and jobs are booked afresh, as a new order's would be. What has begun stays. If
-they were all to be collected together, and that time and their fittings still suit and can be kept,
-those times stay.
+`requote` and `rebook` book the named garments' unbegun work afresh, and give them new promises.
+Times that still suit and can be kept stay as they are. Here Mr Harris has to leave on Saturday.
 
-With several changes, such times stay wherever their customer comes in the list. They give way only
-so that an earlier customer can keep their own times, be fitted, or collect more. If `check` passes,
-everyone's times suit, and no change asks for another maker, nothing moves at all.
-
-**A garment that a change leaves out** keeps its promise and its fittings, and the summary then
-speaks only for the named ones. If its collection, or the end of a booked fitting, is at or after
-the new departure, the next line says so. A shipping date alone doesn't count.
-
-    The named garments can be collected before the flight.
-    Not in this change, and still booked after the flight: waistcoat, cape
-
-A refusal may say `The rest could be fitted if these were cancelled: cape`. That means deleting the
-cape from the workbook, and not just from the change.
-
-**A changed flight.** Mr Harris now leaves on Saturday, so examples/change.txt says:
-
+    $ cat examples/change.txt
     order Mr Harris
       departs 2027-01-09 15:00
       available 2027-01-07 17:00-18:00
       available 2027-01-09 09:00-12:00
       garment tweed jacket
-
     $ tmp/fittings requote examples/workbook.txt examples/change.txt --now "2027-01-07 09:00"
     Mr Harris departs Sat 2027-01-09 15:00.
     Everything can be collected before the flight.
@@ -183,15 +200,23 @@ cape from the workbook, and not just from the change.
 If he agrees, `rebook` saves it. For a customer who has already left, give the departure and no
 `available` lines. Their garments are shipped, provided that no fitting is left to hold.
 
-**A sick day.** Copy the example workbook to ill.txt, and write `away 2027-01-07` under Chan.
+A garment that a change leaves out keeps its promise and its fittings, and the report warns you if
+those are after the flight. When a refusal says that the rest could be fitted if a garment were
+cancelled, that means deleting it from the workbook, and not just from the change.
 
-    $ tmp/fittings replan ill.txt --now "2027-01-07 09:00"
+## When someone is away
+Give them an `away` line, before or after the fact, and run `replan`. It books their lost minutes
+again. If it can't keep every promise, it saves nothing, and lists the customers to ring.
+
+    $ awk '1; /^craftsperson Chan/ { print "away 2027-01-07" }' examples/workbook.txt > tmp/ill.txt
+    $ tmp/fittings replan tmp/ill.txt --now "2027-01-07 09:00"
     fittings: nobody who may do it has time for Mr Harris, tweed jacket: baste
     Rebook: Mr Harris
 
-Ring each customer who's listed, and write a change with the times that they can come.
+Add hours, or write a change for each of them with the times that they can come. Give all of the
+changes to one `rebook`, which also does what `replan` would for everyone else.
 
-    $ tmp/fittings rebook ill.txt examples/later-fitting.txt --now "2027-01-07 09:00"
+    $ tmp/fittings rebook tmp/ill.txt examples/later-fitting.txt --now "2027-01-07 09:00"
     Mr Harris departs Wed 2027-01-13 23:00.
     Everything can be collected before the flight.
 
@@ -205,9 +230,16 @@ Ring each customer who's listed, and write a change with the times that they can
 
     The changes are saved.
 
-That also does what `replan` would for everyone else. Customers who come earlier in the workbook are
-spared first. If several are listed, give all of their changes to one command. They're planned in
-the order given, and if any can't be fitted, nothing is saved.
+Two other cases need you to put the workbook right. Until then `replan`, `quote` and `book` refuse,
+even if the garment has long been collected.
+- **A step lost minutes, and a later one has begun.** Only you know what really happened.
+  - If the step was finished after all, write `done NAME` under it. If that isn't who was booked,
+    delete its `booked` lines too. If the `away` line is wrong, correct that instead.
+  - If it wasn't, delete the `booked`, `begun` and `done` lines of the later steps that didn't
+    really happen. If a fitting is among them, `rebook` its customer.
+- **A fitting lost minutes.** If it was held, mark it `done` in the same way. Otherwise change its
+  `booked` line to another fitter, or `rebook` its customer. If it had begun, first delete its
+  `booked` line and any `begun` line.
 
 ## Limits
 - **A `maker` line can apply to nothing.** If none of the garments has one maker, as with a blazer
@@ -227,77 +259,6 @@ the order given, and if any can't be fitted, nothing is saved.
 - One Windows line ending in a workbook makes the next save give them to every line.
 - A move shows only where a job starts and ends, so `was` and `now` can read the same.
 
-## What's sure
-**Checked on every call.** Before a plan is shown or saved, the new workbook is read back and
-checked, and the program stops if the check fails. It's proved that a plan which passes has these
-properties (src/guarantees.stet and src/harms.stet):
-- Existing promises and confirmed fittings are unchanged, except that a rebooking may change the
-  promises and unbegun fittings of the garments that it names. All booked work ends by its promise.
-- Work that has begun keeps its craftsperson, and its times too unless it lost minutes. Nothing is
-  booked or moved into the past, and a plan never changes which minutes were worked, or by whom.
-- No step relies on a minute, past or to come, when its craftsperson is away.
-- Each garment's steps are in order, and each that isn't marked done has its full minutes. So stages
-  end before their fitting, and its alterations are reserved after it.
-- A fitting is never split, and the steps before one that's begun or done are all finished.
-- In a garment that has one maker, one person does every stage and alteration that isn't marked
-  `anyone`. Once the garment is begun, it stays with that person.
-- If a maker was asked for, they are that person. The request is saved with each garment that has
-  one maker, and only a change that asks for someone else alters it. Other garments ignore it.
-- From now on, nobody is in two places at once, or works outside their hours or skills. Bookings in
-  the past aren't checked for that.
-- The new garments are just those that were ordered. The visitor's fittings and collection are at
-  times that they gave, before departure.
-- A new order has at most one collection, after all of its fittings, while someone is at work or
-  just leaving. A garment that's shipped goes on the day that it's finished.
-- The garments that a change names have their unbegun fittings and at most one collection in the
-  same way, at the new times. One that's shipped goes on the day that it's finished, or today if
-  that has passed.
-
-The last three are checked when an order or a change is taken. Of those, `check` repeats only that
-someone is at work, since the workbook doesn't keep a visitor's times or say which garments were
-ordered together.
-
-**Proved.**
-- What `quote`, `book`, `requote` and `rebook` print on success is the report of the workbook text
-  that was checked.
-- That report gives each new or named garment's promise, and the day and hours of just those of its
-  fittings that are still to come. A customer's summary is "Everything can be collected" just when
-  none of those garments is shipped, and their change leaves none out. The list of moves is empty
-  just when no other garment's job moves.
-- A rebooking's report has the name of each left-out garment that has a collection or a fitting
-  after its customer's flight.
-- If `check` passes, everyone's times suit, and no change asks for another maker, a rebooking's plan
-  moves nothing.
-- Only `book`, `rebook` and `replan` can change a file. They hand the checked text to the library's
-  save, and report success only after that has succeeded. Without `--ship`, no new or named garment
-  is saved as shipped.
-- A command that's refused, or can't save the workbook, never exits with 0.
-- `check` passes a workbook only if all work ends by its promise, the bookings keep the rules above
-  on order, minutes, absences, fittings, makers, hours, skills and clashes, and someone is at work
-  for each collection to come. It sees only the workbook as it stands, so it can't tell that an edit
-  by hand has changed a promise, a fitting or a begun jacket's maker.
-- A garment's steps are read only if a stage comes first and each fitting has its alterations.
-- A date from 1970 on, or a time of day, is written as text that reads back as the same one.
-
-**Only tested.** The proofs start from what was read, and stop at the report's rows and at the
-library's save. These are left to tests:
-- The rest of reading the command line, the clock and the files, including which garments are
-  jackets, which ones a change names, whom a `maker` line names, and that a step marked `done` has
-  its `booked` lines ignored.
-- That a file which can't be read ends the command with an error.
-- Putting dates, weekdays and times together in a row, and the rows in columns. Generated orders
-  compare that text with the saved lines.
-- The report's other words, such as who does the work and which jobs move, the diary, and refusals.
-  That includes the wording of the line on left-out garments, and that it names no others.
-- That a save is whole, despite crashes and other runs, and leaves the tailor's other lines alone.
-- That a `maker` line is saved directly under its promise.
-- That a plan is found at all, that it's a good one, and that the check accepts it or a sound
-  workbook. Generated runs book orders and replan between edits by hand, and compare what's done
-  about an absence with an answer that's worked out a minute at a time.
-- That `replan` refuses lost minutes before a step that has begun, even if they weren't needed.
-- That times which suit stay when the workbook has problems or someone else's times change, and whom
-  to ring. In 400 tiny shops, the `Rebook:` lines are those that trying every timetable gives.
-
 ## How good the search is
 It's by trial and error. So a refusal, a shipped garment, new times or a moved job means that no
 better plan was found, and not that none exists.
@@ -312,14 +273,16 @@ too. The rates count only the misses that this reveals, so the true ones are som
 In 900 tiny shops it gets the same garments collected as trying every timetable does. In shops of
 one person and seven jobs, it moves as few as trying every set of jobs does.
 
-The examples take under 0.1 seconds. An order in a small shop that's nearly full can take 3 or 4,
-and in one of eight people and 125 garments, up to 12. These are for test/large.py's shop, which has
-400 garments booked solid. In the tight one, each is due two days after its last booking.
+Timings vary a good deal with the machine and its load, so take these as a guide. The examples take
+about 0.1 seconds. An order in a small shop that's nearly full can take 3 or 4, and in one of eight
+people and 125 garments, up to 12. The table is for test/large.py's shop, which has 400 garments
+booked solid. In the tight one, each is due two days after its last booking. Its quotes took 9 to 26
+seconds on one machine, and 22 to 52 on another.
 
 | Command | Seconds | Jobs moved |
 |-|-|-|
 | A quote for two suits, with any coat maker asked for or none | 2 | 20 to 23 |
-| The same in the tight shop | 9 to 26 | 37 to 47 |
+| The same in the tight shop | 9 to 52 | 37 to 47 |
 | A changed flight | 1 | 7 |
 | A changed flight, when a maker is away for a week | 2 | 28 |
 | `replan` around a maker's three weeks away | 2 | 62 |
