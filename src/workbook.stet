@@ -265,6 +265,17 @@ pub fn Workbook.unassigned_garments(self) -> List<Size> {
 
 // Each change that asks for a maker overrides what its garments asked for. No work changes hands.
 pub fn Workbook.with_asked_makers(self, changes: [Change]) -> Workbook {
+  // If no change asks for a maker that its garments don't have already, nothing differs.
+  spec asks_nothing_new = every change in changes {
+    every position in change.garments {
+      if change.visitor.maker is not none and @garments.get(position) is some(garment) {
+        not garment.has_one_maker or garment.asked_maker == change.visitor.maker
+      }
+    }
+  }
+
+  claim if asks_nothing_new { result == self }
+
   var book = copy self
   for change in changes {
     maker = change.visitor.maker else continue
