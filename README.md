@@ -275,9 +275,9 @@ one person and seven jobs, it moves as few as trying every set of jobs does.
 
 Timings vary a good deal with the machine and its load, so take these as a guide. The examples take
 about 0.1 seconds. An order in a small shop that's nearly full can take 3 or 4, and in one of eight
-people and 125 garments, up to 12. The table is for test/large.py's shop, which has 400 garments
-booked solid. In the tight one, each is due two days after its last booking. Its quotes took 9 to 26
-seconds on one machine, and 22 to 52 on another.
+people and 125 garments, up to 12. The table is for the shop of test/large_shop.py, which has 400
+garments booked solid. In the tight one, each is due two days after its last booking. Its quotes
+took 9 to 26 seconds on one machine, and 22 to 52 on another.
 
 | Command | Seconds | Jobs moved |
 |-|-|-|
